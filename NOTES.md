@@ -1,0 +1,67 @@
+# Notes
+
+## Open questions
+The brief is silent on these. Each says what the app does until the owner decides otherwise.
+
+1. **Waited longest since when?** Since their last release, since that's what shares the early
+   finishes out. Someone who has never been released goes first, and who ticked first only breaks a
+   tie. Going by the tick alone would let the quickest sorter leave first every night.
+2. **What if someone leaves early, and the supervisor recorded nothing?** Their sheet asks whether
+   that was their own choice. If so, they give up the guarantee. If not, they keep it, and the
+   supervisor is shown the gap before accepting.
+3. **Can a volunteer be sent home?** Yes, as when a belt breaks, and they then keep the guarantee.
+4. **Are breaks paid?** Yes. Minutes worked run from the start time to the finish time.
+5. **Can an accepted sheet be corrected?** No, since payroll may have used it.
+
+## Rules that must always hold
+
+### Who may see and do what
+- A **sorter** sees their own shifts, sheets, pay and place in line, and nobody else's. They tick or
+  untick their own shifts, and hand in their own times.
+- A **supervisor** sees everyone's. They plan nights and crews, release volunteers, send people
+  home, mark absences, accept or return sheets, and invite or disable sorters.
+- An **admin** is a supervisor who also gives out roles.
+- Anyone else sees only the sign-in form. Nobody joins without an invitation.
+
+### Volunteering and leaving
+- Only I can mark myself as a volunteer, or take that back.
+- I'm only released while I'm a volunteer. If I've withdrawn, a release from an old screen fails.
+- Only a supervisor releases me, sends me home or marks me absent, and only once the night has
+  begun. Nobody does that for their own shift.
+- Once I've been released or sent home, that stands, unless it's undone within 10 minutes.
+- Volunteers are suggested before anyone is sent home, starting with whoever has waited longest.
+
+### Pay
+- If I'm released as a volunteer, or say that I chose to leave early, I'm paid for my minutes worked.
+- If I'm sent home, or stay, I'm paid the greater of my minutes worked and the guarantee.
+- So I'm never paid for less than I worked, and I only lose the guarantee by my own tick.
+- Once a night has begun, its hours and its guarantee don't change, and I'm not taken off its crew.
+
+### Sheets
+- Only I can enter my times.
+- Only a supervisor accepts or returns my sheet, and never their own. They decide on the sheet as
+  they saw it.
+- Once I've handed in a sheet, nobody changes how that shift ended.
+- An accepted sheet never changes.
+- I'm not paid twice for the same minute.
+- A shift's history is never rewritten.
+
+## Other rules that a user would notice
+- There's one night for each date, named by the date that it starts on. It lasts up to 14 hours, its
+  guarantee is no longer than it is, and it can't overlap another night.
+- A night's times are in the time zone that it was planned in. When the clocks change, the minutes
+  that count are those that really passed.
+- A night can be planned from a year ahead until it ends, and changed or canceled until it begins.
+- Only sorters are put on a crew. One can be added late, even after the night. A sorter who is
+  disabled, or whose invitation is withdrawn, comes off the nights that haven't begun.
+- A sorter can tick or untick until they've left or the night has ended. Ticking again counts as a
+  new tick.
+- If there are too few volunteers, the app suggests sending home whoever was last sent home longest
+  ago. Only a release uses up a volunteer's turn.
+- The supervisor may choose other people than those suggested. A group goes all together or not at all.
+- The cost that's shown assumes that everyone started on time and leaves now.
+- Someone who's marked absent has no sheet and no pay, until a supervisor undoes that.
+- A sheet starts at most 4 hours before its night does, and before that ends. It lasts up to 16
+  hours, and can't finish in the future. Its sorter can correct it until it's accepted.
+- Returning a sheet takes a reason, which its sorter sees.
+- A week runs from Monday's night to Sunday's, and its totals count only accepted sheets.
