@@ -1,0 +1,77 @@
+// The form that plans some of a week's nights. It starts out like the latest night.
+import locale
+import time { Date }
+import widgets/combobox { Option }
+import widgets/dialog
+import ../../src/nights { ShownNight }
+import ./layout { Field }
+import ./night_parts { GuaranteeOptions, short_date }
+
+pub view PlanDialog(dates: [Date], latest: ShownNight?, on.close) {
+  <dialog.Dialog aria-label="Plan nights" class="roomy" on.close={on.close()}>
+    // allow(unchecked-edit): the latest night only suggests the terms, and nothing is replaced.
+    <form
+      on.submit={
+        await Server.nights.plan(form)
+        await on.close()
+      }
+    >
+      <h2>"Plan nights"</h2>
+      <fieldset name="dates" class="choices">
+        <legend>"Nights"</legend>
+        for date in dates key date {
+          <label>
+            <input type="checkbox" name="dates" value={date} checked={date.weekday() <= 5}/>
+            {short_date(date)}
+          </label>
+        }
+      </fieldset>
+      <div class="fields">
+        <Field
+          label="Starts"
+          name="starts"
+          type="time"
+          value="{latest?.terms.starts.text() else "22:00"}"
+          required
+        />
+        <Field
+          label="Ends"
+          name="ends"
+          type="time"
+          value="{latest?.terms.ends.text() else "04:00"}"
+          required
+        />
+        <label>
+          "Guarantee"
+          <select name="guarantee" value={latest?.terms.guarantee else 240}>
+            <GuaranteeOptions/>
+          </select>
+        </label>
+      </div>
+      <ZoneField initial={latest?.zone else (locale.zone_name() else "UTC")}/>
+      <footer>
+        <button type="button" on.click={on.close()}>"Cancel"</button>
+        <button class="primary">"Add to the schedule"</button>
+      </footer>
+    </form>
+  </dialog.Dialog>
+}
+
+view ZoneField(initial: Str) {
+  var search = ""
+  live found = Server.nights.zones(@search)
+
+  <div>
+    <label for="time-zone">"The hub's time zone"</label>
+    <combobox.SearchableSelect
+      id="time-zone"
+      name="time_zone"
+      options={@found.map(names => names.map(zone_option))}
+      initial={zone_option(initial)}
+      required
+      on.search={@search = value}
+    />
+  </div>
+}
+
+fn zone_option(name: Str) -> Option { Option { value: name, label: name.replace("_", " ") } }

@@ -1,0 +1,43 @@
+// A week of nights, for a supervisor to look over and plan.
+import icons { Icon }
+import time { Date }
+import ../../src/nights { Day }
+import ./layout { Shell }
+import ./night_parts { PhaseBadge, WeekLinks, guarantee_text, hours_text, short_date, week_text }
+import ./plan_dialog { PlanDialog }
+
+view ScheduleScreen(week: Date? = none) at "/schedule" in Shell {
+  live schedule = await Server.nights.schedule(week)
+  live free_dates =
+    @schedule.days.filter(day => day.night is none and not day.is_past).map(day => day.date)
+  var is_planning = false
+
+  <title>"Schedule"</title>
+  <header>
+    <hgroup><h1>"Schedule"</h1><p>{week_text(@schedule.monday)}</p></hgroup>
+    <WeekLinks section="schedule" monday={@schedule.monday}/>
+    if not @free_dates.is_empty() {
+      <button class="primary" on.click={@is_planning = true}>
+        <Icon name={icons.plus}/>"Plan nights"
+      </button>
+    }
+  </header>
+  <ul class="week">
+    for day in @schedule.days { <DayRow day={day}/> }
+  </ul>
+  if @is_planning {
+    <PlanDialog dates={@free_dates} latest={@schedule.latest} on.close={@is_planning = false}/>
+  }
+}
+
+view DayRow(day: Day) {
+  <li class.unplanned={day.night is none}>
+    <h2>{short_date(day.date)}</h2>
+    if day.night is some(night) {
+      <p>{hours_text(night.terms)}<small>{guarantee_text(night.terms)}</small></p>
+      <PhaseBadge phase={night.phase}/>
+    } else {
+      <p>"No night planned"</p>
+    }
+  </li>
+}

@@ -1,0 +1,20 @@
+// What the scenes share. A scene starts on Monday, March 1, 2027, just after 09:00 UTC.
+import time { Date, TimeOfDay }
+import server/scenarios { TestClient, wait }
+import ./nights { Terms }
+
+pub fn march(day: Int) -> Date { Date.of(2027, 3, day) else panic("March has no such day") }
+
+pub fn clock(text: Str) -> TimeOfDay { TimeOfDay.parse(text) else panic("that isn't a time") }
+
+pub fn terms(starts: Str = "22:00", ends: Str = "04:00", guarantee: Int = 240) -> Terms {
+  Terms { starts: clock(starts), ends: clock(ends), guarantee }
+}
+
+// Lets time pass until that day of March and that time, in UTC.
+pub fn wait_until(day: Int, time: Str) { wait(march(day).at(clock(time)) - Clock.now(), jumps: 1) }
+
+// Plans those nights of March, from 22:00 to 04:00 UTC with four hours guaranteed.
+pub fn plan_nights(supervisor: TestClient, days: [Int]) {
+  supervisor.send(Server.nights.plan(days.map(march), terms(), "UTC"))
+}

@@ -1,0 +1,128 @@
+// Planning the nights that the hub works.
+import calls
+import text_search
+import time { Date, TimeOfDay }
+import tzdata
+import zone
+import server/backend { Now, Staff }
+import ../share/minutes
+import ../share/minutes { Guarantee }
+import ./state { Night, Phase, State }
+import ./wall_clock
+
+// What a supervisor chooses for a night.
+pub data Terms { starts: TimeOfDay, ends: TimeOfDay, guarantee: Guarantee }
+
+// `length` is in minutes, and allows for a change of the clocks.
+pub data ShownNight { key date: Date, terms: Terms, length: Int, zone: Text, phase: Phase }
+
+pub data Day { key date: Date, night: ShownNight?, is_past: Bool }
+
+// `latest` is the last night that's planned, which a new one starts out like.
+pub data Schedule { monday: Date, days: List<Day>, latest: ShownNight? }
+
+pub fn shown(date: Date, night: Night, now: Moment) -> ShownNight {
+  clocks = wall_clock.of(night)
+  ShownNight {
+    date,
+    terms: Terms {
+      starts: wall_clock.reading_at(clocks, night.starts),
+      ends: wall_clock.reading_at(clocks, night.ends),
+      guarantee: night.guarantee,
+    },
+    length: minutes.between(night.starts, night.ends),
+    zone: night.zone,
+    phase: night.phase(now),
+  }
+}
+
+fn latest(db: State) -> (Date, Night)? { db.nights.all().reversed().limit(1).to_list().first() }
+
+// The date that the hub is working on. After midnight that's still yesterday's, until its night
+// ends.
+pub fn working_date(db: State, now: Moment) -> Date {
+  (_, last_night) = latest(db) else return time.date(now)
+  today = wall_clock.of(last_night).to_local(now).date
+  yesterday = today.plus_days(-1) else return today
+  if db.nights.get(yesterday)?.phase(now) == :under_way { yesterday } else { today }
+}
+
+// The dates from Monday to Sunday of the week that has `date`.
+pub fn week_of(date: Date) -> List<Date> {
+  [0, 1, 2, 3, 4, 5, 6].filter_map(offset => date.monday().plus_days(offset))
+}
+
+export query schedule(_: Staff, db: State, now: Now, week: Date?) -> Schedule {
+  today = working_date(db, now)
+  Schedule {
+    monday: (week else today).monday(),
+    days: week_of(week else today).map(date => Day {
+      date,
+      night: db.nights.get(date).map(night => shown(date, night, now)),
+      is_past: date < today,
+    }),
+    latest: latest(db).map(((date, night)) => shown(date, night, now)),
+  }
+}
+
+export query zones(_: Staff, search: Text) -> List<Text> {
+  var names = tzdata.names()
+    .filter(name => text_search.contains(name.replace("_", " "), search.replace("_", " ")))
+  names.truncate(20)
+  names
+}
+
+export mutation plan(
+  _: Staff,
+  edit db: State,
+  now: Now,
+  dates: List<Date>,
+  terms: Terms,
+  time_zone: Text,
+) {
+  if dates.is_empty() {
+    fail calls.invalid("Tick at least one night.", field: "dates")
+  }
+
+  for date in dates {
+    invariant every planned: Date {
+      if (old db).nights.row(planned) is some(night) { db.nights.row(planned) == night }
+    }
+
+    if db.nights.has(date) { fail calls.invalid("{name(date)} has been planned already.") }
+    db.nights.insert(date, checked_night(db, now, date, terms, time_zone))
+  }
+}
+
+// Works out when the night starts and ends, and refuses one that can't be worked.
+fn checked_night(db: State, now: Moment, date: Date, terms: Terms, time_zone: Str) -> Night {
+  clocks = tzdata.load(time_zone)
+    else fail calls.invalid("Choose a time zone from the list.", field: "time_zone")
+  if time.days_between(time.date(now), date) > 366 {
+    fail calls.invalid("A night can be planned up to a year ahead.")
+  }
+
+  starts = wall_clock.moments_on(clocks, date, terms.starts)[0]
+  ends = wall_clock.moments_around(clocks, date, terms.ends).first_where(moment => moment > starts)
+    else panic("the next day has a later one")
+  if ends <= now { fail calls.invalid("{name(date)} would be over already.") }
+
+  length = minutes.between(starts, ends)
+  if length > minutes.longest_night { fail calls.invalid("A night can last up to 14 hours.") }
+  if terms.guarantee > length {
+    fail calls.invalid(
+      "The guarantee can't be longer than the night, which is {minutes.text(length)}."
+    )
+  }
+
+  for other_date in [-1, 1].filter_map(offset => date.plus_days(offset)) {
+    if db.nights.get(other_date) is some(other) and other.starts < ends and starts < other.ends {
+      fail calls.invalid("{name(date)} would overlap {name(other_date)}.")
+    }
+  }
+
+  Night { zone: time_zone, starts, ends, guarantee: terms.guarantee }
+}
+
+// Names a night in a refusal, as in "Mon, Mar 1".
+pub fn name(date: Date) -> Text { zone.format("%a, %b %-d", date.start_of_day()) }

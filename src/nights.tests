@@ -1,0 +1,88 @@
+import test_tabs { css }
+import server/scenarios { TestClient }
+import ./account { joined, signed_in }
+import ./helpers { march, plan_nights, terms, wait_until }
+import ./main { play }
+
+with scenarios
+
+// Returns why that night isn't planned, or "" if it is.
+fn refusal(supervisor: TestClient, date: Date, asked: Terms, time_zone: Str = "UTC") -> Text {
+  supervisor.send(Server.nights.plan([date], asked, time_zone)) catch e { return e.message }
+  ""
+}
+
+test "a night that can't be worked is refused, with the reason" {
+  play(() => {
+    boss = signed_in("admin")
+    plan_nights(boss, [3])
+    expect refusal(boss, march(3), terms()) == "Wed, Mar 3 has been planned already."
+    expect refusal(boss, march(1), terms("01:00", "07:00")) == "Mon, Mar 1 would be over already."
+    expect refusal(boss, march(4), terms("03:59", "09:00"))
+      == "Thu, Mar 4 would overlap Wed, Mar 3."
+    expect refusal(boss, march(5), terms("18:00", "08:01")) == "A night can last up to 14 hours."
+    expect refusal(boss, march(5), terms("22:00", "22:00")) == "A night can last up to 14 hours."
+    expect refusal(boss, march(5), terms("22:00", "01:00"))
+      == "The guarantee can't be longer than the night, which is 3h."
+    expect refusal(boss, march(5), terms(), "Mars/Olympus") == "Choose a time zone from the list."
+    expect refusal(boss, Date { year: 9999, month: 12, day: 31 }, terms())
+      == "A night can be planned up to a year ahead."
+    expect refusal(boss, Date { year: 0, month: 1, day: 1 }, terms()).ends_with("over already.")
+    expect refusal(boss, march(4), terms("04:00", "08:00")) == ""
+  })
+}
+
+test "if one of several nights is refused, none is planned" {
+  play(() => {
+    boss = signed_in("admin")
+    plan_nights(boss, [3])
+    expect plan_nights(boss, [2, 3]) fails _
+    expect boss.send(Server.nights.schedule(none)).days.count(day => day.night is not none) == 1
+  })
+}
+
+test "the night that the clocks go forward is an hour shorter" {
+  play(() => {
+    boss = signed_in("admin")
+    boss.send(Server.nights.plan([march(12), march(13)], terms(), "America/Chicago"))
+    days = boss.send(Server.nights.schedule(march(13))).days
+    expect days.filter_map(day => day.night?.length) == [360, 300]
+  })
+}
+
+test "Sunday's week stays on the screen until its night ends on Monday" {
+  play(() => {
+    boss = signed_in("admin")
+    plan_nights(boss, [7])
+    wait_until(8, "03:59")
+    expect boss.send(Server.nights.schedule(none)).monday == march(1)
+    wait_until(8, "04:00")
+    expect boss.send(Server.nights.schedule(none)).monday == march(8)
+  })
+}
+
+test "a sorter can't plan a night" {
+  play(() => {
+    expect plan_nights(joined("ann"), [2]) fails e and e.kind is :forbidden
+  })
+}
+
+test "a supervisor plans a week, and the next starts out like it" with test_tabs {
+  play(() => {
+    tab = signed_in("admin").open_tab("/schedule")
+    tab.click("Plan nights")
+    tab.click("Fri, Mar 5")
+    tab.type("Starts", "23:30")
+    tab.type("Guarantee", "3h 30m")
+    tab.click("Add to the schedule")
+    expect tab.texts(css(".week li:not(.unplanned) h2"))
+      == ["Mon, Mar 1", "Tue, Mar 2", "Wed, Mar 3", "Thu, Mar 4"]
+    expect tab.count(css(".week li", showing: "11:30 PM – 4:00 AM")) == 4
+    expect tab.count(css(".week li", showing: "3h 30m guaranteed")) == 4
+
+    tab.click("Next week")
+    expect tab.is_visible("Mar 8 – Mar 14, 2027")
+    tab.click("Plan nights")
+    expect tab.value("Starts") == "23:30"
+  })
+}

@@ -1,0 +1,51 @@
+// These tests break each rule on purpose. The mutations never do, so nothing else would notice if a
+// rule were weakened or removed.
+import server/saved_state
+import ./helpers { clock, march }
+import ./state { Night }
+
+// Monday's night runs from 16:00 to 22:00, with four hours guaranteed.
+fn at(time: Str) -> Moment { march(1).at(clock(time)) }
+
+fn monday_night(guarantee: Int = 240) -> Night {
+  Night { zone: "UTC", starts: at("16:00"), ends: at("22:00"), guarantee }
+}
+
+fn planned() -> State {
+  var db = State {}
+  db.nights.insert(march(1), monday_night())
+  db
+}
+
+// Returns the name of the rule that this edit breaks, or "". Sue is a supervisor, and the others
+// are sorters.
+fn broken(before: State, user_id: Str, time: Str, make_edit: fn(edit State)) -> Text {
+  role = if user_id == "sue" { Role.supervisor } else { Role.sorter }
+  var after = copy before, tx = saved_state.fake_tx(user_id, at(time), role.rank())
+  make_edit(edit after)
+  saved_state.run_rules(before, after, edit tx)
+  tx.broken_rule?.text() else ""
+}
+
+test "only a supervisor names someone else" {
+  expect broken(planned(), each("ann", "sue"), "12:00", db => db.names.put("ann", "Ann")) == ""
+  expect broken(planned(), "bo", "12:00", db => db.names.put("ann", "Ann"))
+    == "only a supervisor names someone else"
+}
+
+test "only a supervisor plans a night" {
+  expect broken(planned(), "sue", "12:00", db => db.nights.put(march(2), monday_night())) == ""
+  expect broken(
+    planned(),
+    "ann",
+    "12:00",
+    db => db.nights.put(march(each(1, 2)), monday_night(300)),
+  ) == "only a supervisor plans a night"
+}
+
+test "a night that has begun never changes" {
+  rule = "a night that has begun never changes"
+  expect broken(planned(), "sue", "15:59", db => db.nights.put(march(1), monday_night(0))) == ""
+  expect broken(planned(), "sue", "16:00", db => db.nights.put(march(1), monday_night(0))) == rule
+  expect broken(planned(), "sue", "23:00", db => db.nights.remove(march(1))) == rule
+}
