@@ -15,6 +15,6 @@ pub fn terms(starts: Str = "22:00", ends: Str = "04:00", guarantee: Int = 240) -
 pub fn wait_until(day: Int, time: Str) { wait(march(day).at(clock(time)) - Clock.now(), jumps: 1) }
 
 // Plans those nights of March, from 22:00 to 04:00 UTC with four hours guaranteed.
-pub fn plan_nights(supervisor: TestClient, days: [Int]) {
-  supervisor.send(Server.nights.plan(days.map(march), terms(), "UTC"))
+pub fn plan_nights(supervisor: TestClient, days: [Int], crew_ids: [Text] = []) {
+  supervisor.send(Server.nights.plan(days.map(march), terms(), "UTC", crew_ids))
 }

@@ -1,12 +1,14 @@
 // Planning the nights that the hub works.
-import calls
+import calls { Edit, Seen }
 import text_search
 import time { Date, TimeOfDay }
 import tzdata
 import zone
-import server/backend { Now, Staff }
+import server/backend { Now, Staff, Tx }
 import ../share/minutes
 import ../share/minutes { Guarantee }
+import ./access
+import ./crews
 import ./state { Night, Phase, State }
 import ./wall_clock
 
@@ -16,10 +18,16 @@ pub data Terms { starts: TimeOfDay, ends: TimeOfDay, guarantee: Guarantee }
 // `length` is in minutes, and allows for a change of the clocks.
 pub data ShownNight { key date: Date, terms: Terms, length: Int, zone: Text, phase: Phase }
 
-pub data Day { key date: Date, night: ShownNight?, is_past: Bool }
+pub data Day { key date: Date, night: ShownNight?, crew_size: Int, is_past: Bool }
 
-// `latest` is the last night that's planned, which a new one starts out like.
-pub data Schedule { monday: Date, days: List<Day>, latest: ShownNight? }
+// The last night that's planned, which a new one starts out like.
+pub data Pattern { terms: Terms, zone: Text, crew_ids: List<Text> }
+
+pub data Schedule { monday: Date, days: List<Day>, pattern: Pattern? }
+
+pub fn found(db: State, date: Date) -> Night {
+  db.nights.get(date) else fail calls.not_found("No night is planned for {name(date)}.")
+}
 
 pub fn shown(date: Date, night: Night, now: Moment) -> ShownNight {
   clocks = wall_clock.of(night)
@@ -47,21 +55,34 @@ pub fn working_date(db: State, now: Moment) -> Date {
   if db.nights.get(yesterday)?.phase(now) == :under_way { yesterday } else { today }
 }
 
+pub fn current_or_next(db: State, now: Moment) -> Date? {
+  for row in db.nights.all().from(working_date(db, now)) {
+    if row.value().phase(now) is not :over { return row.key() }
+  }
+
+  none
+}
+
 // The dates from Monday to Sunday of the week that has `date`.
 pub fn week_of(date: Date) -> List<Date> {
   [0, 1, 2, 3, 4, 5, 6].filter_map(offset => date.monday().plus_days(offset))
 }
 
-export query schedule(_: Staff, db: State, now: Now, week: Date?) -> Schedule {
+export query schedule(staff: Staff, db: State, now: Now, week: Date?) -> Schedule {
   today = working_date(db, now)
   Schedule {
     monday: (week else today).monday(),
     days: week_of(week else today).map(date => Day {
       date,
       night: db.nights.get(date).map(night => shown(date, night, now)),
+      crew_size: access.crew(db, staff, date).size,
       is_past: date < today,
     }),
-    latest: latest(db).map(((date, night)) => shown(date, night, now)),
+    pattern: latest(db).map(((date, night)) => Pattern {
+      terms: shown(date, night, now).terms,
+      zone: night.zone,
+      crew_ids: access.crew(db, staff, date).map(((id, _)) => id),
+    }),
   }
 }
 
@@ -75,10 +96,11 @@ export query zones(_: Staff, search: Text) -> List<Text> {
 export mutation plan(
   _: Staff,
   edit db: State,
-  now: Now,
+  edit tx: Tx,
   dates: List<Date>,
   terms: Terms,
   time_zone: Text,
+  crew_ids: List<Text>,
 ) {
   if dates.is_empty() {
     fail calls.invalid("Tick at least one night.", field: "dates")
@@ -90,8 +112,38 @@ export mutation plan(
     }
 
     if db.nights.has(date) { fail calls.invalid("{name(date)} has been planned already.") }
-    db.nights.insert(date, checked_night(db, now, date, terms, time_zone))
+    db.nights.insert(date, checked_night(db, tx.now, date, terms, time_zone))
+    for sorter_id in crew_ids { crews.put_on(edit db, edit tx, date, sorter_id) }
   }
+}
+
+export mutation change(
+  _: Staff,
+  edit db: State,
+  now: Now,
+  date: Date,
+  terms: Edit<Terms>,
+) -> Terms {
+  saved = upcoming(db, now, date)
+  changed = checked_night(db, now, date, terms.over(shown(date, saved, now).terms), saved.zone)
+  db.nights.put(date, changed)
+  shown(date, changed, now).terms
+}
+
+export mutation cancel(staff: Staff, edit db: State, now: Now, seen: Seen<ShownNight>) {
+  date = seen.value.date
+  seen.check_unchanged(shown(date, upcoming(db, now, date), now))
+  for (sorter_id, _) in access.crew(db, staff, date) { db.shifts.remove((date, sorter_id)) }
+  db.nights.remove(date)
+}
+
+fn upcoming(db: State, now: Moment, date: Date) -> Night {
+  night = found(db, date)
+  if night.phase(now) is not :upcoming {
+    fail calls.invalid("This night has begun, so its hours and its guarantee stand.")
+  }
+
+  night
 }
 
 // Works out when the night starts and ends, and refuses one that can't be worked.

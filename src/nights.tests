@@ -3,12 +3,14 @@ import server/scenarios { TestClient }
 import ./account { joined, signed_in }
 import ./helpers { march, plan_nights, terms, wait_until }
 import ./main { play }
+import ./people { invited }
+import ./floor
 
 with scenarios
 
 // Returns why that night isn't planned, or "" if it is.
 fn refusal(supervisor: TestClient, date: Date, asked: Terms, time_zone: Str = "UTC") -> Text {
-  supervisor.send(Server.nights.plan([date], asked, time_zone)) catch e { return e.message }
+  supervisor.send(Server.nights.plan([date], asked, time_zone, [])) catch e { return e.message }
   ""
 }
 
@@ -44,7 +46,7 @@ test "if one of several nights is refused, none is planned" {
 test "the night that the clocks go forward is an hour shorter" {
   play(() => {
     boss = signed_in("admin")
-    boss.send(Server.nights.plan([march(12), march(13)], terms(), "America/Chicago"))
+    boss.send(Server.nights.plan([march(12), march(13)], terms(), "America/Chicago", []))
     days = boss.send(Server.nights.schedule(march(13))).days
     expect days.filter_map(day => day.night?.length) == [360, 300]
   })
@@ -84,5 +86,35 @@ test "a supervisor plans a week, and the next starts out like it" with test_tabs
     expect tab.is_visible("Mar 8 – Mar 14, 2027")
     tab.click("Plan nights")
     expect tab.value("Starts") == "23:30"
+  })
+}
+
+test "a night is changed or canceled only until it begins" {
+  play(() => {
+    boss = signed_in("admin")
+    plan_nights(boss, [1])
+    seen = boss.send(Server.floor.night(march(1))).night
+    wait_until(1, "22:00")
+    lowering = Server.nights.change(march(1), Edit.of(terms(), terms(guarantee: 60)))
+    expect boss.send(lowering) fails e and e.message.contains("This night has begun")
+    expect boss.send(Server.nights.cancel(Seen.of(seen))) fails e
+      and e.message.contains("has begun")
+  })
+}
+
+test "a supervisor changes a night's hours, and then cancels it" with test_tabs {
+  play(() => {
+    boss = signed_in("admin")
+    plan_nights(boss, [1, 2], [invited("ann").1])
+    tab = boss.open_tab("/")
+    tab.click("Change hours")
+    tab.type("Ends", "03:00")
+    tab.type("Guarantee", "3h")
+    tab.click("Save")
+    expect tab.has_text(css("hgroup"), "10:00 PM – 3:00 AM · 3h guaranteed")
+
+    tab.click("Cancel night")
+    tab.click("Cancel the night")
+    expect tab.texts(css(".week li:not(.unplanned) h2")) == ["Tue, Mar 2"]
   })
 }

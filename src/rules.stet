@@ -19,3 +19,26 @@ pub fn only_supervisors_plan(before: State, after: State, tx: Tx) -> Bool {
 pub fn begun_nights_are_fixed(before: State, after: State, tx: Tx) -> Bool {
   after.nights.all_old_rows(before.nights, night => tx.now < night.starts)
 }
+
+pub fn crews_are_kept(before: State, after: State, tx: Tx) -> Bool {
+  after.shifts.all_changes(
+    before.shifts,
+    (key, old_shift, new_shift) => match (old_shift, new_shift) {
+      (some(_), some(_)) => true
+      (none, _) => is_by_supervisor(tx)
+      (some(_), none) =>
+        is_by_supervisor(tx) and before.nights.get(key.0)?.phase(tx.now) == :upcoming
+    },
+  )
+}
+
+pub fn shifts_have_nights(before: State, after: State) -> Bool {
+  after.shifts.all_changes(
+    before.shifts,
+    (key, _, shift) => shift is none or after.nights.has(key.0),
+  )
+    and after.nights.all_changes(
+      before.nights,
+      (date, _, night) => night is not none or after.shifts.count_under(date) == 0,
+    )
+}

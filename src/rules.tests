@@ -2,7 +2,7 @@
 // rule were weakened or removed.
 import server/saved_state
 import ./helpers { clock, march }
-import ./state { Night }
+import ./state { Night, Shift }
 
 // Monday's night runs from 16:00 to 22:00, with four hours guaranteed.
 fn at(time: Str) -> Moment { march(1).at(clock(time)) }
@@ -11,9 +11,12 @@ fn monday_night(guarantee: Int = 240) -> Night {
   Night { zone: "UTC", starts: at("16:00"), ends: at("22:00"), guarantee }
 }
 
+const anns = (march(1), Text("ann"))
+
 fn planned() -> State {
   var db = State {}
   db.nights.insert(march(1), monday_night())
+  db.shifts.insert(anns, Shift {})
   db
 }
 
@@ -48,4 +51,19 @@ test "a night that has begun never changes" {
   expect broken(planned(), "sue", "15:59", db => db.nights.put(march(1), monday_night(0))) == ""
   expect broken(planned(), "sue", "16:00", db => db.nights.put(march(1), monday_night(0))) == rule
   expect broken(planned(), "sue", "23:00", db => db.nights.remove(march(1))) == rule
+}
+
+test "only a supervisor picks a crew, and nobody comes off one that has begun" {
+  rule = "only a supervisor picks a crew, and nobody comes off one that has begun"
+  expect broken(planned(), "sue", "17:00", db => db.shifts.put((march(1), "bo"), Shift {})) == ""
+  expect broken(planned(), "bo", "12:00", db => db.shifts.put((march(1), "bo"), Shift {})) == rule
+  expect broken(planned(), "sue", "15:59", db => db.shifts.remove(anns)) == ""
+  expect broken(planned(), "ann", "15:59", db => db.shifts.remove(anns)) == rule
+  expect broken(planned(), "sue", "16:00", db => db.shifts.remove(anns)) == rule
+}
+
+test "every shift has its night" {
+  rule = "every shift has its night"
+  expect broken(planned(), "sue", "12:00", db => db.shifts.put((march(2), "bo"), Shift {})) == rule
+  expect broken(planned(), "sue", "12:00", db => db.nights.remove(march(1))) == rule
 }

@@ -21,10 +21,23 @@ pub fn Night.phase(self, now: Moment) -> Phase {
   if now < @starts { :upcoming } else if now < @ends { :under_way } else { :over }
 }
 
+// One sorter's place on one night's crew.
+pub data Shift {}
+
+// The night's date, and the sorter's id.
+pub type ShiftKey = (Date, Text)
+
+pub data ShiftIndexes { sorter: store.Index<Text> }
+
+pub ShiftIndexes is store.Indexes<ShiftKey, Shift> {
+  fn add_keys(edit self, key: ShiftKey, _shift: Shift) { @sorter.add(key.1) }
+}
+
 pub type State {
   // By user id. Show these to others, and not email addresses.
   pub names: store.Table<Text, UserName> = store.Table(),
   pub nights: store.Table<Date, Night> = store.Table(),  // by the date that each starts on
+  pub shifts: store.Table<ShiftKey, Shift, store.InMemory, ShiftIndexes> = store.Table(),
 }
 
 pub State is store.Tables
@@ -49,7 +62,7 @@ pub State is saved_state.Stored {
   // also has `stet prove` show that no mutation could break its rule.
   fn rules(before: State, after: State, edit tx: saved_state.Tx) {
     // A new table won't compile until it's listed here, which is a reminder to give it rules.
-    State { names: _, nights: _ } = after
+    State { names: _, nights: _, shifts: _ } = after
 
     tx.guard_rule(
       "only a supervisor names someone else",
@@ -67,5 +80,16 @@ pub State is saved_state.Stored {
       rules.begun_nights_are_fixed(before, after, tx),
     )
     proved require begun_nights
+
+    crews = tx.keeps_rule(
+      "only a supervisor picks a crew, and nobody comes off one that has begun",
+      rules.crews_are_kept(before, after, tx),
+    )
+    proved require crews
+  }
+
+  // These hold of all the rows, so a new release also tests them on the rows that it starts with.
+  fn invariants(before: State, after: State, edit checks: saved_state.Checks) {
+    checks.guard_rule("every shift has its night", rules.shifts_have_nights(before, after))
   }
 }

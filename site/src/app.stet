@@ -5,6 +5,7 @@ import site
 import ../../src/account
 import ./layout { Layout, Shell }
 import ./account_screen
+import ./board_screen
 import ./people_screen
 import ./reset_screens
 import ./schedule_screen
@@ -31,6 +32,6 @@ view Home() at "/" in Shell {
   live me = await Server.account.me()
 
   task start {
-    router.replace(if @me.is_supervisor { "/schedule" } else { "/account" })
+    router.replace(if @me.is_supervisor { "/tonight" } else { "/account" })
   }
 }

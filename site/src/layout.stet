@@ -35,6 +35,7 @@ pub view Shell(children: view()) in Layout {
       <a class="brand" href="/"><Icon name={icons.moon_star}/>"Sent Home Early"</a>
       <nav>
         if @me.is_supervisor {
+          <NavLink section="tonight"><Icon name={icons.moon}/>"Tonight"</NavLink>
           <NavLink section="schedule"><Icon name={icons.calendar_days}/>"Schedule"</NavLink>
           <NavLink section="people"><Icon name={icons.users}/>"People"</NavLink>
         }

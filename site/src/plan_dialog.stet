@@ -3,11 +3,12 @@ import locale
 import time { Date }
 import widgets/combobox { Option }
 import widgets/dialog
-import ../../src/nights { ShownNight }
+import ../../src/crews { Sorter }
+import ../../src/nights { Pattern }
 import ./layout { Field }
 import ./night_parts { GuaranteeOptions, short_date }
 
-pub view PlanDialog(dates: [Date], latest: ShownNight?, on.close) {
+pub view PlanDialog(dates: [Date], pattern: Pattern?, sorters: [Sorter], on.close) {
   <dialog.Dialog aria-label="Plan nights" class="roomy" on.close={on.close()}>
     // allow(unchecked-edit): the latest night only suggests the terms, and nothing is replaced.
     <form
@@ -31,30 +32,49 @@ pub view PlanDialog(dates: [Date], latest: ShownNight?, on.close) {
           label="Starts"
           name="starts"
           type="time"
-          value="{latest?.terms.starts.text() else "22:00"}"
+          value="{pattern?.terms.starts.text() else "22:00"}"
           required
         />
         <Field
           label="Ends"
           name="ends"
           type="time"
-          value="{latest?.terms.ends.text() else "04:00"}"
+          value="{pattern?.terms.ends.text() else "04:00"}"
           required
         />
         <label>
           "Guarantee"
-          <select name="guarantee" value={latest?.terms.guarantee else 240}>
+          <select name="guarantee" value={pattern?.terms.guarantee else 240}>
             <GuaranteeOptions/>
           </select>
         </label>
       </div>
-      <ZoneField initial={latest?.zone else (locale.zone_name() else "UTC")}/>
+      <ZoneField initial={pattern?.zone else (locale.zone_name() else "UTC")}/>
+      <CrewChoices sorters={sorters} pattern={pattern}/>
       <footer>
         <button type="button" on.click={on.close()}>"Cancel"</button>
         <button class="primary">"Add to the schedule"</button>
       </footer>
     </form>
   </dialog.Dialog>
+}
+
+view CrewChoices(sorters: [Sorter], pattern: Pattern?) {
+  <fieldset name="crew_ids" class="choices">
+    <legend>"Crew"</legend>
+    for sorter in sorters {
+      <label>
+        <input
+          type="checkbox"
+          name="crew_ids"
+          value={sorter.id}
+          checked={pattern?.crew_ids.has(sorter.id) else true}
+        />
+        {sorter.name}
+      </label>
+    }
+    if sorters.is_empty() { <p class="muted">"No sorters have been invited yet."</p> }
+  </fieldset>
 }
 
 view ZoneField(initial: Str) {

@@ -3,7 +3,7 @@
 li {
   position: relative;
   display: grid;
-  grid-template-columns: 9rem 1fr auto;
+  grid-template-columns: 9rem 1fr 1fr 6rem;
   align-items: center;
   gap: 1rem;
   margin: 0;
@@ -15,4 +15,16 @@ li {
 
 li.unplanned { border-style: dashed; background: none; color: var(--muted-foreground) }
 h2 { margin: 0; font-size: 1rem }
-small { display: block }
+p { margin: 0 }
+small { display: block; color: var(--muted-foreground) }
+li > :global(.badge) { justify-self: end }
+
+/* A night's link covers its whole row. */
+a { color: inherit; text-decoration: none }
+a::after { content: ""; position: absolute; inset: 0 }
+li:has(a:hover) { border-color: var(--primary) }
+
+@media (max-width: 40rem) {
+  li { grid-template-columns: 1fr auto; gap: .25rem 1rem }
+  li > :global(.badge) { grid-area: 1 / 2 }
+}

@@ -1,6 +1,7 @@
 // A week of nights, for a supervisor to look over and plan.
 import icons { Icon }
 import time { Date }
+import ../../src/crews
 import ../../src/nights { Day }
 import ./layout { Shell }
 import ./night_parts { PhaseBadge, WeekLinks, guarantee_text, hours_text, short_date, week_text }
@@ -8,6 +9,7 @@ import ./plan_dialog { PlanDialog }
 
 view ScheduleScreen(week: Date? = none) at "/schedule" in Shell {
   live schedule = await Server.nights.schedule(week)
+  live sorters = await Server.crews.sorters()
   live free_dates =
     @schedule.days.filter(day => day.night is none and not day.is_past).map(day => day.date)
   var is_planning = false
@@ -26,17 +28,24 @@ view ScheduleScreen(week: Date? = none) at "/schedule" in Shell {
     for day in @schedule.days { <DayRow day={day}/> }
   </ul>
   if @is_planning {
-    <PlanDialog dates={@free_dates} latest={@schedule.latest} on.close={@is_planning = false}/>
+    <PlanDialog
+      dates={@free_dates}
+      pattern={@schedule.pattern}
+      sorters={@sorters}
+      on.close={@is_planning = false}
+    />
   }
 }
 
 view DayRow(day: Day) {
   <li class.unplanned={day.night is none}>
-    <h2>{short_date(day.date)}</h2>
     if day.night is some(night) {
+      <h2><a href="/schedule/{day.date}">{short_date(day.date)}</a></h2>
       <p>{hours_text(night.terms)}<small>{guarantee_text(night.terms)}</small></p>
+      <p>{day.crew_size.with_noun("sorter", "sorters")}</p>
       <PhaseBadge phase={night.phase}/>
     } else {
+      <h2>{short_date(day.date)}</h2>
       <p>"No night planned"</p>
     }
   </li>

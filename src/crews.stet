@@ -1,0 +1,52 @@
+// Who works each night.
+import calls
+import time { Date }
+import server/backend { Staff, Tx }
+import server/members { Member }
+import ./account
+import ./nights
+import ./roles
+import ./state { database, Shift, State }
+
+pub data Sorter { key id: Text, name: Text }
+
+fn can_be_on_a_crew(member: Member) -> Bool {
+  roles.with_rank(member.role) is :sorter and not member.disabled
+}
+
+export query sorters(_: Staff) -> List<Sorter> {
+  everyone = database.members().list().items.filter(can_be_on_a_crew)
+  everyone
+    .map(member => Sorter { id: member.id, name: account.name_of(database.state(), member.id) })
+    .sorted_by(sorter => sorter.name)
+}
+
+export mutation add(_: Staff, edit db: State, edit tx: Tx, date: Date, sorter_id: Text) {
+  _ = nights.found(db, date)
+  put_on(edit db, edit tx, date, sorter_id)
+}
+
+// Someone who is on the crew already keeps their shift as it is.
+pub fn put_on(edit db: State, edit tx: Tx, date: Date, sorter_id: Str) {
+  if not (tx.members.get(sorter_id) is some(member) and can_be_on_a_crew(member)) {
+    fail calls.invalid("Only a sorter whose account is in use can be put on a crew.")
+  }
+
+  if not db.shifts.has((date, sorter_id)) { db.shifts.insert((date, sorter_id), Shift {}) }
+}
+
+export mutation remove(_: Staff, edit db: State, edit tx: Tx, date: Date, sorter_id: Text) {
+  if nights.found(db, date).phase(tx.now) is not :upcoming {
+    fail calls.invalid("This night has begun, so nobody can be taken off its crew.")
+  }
+
+  db.shifts.remove((date, sorter_id))
+}
+
+// For someone who has left the hub. The shifts that they've begun stay, since those may be owed
+// pay.
+pub fn take_off_upcoming(edit db: State, edit tx: Tx, sorter_id: Str) {
+  for key in db.shifts.all_with_key(it => it.sorter, sorter_id).keys() {
+    if db.nights.get(key.0)?.phase(tx.now) == :upcoming { db.shifts.remove(key) }
+  }
+}

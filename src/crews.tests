@@ -1,0 +1,80 @@
+import test_tabs { css }
+import server/scenarios { TestClient }
+import ./account { signed_in }
+import ./helpers { march, plan_nights, wait_until }
+import ./main { play }
+import ./people { invited }
+import ./floor
+
+with scenarios
+
+fn crew_of(supervisor: TestClient, day: Int) -> List<Text> {
+  supervisor.send(Server.floor.night(march(day))).crew.map(member => member.name).sorted()
+}
+
+test "only a sorter whose account is in use is put on a crew" {
+  play(() => {
+    (boss, (_, sue_id), (_, bo_id)) =
+      (signed_in("admin"), invited("sue", :supervisor), invited("bo"))
+    boss.send(Server.people.set_disabled(bo_id, true))
+    plan_nights(boss, [1])
+    for id in [sue_id, bo_id, "nobody"] {
+      expect boss.send(Server.crews.add(march(1), id)) fails e
+        and e.message.contains("Only a sorter")
+    }
+
+    expect boss.send(Server.crews.sorters()).is_empty()
+  })
+}
+
+test "once a night has begun, someone can be added to it but not taken off" {
+  play(() => {
+    (boss, (_, ann_id), (_, bo_id)) = (signed_in("admin"), invited("ann"), invited("bo"))
+    plan_nights(boss, [1], [ann_id])
+    wait_until(1, "22:00")
+    expect boss.send(Server.crews.remove(march(1), ann_id)) fails e
+      and e.message.contains("has begun")
+    boss.send(Server.crews.add(march(1), bo_id))
+    expect crew_of(boss, 1) == ["ann", "bo"]
+  })
+}
+
+test "a disabled sorter comes off the nights that haven't begun" {
+  play(() => {
+    (boss, (_, ann_id)) = (signed_in("admin"), invited("ann"))
+    plan_nights(boss, [1, 2], [ann_id])
+    wait_until(1, "23:00")
+    boss.send(Server.people.set_disabled(ann_id, true))
+    expect crew_of(boss, 1) == ["ann"] and crew_of(boss, 2) == []
+  })
+}
+
+test "so does one whose invitation is withdrawn, and their name stays on the rest" {
+  play(() => {
+    boss = signed_in("admin")
+    boss.send(Server.people.invite("cy", "cy@example.com", :sorter))
+    cy_id = boss.send(Server.crews.sorters())[0].id
+    plan_nights(boss, [1, 2], [cy_id])
+    wait_until(1, "23:00")
+    boss.send(Server.people.withdraw(cy_id))
+    expect crew_of(boss, 1) == ["cy"] and crew_of(boss, 2) == []
+  })
+}
+
+test "a supervisor picks a week's crew, and then changes one night's" with test_tabs {
+  play(() => {
+    _ = (invited("ann"), invited("bo"), invited("cy"))
+    boss = signed_in("admin")
+    tab = boss.open_tab("/schedule")
+    tab.click("Plan nights")
+    tab.click("cy")
+    tab.click("Add to the schedule")
+    expect tab.count(css(".week li", showing: "2 sorters")) == 5
+
+    tab.click("Tue, Mar 2")
+    tab.click("Take ann off the crew")
+    tab.click("Add to the crew")
+    tab.click("cy")
+    expect crew_of(boss, 1) == ["ann", "bo"] and crew_of(boss, 2) == ["bo", "cy"]
+  })
+}
