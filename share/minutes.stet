@@ -1,6 +1,9 @@
 // Lengths of time. Everything here is paid by the whole minute.
 
 pub const longest_night = 14 * 60
+pub const longest_sheet = 16 * 60
+
+pub type Worked = Int where 0 <= it <= longest_sheet
 
 pub type Guarantee = Int
   where 0 <= it <= longest_night and it % 15 == 0, "Choose a guarantee in quarter hours."
