@@ -1,8 +1,26 @@
 // Who may see and change which shifts. Queries and mutations get those rows from here, and don't
 // test the caller themselves. A function that takes `Staff` can only be called for a supervisor.
+import calls
 import time { Date }
-import server/backend { Staff }
+import server/backend { Staff, User }
 import ./state { Shift, State }
+
+// ## A sorter's own shifts
+
+pub fn own_shift(db: State, user: User, date: Date) -> Shift {
+  db.shifts.get((date, user.id)) else fail calls.not_found("You aren't on the crew for that night.")
+}
+
+// Earliest first.
+pub fn own_shifts(db: State, user: User, since: Date) -> List<(Date, Shift)> {
+  db.shifts
+    .all_with_key(it => it.sorter, user.id)
+    .from(since)
+    .to_list()
+    .map(((key, shift)) => (key.0, shift))
+}
+
+// ## Supervisors
 
 // Everyone's shifts on one night, with their sorters' ids.
 pub fn crew(db: State, _supervisor: Staff, date: Date) -> List<(Text, Shift)> {

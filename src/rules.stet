@@ -42,3 +42,12 @@ pub fn shifts_have_nights(before: State, after: State) -> Bool {
       (date, _, night) => night is not none or after.shifts.count_under(date) == 0,
     )
 }
+
+// ## Volunteering and leaving
+
+pub fn ticks_are_own(before: State, after: State, tx: Tx) -> Bool {
+  after.shifts.all_changes(before.shifts, (key, old_shift, new_shift) => {
+    shift = new_shift else return true
+    key.1 == tx.user_id or shift.volunteered_at == old_shift?.volunteered_at
+  })
+}

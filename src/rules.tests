@@ -13,10 +13,12 @@ fn monday_night(guarantee: Int = 240) -> Night {
 
 const anns = (march(1), Text("ann"))
 
-fn planned() -> State {
+fn planned() -> State { with_shift(Shift {}) }
+
+fn with_shift(shift: Shift) -> State {
   var db = State {}
   db.nights.insert(march(1), monday_night())
-  db.shifts.insert(anns, Shift {})
+  db.shifts.insert(anns, shift)
   db
 }
 
@@ -66,4 +68,13 @@ test "every shift has its night" {
   rule = "every shift has its night"
   expect broken(planned(), "sue", "12:00", db => db.shifts.put((march(2), "bo"), Shift {})) == rule
   expect broken(planned(), "sue", "12:00", db => db.nights.remove(march(1))) == rule
+}
+
+test "only a sorter marks themselves as a volunteer, or withdraws" {
+  rule = "only a sorter marks themselves as a volunteer, or withdraws"
+  (other, ticked) = (each("sue", "bo"), Shift { volunteered_at: at("12:00") })
+  expect broken(planned(), "ann", "12:00", db => db.shifts.put(anns, ticked)) == ""
+  expect broken(planned(), other, "12:00", db => db.shifts.put(anns, ticked)) == rule
+  expect broken(with_shift(ticked), other, "13:00", db => db.shifts.put(anns, Shift {})) == rule
+  expect broken(planned(), "sue", "12:00", db => db.shifts.put((march(1), "bo"), ticked)) == rule
 }

@@ -21,8 +21,10 @@ pub fn Night.phase(self, now: Moment) -> Phase {
   if now < @starts { :upcoming } else if now < @ends { :under_way } else { :over }
 }
 
-// One sorter's place on one night's crew.
-pub data Shift {}
+// One sorter's place on one night's crew. It has `volunteered_at` while they'd like to leave early.
+pub data Shift { volunteered_at: Moment? = none }
+
+pub fn Shift.is_volunteer(self) -> Bool { @volunteered_at is not none }
 
 // The night's date, and the sorter's id.
 pub type ShiftKey = (Date, Text)
@@ -86,6 +88,12 @@ pub State is saved_state.Stored {
       rules.crews_are_kept(before, after, tx),
     )
     proved require crews
+
+    ticks = tx.keeps_rule(
+      "only a sorter marks themselves as a volunteer, or withdraws",
+      rules.ticks_are_own(before, after, tx),
+    )
+    proved require ticks
   }
 
   // These hold of all the rows, so a new release also tests them on the rows that it starts with.

@@ -6,6 +6,7 @@ import ../../src/account
 import ./layout { Layout, Shell }
 import ./account_screen
 import ./board_screen
+import ./my_shifts_screen
 import ./people_screen
 import ./reset_screens
 import ./schedule_screen
@@ -32,6 +33,6 @@ view Home() at "/" in Shell {
   live me = await Server.account.me()
 
   task start {
-    router.replace(if @me.is_supervisor { "/tonight" } else { "/account" })
+    router.replace(if @me.is_supervisor { "/tonight" } else { "/shifts" })
   }
 }

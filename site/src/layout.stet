@@ -38,6 +38,8 @@ pub view Shell(children: view()) in Layout {
           <NavLink section="tonight"><Icon name={icons.moon}/>"Tonight"</NavLink>
           <NavLink section="schedule"><Icon name={icons.calendar_days}/>"Schedule"</NavLink>
           <NavLink section="people"><Icon name={icons.users}/>"People"</NavLink>
+        } else {
+          <NavLink section="shifts"><Icon name={icons.moon}/>"My shifts"</NavLink>
         }
       </nav>
       <div class="row">

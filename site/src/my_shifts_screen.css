@@ -1,0 +1,22 @@
+.next {
+  display: grid;
+  grid-template-columns: repeat(auto-fit, minmax(min(20rem, 100%), 1fr));
+  align-items: center;
+  gap: 1.25rem 2rem;
+  padding: clamp(1.25rem, 3vw, 2.25rem);
+  border-radius: calc(var(--radius) * 2);
+  background: linear-gradient(135deg, var(--night), #2b3487);
+  color: white;
+}
+
+.next h2 { margin: .25rem 0; font-size: 1.9rem }
+.next p { margin: 0; color: #cdd3f5 }
+.next .when { color: var(--lamp); font-weight: 600 }
+
+.choice { display: grid; gap: .5rem; padding: 1.25rem; border-radius: var(--radius); background: #ffffff14 }
+.choice label { font-size: 1.2rem; font-weight: 600 }
+.choice input { width: 1.5rem; height: 1.5rem }
+.choice [role=status] { color: var(--lamp); font-size: 1rem; font-weight: 600 }
+
+.tick label { align-items: center; cursor: pointer }
+.later .tick { flex: none; width: 8.5rem }

@@ -1,0 +1,86 @@
+// A sorter's first screen, where they tick the nights that they'd like to leave early.
+import icons { Icon }
+import locale
+import ../../share/minutes
+import ../../src/shifts { OwnShift }
+import ./layout { Shell }
+import ./night_parts { guarantee_text, hours_text, short_date }
+
+view MyShiftsScreen() at "/shifts" in Shell {
+  live ahead = await Server.shifts.ahead()
+
+  <title>"My shifts"</title>
+  <h1>"My shifts"</h1>
+  if @ahead.first() is some(next) {
+    <NextShift key={next.date} shift={next}/>
+  } else {
+    <div class="empty">
+      <Icon name={icons.moon_star}/>
+      <p>"You have no shifts coming up. They'll appear here when your supervisor plans them."</p>
+    </div>
+  }
+  if @ahead.size > 1 {
+    <section>
+      <h2>"After that"</h2>
+      <ul class="list later">
+        for shift in @ahead[1..] { <LaterShift shift={shift}/> }
+      </ul>
+    </section>
+  }
+}
+
+view NextShift(shift: OwnShift) {
+  live guarantee = minutes.text(shift.night.terms.guarantee)
+
+  <article class="next dark">
+    <div>
+      <p class="when">
+        if shift.night.phase is :under_way { "Under way" } else { "Next shift" }
+      </p>
+      <h2>"{locale.date(shift.date, :weekday)}, {locale.date(shift.date, :month_and_day)}"</h2>
+      <p>"{hours_text(shift.night.terms)} · {guarantee_text(shift.night.terms)}"</p>
+    </div>
+    <div class="choice">
+      <Tick shift={shift}>"I'd like to leave early"</Tick>
+      <p>
+        if shift.is_volunteer {
+          "If you're released, you're paid only for the minutes that you've worked. You can untick until then."
+        } else {
+          "You're paid for at least {@guarantee}, even if you're sent home. A volunteer who is released gives that up."
+        }
+      </p>
+    </div>
+  </article>
+}
+
+view LaterShift(shift: OwnShift) {
+  <li>
+    <div>
+      <strong>{short_date(shift.date)}</strong>
+      <small>"{hours_text(shift.night.terms)} · {guarantee_text(shift.night.terms)}"</small>
+    </div>
+    <Tick shift={shift}>
+      "Leave early"<span class="sr-only">" on {short_date(shift.date)}"</span>
+    </Tick>
+  </li>
+}
+
+// The box follows the finger at once, but someone who has withdrawn needs to know when that counts.
+view Tick(shift: OwnShift, children: view()) {
+  live being_saved = Server.shifts.set_volunteer.pending_for(shift.date)?.is_volunteer
+
+  <div class="tick">
+    <label>
+      <input
+        type="checkbox"
+        checked={@being_saved else shift.is_volunteer}
+        disabled={not shift.may_tick}
+        on.change={Server.shifts.set_volunteer(shift.date, checked)}
+      />
+      <span>children()</span>
+    </label>
+    <small role="status">
+      if @being_saved is not none { "Not saved yet…" }
+    </small>
+  </div>
+}

@@ -1,0 +1,48 @@
+// A sorter's own shifts, and ticking the ones that they'd like to leave early.
+import calls
+import time { Date }
+import server/backend { Now, User }
+import ./access
+import ./nights
+import ./nights { ShownNight }
+import ./state { Night, Shift, State }
+
+pub data OwnShift { key date: Date, night: ShownNight, is_volunteer: Bool, may_tick: Bool }
+
+// The shifts that haven't ended, soonest first.
+export query ahead(user: User, db: State, now: Now) -> List<OwnShift> {
+  access.own_shifts(db, user, since: nights.working_date(db, now))
+    .map(((date, shift)) => own_shift(db, now, date, shift))
+    .filter(shift => shift.night.phase is not :over)
+}
+
+fn own_shift(db: State, now: Moment, date: Date, shift: Shift) -> OwnShift {
+  night = nights.found(db, date)
+  OwnShift {
+    date,
+    night: nights.shown(date, night, now),
+    is_volunteer: shift.is_volunteer(),
+    may_tick: tick_refusal(night, now) is none,
+  }
+}
+
+fn tick_refusal(night: Night, now: Moment) -> Str? {
+  if night.phase(now) is :over { return "That night is over." }
+  none
+}
+
+// There's no parameter for whose shift it is, since it can only be the caller's.
+export mutation set_volunteer(
+  user: User,
+  edit db: State,
+  now: Now,
+  date: Date,
+  is_volunteer: Bool,
+) {
+  shift = access.own_shift(db, user, date)
+  if is_volunteer == shift.is_volunteer() { return }
+  if tick_refusal(nights.found(db, date), now) is some(reason) { fail calls.invalid(reason) }
+
+  volunteered_at: Moment? = if is_volunteer { now } else { none }
+  db.shifts.put((date, user.id), Shift { ..shift, volunteered_at })
+}

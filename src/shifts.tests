@@ -1,0 +1,74 @@
+import test_tabs { css }
+import server/scenarios { kill, start, wait }
+import ./account { signed_in }
+import ./crews
+import ./helpers { march, plan_nights, wait_until }
+import ./main { play }
+import ./people { invited }
+
+with scenarios
+
+test "a tick is only ever on the caller's own shift" {
+  play(() => {
+    (boss, (ann, ann_id), (bo, bo_id)) = (signed_in("admin"), invited("ann"), invited("bo"))
+    plan_nights(boss, [1], [ann_id, bo_id])
+    ann.send(Server.shifts.set_volunteer(march(1), true))
+    expect boss.send(Server.shifts.set_volunteer(march(1), true)) fails e
+      and e.message == "You aren't on the crew for that night."
+    kill()
+    start([])
+    expect ann.send(Server.shifts.ahead())[0].is_volunteer
+    expect not bo.send(Server.shifts.ahead())[0].is_volunteer
+  })
+}
+
+test "a sorter can tick during the night, but not once it's over" {
+  play(() => {
+    (ann, ann_id) = invited("ann")
+    plan_nights(signed_in("admin"), [1], [ann_id])
+    wait_until(2, "03:59")
+    ann.send(Server.shifts.set_volunteer(march(1), true))
+    wait_until(2, "04:00")
+    expect ann.send(Server.shifts.set_volunteer(march(1), false)) fails e
+      and e.message == "That night is over."
+    expect ann.send(Server.shifts.ahead()).is_empty()
+  })
+}
+
+test "adding someone to a crew twice doesn't clear their tick" {
+  play(() => {
+    (boss, (ann, ann_id)) = (signed_in("admin"), invited("ann"))
+    plan_nights(boss, [1], [ann_id, ann_id])
+    ann.send(Server.shifts.set_volunteer(march(1), true))
+    boss.send(Server.crews.add(march(1), ann_id))
+    expect ann.send(Server.shifts.ahead())[0].is_volunteer
+  })
+}
+
+test "a sorter sees just their own nights, and ticks the ones that they'd leave" with test_tabs {
+  play(() => {
+    (boss, (ann, ann_id)) = (signed_in("admin"), invited("ann"))
+    plan_nights(boss, [1, 3, 4], [ann_id])
+    plan_nights(boss, [2])
+    tab = ann.open_tab("/")
+    expect tab.has_text(css(".next"), "Monday, Mar 1") and tab.has_text(css(".next"), "at least 4h")
+    expect tab.texts(css(".later strong")) == ["Wed, Mar 3", "Thu, Mar 4"]
+    tab.click("I'd like to leave early")
+    tab.click("Leave early on Thu, Mar 4")
+    expect ann.send(Server.shifts.ahead()).map(shift => shift.is_volunteer) == [true, false, true]
+  })
+}
+
+test "a withdrawal that can't reach the server says so, and the tick comes back" with test_tabs {
+  play(() => {
+    (ann, ann_id) = invited("ann")
+    plan_nights(signed_in("admin"), [1], [ann_id])
+    tab = ann.open_tab("/")
+    tab.click("I'd like to leave early")
+    tab.set_network(:offline)
+    tab.click("I'd like to leave early")
+    expect tab.is_visible("Not saved yet…")
+    wait(1m)
+    expect tab.is_checked("I'd like to leave early")
+  })
+}
