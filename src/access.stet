@@ -26,3 +26,13 @@ pub fn own_shifts(db: State, user: User, since: Date) -> List<(Date, Shift)> {
 pub fn crew(db: State, _supervisor: Staff, date: Date) -> List<(Text, Shift)> {
   db.shifts.all().under(date).to_list().map(((key, shift)) => (key.1, shift))
 }
+
+// A sorter who is promoted still has their shifts, and another supervisor has to decide on those.
+pub fn shift_to_decide(db: State, supervisor: Staff, date: Date, sorter_id: Str) -> Shift {
+  if sorter_id == supervisor.id {
+    fail calls.forbidden("Another supervisor has to decide on your own shift.")
+  }
+
+  db.shifts.get((date, sorter_id))
+    else fail calls.not_found("They aren't on the crew for that night.")
+}

@@ -1,7 +1,11 @@
 // What the scenes share. A scene starts on Monday, March 1, 2027, just after 09:00 UTC.
 import time { Date, TimeOfDay }
 import server/scenarios { TestClient, wait }
+import ./account { signed_in }
+import ./exits { Pick }
 import ./nights { Terms }
+import ./people { invited }
+import ./shifts
 
 pub fn march(day: Int) -> Date { Date.of(2027, 3, day) else panic("March has no such day") }
 
@@ -17,4 +21,34 @@ pub fn wait_until(day: Int, time: Str) { wait(march(day).at(clock(time)) - Clock
 // Plans those nights of March, from 22:00 to 04:00 UTC with four hours guaranteed.
 pub fn plan_nights(supervisor: TestClient, days: [Int], crew_ids: [Text] = []) {
   supervisor.send(Server.nights.plan(days.map(march), terms(), "UTC", crew_ids))
+}
+
+pub data TestSorter { client: TestClient, id: Text }
+
+// Invites these sorters, and puts them all on the nights of `days`. Returns them with the admin.
+pub fn hub(names: [Str], days: [Int] = [1]) -> (TestClient, List<TestSorter>) {
+  sorters = names.map(name => {
+    (client, id) = invited(name)
+    TestSorter { client, id }
+  })
+
+  boss = signed_in("admin")
+  plan_nights(boss, days, sorters.map(sorter => sorter.id))
+  (boss, sorters)
+}
+
+// They volunteer in this order, a second apart.
+pub fn tick(sorters: [TestSorter], day: Int = 1) {
+  for sorter in sorters {
+    sorter.client.send(Server.shifts.set_volunteer(march(day), true))
+    wait(1s)
+  }
+}
+
+pub fn release(sorter: TestSorter) -> Pick {
+  Pick { sorter_id: sorter.id, way: :release, was_volunteer: true }
+}
+
+pub fn send_home(sorter: TestSorter) -> Pick {
+  Pick { sorter_id: sorter.id, way: :send_home, was_volunteer: false }
 }

@@ -3,6 +3,7 @@ import server/backend
 import server/http
 import ./account
 import ./account_mail
+import ./exits
 import ./floor
 import ./crews
 import ./nights
@@ -21,6 +22,7 @@ pub fn config() -> http.Config {
 // A file's add_routes serves its queries and mutations.
 pub fn add(edit router: backend.Router) {
   account.add_routes(edit router)
+  exits.add_routes(edit router)
   floor.add_routes(edit router)
   crews.add_routes(edit router)
   nights.add_routes(edit router)

@@ -51,3 +51,30 @@ pub fn ticks_are_own(before: State, after: State, tx: Tx) -> Bool {
     key.1 == tx.user_id or shift.volunteered_at == old_shift?.volunteered_at
   })
 }
+
+// They have to be a volunteer both before and after, so a change can't tick and release in one go.
+pub fn only_volunteers_are_released(before: State, after: State) -> Bool {
+  after.shifts.all_changes(before.shifts, (_, old_shift, new_shift) => {
+    new_shift?.exit?.kind != :released
+      or (old_shift?.volunteered_at is not none and new_shift?.volunteered_at is not none)
+  })
+}
+
+pub fn exits_are_by_supervisors(before: State, after: State, tx: Tx) -> Bool {
+  after.shifts.all_changes(before.shifts, (key, old_shift, new_shift) => {
+    shift = new_shift else return true
+    if shift.exit == old_shift?.exit { return true }
+    is_by_supervisor(tx)
+      and key.1 != tx.user_id
+      and (shift.exit is none
+        or (before.nights.get(key.0) is some(night) and night.starts <= tx.now))
+  })
+}
+
+pub fn early_finishes_stand(before: State, after: State, tx: Tx) -> Bool {
+  after.shifts.all_changes(before.shifts, (_, old_shift, new_shift) => {
+    exit = old_shift?.exit else return true
+    shift = new_shift else return true  // `crews_are_kept` covers a shift that's removed.
+    exit.kind is :absent or shift.exit == exit or (shift.exit is none and tx.now <= exit.at + 10m)
+  })
+}

@@ -2,7 +2,7 @@
 // rule were weakened or removed.
 import server/saved_state
 import ./helpers { clock, march }
-import ./state { Night, Shift }
+import ./state { Exit, ExitKind, Night, Shift }
 
 // Monday's night runs from 16:00 to 22:00, with four hours guaranteed.
 fn at(time: Str) -> Moment { march(1).at(clock(time)) }
@@ -77,4 +77,46 @@ test "only a sorter marks themselves as a volunteer, or withdraws" {
   expect broken(planned(), other, "12:00", db => db.shifts.put(anns, ticked)) == rule
   expect broken(with_shift(ticked), other, "13:00", db => db.shifts.put(anns, Shift {})) == rule
   expect broken(planned(), "sue", "12:00", db => db.shifts.put((march(1), "bo"), ticked)) == rule
+}
+
+fn volunteer() -> Shift { Shift { volunteered_at: at("12:00") } }
+
+fn after_exit(shift: Shift, kind: ExitKind) -> Shift {
+  Shift { ..shift, exit: Exit { kind, at: at("17:00") } }
+}
+
+// Returns the rule that's broken by changing Ann's shift from one thing to another.
+fn broken_by_shift(from: Shift, to: Shift, user_id: Str, time: Str) -> Text {
+  broken(with_shift(from), user_id, time, db => db.shifts.put(anns, to))
+}
+
+test "only a volunteer is released" {
+  (rule, released) = ("only a volunteer is released", after_exit(volunteer(), :released))
+  expect broken_by_shift(volunteer(), released, "sue", "17:00") == ""
+  expect broken_by_shift(Shift {}, after_exit(Shift {}, :released), "sue", "17:00") == rule
+  expect broken_by_shift(released, after_exit(Shift {}, :released), "ann", "17:00") == rule
+}
+
+test "only a supervisor lets someone go, once their night has begun" {
+  rule = "only a supervisor lets someone go, once their night has begun"
+  gone = after_exit(Shift {}, each(:sent_home, :absent))
+  expect broken_by_shift(Shift {}, gone, "sue", "16:00") == ""
+  expect broken_by_shift(Shift {}, gone, "sue", "15:59") == rule
+  expect broken_by_shift(Shift {}, gone, each("ann", "bo"), "17:00") == rule
+  expect broken_by_shift(gone, Shift {}, "ann", "17:01") == rule
+  expect broken(planned(), "sue", "17:00", db => db.shifts.put((march(1), "sue"), gone)) == rule
+}
+
+test "an early finish stands, unless it's undone within 10 minutes" {
+  rule = "an early finish stands, unless it's undone within 10 minutes"
+  sent_home = after_exit(volunteer(), :sent_home)
+  expect broken_by_shift(sent_home, volunteer(), "sue", "17:10") == ""
+  expect broken_by_shift(sent_home, volunteer(), "sue", "17:11") == rule
+  expect broken_by_shift(
+    sent_home,
+    after_exit(volunteer(), each(:released, :absent)),
+    "sue",
+    "17:01",
+  ) == rule
+  expect broken_by_shift(after_exit(Shift {}, :absent), Shift {}, "sue", "23:00") == ""
 }

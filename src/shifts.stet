@@ -3,11 +3,19 @@ import calls
 import time { Date }
 import server/backend { Now, User }
 import ./access
+import ./exits
+import ./exits { ShownExit }
 import ./nights
 import ./nights { ShownNight }
 import ./state { Night, Shift, State }
 
-pub data OwnShift { key date: Date, night: ShownNight, is_volunteer: Bool, may_tick: Bool }
+pub data OwnShift {
+  key date: Date,
+  night: ShownNight,
+  is_volunteer: Bool,
+  may_tick: Bool,
+  exit: ShownExit?,
+}
 
 // The shifts that haven't ended, soonest first.
 export query ahead(user: User, db: State, now: Now) -> List<OwnShift> {
@@ -22,11 +30,13 @@ fn own_shift(db: State, now: Moment, date: Date, shift: Shift) -> OwnShift {
     date,
     night: nights.shown(date, night, now),
     is_volunteer: shift.is_volunteer(),
-    may_tick: tick_refusal(night, now) is none,
+    may_tick: tick_refusal(night, shift, now) is none,
+    exit: shift.exit.map(exit => exits.shown(night, exit)),
   }
 }
 
-fn tick_refusal(night: Night, now: Moment) -> Str? {
+fn tick_refusal(night: Night, shift: Shift, now: Moment) -> Text? {
+  if shift.exit is some(exit) { return "You've already been {exit.kind.words()}." }
   if night.phase(now) is :over { return "That night is over." }
   none
 }
@@ -41,7 +51,7 @@ export mutation set_volunteer(
 ) {
   shift = access.own_shift(db, user, date)
   if is_volunteer == shift.is_volunteer() { return }
-  if tick_refusal(nights.found(db, date), now) is some(reason) { fail calls.invalid(reason) }
+  if tick_refusal(nights.found(db, date), shift, now) is some(reason) { fail calls.invalid(reason) }
 
   volunteered_at: Moment? = if is_volunteer { now } else { none }
   db.shifts.put((date, user.id), Shift { ..shift, volunteered_at })

@@ -21,8 +21,19 @@ pub fn Night.phase(self, now: Moment) -> Phase {
   if now < @starts { :upcoming } else if now < @ends { :under_way } else { :over }
 }
 
+pub type ExitKind = released | sent_home | absent
+
+pub table ExitKind.words(self) -> Str {
+  :released  => "released"
+  :sent_home => "sent home"
+  :absent    => "marked absent"
+}
+
+// A supervisor's record that someone is no longer at work.
+pub data Exit { kind: ExitKind, at: Moment }
+
 // One sorter's place on one night's crew. It has `volunteered_at` while they'd like to leave early.
-pub data Shift { volunteered_at: Moment? = none }
+pub data Shift { volunteered_at: Moment? = none, exit: Exit? = none }
 
 pub fn Shift.is_volunteer(self) -> Bool { @volunteered_at is not none }
 
@@ -94,6 +105,24 @@ pub State is saved_state.Stored {
       rules.ticks_are_own(before, after, tx),
     )
     proved require ticks
+
+    releases = tx.keeps_rule(
+      "only a volunteer is released",
+      rules.only_volunteers_are_released(before, after),
+    )
+    proved require releases
+
+    exits = tx.keeps_rule(
+      "only a supervisor lets someone go, once their night has begun",
+      rules.exits_are_by_supervisors(before, after, tx),
+    )
+    proved require exits
+
+    finishes = tx.keeps_rule(
+      "an early finish stands, unless it's undone within 10 minutes",
+      rules.early_finishes_stand(before, after, tx),
+    )
+    proved require finishes
   }
 
   // These hold of all the rows, so a new release also tests them on the rows that it starts with.

@@ -1,0 +1,105 @@
+// Releasing volunteers, sending people home and marking absences, and undoing those.
+import calls { Seen }
+import time { Date, TimeOfDay }
+import server/backend { Staff, Tx }
+import ../share/line { Way }
+import ./access
+import ./account
+import ./nights
+import ./state { Exit, ExitKind, Night, Shift, State }
+import ./wall_clock
+
+// One of the people whom a supervisor has chosen. `was_volunteer` is what their screen showed.
+pub data Pick { sorter_id: Text, way: Way, was_volunteer: Bool }
+
+// `at` tells an exit from a later one of the same kind, so an old screen can't undo the wrong one.
+pub data ShownExit { kind: ExitKind, at: Moment, time: TimeOfDay }
+
+pub fn shown(night: Night, exit: Exit) -> ShownExit {
+  ShownExit {
+    kind: exit.kind,
+    at: exit.at,
+    time: wall_clock.reading_at(wall_clock.of(night), exit.at),
+  }
+}
+
+// A refusal undoes the whole change, so the group goes together or not at all.
+export mutation let_go(staff: Staff, edit db: State, edit tx: Tx, date: Date, picks: List<Pick>) {
+  match nights.found(db, date).phase(tx.now) {
+    :upcoming => fail calls.invalid("That night hasn't begun.")
+    :over => fail calls.invalid("That night is over.")
+    :under_way => {}
+  }
+
+  for pick in picks {
+    shift = still_at_work(db, staff, date, pick.sorter_id)
+    kind = exit_for(pick, shift, account.name_of(db, pick.sorter_id))
+    db.shifts.put((date, pick.sorter_id), Shift { ..shift, exit: Exit { kind, at: tx.now } })
+  }
+}
+
+// The supervisor's screen may be out of date, so this goes by the sorter's tick as it is now.
+fn exit_for(pick: Pick, shift: Shift, name: Str) -> ExitKind {
+  claim if pick.way is :release { succeeds == shift.is_volunteer() }
+  claim if succeeds {
+    result == (if pick.way is :release { ExitKind.released } else { ExitKind.sent_home })
+  }
+
+  match (pick.way, shift.is_volunteer()) {
+    (:release, true) => :released
+    (:release, false) if pick.was_volunteer =>
+      fail calls.invalid("{name} has withdrawn, and can't be released. Nobody was let go.")
+    (:release, false) => fail calls.invalid("{name} hasn't volunteered, and can't be released.")
+    (:send_home, true) if not pick.was_volunteer =>
+      fail calls.invalid("{name} has just volunteered, and could be released. Nobody was let go.")
+    (:send_home, _) => :sent_home
+  }
+}
+
+fn still_at_work(db: State, staff: Staff, date: Date, sorter_id: Str) -> Shift {
+  shift = access.shift_to_decide(db, staff, date, sorter_id)
+  if shift.exit is some(exit) {
+    fail calls.invalid(
+      "{account.name_of(db, sorter_id)} has already been {exit.kind.words()}. Nothing was changed."
+    )
+  }
+
+  shift
+}
+
+export mutation mark_absent(
+  staff: Staff,
+  edit db: State,
+  edit tx: Tx,
+  date: Date,
+  sorter_id: Text,
+) {
+  if nights.found(db, date).phase(tx.now) is :upcoming {
+    fail calls.invalid("That night hasn't begun.")
+  }
+
+  shift = still_at_work(db, staff, date, sorter_id)
+  db.shifts.put((date, sorter_id), Shift { ..shift, exit: Exit { kind: :absent, at: tx.now } })
+}
+
+export mutation undo(
+  staff: Staff,
+  edit db: State,
+  edit tx: Tx,
+  date: Date,
+  sorter_id: Text,
+  seen: Seen<ShownExit>,
+) {
+  shift = access.shift_to_decide(db, staff, date, sorter_id)
+  exit = shift.exit else fail calls.invalid("That has been undone already.")
+  seen.check_unchanged(shown(nights.found(db, date), exit))
+  if not can_undo(exit, tx.now) {
+    fail calls.invalid("That was more than 10 minutes ago, so it stands.")
+  }
+
+  db.shifts.put((date, sorter_id), Shift { ..shift, exit: none })
+}
+
+// Someone who has gone home has done so on the terms that they were given. But someone who was
+// marked absent may turn up, or turn out to have been there.
+pub fn can_undo(exit: Exit, now: Moment) -> Bool { exit.kind is :absent or now <= exit.at + 10m }
