@@ -57,7 +57,7 @@ The brief is silent on these. Each says what the app does until the owner decide
 - A sorter can tick or untick until they've left or the night has ended. Ticking again counts as a
   new tick.
 - If there are too few volunteers, the app suggests sending home whoever was last sent home longest
-  ago. Only a release uses up a volunteer's turn.
+  ago. Any tie that's left goes by name. Only a release uses up a volunteer's turn.
 - The supervisor may choose other people than those suggested. A group goes all together or not at all.
 - The cost that's shown assumes that everyone started on time and leaves now.
 - Someone who's marked absent has no sheet and no pay, until a supervisor undoes that.

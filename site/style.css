@@ -6,12 +6,21 @@
 :root {
   --night: #141a3a;
   --lamp: #ffc94d;
+
+  /* Volunteering is always teal, and being sent home is always amber. */
+  --released: light-dark(#0b6e66, #5fd8c9);
+  --released-tint: light-dark(#dcf5f1, #11332f);
+  --sent-home: light-dark(#8f4d00, #ffc266);
+  --sent-home-tint: light-dark(#ffefd2, #3d2a0b);
 }
 
 .shell > header { background: var(--night) }
 .brand svg { color: var(--lamp) }
 .me { display: flex; align-items: center; gap: .5rem; color: inherit; text-decoration: none }
 .week-links { --gap: .25rem }
+
+.badge.released { background: var(--released-tint); color: var(--released) }
+.badge.sent_home { background: var(--sent-home-tint); color: var(--sent-home) }
 
 /* Forms */
 

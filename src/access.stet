@@ -4,6 +4,7 @@ import calls
 import time { Date }
 import server/backend { Staff, User }
 import ./state { Shift, State }
+import ./turns
 
 // ## A sorter's own shifts
 
@@ -20,11 +21,22 @@ pub fn own_shifts(db: State, user: User, since: Date) -> List<(Date, Shift)> {
     .map(((key, shift)) => (key.0, shift))
 }
 
+// All that a sorter learns about the rest of the crew is their own place among its volunteers,
+// counting from 1, and how many of those there are.
+pub fn place_in_line(db: State, user: User, date: Date) -> (Int, Int)? {
+  volunteers = turns.line_of(db, whole_crew(db, date).filter(((_, shift)) => shift.is_volunteer()))
+  ((try volunteers.find_where(sorter => sorter.id == user.id)) + 1, volunteers.size)
+}
+
+fn whole_crew(db: State, date: Date) -> List<(Text, Shift)> {
+  db.shifts.all().under(date).to_list().map(((key, shift)) => (key.1, shift))
+}
+
 // ## Supervisors
 
 // Everyone's shifts on one night, with their sorters' ids.
 pub fn crew(db: State, _supervisor: Staff, date: Date) -> List<(Text, Shift)> {
-  db.shifts.all().under(date).to_list().map(((key, shift)) => (key.1, shift))
+  whole_crew(db, date)
 }
 
 // A sorter who is promoted still has their shifts, and another supervisor has to decide on those.

@@ -9,7 +9,7 @@ import ./floor
 with scenarios
 
 fn crew_of(supervisor: TestClient, day: Int) -> List<Text> {
-  supervisor.send(Server.floor.night(march(day))).crew.map(member => member.name).sorted()
+  supervisor.send(Server.floor.night(march(day))).at_work.map(row => row.sorter.name).sorted()
 }
 
 test "only a sorter whose account is in use is put on a crew" {

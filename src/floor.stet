@@ -1,15 +1,34 @@
-// One night as its supervisor sees it.
-import time { Date }
+// One night as its supervisor sees it: who is still at work, whose turn it is, and who has gone.
+import time { Date, TimeOfDay }
 import server/backend { Now, Staff }
+import ../share/line { Waiting }
+import ../share/minutes
+import ../share/minutes { Worked }
+import ../share/pay
+import ../share/pay { Pay }
 import ./access
 import ./account
+import ./exits
+import ./exits { ShownExit }
 import ./nights
 import ./nights { ShownNight }
-import ./state { State }
+import ./state { Exit, Night, State }
+import ./turns
+import ./wall_clock
 
-pub data CrewMember { key id: Text, name: Text }
+pub data AtWork { sorter: Waiting, last_turn_on: Date? }
 
-pub data Board { night: ShownNight, crew: List<CrewMember> }
+// `pay` assumes that they started on time, and left when they were told to.
+pub data Gone { key id: Text, name: Text, exit: ShownExit, may_undo: Bool, pay: Pay }
+
+// `at_work` is in turn. `guarantee_ends` is when those who started on time have worked it off.
+pub data Board {
+  night: ShownNight,
+  minutes_in: Worked,
+  guarantee_ends: TimeOfDay,
+  at_work: List<AtWork>,
+  gone: List<Gone>,
+}
 
 export query night(staff: Staff, db: State, now: Now, date: Date) -> Board {
   board_for(db, staff, now, date)
@@ -21,10 +40,40 @@ export query tonight(staff: Staff, db: State, now: Now) -> Board? {
 }
 
 fn board_for(db: State, staff: Staff, now: Moment, date: Date) -> Board {
-  crew =
-    access.crew(db, staff, date).map(((id, _)) => CrewMember { id, name: account.name_of(db, id) })
+  (saved, crew) = (nights.found(db, date), access.crew(db, staff, date))
+  gone =
+    crew.filter_map(((id, shift)) => shift.exit.map(exit => gone_row(db, saved, now, id, exit)))
   Board {
-    night: nights.shown(date, nights.found(db, date), now),
-    crew: crew.sorted_by(member => member.name),
+    night: nights.shown(date, saved, now),
+    minutes_in: minutes_into(saved, now),
+    guarantee_ends: wall_clock.reading_at(
+      wall_clock.of(saved),
+      saved.starts + 1m * saved.guarantee,
+    ),
+    at_work: turns.line_of(db, crew).map(sorter => AtWork {
+      sorter,
+      last_turn_on: turns.that_counts(db, sorter.id, sorter.is_volunteer())?.date,
+    }),
+    gone: gone.sorted_by(row => (row.exit.at, row.name)),
   }
+}
+
+fn gone_row(db: State, saved: Night, now: Moment, id: Str, exit: Exit) -> Gone {
+  worked = minutes_into(saved, exit.at)
+  Gone {
+    id,
+    name: account.name_of(db, id),
+    exit: exits.shown(saved, exit),
+    may_undo: exits.can_undo(exit, now),
+    pay: match exit.kind {
+      :released => pay.for_shift(:released, worked, saved.guarantee)
+      :sent_home => pay.for_shift(:sent_home, worked, saved.guarantee)
+      :absent => Pay {}
+    },
+  }
+}
+
+// How much of the night has passed by then.
+fn minutes_into(saved: Night, moment: Moment) -> Worked {
+  minutes.between(saved.starts, min(max(moment, saved.starts), saved.ends))
 }

@@ -9,30 +9,39 @@ import ./nights
 import ./nights { ShownNight }
 import ./state { Night, Shift, State }
 
+pub data Place { position: Int, volunteers: Int }
+
 pub data OwnShift {
   key date: Date,
   night: ShownNight,
   is_volunteer: Bool,
   may_tick: Bool,
+  place: Place?,
   exit: ShownExit?,
 }
 
 // The shifts that haven't ended, soonest first.
 export query ahead(user: User, db: State, now: Now) -> List<OwnShift> {
   access.own_shifts(db, user, since: nights.working_date(db, now))
-    .map(((date, shift)) => own_shift(db, now, date, shift))
+    .map(((date, shift)) => own_shift(db, user, now, date, shift))
     .filter(shift => shift.night.phase is not :over)
 }
 
-fn own_shift(db: State, now: Moment, date: Date, shift: Shift) -> OwnShift {
+fn own_shift(db: State, user: User, now: Moment, date: Date, shift: Shift) -> OwnShift {
   night = nights.found(db, date)
   OwnShift {
     date,
     night: nights.shown(date, night, now),
     is_volunteer: shift.is_volunteer(),
     may_tick: tick_refusal(night, shift, now) is none,
+    place: if shift.is_volunteer() { place_of(db, user, date) } else { none },
     exit: shift.exit.map(exit => exits.shown(night, exit)),
   }
+}
+
+fn place_of(db: State, user: User, date: Date) -> Place? {
+  (position, volunteers) = try access.place_in_line(db, user, date)
+  Place { position, volunteers }
 }
 
 fn tick_refusal(night: Night, shift: Shift, now: Moment) -> Text? {

@@ -2,7 +2,7 @@ import test_tabs { css }
 import server/scenarios { kill, start, wait }
 import ./account { signed_in }
 import ./crews
-import ./helpers { march, plan_nights, wait_until }
+import ./helpers { hub, march, plan_nights, release, send_home, tick, wait_until }
 import ./main { play }
 import ./people { invited }
 
@@ -70,5 +70,23 @@ test "a withdrawal that can't reach the server says so, and the tick comes back"
     expect tab.is_visible("Not saved yet…")
     wait(1m)
     expect tab.is_checked("I'd like to leave early")
+  })
+}
+
+test "a volunteer sees their place, and everyone is told how they were let go" with test_tabs {
+  play(() => {
+    (boss, [ann, bo, cy]) = hub(["ann", "bo", "cy"]) else never
+    tick([bo, ann])
+    wait_until(1, "23:30")
+    (anns, cys) = (ann.client.open_tab("/"), cy.client.open_tab("/"))
+    expect anns.is_visible("Number 2 of 2 in line")
+    expect anns.count(css(".spot")) == 2 and anns.count(css(".spot + .spot.mine")) == 1
+
+    boss.send(Server.exits.let_go(march(1), [release(ann), send_home(cy)]))
+    wait(3s)
+    expect anns.is_visible("You were released at 11:30 PM")
+      and not anns.is_visible("I'd like to leave early")
+    expect cys.is_visible("You were sent home at 11:30 PM")
+      and cys.has_text(css(".next"), "at least 4h")
   })
 }

@@ -40,10 +40,14 @@ pub fn Shift.is_volunteer(self) -> Bool { @volunteered_at is not none }
 // The night's date, and the sorter's id.
 pub type ShiftKey = (Date, Text)
 
-pub data ShiftIndexes { sorter: store.Index<Text> }
+// An exit is found by its sorter, the name of its kind and its moment.
+pub data ShiftIndexes { sorter: store.Index<Text>, exits: store.Index<(Text, Text, Moment)> }
 
 pub ShiftIndexes is store.Indexes<ShiftKey, Shift> {
-  fn add_keys(edit self, key: ShiftKey, _shift: Shift) { @sorter.add(key.1) }
+  fn add_keys(edit self, key: ShiftKey, shift: Shift) {
+    @sorter.add(key.1)
+    if shift.exit is some(exit) { @exits.add((key.1, exit.kind.name, exit.at)) }
+  }
 }
 
 pub type State {

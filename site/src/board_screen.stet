@@ -49,7 +49,8 @@ view NightBoard(board: Board) {
     if @night.phase is :upcoming { <NightButtons night={@night}/> }
   </header>
   <ul class="list">
-    for member in board.crew {
+    for row in board.at_work key row.sorter.id {
+      member = row.sorter
       <li>
         <Avatar name={member.name}/>
         <div>{member.name}</div>
@@ -64,5 +65,8 @@ view NightBoard(board: Board) {
       </li>
     }
   </ul>
-  <AddToCrew date={@night.date} crew_ids={board.crew.map(member => member.id)}/>
+  <AddToCrew
+    date={@night.date}
+    crew_ids={board.at_work.map(row => row.sorter.id) + board.gone.map(row => row.id)}
+  />
 }

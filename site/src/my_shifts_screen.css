@@ -16,7 +16,13 @@
 .choice { display: grid; gap: .5rem; padding: 1.25rem; border-radius: var(--radius); background: #ffffff14 }
 .choice label { font-size: 1.2rem; font-weight: 600 }
 .choice input { width: 1.5rem; height: 1.5rem }
-.choice [role=status] { color: var(--lamp); font-size: 1rem; font-weight: 600 }
+.choice h3 { margin: 0; font-size: 1.3rem }
+.choice small { color: var(--lamp); font-size: 1rem; font-weight: 600 }
+
+.line { display: flex; flex-wrap: wrap; align-items: center; gap: .35rem }
+.line strong { margin-inline-end: .5rem; color: var(--lamp) }
+.spot { width: .7rem; height: .7rem; border-radius: 50%; background: #ffffff40 }
+.spot.mine { width: 1rem; height: 1rem; background: var(--lamp) }
 
 .tick label { align-items: center; cursor: pointer }
 .later .tick { flex: none; width: 8.5rem }

@@ -2,7 +2,8 @@
 import icons { Icon }
 import locale
 import ../../share/minutes
-import ../../src/shifts { OwnShift }
+import ../../src/exits { ShownExit }
+import ../../src/shifts { OwnShift, Place }
 import ./layout { Shell }
 import ./night_parts { guarantee_text, hours_text, short_date }
 
@@ -41,16 +42,55 @@ view NextShift(shift: OwnShift) {
       <p>"{hours_text(shift.night.terms)} · {guarantee_text(shift.night.terms)}"</p>
     </div>
     <div class="choice">
-      <Tick shift={shift}>"I'd like to leave early"</Tick>
-      <p>
-        if shift.is_volunteer {
-          "If you're released, you're paid only for the minutes that you've worked. You can untick until then."
-        } else {
-          "You're paid for at least {@guarantee}, even if you're sent home. A volunteer who is released gives that up."
-        }
-      </p>
+      if shift.exit is some(exit) {
+        <News exit={exit} guarantee={@guarantee}/>
+      } else {
+        <Choice shift={shift} guarantee={@guarantee}/>
+      }
     </div>
   </article>
+}
+
+view Choice(shift: OwnShift, guarantee: Str) {
+  <Tick shift={shift}>"I'd like to leave early"</Tick>
+  if shift.place is some(place) { <LinePicture place={place}/> }
+  <p>
+    if shift.is_volunteer {
+      "If you're released, you're paid only for the minutes that you've worked. You can untick until then."
+    } else {
+      "You're paid for at least {guarantee}, even if you're sent home. A volunteer who is released gives that up."
+    }
+  </p>
+}
+
+view LinePicture(place: Place) {
+  <div class="line">
+    <strong>{place_text(place)}</strong>
+    for position in 1..=place.volunteers {
+      <span class="spot" class.mine={position == place.position}></span>
+    }
+  </div>
+}
+
+fn place_text(place: Place) -> Text { "Number {place.position} of {place.volunteers} in line" }
+
+view News(exit: ShownExit, guarantee: Str) {
+  live time = locale.time(exit.time)
+
+  match exit.kind {
+    :released => {
+      <h3 role="status">"You were released at {@time}"</h3>
+      <p>"You volunteered, so you're paid for the minutes that you worked."</p>
+    }
+    :sent_home => {
+      <h3 role="status">"You were sent home at {@time}"</h3>
+      <p>"That wasn't your choice, so you're paid for at least {guarantee}."</p>
+    }
+    :absent => {
+      <h3 role="status">"You're marked absent"</h3>
+      <p>"If that's wrong, ask your supervisor to undo it."</p>
+    }
+  }
 }
 
 view LaterShift(shift: OwnShift) {
@@ -59,6 +99,9 @@ view LaterShift(shift: OwnShift) {
       <strong>{short_date(shift.date)}</strong>
       <small>"{hours_text(shift.night.terms)} · {guarantee_text(shift.night.terms)}"</small>
     </div>
+    if shift.place is some(place) {
+      <span class="badge released wide-only">{place_text(place)}</span>
+    }
     <Tick shift={shift}>
       "Leave early"<span class="sr-only">" on {short_date(shift.date)}"</span>
     </Tick>
