@@ -72,7 +72,8 @@ test "a supervisor picks a week's crew, and then changes one night's" with test_
     expect tab.count(css(".week li", showing: "2 sorters")) == 5
 
     tab.click("Tue, Mar 2")
-    tab.click("Take ann off the crew")
+    tab.click("More for ann")
+    tab.click("Take off the crew")
     tab.click("Add to the crew")
     tab.click("cy")
     expect crew_of(boss, 1) == ["ann", "bo"] and crew_of(boss, 2) == ["bo", "cy"]

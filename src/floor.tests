@@ -1,7 +1,8 @@
 import calls { Seen }
-import server/scenarios { TestClient }
+import test_tabs { BrowserTab, css }
+import server/scenarios { TestClient, wait }
 import ./exits { Pick }
-import ./helpers { hub, march, release, send_home, tick, wait_until }
+import ./helpers { TestSorter, hub, march, release, send_home, tick, wait_until }
 import ./main { play }
 import ./shifts { Place }
 
@@ -76,5 +77,119 @@ test "tonight is the night that's under way, even after midnight, and then the n
     expect boss.send(Server.floor.tonight())?.night.date == march(4)
     wait_until(5, "04:00")
     expect boss.send(Server.floor.tonight()) is none
+  })
+}
+
+// ## Through the page
+
+// It's an hour and a half into Tuesday's night. Ann ticked first, but was released on Monday, when
+// Cy was sent home. So the line is Bo, Ann, Di and Cy.
+fn light_night() -> (BrowserTab, List<TestSorter>) {
+  (boss, sorters) = hub(["ann", "bo", "cy", "di"], days: [1, 2])
+  tick(sorters[..1])
+  wait_until(1, "23:00")
+  boss.send(Server.exits.let_go(march(1), [release(sorters[0]), send_home(sorters[2])]))
+  tick(sorters[..2], day: 2)
+  wait_until(2, "23:30")
+  (boss.open_tab("/"), sorters)
+}
+
+test "the suggestion takes volunteers first, and only those sent home cost anything"
+    with test_tabs {
+  play(() => {
+    (tab, _) = light_night()
+    expect tab.texts(css(".crew li strong")) == ["bo", "ann", "di", "cy"]
+    expect tab.texts(css(".crew li small"))
+      == ["Never released", "Last released Mar 1", "Never sent home", "Last sent home Mar 1"]
+    expect tab.texts(css(".stats dd")) == ["4", "2", "1h 30m", "0h"]
+    expect tab.is_visible("From 2:00 AM, sending someone home costs no guaranteed hours.")
+
+    tab.click("One more")
+    expect tab.texts(css(".who dd")) == ["bo"]
+    expect tab.texts(css(".cost dd")) == ["0h", "2h 30m", "4h 30m"]
+    tab.click("One more")
+    tab.click("One more")
+    expect tab.texts(css(".who dd")) == ["bo and ann", "di"]
+    expect tab.texts(css(".cost dd")) == ["2h 30m", "5h", "11h"]
+
+    tab.click("Let 3 go now")
+    expect tab.has_text(
+      css("dialog"),
+      "di will be sent home, with the guarantee. That costs 2h 30m",
+    )
+    tab.click("Let them go")
+    expect tab.texts(css(".stats dd")) == ["1", "0", "1h 30m", "2h 30m"]
+    expect tab.texts(css(".gone .badge"))
+      == ["Released 11:30 PM", "Released 11:30 PM", "Sent home 11:30 PM"]
+    expect tab.texts(css(".gone small")) == [
+      "Due 1h 30m for 1h 30m worked",
+      "Due 1h 30m for 1h 30m worked",
+      "Due 4h for 1h 30m worked",
+    ]
+  })
+}
+
+test "the cost falls as the night goes on, until the guarantee has been worked" with test_tabs {
+  play(() => {
+    (tab, _) = light_night()
+    tab.click("Let di go")
+    wait(1m + 5s)
+    expect tab.texts(css(".cost dd")) == ["2h 29m", "0h", "2h"]
+    tab.hide()
+    wait_until(3, "02:30")
+    tab.show()
+    wait(3s)
+    expect tab.texts(css(".cost dd")) == ["0h", "0h", "1h 30m"]
+  })
+}
+
+test "a supervisor who chooses out of turn is told whom that passes over" with test_tabs {
+  play(() => {
+    (tab, _) = light_night()
+    tab.click("Let ann go")
+    expect tab.has_text(css(".planner"), "This passes over bo.")
+    tab.click("Go by turn")
+    expect tab.is_checked("Let bo go") and not tab.is_checked("Let ann go")
+    tab.click("Send volunteers home too, with their guarantee")
+    expect tab.texts(css(".who dt")) == ["Send home"]
+      and tab.texts(css(".cost dd")) == ["2h 30m", "0h", "2h"]
+  })
+}
+
+test "if a volunteer withdraws while the supervisor confirms, nobody goes in their place"
+    with test_tabs {
+  play(() => {
+    (tab, sorters) = light_night()
+    tab.click("One more")
+    tab.click("Let 1 go now")
+    sorters[1].client.send(Server.shifts.set_volunteer(march(2), false))
+    wait(3s)
+    tab.click("Let them go")
+    expect tab.has_text(css("body"), "bo has withdrawn, and can't be released. Nobody was let go.")
+    expect tab.count(css(".gone li")) == 0 and tab.texts(css(".who dd")) == ["ann"]
+  })
+}
+
+test "one press lets one person go, whatever the network does" with test_tabs {
+  play(() => {
+    (tab, _) = light_night()
+    tab.click("One more")
+    tab.click("Let 1 go now")
+    tab.set_network(each(:lost_request(1), :lost_reply(1), :repeat(5s)))
+    tab.click("Let them go")
+    wait(45s)
+    expect tab.texts(css(".gone strong")) == ["bo"] and not tab.has_text(css("body"), "already")
+  })
+}
+
+test "an absent sorter leaves the line, and is back in it once that's undone" with test_tabs {
+  play(() => {
+    (tab, _) = light_night()
+    tab.click("More for bo")
+    tab.click("Mark absent")
+    expect tab.texts(css(".volunteers strong")) == ["ann"]
+      and tab.texts(css(".gone .badge")) == ["Absent"]
+    tab.click("Undo for bo")
+    expect tab.texts(css(".volunteers strong")) == ["bo", "ann"]
   })
 }

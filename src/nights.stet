@@ -6,7 +6,7 @@ import tzdata
 import zone
 import server/backend { Now, Staff, Tx }
 import ../share/minutes
-import ../share/minutes { Guarantee }
+import ../share/minutes { Guarantee, Worked }
 import ./access
 import ./crews
 import ./state { Night, Phase, State }
@@ -16,7 +16,7 @@ import ./wall_clock
 pub data Terms { starts: TimeOfDay, ends: TimeOfDay, guarantee: Guarantee }
 
 // `length` is in minutes, and allows for a change of the clocks.
-pub data ShownNight { key date: Date, terms: Terms, length: Int, zone: Text, phase: Phase }
+pub data ShownNight { key date: Date, terms: Terms, length: Worked, zone: Text, phase: Phase }
 
 pub data Day { key date: Date, night: ShownNight?, crew_size: Int, is_past: Bool }
 

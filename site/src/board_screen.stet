@@ -1,13 +1,14 @@
 // One night, for its supervisor.
-import avatar { Avatar }
 import icons { Icon }
 import locale
 import time { Date }
 import ../../src/floor { Board }
-import ../../src/crews
+import ../../share/minutes
+import ./crew_lists { GoneList, Line }
 import ./layout { Shell }
 import ./night_controls { AddToCrew, NightButtons }
 import ./night_parts { PhaseBadge, guarantee_text, hours_text }
+import ./planner { Plan, Planner }
 
 view TonightScreen() at "/tonight" in Shell {
   live found = await Server.floor.tonight()
@@ -37,6 +38,7 @@ view NightScreen(date: Date) at "/schedule/{date}" in Shell {
 
 view NightBoard(board: Board) {
   live night = board.night
+  var plan = Plan {}
 
   <header>
     <hgroup>
@@ -48,25 +50,49 @@ view NightBoard(board: Board) {
     </hgroup>
     if @night.phase is :upcoming { <NightButtons night={@night}/> }
   </header>
-  <ul class="list">
-    for row in board.at_work key row.sorter.id {
-      member = row.sorter
-      <li>
-        <Avatar name={member.name}/>
-        <div>{member.name}</div>
-        if @night.phase is :upcoming {
-          <button
-            aria-label="Take {member.name} off the crew"
-            on.click={await Server.crews.remove(@night.date, member.id)}
-          >
-            "Take off the crew"
-          </button>
-        }
-      </li>
+  <Figures board={board}/>
+  <div class="board">
+    <div class="side">
+      if @night.phase is :under_way {
+        <Planner board={board} plan={edit @plan}/>
+      } else {
+        <aside class="card stack">
+          <h2>"Before the night"</h2>
+          <p class="muted">
+            "The line changes as sorters tick and untick. From {locale.time(@night.terms.starts)}, you can let people go from here, and see what that would cost."
+          </p>
+        </aside>
+      }
+    </div>
+    <div class="stack crew">
+      <Line board={board} plan={edit @plan}/>
+      if not board.gone.is_empty() { <GoneList date={@night.date} gone={board.gone}/> }
+      <AddToCrew
+        date={@night.date}
+        crew_ids={board.at_work.map(row => row.sorter.id) + board.gone.map(row => row.id)}
+      />
+    </div>
+  </div>
+}
+
+view Figures(board: Board) {
+  <dl class="stats">
+    <div>
+      <dt>
+        if board.night.phase is :upcoming { "On the crew" } else { "At work" }
+      </dt>
+      <dd>"{board.at_work.size}"</dd>
+    </div>
+    <div>
+      <dt>"Volunteers waiting"</dt>
+      <dd>"{board.at_work.count(row => row.sorter.is_volunteer())}"</dd>
+    </div>
+    if board.night.phase is not :upcoming {
+      <div><dt>"Into the night"</dt><dd>{minutes.text(board.minutes_in)}</dd></div>
+      <div>
+        <dt>"Guarantee cost so far"</dt>
+        <dd>{minutes.text(board.gone.sum(row => row.pay.top_up))}</dd>
+      </div>
     }
-  </ul>
-  <AddToCrew
-    date={@night.date}
-    crew_ids={board.at_work.map(row => row.sorter.id) + board.gone.map(row => row.id)}
-  />
+  </dl>
 }

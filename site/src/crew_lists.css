@@ -1,0 +1,8 @@
+h2 { display: flex; flex-wrap: wrap; align-items: baseline; gap: 0 .75rem; margin: 0 0 .5rem }
+h2 small { color: var(--muted-foreground); font-size: .85rem; font-weight: 400 }
+li { padding-inline: .75rem; flex-wrap: nowrap }
+li > div { min-width: 0 }
+li.released { background: var(--released-tint) }
+li.sent-home { background: var(--sent-home-tint) }
+input { width: 1.25rem; height: 1.25rem }
+.position { min-width: 1.1rem; color: var(--muted-foreground); font-variant-numeric: tabular-nums; text-align: end }

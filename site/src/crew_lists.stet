@@ -1,0 +1,127 @@
+// A night's crew: those who are at work, in turn, and those who have gone.
+import avatar { Avatar }
+import calls
+import icons { Icon }
+import locale
+import time { Date }
+import widgets/menus
+import ../../share/minutes
+import ../../src/crews
+import ../../src/exits
+import ../../src/floor { AtWork, Board, Gone }
+import ./planner { Plan }
+
+pub view Line(board: Board, edit plan: Plan) {
+  live volunteer_count = board.at_work.count(row => row.sorter.is_volunteer())
+  live leaving_ids = @plan.leavers(board).map(sorter => sorter.id)
+
+  for is_volunteer in [true, false] {
+    rows = board.at_work.filter(row => row.sorter.is_volunteer() == is_volunteer)
+    if rows.is_empty() and not is_volunteer { continue }
+    <section class={if is_volunteer { "volunteers" } else { "others" }}>
+      if is_volunteer {
+        <h2>"Volunteers" <small>"Longest wait first"</small></h2>
+        if @volunteer_count == 0 { <p class="muted">"No volunteers are waiting."</p> }
+      } else {
+        <h2>"Would rather stay" <small>"Longest since being sent home first"</small></h2>
+      }
+      <ol class="list">
+        for index, row in rows key row.sorter.id {
+          <LineRow
+            board={board}
+            row={row}
+            position={index + 1}
+            is_leaving={@leaving_ids.has(row.sorter.id)}
+            plan={edit @plan}
+          />
+        }
+      </ol>
+    </section>
+  }
+}
+
+view LineRow(board: Board, row: AtWork, position: Int, is_leaving: Bool, edit plan: Plan) {
+  live sorter = row.sorter
+  live way = @plan.way_for(@sorter)
+
+  <li
+    class.released={is_leaving and @way is :release}
+    class.sent-home={is_leaving and @way is :send_home}
+  >
+    if board.night.phase is :under_way {
+      <input
+        type="checkbox"
+        aria-label="Let {@sorter.name} go"
+        checked={is_leaving}
+        on.change={@plan.set_leaving(board, @sorter.id, checked)}
+      />
+    }
+    <span class="position">"{position}"</span>
+    <Avatar name={@sorter.name}/>
+    <div><strong>{@sorter.name}</strong><small>{last_turn_text(row)}</small></div>
+    if is_leaving {
+      match @way {
+        :release => <span class="badge released">"Release"</span>
+        :send_home => <span class="badge sent_home">"Send home"</span>
+      }
+    }
+    <menus.Menu class="ghost icon" aria-label="More for {@sorter.name}">
+      view label() { <Icon name={icons.ellipsis}/> }
+      if board.night.phase is :upcoming {
+        <menus.MenuItem on.click={await Server.crews.remove(board.night.date, @sorter.id)}>
+          "Take off the crew"
+        </menus.MenuItem>
+      } else {
+        <menus.MenuItem on.click={await Server.exits.mark_absent(board.night.date, @sorter.id)}>
+          "Mark absent"
+        </menus.MenuItem>
+      }
+    </menus.Menu>
+  </li>
+}
+
+fn last_turn_text(row: AtWork) -> Text {
+  what = if row.sorter.is_volunteer() { "released" } else { "sent home" }
+  date = row.last_turn_on else return "Never {what}"
+  "Last {what} {locale.date(date, :month_and_day)}"
+}
+
+pub view GoneList(date: Date, gone: [Gone]) {
+  <section class="gone">
+    <h2>"Not at work"</h2>
+    <ul class="list">
+      for row in gone { <GoneRow date={date} row={row}/> }
+    </ul>
+  </section>
+}
+
+view GoneRow(date: Date, row: Gone) {
+  live decision = calls.deciding_on(row.exit)
+  live time = locale.time(row.exit.time)
+
+  <li>
+    <Avatar name={row.name}/>
+    <div>
+      <strong>{row.name}</strong>
+      if row.exit.kind is not :absent {
+        <small>
+          "Due {minutes.text(row.pay.paid())} for {minutes.text(row.pay.worked)} worked"
+        </small>
+      }
+    </div>
+    match row.exit.kind {
+      :released => <span class="badge released">"Released {@time}"</span>
+      :sent_home => <span class="badge sent_home">"Sent home {@time}"</span>
+      :absent => <span class="badge danger">"Absent"</span>
+    }
+    if row.may_undo {
+      <button
+        class="ghost small"
+        aria-label="Undo for {row.name}"
+        on.click={await Server.exits.undo(date, row.id, @decision.seen)}
+      >
+        "Undo"
+      </button>
+    }
+  </li>
+}
