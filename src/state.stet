@@ -4,7 +4,8 @@ import time { Date }
 import server/members
 import server/saved_state
 import server/store
-import ../share/minutes { Guarantee }
+import ../share/minutes
+import ../share/minutes { Guarantee, Worked }
 import ./roles { Role }
 import ./rules
 
@@ -49,6 +50,13 @@ pub ShiftIndexes is store.Indexes<ShiftKey, Shift> {
     if shift.exit is some(exit) { @exits.add((key.1, exit.kind.name, exit.at)) }
   }
 }
+
+pub type Note = Text where it.char_count() <= 300, "Keep the note to 300 characters."
+
+// What a sorter says that they worked.
+pub data Times { starts: Moment, ends: Moment, chose_to_leave: Bool = false, note: Note = "" }
+
+pub fn Times.worked(self) -> Worked { minutes.between(@starts, @ends) }
 
 pub type State {
   // By user id. Show these to others, and not email addresses.

@@ -1,0 +1,76 @@
+import tzdata
+import ./helpers { clock, march }
+import ./state { Exit }
+
+const long_after = Moment.from_ms(2_000_000_000_000)
+
+// From 22:00 to 04:00.
+fn night_on(date: Date, zone_name: Str) -> Night {
+  clocks = tzdata.load(zone_name) else never
+  Night {
+    zone: zone_name,
+    starts: wall_clock.moments_on(clocks, date, clock("22:00"))[0],
+    ends: wall_clock.moments_on(clocks, date.plus_days(1) else never, clock("04:00"))[0],
+    guarantee: 240,
+  }
+}
+
+fn worked(starts: Str, ends: Str, date: Date = march(1), shift: Shift = Shift {}) -> Int {
+  entry = Entry { starts: clock(starts), ends: clock(ends) }
+  to_times(entry, date, night_on(date, "America/Chicago"), shift, long_after).worked()
+}
+
+test "times are counted across midnight, to the minute" {
+  expect worked("22:00", "04:00") == 360
+  expect worked("21:52", "23:59") == 127
+  expect worked("00:15", "05:00") == 285
+  expect worked("22:00", "22:00") == 0
+  expect worked("22:00:59", "22:01:01") == 1
+  expect worked("18:00", "10:00") == 960
+}
+
+test "times that can't belong to the night are refused" {
+  expect worked(each("17:59", "04:00", "12:00"), "05:00") fails e and e.field == "starts"
+  expect worked("22:00", each("21:59", "14:01")) fails e and e.field == "ends"
+}
+
+test "when the clocks change, the minutes that really passed are counted" {
+  fall = Date { year: 2027, month: 11, day: 6 }
+  expect worked("22:00", "04:00", date: march(13)) == 300
+  expect worked("22:00", "04:00", date: fall) == 420
+
+  // The clocks show 01:30 twice, and the release says which was meant.
+  starts = night_on(fall, "America/Chicago").starts
+  for length in [210, 270] {
+    shift = Shift { exit: Exit { kind: :sent_home, at: starts + 1m * length } }
+    expect worked("22:00", "01:30", date: fall, shift: shift) == length
+  }
+}
+
+test "whatever is entered is refused, or reads back as it was entered" (
+  starts: TimeOfDay,
+  ends: TimeOfDay,
+) {
+  night =
+    night_on(march(1), each("UTC", "Pacific/Kiritimati", "Pacific/Pago_Pago", "Asia/Kathmandu"))
+  times = to_times(Entry { starts, ends }, march(1), night, Shift {}, long_after) catch _ { return }
+  expect of(night, times).starts == TimeOfDay { ..starts, second: 0, ms: 0 }
+  expect of(night, times).ends == TimeOfDay { ..ends, second: 0, ms: 0 }
+  expect times.worked()
+    == (ends.hour * 60 + ends.minute - starts.hour * 60 - starts.minute).floor_mod(1440)
+}
+
+test "choosing to leave only counts before the night's end, and if no exit was recorded" {
+  night = night_on(march(1), "UTC")
+  sent_home = Shift { exit: Exit { kind: :sent_home, at: night.starts + 1h } }
+  early = Entry { starts: clock("22:00"), ends: clock("23:00"), chose_to_leave: true }
+  expect to_times(early, march(1), night, Shift {}, long_after).chose_to_leave
+  expect not to_times(early, march(1), night, sent_home, long_after).chose_to_leave
+  expect not to_times(
+    Entry { ..early, ends: clock("04:00") },
+    march(1),
+    night,
+    Shift {},
+    long_after,
+  ).chose_to_leave
+}
