@@ -41,7 +41,7 @@ The brief is silent on these. Each says what the app does until the owner decide
 - Only I can enter my times.
 - Only a supervisor accepts or returns my sheet, and never their own. They decide on the sheet as
   they saw it.
-- Once I've handed in a sheet, nobody changes how that shift ended.
+- While my sheet is handed in, nobody changes how that shift ended.
 - An accepted sheet never changes.
 - I'm not paid twice for the same minute.
 - A shift's history is never rewritten.
@@ -62,6 +62,8 @@ The brief is silent on these. Each says what the app does until the owner decide
 - The cost that's shown assumes that everyone started on time and leaves now.
 - Someone who's marked absent has no sheet and no pay, until a supervisor undoes that.
 - A sheet starts at most 4 hours before its night does, and before that ends. It lasts up to 16
-  hours, and can't finish in the future. Its sorter can correct it until it's accepted.
+  hours, and can't finish in the future. Its sorter can correct it, or take it back, until it's
+  accepted.
+- Someone who starts late still has the guarantee. The supervisor is shown that they were late.
 - Returning a sheet takes a reason, which its sorter sees.
 - A week runs from Monday's night to Sunday's, and its totals count only accepted sheets.

@@ -1,10 +1,35 @@
-// Who may see and change which shifts. Queries and mutations get those rows from here, and don't
-// test the caller themselves. A function that takes `Staff` can only be called for a supervisor.
+// Who may see and change which shifts and sheets. Queries and mutations get those rows from here,
+// and don't test the caller themselves. A function that takes `Staff` can only be called for a
+// supervisor.
 import calls
 import time { Date }
 import server/backend { Staff, User }
-import ./state { Shift, State }
+import server/private_rows { Private }
+import ./roles { Role }
+import ./state { Sheet, Shift, ShiftKey, State }
 import ./turns
+
+// ## A sorter, or their supervisor
+
+fn may_see(user: User, sorter_id: Str) -> Bool {
+  user.id == sorter_id or user.role >= Role.supervisor.rank()
+}
+
+// This is the only way for a query to look inside a private row.
+pub fn open<T>(user: User, stored: Private<T>) -> read T? {
+  from stored
+
+  claim (result is not none) == (stored.owner == user.id or user.role >= Role.supervisor.rank())
+
+  if may_see(user, stored.owner) { stored.read(private_rows.read_as(stored.owner)) } else { none }
+}
+
+pub fn shift(db: State, user: User, key: ShiftKey) -> Shift {
+  if may_see(user, key.1) and db.shifts.get(key) is some(found) { return found }
+  fail calls.not_found("There's no such shift.")
+}
+
+pub fn sheet(db: State, user: User, key: ShiftKey) -> Sheet? { open(user, try db.sheets.get(key)) }
 
 // ## A sorter's own shifts
 
@@ -18,18 +43,19 @@ pub fn own_shifts(db: State, user: User, since: Date) -> List<(Date, Shift)> {
     .all_with_key(it => it.sorter, user.id)
     .from(since)
     .to_list()
-    .map(((key, shift)) => (key.0, shift))
+    .map(((key, row)) => (key.0, row))
 }
 
 // All that a sorter learns about the rest of the crew is their own place among its volunteers,
 // counting from 1, and how many of those there are.
 pub fn place_in_line(db: State, user: User, date: Date) -> (Int, Int)? {
-  volunteers = turns.line_of(db, whole_crew(db, date).filter(((_, shift)) => shift.is_volunteer()))
+  volunteers =
+    turns.line_of(db, date, whole_crew(db, date).filter(((_, row)) => row.is_volunteer()))
   ((try volunteers.find_where(sorter => sorter.id == user.id)) + 1, volunteers.size)
 }
 
 fn whole_crew(db: State, date: Date) -> List<(Text, Shift)> {
-  db.shifts.all().under(date).to_list().map(((key, shift)) => (key.1, shift))
+  db.shifts.all().under(date).to_list().map(((key, row)) => (key.1, row))
 }
 
 // ## Supervisors

@@ -56,8 +56,20 @@ fn exit_for(pick: Pick, shift: Shift, name: Str) -> ExitKind {
   }
 }
 
-fn still_at_work(db: State, staff: Staff, date: Date, sorter_id: Str) -> Shift {
+// A sorter hands in their sheet knowing how their shift ended, so that can't change under it.
+fn without_sheet(db: State, staff: Staff, date: Date, sorter_id: Str) -> Shift {
   shift = access.shift_to_decide(db, staff, date, sorter_id)
+  if db.sheets.has((date, sorter_id)) {
+    fail calls.invalid(
+      "{account.name_of(db, sorter_id)} has handed in a sheet. Nothing was changed."
+    )
+  }
+
+  shift
+}
+
+fn still_at_work(db: State, staff: Staff, date: Date, sorter_id: Str) -> Shift {
+  shift = without_sheet(db, staff, date, sorter_id)
   if shift.exit is some(exit) {
     fail calls.invalid(
       "{account.name_of(db, sorter_id)} has already been {exit.kind.words()}. Nothing was changed."
@@ -90,7 +102,7 @@ export mutation undo(
   sorter_id: Text,
   seen: Seen<ShownExit>,
 ) {
-  shift = access.shift_to_decide(db, staff, date, sorter_id)
+  shift = without_sheet(db, staff, date, sorter_id)
   exit = shift.exit else fail calls.invalid("That has been undone already.")
   seen.check_unchanged(shown(nights.found(db, date), exit))
   if not can_undo(exit, tx.now) {

@@ -41,8 +41,7 @@ export query tonight(staff: Staff, db: State, now: Now) -> Board? {
 
 fn board_for(db: State, staff: Staff, now: Moment, date: Date) -> Board {
   (saved, crew) = (nights.found(db, date), access.crew(db, staff, date))
-  gone =
-    crew.filter_map(((id, shift)) => shift.exit.map(exit => gone_row(db, saved, now, id, exit)))
+  gone = crew.filter_map(((id, shift)) => shift.exit.map(exit => gone_row(db, date, now, id, exit)))
   Board {
     night: nights.shown(date, saved, now),
     minutes_in: minutes_into(saved, now),
@@ -50,7 +49,7 @@ fn board_for(db: State, staff: Staff, now: Moment, date: Date) -> Board {
       wall_clock.of(saved),
       saved.starts + 1m * saved.guarantee,
     ),
-    at_work: turns.line_of(db, crew).map(sorter => AtWork {
+    at_work: turns.line_of(db, date, crew).map(sorter => AtWork {
       sorter,
       last_turn_on: turns.that_counts(db, sorter.id, sorter.is_volunteer())?.date,
     }),
@@ -58,13 +57,14 @@ fn board_for(db: State, staff: Staff, now: Moment, date: Date) -> Board {
   }
 }
 
-fn gone_row(db: State, saved: Night, now: Moment, id: Str, exit: Exit) -> Gone {
+fn gone_row(db: State, date: Date, now: Moment, id: Str, exit: Exit) -> Gone {
+  saved = nights.found(db, date)
   worked = minutes_into(saved, exit.at)
   Gone {
     id,
     name: account.name_of(db, id),
     exit: exits.shown(saved, exit),
-    may_undo: exits.can_undo(exit, now),
+    may_undo: exits.can_undo(exit, now) and not db.sheets.has((date, id)),
     pay: match exit.kind {
       :released => pay.for_shift(:released, worked, saved.guarantee)
       :sent_home => pay.for_shift(:sent_home, worked, saved.guarantee)

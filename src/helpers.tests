@@ -1,10 +1,13 @@
 // What the scenes share. A scene starts on Monday, March 1, 2027, just after 09:00 UTC.
+import calls { Edit }
 import time { Date, TimeOfDay }
 import server/scenarios { TestClient, wait }
 import ./account { signed_in }
+import ./entries { Entry }
 import ./exits { Pick }
 import ./nights { Terms }
 import ./people { invited }
+import ./sheets
 import ./shifts
 
 pub fn march(day: Int) -> Date { Date.of(2027, 3, day) else panic("March has no such day") }
@@ -51,4 +54,16 @@ pub fn release(sorter: TestSorter) -> Pick {
 
 pub fn send_home(sorter: TestSorter) -> Pick {
   Pick { sorter_id: sorter.id, way: :send_home, was_volunteer: false }
+}
+
+pub fn hand_in(
+  sorter: TestSorter,
+  starts: Str,
+  ends: Str,
+  day: Int = 1,
+  chose_to_leave: Bool = false,
+) {
+  entry = Entry { starts: clock(starts), ends: clock(ends), chose_to_leave }
+  on_the_form = sorter.client.send(Server.sheets.mine(march(day))).entry else entry
+  _ = sorter.client.send(Server.sheets.hand_in(march(day), Edit.of(on_the_form, entry)))
 }

@@ -1,8 +1,9 @@
 // The rules that every change has to follow. Each function says whether the change from `before` to
 // `after` keeps its rule. `State.rules` in state.stet names them and has them enforced.
+import server/private_rows { Private }
 import server/saved_state { Tx }
 import ./roles { Role }
-import ./state { State }
+import ./state { Sheet, State }
 
 fn is_by_supervisor(tx: Tx) -> Bool { tx.role >= Role.supervisor.rank() }
 
@@ -77,4 +78,46 @@ pub fn early_finishes_stand(before: State, after: State, tx: Tx) -> Bool {
     shift = new_shift else return true  // `crews_are_kept` covers a shift that's removed.
     exit.kind is :absent or shift.exit == exit or (shift.exit is none and tx.now <= exit.at + 10m)
   })
+}
+
+// ## Sheets
+
+// The rules look inside everyone's sheets. That gives nothing away, since they can't reply.
+fn opened(stored: Private<Sheet>?) -> Sheet? {
+  row = try stored
+  row.read(private_rows.read_as(row.owner))
+}
+
+pub fn times_are_own(before: State, after: State, tx: Tx) -> Bool {
+  after.sheets.all_changes(before.sheets, (key, old_row, new_row) => {
+    key.1 == tx.user_id or opened(old_row)?.times == opened(new_row)?.times
+  })
+}
+
+pub fn sheets_fix_their_shifts(before: State, after: State) -> Bool {
+  after.shifts.all_changes(before.shifts, (key, old_shift, new_shift) => {
+    old_shift is none or new_shift is none or not before.sheets.has(key)
+  })
+}
+
+// A sheet can only reach those of the two dates on either side of its own.
+pub fn sheets_are_apart(before: State, after: State) -> Bool {
+  after.sheets.all_changes(before.sheets, (key, _, new_row) => {
+    times = opened(new_row)?.times else return true
+    [-2, -1, 1, 2].filter_map(offset => key.0.plus_days(offset)).all(date => {
+      other = opened(after.sheets.get((date, key.1)))?.times else return true
+      other.ends <= times.starts or times.ends <= other.starts
+    })
+  })
+}
+
+pub fn sheets_have_shifts(before: State, after: State) -> Bool {
+  after.sheets.all_changes(before.sheets, (key, _, new_row) => {
+    row = new_row else return true
+    row.owner == key.1 and after.shifts.has(key)
+  })
+    and after.shifts.all_changes(
+      before.shifts,
+      (key, _, shift) => shift is not none or not after.sheets.has(key),
+    )
 }

@@ -2,7 +2,7 @@
 // rule were weakened or removed.
 import server/saved_state
 import ./helpers { clock, march }
-import ./state { Exit, ExitKind, Night, Shift }
+import ./state { Exit, ExitKind, Night, Shift, Status, Times }
 
 // Monday's night runs from 16:00 to 22:00, with four hours guaranteed.
 fn at(time: Str) -> Moment { march(1).at(clock(time)) }
@@ -119,4 +119,55 @@ test "an early finish stands, unless it's undone within 10 minutes" {
     "17:01",
   ) == rule
   expect broken_by_shift(after_exit(Shift {}, :absent), Shift {}, "sue", "23:00") == ""
+}
+
+// Ann's sheet, from 16:00.
+fn sheet(
+  ends: Str = "17:00",
+  status: Status = :handed_in,
+  chose_to_leave: Bool = false,
+) -> Private<Sheet> {
+  Private("ann", Sheet {
+    times: Times { starts: at("16:00"), ends: at(ends), chose_to_leave },
+    status,
+  })
+}
+
+fn with_sheet(row: Private<Sheet>, shift: Shift = Shift {}) -> State {
+  var db = with_shift(shift)
+  db.sheets.insert(anns, row)
+  db
+}
+
+test "only its sorter enters a sheet's times" {
+  (rule, other) = ("only its sorter enters a sheet's times", each("sue", "bo"))
+  expect broken(planned(), "ann", "23:00", db => db.sheets.put(anns, sheet())) == ""
+  expect broken(planned(), other, "23:00", db => db.sheets.put(anns, sheet())) == rule
+  expect broken(with_sheet(sheet()), other, "23:00", db => db.sheets.put(anns, sheet("16:30")))
+    == rule
+  expect broken(
+    with_sheet(sheet()),
+    other,
+    "23:00",
+    db => db.sheets.put(anns, sheet(chose_to_leave: true)),
+  ) == rule
+  expect broken(with_sheet(sheet()), other, "23:00", db => db.sheets.remove(anns)) == rule
+}
+
+test "a shift that has a sheet doesn't change" {
+  released = after_exit(volunteer(), :released)
+  expect broken(
+    with_sheet(sheet(), shift: volunteer()),
+    "sue",
+    "17:00",
+    db => db.shifts.put(anns, released),
+  ) == "a shift that has a sheet doesn't change"
+}
+
+test "every sheet has its shift, and belongs to that sorter" {
+  rule = "every sheet has its shift, and belongs to that sorter"
+  bos = Private("bo", opened(sheet()) else never)
+  expect broken(planned(), "ann", "23:00", db => db.sheets.put((march(9), "ann"), sheet())) == rule
+  expect broken(planned(), "ann", "23:00", db => db.sheets.put(anns, bos)) == rule
+  expect broken(with_sheet(sheet()), "sue", "12:00", db => db.shifts.remove(anns)) == rule
 }

@@ -33,7 +33,7 @@ fn own_shift(db: State, user: User, now: Moment, date: Date, shift: Shift) -> Ow
     date,
     night: nights.shown(date, night, now),
     is_volunteer: shift.is_volunteer(),
-    may_tick: tick_refusal(night, shift, now) is none,
+    may_tick: tick_refusal(db, user, now, date) is none,
     place: if shift.is_volunteer() { place_of(db, user, date) } else { none },
     exit: shift.exit.map(exit => exits.shown(night, exit)),
   }
@@ -44,9 +44,13 @@ fn place_of(db: State, user: User, date: Date) -> Place? {
   Place { position, volunteers }
 }
 
-fn tick_refusal(night: Night, shift: Shift, now: Moment) -> Text? {
-  if shift.exit is some(exit) { return "You've already been {exit.kind.words()}." }
-  if night.phase(now) is :over { return "That night is over." }
+fn tick_refusal(db: State, user: User, now: Moment, date: Date) -> Text? {
+  if access.own_shift(db, user, date).exit is some(exit) {
+    return "You've already been {exit.kind.words()}."
+  }
+
+  if db.sheets.has((date, user.id)) { return "You've handed in your sheet." }
+  if nights.found(db, date).phase(now) is :over { return "That night is over." }
   none
 }
 
@@ -60,7 +64,7 @@ export mutation set_volunteer(
 ) {
   shift = access.own_shift(db, user, date)
   if is_volunteer == shift.is_volunteer() { return }
-  if tick_refusal(nights.found(db, date), shift, now) is some(reason) { fail calls.invalid(reason) }
+  if tick_refusal(db, user, now, date) is some(reason) { fail calls.invalid(reason) }
 
   volunteered_at: Moment? = if is_volunteer { now } else { none }
   db.shifts.put((date, user.id), Shift { ..shift, volunteered_at })

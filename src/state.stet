@@ -2,10 +2,12 @@
 // the reply is sent.
 import time { Date }
 import server/members
+import server/private_rows { Private }
 import server/saved_state
 import server/store
 import ../share/minutes
 import ../share/minutes { Guarantee, Worked }
+import ../share/pay { Pay }
 import ./roles { Role }
 import ./rules
 
@@ -58,11 +60,21 @@ pub data Times { starts: Moment, ends: Moment, chose_to_leave: Bool = false, not
 
 pub fn Times.worked(self) -> Worked { minutes.between(@starts, @ends) }
 
+pub type Reason = Text
+  where not it.is_blank() and it.char_count() <= 300, "Say what's wrong, in up to 300 characters."
+
+pub type Status = handed_in | returned(Reason) | accepted(Pay)
+
+pub data Sheet { times: Times, status: Status }
+
+pub fn Sheet.is_accepted(self) -> Bool { @status is :accepted(_) }
+
 pub type State {
   // By user id. Show these to others, and not email addresses.
   pub names: store.Table<Text, UserName> = store.Table(),
   pub nights: store.Table<Date, Night> = store.Table(),  // by the date that each starts on
   pub shifts: store.Table<ShiftKey, Shift, store.InMemory, ShiftIndexes> = store.Table(),
+  pub sheets: store.Table<ShiftKey, Private<Sheet>> = store.Table(),  // owned by their sorters
 }
 
 pub State is store.Tables
@@ -87,7 +99,7 @@ pub State is saved_state.Stored {
   // also has `stet prove` show that no mutation could break its rule.
   fn rules(before: State, after: State, edit tx: saved_state.Tx) {
     // A new table won't compile until it's listed here, which is a reminder to give it rules.
-    State { names: _, nights: _, shifts: _ } = after
+    State { names: _, nights: _, shifts: _, sheets: _ } = after
 
     tx.guard_rule(
       "only a supervisor names someone else",
@@ -135,10 +147,32 @@ pub State is saved_state.Stored {
       rules.early_finishes_stand(before, after, tx),
     )
     proved require finishes
+
+    times = tx.keeps_rule(
+      "only its sorter enters a sheet's times",
+      rules.times_are_own(before, after, tx),
+    )
+    proved require times
+
+    endings = tx.keeps_rule(
+      "a shift that has a sheet doesn't change",
+      rules.sheets_fix_their_shifts(before, after),
+    )
+    proved require endings
+
+    tx.guard_rule(
+      "nobody is paid twice for the same minute",
+      rules.sheets_are_apart(before, after),
+      message: "Those times overlap another of your sheets.",
+    )
   }
 
   // These hold of all the rows, so a new release also tests them on the rows that it starts with.
   fn invariants(before: State, after: State, edit checks: saved_state.Checks) {
     checks.guard_rule("every shift has its night", rules.shifts_have_nights(before, after))
+    checks.guard_rule(
+      "every sheet has its shift, and belongs to that sorter",
+      rules.sheets_have_shifts(before, after),
+    )
   }
 }

@@ -21,13 +21,15 @@ pub fn that_counts(db: State, sorter_id: Str, is_volunteer: Bool) -> Turn? {
 }
 
 // Those of a crew who are still at work, in turn. If they tie, it's by name.
-pub fn line_of(db: State, crew: [(Text, Shift)]) -> List<Waiting> {
-  waiting = crew.filter(((_, shift)) => shift.exit is none).map(((id, shift)) => Waiting {
-    id,
-    name: account.name_of(db, id),
-    volunteered_at: shift.volunteered_at,
-    last_turn: that_counts(db, id, shift.is_volunteer())?.at,
-  })
+pub fn line_of(db: State, date: Date, crew: [(Text, Shift)]) -> List<Waiting> {
+  waiting = crew
+    .filter(((id, shift)) => shift.exit is none and not db.sheets.has((date, id)))
+    .map(((id, shift)) => Waiting {
+      id,
+      name: account.name_of(db, id),
+      volunteered_at: shift.volunteered_at,
+      last_turn: that_counts(db, id, shift.is_volunteer())?.at,
+    })
 
   line.in_turn(waiting.sorted_by(sorter => sorter.name))
 }

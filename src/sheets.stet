@@ -1,0 +1,74 @@
+// A sorter hands in their actual times.
+import calls { Edit, Seen }
+import time { Date }
+import server/backend { Now, User }
+import server/private_rows { Private }
+import ./access
+import ./entries
+import ./entries { Entry }
+import ./nights
+import ./state { Sheet, State }
+import ./statements
+import ./statements { ShownSheet, Statement }
+
+// `entry` is what the form starts with, and is none if times can't be entered.
+pub data OwnSheet { statement: Statement, entry: Entry? }
+
+export query mine(user: User, db: State, now: Now, date: Date) -> OwnSheet {
+  OwnSheet {
+    statement: statements.of(db, user, now, (date, user.id)),
+    entry: if refusal(db, user, now, date) is none { current_entry(db, user, date) } else { none },
+  }
+}
+
+fn current_entry(db: State, user: User, date: Date) -> Entry {
+  night = nights.found(db, date)
+  sheet = access.sheet(db, user, (date, user.id))
+    else return entries.suggested(night, access.own_shift(db, user, date))
+  entries.of(night, sheet.times)
+}
+
+// Returns why the sorter can't enter times for this shift, or none if they can.
+fn refusal(db: State, user: User, now: Moment, date: Date) -> Str? {
+  if access.own_shift(db, user, date).exit?.kind == :absent {
+    return "You're marked absent. If that's wrong, ask your supervisor to undo it."
+  }
+
+  if nights.found(db, date).phase(now) is :upcoming { return "That night hasn't begun." }
+  if access.sheet(db, user, (date, user.id))?.is_accepted() == true {
+    return "That sheet has been accepted, and can't be changed."
+  }
+
+  none
+}
+
+// This also corrects a sheet that's waiting, or has been returned.
+export mutation hand_in(
+  user: User,
+  edit db: State,
+  now: Now,
+  date: Date,
+  entry: Edit<Entry>,
+) -> Entry {
+  if refusal(db, user, now, date) is some(reason) { fail calls.invalid(reason) }
+
+  (night, shift) = (nights.found(db, date), access.own_shift(db, user, date))
+  times = entries.to_times(entry.over(current_entry(db, user, date)), date, night, shift, now)
+  db.sheets.put((date, user.id), Private(user.id, Sheet { times, status: :handed_in }))
+  entries.of(night, times)
+}
+
+// For a sheet that was handed in by mistake, as for a night that wasn't worked or hasn't finished.
+export mutation take_back(
+  user: User,
+  edit db: State,
+  now: Now,
+  date: Date,
+  seen: Seen<ShownSheet>,
+) {
+  if refusal(db, user, now, date) is some(reason) { fail calls.invalid(reason) }
+
+  current = statements.of(db, user, now, (date, user.id)).sheet else return
+  seen.check_unchanged(current)
+  db.sheets.remove((date, user.id))
+}

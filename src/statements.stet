@@ -1,0 +1,81 @@
+// One shift and its sheet, as its sorter and their supervisor both see it.
+import time { Date }
+import server/backend { User }
+import ../share/pay
+import ../share/pay { Ending, Pay }
+import ./access
+import ./account
+import ./entries
+import ./entries { Entry }
+import ./exits
+import ./exits { ShownExit }
+import ./nights
+import ./nights { ShownNight }
+import ./state { Night, Sheet, Shift, ShiftKey, State, Times }
+
+// Where a shift is on its way to being paid.
+pub type Stage = not_yet_due | absent | due | handed_in | returned | accepted
+
+// `reason` is why it was returned. Until it's accepted, `pay` is what it would pay.
+pub data ShownSheet { entry: Entry, ending: Ending, pay: Pay, reason: Text? = none }
+
+pub data Statement {
+  date: Date,
+  sorter_id: Text,
+  name: Text,
+  night: ShownNight,
+  exit: ShownExit?,
+  stage: Stage,
+  sheet: ShownSheet?,
+}
+
+pub fn of(db: State, user: User, now: Moment, key: ShiftKey) -> Statement {
+  (date, sorter_id) = key
+  (shift, sheet) = (access.shift(db, user, key), access.sheet(db, user, key))
+  night = nights.found(db, date)
+  Statement {
+    date,
+    sorter_id,
+    name: account.name_of(db, sorter_id),
+    night: nights.shown(date, night, now),
+    exit: shift.exit.map(exit => exits.shown(night, exit)),
+    stage: stage_of(night, shift, sheet, now),
+    sheet: sheet.map(saved => shown_sheet(night, shift, saved)),
+  }
+}
+
+pub fn stage_of(night: Night, shift: Shift, sheet: Sheet?, now: Moment) -> Stage {
+  match (sheet?.status, shift.exit?.kind) {
+    (some(:handed_in), _) => :handed_in
+    (some(:returned(_)), _) => :returned
+    (some(:accepted(_)), _) => :accepted
+    (none, some(:absent)) => :absent
+    (none, some(_)) => :due
+    (none, none) => if night.phase(now) is :over { :due } else { :not_yet_due }
+  }
+}
+
+pub fn shown_sheet(night: Night, shift: Shift, sheet: Sheet) -> ShownSheet {
+  ShownSheet {
+    entry: entries.of(night, sheet.times),
+    ending: ending_of(shift, sheet.times),
+    pay: if sheet.status is :accepted(settled) {
+      settled
+    } else {
+      pay_for(night, shift, sheet.times)
+    },
+    reason: if sheet.status is :returned(reason) { reason } else { none },
+  }
+}
+
+pub fn ending_of(shift: Shift, times: Times) -> Ending {
+  match shift.exit?.kind {
+    some(:released) => :released
+    some(:sent_home) => :sent_home
+    else => if times.chose_to_leave { :chose_to_leave } else { :stayed }
+  }
+}
+
+pub fn pay_for(night: Night, shift: Shift, times: Times) -> Pay {
+  pay.for_shift(ending_of(shift, times), times.worked(), night.guarantee)
+}
