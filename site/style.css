@@ -22,6 +22,17 @@
 .badge.released { background: var(--released-tint); color: var(--released) }
 .badge.sent_home { background: var(--sent-home-tint); color: var(--sent-home) }
 
+/* A main part, with a narrower card beside it if there's room. */
+.beside { display: grid; gap: 1.5rem 2rem; align-items: start }
+.beside > * { min-width: 0; max-width: none; margin: 0 }
+
+@media (min-width: 56rem) {
+  .beside { grid-template-columns: 1fr 24rem }
+}
+
+/* A row's small print wraps, since it has figures that mustn't be cut off. */
+.list small { white-space: normal }
+
 /* Forms */
 
 .slim { max-width: 28rem }

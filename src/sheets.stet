@@ -14,6 +14,28 @@ import ./statements { ShownSheet, Statement }
 // `entry` is what the form starts with, and is none if times can't be entered.
 pub data OwnSheet { statement: Statement, entry: Entry? }
 
+// What some times would pay, or else what's wrong with them.
+pub data Preview { sheet: ShownSheet? = none, problem: Text? = none }
+
+// The sheets that the sorter has yet to hand in, or that haven't been accepted, oldest first.
+export query unsettled(user: User, db: State, now: Now) -> List<Statement> {
+  access.own_shifts(db, user, since: time.date(Moment.epoch()))
+    .filter(
+      ((date, _)) => statements.stage(db, user, now, (date, user.id)) is :due | :handed_in
+        | :returned
+    )
+    .map(((date, _)) => statements.of(db, user, now, (date, user.id)))
+}
+
+export query preview(user: User, db: State, now: Now, date: Date, entry: Entry?) -> Preview {
+  (night, shift) = (nights.found(db, date), access.own_shift(db, user, date))
+  times = entries.to_times(entry else return Preview {}, date, night, shift, now) catch e {
+    return Preview { problem: e.message }
+  }
+
+  Preview { sheet: statements.shown_sheet(night, shift, Sheet { times, status: :handed_in }) }
+}
+
 export query mine(user: User, db: State, now: Now, date: Date) -> OwnSheet {
   OwnSheet {
     statement: statements.of(db, user, now, (date, user.id)),

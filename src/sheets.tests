@@ -1,4 +1,5 @@
-import server/scenarios { kill, start }
+import test_tabs { css }
+import server/scenarios { kill, start, wait }
 import ../share/pay { Pay }
 import ./exits { Pick }
 import ./floor
@@ -112,5 +113,71 @@ test "a form that's out of date doesn't overwrite what was handed in from anothe
     stale = Edit.of(first_seen, Entry { ..first_seen, ends: clock("04:05") })
     expect ann.client.send(Server.sheets.hand_in(march(1), stale)) fails e
       and e.code == "changed_elsewhere"
+  })
+}
+
+// ## Through the page
+
+test "someone who was sent home sees the guarantee added, and hands in their times" with test_tabs {
+  play(() => {
+    (boss, [ann]) = hub(["ann"], days: [1, 2]) else never
+    wait_until(1, "23:30")
+    boss.send(Server.exits.let_go(march(1), [send_home(ann)]))
+    tab = ann.client.open_tab("/")
+    expect tab.texts(css(".sheets strong")) == ["Mon, Mar 1"]
+    tab.click("Hand in Mon, Mar 1")
+    expect tab.value("Finished") == "23:30" and not tab.is_visible("I chose to leave early")
+
+    tab.type("Started", "22:18")
+    wait(1s)
+    expect tab.texts(css(".pay output")) == ["4h"]
+    expect tab.texts(css(".pay dt")) == ["Worked", "Added by the guarantee"]
+    expect tab.texts(css(".pay dd")) == ["1h 12m", "2h 48m"]
+    expect [".worked", ".top-up", ".mark"].map(
+      part => tab.attribute(css(".bar {part}"), "style") else ""
+    ) == ["width: 20%;", "width: 46%;", "inset-inline-start: 66%;"]
+
+    tab.click("Hand in")
+    expect tab.texts(css(".sheets small")) == ["Pays 4h once it's accepted"]
+  })
+}
+
+test "someone who left by choice sees the guarantee go when they say so" with test_tabs {
+  play(() => {
+    (_, [ann]) = hub(["ann"]) else never
+    wait_until(2, "01:00")
+    tab = ann.client.open_tab("/")
+    tab.click("Left already? Hand in your times")
+    tab.click("Hand in")
+    expect tab.texts(css(".field-error")) == ["That finish time hasn't come yet."]
+
+    tab.type("Finished", "00:45")
+    wait(1s)
+    expect tab.texts(css(".pay output")) == ["4h"]
+    tab.click("I chose to leave early")
+    wait(1s)
+    expect tab.texts(css(".pay output")) == ["2h 45m"]
+    expect tab.texts(css(".pay dt")) == ["Worked", "Guarantee given up"]
+    expect tab.texts(css(".pay dd")) == ["2h 45m", "1h 15m"]
+    tab.click("Hand in")
+    expect tab.is_visible("You've handed in your sheet")
+
+    tab.click("Open Mon, Mar 1")
+    tab.click("Take back")
+    tab.click("Take it back")
+    expect ann.client.send(Server.sheets.unsettled()).is_empty()
+  })
+}
+
+test "a sheet is handed in once, even if the reply is lost" with test_tabs {
+  play(() => {
+    (_, [ann]) = hub(["ann"]) else never
+    wait_until(2, "05:00")
+    tab = ann.client.open_tab("/shifts/2027-03-01")
+    tab.type("Finished", "04:07")
+    tab.set_network(each(:lost_request(1), :lost_reply(1)))
+    tab.click("Hand in")
+    wait(45s)
+    expect tab.texts(css(".sheets small")) == ["Pays 6h 07m once it's accepted"]
   })
 }

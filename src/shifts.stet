@@ -15,7 +15,7 @@ pub data OwnShift {
   key date: Date,
   night: ShownNight,
   is_volunteer: Bool,
-  may_tick: Bool,
+  has_sheet: Bool,
   place: Place?,
   exit: ShownExit?,
 }
@@ -33,7 +33,7 @@ fn own_shift(db: State, user: User, now: Moment, date: Date, shift: Shift) -> Ow
     date,
     night: nights.shown(date, night, now),
     is_volunteer: shift.is_volunteer(),
-    may_tick: tick_refusal(db, user, now, date) is none,
+    has_sheet: db.sheets.has((date, user.id)),
     place: if shift.is_volunteer() { place_of(db, user, date) } else { none },
     exit: shift.exit.map(exit => exits.shown(night, exit)),
   }

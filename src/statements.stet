@@ -39,19 +39,19 @@ pub fn of(db: State, user: User, now: Moment, key: ShiftKey) -> Statement {
     name: account.name_of(db, sorter_id),
     night: nights.shown(date, night, now),
     exit: shift.exit.map(exit => exits.shown(night, exit)),
-    stage: stage_of(night, shift, sheet, now),
+    stage: stage(db, user, now, key),
     sheet: sheet.map(saved => shown_sheet(night, shift, saved)),
   }
 }
 
-pub fn stage_of(night: Night, shift: Shift, sheet: Sheet?, now: Moment) -> Stage {
-  match (sheet?.status, shift.exit?.kind) {
+pub fn stage(db: State, user: User, now: Moment, key: ShiftKey) -> Stage {
+  match (access.sheet(db, user, key)?.status, access.shift(db, user, key).exit?.kind) {
     (some(:handed_in), _) => :handed_in
     (some(:returned(_)), _) => :returned
     (some(:accepted(_)), _) => :accepted
     (none, some(:absent)) => :absent
     (none, some(_)) => :due
-    (none, none) => if night.phase(now) is :over { :due } else { :not_yet_due }
+    (none, none) => if nights.found(db, key.0).phase(now) is :over { :due } else { :not_yet_due }
   }
 }
 

@@ -51,7 +51,7 @@ view NightBoard(board: Board) {
     if @night.phase is :upcoming { <NightButtons night={@night}/> }
   </header>
   <Figures board={board}/>
-  <div class="board">
+  <div class="beside">
     <div class="side">
       if @night.phase is :under_way {
         <Planner board={board} plan={edit @plan}/>

@@ -9,6 +9,7 @@ import ../../share/minutes
 import ../../src/crews
 import ../../src/exits
 import ../../src/floor { AtWork, Board, Gone }
+import ./pay_parts { ExitBadge }
 import ./planner { Plan }
 
 pub view Line(board: Board, edit plan: Plan) {
@@ -97,7 +98,6 @@ pub view GoneList(date: Date, gone: [Gone]) {
 
 view GoneRow(date: Date, row: Gone) {
   live decision = calls.deciding_on(row.exit)
-  live time = locale.time(row.exit.time)
 
   <li>
     <Avatar name={row.name}/>
@@ -109,11 +109,7 @@ view GoneRow(date: Date, row: Gone) {
         </small>
       }
     </div>
-    match row.exit.kind {
-      :released => <span class="badge released">"Released {@time}"</span>
-      :sent_home => <span class="badge sent_home">"Sent home {@time}"</span>
-      :absent => <span class="badge danger">"Absent"</span>
-    }
+    <ExitBadge exit={row.exit}/>
     if row.may_undo {
       <button
         class="ghost small"

@@ -25,4 +25,5 @@
 .spot.mine { width: 1rem; height: 1rem; background: var(--lamp) }
 
 .tick label { align-items: center; cursor: pointer }
-.later .tick { flex: none; width: 8.5rem }
+.later .tick { flex: none; width: 6.5rem }
+.sheets .button { min-width: 5.5rem }

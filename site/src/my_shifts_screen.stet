@@ -3,12 +3,16 @@ import icons { Icon }
 import locale
 import ../../share/minutes
 import ../../src/exits { ShownExit }
+import ../../src/sheets
 import ../../src/shifts { OwnShift, Place }
+import ../../src/statements { Statement }
 import ./layout { Shell }
 import ./night_parts { guarantee_text, hours_text, short_date }
+import ./pay_parts { StageBadge }
 
 view MyShiftsScreen() at "/shifts" in Shell {
   live ahead = await Server.shifts.ahead()
+  live unsettled = await Server.sheets.unsettled()
 
   <title>"My shifts"</title>
   <h1>"My shifts"</h1>
@@ -20,14 +24,51 @@ view MyShiftsScreen() at "/shifts" in Shell {
       <p>"You have no shifts coming up. They'll appear here when your supervisor plans them."</p>
     </div>
   }
+  if not @unsettled.is_empty() {
+    <section>
+      <h2>"Your sheets"</h2>
+      <ul class="list sheets">
+        for statement in @unsettled key statement.date { <SheetRow statement={statement}/> }
+      </ul>
+    </section>
+  }
   if @ahead.size > 1 {
     <section>
-      <h2>"After that"</h2>
+      <h2>"Later shifts"</h2>
       <ul class="list later">
         for shift in @ahead[1..] { <LaterShift shift={shift}/> }
       </ul>
     </section>
   }
+}
+
+view SheetRow(statement: Statement) {
+  live date = short_date(statement.date)
+
+  <li>
+    <div>
+      <strong>{@date}</strong>
+      if statement.sheet is some(sheet) {
+        <small>
+          {sheet.reason else "Pays {minutes.text(sheet.pay.paid())} once it's accepted"}
+        </small>
+      }
+    </div>
+    <StageBadge stage={statement.stage}/>
+    verb = match statement.stage {
+      :due => "Hand in"
+      :returned => "Correct"
+      else => "Open"
+    }
+    <a
+      class="button"
+      class.primary={statement.stage is not :handed_in}
+      href="/shifts/{statement.date}"
+      aria-label="{verb} {@date}"
+    >
+      {verb}
+    </a>
+  </li>
 }
 
 view NextShift(shift: OwnShift) {
@@ -44,8 +85,13 @@ view NextShift(shift: OwnShift) {
     <div class="choice">
       if shift.exit is some(exit) {
         <News exit={exit} guarantee={@guarantee}/>
+      } else if shift.has_sheet {
+        <h3>"You've handed in your sheet"</h3>
       } else {
         <Choice shift={shift} guarantee={@guarantee}/>
+        if shift.night.phase is :under_way {
+          <a href="/shifts/{shift.date}">"Left already? Hand in your times"</a>
+        }
       }
     </div>
   </article>
@@ -117,7 +163,6 @@ view Tick(shift: OwnShift, children: view()) {
       <input
         type="checkbox"
         checked={@being_saved else shift.is_volunteer}
-        disabled={not shift.may_tick}
         on.change={Server.shifts.set_volunteer(shift.date, checked)}
       />
       <span>children()</span>

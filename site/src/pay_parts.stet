@@ -1,0 +1,91 @@
+// How a sheet's pay and its progress are shown, to its sorter and to a supervisor.
+import locale
+import ../../share/minutes
+import ../../share/pay { Ending, Pay }
+import ../../src/entries { Entry }
+import ../../src/exits { ShownExit }
+import ../../src/nights { ShownNight }
+import ../../src/statements { ShownSheet, Stage }
+
+pub fn times_text(entry: Entry) -> Text {
+  "{locale.time(entry.starts)} – {locale.time(entry.ends)}"
+}
+
+pub view StageBadge(stage: Stage) {
+  match stage {
+    :not_yet_due => <span class="badge">"Not due yet"</span>
+    :absent => <span class="badge danger">"Absent"</span>
+    :due => <span class="badge warning">"Not handed in"</span>
+    :handed_in => <span class="badge primary">"Handed in"</span>
+    :returned => <span class="badge danger">"Returned"</span>
+    :accepted => <span class="badge success">"Accepted"</span>
+  }
+}
+
+pub view EndingBadge(ending: Ending) {
+  match ending {
+    :stayed => <span class="badge">"Stayed"</span>
+    :sent_home => <span class="badge sent_home">"Sent home"</span>
+    :released => <span class="badge released">"Released"</span>
+    :chose_to_leave => <span class="badge released">"Chose to leave"</span>
+  }
+}
+
+pub view ExitBadge(exit: ShownExit) {
+  match exit.kind {
+    :released => <span class="badge released">"Released {locale.time(exit.time)}"</span>
+    :sent_home => <span class="badge sent_home">"Sent home {locale.time(exit.time)}"</span>
+    :absent => <span class="badge danger">"Absent"</span>
+  }
+}
+
+// The bar's whole width is the night, and its mark is the guarantee.
+pub view PayBar(pay: Pay, night: ShownNight) {
+  live whole = max(1, max(night.length, pay.worked))
+
+  <div class="bar" aria-hidden="true">
+    <span class="worked" style.width="{pay.worked * 100 / @whole}%"></span>
+    if pay.top_up > 0 {
+      <span class="top-up" style.width="{pay.top_up * 100 / @whole}%"></span>
+    }
+    if pay.given_up > 0 {
+      <span class="given-up" style.width="{pay.given_up * 100 / @whole}%"></span>
+    }
+    <span class="mark" style.inset-inline-start="{night.terms.guarantee * 100 / @whole}%"></span>
+  </div>
+}
+
+pub view PayCard(sheet: ShownSheet, night: ShownNight, heading: Str) {
+  live amounts = sheet.pay
+
+  <aside class="card stack pay">
+    <div class="total"><h2>{heading}</h2><output>{minutes.text(@amounts.paid())}</output></div>
+    <PayBar pay={@amounts} night={night}/>
+    <dl>
+      <div><dt><i class="worked"></i>"Worked"</dt><dd>{minutes.text(@amounts.worked)}</dd></div>
+      if @amounts.top_up > 0 {
+        <div>
+          <dt><i class="top-up"></i>"Added by the guarantee"</dt>
+          <dd>{minutes.text(@amounts.top_up)}</dd>
+        </div>
+      }
+      if @amounts.given_up > 0 {
+        <div>
+          <dt><i class="given-up"></i>"Guarantee given up"</dt>
+          <dd>{minutes.text(@amounts.given_up)}</dd>
+        </div>
+      }
+    </dl>
+    <p class="muted">{explanation(sheet.ending, minutes.text(night.terms.guarantee))}</p>
+  </aside>
+}
+
+fn explanation(ending: Ending, guarantee: Str) -> Text {
+  match ending {
+    :stayed => "A shift pays the time worked or the {guarantee} guarantee, whichever is greater."
+    :sent_home =>
+      "Being sent home pays the time worked or the {guarantee} guarantee, whichever is greater."
+    :released => "A volunteer who is released is paid for the time worked."
+    :chose_to_leave => "Choosing to leave early pays the time worked."
+  }
+}
