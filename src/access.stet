@@ -74,3 +74,12 @@ pub fn shift_to_decide(db: State, supervisor: Staff, date: Date, sorter_id: Str)
   db.shifts.get((date, sorter_id))
     else fail calls.not_found("They aren't on the crew for that night.")
 }
+
+// Every shift from one date through another.
+pub fn shift_keys(db: State, _supervisor: Staff, first: Date, last: Date) -> List<ShiftKey> {
+  db.shifts.all().from(first).through(last).keys()
+}
+
+pub fn waiting_sheet_keys(db: State, _supervisor: Staff) -> List<ShiftKey> {
+  db.sheets.all_by(it => it.waiting).keys()
+}

@@ -7,6 +7,7 @@ import ./entries { Entry }
 import ./exits { Pick }
 import ./nights { Terms }
 import ./people { invited }
+import ./review { Submission }
 import ./sheets
 import ./shifts
 
@@ -66,4 +67,13 @@ pub fn hand_in(
   entry = Entry { starts: clock(starts), ends: clock(ends), chose_to_leave }
   on_the_form = sorter.client.send(Server.sheets.mine(march(day))).entry else entry
   _ = sorter.client.send(Server.sheets.hand_in(march(day), Edit.of(on_the_form, entry)))
+}
+
+// The sheets that are waiting, as a supervisor's screen has them.
+pub fn waiting(supervisor: TestClient) -> List<Submission> {
+  supervisor.send(Server.review.queue()).waiting.map(statement => Submission {
+    date: statement.date,
+    sorter_id: statement.sorter_id,
+    sheet: statement.sheet else panic("it has been handed in"),
+  })
 }

@@ -9,6 +9,7 @@ import ./crews
 import ./nights
 import ./people
 import ./reset
+import ./review
 import ./sheets
 import ./shifts
 import ./state { database }
@@ -29,6 +30,7 @@ pub fn add(edit router: backend.Router) {
   nights.add_routes(edit router)
   people.add_routes(edit router)
   reset.add_routes(edit router)
+  review.add_routes(edit router)
   sheets.add_routes(edit router)
   shifts.add_routes(edit router)
   backend.add_sign_out(edit router, database)

@@ -100,6 +100,36 @@ pub fn sheets_fix_their_shifts(before: State, after: State) -> Bool {
   })
 }
 
+pub fn decisions_are_by_supervisors(before: State, after: State, tx: Tx) -> Bool {
+  after.sheets.all_changes(before.sheets, (key, _, new_row) => {
+    sheet = opened(new_row) else return true
+    sheet.status is :handed_in or (is_by_supervisor(tx) and key.1 != tx.user_id)
+  })
+}
+
+// This states the brief's rule afresh, so that a slip in share/pay.stet can't pass it.
+pub fn accepted_pay_is_due(before: State, after: State) -> Bool {
+  after.sheets.all_changes(before.sheets, (key, _, new_row) => {
+    sheet = opened(new_row) else return true
+    :accepted(pay) = sheet.status else return true
+    (some(night), some(shift)) = (after.nights.get(key.0), after.shifts.get(key)) else return false
+    worked = (sheet.times.ends - sheet.times.starts).ms() / 60_000
+    gave_up_guarantee = match shift.exit?.kind {
+      some(:released) => true
+      some(:sent_home) => false
+      else => sheet.times.chose_to_leave
+    }
+
+    pay.worked == worked
+      and pay.worked + pay.top_up
+        == (if gave_up_guarantee { worked } else { max(worked, night.guarantee) })
+  })
+}
+
+pub fn accepted_sheets_are_fixed(before: State, after: State) -> Bool {
+  after.sheets.all_old_rows(before.sheets, row => opened(row)?.is_accepted() != true)
+}
+
 // A sheet can only reach those of the two dates on either side of its own.
 pub fn sheets_are_apart(before: State, after: State) -> Bool {
   after.sheets.all_changes(before.sheets, (key, _, new_row) => {

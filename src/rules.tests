@@ -1,6 +1,7 @@
 // These tests break each rule on purpose. The mutations never do, so nothing else would notice if a
 // rule were weakened or removed.
 import server/saved_state
+import ../share/pay { Pay }
 import ./helpers { clock, march }
 import ./state { Exit, ExitKind, Night, Shift, Status, Times }
 
@@ -170,4 +171,49 @@ test "every sheet has its shift, and belongs to that sorter" {
   expect broken(planned(), "ann", "23:00", db => db.sheets.put((march(9), "ann"), sheet())) == rule
   expect broken(planned(), "ann", "23:00", db => db.sheets.put(anns, bos)) == rule
   expect broken(with_sheet(sheet()), "sue", "12:00", db => db.shifts.remove(anns)) == rule
+}
+
+const guaranteed = Status.accepted(Pay { worked: 60, top_up: 180 })
+const as_worked = Status.accepted(Pay { worked: 60, given_up: 180 })
+
+test "only a supervisor accepts or returns a sheet, and not their own" {
+  rule = "only a supervisor accepts or returns a sheet, and not their own"
+  decided = sheet(status: each(guaranteed, :returned("Check the finish")))
+  expect broken(with_sheet(sheet()), "sue", "23:00", db => db.sheets.put(anns, decided)) == ""
+  expect broken(with_sheet(sheet()), each("ann", "bo"), "23:00", db => db.sheets.put(anns, decided))
+    == rule
+
+  var promoted = planned()
+  promoted.shifts.insert((march(1), "sue"), Shift {})
+  own = Private("sue", opened(decided) else never)
+  expect broken(promoted, "sue", "23:00", db => db.sheets.put((march(1), "sue"), own)) == rule
+}
+
+test "a sheet is accepted for just the pay that's due" {
+  (shift, chose_to_leave, due, wrong) = each(
+    (after_exit(volunteer(), :released), false, as_worked, guaranteed),
+    (after_exit(volunteer(), :sent_home), true, guaranteed, as_worked),
+    (volunteer(), false, guaranteed, as_worked),
+    (Shift {}, true, as_worked, guaranteed),
+  )
+
+  before = with_sheet(sheet(chose_to_leave: chose_to_leave), shift: shift)
+  expect broken(
+    before,
+    "sue",
+    "23:00",
+    db => db.sheets.put(anns, sheet("17:00", due, chose_to_leave)),
+  ) == ""
+  expect broken(
+    before,
+    "sue",
+    "23:00",
+    db => db.sheets.put(anns, sheet("17:00", wrong, chose_to_leave)),
+  ) == "a sheet is accepted for just the pay that's due"
+}
+
+test "an accepted sheet never changes" {
+  (rule, before) = ("an accepted sheet never changes", with_sheet(sheet(status: guaranteed)))
+  expect broken(before, each("ann", "sue"), "23:00", db => db.sheets.put(anns, sheet())) == rule
+  expect broken(before, "ann", "23:00", db => db.sheets.remove(anns)) == rule
 }

@@ -69,12 +69,20 @@ pub data Sheet { times: Times, status: Status }
 
 pub fn Sheet.is_accepted(self) -> Bool { @status is :accepted(_) }
 
+pub data SheetIndexes { waiting: store.Index<Date> }
+
+pub SheetIndexes is store.Indexes<ShiftKey, Private<Sheet>> {
+  fn add_keys(edit self, key: ShiftKey, row: Private<Sheet>) {
+    if row.read_for_index(@waiting).status is :handed_in { @waiting.add(key.0) }
+  }
+}
+
 pub type State {
   // By user id. Show these to others, and not email addresses.
   pub names: store.Table<Text, UserName> = store.Table(),
   pub nights: store.Table<Date, Night> = store.Table(),  // by the date that each starts on
   pub shifts: store.Table<ShiftKey, Shift, store.InMemory, ShiftIndexes> = store.Table(),
-  pub sheets: store.Table<ShiftKey, Private<Sheet>> = store.Table(),  // owned by their sorters
+  pub sheets: store.Table<ShiftKey, Private<Sheet>, store.InMemory, SheetIndexes> = store.Table(),
 }
 
 pub State is store.Tables
@@ -159,6 +167,24 @@ pub State is saved_state.Stored {
       rules.sheets_fix_their_shifts(before, after),
     )
     proved require endings
+
+    decisions = tx.keeps_rule(
+      "only a supervisor accepts or returns a sheet, and not their own",
+      rules.decisions_are_by_supervisors(before, after, tx),
+    )
+    proved require decisions
+
+    amounts = tx.keeps_rule(
+      "a sheet is accepted for just the pay that's due",
+      rules.accepted_pay_is_due(before, after),
+    )
+    proved require amounts
+
+    settled = tx.keeps_rule(
+      "an accepted sheet never changes",
+      rules.accepted_sheets_are_fixed(before, after),
+    )
+    proved require settled
 
     tx.guard_rule(
       "nobody is paid twice for the same minute",

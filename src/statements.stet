@@ -5,6 +5,7 @@ import ../share/pay
 import ../share/pay { Ending, Pay }
 import ./access
 import ./account
+import ./concerns
 import ./entries
 import ./entries { Entry }
 import ./exits
@@ -17,7 +18,7 @@ import ./state { Night, Sheet, Shift, ShiftKey, State, Times }
 pub type Stage = not_yet_due | absent | due | handed_in | returned | accepted
 
 // `reason` is why it was returned. Until it's accepted, `pay` is what it would pay.
-pub data ShownSheet { entry: Entry, ending: Ending, pay: Pay, reason: Text? = none }
+pub data ShownSheet { entry: Entry, ending: Ending, pay: Pay, concerns: List<Text>, reason: Text? }
 
 pub data Statement {
   date: Date,
@@ -64,6 +65,7 @@ pub fn shown_sheet(night: Night, shift: Shift, sheet: Sheet) -> ShownSheet {
     } else {
       pay_for(night, shift, sheet.times)
     },
+    concerns: concerns.about(night, shift, sheet.times),
     reason: if sheet.status is :returned(reason) { reason } else { none },
   }
 }

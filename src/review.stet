@@ -1,0 +1,85 @@
+// A supervisor accepts or returns the sheets.
+import calls { Seen }
+import time { Date }
+import server/backend { Now, Staff, User }
+import server/private_rows { Private }
+import ./access
+import ./account
+import ./nights
+import ./state { Sheet, State }
+import ./statements
+import ./statements { ShownSheet, Statement }
+
+pub type Reason = state.Reason
+
+// All that a decision depends on. If the sorter corrects any of it, an old screen's is refused.
+pub data Submission { date: Date, sorter_id: Text, sheet: ShownSheet }
+
+// `outstanding` are the sheets that sorters have yet to hand in or correct. Both are oldest first.
+pub data Queue { waiting: List<Statement>, outstanding: List<Statement> }
+
+// An older sheet that's still outstanding shows on its own night, and in its own week's hours.
+const days_chased = 28
+
+export query queue(staff: Staff, db: State, now: Now) -> Queue {
+  (user, today) = (User.of_staff(staff), nights.working_date(db, now))
+  recent = access.shift_keys(db, staff, today.plus_days(-days_chased) else today, today)
+  Queue {
+    waiting: access.waiting_sheet_keys(db, staff).map(key => statements.of(db, user, now, key)),
+    outstanding: recent
+      .filter(key => statements.stage(db, user, now, key) is :due | :returned)
+      .map(key => statements.of(db, user, now, key)),
+  }
+}
+
+export query waiting_count(staff: Staff, db: State) -> Int {
+  access.waiting_sheet_keys(db, staff).size
+}
+
+// If any of the sheets has changed, none is accepted.
+export mutation accept(staff: Staff, edit db: State, seen: Seen<List<Submission>>) {
+  seen.check_unchanged(
+    seen.value.map(it => as_it_is(db, staff, it.date, it.sorter_id)),
+    message: changed,
+  )
+  for submission in seen.value {
+    accept_one(edit db, staff, submission.date, submission.sorter_id)
+  }
+}
+
+fn accept_one(edit db: State, staff: Staff, date: Date, sorter_id: Str) {
+  shift = access.shift_to_decide(db, staff, date, sorter_id)
+  times = waiting_sheet(db, staff, date, sorter_id).times
+  pay = statements.pay_for(nights.found(db, date), shift, times)
+  db.sheets.put((date, sorter_id), Private(sorter_id, Sheet { times, status: :accepted(pay) }))
+}
+
+export mutation send_back(staff: Staff, edit db: State, seen: Seen<Submission>, reason: Reason) {
+  Submission { date, sorter_id, .. } = seen.value
+  seen.check_unchanged(as_it_is(db, staff, date, sorter_id), message: changed)
+  times = waiting_sheet(db, staff, date, sorter_id).times
+  db.sheets.put((date, sorter_id), Private(sorter_id, Sheet { times, status: :returned(reason) }))
+}
+
+const changed = "A sheet has been corrected since you saw it. Check it, and then decide again."
+
+fn as_it_is(db: State, staff: Staff, date: Date, sorter_id: Str) -> Submission {
+  shift = access.shift_to_decide(db, staff, date, sorter_id)
+  sheet = waiting_sheet(db, staff, date, sorter_id)
+  Submission {
+    date,
+    sorter_id,
+    sheet: statements.shown_sheet(nights.found(db, date), shift, sheet),
+  }
+}
+
+fn waiting_sheet(db: State, staff: Staff, date: Date, sorter_id: Str) -> Sheet {
+  whose = "{account.name_of(db, sorter_id)}'s sheet for {nights.name(date)}"
+  sheet = access.sheet(db, User.of_staff(staff), (date, sorter_id))
+    else fail calls.invalid("{whose} isn't handed in.")
+  match sheet.status {
+    :handed_in => sheet
+    :returned(_) => fail calls.invalid("{whose} has been returned.")
+    :accepted(_) => fail calls.invalid("{whose} has been accepted already.")
+  }
+}
