@@ -17,6 +17,7 @@
 .shell > header { background: var(--night) }
 .brand svg { color: var(--lamp) }
 .me { display: flex; align-items: center; gap: .5rem; color: inherit; text-decoration: none }
+.count { min-width: 1.2rem; padding: 0 .3rem; border-radius: 1rem; background: var(--lamp); color: var(--night); font-size: .75rem; font-weight: 700; line-height: 1.2rem; text-align: center }
 .week-links { --gap: .25rem }
 
 .badge.released { background: var(--released-tint); color: var(--released) }

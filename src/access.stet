@@ -66,8 +66,12 @@ pub fn crew(db: State, _supervisor: Staff, date: Date) -> List<(Text, Shift)> {
 }
 
 // A sorter who is promoted still has their shifts, and another supervisor has to decide on those.
+pub fn may_decide(user: User, sorter_id: Str) -> Bool {
+  user.role >= Role.supervisor.rank() and user.id != sorter_id
+}
+
 pub fn shift_to_decide(db: State, supervisor: Staff, date: Date, sorter_id: Str) -> Shift {
-  if sorter_id == supervisor.id {
+  if not may_decide(User.of_staff(supervisor), sorter_id) {
     fail calls.forbidden("Another supervisor has to decide on your own shift.")
   }
 

@@ -32,6 +32,16 @@ export query queue(staff: Staff, db: State, now: Now) -> Queue {
   }
 }
 
+export query statement(
+  staff: Staff,
+  db: State,
+  now: Now,
+  date: Date,
+  sorter_id: Text,
+) -> Statement {
+  statements.of(db, User.of_staff(staff), now, (date, sorter_id))
+}
+
 export query waiting_count(staff: Staff, db: State) -> Int {
   access.waiting_sheet_keys(db, staff).size
 }

@@ -1,11 +1,13 @@
 import tasks
-import server/scenarios
+import test_tabs { css }
+import server/scenarios { wait }
 import ../share/pay { Pay }
 import ./account { signed_in }
-import ./helpers { hand_in, hub, march, wait_until, waiting }
+import ./helpers { hand_in, hub, march, release, send_home, tick, wait_until, waiting }
 import ./main { play }
 import ./people { invited }
 import ./sheets
+import ./exits
 
 with scenarios
 
@@ -83,5 +85,81 @@ test "when one supervisor accepts as another returns, just one of them decides" 
     stage = ann.client.send(Server.sheets.mine(march(1))).statement.stage
     expect (statuses[0] == 200, statuses[1] == 200) == (stage is :accepted, stage is :returned)
     expect stage is :accepted | :returned
+  })
+}
+
+// ## Through the page
+
+test "the queue shows what each sheet pays, and only plain ones are accepted together"
+    with test_tabs {
+  play(() => {
+    (boss, [ann, bo, cy, di, _]) = hub(["ann", "bo", "cy", "di", "ed"], days: [1, 2]) else never
+    tick([ann])
+    wait_until(1, "23:30")
+    boss.send(Server.exits.let_go(march(1), [release(ann), send_home(bo)]))
+    wait_until(2, "09:00")
+    hand_in(ann, "22:00", "23:35")
+    hand_in(bo, "22:00", "23:35")
+    hand_in(cy, "22:00", "04:05")
+    hand_in(di, "22:00", "01:00")
+
+    tab = boss.open_tab("/sheets")
+    expect tab.texts(css(".count")) == ["4 waiting"]
+    expect tab.texts(css(".waiting .badge")) == ["Released", "Sent home", "Stayed", "Stayed"]
+    expect tab.texts(css(".pays strong")) == ["1h 35m", "4h", "6h 05m", "4h"]
+    expect tab.texts(css(".times small")) == ["Finished 3h before the end"]
+    expect tab.texts(css(".outstanding a")) == ["ed"]
+
+    tab.click("Accept 3 with nothing to check")
+    expect tab.has_text(css("dialog"), "They pay 11h 40m in all")
+    tab.click("Accept them")
+    expect tab.texts(css(".waiting a")) == ["di"] and tab.texts(css(".count")) == ["1 waiting"]
+  })
+}
+
+test "a returned sheet goes to its sorter with the reason, and comes back corrected"
+    with test_tabs {
+  play(() => {
+    (boss, [ann]) = hub(["ann"]) else never
+    wait_until(2, "09:00")
+    hand_in(ann, "22:00", "01:00")
+    (office, phone) = (boss.open_tab("/sheets"), ann.client.open_tab("/"))
+    office.click("Return ann's sheet for Mon, Mar 1")
+    office.type("What should they correct?", " ")
+    office.click("Return it")
+    expect office.is_visible("Say what's wrong, in up to 300 characters.")
+    office.type("What should they correct?", "You asked to go")
+    office.click("Return it")
+    expect office.is_visible("No sheets are waiting.")
+      and office.texts(css(".outstanding .badge")) == ["Returned"]
+
+    wait(3s)
+    phone.click("Correct Mon, Mar 1")
+    expect phone.has_text(css(".alert"), "You asked to go")
+    phone.click("I chose to leave early")
+    phone.click("Hand in again")
+    wait(3s)
+    office.click("ann")
+    expect office.texts(css(".pay output")) == ["3h"]
+    office.click("Accept ann's sheet for Mon, Mar 1")
+
+    phone.visit("/shifts/2027-03-01")
+    expect phone.is_visible("Accepted") and phone.texts(css(".pay output")) == ["3h"]
+    expect not phone.is_visible("Hand in again")
+  })
+}
+
+test "Accept is stopped once if the sheet was corrected while it was on the screen" with test_tabs {
+  play(() => {
+    (boss, [ann]) = hub(["ann"]) else never
+    wait_until(2, "09:00")
+    hand_in(ann, "22:00", "04:00")
+    tab = boss.open_tab("/sheets")
+    hand_in(ann, "22:00", "08:00")
+    wait(3s)
+    tab.click("Accept ann's sheet for Mon, Mar 1")
+    expect waiting(boss).size == 1 and tab.texts(css(".pays strong")) == ["10h"]
+    tab.click("Accept ann's sheet for Mon, Mar 1")
+    expect waiting(boss).is_empty()
   })
 }

@@ -28,6 +28,7 @@ pub data Statement {
   exit: ShownExit?,
   stage: Stage,
   sheet: ShownSheet?,
+  may_decide: Bool,
 }
 
 pub fn of(db: State, user: User, now: Moment, key: ShiftKey) -> Statement {
@@ -42,6 +43,7 @@ pub fn of(db: State, user: User, now: Moment, key: ShiftKey) -> Statement {
     exit: shift.exit.map(exit => exits.shown(night, exit)),
     stage: stage(db, user, now, key),
     sheet: sheet.map(saved => shown_sheet(night, shift, saved)),
+    may_decide: access.may_decide(user, sorter_id),
   }
 }
 

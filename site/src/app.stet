@@ -10,7 +10,9 @@ import ./my_sheet_screen
 import ./my_shifts_screen
 import ./people_screen
 import ./reset_screens
+import ./review_screen
 import ./schedule_screen
+import ./sheet_screen
 import ./sign_in { SignInForm }
 
 const config = site.Config {}

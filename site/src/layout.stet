@@ -5,6 +5,7 @@ import router
 import widgets/dialog
 import widgets/toasts
 import ../../src/account
+import ../../src/review
 import ./sign_in { SignInAgain }
 
 // Goes around every screen, including the sign-in form.
@@ -37,6 +38,9 @@ pub view Shell(children: view()) in Layout {
         if @me.is_supervisor {
           <NavLink section="tonight"><Icon name={icons.moon}/>"Tonight"</NavLink>
           <NavLink section="schedule"><Icon name={icons.calendar_days}/>"Schedule"</NavLink>
+          <NavLink section="sheets">
+            <Icon name={icons.clipboard_check}/>"Sheets"<WaitingCount/>
+          </NavLink>
           <NavLink section="people"><Icon name={icons.users}/>"People"</NavLink>
         } else {
           <NavLink section="shifts"><Icon name={icons.moon}/>"My shifts"</NavLink>
@@ -59,6 +63,14 @@ pub view Shell(children: view()) in Layout {
     </header>
     <main class="flow">children()</main>
   </div>
+}
+
+view WaitingCount() {
+  live waiting = Server.review.waiting_count()
+
+  if @waiting is some(count) and count > 0 {
+    <span class="count">"{count}"<span class="sr-only">" waiting"</span></span>
+  }
 }
 
 view NavLink(section: Str, children: view()) {

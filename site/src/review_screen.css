@@ -1,0 +1,3 @@
+.times { display: grid; max-width: 20rem; padding-block: .25rem; overflow-wrap: anywhere }
+.pays { display: flex; align-items: center; justify-content: end; gap: .75rem }
+.pays strong { min-width: 3.75rem }

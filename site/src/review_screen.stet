@@ -1,0 +1,135 @@
+// The sheets that are waiting for a supervisor, and those that are still with their sorters.
+import calls { Seen }
+import fields
+import icons { Icon }
+import time { Date }
+import extra/data_table
+import widgets/dialog
+import widgets/toasts
+import ../../share/minutes
+import ../../src/review { Submission }
+import ../../src/statements { Statement }
+import ./decision_buttons { DecisionButtons, submission_of }
+import ./layout { Shell }
+import ./night_parts { short_date }
+import ./pay_parts { EndingBadge, PayBar, StageBadge, times_text }
+
+view ReviewScreen() at "/sheets" in Shell {
+  live queue = await Server.review.queue()
+  live plain = @queue.waiting.filter_map(submission_of).filter(is_plain)
+
+  <title>"Sheets"</title>
+  <header>
+    <hgroup>
+      <h1>"Sheets"</h1>
+      <p>"{@queue.waiting.size} waiting for you. Once a sheet is accepted, it can't be changed."</p>
+    </hgroup>
+    if @plain.size > 1 {
+      <button class="primary" on.click={await accept_all(@plain)}>
+        "Accept {@plain.size} with nothing to check"
+      </button>
+    }
+  </header>
+  if @queue.waiting.is_empty() {
+    <div class="empty"><Icon name={icons.clipboard_check}/><p>"No sheets are waiting."</p></div>
+  } else {
+    <WaitingTable waiting={@queue.waiting}/>
+  }
+  if not @queue.outstanding.is_empty() { <Outstanding statements={@queue.outstanding}/> }
+}
+
+fn is_plain(submission: Submission) -> Bool {
+  submission.sheet.concerns.is_empty() and submission.sheet.entry.note.is_blank()
+}
+
+// This is given the sheets before it asks, so one that comes in meanwhile isn't accepted unread.
+fn accept_all(take submissions: List<Submission>) {
+  (count, paid) = (submissions.size, submissions.sum(it => it.sheet.pay.paid()))
+  detail = "They pay {minutes.text(paid)} in all, and can't be changed afterward."
+  if not await dialog.confirm("Accept {count} sheets?", detail: detail, accept: "Accept them") {
+    return
+  }
+
+  await Server.review.accept(Seen.of(submissions))
+  toasts.show("Accepted {count} sheets.", kind: :success)
+}
+
+// The fields that the table sorts by, and where the rest is in the list.
+data Row { id: Text, name: Text, date: Date, paid: Int, position: Size }
+
+Row is fields.Fields
+
+view WaitingTable(waiting: [Statement]) {
+  live rows = List.filled_by(waiting.size, position => {
+    statement = waiting[position]
+    Row {
+      id: "{statement.date} {statement.sorter_id}",
+      name: statement.name,
+      date: statement.date,
+      paid: statement.sheet?.pay.paid() else 0,
+      position,
+    }
+  })
+
+  live columns = [
+    data_table.column("name", "Sorter"),
+    data_table.column("date", "Night"),
+    data_table.column("times", "Times", cell_class: "wrap", has_data: false),
+    data_table.column("ending", "Ending", has_data: false),
+    data_table.column("paid", "Pays", numeric: true),
+    data_table.column("decision", "Decision", has_data: false),
+  ]
+
+  live table = data_table.table(@rows, row => row.id, @columns, default_sort: "date,name")
+
+  <data_table.Table table={@table} label="Waiting sheets" class="waiting">
+    view cell(row, field) {
+      if waiting.get(row.position) is some(statement) {
+        <Cell statement={statement} field={field}/>
+      }
+    }
+  </data_table.Table>
+  if @table.page_count > 1 { <data_table.Footer table={@table}/> }
+}
+
+view Cell(statement: Statement, field: Str) {
+  sheet = statement.sheet else return
+
+  match field {
+    "name" => <a href="/sheets/{statement.date}/{statement.sorter_id}">{statement.name}</a>
+    "date" => "{short_date(statement.date)}"
+    "times" => <div class="times">
+      <span>{times_text(sheet.entry)}</span>
+      for concern in sheet.concerns { <small class="warning">{concern}</small> }
+      if not sheet.entry.note.is_blank() { <small class="muted">"“{sheet.entry.note}”"</small> }
+    </div>
+    "ending" => <EndingBadge ending={sheet.ending}/>
+    "paid" => <div class="pays">
+      <PayBar pay={sheet.pay} night={statement.night}/>
+      <strong>{minutes.text(sheet.pay.paid())}</strong>
+    </div>
+    else => if submission_of(statement) is some(submission) {
+      <DecisionButtons name={statement.name} submission={submission}/>
+    } else {
+      <small class="muted">"For another supervisor"</small>
+    }
+  }
+}
+
+view Outstanding(statements: [Statement]) {
+  <section>
+    <h2>"Still with sorters"</h2>
+    <p class="muted">"From the last four weeks."</p>
+    <ul class="list outstanding">
+      for statement in statements key (statement.date, statement.sorter_id) {
+        <li>
+          <div>
+            <a href="/sheets/{statement.date}/{statement.sorter_id}">{statement.name}</a>
+            <small>{short_date(statement.date)}</small>
+          </div>
+          <StageBadge stage={statement.stage}/>
+        </li>
+      }
+    </ul>
+  </section>
+}

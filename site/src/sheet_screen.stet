@@ -1,0 +1,51 @@
+// One sorter's shift and its sheet, for a supervisor.
+import locale
+import time { Date }
+import ../../src/review
+import ../../src/statements { ShownSheet, Statement }
+import ./decision_buttons { DecisionButtons, submission_of }
+import ./layout { Shell }
+import ./night_parts { guarantee_text, hours_text }
+import ./pay_parts { ExitBadge, PayCard, StageBadge, times_text }
+
+view SheetScreen(date: Date, sorter_id: Text) at "/sheets/{date}/{sorter_id}" in Shell {
+  live statement = await Server.review.statement(date, sorter_id)
+  live terms = @statement.night.terms
+
+  <title>"{@statement.name}'s sheet"</title>
+  <header>
+    <hgroup>
+      <h1>{@statement.name}</h1>
+      <p>
+        <a href="/schedule/{date}">{locale.date(date, :full)}</a>
+        " · {hours_text(@terms)} · {guarantee_text(@terms)}"
+      </p>
+    </hgroup>
+    if @statement.exit is some(exit) and exit.kind is not :absent { <ExitBadge exit={exit}/> }
+    <StageBadge stage={@statement.stage}/>
+  </header>
+  if @statement.sheet is some(sheet) {
+    <div class="beside">
+      <Entered statement={@statement} sheet={sheet}/>
+      <PayCard
+        sheet={sheet}
+        night={@statement.night}
+        heading={if @statement.stage is :accepted { "Paid" } else { "This would pay" }}
+      />
+    </div>
+  } else {
+    <p class="empty">"No sheet has been handed in."</p>
+  }
+}
+
+view Entered(statement: Statement, sheet: ShownSheet) {
+  <div class="card stack">
+    <h2>"Worked {times_text(sheet.entry)}"</h2>
+    for concern in sheet.concerns { <p class="warning">{concern}</p> }
+    if not sheet.entry.note.is_blank() { <blockquote>{sheet.entry.note}</blockquote> }
+    if sheet.reason is some(reason) { <p><strong>"Returned: "</strong>{reason}</p> }
+    if submission_of(statement) is some(submission) {
+      <DecisionButtons name={statement.name} submission={submission}/>
+    }
+  </div>
+}
