@@ -105,7 +105,7 @@ export mutation undo(
   shift = without_sheet(db, staff, date, sorter_id)
   exit = shift.exit else fail calls.invalid("That has been undone already.")
   seen.check_unchanged(shown(nights.found(db, date), exit))
-  if not can_undo(exit, tx.now) {
+  if not can_undo(exit.kind, exit.at, tx.now) {
     fail calls.invalid("That was more than 10 minutes ago, so it stands.")
   }
 
@@ -114,4 +114,6 @@ export mutation undo(
 
 // Someone who has gone home has done so on the terms that they were given. But someone who was
 // marked absent may turn up, or turn out to have been there.
-pub fn can_undo(exit: Exit, now: Moment) -> Bool { exit.kind is :absent or now <= exit.at + 10m }
+pub fn can_undo(kind: ExitKind, at: Moment, now: Moment) -> Bool {
+  kind is :absent or now <= at + 10m
+}

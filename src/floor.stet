@@ -1,25 +1,33 @@
 // One night as its supervisor sees it: who is still at work, whose turn it is, and who has gone.
 import time { Date, TimeOfDay }
-import server/backend { Now, Staff }
+import server/backend { Now, Staff, User }
 import ../share/line { Waiting }
 import ../share/minutes
 import ../share/minutes { Worked }
 import ../share/pay
 import ../share/pay { Pay }
 import ./access
-import ./account
 import ./exits
 import ./exits { ShownExit }
 import ./nights
 import ./nights { ShownNight }
-import ./state { Exit, Night, State }
+import ./state { Night, State }
+import ./statements
+import ./statements { Stage, Statement }
 import ./turns
 import ./wall_clock
 
 pub data AtWork { sorter: Waiting, last_turn_on: Date? }
 
-// `pay` assumes that they started on time, and left when they were told to.
-pub data Gone { key id: Text, name: Text, exit: ShownExit, may_undo: Bool, pay: Pay }
+// Until there's a sheet, `pay` assumes that they started on time, and left when they were told to.
+pub data Gone {
+  key id: Text,
+  name: Text,
+  exit: ShownExit?,
+  stage: Stage,
+  may_undo: Bool,
+  pay: Pay?,
+}
 
 // `at_work` is in turn. `guarantee_ends` is when those who started on time have worked it off.
 pub data Board {
@@ -41,7 +49,12 @@ export query tonight(staff: Staff, db: State, now: Now) -> Board? {
 
 fn board_for(db: State, staff: Staff, now: Moment, date: Date) -> Board {
   (saved, crew) = (nights.found(db, date), access.crew(db, staff, date))
-  gone = crew.filter_map(((id, shift)) => shift.exit.map(exit => gone_row(db, date, now, id, exit)))
+  line = if saved.phase(now) is :over { List<Waiting>() } else { turns.line_of(db, date, crew) }
+  gone = crew
+    .filter(((id, _)) => not line.any(sorter => sorter.id == id))
+    .map(
+      ((id, _)) => gone_row(saved, statements.of(db, User.of_staff(staff), now, (date, id)), now)
+    )
   Board {
     night: nights.shown(date, saved, now),
     minutes_in: minutes_into(saved, now),
@@ -49,27 +62,32 @@ fn board_for(db: State, staff: Staff, now: Moment, date: Date) -> Board {
       wall_clock.of(saved),
       saved.starts + 1m * saved.guarantee,
     ),
-    at_work: turns.line_of(db, date, crew).map(sorter => AtWork {
+    at_work: line.map(sorter => AtWork {
       sorter,
       last_turn_on: turns.that_counts(db, sorter.id, sorter.is_volunteer())?.date,
     }),
-    gone: gone.sorted_by(row => (row.exit.at, row.name)),
+    gone: gone.sorted_by(row => (row.exit?.at else saved.ends, row.name)),
   }
 }
 
-fn gone_row(db: State, date: Date, now: Moment, id: Str, exit: Exit) -> Gone {
-  saved = nights.found(db, date)
-  worked = minutes_into(saved, exit.at)
+fn gone_row(saved: Night, statement: Statement, now: Moment) -> Gone {
+  Statement { sorter_id, name, exit, stage, sheet, .. } = statement
   Gone {
-    id,
-    name: account.name_of(db, id),
-    exit: exits.shown(saved, exit),
-    may_undo: exits.can_undo(exit, now) and not db.sheets.has((date, id)),
-    pay: match exit.kind {
-      :released => pay.for_shift(:released, worked, saved.guarantee)
-      :sent_home => pay.for_shift(:sent_home, worked, saved.guarantee)
-      :absent => Pay {}
-    },
+    id: sorter_id,
+    name,
+    exit,
+    stage,
+    may_undo: sheet is none and exit is some(shown) and exits.can_undo(shown.kind, shown.at, now),
+    pay: if sheet is some(handed_in) { handed_in.pay } else { expected_pay(saved, exit) },
+  }
+}
+
+fn expected_pay(saved: Night, exit: ShownExit?) -> Pay? {
+  ShownExit { kind, at, .. } = try exit
+  match kind {
+    :released => pay.for_shift(:released, minutes_into(saved, at), saved.guarantee)
+    :sent_home => pay.for_shift(:sent_home, minutes_into(saved, at), saved.guarantee)
+    :absent => none
   }
 }
 

@@ -2,9 +2,10 @@ import calls { Seen }
 import test_tabs { BrowserTab, css }
 import server/scenarios { TestClient, wait }
 import ./exits { Pick }
-import ./helpers { TestSorter, hub, march, release, send_home, tick, wait_until }
+import ./helpers { TestSorter, hand_in, hub, march, release, send_home, tick, wait_until, waiting }
 import ./main { play }
 import ./shifts { Place }
+import ./review
 
 with scenarios
 
@@ -48,7 +49,7 @@ test "a release that's undone doesn't use up a turn" {
     tick([bo, ann])
     wait_until(1, "23:00")
     boss.send(Server.exits.let_go(march(1), [release(bo)]))
-    exit = copy boss.send(Server.floor.night(march(1))).gone[0].exit
+    exit = copy (boss.send(Server.floor.night(march(1))).gone[0].exit else never)
     boss.send(Server.exits.undo(march(1), bo.id, Seen.of(exit)))
     expect line_on(boss, 1) == ["bo", "ann"]
   })
@@ -121,11 +122,8 @@ test "the suggestion takes volunteers first, and only those sent home cost anyth
     expect tab.texts(css(".stats dd")) == ["1", "0", "1h 30m", "2h 30m"]
     expect tab.texts(css(".gone .badge"))
       == ["Released 11:30 PM", "Released 11:30 PM", "Sent home 11:30 PM"]
-    expect tab.texts(css(".gone small")) == [
-      "Due 1h 30m for 1h 30m worked",
-      "Due 1h 30m for 1h 30m worked",
-      "Due 4h for 1h 30m worked",
-    ]
+    expect tab.texts(css(".gone small"))
+      == ["1h 30m for 1h 30m worked", "1h 30m for 1h 30m worked", "4h for 1h 30m worked"]
   })
 }
 
@@ -191,5 +189,27 @@ test "an absent sorter leaves the line, and is back in it once that's undone" wi
       and tab.texts(css(".gone .badge")) == ["Absent"]
     tab.click("Undo for bo")
     expect tab.texts(css(".volunteers strong")) == ["bo", "ann"]
+  })
+}
+
+test "a night that's over shows how each shift ended, and goes by the sheets that are in"
+    with test_tabs {
+  play(() => {
+    (boss, [ann, bo, cy, di, _]) = hub(["ann", "bo", "cy", "di", "ed"]) else never
+    tick([ann])
+    wait_until(1, "23:00")
+    boss.send(Server.exits.let_go(march(1), [release(ann), send_home(bo), send_home(cy)]))
+    wait_until(2, "09:00")
+    hand_in(bo, "22:00", "23:10")
+    boss.send(Server.review.accept(Seen.of(waiting(boss))))
+    hand_in(di, "22:00", "04:00")
+
+    tab = boss.open_tab("/schedule/2027-03-01")
+    expect tab.texts(css(".stats dd")) == ["1", "2", "5h 50m", "1 of 5"]
+    expect tab.texts(css(".gone small"))
+      == ["1h for 1h worked", "4h for 1h 10m worked", "4h for 1h worked", "6h for 6h worked"]
+    expect tab.count(css(".gone button")) == 1
+    tab.click("Mark ed absent")
+    expect tab.texts(css(".stats dd")) == ["1", "2", "5h 50m", "1 of 4"]
   })
 }

@@ -74,7 +74,7 @@ test "while a sheet is in, how the shift ended can't change, until the sheet is 
     boss.send(Server.exits.let_go(march(1), [send_home(bo)]))
     for sorter in [ann, bo] { hand_in(sorter, "22:00", "23:30") }
 
-    exit = copy boss.send(Server.floor.night(march(1))).gone[0].exit
+    exit = copy (boss.send(Server.floor.night(march(1))).gone[0].exit else never)
     for call in [
       Server.exits.let_go(march(1), [release(ann)]),
       Server.exits.mark_absent(march(1), ann.id),

@@ -2,7 +2,7 @@
 import icons { Icon }
 import locale
 import time { Date }
-import ../../src/floor { Board }
+import ../../src/floor { Board, Gone }
 import ../../share/minutes
 import ./crew_lists { GoneList, Line }
 import ./layout { Shell }
@@ -38,6 +38,7 @@ view NightScreen(date: Date) at "/schedule/{date}" in Shell {
 
 view NightBoard(board: Board) {
   live night = board.night
+  live crew_ids = board.at_work.map(row => row.sorter.id) + board.gone.map(row => row.id)
   var plan = Plan {}
 
   <header>
@@ -50,6 +51,12 @@ view NightBoard(board: Board) {
     </hgroup>
     if @night.phase is :upcoming { <NightButtons night={@night}/> }
   </header>
+  if @night.phase is :over {
+    <Outcome gone={board.gone}/>
+    <GoneList date={@night.date} gone={board.gone} heading="The crew"/>
+    <div><AddToCrew date={@night.date} crew_ids={@crew_ids}/></div>
+    return
+  }
   <Figures board={board}/>
   <div class="beside">
     <div class="side">
@@ -66,13 +73,30 @@ view NightBoard(board: Board) {
     </div>
     <div class="stack crew">
       <Line board={board} plan={edit @plan}/>
-      if not board.gone.is_empty() { <GoneList date={@night.date} gone={board.gone}/> }
-      <AddToCrew
-        date={@night.date}
-        crew_ids={board.at_work.map(row => row.sorter.id) + board.gone.map(row => row.id)}
-      />
+      if not board.gone.is_empty() {
+        <GoneList date={@night.date} gone={board.gone} heading="Not at work"/>
+      }
+      <div><AddToCrew date={@night.date} crew_ids={@crew_ids}/></div>
     </div>
   </div>
+}
+
+fn guarantee_cost(gone: [Gone]) -> Text {
+  minutes.text(gone.filter_map(row => row.pay).sum(pay => pay.top_up))
+}
+
+view Outcome(gone: [Gone]) {
+  <dl class="stats">
+    <div><dt>"Released"</dt><dd>"{gone.count(row => row.exit?.kind == :released)}"</dd></div>
+    <div><dt>"Sent home"</dt><dd>"{gone.count(row => row.exit?.kind == :sent_home)}"</dd></div>
+    <div><dt>"Guarantee cost"</dt><dd>{guarantee_cost(gone)}</dd></div>
+    <div>
+      <dt>"Sheets accepted"</dt>
+      <dd>
+        "{gone.count(row => row.stage is :accepted)} of {gone.count(row => row.stage is not :absent)}"
+      </dd>
+    </div>
+  </dl>
 }
 
 view Figures(board: Board) {
@@ -91,7 +115,7 @@ view Figures(board: Board) {
       <div><dt>"Into the night"</dt><dd>{minutes.text(board.minutes_in)}</dd></div>
       <div>
         <dt>"Guarantee cost so far"</dt>
-        <dd>{minutes.text(board.gone.sum(row => row.pay.top_up))}</dd>
+        <dd>{guarantee_cost(board.gone)}</dd>
       </div>
     }
   </dl>

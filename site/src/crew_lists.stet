@@ -7,9 +7,9 @@ import time { Date }
 import widgets/menus
 import ../../share/minutes
 import ../../src/crews
-import ../../src/exits
+import ../../src/exits { ShownExit }
 import ../../src/floor { AtWork, Board, Gone }
-import ./pay_parts { ExitBadge }
+import ./pay_parts { ExitBadge, StageBadge }
 import ./planner { Plan }
 
 pub view Line(board: Board, edit plan: Plan) {
@@ -87,9 +87,9 @@ fn last_turn_text(row: AtWork) -> Text {
   "Last {what} {locale.date(date, :month_and_day)}"
 }
 
-pub view GoneList(date: Date, gone: [Gone]) {
+pub view GoneList(date: Date, gone: [Gone], heading: Str) {
   <section class="gone">
-    <h2>"Not at work"</h2>
+    <h2>{heading}</h2>
     <ul class="list">
       for row in gone { <GoneRow date={date} row={row}/> }
     </ul>
@@ -97,27 +97,40 @@ pub view GoneList(date: Date, gone: [Gone]) {
 }
 
 view GoneRow(date: Date, row: Gone) {
-  live decision = calls.deciding_on(row.exit)
-
   <li>
     <Avatar name={row.name}/>
     <div>
-      <strong>{row.name}</strong>
-      if row.exit.kind is not :absent {
-        <small>
-          "Due {minutes.text(row.pay.paid())} for {minutes.text(row.pay.worked)} worked"
-        </small>
+      <a href="/sheets/{date}/{row.id}"><strong>{row.name}</strong></a>
+      if row.pay is some(pay) {
+        <small>"{minutes.text(pay.paid())} for {minutes.text(pay.worked)} worked"</small>
       }
     </div>
-    <ExitBadge exit={row.exit}/>
-    if row.may_undo {
-      <button
-        class="ghost small"
-        aria-label="Undo for {row.name}"
-        on.click={await Server.exits.undo(date, row.id, @decision.seen)}
-      >
-        "Undo"
-      </button>
-    }
+    <span class="row marks">
+      if row.exit is some(exit) {
+        <ExitBadge exit={exit}/>
+        if row.may_undo { <UndoButton date={date} row={row} exit={exit}/> }
+      } else if row.stage is :due {
+        <button
+          class="ghost small"
+          aria-label="Mark {row.name} absent"
+          on.click={await Server.exits.mark_absent(date, row.id)}
+        >
+          "Mark absent"
+        </button>
+      }
+      if row.stage is not :absent and not row.may_undo { <StageBadge stage={row.stage}/> }
+    </span>
   </li>
+}
+
+view UndoButton(date: Date, row: Gone, exit: ShownExit) {
+  live decision = calls.deciding_on(exit)
+
+  <button
+    class="ghost small"
+    aria-label="Undo for {row.name}"
+    on.click={await Server.exits.undo(date, row.id, @decision.seen)}
+  >
+    "Undo"
+  </button>
 }
