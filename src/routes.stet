@@ -6,6 +6,7 @@ import ./account_mail
 import ./exits
 import ./floor
 import ./crews
+import ./hours
 import ./nights
 import ./people
 import ./reset
@@ -27,6 +28,8 @@ pub fn add(edit router: backend.Router) {
   exits.add_routes(edit router)
   floor.add_routes(edit router)
   crews.add_routes(edit router)
+  hours.add_routes(edit router)
+  hours.add_download(edit router)
   nights.add_routes(edit router)
   people.add_routes(edit router)
   reset.add_routes(edit router)

@@ -17,6 +17,9 @@ import ./state { Night, Sheet, Shift, ShiftKey, State, Times }
 // Where a shift is on its way to being paid.
 pub type Stage = not_yet_due | absent | due | handed_in | returned | accepted
 
+// It has been worked, but isn't ready for payroll.
+pub fn Stage.is_unsettled(self) -> Bool { self is :due | :handed_in | :returned }
+
 // `reason` is why it was returned. Until it's accepted, `pay` is what it would pay.
 pub data ShownSheet { entry: Entry, ending: Ending, pay: Pay, concerns: List<Text>, reason: Text? }
 

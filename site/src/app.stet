@@ -6,6 +6,7 @@ import ../../src/account
 import ./layout { Layout, Shell }
 import ./account_screen
 import ./board_screen
+import ./hours_screens
 import ./my_sheet_screen
 import ./my_shifts_screen
 import ./people_screen

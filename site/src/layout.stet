@@ -41,9 +41,11 @@ pub view Shell(children: view()) in Layout {
           <NavLink section="sheets">
             <Icon name={icons.clipboard_check}/>"Sheets"<WaitingCount/>
           </NavLink>
+          <NavLink section="hours"><Icon name={icons.clock}/>"Hours"</NavLink>
           <NavLink section="people"><Icon name={icons.users}/>"People"</NavLink>
         } else {
           <NavLink section="shifts"><Icon name={icons.moon}/>"My shifts"</NavLink>
+          <NavLink section="my-hours"><Icon name={icons.clock}/>"My hours"</NavLink>
         }
       </nav>
       <div class="row">

@@ -1,0 +1,144 @@
+// A week's pay: a sorter's own, night by night, and everyone's for payroll.
+import fields
+import icons { Icon }
+import time { Date }
+import extra/data_table
+import ../../share/minutes
+import ../../share/pay { Pay }
+import ../../src/hours { SorterWeek }
+import ../../src/statements { Statement }
+import ./layout { Shell }
+import ./night_parts { WeekLinks, hours_text, short_date, week_text }
+import ./pay_parts { EndingBadge, PayBar, StageBadge, times_text }
+
+view MyHoursScreen(week: Date? = none) at "/my-hours" in Shell {
+  live own = await Server.hours.mine(week)
+
+  <title>"My hours"</title>
+  <header>
+    <hgroup>
+      <h1>"My hours"</h1><p>"{week_text(@own.monday)} · Totals count accepted sheets."</p>
+    </hgroup>
+    <WeekLinks section="my-hours" monday={@own.monday}/>
+  </header>
+  <Totals total={@own.total}/>
+  if @own.shifts.is_empty() { <p class="empty">"You have no shifts in this week."</p> }
+  <ul class="list nights">
+    for shift in @own.shifts key shift.date { <NightRow shift={shift}/> }
+  </ul>
+}
+
+view NightRow(shift: Statement) {
+  <li>
+    <div class="when">
+      <a href="/shifts/{shift.date}"><strong>{short_date(shift.date)}</strong></a>
+      <small>
+        if shift.sheet is some(sheet) {
+          "{times_text(sheet.entry)}"
+        } else {
+          "{hours_text(shift.night.terms)}"
+        }
+      </small>
+    </div>
+    <span class="row marks">
+      if shift.sheet is some(sheet) and sheet.ending is not :stayed {
+        <EndingBadge ending={sheet.ending}/>
+      }
+      <StageBadge stage={shift.stage}/>
+    </span>
+    if shift.sheet is some(sheet) {
+      <div class="picture"><PayBar pay={sheet.pay} night={shift.night}/></div>
+      <strong class="paid" class.muted={shift.stage is not :accepted}>
+        {minutes.text(sheet.pay.paid())}
+      </strong>
+    }
+  </li>
+}
+
+view Totals(total: Pay) {
+  <dl class="stats">
+    <div><dt>"Paid"</dt><dd>{minutes.text(total.paid())}</dd></div>
+    <div><dt>"Worked"</dt><dd>{minutes.text(total.worked)}</dd></div>
+    <div><dt>"Added by the guarantee"</dt><dd>{minutes.text(total.top_up)}</dd></div>
+    <div><dt>"Guarantee given up"</dt><dd>{minutes.text(total.given_up)}</dd></div>
+  </dl>
+}
+
+view PayrollScreen(week: Date? = none) at "/hours" in Shell {
+  live payroll = await Server.hours.everyone(week)
+  live unsettled = @payroll.sorters.sum(sorter => sorter.unsettled)
+
+  <title>"Hours"</title>
+  <header>
+    <hgroup>
+      <h1>"Hours"</h1><p>"{week_text(@payroll.monday)} · Totals count accepted sheets."</p>
+    </hgroup>
+    <WeekLinks section="hours" monday={@payroll.monday}/>
+    <a class="button primary" href="/payroll/{@payroll.monday}" download="">
+      <Icon name={icons.download}/>"Download for payroll"
+    </a>
+  </header>
+  if @unsettled > 0 {
+    <div class="alert warning">
+      <p>
+        "This leaves out {@unsettled.with_noun("shift", "shifts")} with no accepted sheet yet. "
+        <a href="/sheets">"Go to the sheets"</a>
+      </p>
+    </div>
+  }
+  <Totals total={@payroll.total}/>
+  <PayrollTable sorters={@payroll.sorters}/>
+}
+
+data Row {
+  id: Text,
+  name: Text,
+  accepted: Int,
+  unsettled: Int,
+  worked: Int,
+  top_up: Int,
+  paid: Int,
+}
+
+Row is fields.Fields
+
+view PayrollTable(sorters: [SorterWeek]) {
+  live rows = sorters.map(sorter => Row {
+    id: sorter.id,
+    name: sorter.name,
+    accepted: sorter.accepted,
+    unsettled: sorter.unsettled,
+    worked: sorter.total.worked,
+    top_up: sorter.total.top_up,
+    paid: sorter.total.paid(),
+  })
+
+  live columns = [
+    data_table.column("name", "Sorter"),
+    data_table.column("accepted", "Sheets accepted"),
+    data_table.column("unsettled", "Not yet accepted"),
+    data_table.column("worked", "Worked"),
+    data_table.column("top_up", "Added"),
+    data_table.column("paid", "Paid"),
+  ]
+
+  live table = data_table.table(@rows, row => row.id, @columns, default_sort: "name")
+
+  <data_table.Table
+    table={@table}
+    label="Hours by sorter"
+    empty="Nobody has a shift in this week."
+    class="payroll"
+  >
+    view cell(row, field) {
+      match field {
+        "unsettled" if row.unsettled > 0 => <span class="badge warning">"{row.unsettled}"</span>
+        "worked" => "{minutes.text(row.worked)}"
+        "top_up" => "{minutes.text(row.top_up)}"
+        "paid" => <strong>{minutes.text(row.paid)}</strong>
+        else => "{@table.cell_text(row, field)}"
+      }
+    }
+  </data_table.Table>
+  if @table.page_count > 1 { <data_table.Footer table={@table}/> }
+}

@@ -1,0 +1,79 @@
+import calls { Seen }
+import test_tabs { css }
+import server/scenarios { TestClient, anonymous }
+import ./exits
+import ./helpers { TestSorter, hand_in, hub, march, release, send_home, tick, wait_until, waiting }
+import ./main { play }
+import ./review
+
+with scenarios
+
+// Ann is released on Friday and sent home on Saturday, each after an hour and a half, and works all
+// of Sunday and the next Monday. Those sheets are accepted. Bo works Friday, which is accepted, and
+// Saturday, which is only handed in, and hands in nothing for the rest.
+fn worked_week() -> (TestClient, TestSorter) {
+  (boss, [ann, bo]) = hub(["ann", "bo"], days: [5, 6, 7, 8]) else never
+  tick([ann], day: 5)
+  for (day, pick) in [(5, release(ann)), (6, send_home(ann))] {
+    wait_until(day, "23:30")
+    boss.send(Server.exits.let_go(march(day), [pick]))
+    hand_in(ann, "22:00", "23:30", day: day)
+  }
+
+  wait_until(9, "09:00")
+  for day in [7, 8] { hand_in(ann, "22:00", "04:10", day: day) }
+  hand_in(bo, "21:55", "04:00", day: 5)
+  boss.send(Server.review.accept(Seen.of(waiting(boss))))
+  hand_in(bo, "22:00", "04:00", day: 6)
+  (boss, ann)
+}
+
+test "a sorter's week has Sunday's night but not Monday's, and nobody else's" with test_tabs {
+  play(() => {
+    tab = worked_week().1.client.open_tab("/my-hours")
+    expect tab.texts(css(".stats dd")) == ["6h 10m", "6h 10m", "0h", "0h"]
+    tab.click("Previous week")
+    expect tab.texts(css(".stats dd")) == ["11h 40m", "9h 10m", "2h 30m", "2h 30m"]
+    expect tab.texts(css(".nights .paid")) == ["1h 30m", "4h", "6h 10m"]
+    expect tab.texts(css(".nights .badge"))
+      == ["Released", "Accepted", "Sent home", "Accepted", "Accepted"]
+    tab.click("Previous week")
+    expect tab.is_visible("You have no shifts in this week.")
+  })
+}
+
+test "payroll counts only accepted sheets, and says how many it leaves out" with test_tabs {
+  play(() => {
+    tab = worked_week().0.open_tab("/hours?week=2027-03-07")
+    expect tab.texts(css(".stats dd")) == ["17h 45m", "15h 15m", "2h 30m", "2h 30m"]
+    expect tab.has_text(css(".alert"), "This leaves out 2 shifts")
+    expect tab.texts(css(".payroll tbody tr > *"))
+      == ["ann", "3", "0", "9h 10m", "2h 30m", "11h 40m", "bo", "1", "2", "6h 05m", "0h", "6h 05m"]
+    expect tab.attribute("Download for payroll", "href") == "/payroll/2027-03-01"
+  })
+}
+
+test "the payroll file has a row for each accepted sheet, and is only for supervisors" {
+  play(() => {
+    (boss, ann) = worked_week()
+    expect boss.get("/payroll/2027-03-01").body.replace("\"", "").lines()[1..].sorted() == [
+      "2027-03-05,ann,ann@example.com,22:00,23:30,released,90,0,90",
+      "2027-03-05,bo,bo@example.com,21:55,04:00,stayed,365,0,365",
+      "2027-03-06,ann,ann@example.com,22:00,23:30,sent home,90,150,240",
+      "2027-03-07,ann,ann@example.com,22:00,04:10,stayed,370,0,370",
+    ]
+
+    expect ann.client.get("/payroll/2027-03-01").status() == 403
+    expect anonymous().get("/payroll/2027-03-01").status() == 401
+  })
+}
+
+test "the first and last weeks of the calendar are just empty" {
+  play(() => {
+    (boss, _) = hub(["ann"])
+    for week in [Date { year: 0, month: 1, day: 1 }, Date { year: 9999, month: 12, day: 31 }] {
+      expect boss.send(Server.hours.everyone(week)).sorters.is_empty()
+      expect boss.send(Server.nights.schedule(week)).days.all(day => day.night is none)
+    }
+  })
+}
