@@ -6,7 +6,7 @@ import time { Date }
 import server/backend { Staff, User }
 import server/private_rows { Private }
 import ./roles { Role }
-import ./state { Sheet, Shift, ShiftKey, State }
+import ./state { Event, Sheet, Shift, ShiftKey, State }
 import ./turns
 
 // ## A sorter, or their supervisor
@@ -30,6 +30,11 @@ pub fn shift(db: State, user: User, key: ShiftKey) -> Shift {
 }
 
 pub fn sheet(db: State, user: User, key: ShiftKey) -> Sheet? { open(user, try db.sheets.get(key)) }
+
+pub fn history(db: State, user: User, key: ShiftKey) -> List<Event> {
+  _ = shift(db, user, key)
+  db.history.all().under(key).values().filter_map(row => open(user, row))
+}
 
 // ## A sorter's own shifts
 

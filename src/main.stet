@@ -17,8 +17,13 @@ import ./people
 import ./routes
 import ./state { database }
 
-// Only access.open and the rules can look inside a private row. This doesn't cover a copy of one.
-claim never uses private_rows.read_as except [access.open, state.State.rules]
+// A query or a mutation can only look inside a private row through access.open. This doesn't cover
+// a copy of one.
+claim never uses private_rows.read_as except [
+  access.open,
+  state.State.rules,
+  state.State.add_to_change,
+]
 
 fn main() {
   system.private_file_modes()  // so that this machine's other users can't read what it saves

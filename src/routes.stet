@@ -6,6 +6,7 @@ import ./account_mail
 import ./exits
 import ./floor
 import ./crews
+import ./history
 import ./hours
 import ./nights
 import ./people
@@ -28,6 +29,7 @@ pub fn add(edit router: backend.Router) {
   exits.add_routes(edit router)
   floor.add_routes(edit router)
   crews.add_routes(edit router)
+  history.add_routes(edit router)
   hours.add_routes(edit router)
   hours.add_download(edit router)
   nights.add_routes(edit router)

@@ -82,8 +82,9 @@ pub fn early_finishes_stand(before: State, after: State, tx: Tx) -> Bool {
 
 // ## Sheets
 
-// The rules look inside everyone's sheets. That gives nothing away, since they can't reply.
-fn opened(stored: Private<Sheet>?) -> Sheet? {
+// The rules and the history look inside everyone's sheets. A claim in main.stet keeps queries and
+// mutations from calling this.
+pub fn opened(stored: Private<Sheet>?) -> Sheet? {
   row = try stored
   row.read(private_rows.read_as(row.owner))
 }
@@ -150,4 +151,10 @@ pub fn sheets_have_shifts(before: State, after: State) -> Bool {
       before.shifts,
       (key, _, shift) => shift is not none or not after.sheets.has(key),
     )
+}
+
+// ## History
+
+pub fn history_only_grows(before: State, after: State) -> Bool {
+  after.history.all_old_rows(before.history, _ => false)
 }

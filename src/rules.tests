@@ -3,7 +3,7 @@
 import server/saved_state
 import ../share/pay { Pay }
 import ./helpers { clock, march }
-import ./state { Exit, ExitKind, Night, Shift, Status, Times }
+import ./state { Event, Exit, ExitKind, Night, Shift, Status, Times }
 
 // Monday's night runs from 16:00 to 22:00, with four hours guaranteed.
 fn at(time: Str) -> Moment { march(1).at(clock(time)) }
@@ -216,4 +216,19 @@ test "an accepted sheet never changes" {
   (rule, before) = ("an accepted sheet never changes", with_sheet(sheet(status: guaranteed)))
   expect broken(before, each("ann", "sue"), "23:00", db => db.sheets.put(anns, sheet())) == rule
   expect broken(before, "ann", "23:00", db => db.sheets.remove(anns)) == rule
+}
+
+test "a shift's history is never rewritten" {
+  rule = "a shift's history is never rewritten"
+  key = (march(1), Text("ann"), Text("1"))
+  var before = planned()
+  before.history.insert(key, Private("ann", Event {
+    what: :withdrew,
+    at: at("12:00"),
+    by_id: "ann",
+  }))
+
+  rewritten = Private("ann", Event { what: :volunteered, at: at("12:00"), by_id: "ann" })
+  expect broken(before, "sue", "23:00", db => db.history.put(key, rewritten)) == rule
+  expect broken(before, "sue", "23:00", db => db.history.remove(key)) == rule
 }

@@ -8,6 +8,7 @@ import server/store
 import ../share/minutes
 import ../share/minutes { Guarantee, Worked }
 import ../share/pay { Pay }
+import ./history
 import ./roles { Role }
 import ./rules
 
@@ -77,12 +78,28 @@ pub SheetIndexes is store.Indexes<ShiftKey, Private<Sheet>> {
   }
 }
 
+pub type Happening =
+  | put_on_crew
+  | taken_off_crew
+  | volunteered
+  | withdrew
+  | left(ExitKind)
+  | exit_undone
+  | handed_in(Times)
+  | taken_back
+  | returned(Reason)
+  | accepted
+
+pub data Event { what: Happening, at: Moment, by_id: Text }
+
 pub type State {
   // By user id. Show these to others, and not email addresses.
   pub names: store.Table<Text, UserName> = store.Table(),
   pub nights: store.Table<Date, Night> = store.Table(),  // by the date that each starts on
   pub shifts: store.Table<ShiftKey, Shift, store.InMemory, ShiftIndexes> = store.Table(),
   pub sheets: store.Table<ShiftKey, Private<Sheet>, store.InMemory, SheetIndexes> = store.Table(),
+  // By their shift, and then an id that keeps them in order.
+  pub history: store.Table<(Date, Text, Text), Private<Event>> = store.Table(),
 }
 
 pub State is store.Tables
@@ -103,11 +120,15 @@ pub State is saved_state.Stored {
   keeps_jobs = true
   staff_role = Role.supervisor.rank()  // The lowest rank for an export that takes `Staff`.
 
+  fn add_to_change(before: State, edit after: State, edit tx: saved_state.Tx) {
+    history.record(before, edit after, edit tx)
+  }
+
   // This runs after every change, and if a rule is broken, nothing is saved. Each `proved require`
   // also has `stet prove` show that no mutation could break its rule.
   fn rules(before: State, after: State, edit tx: saved_state.Tx) {
     // A new table won't compile until it's listed here, which is a reminder to give it rules.
-    State { names: _, nights: _, shifts: _, sheets: _ } = after
+    State { names: _, nights: _, shifts: _, sheets: _, history: _ } = after
 
     tx.guard_rule(
       "only a supervisor names someone else",
@@ -185,6 +206,8 @@ pub State is saved_state.Stored {
       rules.accepted_sheets_are_fixed(before, after),
     )
     proved require settled
+
+    tx.guard_rule("a shift's history is never rewritten", rules.history_only_grows(before, after))
 
     tx.guard_rule(
       "nobody is paid twice for the same minute",

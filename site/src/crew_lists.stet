@@ -68,6 +68,7 @@ view LineRow(board: Board, row: AtWork, position: Int, is_leaving: Bool, edit pl
     }
     <menus.Menu class="ghost icon" aria-label="More for {@sorter.name}">
       view label() { <Icon name={icons.ellipsis}/> }
+      <menus.MenuLink href="/sheets/{board.night.date}/{@sorter.id}">"History"</menus.MenuLink>
       if board.night.phase is :upcoming {
         <menus.MenuItem on.click={await Server.crews.remove(board.night.date, @sorter.id)}>
           "Take off the crew"

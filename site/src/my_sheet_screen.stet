@@ -7,14 +7,17 @@ import time { Date }
 import widgets/dialog
 import widgets/toasts
 import ../../src/entries { Entry }
+import ../../src/history
 import ../../src/sheets
 import ../../src/statements { ShownSheet, Statement }
+import ./history_list { HistoryList }
 import ./layout { Field, Shell }
 import ./night_parts { guarantee_text, hours_text }
 import ./pay_parts { ExitBadge, PayCard, StageBadge, times_text }
 
 view MySheetScreen(date: Date) at "/shifts/{date}" in Shell {
   live own = await Server.sheets.mine(date)
+  live events = await Server.history.of_shift(date, none)
   live statement = @own.statement
 
   <title>"My sheet"</title>
@@ -43,6 +46,7 @@ view MySheetScreen(date: Date) at "/shifts/{date}" in Shell {
   } else {
     <p class="empty">"You can hand in your times once you've worked this shift."</p>
   }
+  <HistoryList events={@events}/>
 }
 
 view Settled(sheet: ShownSheet) {

@@ -1,15 +1,18 @@
 // One sorter's shift and its sheet, for a supervisor.
 import locale
 import time { Date }
+import ../../src/history
 import ../../src/review
 import ../../src/statements { ShownSheet, Statement }
 import ./decision_buttons { DecisionButtons, submission_of }
+import ./history_list { HistoryList }
 import ./layout { Shell }
 import ./night_parts { guarantee_text, hours_text }
 import ./pay_parts { ExitBadge, PayCard, StageBadge, times_text }
 
 view SheetScreen(date: Date, sorter_id: Text) at "/sheets/{date}/{sorter_id}" in Shell {
   live statement = await Server.review.statement(date, sorter_id)
+  live events = await Server.history.of_shift(date, sorter_id)
   live terms = @statement.night.terms
 
   <title>"{@statement.name}'s sheet"</title>
@@ -36,6 +39,7 @@ view SheetScreen(date: Date, sorter_id: Text) at "/sheets/{date}/{sorter_id}" in
   } else {
     <p class="empty">"No sheet has been handed in."</p>
   }
+  <HistoryList events={@events}/>
 }
 
 view Entered(statement: Statement, sheet: ShownSheet) {

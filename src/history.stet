@@ -1,0 +1,100 @@
+// Who did what to a shift, and when, for the day that someone disputes it.
+import time { Date, TimeOfDay }
+import server/backend { User }
+import server/private_rows { Private }
+import server/saved_state { Tx }
+import ./access
+import ./account
+import ./entries
+import ./entries { Entry }
+import ./nights
+import ./rules
+import ./state { Event, Happening, Night, Sheet, Shift, ShiftKey, State }
+import ./wall_clock
+
+// ## Recording
+// Events are worked out from the rows that a change has edited, so no mutation can leave one out.
+
+pub fn record(before: State, edit after: State, edit tx: Tx) {
+  var found = List<(ShiftKey, Happening)>()
+  _ = after.shifts.all_changes(before.shifts, (key, old_shift, new_shift) => {
+    found.push((key, change_of_shift(old_shift, new_shift)))
+    true
+  })
+
+  _ = after.sheets.all_changes(before.sheets, (key, _, new_row) => {
+    found.push((key, change_of_sheet(rules.opened(new_row))))
+    true
+  })
+
+  for ((date, sorter_id), what) in found {
+    event = Event { what, at: tx.now, by_id: tx.user_id }
+    after.history.insert((date, sorter_id, tx.new_id()), Private(sorter_id, event))
+  }
+}
+
+fn change_of_shift(old_shift: Shift?, new_shift: Shift?) -> Happening {
+  was = old_shift else return :put_on_crew
+  shift = new_shift else return :taken_off_crew
+  if shift.exit is some(exit) { return :left(exit.kind) }
+  if was.exit is not none { return :exit_undone }
+  if shift.is_volunteer() { :volunteered } else { :withdrew }
+}
+
+fn change_of_sheet(new_sheet: Sheet?) -> Happening {
+  sheet = new_sheet else return :taken_back
+  match sheet.status {
+    :handed_in => :handed_in(sheet.times)
+    :returned(reason) => :returned(reason)
+    :accepted(_) => :accepted
+  }
+}
+
+// ## Reading
+
+// `entry` has the times that were handed in, and `remark` is a note or a reason.
+pub data ShownEvent {
+  date: Date,
+  time: TimeOfDay,
+  text: Text,
+  entry: Entry? = none,
+  remark: Text = "",
+}
+
+// Oldest first. `sorter_id` is none for the caller's own shift.
+export query of_shift(user: User, db: State, date: Date, sorter_id: Text?) -> List<ShownEvent> {
+  events = access.history(db, user, (date, sorter_id else user.id))
+  night = nights.found(db, date)
+  events.map(event => shown(night, event, account.name_of(db, event.by_id)))
+}
+
+fn shown(night: Night, event: Event, name: Str) -> ShownEvent {
+  local = wall_clock.of(night).to_local(event.at)
+  plain = ShownEvent { date: local.date, time: local.time, text: describe(event.what, name) }
+  match event.what {
+    :handed_in(times) => ShownEvent { ..plain, entry: entries.of(night, times), remark: times.note }
+    :returned(reason) => ShownEvent { ..plain, remark: reason }
+    else => plain
+  }
+}
+
+fn describe(what: Happening, name: Str) -> Text {
+  match what {
+    :put_on_crew => "Put on the crew by {name}"
+    :taken_off_crew => "Taken off the crew by {name}"
+    :volunteered => "{name} volunteered to leave early"
+    :withdrew => "{name} withdrew"
+    :left(:released) => "Released by {name}"
+    :left(:sent_home) => "Sent home by {name}"
+    :left(:absent) => "Marked absent by {name}"
+    :exit_undone => "Undone by {name}"
+    :handed_in(times) => if times.chose_to_leave {
+      "{name} chose to leave, and handed in"
+    } else {
+      "{name} handed in"
+    }
+    :taken_back => "{name} took the sheet back"
+    :returned(_) => "Returned by {name}"
+    :accepted => "Accepted by {name}"
+  }
+}
