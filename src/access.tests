@@ -49,7 +49,8 @@ fn set_up_users(name: Str) -> Customer {
     staff: [copy admin, copy clerk],  // They may see every user's data.
     staff_only: [
       "/_calls/people/*", "/_calls/nights/*", "/_calls/crews/*", "/_calls/floor/*",
-      "/_calls/exits/*", "/_calls/review/*", "/_calls/hours/everyone", "/payroll/*",
+      "/_calls/exits/*", "/_calls/review/*", "/_calls/fairness/*", "/_calls/hours/everyone",
+      "/payroll/*",
     ],
     refused: [(signed_out, "/_calls/account/me"), (clerk, only_for_admins)],
     leavers: [(leaver, admin.new_call(Server.people.set_disabled(leaver_id, true)))],

@@ -4,6 +4,7 @@ import server/http
 import ./account
 import ./account_mail
 import ./exits
+import ./fairness
 import ./floor
 import ./crews
 import ./history
@@ -27,6 +28,7 @@ pub fn config() -> http.Config {
 pub fn add(edit router: backend.Router) {
   account.add_routes(edit router)
   exits.add_routes(edit router)
+  fairness.add_routes(edit router)
   floor.add_routes(edit router)
   crews.add_routes(edit router)
   history.add_routes(edit router)

@@ -15,6 +15,7 @@ import ./review_screen
 import ./schedule_screen
 import ./sheet_screen
 import ./sign_in { SignInForm }
+import ./turns_screen
 
 const config = site.Config {}
 

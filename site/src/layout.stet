@@ -42,6 +42,7 @@ pub view Shell(children: view()) in Layout {
             <Icon name={icons.clipboard_check}/>"Sheets"<WaitingCount/>
           </NavLink>
           <NavLink section="hours"><Icon name={icons.clock}/>"Hours"</NavLink>
+          <NavLink section="turns"><Icon name={icons.scale}/>"Turns"</NavLink>
           <NavLink section="people"><Icon name={icons.users}/>"People"</NavLink>
         } else {
           <NavLink section="shifts"><Icon name={icons.moon}/>"My shifts"</NavLink>

@@ -1,0 +1,52 @@
+// How the early finishes have been shared out lately.
+import time { Date }
+import server/backend { Now, Staff }
+import ./access
+import ./account
+import ./nights
+import ./state { Shift, State }
+import ./turns
+
+// `kept` is for a volunteer who wasn't let go.
+pub type Outcome = stayed | kept | released | sent_home | absent
+
+pub data Mark { key date: Date, outcome: Outcome }
+
+// `marks` are oldest first. `last_released` may be from before any of them.
+pub data Record { key id: Text, name: Text, marks: List<Mark>, last_released: Date? }
+
+const days_shown = 28
+
+// Those who have waited longest for a release come first.
+export query records(staff: Staff, db: State, now: Now) -> List<Record> {
+  today = nights.working_date(db, now)
+  var by_sorter = Map<Text, List<Mark>>()
+  for date in (today.plus_days(-days_shown) else today).through(today) {
+    is_over = db.nights.get(date)?.phase(now) == :over
+    for (id, shift) in access.crew(db, staff, date) {
+      if is_over or shift.exit is not none {
+        by_sorter.get_or_insert(id, []).push(Mark { date, outcome: outcome_of(shift) })
+      }
+    }
+  }
+
+  by_sorter
+    .map((id, marks) => Record {
+      id,
+      name: account.name_of(db, id),
+      marks,
+      last_released: turns.latest(db, id, :released)?.date,
+    })
+    .sorted_by(
+      record => (turns.latest(db, record.id, :released)?.at else Moment.epoch(), record.name)
+    )
+}
+
+fn outcome_of(shift: Shift) -> Outcome {
+  match shift.exit?.kind {
+    some(:released) => :released
+    some(:sent_home) => :sent_home
+    some(:absent) => :absent
+    none => if shift.is_volunteer() { :kept } else { :stayed }
+  }
+}

@@ -1,0 +1,34 @@
+import test_tabs { css }
+import server/scenarios
+import ./exits
+import ./helpers { hub, march, release, send_home, tick, wait_until }
+import ./main { play }
+
+with scenarios
+
+test "the turns count each outcome, but not a night that's still open" with test_tabs {
+  play(() => {
+    (boss, [ann, bo, cy]) = hub(["ann", "bo", "cy"], days: [1, 2, 3, 4]) else never
+    tab = boss.open_tab("/turns")
+    expect tab.is_visible("No nights have been worked lately.")
+    tab.close()
+
+    for day in 1..=4 { tick([bo, ann], day) }
+    for (day, picks) in [
+      (1, [release(bo), send_home(cy)][..]),
+      (2, [release(ann)][..]),
+      (3, [release(bo)][..]),
+    ] {
+      wait_until(day, "23:00")
+      boss.send(Server.exits.let_go(march(day), picks))
+    }
+
+    later = boss.open_tab("/turns")
+    expect later.texts(css(".turns tbody tr > *")).chunks(6).map(row => row.join("|"))
+      == ["cy|Never||0|0|1", "ann|Mar 2, 2027||1|1|0", "bo|Mar 3, 2027||2|1|0"]
+
+    expect ["1", "2", "3"].map(
+      nth => later.attribute(css("tbody tr:last-child .mark:nth-child({nth})"), "title") else ""
+    ) == ["Mon, Mar 1: Released", "Tue, Mar 2: Volunteered, not let go", "Wed, Mar 3: Released"]
+  })
+}
