@@ -53,7 +53,7 @@ The brief is silent on these. Each says what the app does until the owner decide
   that count are those that really passed.
 - A night can be planned from a year ahead until it ends, and changed or canceled until it begins.
 - Only sorters are put on a crew. One can be added late, even after the night. A sorter who is
-  disabled, or whose invitation is withdrawn, comes off the nights that haven't begun.
+  disabled or promoted, or whose invitation is withdrawn, comes off the nights that haven't begun.
 - A sorter can tick or untick until they've left or the night has ended. Ticking again counts as a
   new tick.
 - If there are too few volunteers, the app suggests sending home whoever was last sent home longest

@@ -43,8 +43,8 @@ export mutation remove(_: Staff, edit db: State, edit tx: Tx, date: Date, sorter
   db.shifts.remove((date, sorter_id))
 }
 
-// For someone who has left the hub. The shifts that they've begun stay, since those may be owed
-// pay.
+// For someone who is no longer a sorter. The shifts that they've begun stay, since those may be
+// owed pay.
 pub fn take_off_upcoming(edit db: State, edit tx: Tx, sorter_id: Str) {
   for key in db.shifts.all_with_key(it => it.sorter, sorter_id).keys() {
     if db.nights.get(key.0)?.phase(tx.now) == :upcoming { db.shifts.remove(key) }

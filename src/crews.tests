@@ -39,12 +39,14 @@ test "once a night has begun, someone can be added to it but not taken off" {
   })
 }
 
-test "a disabled sorter comes off the nights that haven't begun" {
+test "a sorter who is disabled or promoted comes off the nights that haven't begun" {
   play(() => {
     (boss, (_, ann_id)) = (signed_in("admin"), invited("ann"))
     plan_nights(boss, [1, 2], [ann_id])
     wait_until(1, "23:00")
-    boss.send(Server.people.set_disabled(ann_id, true))
+    boss.send(
+      each(Server.people.set_disabled(ann_id, true), Server.people.set_role(ann_id, :supervisor))
+    )
     expect crew_of(boss, 1) == ["ann"] and crew_of(boss, 2) == []
   })
 }

@@ -3,10 +3,19 @@ import ../../src/account
 import ./layout { Field, Shell }
 
 view AccountScreen() at "/account" in Shell {
+  live me = await Server.account.me()
   var is_changed = false
 
   <title>"Your account"</title>
   <h1>"Your account"</h1>
+  if @me.is_supervisor and @me.has_shifts {
+    <p>
+      "From your time as a sorter, you still have "
+      <a href="/shifts">"shifts"</a>
+      " and "
+      <a href="/my-hours">"hours"</a>"."
+    </p>
+  }
   <form
     class="card slim"
     on.submit={

@@ -1,77 +1,157 @@
-// The staff's list of accounts. For anyone else the query is refused, and they get the error page.
+// The supervisors' list of accounts. For anyone else the query is refused, and they get the error
+// page.
+import avatar { Avatar }
+import fields
+import icons { Icon }
+import extra/data_table
+import widgets/dialog
+import widgets/menus
+import widgets/toasts
 import ../../src/account
 import ../../src/people { Person }
 import ../../src/roles { Role }
 import ./layout { Field, Shell }
 
+table title(role: Role) -> Str {
+  :sorter     => "Sorter"
+  :supervisor => "Supervisor"
+  :admin      => "Admin"
+}
+
+data Row { id: Text, name: Text, email: Text, role: Role }
+
+Row is fields.Fields
+
 view PeopleScreen() at "/people" in Shell {
   live everyone = await Server.people.list()
   live me = await Server.account.me()
-  live is_admin = @me.is_admin
+  live rows = @everyone.map(it => Row { id: it.id, name: it.name, email: it.email, role: it.role })
+  live columns = [
+    data_table.column("name", "Name"),
+    data_table.column("email", "Email"),
+    data_table.column("role", "Role"),
+    data_table.actions_column("Change"),
+  ]
+
+  live table = data_table.table(@rows, row => row.id, @columns, default_sort: "name")
+  var is_inviting = false
 
   <title>"People"</title>
-  <h1>"People"</h1>
-  <ul class="list">
-    for person in @everyone { <PersonRow person={person} is_admin={@is_admin}/> }
-  </ul>
-  <h2>"Invite someone"</h2>
-  <form
-    class="card"
-    on.submit={
-      await Server.people.invite(form)
-      form.reset()
+  <header>
+    <hgroup>
+      <h1>"People"</h1><p>"Everyone joins by an invitation, and chooses their own password."</p>
+    </hgroup>
+    <data_table.Search table={@table}/>
+    <button class="primary" on.click={@is_inviting = true}>
+      <Icon name={icons.user_plus}/>"Invite someone"
+    </button>
+  </header>
+  <data_table.Table table={@table} label="People">
+    view cell(row, field) {
+      if @everyone.first_where(it => it.id == row.id) is some(person) {
+        <Cell person={person} field={field} is_admin={@me.is_admin}/>
+      }
     }
-  >
-    <Field label="Their name" name="name" required autocomplete="off"/>
-    <Field label="Their email" name="email" type="email" required autocomplete="off"/>
-    <label>
-      "Their role"
-      <select name="role">
-        for role in Role.all.filter(it => @is_admin or it is :sorter) key role {
-          <option value={role}>{role.name}</option>
-        }
-      </select>
-    </label>
-    if @is_admin {
-      <p class="muted">"An admin can demote or disable any other admin, including you."</p>
-    }
-    <button class="primary">"Invite"</button>
-  </form>
+  </data_table.Table>
+  if @table.page_count > 1 { <data_table.Footer table={@table}/> }
+  if @is_inviting {
+    <InviteDialog is_admin={@me.is_admin} on.close={@is_inviting = false}/>
+  }
 }
 
-view PersonRow(person: Person, is_admin: Bool) {
-  <li tabindex="-1">
-    <div>
-      "{person.name} ({person.email})"
-      <small>
-        {person.role.name}
-        if person.is_invited { ", invited" }
-      </small>
-    </div>
-    if person.may_change {
-      for role in Role.all.filter(it => is_admin and it != person.role) key role {
-        <button
-          aria-label="Make {person.email} {role.name}"
-          on.click={await Server.people.set_role(person.id, role)}
-        >
-          "Make {role.name}"
-        </button>
+view Cell(person: Person, field: Str, is_admin: Bool) {
+  match field {
+    "name" => <span class="row">
+      <Avatar name={person.name}/>
+      {person.name}
+      if person.is_disabled {
+        <span class="badge danger">"Disabled"</span>
+      } else if person.is_invited {
+        <span class="badge">"Invited"</span>
       }
-      verb = if person.is_disabled { "Enable" } else { "Disable" }
-      <button
-        aria-label="{verb} {person.email}"
-        on.click={await Server.people.set_disabled(person.id, not person.is_disabled)}
+    </span>
+    "email" => "{person.email}"
+    "role" => "{title(person.role)}"
+    else => if person.may_change { <PersonMenu person={person} is_admin={is_admin}/> }
+  }
+}
+
+view PersonMenu(person: Person, is_admin: Bool) {
+  fn confirm_leaving(question: Str, verb: Str) -> Bool {
+    detail = "They'll come off the nights that haven't begun. Their past shifts stay."
+    await dialog.confirm(question, detail: detail, accept: verb)
+  }
+
+  <menus.Menu class="ghost icon" aria-label="Change {person.email}">
+    view label() { <Icon name={icons.ellipsis}/> }
+    for role in Role.all.filter(it => is_admin and it != person.role) key role {
+      <menus.MenuItem
+        on.click={
+          if person.role is not :sorter
+              or await confirm_leaving("Make {person.name} {role.name}?", "Promote") {
+            await Server.people.set_role(person.id, role)
+          }
+        }
       >
-        {verb}
-      </button>
-      if person.is_invited {
-        <button
-          aria-label="Delete {person.email}"
-          on.click={await Server.people.withdraw(person.id)}
-        >
-          "Delete"
-        </button>
-      }
+        "Make {role.name}"
+      </menus.MenuItem>
     }
-  </li>
+    if person.is_disabled {
+      <menus.MenuItem on.click={await Server.people.set_disabled(person.id, false)}>
+        "Enable"
+      </menus.MenuItem>
+    } else {
+      <menus.MenuItem
+        on.click={
+          if await confirm_leaving("Disable {person.name}?", "Disable them") {
+            await Server.people.set_disabled(person.id, true)
+          }
+        }
+      >
+        "Disable"
+      </menus.MenuItem>
+    }
+    if person.is_invited {
+      <menus.MenuItem
+        on.click={
+          if await confirm_leaving("Withdraw {person.name}'s invitation?", "Withdraw it") {
+            await Server.people.withdraw(person.id)
+          }
+        }
+      >
+        "Withdraw invitation"
+      </menus.MenuItem>
+    }
+  </menus.Menu>
+}
+
+view InviteDialog(is_admin: Bool, on.close) {
+  <dialog.Dialog aria-label="Invite someone" on.close={on.close()}>
+    <form
+      on.submit={
+        await Server.people.invite(form)
+        toasts.show("Their invitation is on its way.", kind: :success)
+        await on.close()
+      }
+    >
+      <h2>"Invite someone"</h2>
+      <Field label="Their name" name="name" required autocomplete="off"/>
+      <Field label="Their email" name="email" type="email" required autocomplete="off"/>
+      <label>
+        "Their role"
+        <select name="role">
+          for role in Role.all.filter(it => is_admin or it is :sorter) key role {
+            <option value={role}>{title(role)}</option>
+          }
+        </select>
+      </label>
+      if is_admin {
+        <p class="muted">"An admin can demote or disable any other admin, including you."</p>
+      }
+      <footer>
+        <button type="button" on.click={on.close()}>"Cancel"</button>
+        <button class="primary">"Invite"</button>
+      </footer>
+    </form>
+  </dialog.Dialog>
 }
