@@ -76,6 +76,6 @@ pub fn cost(ways: [Way], worked: Worked, length: Worked, guarantee: Guarantee) -
   claim result.pay.given_up == ways.count(way => way is :release) * max(0, guarantee - worked)
 
   pay_now = pay.total(ways.map(way => pay.for_shift(way.ending(), worked, guarantee)))
-  pay_at_end = ways.size * pay.for_shift(:stayed, length, guarantee).paid()
+  pay_at_end = ways.size * pay.for_shift(:regular, length, guarantee).paid()
   Cost { pay: pay_now, saved: pay_at_end - pay_now.paid() }
 }

@@ -1,9 +1,9 @@
 // What a shift pays. Every amount is in minutes.
 import ./minutes { Guarantee, Worked }
 
-// How a shift ended. It's `stayed` unless the supervisor recorded an early finish, or the sorter
+// How a shift ended. It's `regular` unless the supervisor recorded an early finish, or the sorter
 // says that they chose to leave.
-pub type Ending = stayed | sent_home | released | chose_to_leave
+pub type Ending = regular | sent_home | released | chose_to_leave
 
 // `top_up` is the part of the guarantee that's paid though it wasn't worked, and `given_up` is the
 // part that was neither worked nor paid.
@@ -12,14 +12,14 @@ pub data Pay { worked: Int = 0, top_up: Int = 0, given_up: Int = 0 }
 pub fn Pay.paid(self) -> Int { @worked + @top_up }
 
 table keeps_guarantee(ending: Ending) -> Bool {
-  :stayed or :sent_home        => true
+  :regular or :sent_home       => true
   :released or :chose_to_leave => false
 }
 
 pub fn for_shift(ending: Ending, worked: Worked, guarantee: Guarantee) -> Pay {
   claim result.worked == worked
   claim if ending is :released | :chose_to_leave { result.paid() == worked }
-  claim if ending is :sent_home | :stayed { result.paid() == max(worked, guarantee) }
+  claim if ending is :sent_home | :regular { result.paid() == max(worked, guarantee) }
 
   // Nobody is paid for less than they worked, and no minute of the guarantee goes unaccounted for.
   claim result.paid() >= worked

@@ -1,6 +1,6 @@
 test "with four hours guaranteed, an hour and a half pays by how the shift ended" {
   expect for_shift(each(:released, :chose_to_leave), 90, 240) == Pay { worked: 90, given_up: 150 }
-  expect for_shift(each(:sent_home, :stayed), 90, 240) == Pay { worked: 90, top_up: 150 }
+  expect for_shift(each(:sent_home, :regular), 90, 240) == Pay { worked: 90, top_up: 150 }
 }
 
 test "from the guarantee on, it makes no difference" (ending: Ending) {

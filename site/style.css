@@ -14,7 +14,21 @@
   --sent-home-tint: light-dark(#ffefd2, #3d2a0b);
 }
 
-.shell > header { background: var(--night) }
+.shell > header, .shell > header > nav { background: var(--night) }
+.shell > header > nav a { position: relative; color: #c3c9ee }
+.shell > header > nav a:hover, .shell > header > nav a[aria-current] { color: white }
+.shell > header > nav a[aria-current] svg { color: var(--lamp) }
+
+@media (min-width: 48rem) {
+  .shell > header > nav a:hover, .shell > header > nav a[aria-current] { background: #ffffff1f }
+}
+
+@media (max-width: 47.99rem) {
+  .count { position: absolute; top: .15rem; inset-inline-start: 56% }
+}
+
+main > section { border-top: 1px solid var(--border) }
+hgroup .badge { margin-inline-end: .35rem }
 .brand svg { color: var(--lamp) }
 .me { display: flex; align-items: center; gap: .5rem; color: inherit; text-decoration: none }
 .count { min-width: 1.2rem; padding: 0 .3rem; border-radius: 1rem; background: var(--lamp); color: var(--night); font-size: .75rem; font-weight: 700; line-height: 1.2rem; text-align: center }
@@ -31,6 +45,8 @@
   .beside { grid-template-columns: 1fr 24rem }
 }
 
+.list > li { align-items: center }
+
 /* A row's small print wraps, since it has figures that mustn't be cut off. */
 .list small { white-space: normal }
 
@@ -43,7 +59,23 @@ dialog.roomy { width: 40rem }
 
 /* Signing in */
 
-.sign-in { width: 100%; max-width: 24rem; margin-inline: auto }
+.welcome {
+  display: grid;
+  grid-template-columns: repeat(auto-fit, minmax(min(20rem, 100%), 25rem));
+  place-content: center;
+  align-items: center;
+  gap: 2rem 4rem;
+  min-height: 100dvh;
+  max-width: none;
+  padding: 1.5rem;
+  background: linear-gradient(160deg, var(--night), #2b3487);
+}
+
+.pitch { color: white }
+.pitch svg { width: 3rem; height: 3rem; color: var(--lamp) }
+.pitch h1 { margin: .75rem 0; font-size: 2.5rem }
+.pitch p { color: #cdd3f5; font-size: 1.1rem }
+.sign-in { width: 100%; max-width: 25rem; margin-inline: auto; background: var(--card) }
 .signed-out { visibility: hidden }
 .sign-in-again { width: 26rem; border: 0; background: none; box-shadow: none }
 .sign-in-again[open] { display: grid; gap: 1rem }

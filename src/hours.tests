@@ -58,9 +58,9 @@ test "the payroll file has a row for each accepted sheet, and is only for superv
     (boss, ann) = worked_week()
     expect boss.get("/payroll/2027-03-01").body.replace("\"", "").lines()[1..].sorted() == [
       "2027-03-05,ann,ann@example.com,22:00,23:30,released,90,0,90",
-      "2027-03-05,bo,bo@example.com,21:55,04:00,stayed,365,0,365",
+      "2027-03-05,bo,bo@example.com,21:55,04:00,regular,365,0,365",
       "2027-03-06,ann,ann@example.com,22:00,23:30,sent home,90,150,240",
-      "2027-03-07,ann,ann@example.com,22:00,04:10,stayed,370,0,370",
+      "2027-03-07,ann,ann@example.com,22:00,04:10,regular,370,0,370",
     ]
 
     expect ann.client.get("/payroll/2027-03-01").status() == 403

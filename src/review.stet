@@ -25,7 +25,9 @@ export query queue(staff: Staff, db: State, now: Now) -> Queue {
   (user, today) = (User.of_staff(staff), nights.working_date(db, now))
   recent = access.shift_keys(db, staff, today.plus_days(-days_chased) else today, today)
   Queue {
-    waiting: access.waiting_sheet_keys(db, staff).map(key => statements.of(db, user, now, key)),
+    waiting: access.waiting_sheet_keys(db, staff)
+      .map(key => statements.of(db, user, now, key))
+      .sorted_by(it => (it.date, it.name)),
     outstanding: recent
       .filter(key => statements.stage(db, user, now, key) is :due | :returned)
       .map(key => statements.of(db, user, now, key)),

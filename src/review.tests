@@ -105,7 +105,7 @@ test "the queue shows what each sheet pays, and only plain ones are accepted tog
 
     tab = boss.open_tab("/sheets")
     expect tab.texts(css(".count")) == ["4 waiting"]
-    expect tab.texts(css(".waiting .badge")) == ["Released", "Sent home", "Stayed", "Stayed"]
+    expect tab.texts(css(".waiting .badge")) == ["Released", "Sent home", "Regular", "Regular"]
     expect tab.texts(css(".pays strong")) == ["1h 35m", "4h", "6h 05m", "4h"]
     expect tab.texts(css(".times small")) == ["Finished 3h before the end"]
     expect tab.texts(css(".outstanding a")) == ["ed"]

@@ -135,7 +135,7 @@ test "someone who was sent home sees the guarantee added, and hands in their tim
     expect tab.texts(css(".pay dd")) == ["1h 12m", "2h 48m"]
     expect [".worked", ".top-up", ".mark"].map(
       part => tab.attribute(css(".bar {part}"), "style") else ""
-    ) == ["width: 20%;", "width: 46%;", "inset-inline-start: 66%;"]
+    ) == ["width: 17.1%;", "width: 40%;", "inset-inline-start: 57.1%;"]
 
     tab.click("Hand in")
     expect tab.texts(css(".sheets small")) == ["Pays 4h once it's accepted"]

@@ -79,7 +79,7 @@ pub fn ending_of(shift: Shift, times: Times) -> Ending {
   match shift.exit?.kind {
     some(:released) => :released
     some(:sent_home) => :sent_home
-    else => if times.chose_to_leave { :chose_to_leave } else { :stayed }
+    else => if times.chose_to_leave { :chose_to_leave } else { :regular }
   }
 }
 

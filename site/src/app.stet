@@ -14,7 +14,7 @@ import ./reset_screens
 import ./review_screen
 import ./schedule_screen
 import ./sheet_screen
-import ./sign_in { SignInForm }
+import ./sign_in { Welcome }
 import ./turns_screen
 
 const config = site.Config {}
@@ -22,15 +22,15 @@ const config = site.Config {}
 // This takes a screen's place if there's no such address, or if a query that the screen awaits is
 // refused.
 view ErrorPage(error: CallError) at else in Layout {
-  <main class="flow narrow">
-    // If a session has just ended, the layout is already offering a sign-in.
-    if error.kind is :signed_out and not Server.session_ended {
-      <SignInForm/>
-    } else {
+  // If a session has just ended, the layout is already offering a sign-in.
+  if error.kind is :signed_out and not Server.session_ended {
+    <Welcome/>
+  } else {
+    <main class="flow narrow">
       <h1>{error.message}</h1>
-      <a href="/">"Go to the first screen"</a>
-    }
-  </main>
+      <a href="/">"Back to Sent Home Early"</a>
+    </main>
+  }
 }
 
 // Sends each person on to the screen that they use most.

@@ -27,11 +27,10 @@ pub view Line(board: Board, edit plan: Plan) {
         <h2>"Would rather stay" <small>"Longest since being sent home first"</small></h2>
       }
       <ol class="list">
-        for index, row in rows key row.sorter.id {
+        for row in rows key row.sorter.id {
           <LineRow
             board={board}
             row={row}
-            position={index + 1}
             is_leaving={@leaving_ids.has(row.sorter.id)}
             plan={edit @plan}
           />
@@ -41,7 +40,7 @@ pub view Line(board: Board, edit plan: Plan) {
   }
 }
 
-view LineRow(board: Board, row: AtWork, position: Int, is_leaving: Bool, edit plan: Plan) {
+view LineRow(board: Board, row: AtWork, is_leaving: Bool, edit plan: Plan) {
   live sorter = row.sorter
   live way = @plan.way_for(@sorter)
 
@@ -57,7 +56,7 @@ view LineRow(board: Board, row: AtWork, position: Int, is_leaving: Bool, edit pl
         on.change={@plan.set_leaving(board, @sorter.id, checked)}
       />
     }
-    <span class="position">"{position}"</span>
+    <span class="position"></span>
     <Avatar name={@sorter.name}/>
     <div><strong>{@sorter.name}</strong><small>{last_turn_text(row)}</small></div>
     if is_leaving {

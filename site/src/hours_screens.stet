@@ -9,7 +9,7 @@ import ../../src/hours { SorterWeek }
 import ../../src/statements { Statement }
 import ./layout { Shell }
 import ./night_parts { WeekLinks, hours_text, short_date, week_text }
-import ./pay_parts { EndingBadge, PayBar, StageBadge, times_text }
+import ./pay_parts { EndingBadge, PayBar, PayBarKey, StageBadge, times_text }
 
 view MyHoursScreen(week: Date? = none) at "/my-hours" in Shell {
   live own = await Server.hours.mine(week)
@@ -26,6 +26,7 @@ view MyHoursScreen(week: Date? = none) at "/my-hours" in Shell {
   <ul class="list nights">
     for shift in @own.shifts key shift.date { <NightRow shift={shift}/> }
   </ul>
+  if @own.shifts.any(shift => shift.sheet is not none) { <PayBarKey/> }
 }
 
 view NightRow(shift: Statement) {
@@ -41,7 +42,7 @@ view NightRow(shift: Statement) {
       </small>
     </div>
     <span class="row marks">
-      if shift.sheet is some(sheet) and sheet.ending is not :stayed {
+      if shift.sheet is some(sheet) and sheet.ending is not :regular {
         <EndingBadge ending={sheet.ending}/>
       }
       <StageBadge stage={shift.stage}/>

@@ -5,10 +5,13 @@
 .given-up { background: repeating-linear-gradient(135deg, var(--released) 0 1.5px, transparent 1.5px 5px) }
 .mark { position: absolute; inset-block: -3px; width: 2px; background: var(--foreground) }
 
-h2, p, dl, dd { margin: 0 }
+h2, .pay p, dl, dd { margin: 0 }
 .total, dl > div { display: flex; align-items: baseline; justify-content: space-between; gap: 1rem }
 output { font-size: 2rem; font-weight: 700 }
 dl { display: grid; grid-template-columns: 1fr; gap: .5rem }
 dt { color: var(--foreground); font-size: inherit }
 dd { font-weight: 600; font-variant-numeric: tabular-nums }
-dt i { display: inline-block; width: .75rem; height: .75rem; margin-inline-end: .5rem; border-radius: 2px }
+i { display: inline-block; width: .75rem; height: .75rem; margin-inline-end: .5rem; border-radius: 2px }
+i.line { width: 2px; background: var(--foreground) }
+.key { --gap: .25rem 1.25rem; color: var(--muted-foreground) }
+.key small { display: flex; align-items: center }

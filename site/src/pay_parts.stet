@@ -24,7 +24,7 @@ pub view StageBadge(stage: Stage) {
 
 pub view EndingBadge(ending: Ending) {
   match ending {
-    :stayed => <span class="badge">"Stayed"</span>
+    :regular => <span class="badge">"Regular"</span>
     :sent_home => <span class="badge sent_home">"Sent home"</span>
     :released => <span class="badge released">"Released"</span>
     :chose_to_leave => <span class="badge released">"Chose to leave"</span>
@@ -39,20 +39,31 @@ pub view ExitBadge(exit: ShownExit) {
   }
 }
 
-// The bar's whole width is the night, and its mark is the guarantee.
+// The bar has room for the night and an hour of overtime, and its mark is the guarantee.
 pub view PayBar(pay: Pay, night: ShownNight) {
-  live whole = max(1, max(night.length, pay.worked))
+  live whole = max(night.length + 60, pay.worked)
 
   <div class="bar" aria-hidden="true">
-    <span class="worked" style.width="{pay.worked * 100 / @whole}%"></span>
+    <span class="worked" style.width="{percent(pay.worked, @whole)}%"></span>
     if pay.top_up > 0 {
-      <span class="top-up" style.width="{pay.top_up * 100 / @whole}%"></span>
+      <span class="top-up" style.width="{percent(pay.top_up, @whole)}%"></span>
     }
     if pay.given_up > 0 {
-      <span class="given-up" style.width="{pay.given_up * 100 / @whole}%"></span>
+      <span class="given-up" style.width="{percent(pay.given_up, @whole)}%"></span>
     }
-    <span class="mark" style.inset-inline-start="{night.terms.guarantee * 100 / @whole}%"></span>
+    <span class="mark" style.inset-inline-start="{percent(night.terms.guarantee, @whole)}%"></span>
   </div>
+}
+
+fn percent(part: Int, whole: Int) -> F64 { F64(part * 1000 / whole) / 10.0 }
+
+pub view PayBarKey() {
+  <p class="row key">
+    <small><i class="worked"></i>"Worked"</small>
+    <small><i class="top-up"></i>"Added by the guarantee"</small>
+    <small><i class="given-up"></i>"Guarantee given up"</small>
+    <small><i class="line"></i>"The guarantee"</small>
+  </p>
 }
 
 pub view PayCard(sheet: ShownSheet, night: ShownNight, heading: Str) {
@@ -82,7 +93,7 @@ pub view PayCard(sheet: ShownSheet, night: ShownNight, heading: Str) {
 
 fn explanation(ending: Ending, guarantee: Str) -> Text {
   match ending {
-    :stayed => "A shift pays the time worked or the {guarantee} guarantee, whichever is greater."
+    :regular => "A shift pays the time worked or the {guarantee} guarantee, whichever is greater."
     :sent_home =>
       "Being sent home pays the time worked or the {guarantee} guarantee, whichever is greater."
     :released => "A volunteer who is released is paid for the time worked."

@@ -41,11 +41,11 @@ view PeopleScreen() at "/people" in Shell {
     <hgroup>
       <h1>"People"</h1><p>"Everyone joins by an invitation, and chooses their own password."</p>
     </hgroup>
-    <data_table.Search table={@table}/>
     <button class="primary" on.click={@is_inviting = true}>
       <Icon name={icons.user_plus}/>"Invite someone"
     </button>
   </header>
+  <div class="slim"><data_table.Search table={@table}/></div>
   <data_table.Table table={@table} label="People">
     view cell(row, field) {
       if @everyone.first_where(it => it.id == row.id) is some(person) {

@@ -16,3 +16,4 @@ dl > div { display: flex; align-items: baseline; gap: .75rem }
 .main dd { font-size: 1.75rem; font-weight: 700 }
 .main small { display: block; color: var(--muted-foreground); font-weight: 400 }
 .costly dd { color: var(--sent-home) }
+.primary { justify-content: center; width: 100%; min-height: 2.75rem }

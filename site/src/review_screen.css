@@ -1,3 +1,8 @@
 .times { display: grid; max-width: 20rem; padding-block: .25rem; overflow-wrap: anywhere }
 .pays { display: flex; align-items: center; justify-content: end; gap: .75rem }
 .pays strong { min-width: 3.75rem }
+
+@media (max-width: 40rem) {
+  .times { padding: 0 }
+  .pays { justify-content: start }
+}

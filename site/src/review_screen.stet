@@ -12,7 +12,7 @@ import ../../src/statements { Statement }
 import ./decision_buttons { DecisionButtons, submission_of }
 import ./layout { Shell }
 import ./night_parts { short_date }
-import ./pay_parts { EndingBadge, PayBar, StageBadge, times_text }
+import ./pay_parts { EndingBadge, PayBar, PayBarKey, StageBadge, times_text }
 
 view ReviewScreen() at "/sheets" in Shell {
   live queue = await Server.review.queue()
@@ -34,6 +34,7 @@ view ReviewScreen() at "/sheets" in Shell {
     <div class="empty"><Icon name={icons.clipboard_check}/><p>"No sheets are waiting."</p></div>
   } else {
     <WaitingTable waiting={@queue.waiting}/>
+    <PayBarKey/>
   }
   if not @queue.outstanding.is_empty() { <Outstanding statements={@queue.outstanding}/> }
 }
@@ -50,6 +51,7 @@ fn accept_all(take submissions: List<Submission>) {
     return
   }
 
+  // allow(unchecked-edit): these are the sheets that were counted in the question.
   await Server.review.accept(Seen.of(submissions))
   toasts.show("Accepted {count} sheets.", kind: :success)
 }
@@ -80,7 +82,7 @@ view WaitingTable(waiting: [Statement]) {
     data_table.column("decision", "Decision", has_data: false),
   ]
 
-  live table = data_table.table(@rows, row => row.id, @columns, default_sort: "date,name")
+  live table = data_table.table(@rows, row => row.id, @columns, default_sort: "date")
 
   <data_table.Table table={@table} label="Waiting sheets" class="waiting">
     view cell(row, field) {
@@ -118,8 +120,7 @@ view Cell(statement: Statement, field: Str) {
 
 view Outstanding(statements: [Statement]) {
   <section>
-    <h2>"Still with sorters"</h2>
-    <p class="muted">"From the last four weeks."</p>
+    <h2>"Still with sorters, from the last four weeks"</h2>
     <ul class="list outstanding">
       for statement in statements key (statement.date, statement.sorter_id) {
         <li>

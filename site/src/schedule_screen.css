@@ -27,4 +27,5 @@ li:has(a:hover) { border-color: var(--primary) }
 @media (max-width: 40rem) {
   li { grid-template-columns: 1fr auto; gap: .25rem 1rem }
   li > :global(.badge) { grid-area: 1 / 2 }
+  p + p { justify-self: end }
 }
