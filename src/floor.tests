@@ -213,3 +213,15 @@ test "a night that's over shows how each shift ended, and goes by the sheets tha
     expect tab.texts(css(".stats dd")) == ["1", "2", "5h 50m", "1 of 4"]
   })
 }
+
+test "before a night begins, a supervisor sees the cost but can't let anyone go" with test_tabs {
+  play(() => {
+    (boss, [_, bo]) = hub(["ann", "bo"]) else never
+    tick([bo])
+    tab = boss.open_tab("/")
+    for _ in 0..2 { tab.click("One more") }
+    expect tab.texts(css(".who dd")) == ["bo", "ann"]
+      and tab.texts(css(".cost dd")) == ["4h", "4h", "8h"]
+    expect tab.is_disabled("One more") and not tab.is_visible("Let 2 go now")
+  })
+}

@@ -1,6 +1,5 @@
 .beside { margin-top: 2rem }
 .crew { --gap: 1.75rem }
-.side h2, .side p { margin: 0 }
 
 /* The planner comes first on a phone, and stays in view beside the crew on anything wider. */
 @media (min-width: 56rem) {

@@ -59,18 +59,7 @@ view NightBoard(board: Board) {
   }
   <Figures board={board}/>
   <div class="beside">
-    <div class="side">
-      if @night.phase is :under_way {
-        <Planner board={board} plan={edit @plan}/>
-      } else {
-        <aside class="card stack">
-          <h2>"Before the night"</h2>
-          <p class="muted">
-            "The line changes as sorters tick and untick. From {locale.time(@night.terms.starts)}, you can let people go from here, and see what that would cost."
-          </p>
-        </aside>
-      }
-    </div>
+    <div class="side"><Planner board={board} plan={edit @plan}/></div>
     <div class="stack crew">
       <Line board={board} plan={edit @plan}/>
       if not board.gone.is_empty() {

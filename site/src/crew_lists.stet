@@ -48,14 +48,12 @@ view LineRow(board: Board, row: AtWork, is_leaving: Bool, edit plan: Plan) {
     class.released={is_leaving and @way is :release}
     class.sent-home={is_leaving and @way is :send_home}
   >
-    if board.night.phase is :under_way {
-      <input
-        type="checkbox"
-        aria-label="Let {@sorter.name} go"
-        checked={is_leaving}
-        on.change={@plan.set_leaving(board, @sorter.id, checked)}
-      />
-    }
+    <input
+      type="checkbox"
+      aria-label="Let {@sorter.name} go"
+      checked={is_leaving}
+      on.change={@plan.set_leaving(board, @sorter.id, checked)}
+    />
     <span class="position"></span>
     <Avatar name={@sorter.name}/>
     <div><strong>{@sorter.name}</strong><small>{last_turn_text(row)}</small></div>

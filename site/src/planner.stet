@@ -125,7 +125,13 @@ pub view Planner(board: Board, edit plan: Plan) {
           "Send volunteers home too, with their guarantee"
         </label>
       }
-      <button class="primary" on.click={await let_go()}>"Let {@count} go now"</button>
+      if board.night.phase is :under_way {
+        <button class="primary" on.click={await let_go()}>"Let {@count} go now"</button>
+      } else {
+        <p>
+          "That's if they go at {locale.time(board.night.terms.starts)}. You can let people go from then on."
+        </p>
+      }
     }
     <small class="muted">
       if board.minutes_in < board.night.terms.guarantee {
