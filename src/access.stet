@@ -3,7 +3,7 @@
 // supervisor.
 import calls
 import time { Date }
-import server/backend { Staff, User }
+import server/backend { Staff, Tx, User }
 import server/private_rows { Private }
 import ./roles { Role }
 import ./state { Event, Sheet, Shift, ShiftKey, State }
@@ -29,7 +29,11 @@ pub fn shift(db: State, user: User, key: ShiftKey) -> Shift {
   fail calls.not_found("There's no such shift.")
 }
 
-pub fn sheet(db: State, user: User, key: ShiftKey) -> Sheet? { open(user, try db.sheets.get(key)) }
+pub fn sheet(db: State, user: User, key: ShiftKey) -> Sheet? {
+  stored = try db.sheets.get(key)
+  if not may_see(user, key.1) { return none }
+  open(user, stored) else panic("a sheet belongs to the sorter in its key")
+}
 
 pub fn history(db: State, user: User, key: ShiftKey) -> List<Event> {
   _ = shift(db, user, key)
@@ -75,8 +79,9 @@ pub fn may_decide(user: User, sorter_id: Str) -> Bool {
   user.role >= Role.supervisor.rank() and user.id != sorter_id
 }
 
-pub fn shift_to_decide(db: State, supervisor: Staff, date: Date, sorter_id: Str) -> Shift {
-  if not may_decide(User.of_staff(supervisor), sorter_id) {
+// This goes by who the change is made for, as `State.rules` does.
+pub fn shift_to_decide(db: State, tx: Tx, date: Date, sorter_id: Str) -> Shift {
+  if tx.role < Role.supervisor.rank() or sorter_id == tx.user_id {
     fail calls.forbidden("Another supervisor has to decide on your own shift.")
   }
 

@@ -6,7 +6,7 @@ import ../share/line { Way }
 import ./access
 import ./account
 import ./nights
-import ./state { Exit, ExitKind, Night, Shift, State }
+import ./state { Exit, ExitKind, Night, Shift, ShiftKey, State }
 import ./wall_clock
 
 // One of the people whom a supervisor has chosen. `was_volunteer` is what their screen showed.
@@ -24,7 +24,7 @@ pub fn shown(night: Night, exit: Exit) -> ShownExit {
 }
 
 // A refusal undoes the whole change, so the group goes together or not at all.
-export mutation let_go(staff: Staff, edit db: State, edit tx: Tx, date: Date, picks: List<Pick>) {
+export mutation let_go(_: Staff, edit db: State, edit tx: Tx, date: Date, picks: List<Pick>) {
   match nights.found(db, date).phase(tx.now) {
     :upcoming => fail calls.invalid("That night hasn't begun.")
     :over => fail calls.invalid("That night is over.")
@@ -32,10 +32,26 @@ export mutation let_go(staff: Staff, edit db: State, edit tx: Tx, date: Date, pi
   }
 
   for pick in picks {
-    shift = still_at_work(db, staff, date, pick.sorter_id)
+    invariant every key: ShiftKey {
+      db.shifts.row(key) == (old db).shifts.row(key)
+        or (key.0 == date and has_just_left(old db, db, tx, key))
+    }
+
+    shift = still_at_work(db, tx, date, pick.sorter_id)
     kind = exit_for(pick, shift, account.name_of(db, pick.sorter_id))
     db.shifts.put((date, pick.sorter_id), Shift { ..shift, exit: Exit { kind, at: tx.now } })
   }
+}
+
+spec fn has_just_left(before: State, after: State, tx: Tx, key: ShiftKey) -> Bool {
+  before.shifts.row(key) is some(was)
+    and after.shifts.row(key) is some(shift)
+    and was.exit is none
+    and shift.exit is some(exit)
+    and shift.volunteered_at == was.volunteered_at
+    and (exit.kind is :sent_home or was.is_volunteer())
+    and key.1 != tx.user_id
+    and not before.sheets.has(key)
 }
 
 // The supervisor's screen may be out of date, so this goes by the sorter's tick as it is now.
@@ -57,8 +73,8 @@ fn exit_for(pick: Pick, shift: Shift, name: Str) -> ExitKind {
 }
 
 // A sorter hands in their sheet knowing how their shift ended, so that can't change under it.
-fn without_sheet(db: State, staff: Staff, date: Date, sorter_id: Str) -> Shift {
-  shift = access.shift_to_decide(db, staff, date, sorter_id)
+fn without_sheet(db: State, tx: Tx, date: Date, sorter_id: Str) -> Shift {
+  shift = access.shift_to_decide(db, tx, date, sorter_id)
   if db.sheets.has((date, sorter_id)) {
     fail calls.invalid(
       "{account.name_of(db, sorter_id)} has handed in a sheet. Nothing was changed."
@@ -68,8 +84,8 @@ fn without_sheet(db: State, staff: Staff, date: Date, sorter_id: Str) -> Shift {
   shift
 }
 
-fn still_at_work(db: State, staff: Staff, date: Date, sorter_id: Str) -> Shift {
-  shift = without_sheet(db, staff, date, sorter_id)
+fn still_at_work(db: State, tx: Tx, date: Date, sorter_id: Str) -> Shift {
+  shift = without_sheet(db, tx, date, sorter_id)
   if shift.exit is some(exit) {
     fail calls.invalid(
       "{account.name_of(db, sorter_id)} has already been {exit.kind.words()}. Nothing was changed."
@@ -79,30 +95,24 @@ fn still_at_work(db: State, staff: Staff, date: Date, sorter_id: Str) -> Shift {
   shift
 }
 
-export mutation mark_absent(
-  staff: Staff,
-  edit db: State,
-  edit tx: Tx,
-  date: Date,
-  sorter_id: Text,
-) {
+export mutation mark_absent(_: Staff, edit db: State, edit tx: Tx, date: Date, sorter_id: Text) {
   if nights.found(db, date).phase(tx.now) is :upcoming {
     fail calls.invalid("That night hasn't begun.")
   }
 
-  shift = still_at_work(db, staff, date, sorter_id)
+  shift = still_at_work(db, tx, date, sorter_id)
   db.shifts.put((date, sorter_id), Shift { ..shift, exit: Exit { kind: :absent, at: tx.now } })
 }
 
 export mutation undo(
-  staff: Staff,
+  _: Staff,
   edit db: State,
   edit tx: Tx,
   date: Date,
   sorter_id: Text,
   seen: Seen<ShownExit>,
 ) {
-  shift = without_sheet(db, staff, date, sorter_id)
+  shift = without_sheet(db, tx, date, sorter_id)
   exit = shift.exit else fail calls.invalid("That has been undone already.")
   seen.check_unchanged(shown(nights.found(db, date), exit))
   if not can_undo(exit.kind, exit.at, tx.now) {

@@ -107,13 +107,14 @@ export mutation plan(
   }
 
   for date in dates {
+    invariant crews.has_only_new_shifts(old db, db)
     invariant every planned: Date {
       if (old db).nights.row(planned) is some(night) { db.nights.row(planned) == night }
     }
 
     if db.nights.has(date) { fail calls.invalid("{name(date)} has been planned already.") }
     db.nights.insert(date, checked_night(db, tx.now, date, terms, time_zone))
-    for sorter_id in crew_ids { crews.put_on(edit db, edit tx, date, sorter_id) }
+    crews.put_on(edit db, tx, date, crew_ids)
   }
 }
 
@@ -130,10 +131,10 @@ export mutation change(
   shown(date, changed, now).terms
 }
 
-export mutation cancel(staff: Staff, edit db: State, now: Now, seen: Seen<ShownNight>) {
+export mutation cancel(_: Staff, edit db: State, now: Now, seen: Seen<ShownNight>) {
   date = seen.value.date
   seen.check_unchanged(shown(date, upcoming(db, now, date), now))
-  for (sorter_id, _) in access.crew(db, staff, date) { db.shifts.remove((date, sorter_id)) }
+  _ = db.shifts.remove_range(:under(date))
   db.nights.remove(date)
 }
 

@@ -72,14 +72,14 @@ Invitation is backend.Change {
 // Removes someone who hasn't accepted, which ends their link and frees their address.
 export mutation withdraw(staff: Staff, edit db: State, edit tx: Tx, id: Text) {
   members.withdraw_invitation(edit tx, id, members.as_staff(staff), database)
-  crews.take_off_upcoming(edit db, edit tx, id)
+  crews.take_off_upcoming(edit db, tx, id)
   if db.shifts.count_by(it => it.sorter, id) == 0 { db.names.remove(id) }
 }
 
 export mutation set_role(staff: Staff, edit db: State, edit tx: Tx, id: Text, role: Role) {
   roles.check_at_least(staff.role, :admin)
   members.set_role(edit tx, id, role.rank(), members.as_staff(staff), database)
-  if role is not :sorter { crews.take_off_upcoming(edit db, edit tx, id) }
+  if role is not :sorter { crews.take_off_upcoming(edit db, tx, id) }
 }
 
 // For someone who has left. They're signed out and can't sign in, and their past shifts stay.
@@ -92,7 +92,7 @@ export mutation set_disabled(
 ) {
   if is_disabled {
     members.disable(edit tx, id, members.as_staff(staff), database)
-    crews.take_off_upcoming(edit db, edit tx, id)
+    crews.take_off_upcoming(edit db, tx, id)
   } else {
     members.enable(edit tx, id, members.as_staff(staff), database)
   }

@@ -1,12 +1,13 @@
 // A supervisor accepts or returns the sheets.
 import calls { Seen }
 import time { Date }
-import server/backend { Now, Staff, User }
+import server/backend { Now, Staff, Tx, User }
 import server/private_rows { Private }
 import ./access
 import ./account
 import ./nights
-import ./state { Sheet, State }
+import ./rules
+import ./state { Sheet, ShiftKey, State }
 import ./statements
 import ./statements { ShownSheet, Statement }
 
@@ -49,34 +50,59 @@ export query waiting_count(staff: Staff, db: State) -> Int {
 }
 
 // If any of the sheets has changed, none is accepted.
-export mutation accept(staff: Staff, edit db: State, seen: Seen<List<Submission>>) {
+export mutation accept(staff: Staff, edit db: State, edit tx: Tx, seen: Seen<List<Submission>>) {
   seen.check_unchanged(
-    seen.value.map(it => as_it_is(db, staff, it.date, it.sorter_id)),
+    seen.value.map(it => as_it_is(db, staff, tx, it.date, it.sorter_id)),
     message: changed,
   )
   for submission in seen.value {
-    accept_one(edit db, staff, submission.date, submission.sorter_id)
+    invariant every key: ShiftKey {
+      db.sheets.row(key) == (old db).sheets.row(key) or is_just_accepted(old db, db, tx, key)
+    }
+
+    accept_one(edit db, staff, tx, submission.date, submission.sorter_id)
   }
 }
 
-fn accept_one(edit db: State, staff: Staff, date: Date, sorter_id: Str) {
-  shift = access.shift_to_decide(db, staff, date, sorter_id)
+spec fn is_just_accepted(before: State, after: State, tx: Tx, key: ShiftKey) -> Bool {
+  rules.opened(before.sheets.row(key)) is some(was)
+    and rules.opened(after.sheets.row(key)) is some(sheet)
+    and before.nights.row(key.0) is some(night)
+    and before.shifts.row(key) is some(shift)
+    and was.status is :handed_in
+    and sheet.times == was.times
+    and sheet.status is :accepted(pay)
+    and rules.is_due(pay, night, shift, was.times)
+    and key.1 != tx.user_id
+}
+
+fn accept_one(edit db: State, staff: Staff, tx: Tx, date: Date, sorter_id: Str) {
+  claim if succeeds { is_just_accepted(old db, db, tx, (date, sorter_id)) }
+  claim db.sheets.differs_only_at((old db).sheets, (date, sorter_id))
+
+  shift = access.shift_to_decide(db, tx, date, sorter_id)
   times = waiting_sheet(db, staff, date, sorter_id).times
   pay = statements.pay_for(nights.found(db, date), shift, times)
   db.sheets.put((date, sorter_id), Private(sorter_id, Sheet { times, status: :accepted(pay) }))
 }
 
-export mutation send_back(staff: Staff, edit db: State, seen: Seen<Submission>, reason: Reason) {
+export mutation send_back(
+  staff: Staff,
+  edit db: State,
+  edit tx: Tx,
+  seen: Seen<Submission>,
+  reason: Reason,
+) {
   Submission { date, sorter_id, .. } = seen.value
-  seen.check_unchanged(as_it_is(db, staff, date, sorter_id), message: changed)
+  seen.check_unchanged(as_it_is(db, staff, tx, date, sorter_id), message: changed)
   times = waiting_sheet(db, staff, date, sorter_id).times
   db.sheets.put((date, sorter_id), Private(sorter_id, Sheet { times, status: :returned(reason) }))
 }
 
 const changed = "A sheet has been corrected since you saw it. Check it, and then decide again."
 
-fn as_it_is(db: State, staff: Staff, date: Date, sorter_id: Str) -> Submission {
-  shift = access.shift_to_decide(db, staff, date, sorter_id)
+fn as_it_is(db: State, staff: Staff, tx: Tx, date: Date, sorter_id: Str) -> Submission {
+  shift = access.shift_to_decide(db, tx, date, sorter_id)
   sheet = waiting_sheet(db, staff, date, sorter_id)
   Submission {
     date,

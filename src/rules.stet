@@ -2,8 +2,9 @@
 // `after` keeps its rule. `State.rules` in state.stet names them and has them enforced.
 import server/private_rows { Private }
 import server/saved_state { Tx }
+import ../share/pay { Pay }
 import ./roles { Role }
-import ./state { Sheet, State }
+import ./state { Night, Sheet, Shift, State, Times }
 
 fn is_by_supervisor(tx: Tx) -> Bool { tx.role >= Role.supervisor.rank() }
 
@@ -108,23 +109,27 @@ pub fn decisions_are_by_supervisors(before: State, after: State, tx: Tx) -> Bool
   })
 }
 
-// This states the brief's rule afresh, so that a slip in share/pay.stet can't pass it.
 pub fn accepted_pay_is_due(before: State, after: State) -> Bool {
   after.sheets.all_changes(before.sheets, (key, _, new_row) => {
     sheet = opened(new_row) else return true
     :accepted(pay) = sheet.status else return true
-    (some(night), some(shift)) = (after.nights.get(key.0), after.shifts.get(key)) else return false
-    worked = (sheet.times.ends - sheet.times.starts).ms() / 60_000
-    gave_up_guarantee = match shift.exit?.kind {
-      some(:released) => true
-      some(:sent_home) => false
-      else => sheet.times.chose_to_leave
-    }
-
-    pay.worked == worked
-      and pay.worked + pay.top_up
-        == (if gave_up_guarantee { worked } else { max(worked, night.guarantee) })
+    after.nights.get(key.0) is some(night)
+      and after.shifts.get(key) is some(shift)
+      and is_due(pay, night, shift, sheet.times)
   })
+}
+
+// This states the brief's rule afresh, so that a slip in share/pay.stet can't pass it.
+pub fn is_due(pay: Pay, night: Night, shift: Shift, times: Times) -> Bool {
+  worked = (times.ends - times.starts).ms() / 60_000
+  gave_up_guarantee = match shift.exit?.kind {
+    some(:released) => true
+    some(:sent_home) => false
+    else => times.chose_to_leave
+  }
+
+  due = if gave_up_guarantee { worked } else { max(worked, night.guarantee) }
+  pay.worked == worked and pay.top_up == due - worked
 }
 
 pub fn accepted_sheets_are_fixed(before: State, after: State) -> Bool {

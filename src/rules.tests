@@ -1,9 +1,8 @@
 // These tests break each rule on purpose. The mutations never do, so nothing else would notice if a
 // rule were weakened or removed.
 import server/saved_state
-import ../share/pay { Pay }
 import ./helpers { clock, march }
-import ./state { Event, Exit, ExitKind, Night, Shift, Status, Times }
+import ./state { Event, Exit, ExitKind, Status }
 
 // Monday's night runs from 16:00 to 22:00, with four hours guaranteed.
 fn at(time: Str) -> Moment { march(1).at(clock(time)) }
