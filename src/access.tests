@@ -1,24 +1,35 @@
+import calls { Edit, Seen }
 import server/access_test { Customer }
-import server/scenarios { anonymous }
+import server/scenarios { TestClient, anonymous }
 import server/two_worlds
 import ./account { joined, signed_in }
+import ./entries { Entry }
+import ./exits { Pick }
+import ./helpers { clock, hand_in, hub, march, release, terms, tick, wait_until }
 import ./main { play }
 import ./people { invited }
+import ./sheets
+import ./history
+import ./review
+import ./nights
+import ./crews
+import ./shifts
 
 // This fails if a user can see or change what's another's, or use what's only for staff. It finds
 // each export by itself.
 test "each route keeps users apart" with scenarios {
   set_time_limit(5m)
-  access_test.run(play, set_up_users, [
+  access_test.run(play_with_nights, set_up_users, [
     :shared("/_calls/account/join"),
     :shared("/_calls/reset/*"),
+    // A volunteer is meant to see their place among the others. The tests below check the rest.
+    :shared_reply("/_calls/shifts/ahead"),
   ])
 }
 
-// The test above lets a `:shared` route send anything. This one plays a scene twice, changing only
-// a secret, and fails if any route then sends an outsider something different. Copy it for each
-// thing that your app hides, such as a private title or a bid.
-test "only staff can tell what a member's email address is" with scenarios {
+// The next tests each play a scene twice, changing only a secret, and fail if any route then sends
+// an outsider something different.
+test "only a supervisor can tell what a sorter's email address is" with scenarios {
   set_time_limit(5m)
   two_worlds.run(play, worlds => {
     (admin, (bo, _)) = (signed_in("admin"), invited("bo"))
@@ -31,19 +42,89 @@ test "only staff can tell what a member's email address is" with scenarios {
   })
 }
 
+test "a sorter can't tell what times another has handed in" with scenarios {
+  set_time_limit(5m)
+  two_worlds.run(play, worlds => {
+    (_, [ann, bo]) = hub(["ann", "bo"]) else never
+    wait_until(2, "09:00")
+    on_the_form = Entry { starts: clock("22:00"), ends: clock("04:00") }
+    left_early = Entry { ..on_the_form, ends: clock("23:00"), chose_to_leave: true, note: "Unwell" }
+    _ = worlds.secretly_either(
+      owner: ann.client,
+      outsiders: [bo.client, anonymous()],
+      () => ann.client.post_call(
+        Server.sheets.hand_in(march(1), Edit.of(on_the_form, on_the_form))
+      ),
+      () => ann.client.post_call(Server.sheets.hand_in(march(1), Edit.of(on_the_form, left_early))),
+    )
+
+    _ = bo.client.send(Server.sheets.preview(march(1), left_early))
+    hand_in(bo, "22:00", "04:00")
+    expect bo.client.send(Server.history.of_shift(march(1), ann.id)) fails _
+    expect bo.client.send(Server.review.statement(march(1), ann.id)) fails _
+  })
+}
+
+test "a volunteer can tell how many others there are, but not who" with scenarios {
+  set_time_limit(5m)
+  two_worlds.run(play, worlds => {
+    (boss, [ann, bo, cy]) = hub(["ann", "bo", "cy"]) else never
+    tick([cy])
+    volunteering = Server.shifts.set_volunteer(march(1), true)
+    _ = worlds.secretly_either(
+      owner: boss,
+      outsiders: [cy.client, anonymous()],
+      () => ann.client.post_call(volunteering),
+      () => bo.client.post_call(volunteering),
+    )
+  })
+}
+
+test "a sorter can't tell whether another was released or sent home" with scenarios {
+  set_time_limit(5m)
+  two_worlds.run(play, worlds => {
+    (boss, [ann, bo]) = hub(["ann", "bo"]) else never
+    tick([ann, bo])
+    wait_until(1, "23:00")
+    _ = worlds.secretly_either(
+      owner: boss,
+      outsiders: [bo.client, anonymous()],
+      () => boss.post_call(Server.exits.let_go(march(1), [release(ann)])),
+      () => boss.post_call(Server.exits.let_go(march(1), [
+        Pick { ..release(ann), way: :send_home },
+      ])),
+    )
+
+    hand_in(bo, "22:00", "23:00")
+  })
+}
+
 // List what a lower role may use after `except`, so that a route that's added later is refused too.
 const only_for_admins = """
   /_calls/people/* except /_calls/people/list /_calls/people/invite /_calls/people/withdraw
   /_calls/people/set_disabled
   """
 
+// The first night is under way, and the second hasn't begun.
+fn play_with_nights(scene: fn()) {
+  play(() => {
+    planning = Server.nights.plan([march(1), march(2)], terms("06:00", "12:00"), "UTC", [])
+    signed_in("admin").send(planning) catch e { panic("{e}") }
+    scene()
+  })
+}
+
 // This is called for each of two users, on one server. If the test can't make an export work, it
 // prints a line to add here, and a release waits for that.
 fn set_up_users(name: Str) -> Customer {
-  (user, signed_out, admin) = (joined(name), joined("old-{name}"), signed_in("admin"))
+  ((user, user_id), signed_out, admin) = (invited(name), joined("old-{name}"), signed_in("admin"))
   expect signed_out.post("/_calls/sign_out", "").status() == 204
-  ((clerk, _), (leaver, leaver_id)) =
-    (invited("clerk-{name}", :supervisor), invited("left-{name}", :supervisor))
+  ((clerk, _), (leaver, leaver_id)) = (invited("clerk-{name}", :supervisor), invited("left-{name}"))
+  for (sorter, id) in [(user, user_id), (leaver, leaver_id)] {
+    for day in [1, 2] { admin.send(Server.crews.add(march(day), id)) }
+    use_each_route(sorter, name)
+  }
+
   Customer {
     people: [user],
     staff: [copy admin, copy clerk],  // They may see every user's data.
@@ -55,4 +136,16 @@ fn set_up_users(name: Str) -> Customer {
     refused: [(signed_out, "/_calls/account/me"), (clerk, only_for_admins)],
     leavers: [(leaver, admin.new_call(Server.people.set_disabled(leaver_id, true)))],
   }
+}
+
+fn use_each_route(sorter: TestClient, name: Str) {
+  sorter.send(Server.shifts.set_volunteer(march(2), true))
+  on_the_form = sorter.send(Server.sheets.mine(march(1))).entry else never
+  entry = Entry { starts: clock("06:00"), ends: clock("08:00"), note: "from {name}" }
+  sheet = sorter.send(Server.sheets.preview(march(1), entry)).sheet else never
+  handing_in = Server.sheets.hand_in(march(1), Edit.of(on_the_form, entry))
+  _ = sorter.send(handing_in)
+  sorter.send(Server.sheets.take_back(march(1), Seen.of(sheet)))
+  _ = sorter.send(handing_in)
+  _ = sorter.send(Server.history.of_shift(march(1), none))
 }
