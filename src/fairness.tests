@@ -32,3 +32,16 @@ test "the turns count each outcome, but not a night that's still open" with test
     ) == ["Mon, Mar 1: Released", "Tue, Mar 2: Volunteered, not let go", "Wed, Mar 3: Released"]
   })
 }
+
+test "a release from over four weeks ago has no mark, but is still their last" {
+  play(() => {
+    (boss, [ann]) = hub(["ann"], days: [1, 2]) else never
+    tick([ann])
+    wait_until(1, "23:00")
+    boss.send(Server.exits.let_go(march(1), [release(ann)]))
+    wait_until(30, "08:00")
+    record = copy boss.send(Server.fairness.records())[0]
+    expect record.marks == [Mark { date: march(2), outcome: :stayed }]
+      and record.last_released == march(1)
+  })
+}

@@ -63,8 +63,9 @@ pub fn hand_in(
   ends: Str,
   day: Int = 1,
   chose_to_leave: Bool = false,
+  note: Str = "",
 ) {
-  entry = Entry { starts: clock(starts), ends: clock(ends), chose_to_leave }
+  entry = Entry { starts: clock(starts), ends: clock(ends), chose_to_leave, note }
   on_the_form = sorter.client.send(Server.sheets.mine(march(day))).entry else entry
   _ = sorter.client.send(Server.sheets.hand_in(march(day), Edit.of(on_the_form, entry)))
 }

@@ -1,5 +1,5 @@
 import test_tabs { css }
-import server/scenarios { TestClient }
+import server/scenarios { TestClient, becomes_true }
 import ./account { joined, signed_in }
 import ./helpers { march, plan_nights, terms, wait_until }
 import ./main { play }
@@ -116,5 +116,44 @@ test "a supervisor changes a night's hours, and then cancels it" with test_tabs 
     tab.click("Cancel night")
     tab.click("Cancel the night")
     expect tab.texts(css(".week li:not(.unplanned) h2")) == ["Tue, Mar 2"]
+  })
+}
+
+test "a night's times are the hub's, wherever the sorter's phone thinks it is" with test_tabs {
+  play(() => {
+    (ann, _) = invited("ann")
+    office = signed_in("admin").open_tab("/schedule")
+    office.click("Plan nights")
+    office.type("The hub's time zone", "new york")
+    office.click("America/New York")
+    office.click("Add to the schedule")
+
+    // New York is five hours behind UTC, which the phone is set to.
+    wait_until(2, "02:59")
+    phone = ann.open_tab("/")
+    expect phone.is_visible("Next shift") and phone.is_visible("10:00 PM – 4:00 AM · 4h guaranteed")
+    expect becomes_true(2m, () => phone.is_visible("Under way"))
+  })
+}
+
+test "a night isn't canceled from a screen that hasn't had its new hours" {
+  play(() => {
+    boss = signed_in("admin")
+    plan_nights(boss, [1])
+    seen = boss.send(Server.floor.night(march(1))).night
+    _ = boss.send(Server.nights.change(march(1), Edit.of(terms(), terms(ends: "03:00"))))
+    expect boss.send(Server.nights.cancel(Seen.of(seen))) fails e and e.code == "changed_elsewhere"
+  })
+}
+
+test "the form offers the dates that are still free, and the latest night's crew" with test_tabs {
+  play(() => {
+    (boss, (_, ann_id), _) = (signed_in("admin"), invited("ann"), invited("bo"))
+    plan_nights(boss, [6], [ann_id])
+    wait_until(5, "12:00")
+    tab = boss.open_tab("/schedule")
+    tab.click("Plan nights")
+    expect tab.texts(css("[name=dates] label")) == ["Fri, Mar 5", "Sun, Mar 7"]
+    expect tab.is_checked("ann") and not tab.is_checked("bo")
   })
 }

@@ -163,3 +163,19 @@ test "Accept is stopped once if the sheet was corrected while it was on the scre
     expect waiting(boss).is_empty()
   })
 }
+
+test "accepting together leaves out a sheet with a note, and the supervisor's own" with test_tabs {
+  play(() => {
+    (boss, [ann, bo, cy, di]) = hub(["ann", "bo", "cy", "di"]) else never
+    wait_until(2, "09:00")
+    for sorter in [ann, cy, di] { hand_in(sorter, "22:00", "04:00") }
+    hand_in(bo, "22:00", "04:00", note: "My scanner was down")
+    boss.send(Server.people.set_role(ann.id, :supervisor))
+
+    tab = signed_in("ann").open_tab("/sheets")
+    tab.click("Accept 2 with nothing to check")
+    tab.click("Accept them")
+    expect tab.texts(css(".waiting a")) == ["ann", "bo"]
+    expect tab.texts(css(".waiting small")) == ["For another supervisor", "“My scanner was down”"]
+  })
+}

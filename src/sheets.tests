@@ -85,7 +85,8 @@ test "while a sheet is in, how the shift ended can't change, until the sheet is 
 
     expect ann.client.send(Server.shifts.set_volunteer(march(1), false)) fails e
       and e.message == "You've handed in your sheet."
-    expect boss.send(Server.floor.night(march(1))).at_work.is_empty()
+    board = boss.send(Server.floor.night(march(1)))
+    expect board.at_work.is_empty() and board.gone.map(row => row.may_undo) == [false, false]
     ann.client.send(Server.sheets.take_back(march(1), Seen.of(sheet_of(ann))))
     boss.send(Server.exits.let_go(march(1), [release(ann)]))
   })
@@ -104,12 +105,15 @@ test "nobody is paid twice for the same minute" {
   })
 }
 
-test "a form that's out of date doesn't overwrite what was handed in from another device" {
+test "a form that's out of date doesn't overwrite or take back what was handed in from another device" {
   play(() => {
     (_, [ann]) = hub(["ann"]) else never
     wait_until(2, "05:00")
     first_seen = Entry { starts: clock("22:00"), ends: clock("04:00") }
+    hand_in(ann, "22:00", "04:10")
+    taking_back = Server.sheets.take_back(march(1), Seen.of(sheet_of(ann)))
     hand_in(ann, "22:00", "04:20")
+    expect ann.client.send(taking_back) fails e and e.code == "changed_elsewhere"
     stale = Edit.of(first_seen, Entry { ..first_seen, ends: clock("04:05") })
     expect ann.client.send(Server.sheets.hand_in(march(1), stale)) fails e
       and e.code == "changed_elsewhere"

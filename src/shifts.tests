@@ -75,12 +75,12 @@ test "a withdrawal that can't reach the server says so, and the tick comes back"
 
 test "a volunteer sees their place, and everyone is told how they were let go" with test_tabs {
   play(() => {
-    (boss, [ann, bo, cy]) = hub(["ann", "bo", "cy"]) else never
-    tick([bo, ann])
+    (boss, [ann, bo, cy, di]) = hub(["ann", "bo", "cy", "di"]) else never
+    tick([bo, ann, di])
     wait_until(1, "23:30")
     (anns, cys) = (ann.client.open_tab("/"), cy.client.open_tab("/"))
-    expect anns.is_visible("Number 2 of 2 in line")
-    expect anns.count(css(".spot")) == 2 and anns.count(css(".spot + .spot.mine")) == 1
+    expect anns.is_visible("Number 2 of 3 in line")
+    expect anns.count(css(".spot")) == 3 and anns.count(css(".spot + .spot.mine + .spot")) == 1
 
     boss.send(Server.exits.let_go(march(1), [release(ann), send_home(cy)]))
     wait(3s)
