@@ -29,7 +29,7 @@ pub fn crews_are_kept(before: State, after: State, tx: Tx) -> Bool {
       (some(_), some(_)) => true
       (none, _) => is_by_supervisor(tx)
       (some(_), none) =>
-        is_by_supervisor(tx) and before.nights.get(key.0)?.phase(tx.now) == :upcoming
+        is_by_supervisor(tx) and before.nights.get(key.0) is some(night) and tx.now < night.starts
     },
   )
 }
@@ -86,6 +86,9 @@ pub fn early_finishes_stand(before: State, after: State, tx: Tx) -> Bool {
 // The rules and the history look inside everyone's sheets. A claim in main.stet keeps queries and
 // mutations from calling this.
 pub fn opened(stored: Private<Sheet>?) -> Sheet? {
+  // If this missed a sheet, the rules would pass without looking at it.
+  claim (result is none) == (stored is none)
+
   row = try stored
   row.read(private_rows.read_as(row.owner))
 }
