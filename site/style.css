@@ -23,6 +23,11 @@
   .shell > header > nav a:hover, .shell > header > nav a[aria-current] { background: #ffffff1f }
 }
 
+/* On a tablet, the bar only has room for a supervisor's links. */
+@media (48rem <= width < 70rem) {
+  .brand span, .me .wide-only { display: none }
+}
+
 @media (max-width: 47.99rem) {
   .count { position: absolute; top: .15rem; inset-inline-start: 56% }
 }
@@ -55,6 +60,7 @@ hgroup .badge { margin-inline-end: .35rem }
 .slim { max-width: 28rem }
 dialog.roomy { width: 40rem }
 .fields { display: grid; grid-template-columns: repeat(auto-fit, minmax(8rem, 1fr)); gap: 1rem }
+.zone { display: grid; gap: .4rem }
 .choices { display: grid; grid-template-columns: repeat(auto-fill, minmax(10rem, 1fr)); gap: .5rem }
 
 /* Signing in */

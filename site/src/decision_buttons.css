@@ -2,3 +2,8 @@
 
 /* The dialog may be drawn inside a table's cell, whose text doesn't wrap. */
 .returning { white-space: normal; text-align: start }
+
+/* A tablet's table has no room for the buttons side by side. */
+@media (40rem < width < 56rem) {
+  :global(td) .decide { flex-direction: column; align-items: stretch }
+}

@@ -33,7 +33,9 @@ pub view Shell(children: view()) in Layout {
 
   <div class="shell">
     <header class="dark">
-      <a class="brand" href="/"><Icon name={icons.moon_star}/>"Sent Home Early"</a>
+      <a class="brand" href="/" aria-label="Sent Home Early">
+        <Icon name={icons.moon_star}/><span>"Sent Home Early"</span>
+      </a>
       <nav>
         if @me.is_supervisor {
           <NavLink section="tonight"><Icon name={icons.moon}/>"Tonight"</NavLink>

@@ -81,7 +81,7 @@ view ZoneField(initial: Str) {
   var search = ""
   live found = Server.nights.zones(@search)
 
-  <div>
+  <div class="zone">
     <label for="time-zone">"The hub's time zone"</label>
     <combobox.SearchableSelect
       id="time-zone"

@@ -34,7 +34,7 @@ view ReviewScreen() at "/sheets" in Shell {
     <div class="empty"><Icon name={icons.clipboard_check}/><p>"No sheets are waiting."</p></div>
   } else {
     <WaitingTable waiting={@queue.waiting}/>
-    <PayBarKey/>
+    <div class="bar-key"><PayBarKey/></div>
   }
   if not @queue.outstanding.is_empty() { <Outstanding statements={@queue.outstanding}/> }
 }
@@ -74,7 +74,7 @@ view WaitingTable(waiting: [Statement]) {
   })
 
   live columns = [
-    data_table.column("name", "Sorter"),
+    data_table.column("name", "Sorter", cell_class: "wrap"),
     data_table.column("date", "Night"),
     data_table.column("times", "Times", cell_class: "wrap", has_data: false),
     data_table.column("ending", "Ending", has_data: false),
