@@ -48,7 +48,7 @@ The brief is silent on these. Each says what the app does until the owner decide
 
 ## Other rules that a user would notice
 - There's one night for each date, named by the date that it starts on. It lasts up to 14 hours, its
-  guarantee is no longer than it is, and it can't overlap another night.
+  guarantee is in quarter hours and no longer than it is, and it can't overlap another night.
 - A night's times are in the time zone that it was planned in. When the clocks change, the minutes
   that count are those that really passed.
 - A night can be planned from a year ahead until it ends, and changed or canceled until it begins.
@@ -58,12 +58,17 @@ The brief is silent on these. Each says what the app does until the owner decide
   new tick.
 - If there are too few volunteers, the app suggests sending home whoever was last sent home longest
   ago. Any tie that's left goes by name. Only a release uses up a volunteer's turn.
-- The supervisor may choose other people than those suggested. A group goes all together or not at all.
+- People are let go only while the night is under way. The supervisor may choose other people than
+  those suggested, and a group goes all together or not at all.
 - The cost that's shown assumes that everyone started on time and leaves now.
 - Someone who's marked absent has no sheet and no pay, until a supervisor undoes that.
 - A sheet starts at most 4 hours before its night does, and before that ends. It lasts up to 16
   hours, and can't finish in the future. Its sorter can correct it, or take it back, until it's
   accepted.
 - Someone who starts late still has the guarantee. The supervisor is shown that they were late.
+- A time that's over 15 minutes from what was expected is pointed out to the supervisor. A sheet with
+  such a time, or with a note, is left out when the rest are accepted together.
+- Missing sheets are chased, and turns are shown, for the last four weeks. A sorter sees all of their
+  own unsettled sheets, however old.
 - Returning a sheet takes a reason, which its sorter sees.
 - A week runs from Monday's night to Sunday's, and its totals count only accepted sheets.
