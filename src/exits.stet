@@ -48,6 +48,7 @@ spec fn has_just_left(before: State, after: State, tx: Tx, key: ShiftKey) -> Boo
     and after.shifts.row(key) is some(shift)
     and was.exit is none
     and shift.exit is some(exit)
+    and exit.at == tx.now
     and shift.volunteered_at == was.volunteered_at
     and (exit.kind is :sent_home or was.is_volunteer())
     and key.1 != tx.user_id

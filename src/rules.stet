@@ -81,6 +81,29 @@ pub fn early_finishes_stand(before: State, after: State, tx: Tx) -> Bool {
   })
 }
 
+// The line is ordered by these moments, and the time for undoing an exit is counted from its own.
+pub fn moments_are_true(before: State, after: State, tx: Tx) -> Bool {
+  after.shifts.all_changes(before.shifts, (_, old_shift, new_shift) => {
+    Shift { volunteered_at, exit } = new_shift else return true
+    (volunteered_at is none
+        or volunteered_at == old_shift?.volunteered_at
+        or volunteered_at == tx.now)
+      and (exit is none or exit == old_shift?.exit or exit?.at == tx.now)
+  })
+}
+
+// Otherwise a volunteer who was kept all night could be released afterward, and lose their turn.
+// An absence may be marked at any time.
+pub fn finished_shifts_are_closed(before: State, after: State, tx: Tx) -> Bool {
+  after.shifts.all_changes(before.shifts, (key, old_shift, new_shift) => {
+    shift = new_shift else return true
+    is_let_go = shift.exit != old_shift?.exit and shift.exit?.kind is some(:released | :sent_home)
+    if not is_let_go and shift.volunteered_at == old_shift?.volunteered_at { return true }
+    night = before.nights.get(key.0) else return false
+    old_shift?.exit is none and (tx.now < night.starts or tx.now < night.ends)
+  })
+}
+
 // ## Sheets
 
 // The rules and the history look inside everyone's sheets. A claim in main.stet keeps queries and

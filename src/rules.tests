@@ -81,8 +81,8 @@ test "only a sorter marks themselves as a volunteer, or withdraws" {
 
 fn volunteer() -> Shift { Shift { volunteered_at: at("12:00") } }
 
-fn after_exit(shift: Shift, kind: ExitKind) -> Shift {
-  Shift { ..shift, exit: Exit { kind, at: at("17:00") } }
+fn after_exit(shift: Shift, kind: ExitKind, time: Str = "17:00") -> Shift {
+  Shift { ..shift, exit: Exit { kind, at: at(time) } }
 }
 
 // Returns the rule that's broken by changing Ann's shift from one thing to another.
@@ -99,7 +99,7 @@ test "only a volunteer is released" {
 
 test "only a supervisor lets someone go, once their night has begun" {
   rule = "only a supervisor lets someone go, once their night has begun"
-  gone = after_exit(Shift {}, each(:sent_home, :absent))
+  gone = after_exit(Shift {}, each(:sent_home, :absent), "16:00")
   expect broken_by_shift(Shift {}, gone, "sue", "16:00") == ""
   expect broken_by_shift(Shift {}, gone, "sue", "15:59") == rule
   expect broken_by_shift(Shift {}, gone, each("ann", "bo"), "17:00") == rule
@@ -119,6 +119,31 @@ test "an early finish stands, unless it's undone within 10 minutes" {
     "17:01",
   ) == rule
   expect broken_by_shift(after_exit(Shift {}, :absent), Shift {}, "sue", "23:00") == ""
+}
+
+test "a tick or an exit has the time at which it was made" {
+  rule = "a tick or an exit has the time at which it was made"
+  gone = after_exit(volunteer(), each(:released, :sent_home, :absent))
+  expect broken_by_shift(volunteer(), gone, "sue", "17:00") == ""
+  expect broken_by_shift(volunteer(), gone, "sue", each("16:59", "17:01")) == rule
+  expect broken_by_shift(Shift {}, volunteer(), "ann", each("11:59", "12:01")) == rule
+  expect broken_by_shift(volunteer(), Shift { volunteered_at: at("11:00") }, "ann", "13:00") == rule
+}
+
+test "nobody ticks, withdraws or is let go once they've left, or their night is over" {
+  rule = "nobody ticks, withdraws or is let go once they've left, or their night is over"
+  kind: ExitKind = each(:released, :sent_home)
+  expect broken_by_shift(volunteer(), after_exit(volunteer(), kind, "21:59"), "sue", "21:59") == ""
+  expect broken_by_shift(volunteer(), after_exit(volunteer(), kind, "22:00"), "sue", "22:00")
+    == rule
+  expect broken_by_shift(Shift {}, after_exit(Shift {}, :absent, "22:00"), "sue", "22:00") == ""
+
+  absent = after_exit(volunteer(), :absent)
+  expect broken_by_shift(absent, after_exit(volunteer(), kind), "sue", "17:00") == rule
+  expect broken_by_shift(absent, after_exit(Shift {}, :absent), "ann", "18:00") == rule
+  expect broken_by_shift(volunteer(), Shift {}, "ann", "21:59") == ""
+  expect broken_by_shift(volunteer(), Shift {}, "ann", "22:00") == rule
+  expect broken_by_shift(Shift {}, Shift { volunteered_at: at("22:00") }, "ann", "22:00") == rule
 }
 
 // Ann's sheet, from 16:00.

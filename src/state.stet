@@ -177,6 +177,18 @@ pub State is saved_state.Stored {
     )
     proved require finishes
 
+    moments = tx.keeps_rule(
+      "a tick or an exit has the time at which it was made",
+      rules.moments_are_true(before, after, tx),
+    )
+    proved require moments
+
+    closed_shifts = tx.keeps_rule(
+      "nobody ticks, withdraws or is let go once they've left, or their night is over",
+      rules.finished_shifts_are_closed(before, after, tx),
+    )
+    proved require closed_shifts
+
     times = tx.keeps_rule(
       "only its sorter enters a sheet's times",
       rules.times_are_own(before, after, tx),
