@@ -16,6 +16,10 @@ import ./wall_clock
 // Events are worked out from the rows that a change has edited, so no mutation can leave one out.
 
 pub fn record(before: State, edit after: State, edit tx: Tx) {
+  claim every key: (Date, Text, Text) {
+    if (old after).history.row(key) is some(row) { identical(after.history.row(key), some(row)) }
+  }
+
   var found = List<(ShiftKey, Happening)>()
   _ = after.shifts.all_changes(before.shifts, (key, old_shift, new_shift) => {
     found.push((key, change_of_shift(old_shift, new_shift)))
@@ -28,6 +32,10 @@ pub fn record(before: State, edit after: State, edit tx: Tx) {
   })
 
   for ((date, sorter_id), what) in found {
+    invariant every key: (Date, Text, Text) {
+      if (old after).history.row(key) is some(row) { identical(after.history.row(key), some(row)) }
+    }
+
     event = Event { what, at: tx.now, by_id: tx.user_id }
     after.history.insert((date, sorter_id, tx.new_id()), Private(sorter_id, event))
   }

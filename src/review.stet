@@ -82,6 +82,7 @@ fn accept_one(edit db: State, staff: Staff, tx: Tx, date: Date, sorter_id: Str) 
 
   shift = access.shift_to_decide(db, tx, date, sorter_id)
   times = waiting_sheet(db, staff, date, sorter_id).times
+  if shift.exit?.kind == :absent { panic("someone who is marked absent has no sheet") }
   pay = statements.pay_for(nights.found(db, date), shift, times)
   db.sheets.put((date, sorter_id), Private(sorter_id, Sheet { times, status: :accepted(pay) }))
 }

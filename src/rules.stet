@@ -135,6 +135,18 @@ pub fn decisions_are_by_supervisors(before: State, after: State, tx: Tx) -> Bool
   })
 }
 
+// So a returned sheet isn't accepted until its sorter has answered, and nobody else can answer for
+// them.
+pub fn sheets_take_turns(before: State, after: State, tx: Tx) -> Bool {
+  after.sheets.all_changes(before.sheets, (key, old_row, new_row) => {
+    sheet = opened(new_row) else return true
+    match sheet.status {
+      :handed_in => key.1 == tx.user_id
+      :returned(_) | :accepted(_) => opened(old_row)?.status == :handed_in
+    }
+  })
+}
+
 pub fn accepted_pay_is_due(before: State, after: State) -> Bool {
   after.sheets.all_changes(before.sheets, (key, _, new_row) => {
     sheet = opened(new_row) else return true
@@ -151,7 +163,8 @@ pub fn is_due(pay: Pay, night: Night, shift: Shift, times: Times) -> Bool {
   gave_up_guarantee = match shift.exit?.kind {
     some(:released) => true
     some(:sent_home) => false
-    else => times.chose_to_leave
+    some(:absent) => return false
+    none => times.chose_to_leave
   }
 
   due = if gave_up_guarantee { worked } else { max(worked, night.guarantee) }
@@ -181,6 +194,17 @@ pub fn sheets_have_shifts(before: State, after: State) -> Bool {
     and after.shifts.all_changes(
       before.shifts,
       (key, _, shift) => shift is not none or not after.sheets.has(key),
+    )
+}
+
+// A sheet that's only edited isn't tested again, since that can't break this.
+pub fn absentees_have_no_sheets(before: State, after: State) -> Bool {
+  after.sheets.all_changes(before.sheets, (key, old_row, _) => {
+    old_row is not none or after.shifts.get(key)?.exit?.kind != :absent
+  })
+    and after.shifts.all_changes(
+      before.shifts,
+      (key, _, shift) => shift?.exit?.kind != :absent or not after.sheets.has(key),
     )
 }
 

@@ -242,6 +242,33 @@ test "an accepted sheet never changes" {
   expect broken(before, "ann", "23:00", db => db.sheets.remove(anns)) == rule
 }
 
+test "only its sorter hands a sheet in, and only then is it accepted or returned" {
+  rule = "only its sorter hands a sheet in, and only then is it accepted or returned"
+  before = with_sheet(sheet(status: :returned("Check the finish")))
+  expect broken(before, "ann", "23:00", db => db.sheets.put(anns, sheet())) == ""
+  expect broken(before, each("sue", "bo"), "23:00", db => db.sheets.put(anns, sheet())) == rule
+
+  decided = sheet(status: each(guaranteed, :returned("Check the start")))
+  expect broken(before, "sue", "23:00", db => db.sheets.put(anns, decided)) == rule
+}
+
+test "someone who is marked absent has no sheet, and no pay" {
+  absent = after_exit(Shift {}, :absent)
+  expect broken(with_shift(absent), "ann", "23:00", db => db.sheets.put(anns, sheet()))
+    == "someone who is marked absent has no sheet"
+
+  // A start tests every row, as if it were new.
+  expect not absentees_have_no_sheets(State {}, with_sheet(sheet(), shift: absent))
+
+  accepted = sheet(status: each(guaranteed, as_worked))
+  expect broken(
+    with_sheet(sheet(), shift: absent),
+    "sue",
+    "23:00",
+    db => db.sheets.put(anns, accepted),
+  ) == "a sheet is accepted for just the pay that's due"
+}
+
 test "a shift's history is never rewritten" {
   rule = "a shift's history is never rewritten"
   key = (march(1), Text("ann"), Text("1"))

@@ -219,7 +219,15 @@ pub State is saved_state.Stored {
     )
     proved require settled
 
-    tx.guard_rule("a shift's history is never rewritten", rules.history_only_grows(before, after))
+    turns = tx.keeps_rule(
+      "only its sorter hands a sheet in, and only then is it accepted or returned",
+      rules.sheets_take_turns(before, after, tx),
+    )
+    proved require turns
+
+    records =
+      tx.keeps_rule("a shift's history is never rewritten", rules.history_only_grows(before, after))
+    proved require records
 
     tx.guard_rule(
       "nobody is paid twice for the same minute",
@@ -235,5 +243,11 @@ pub State is saved_state.Stored {
       "every sheet has its shift, and belongs to that sorter",
       rules.sheets_have_shifts(before, after),
     )
+
+    absences = checks.keeps_rule(
+      "someone who is marked absent has no sheet",
+      rules.absentees_have_no_sheets(before, after),
+    )
+    proved require absences
   }
 }
