@@ -9,6 +9,7 @@ import ../share/minutes
 import ../share/minutes { Guarantee, Worked }
 import ./access
 import ./crews
+import ./overlaps
 import ./state { Night, Phase, State }
 import ./wall_clock
 
@@ -107,6 +108,7 @@ export mutation plan(
   }
 
   for date in dates {
+    invariant if overlaps.all_is_apart(old db) { overlaps.all_is_apart(db) }
     invariant crews.has_only_new_shifts(old db, db)
     invariant every planned: Date {
       if (old db).nights.row(planned) is some(night) { db.nights.row(planned) == night }
@@ -149,6 +151,15 @@ fn upcoming(db: State, now: Moment, date: Date) -> Night {
 
 // Works out when the night starts and ends, and refuses one that can't be worked.
 fn checked_night(db: State, now: Moment, date: Date, terms: Terms, time_zone: Str) -> Night {
+  claim if succeeds { overlaps.is_workable(result, date) }
+  claim if succeeds {
+    every other_date in overlaps.dates_around(date) {
+      if other_date != date and db.nights.row(other_date) is some(other) {
+        result.ends <= other.starts or other.ends <= result.starts
+      }
+    }
+  }
+
   clocks = tzdata.load(time_zone)
     else fail calls.invalid("Choose a time zone from the list.", field: "time_zone")
   if time.days_between(time.date(now), date) > 366 {
@@ -156,19 +167,24 @@ fn checked_night(db: State, now: Moment, date: Date, terms: Terms, time_zone: St
   }
 
   starts = wall_clock.moments_on(clocks, date, terms.starts)[0]
+  if (starts - date.at(terms.starts)).abs() > 26h { panic("no time zone is that far from UTC") }
   ends = wall_clock.moments_around(clocks, date, terms.ends).first_where(moment => moment > starts)
     else panic("the next day has a later one")
   if ends <= now { fail calls.invalid("{name(date)} would be over already.") }
 
   length = minutes.between(starts, ends)
-  if length > minutes.longest_night { fail calls.invalid("A night can last up to 14 hours.") }
+  if ends - starts > 1m * minutes.longest_night {
+    fail calls.invalid("A night can last up to 14 hours.")
+  }
+
   if terms.guarantee > length {
     fail calls.invalid(
       "The guarantee can't be longer than the night, which is {minutes.text(length)}."
     )
   }
 
-  for other_date in [-1, 1].filter_map(offset => date.plus_days(offset)) {
+  for other_date in overlaps.dates_around(date) {
+    if other_date == date { continue }
     if db.nights.get(other_date) is some(other) and other.starts < ends and starts < other.ends {
       fail calls.invalid("{name(date)} would overlap {name(other_date)}.")
     }

@@ -34,6 +34,24 @@ test "a night that can't be worked is refused, with the reason" {
   })
 }
 
+test "a night can't overlap one that's two dates away, in a distant time zone" {
+  play(() => {
+    boss = signed_in("admin")
+    expect refusal(boss, march(3), terms("23:00", "05:00"), "Pacific/Pago_Pago") == ""
+    expect refusal(boss, march(5), terms("05:59", "11:00"), "Pacific/Kiritimati")
+      == "Fri, Mar 5 would overlap Wed, Mar 3."
+    expect refusal(boss, march(5), terms("06:00", "11:00"), "Pacific/Kiritimati") == ""
+  })
+}
+
+test "a night can be planned at either end of its date, in the zones furthest from UTC" {
+  play(() => {
+    time_zone = each("Pacific/Kiritimati", "Etc/GMT+12")
+    asked = each(terms("00:00", "14:00"), terms("23:59", "13:59"))
+    expect refusal(signed_in("admin"), march(5), asked, time_zone) == ""
+  })
+}
+
 test "if one of several nights is refused, none is planned" {
   play(() => {
     boss = signed_in("admin")

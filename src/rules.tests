@@ -11,6 +11,11 @@ fn monday_night(guarantee: Int = 240) -> Night {
   Night { zone: "UTC", starts: at("16:00"), ends: at("22:00"), guarantee }
 }
 
+// Monday's night, that much later.
+fn moved(later: Duration) -> Night {
+  Night { ..monday_night(), starts: at("16:00") + later, ends: at("22:00") + later }
+}
+
 const anns = (march(1), Text("ann"))
 
 fn planned() -> State { with_shift(Shift {}) }
@@ -39,7 +44,7 @@ test "only a supervisor names someone else" {
 }
 
 test "only a supervisor plans a night" {
-  expect broken(planned(), "sue", "12:00", db => db.nights.put(march(2), monday_night())) == ""
+  expect broken(planned(), "sue", "12:00", db => db.nights.put(march(2), moved(24h))) == ""
   expect broken(
     planned(),
     "ann",
@@ -53,6 +58,28 @@ test "a night that has begun never changes" {
   expect broken(planned(), "sue", "15:59", db => db.nights.put(march(1), monday_night(0))) == ""
   expect broken(planned(), "sue", "16:00", db => db.nights.put(march(1), monday_night(0))) == rule
   expect broken(planned(), "sue", "23:00", db => db.nights.remove(march(1))) == rule
+}
+
+test "a night starts on its date, and lasts from its guarantee up to 14 hours" {
+  longest = Night { ..monday_night(), ends: at("16:00") + 14h }
+  fine = each(longest, monday_night(360))
+  expect broken(planned(), "sue", "12:00", db => db.nights.put(march(1), fine)) == ""
+
+  wrong = each(
+    Night { ..longest, ends: longest.ends + 1m },
+    Night { ..monday_night(0), ends: at("16:00") },
+    monday_night(375),
+    moved(48h),
+    moved(-48h),
+  )
+  expect broken(planned(), "sue", "12:00", db => db.nights.put(march(1), wrong))
+    == "a night starts on its date, and lasts from its guarantee up to 14 hours"
+}
+
+test "nights don't overlap" {
+  expect broken(planned(), "sue", "12:00", db => db.nights.put(march(2), moved(6h))) == ""
+  expect broken(planned(), "sue", "12:00", db => db.nights.put(march(2), moved(6h - 1m)))
+    == "nights don't overlap"
 }
 
 test "only a supervisor picks a crew, and nobody comes off one that has begun" {

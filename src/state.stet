@@ -9,6 +9,7 @@ import ../share/minutes
 import ../share/minutes { Guarantee, Worked }
 import ../share/pay { Pay }
 import ./history
+import ./overlaps
 import ./roles { Role }
 import ./rules
 
@@ -229,6 +230,11 @@ pub State is saved_state.Stored {
       tx.keeps_rule("a shift's history is never rewritten", rules.history_only_grows(before, after))
     proved require records
 
+    // This is about all the rows at once, so it's only proved. `invariants` has its checks.
+    if not tx.skips_proof {
+      proved require if overlaps.all_is_apart(before) { overlaps.all_is_apart(after) }
+    }
+
     tx.guard_rule(
       "nobody is paid twice for the same minute",
       rules.sheets_are_apart(before, after),
@@ -249,5 +255,11 @@ pub State is saved_state.Stored {
       rules.absentees_have_no_sheets(before, after),
     )
     proved require absences
+
+    checks.guard_rule(
+      "a night starts on its date, and lasts from its guarantee up to 14 hours",
+      overlaps.nights_are_workable(before, after),
+    )
+    checks.guard_rule("nights don't overlap", overlaps.nights_are_apart(before, after))
   }
 }
