@@ -2,6 +2,7 @@
 import calls
 import time { Date, TimeOfDay }
 import ../share/minutes
+import ./overlaps
 import ./state { Night, Note, Shift, Times }
 import ./wall_clock
 
@@ -28,6 +29,11 @@ pub fn suggested(night: Night, shift: Shift) -> Entry {
 // A clock time doesn't say which day it was on, but only one day's can belong to the night. In the
 // hour that's repeated when the clocks go back, it's taken to be the one nearer to what's expected.
 pub fn to_times(entry: Entry, date: Date, night: Night, shift: Shift, now: Moment) -> Times {
+  claim if succeeds { overlaps.belong_to(result, night) and result.ends <= now }
+
+  // Nobody gives up the guarantee by a box that they didn't tick.
+  claim if succeeds and result.chose_to_leave { entry.chose_to_leave }
+
   clocks = wall_clock.of(night)
   starts = wall_clock.moments_around(clocks, date, entry.starts)
       .filter(moment => night.starts - 4h <= moment < night.ends)

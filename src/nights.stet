@@ -142,7 +142,9 @@ export mutation cancel(_: Staff, edit db: State, now: Now, seen: Seen<ShownNight
 
 fn upcoming(db: State, now: Moment, date: Date) -> Night {
   night = found(db, date)
-  if night.phase(now) is not :upcoming {
+
+  // A sheet shows that it has begun, even if the server's clock has since been put back.
+  if night.phase(now) is not :upcoming or db.sheets.count_under(date) > 0 {
     fail calls.invalid("This night has begun, so its hours and its guarantee stand.")
   }
 

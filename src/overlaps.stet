@@ -1,10 +1,11 @@
-// The rules that keep nights apart.
+// The rules that keep nights apart, and each sorter's sheets.
 //
-// Comparing a row with all the others would be slow, so the mutations and `State.invariants` only
+// Comparing a row with all the others would be slow, so the mutations and the checks only
 // look at the dates around its own. `all_is_apart` is about any two rows, and `State.rules` proves
 // that every mutation keeps it true.
 import time { Date }
-import ./state { Night, State }
+import ./rules
+import ./state { Night, ShiftKey, State, Times }
 
 fn are_apart(starts: Moment, ends: Moment, other_starts: Moment, other_ends: Moment) -> Bool {
   ends <= other_starts or other_ends <= starts
@@ -47,9 +48,43 @@ pub fn nights_are_apart(before: State, after: State) -> Bool {
   })
 }
 
+// ## Sheets
+
+fn times_of(db: State, key: ShiftKey) -> Times? { rules.opened(db.sheets.get(key))?.times }
+
+pub fn belong_to(times: Times, night: Night) -> Bool {
+  -4h <= times.starts - night.starts
+    and times.starts < night.ends
+    and 0s <= times.ends - times.starts <= 16h
+}
+
+pub fn sheets_are_near_their_nights(before: State, after: State) -> Bool {
+  after.sheets.all_changes(before.sheets, (key, _, _) => {
+    belong_to(times_of(after, key) else return true, after.nights.get(key.0) else return false)
+  })
+    and after.nights.all_changes(
+      before.nights,
+      (date, old_night, _) => old_night is none or after.sheets.count_under(date) == 0,
+    )
+}
+
+pub fn sheets_are_apart(before: State, after: State) -> Bool {
+  after.sheets.all_changes(before.sheets, (key, _, _) => {
+    times = times_of(after, key) else return true
+    dates_around(key.0).all(date => {
+      other = times_of(after, (date, key.1)) else return true
+      date == key.0 or are_apart(times.starts, times.ends, other.starts, other.ends)
+    })
+  })
+}
+
 // ## All the rows
 
 pub spec fn all_is_apart(db: State) -> Bool {
+  all_nights_are_apart(db) and all_sheets_are_apart(db)
+}
+
+spec fn all_nights_are_apart(db: State) -> Bool {
   every date: Date {
     if db.nights.row(date) is some(night) {
       is_workable(night, date) and every other_date: Date {
@@ -61,4 +96,33 @@ pub spec fn all_is_apart(db: State) -> Bool {
   }
 }
 
+spec fn all_sheets_are_apart(db: State) -> Bool {
+  every key: ShiftKey {
+    if times_of(db, key) is some(times) {
+      db.nights.row(key.0) is some(night) and belong_to(times, night) and every other_date: Date {
+        if other_date != key.0 and times_of(db, (other_date, key.1)) is some(other) {
+          times.ends <= other.starts or other.ends <= times.starts
+        }
+      }
+    }
+  }
+}
+
 pub proof fn a_new_hub_has_no_overlaps() { claim all_is_apart(State {}) }
+
+pub spec fn is_clear(db: State, key: ShiftKey, times: Times) -> Bool {
+  every date in dates_around(key.0) {
+    if date != key.0 and times_of(db, (date, key.1)) is some(other) {
+      times.ends <= other.starts or other.ends <= times.starts
+    }
+  }
+}
+
+// A sheet is near its night, and a night near its date, so four days each way is far enough.
+pub proof fn a_clear_sheet_is_apart(before: State, after: State, key: ShiftKey, times: Times) {
+  require identical(after.nights, before.nights)
+    and after.sheets.differs_only_at(before.sheets, key)
+  require times_of(after, key) == times and is_clear(before, key, times)
+  require before.nights.row(key.0) is some(night) and belong_to(times, night)
+  claim if all_is_apart(before) { all_is_apart(after) }
+}

@@ -96,6 +96,19 @@ export mutation send_back(
 ) {
   Submission { date, sorter_id, .. } = seen.value
   seen.check_unchanged(as_it_is(db, staff, tx, date, sorter_id), message: changed)
+  return_one(edit db, staff, date, sorter_id, reason)
+}
+
+fn return_one(edit db: State, staff: Staff, date: Date, sorter_id: Str, reason: Reason) {
+  claim if succeeds {
+    rules.opened((old db).sheets.row((date, sorter_id))) is some(was)
+      and was.status is :handed_in
+      and rules.opened(db.sheets.row((date, sorter_id)))
+        == Sheet { ..was, status: :returned(reason) }
+  }
+
+  claim db.sheets.differs_only_at((old db).sheets, (date, sorter_id))
+
   times = waiting_sheet(db, staff, date, sorter_id).times
   db.sheets.put((date, sorter_id), Private(sorter_id, Sheet { times, status: :returned(reason) }))
 }
@@ -113,6 +126,10 @@ fn as_it_is(db: State, staff: Staff, tx: Tx, date: Date, sorter_id: Str) -> Subm
 }
 
 fn waiting_sheet(db: State, staff: Staff, date: Date, sorter_id: Str) -> Sheet {
+  claim if succeeds {
+    rules.opened(db.sheets.row((date, sorter_id))) == result and result.status is :handed_in
+  }
+
   whose = "{account.name_of(db, sorter_id)}'s sheet for {nights.name(date)}"
   sheet = access.sheet(db, User.of_staff(staff), (date, sorter_id))
     else fail calls.invalid("{whose} isn't handed in.")

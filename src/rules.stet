@@ -175,14 +175,10 @@ pub fn accepted_sheets_are_fixed(before: State, after: State) -> Bool {
   after.sheets.all_old_rows(before.sheets, row => opened(row)?.is_accepted() != true)
 }
 
-// A sheet can only reach those of the two dates on either side of its own.
-pub fn sheets_are_apart(before: State, after: State) -> Bool {
-  after.sheets.all_changes(before.sheets, (key, _, new_row) => {
+pub fn sheets_are_for_the_past(before: State, after: State, tx: Tx) -> Bool {
+  after.sheets.all_changes(before.sheets, (_, old_row, new_row) => {
     times = opened(new_row)?.times else return true
-    [-2, -1, 1, 2].filter_map(offset => key.0.plus_days(offset)).all(date => {
-      other = opened(after.sheets.get((date, key.1)))?.times else return true
-      other.ends <= times.starts or times.ends <= other.starts
-    })
+    times == opened(old_row)?.times or times.ends <= tx.now
   })
 }
 

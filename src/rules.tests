@@ -29,9 +29,10 @@ fn with_shift(shift: Shift) -> State {
 
 // Returns the name of the rule that this edit breaks, or "". Sue is a supervisor, and the others
 // are sorters.
-fn broken(before: State, user_id: Str, time: Str, make_edit: fn(edit State)) -> Text {
+fn broken(before: State, user_id: Str, time: Str, make_edit: fn(edit State), day: Int = 1) -> Text {
   role = if user_id == "sue" { Role.supervisor } else { Role.sorter }
-  var after = copy before, tx = saved_state.fake_tx(user_id, at(time), role.rank())
+  var after = copy before
+  var tx = saved_state.fake_tx(user_id, march(day).at(clock(time)), role.rank())
   make_edit(edit after)
   saved_state.run_rules(before, after, edit tx)
   tx.broken_rule?.text() else ""
@@ -219,9 +220,46 @@ test "a shift that has a sheet doesn't change" {
 test "every sheet has its shift, and belongs to that sorter" {
   rule = "every sheet has its shift, and belongs to that sorter"
   bos = Private("bo", opened(sheet()) else never)
-  expect broken(planned(), "ann", "23:00", db => db.sheets.put((march(9), "ann"), sheet())) == rule
+  expect broken(planned(), "bo", "23:00", db => db.sheets.put((march(1), "bo"), bos)) == rule
   expect broken(planned(), "ann", "23:00", db => db.sheets.put(anns, bos)) == rule
   expect broken(with_sheet(sheet()), "sue", "12:00", db => db.shifts.remove(anns)) == rule
+}
+
+// Ann's sheet, for that long from that far into Monday's night.
+fn spell(offset: Duration, length: Duration) -> Private<Sheet> {
+  starts = at("16:00") + offset
+  Private("ann", Sheet { times: Times { starts, ends: starts + length }, status: :handed_in })
+}
+
+test "a sheet doesn't finish in the future" {
+  expect broken(planned(), "ann", "17:00", db => db.sheets.put(anns, sheet())) == ""
+  expect broken(planned(), "ann", "16:59", db => db.sheets.put(anns, sheet()))
+    == "a sheet doesn't finish in the future"
+}
+
+test "a sheet starts during its night or up to 4 hours before, and lasts up to 16 hours" {
+  rule = "a sheet starts during its night or up to 4 hours before, and lasts up to 16 hours"
+  (fine, wrong) = each(
+    (spell(-4h, 1h), spell(-4h - 1m, 1h)),
+    (spell(6h - 1m, 1h), spell(6h, 1h)),
+    (spell(0s, 0s), spell(0s, -1m)),
+    (spell(0s, 16h), spell(0s, 16h + 1m)),
+  )
+  expect broken(planned(), "ann", "12:00", db => db.sheets.put(anns, fine), day: 9) == ""
+  expect broken(planned(), "ann", "12:00", db => db.sheets.put(anns, wrong), day: 9) == rule
+  expect broken(planned(), "ann", "23:00", db => db.sheets.put((march(9), "ann"), fine), day: 9)
+    == rule
+  expect broken(with_sheet(fine), "sue", "12:00", db => db.nights.put(march(1), moved(7h))) == rule
+}
+
+test "nobody is paid twice for the same minute" {
+  tuesdays = (march(2), Text("ann"))
+  var before = with_sheet(spell(0s, 7h))
+  before.nights.insert(march(2), moved(8h))
+  before.shifts.insert(tuesdays, Shift {})
+  expect broken(before, "ann", "12:00", db => db.sheets.put(tuesdays, spell(7h, 1h)), day: 9) == ""
+  expect broken(before, "ann", "12:00", db => db.sheets.put(tuesdays, spell(7h - 1m, 1h)), day: 9)
+    == "nobody is paid twice for the same minute"
 }
 
 const guaranteed = Status.accepted(Pay { worked: 60, top_up: 180 })

@@ -7,7 +7,8 @@ import ./access
 import ./entries
 import ./entries { Entry }
 import ./nights
-import ./state { Sheet, State }
+import ./overlaps
+import ./state { Sheet, State, Times }
 import ./statements
 import ./statements { ShownSheet, Statement }
 
@@ -73,8 +74,21 @@ export mutation hand_in(
 
   (night, shift) = (nights.found(db, date), access.own_shift(db, user, date))
   times = entries.to_times(entry.over(current_entry(db, user, date)), date, night, shift, now)
+  check_no_overlap(db, user, date, times)
   db.sheets.put((date, user.id), Private(user.id, Sheet { times, status: :handed_in }))
+  proof overlaps.a_clear_sheet_is_apart(old db, db, (date, user.id), times)
   entries.of(night, times)
+}
+
+fn check_no_overlap(db: State, user: User, date: Date, times: Times) {
+  claim succeeds == overlaps.is_clear(db, (date, user.id), times)
+
+  for other_date in overlaps.dates_around(date) {
+    other = access.sheet(db, user, (other_date, user.id))?.times else continue
+    if other_date != date and other.starts < times.ends and times.starts < other.ends {
+      fail calls.invalid("Those times overlap another of your sheets.")
+    }
+  }
 }
 
 // For a sheet that was handed in by mistake, as for a night that wasn't worked or hasn't finished.

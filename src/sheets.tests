@@ -105,6 +105,23 @@ test "nobody is paid twice for the same minute" {
   })
 }
 
+// In UTC, Monday's night ends at 23:00 on Tuesday, and Thursday's starts at 10:00 on Wednesday.
+test "nobody is paid twice by sheets that are three dates apart, in distant time zones" {
+  play(() => {
+    (boss, [ann]) = hub(["ann"], days: [9]) else never
+    boss.send(Server.nights.plan([march(1)], terms("22:00", "12:00"), "Pacific/Pago_Pago", [
+      ann.id,
+    ]))
+    boss.send(Server.nights.plan([march(4)], terms("00:00", "06:00"), "Pacific/Kiritimati", [
+      ann.id,
+    ]))
+    wait_until(4, "09:00")
+    hand_in(ann, "11:00", "00:00")
+    expect hand_in(ann, "00:59", "06:00", day: 4) fails e and e.message.contains("overlap")
+    hand_in(ann, "01:00", "06:00", day: 4)
+  })
+}
+
 test "a form that's out of date doesn't overwrite or take back what was handed in from another device" {
   play(() => {
     (_, [ann]) = hub(["ann"]) else never

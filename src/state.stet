@@ -226,20 +226,30 @@ pub State is saved_state.Stored {
     )
     proved require turns
 
+    past_times = tx.keeps_rule(
+      "a sheet doesn't finish in the future",
+      rules.sheets_are_for_the_past(before, after, tx),
+    )
+    proved require past_times
+
     records =
       tx.keeps_rule("a shift's history is never rewritten", rules.history_only_grows(before, after))
     proved require records
 
-    // This is about all the rows at once, so it's only proved. `invariants` has its checks.
+    // These would be invariants, but main.stet doesn't let those look inside a sheet.
+    tx.guard_rule(
+      "a sheet starts during its night or up to 4 hours before, and lasts up to 16 hours",
+      overlaps.sheets_are_near_their_nights(before, after),
+    )
+    tx.guard_rule(
+      "nobody is paid twice for the same minute",
+      overlaps.sheets_are_apart(before, after),
+    )
+
+    // This is about all the rows at once, so it's proved and never run.
     if not tx.skips_proof {
       proved require if overlaps.all_is_apart(before) { overlaps.all_is_apart(after) }
     }
-
-    tx.guard_rule(
-      "nobody is paid twice for the same minute",
-      rules.sheets_are_apart(before, after),
-      message: "Those times overlap another of your sheets.",
-    )
   }
 
   // These hold of all the rows, so a new release also tests them on the rows that it starts with.
