@@ -28,12 +28,16 @@ spec fn has_waited_longer(one: Waiting, other: Waiting) -> Bool {
   }
 }
 
+pub spec fn is_in_turn(line: [Waiting]) -> Bool {
+  every later in 0..line.size {
+    every earlier in 0..later { not is_owed_more(line[later], line[earlier]) }
+  }
+}
+
 // Those who tie stay in the order that they were given.
 pub fn in_turn(crew: [Waiting]) -> List<Waiting> {
   claim is_permutation(result, crew)
-  claim every later in 0..result.size {
-    every earlier in 0..later { not is_owed_more(result[later], result[earlier]) }
-  }
+  claim is_in_turn(result)
 
   crew.sorted_by(
     sorter => (

@@ -64,7 +64,15 @@ pub fn place_in_line(db: State, user: User, date: Date) -> (Int, Int)? {
 }
 
 fn whole_crew(db: State, date: Date) -> List<(Text, Shift)> {
-  db.shifts.all().under(date).to_list().map(((key, row)) => (key.1, row))
+  claim turns.is_crew(db, date, result)
+
+  keys = db.shifts.all().under(date).keys()
+  prove every key in keys { key.0 == date }
+  prove every i in 0..keys.size {
+    every j in 0..i { keys[i] != keys[j] }
+  }
+
+  keys.map(key => (key.1, db.shifts.get(key) else panic("its key was just found")))
 }
 
 // ## Supervisors

@@ -48,6 +48,10 @@ export query tonight(staff: Staff, db: State, now: Now) -> Board? {
 }
 
 fn board_for(db: State, staff: Staff, now: Moment, date: Date) -> Board {
+  claim if succeeds and db.nights.row(date) is some(planned) and now < planned.ends {
+    turns.is_the_line(db, date, result.at_work.map(row => row.sorter))
+  }
+
   (saved, crew) = (nights.found(db, date), access.crew(db, staff, date))
   line = if saved.phase(now) is :over { List<Waiting>() } else { turns.line_of(db, date, crew) }
   gone = crew

@@ -3,15 +3,42 @@ import time { Date }
 import ../share/line
 import ../share/line { Waiting }
 import ./account
-import ./state { ExitKind, Shift, State }
+import ./state { ExitKind, Shift, ShiftKey, State }
 
 // The night of someone's latest exit of one kind, and its moment.
 pub data Turn { date: Date, at: Moment }
 
+spec fn left_at(db: State, key: ShiftKey, kind: ExitKind) -> Moment? {
+  exit = try db.shifts.row(key)?.exit
+  if exit.kind == kind { exit.at } else { none }
+}
+
+// Whether `last` is when they last left in that way, or is none if they never have.
+spec fn is_latest(db: State, sorter_id: Str, kind: ExitKind, last: Moment?) -> Bool {
+  (last is none or any date: Date { left_at(db, (date, sorter_id), kind) == last })
+    and every date: Date {
+      if left_at(db, (date, sorter_id), kind) is some(moment) { last is some(at) and moment <= at }
+    }
+}
+
 pub fn latest(db: State, sorter_id: Str, kind: ExitKind) -> Turn? {
-  newest_first = db.shifts.all_by(it => it.exits).under((sorter_id, kind.name)).reversed()
-  (key, shift) = try newest_first.limit(1).to_list().first()
-  Turn { date: key.0, at: (try shift.exit).at }
+  claim is_latest(db, sorter_id, kind, result?.at)
+  claim if result is some(turn) { left_at(db, (turn.date, sorter_id), kind) == turn.at }
+
+  key = try newest_exit(db, sorter_id, kind).first()
+  Turn { date: key.0, at: (try db.shifts.get(key)?.exit).at }
+}
+
+// The key of the shift that has it, in a list that's empty if there's none.
+fn newest_exit(db: State, sorter_id: Str, kind: ExitKind) -> List<ShiftKey> {
+  claim every key in result { key.1 == sorter_id and left_at(db, key, kind) is not none }
+  claim every date: Date {
+    if db.shifts.row((date, sorter_id))?.exit is some(exit) and exit.kind == kind {
+      result.size > 0 and db.shifts.row(result[0])?.exit is some(newest) and exit.at <= newest.at
+    }
+  }
+
+  db.shifts.all_by(it => it.exits).under((sorter_id, kind.name)).reversed().limit(1).keys()
 }
 
 // Being sent home doesn't use up a volunteer's turn, and a release doesn't excuse anyone from being
@@ -22,6 +49,8 @@ pub fn that_counts(db: State, sorter_id: Str, is_volunteer: Bool) -> Turn? {
 
 // Those of a crew who are still at work, in turn. If they tie, it's by name.
 pub fn line_of(db: State, date: Date, crew: [(Text, Shift)]) -> List<Waiting> {
+  claim if is_crew(db, date, crew) { is_the_line(db, date, result) }
+
   waiting = crew
     .filter(((id, shift)) => shift.exit is none and not db.sheets.has((date, id)))
     .map(((id, shift)) => Waiting {
@@ -32,4 +61,37 @@ pub fn line_of(db: State, date: Date, crew: [(Text, Shift)]) -> List<Waiting> {
     })
 
   line.in_turn(waiting.sorted_by(sorter => sorter.name))
+}
+
+pub spec fn is_crew(db: State, date: Date, crew: [(Text, Shift)]) -> Bool {
+  (every (id, shift) in crew { db.shifts.row((date, id)) == shift })
+    and (every id: Text {
+      if db.shifts.row((date, id)) is some(shift) { crew.has((id, shift)) }
+    })
+    and every i in 0..crew.size {
+      every j in 0..i { crew[i].0 != crew[j].0 }
+    }
+}
+
+spec fn is_at_work(db: State, key: ShiftKey) -> Bool {
+  db.shifts.row(key) is some(shift) and shift.exit is none and db.sheets.row(key) is none
+}
+
+spec fn is_true_of(db: State, date: Date, sorter: Waiting) -> Bool {
+  is_at_work(db, (date, sorter.id))
+    and sorter.volunteered_at == db.shifts.row((date, sorter.id))?.volunteered_at
+    and is_latest(
+      db,
+      sorter.id,
+      if sorter.volunteered_at is none { :sent_home } else { :released },
+      sorter.last_turn,
+    )
+}
+
+pub spec fn is_the_line(db: State, date: Date, queue: [Waiting]) -> Bool {
+  (every sorter in queue { is_true_of(db, date, sorter) })
+    and (every id: Text {
+      if is_at_work(db, (date, id)) { queue.count(sorter => sorter.id == id) == 1 }
+    })
+    and line.is_in_turn(queue)
 }
