@@ -78,6 +78,13 @@ pub data Cost { pay: Pay, saved: Int }
 pub fn cost(ways: [Way], worked: Worked, length: Worked, guarantee: Guarantee) -> Cost {
   claim result.pay.top_up == ways.count(way => way is :send_home) * max(0, guarantee - worked)
   claim result.pay.given_up == ways.count(way => way is :release) * max(0, guarantee - worked)
+  claim result.pay.worked == ways.size * worked
+
+  // What's saved is the rest of the night, less whatever the guarantee still adds.
+  claim result.saved == ways.size * (max(length, guarantee) - worked) - result.pay.top_up
+
+  // Letting people go never costs more than keeping them would.
+  claim if worked <= length { result.saved >= 0 }
 
   pay_now = pay.total(ways.map(way => pay.for_shift(way.ending(), worked, guarantee)))
   pay_at_end = ways.size * pay.for_shift(:regular, length, guarantee).paid()

@@ -52,6 +52,15 @@ fn board_for(db: State, staff: Staff, now: Moment, date: Date) -> Board {
     turns.is_the_line(db, date, result.at_work.map(row => row.sorter))
   }
 
+  // The page works out a suggestion's cost from these.
+  claim if succeeds
+      and db.nights.row(date) is some(planned)
+      and planned.starts <= now <= planned.ends {
+    result.minutes_in == (now - planned.starts).ms() / 60_000
+      and result.night.length == (planned.ends - planned.starts).ms() / 60_000
+      and result.night.terms.guarantee == planned.guarantee
+  }
+
   (saved, crew) = (nights.found(db, date), access.crew(db, staff, date))
   line = if saved.phase(now) is :over { List<Waiting>() } else { turns.line_of(db, date, crew) }
   gone = crew
