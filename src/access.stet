@@ -6,6 +6,7 @@ import time { Date }
 import server/backend { Staff, Tx, User }
 import server/private_rows { Private }
 import ./roles { Role }
+import ./settled
 import ./state { Event, Sheet, Shift, ShiftKey, State }
 import ./turns
 
@@ -66,13 +67,16 @@ pub fn place_in_line(db: State, user: User, date: Date) -> (Int, Int)? {
 fn whole_crew(db: State, date: Date) -> List<(Text, Shift)> {
   claim turns.is_crew(db, date, result)
 
-  keys = db.shifts.all().under(date).keys()
-  prove every key in keys { key.0 == date }
-  prove every i in 0..keys.size {
-    every j in 0..i { keys[i] != keys[j] }
+  keys_on(db, date).map(key => (key.1, db.shifts.get(key) else panic("its key was just found")))
+}
+
+fn keys_on(db: State, date: Date) -> List<ShiftKey> {
+  claim settled.has_no_repeats(result)
+  claim every key: ShiftKey {
+    result.has(key) == (key.0 == date and db.shifts.row(key) is not none)
   }
 
-  keys.map(key => (key.1, db.shifts.get(key) else panic("its key was just found")))
+  db.shifts.all().under(date).keys()
 }
 
 // ## Supervisors
@@ -99,7 +103,26 @@ pub fn shift_to_decide(db: State, tx: Tx, date: Date, sorter_id: Str) -> Shift {
 
 // Every shift from one date through another.
 pub fn shift_keys(db: State, _supervisor: Staff, first: Date, last: Date) -> List<ShiftKey> {
-  db.shifts.all().from(first).through(last).keys()
+  claim settled.has_no_repeats(result)
+  claim every key: ShiftKey {
+    result.has(key)
+      == (first.day_number() <= key.0.day_number() <= last.day_number()
+        and db.shifts.row(key) is not none)
+  }
+
+  var keys = List<ShiftKey>()
+  for done, date in first.through(last) {
+    invariant settled.has_no_repeats(keys)
+    invariant every key: ShiftKey {
+      keys.has(key)
+        == (0 <= time.days_between(first, key.0) < done and db.shifts.row(key) is not none)
+    }
+
+    prove every other: Date { (other == date) == (time.days_between(first, other) == done) }
+    keys.extend(keys_on(db, date))
+  }
+
+  keys
 }
 
 pub fn waiting_sheet_keys(db: State, _supervisor: Staff) -> List<ShiftKey> {

@@ -10,7 +10,8 @@ import ../share/pay
 import ../share/pay { Pay }
 import ./access
 import ./nights
-import ./state { database, State }
+import ./settled
+import ./state { database, ShiftKey, State }
 import ./statements
 import ./statements { Statement }
 
@@ -22,38 +23,118 @@ pub data SorterWeek { key id: Text, name: Text, accepted: Int, unsettled: Int, t
 pub data Payroll { monday: Date, sorters: List<SorterWeek>, total: Pay }
 
 export query mine(user: User, db: State, now: Now, week: Date?) -> OwnWeek {
+  claim if succeeds and week is some(date) { result.monday == date.monday() }
+  claim if succeeds {
+    settled.is_total(result.total, db, own_keys(db, user, result.monday))
+  }
+
   monday = (week else nights.working_date(db, now)).monday()
-  shifts = access.own_shifts(db, user, since: monday)
-    .filter(((date, _)) => date.monday() == monday)
-    .map(((date, _)) => statements.of(db, user, now, (date, user.id)))
+  shifts = statements_of(db, user, now, own_keys(db, user, monday))
   OwnWeek { monday, shifts, total: accepted_total(shifts) }
 }
 
 export query everyone(staff: Staff, db: State, now: Now, week: Date?) -> Payroll {
-  monday = (week else nights.working_date(db, now)).monday()
-  shifts = shifts_in_week(db, staff, now, monday)
-  var by_sorter = Map<Text, List<Statement>>()
-  for shift in shifts { by_sorter.get_or_insert(shift.sorter_id, []).push(shift) }
+  claim if succeeds and week is some(date) { result.monday == date.monday() }
+  claim if succeeds {
+    settled.is_total(result.total, db, all_keys(db, staff, result.monday))
+  }
 
-  sorters = by_sorter.map((id, theirs) => SorterWeek {
+  claim if succeeds {
+    is_by_sorter(result.sorters, db, all_keys(db, staff, result.monday))
+  }
+
+  monday = (week else nights.working_date(db, now)).monday()
+  shifts = statements_of(db, User.of_staff(staff), now, all_keys(db, staff, monday))
+  Payroll { monday, sorters: sorter_weeks(shifts), total: accepted_total(shifts) }
+}
+
+fn sorter_weeks(shifts: [Statement]) -> List<SorterWeek> {
+  claim every db: State {
+    if every shift in shifts { shift.is_as_saved(db) } { is_by_sorter(result, db, keys_of(shifts)) }
+  }
+
+  groups = by_sorter(shifts)
+  prove every id, theirs in groups {
+    identical(keys_of(theirs), keys_of(shifts).filter(key => key.1 == id))
+  }
+
+  groups.map((id, theirs) => SorterWeek {
     id,
     name: theirs[0].name,
     accepted: theirs.count(shift => shift.stage is :accepted),
     unsettled: theirs.count(shift => shift.stage.is_unsettled()),
     total: accepted_total(theirs),
   })
-
-  Payroll { monday, sorters, total: accepted_total(shifts) }
 }
 
-fn shifts_in_week(db: State, staff: Staff, now: Moment, week: Date) -> List<Statement> {
-  dates = nights.week_of(week)
+// Everyone who had a shift has one row, which adds up just their own.
+spec fn is_by_sorter(rows: [SorterWeek], db: State, keys: [ShiftKey]) -> Bool {
+  (every key in keys { rows.any(row => row.id == key.1) })
+    and (every i in 0..rows.size {
+      every j in 0..i { rows[i].id != rows[j].id }
+    })
+    and every row in rows {
+      settled.is_total(row.total, db, keys.filter(key => key.1 == row.id))
+    }
+}
+
+fn own_keys(db: State, user: User, monday: Date) -> List<ShiftKey> {
+  claim settled.has_no_repeats(result)
+  claim every key: ShiftKey {
+    result.has(key)
+      == (key.1 == user.id and settled.is_in_week(key.0, monday) and db.shifts.row(key) is not none)
+  }
+
+  nights.week_from(monday).map(date => (date, user.id)).filter(key => db.shifts.has(key))
+}
+
+fn all_keys(db: State, staff: Staff, monday: Date) -> List<ShiftKey> {
+  claim settled.has_no_repeats(result)
+  claim every key: ShiftKey {
+    result.has(key) == (settled.is_in_week(key.0, monday) and db.shifts.row(key) is not none)
+  }
+
+  dates = nights.week_from(monday)
   access.shift_keys(db, staff, dates[0], dates[dates.size - 1])
-    .map(key => statements.of(db, User.of_staff(staff), now, key))
+}
+
+fn statements_of(db: State, user: User, now: Moment, keys: [ShiftKey]) -> List<Statement> {
+  claim if succeeds { are_statements_of(result, db, keys) }
+
+  keys.map(key => statements.of(db, user, now, key))
+}
+
+spec fn are_statements_of(shifts: [Statement], db: State, keys: [ShiftKey]) -> Bool {
+  identical(keys, keys_of(shifts)) and every shift in shifts { shift.is_as_saved(db) }
+}
+
+spec fn keys_of(shifts: [Statement]) -> [ShiftKey] {
+  shifts.map(shift => (shift.date, shift.sorter_id))
+}
+
+fn by_sorter(shifts: [Statement]) -> Map<Text, List<Statement>> {
+  claim every shift in shifts { result.has(shift.sorter_id) }
+  claim every id, theirs in result {
+    identical(theirs, shifts.filter(shift => shift.sorter_id == id))
+  }
+
+  var groups = Map<Text, List<Statement>>()
+  for shift in shifts { groups.get_or_insert(shift.sorter_id, []).push(shift) }
+  groups
 }
 
 fn accepted_total(shifts: [Statement]) -> Pay {
-  pay.total(shifts.filter(shift => shift.stage is :accepted).filter_map(shift => shift.sheet?.pay))
+  claim every db: State {
+    if every shift in shifts { shift.is_as_saved(db) } {
+      settled.is_total(result, db, keys_of(shifts))
+    }
+  }
+
+  pay.total(shifts.map(shift => if shift.stage is :accepted {
+    shift.sheet?.pay else Pay {}
+  } else {
+    Pay {}
+  }))
 }
 
 pub fn add_download(edit router: backend.Router) {
@@ -70,7 +151,15 @@ fn download(
   week: Date,
   emails: Map<Text, Text>,
 ) -> http.Response {
-  shifts = shifts_in_week(db, staff, now, week) catch e { fail error.other("payroll: {e}") }
+  shifts = statements_of(
+    db,
+    User.of_staff(staff),
+    now,
+    all_keys(db, staff, week.monday()),
+  ) catch e {
+    fail error.other("payroll: {e}")
+  }
+
   spreadsheets.download("payroll-{week.monday()}.csv", payroll_file(shifts, emails))
 }
 

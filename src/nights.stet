@@ -64,16 +64,16 @@ pub fn current_or_next(db: State, now: Moment) -> Date? {
   none
 }
 
-// The dates from Monday to Sunday of the week that has `date`.
-pub fn week_of(date: Date) -> List<Date> {
-  [0, 1, 2, 3, 4, 5, 6].filter_map(offset => date.monday().plus_days(offset))
+// The dates from that Monday to its Sunday, or to the end of the calendar.
+pub fn week_from(monday: Date) -> List<Date> {
+  monday.through(monday.plus_days(6) else Date { year: 9999, month: 12, day: 31 })
 }
 
 export query schedule(staff: Staff, db: State, now: Now, week: Date?) -> Schedule {
   today = working_date(db, now)
   Schedule {
     monday: (week else today).monday(),
-    days: week_of(week else today).map(date => Day {
+    days: week_from((week else today).monday()).map(date => Day {
       date,
       night: db.nights.get(date).map(night => shown(date, night, now)),
       crew_size: access.crew(db, staff, date).size,

@@ -12,6 +12,7 @@ import ./exits
 import ./exits { ShownExit }
 import ./nights
 import ./nights { ShownNight }
+import ./settled
 import ./state { Night, Sheet, Shift, ShiftKey, State, Times }
 
 // Where a shift is on its way to being paid.
@@ -34,7 +35,19 @@ pub data Statement {
   may_decide: Bool,
 }
 
+// It's shown as accepted just if it is, and then with the pay that it was accepted for.
+pub spec fn Statement.is_as_saved(self, db: State) -> Bool {
+  match settled.pay_of(db, (@date, @sorter_id)) {
+    some(saved) => @stage is :accepted and @sheet?.pay == saved
+    none => @stage is not :accepted
+  }
+}
+
 pub fn of(db: State, user: User, now: Moment, key: ShiftKey) -> Statement {
+  claim if succeeds {
+    (result.date, result.sorter_id) == key and result.is_as_saved(db)
+  }
+
   (date, sorter_id) = key
   (shift, sheet) = (access.shift(db, user, key), access.sheet(db, user, key))
   night = nights.found(db, date)
@@ -65,11 +78,7 @@ pub fn shown_sheet(night: Night, shift: Shift, sheet: Sheet) -> ShownSheet {
   ShownSheet {
     entry: entries.of(night, sheet.times),
     ending: ending_of(shift, sheet.times),
-    pay: if sheet.status is :accepted(settled) {
-      settled
-    } else {
-      pay_for(night, shift, sheet.times)
-    },
+    pay: if sheet.status is :accepted(saved) { saved } else { pay_for(night, shift, sheet.times) },
     concerns: concerns.about(night, shift, sheet.times),
     reason: if sheet.status is :returned(reason) { reason } else { none },
   }
