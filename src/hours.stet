@@ -151,42 +151,61 @@ fn download(
   week: Date,
   emails: Map<Text, Text>,
 ) -> http.Response {
-  shifts = statements_of(
-    db,
-    User.of_staff(staff),
-    now,
-    all_keys(db, staff, week.monday()),
-  ) catch e {
-    fail error.other("payroll: {e}")
-  }
-
-  spreadsheets.download("payroll-{week.monday()}.csv", payroll_file(shifts, emails))
-}
-
-// Two sorters may share a name, so each row has an email address too.
-fn payroll_file(shifts: [Statement], emails: Map<Text, Text>) -> csv.Writer {
+  rows = payroll_rows(db, staff, now, week, emails) catch e { fail error.other("payroll: {e}") }
   var file = csv.Writer.for_people(',', [:general, :words, :words])
   file.write_row([
     "Night", "Sorter", "Email", "Started", "Finished", "Ending", "Minutes worked", "Minutes added",
     "Minutes paid",
   ])
-  for shift in shifts {
-    if shift.stage is not :accepted { continue }
-    sheet = shift.sheet else panic("an accepted shift has a sheet")
-    file.write_row([
-      "{shift.date}",
-      shift.name,
-      emails.get(shift.sorter_id) else "",
-      clock_text(sheet.entry.starts),
-      clock_text(sheet.entry.ends),
-      sheet.ending.name.replace("_", " "),
-      "{sheet.pay.worked}",
-      "{sheet.pay.top_up}",
-      "{sheet.pay.paid()}",
-    ])
+  for row in rows { file.write_row(row) }
+
+  spreadsheets.download("payroll-{week.monday()}.csv", file)
+}
+
+fn payroll_rows(
+  db: State,
+  staff: Staff,
+  now: Moment,
+  week: Date,
+  emails: Map<Text, Text>,
+) -> List<List<Text>> {
+  spec accepted =
+    all_keys(db, staff, week.monday()).filter(key => settled.pay_of(db, key) is not none)
+  claim if succeeds {
+    result.size == accepted.size
+      and every i, row in result { is_row_for(row, db, accepted[i], emails) }
   }
 
-  file
+  shifts = statements_of(db, User.of_staff(staff), now, all_keys(db, staff, week.monday()))
+  paid = shifts.filter(shift => shift.stage is :accepted)
+  prove identical(keys_of(paid), accepted)
+  paid.map(shift => payroll_row(shift, emails))
+}
+
+spec fn is_row_for(row: [Text], db: State, key: ShiftKey, emails: Map<Text, Text>) -> Bool {
+  settled.pay_of(db, key) is some(saved)
+    and row.size == 9
+    and row[0] == "{key.0}"
+    and row[2] == (emails.get(key.1) else "")
+    and row[6] == "{saved.worked}"
+    and row[7] == "{saved.top_up}"
+    and row[8] == "{saved.worked + saved.top_up}"
+}
+
+// Two sorters may share a name, so each row has an email address too.
+fn payroll_row(shift: Statement, emails: Map<Text, Text>) -> List<Text> {
+  sheet = shift.sheet else panic("an accepted shift has a sheet")
+  [
+    "{shift.date}",
+    shift.name,
+    emails.get(shift.sorter_id) else "",
+    clock_text(sheet.entry.starts),
+    clock_text(sheet.entry.ends),
+    sheet.ending.name.replace("_", " "),
+    "{sheet.pay.worked}",
+    "{sheet.pay.top_up}",
+    "{sheet.pay.paid()}",
+  ]
 }
 
 fn clock_text(reading: TimeOfDay) -> Text {
