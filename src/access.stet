@@ -5,10 +5,12 @@ import calls
 import time { Date }
 import server/backend { Staff, Tx, User }
 import server/private_rows { Private }
+import ../share/line { Waiting }
 import ./roles { Role }
 import ./settled
-import ./state { Event, Sheet, Shift, ShiftKey, State }
+import ./state { Event, ExitKind, Sheet, Shift, ShiftKey, State }
 import ./turns
+import ./turns { Turn }
 
 // ## A sorter, or their supervisor
 
@@ -26,7 +28,11 @@ pub fn open<T>(user: User, stored: Private<T>) -> read T? {
 }
 
 pub fn shift(db: State, user: User, key: ShiftKey) -> Shift {
-  if may_see(user, key.1) and db.shifts.get(key) is some(found) { return found }
+  spec is_allowed = key.1 == user.id or user.role >= Role.supervisor.rank()
+  claim succeeds == (is_allowed and db.shift_at(key) is not none)
+  claim if succeeds { db.shift_at(key) == result }
+
+  if may_see(user, key.1) and db.all_shifts().get(key) is some(found) { return found }
   fail calls.not_found("There's no such shift.")
 }
 
@@ -43,17 +49,29 @@ pub fn history(db: State, user: User, key: ShiftKey) -> List<Event> {
 
 // ## A sorter's own shifts
 
+pub fn find_own_shift(db: State, user: User, date: Date) -> Shift? {
+  claim result == db.shift_at((date, user.id))
+
+  db.all_shifts().get((date, user.id))
+}
+
 pub fn own_shift(db: State, user: User, date: Date) -> Shift {
-  db.shifts.get((date, user.id)) else fail calls.not_found("You aren't on the crew for that night.")
+  find_own_shift(db, user, date) else fail calls.not_found("You aren't on the crew for that night.")
 }
 
 // Earliest first.
 pub fn own_shifts(db: State, user: User, since: Date) -> List<(Date, Shift)> {
-  db.shifts
+  claim every (date, row) in result { db.shift_at((date, user.id)) == row }
+
+  db.all_shifts()
     .all_with_key(it => it.sorter, user.id)
     .from(since)
     .to_list()
     .map(((key, row)) => (key.0, row))
+}
+
+pub fn has_shifts(db: State, user: User) -> Bool {
+  db.all_shifts().count_by(it => it.sorter, user.id) > 0
 }
 
 // All that a sorter learns about the rest of the crew is their own place among its volunteers,
@@ -67,16 +85,17 @@ pub fn place_in_line(db: State, user: User, date: Date) -> (Int, Int)? {
 fn whole_crew(db: State, date: Date) -> List<(Text, Shift)> {
   claim turns.is_crew(db, date, result)
 
-  keys_on(db, date).map(key => (key.1, db.shifts.get(key) else panic("its key was just found")))
+  keys_on(db, date)
+    .map(key => (key.1, db.all_shifts().get(key) else panic("its key was just found")))
 }
 
 fn keys_on(db: State, date: Date) -> List<ShiftKey> {
   claim settled.has_no_repeats(result)
   claim every key: ShiftKey {
-    result.has(key) == (key.0 == date and db.shifts.row(key) is not none)
+    result.has(key) == (key.0 == date and db.shift_at(key) is not none)
   }
 
-  db.shifts.all().under(date).keys()
+  db.all_shifts().all().under(date).keys()
 }
 
 // ## Supervisors
@@ -86,6 +105,15 @@ pub fn crew(db: State, _supervisor: Staff, date: Date) -> List<(Text, Shift)> {
   whole_crew(db, date)
 }
 
+// Those who are still at work, in turn.
+pub fn line_on(db: State, _supervisor: Staff, date: Date) -> List<Waiting> {
+  turns.line_of(db, date, whole_crew(db, date))
+}
+
+pub fn last_turn(db: State, _supervisor: Staff, sorter_id: Str, kind: ExitKind) -> Turn? {
+  turns.latest(db, sorter_id, kind)
+}
+
 // A sorter who is promoted still has their shifts, and another supervisor has to decide on those.
 pub fn may_decide(user: User, sorter_id: Str) -> Bool {
   user.role >= Role.supervisor.rank() and user.id != sorter_id
@@ -93,11 +121,17 @@ pub fn may_decide(user: User, sorter_id: Str) -> Bool {
 
 // This goes by who the change is made for, as `State.rules` does.
 pub fn shift_to_decide(db: State, tx: Tx, date: Date, sorter_id: Str) -> Shift {
+  claim if succeeds {
+    tx.role >= Role.supervisor.rank()
+      and sorter_id != tx.user_id
+      and db.shift_at((date, sorter_id)) == result
+  }
+
   if tx.role < Role.supervisor.rank() or sorter_id == tx.user_id {
     fail calls.forbidden("Another supervisor has to decide on your own shift.")
   }
 
-  db.shifts.get((date, sorter_id))
+  db.all_shifts().get((date, sorter_id))
     else fail calls.not_found("They aren't on the crew for that night.")
 }
 
@@ -107,7 +141,7 @@ pub fn shift_keys(db: State, _supervisor: Staff, first: Date, last: Date) -> Lis
   claim every key: ShiftKey {
     result.has(key)
       == (first.day_number() <= key.0.day_number() <= last.day_number()
-        and db.shifts.row(key) is not none)
+        and db.shift_at(key) is not none)
   }
 
   var keys = List<ShiftKey>()
@@ -115,7 +149,7 @@ pub fn shift_keys(db: State, _supervisor: Staff, first: Date, last: Date) -> Lis
     invariant settled.has_no_repeats(keys)
     invariant every key: ShiftKey {
       keys.has(key)
-        == (0 <= time.days_between(first, key.0) < done and db.shifts.row(key) is not none)
+        == (0 <= time.days_between(first, key.0) < done and db.shift_at(key) is not none)
     }
 
     prove every other: Date { (other == date) == (time.days_between(first, other) == done) }
@@ -123,6 +157,10 @@ pub fn shift_keys(db: State, _supervisor: Staff, first: Date, last: Date) -> Lis
   }
 
   keys
+}
+
+pub fn shift_keys_of(db: State, _supervisor: Staff, sorter_id: Str) -> List<ShiftKey> {
+  db.all_shifts().all_with_key(it => it.sorter, sorter_id).keys()
 }
 
 pub fn waiting_sheet_keys(db: State, _supervisor: Staff) -> List<ShiftKey> {

@@ -2,6 +2,7 @@
 import calls
 import server/backend { Password, Session, User }
 import ../share/joining { anyone_may_join }
+import ./access
 import ./account_mail
 import ./roles { Role }
 import ./state { database, State }
@@ -17,7 +18,7 @@ export query me(user: User, db: State) -> Me {
     name: name_of(db, user.id),
     is_supervisor: user.role >= Role.supervisor.rank(),
     is_admin: user.role >= Role.admin.rank(),
-    has_shifts: db.shifts.count_by(it => it.sorter, user.id) > 0,
+    has_shifts: access.has_shifts(db, user),
   }
 }
 

@@ -3,6 +3,7 @@ import calls
 import time { Date }
 import server/backend { Staff, Tx }
 import server/members { Member }
+import ./access
 import ./account
 import ./nights
 import ./roles
@@ -26,7 +27,6 @@ export mutation add(_: Staff, edit db: State, edit tx: Tx, date: Date, sorter_id
   put_on(edit db, tx, date, [sorter_id])
 }
 
-// Someone who is on the crew already keeps their shift as it is.
 pub fn put_on(edit db: State, tx: Tx, date: Date, sorter_ids: [Text]) {
   for id in sorter_ids {
     invariant has_only_new_shifts(old db, db)
@@ -35,14 +35,14 @@ pub fn put_on(edit db: State, tx: Tx, date: Date, sorter_ids: [Text]) {
       fail calls.invalid("Only a sorter whose account is in use can be put on a crew.")
     }
 
-    if not db.shifts.has((date, id)) { db.shifts.insert((date, id), Shift {}) }
+    db.add_shift((date, id))
   }
 }
 
 pub spec fn has_only_new_shifts(before: State, after: State) -> Bool {
   every key: ShiftKey {
-    after.shifts.row(key) == before.shifts.row(key)
-      or (before.shifts.row(key) is none and after.shifts.row(key) == Shift {})
+    after.shift_at(key) == before.shift_at(key)
+      or (before.shift_at(key) is none and after.shift_at(key) == Shift {})
   }
 }
 
@@ -51,18 +51,18 @@ export mutation remove(_: Staff, edit db: State, edit tx: Tx, date: Date, sorter
     fail calls.invalid("This night has begun, so nobody can be taken off its crew.")
   }
 
-  db.shifts.remove((date, sorter_id))
+  db.remove_shift((date, sorter_id))
 }
 
 // For someone who is no longer a sorter. The shifts that they've begun stay, since those may be
 // owed pay.
-pub fn take_off_upcoming(edit db: State, tx: Tx, sorter_id: Str) {
-  for key in db.shifts.all_with_key(it => it.sorter, sorter_id).keys() {
+pub fn take_off_upcoming(edit db: State, staff: Staff, tx: Tx, sorter_id: Str) {
+  for key in access.shift_keys_of(db, staff, sorter_id) {
     invariant every other: ShiftKey {
-      db.shifts.row(other) == (old db).shifts.row(other)
-        or (db.shifts.row(other) is none and db.nights.row(other.0)?.phase(tx.now) == :upcoming)
+      db.shift_at(other) == (old db).shift_at(other)
+        or (db.shift_at(other) is none and db.nights.row(other.0)?.phase(tx.now) == :upcoming)
     }
 
-    if db.nights.get(key.0)?.phase(tx.now) == :upcoming { db.shifts.remove(key) }
+    if db.nights.get(key.0)?.phase(tx.now) == :upcoming { db.remove_shift(key) }
   }
 }

@@ -33,19 +33,19 @@ export mutation let_go(_: Staff, edit db: State, edit tx: Tx, date: Date, picks:
 
   for pick in picks {
     invariant every key: ShiftKey {
-      db.shifts.row(key) == (old db).shifts.row(key)
+      db.shift_at(key) == (old db).shift_at(key)
         or (key.0 == date and has_just_left(old db, db, tx, key))
     }
 
     shift = still_at_work(db, tx, date, pick.sorter_id)
     kind = exit_for(pick, shift, account.name_of(db, pick.sorter_id))
-    db.shifts.put((date, pick.sorter_id), Shift { ..shift, exit: Exit { kind, at: tx.now } })
+    db.put_shift((date, pick.sorter_id), Shift { ..shift, exit: Exit { kind, at: tx.now } })
   }
 }
 
 spec fn has_just_left(before: State, after: State, tx: Tx, key: ShiftKey) -> Bool {
-  before.shifts.row(key) is some(was)
-    and after.shifts.row(key) is some(shift)
+  before.shift_at(key) is some(was)
+    and after.shift_at(key) is some(shift)
     and was.exit is none
     and shift.exit is some(exit)
     and exit.at == tx.now
@@ -102,7 +102,7 @@ export mutation mark_absent(_: Staff, edit db: State, edit tx: Tx, date: Date, s
   }
 
   shift = still_at_work(db, tx, date, sorter_id)
-  db.shifts.put((date, sorter_id), Shift { ..shift, exit: Exit { kind: :absent, at: tx.now } })
+  db.put_shift((date, sorter_id), Shift { ..shift, exit: Exit { kind: :absent, at: tx.now } })
 }
 
 export mutation undo(
@@ -120,7 +120,7 @@ export mutation undo(
     fail calls.invalid("That was more than 10 minutes ago, so it stands.")
   }
 
-  db.shifts.put((date, sorter_id), Shift { ..shift, exit: none })
+  db.put_shift((date, sorter_id), Shift { ..shift, exit: none })
 }
 
 // Someone who has gone home has done so on the terms that they were given. But someone who was

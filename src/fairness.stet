@@ -5,7 +5,6 @@ import ./access
 import ./account
 import ./nights
 import ./state { Shift, State }
-import ./turns
 
 // `kept` is for a volunteer who wasn't let go.
 pub type Outcome = stayed | kept | released | sent_home | absent
@@ -35,10 +34,13 @@ export query records(staff: Staff, db: State, now: Now) -> List<Record> {
       id,
       name: account.name_of(db, id),
       marks,
-      last_released: turns.latest(db, id, :released)?.date,
+      last_released: access.last_turn(db, staff, id, :released)?.date,
     })
     .sorted_by(
-      record => (turns.latest(db, record.id, :released)?.at else Moment.epoch(), record.name)
+      record => (
+        access.last_turn(db, staff, record.id, :released)?.at else Moment.epoch(),
+        record.name,
+      )
     )
 }
 

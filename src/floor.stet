@@ -62,7 +62,7 @@ fn board_for(db: State, staff: Staff, now: Moment, date: Date) -> Board {
   }
 
   (saved, crew) = (nights.found(db, date), access.crew(db, staff, date))
-  line = if saved.phase(now) is :over { List<Waiting>() } else { turns.line_of(db, date, crew) }
+  line = if saved.phase(now) is :over { List<Waiting>() } else { access.line_on(db, staff, date) }
   gone = crew
     .filter(((id, _)) => not line.any(sorter => sorter.id == id))
     .map(
@@ -77,7 +77,12 @@ fn board_for(db: State, staff: Staff, now: Moment, date: Date) -> Board {
     ),
     at_work: line.map(sorter => AtWork {
       sorter,
-      last_turn_on: turns.that_counts(db, sorter.id, sorter.is_volunteer())?.date,
+      last_turn_on: access.last_turn(
+        db,
+        staff,
+        sorter.id,
+        turns.kind_that_counts(sorter.is_volunteer()),
+      )?.date,
     }),
     gone: gone.sorted_by(row => (row.exit?.at else saved.ends, row.name)),
   }

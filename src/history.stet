@@ -21,7 +21,7 @@ pub fn record(before: State, edit after: State, edit tx: Tx) {
   }
 
   var found = List<(ShiftKey, Happening)>()
-  _ = after.shifts.all_changes(before.shifts, (key, old_shift, new_shift) => {
+  _ = after.all_shifts().all_changes(before.all_shifts(), (key, old_shift, new_shift) => {
     found.push((key, change_of_shift(old_shift, new_shift)))
     true
   })

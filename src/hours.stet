@@ -82,16 +82,18 @@ fn own_keys(db: State, user: User, monday: Date) -> List<ShiftKey> {
   claim settled.has_no_repeats(result)
   claim every key: ShiftKey {
     result.has(key)
-      == (key.1 == user.id and settled.is_in_week(key.0, monday) and db.shifts.row(key) is not none)
+      == (key.1 == user.id and settled.is_in_week(key.0, monday) and db.shift_at(key) is not none)
   }
 
-  nights.week_from(monday).map(date => (date, user.id)).filter(key => db.shifts.has(key))
+  nights.week_from(monday)
+    .filter(date => access.find_own_shift(db, user, date) is not none)
+    .map(date => (date, user.id))
 }
 
 fn all_keys(db: State, staff: Staff, monday: Date) -> List<ShiftKey> {
   claim settled.has_no_repeats(result)
   claim every key: ShiftKey {
-    result.has(key) == (settled.is_in_week(key.0, monday) and db.shifts.row(key) is not none)
+    result.has(key) == (settled.is_in_week(key.0, monday) and db.shift_at(key) is not none)
   }
 
   dates = nights.week_from(monday)

@@ -25,6 +25,27 @@ claim never uses private_rows.read_as except [
   state.State.add_to_change,
 ]
 
+// The same for shifts, which have each sorter's ticks and exits.
+claim never uses state.State.all_shifts except [
+  // These give a sorter what's their own, and their place among the volunteers.
+  access.shift,
+  access.find_own_shift,
+  access.own_shifts,
+  access.has_shifts,
+  access.place_in_line,
+  // These are only for a supervisor.
+  access.crew,
+  access.line_on,
+  access.last_turn,
+  access.shift_to_decide,
+  access.shift_keys,
+  access.shift_keys_of,
+  // These send nothing.
+  state.State.rules,
+  state.State.invariants,
+  state.State.add_to_change,
+]
+
 fn main() {
   system.private_file_modes()  // so that this machine's other users can't read what it saves
   host = settings.host("HOST") else "127.0.0.1"

@@ -66,6 +66,12 @@ pub fn current_or_next(db: State, now: Moment) -> Date? {
 
 // The dates from that Monday to its Sunday, or to the end of the calendar.
 pub fn week_from(monday: Date) -> List<Date> {
+  claim 1 <= result.size <= 7 and result[0] == monday
+  claim every i, date in result { time.days_between(monday, date) == i }
+  claim every date: Date {
+    result.has(date) == (0 <= time.days_between(monday, date) <= 6)
+  }
+
   monday.through(monday.plus_days(6) else Date { year: 9999, month: 12, day: 31 })
 }
 
@@ -136,7 +142,7 @@ export mutation change(
 export mutation cancel(_: Staff, edit db: State, now: Now, seen: Seen<ShownNight>) {
   date = seen.value.date
   seen.check_unchanged(shown(date, upcoming(db, now, date), now))
-  _ = db.shifts.remove_range(:under(date))
+  db.remove_crew(date)
   db.nights.remove(date)
 }
 

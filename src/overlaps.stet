@@ -108,7 +108,7 @@ spec fn all_sheets_are_apart(db: State) -> Bool {
   }
 }
 
-pub proof fn a_new_hub_has_no_overlaps() { claim all_is_apart(State {}) }
+pub proof fn a_new_hub_has_no_overlaps() { claim all_is_apart(State()) }
 
 pub spec fn is_clear(db: State, key: ShiftKey, times: Times) -> Bool {
   every date in dates_around(key.0) {

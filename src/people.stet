@@ -7,6 +7,7 @@
 import server/backend { After, Staff, Tx }
 import server/members
 import server/password_reset
+import ./access
 import ./account
 import ./account { UserName }
 import ./account_mail
@@ -72,14 +73,14 @@ Invitation is backend.Change {
 // Removes someone who hasn't accepted, which ends their link and frees their address.
 export mutation withdraw(staff: Staff, edit db: State, edit tx: Tx, id: Text) {
   members.withdraw_invitation(edit tx, id, members.as_staff(staff), database)
-  crews.take_off_upcoming(edit db, tx, id)
-  if db.shifts.count_by(it => it.sorter, id) == 0 { db.names.remove(id) }
+  crews.take_off_upcoming(edit db, staff, tx, id)
+  if access.shift_keys_of(db, staff, id).is_empty() { db.names.remove(id) }
 }
 
 export mutation set_role(staff: Staff, edit db: State, edit tx: Tx, id: Text, role: Role) {
   roles.check_at_least(staff.role, :admin)
   members.set_role(edit tx, id, role.rank(), members.as_staff(staff), database)
-  if role is not :sorter { crews.take_off_upcoming(edit db, tx, id) }
+  if role is not :sorter { crews.take_off_upcoming(edit db, staff, tx, id) }
 }
 
 // For someone who has left. They're signed out and can't sign in, and their past shifts stay.
@@ -92,7 +93,7 @@ export mutation set_disabled(
 ) {
   if is_disabled {
     members.disable(edit tx, id, members.as_staff(staff), database)
-    crews.take_off_upcoming(edit db, tx, id)
+    crews.take_off_upcoming(edit db, staff, tx, id)
   } else {
     members.enable(edit tx, id, members.as_staff(staff), database)
   }

@@ -68,7 +68,7 @@ spec fn is_just_accepted(before: State, after: State, tx: Tx, key: ShiftKey) -> 
   rules.opened(before.sheets.row(key)) is some(was)
     and rules.opened(after.sheets.row(key)) is some(sheet)
     and before.nights.row(key.0) is some(night)
-    and before.shifts.row(key) is some(shift)
+    and before.shift_at(key) is some(shift)
     and was.status is :handed_in
     and sheet.times == was.times
     and sheet.status is :accepted(pay)

@@ -23,32 +23,28 @@ pub fn begun_nights_are_fixed(before: State, after: State, tx: Tx) -> Bool {
 }
 
 pub fn crews_are_kept(before: State, after: State, tx: Tx) -> Bool {
-  after.shifts.all_changes(
-    before.shifts,
-    (key, old_shift, new_shift) => match (old_shift, new_shift) {
+  after.all_shifts()
+    .all_changes(before.all_shifts(), (key, old_shift, new_shift) => match (old_shift, new_shift) {
       (some(_), some(_)) => true
       (none, _) => is_by_supervisor(tx)
       (some(_), none) =>
         is_by_supervisor(tx) and before.nights.get(key.0) is some(night) and tx.now < night.starts
-    },
-  )
+    })
 }
 
 pub fn shifts_have_nights(before: State, after: State) -> Bool {
-  after.shifts.all_changes(
-    before.shifts,
-    (key, _, shift) => shift is none or after.nights.has(key.0),
-  )
+  after.all_shifts()
+      .all_changes(before.all_shifts(), (key, _, shift) => shift is none or after.nights.has(key.0))
     and after.nights.all_changes(
       before.nights,
-      (date, _, night) => night is not none or after.shifts.count_under(date) == 0,
+      (date, _, night) => night is not none or after.all_shifts().count_under(date) == 0,
     )
 }
 
 // ## Volunteering and leaving
 
 pub fn ticks_are_own(before: State, after: State, tx: Tx) -> Bool {
-  after.shifts.all_changes(before.shifts, (key, old_shift, new_shift) => {
+  after.all_shifts().all_changes(before.all_shifts(), (key, old_shift, new_shift) => {
     shift = new_shift else return true
     key.1 == tx.user_id or shift.volunteered_at == old_shift?.volunteered_at
   })
@@ -56,14 +52,14 @@ pub fn ticks_are_own(before: State, after: State, tx: Tx) -> Bool {
 
 // They have to be a volunteer both before and after, so a change can't tick and release in one go.
 pub fn only_volunteers_are_released(before: State, after: State) -> Bool {
-  after.shifts.all_changes(before.shifts, (_, old_shift, new_shift) => {
+  after.all_shifts().all_changes(before.all_shifts(), (_, old_shift, new_shift) => {
     new_shift?.exit?.kind != :released
       or (old_shift?.volunteered_at is not none and new_shift?.volunteered_at is not none)
   })
 }
 
 pub fn exits_are_by_supervisors(before: State, after: State, tx: Tx) -> Bool {
-  after.shifts.all_changes(before.shifts, (key, old_shift, new_shift) => {
+  after.all_shifts().all_changes(before.all_shifts(), (key, old_shift, new_shift) => {
     shift = new_shift else return true
     if shift.exit == old_shift?.exit { return true }
     is_by_supervisor(tx)
@@ -74,7 +70,7 @@ pub fn exits_are_by_supervisors(before: State, after: State, tx: Tx) -> Bool {
 }
 
 pub fn early_finishes_stand(before: State, after: State, tx: Tx) -> Bool {
-  after.shifts.all_changes(before.shifts, (_, old_shift, new_shift) => {
+  after.all_shifts().all_changes(before.all_shifts(), (_, old_shift, new_shift) => {
     exit = old_shift?.exit else return true
     shift = new_shift else return true  // `crews_are_kept` covers a shift that's removed.
     exit.kind is :absent or shift.exit == exit or (shift.exit is none and tx.now <= exit.at + 10m)
@@ -83,7 +79,7 @@ pub fn early_finishes_stand(before: State, after: State, tx: Tx) -> Bool {
 
 // The line is ordered by these moments, and the time for undoing an exit is counted from its own.
 pub fn moments_are_true(before: State, after: State, tx: Tx) -> Bool {
-  after.shifts.all_changes(before.shifts, (_, old_shift, new_shift) => {
+  after.all_shifts().all_changes(before.all_shifts(), (_, old_shift, new_shift) => {
     Shift { volunteered_at, exit } = new_shift else return true
     (volunteered_at is none
         or volunteered_at == old_shift?.volunteered_at
@@ -95,7 +91,7 @@ pub fn moments_are_true(before: State, after: State, tx: Tx) -> Bool {
 // Otherwise a volunteer who was kept all night could be released afterward, and lose their turn.
 // An absence may be marked at any time.
 pub fn finished_shifts_are_closed(before: State, after: State, tx: Tx) -> Bool {
-  after.shifts.all_changes(before.shifts, (key, old_shift, new_shift) => {
+  after.all_shifts().all_changes(before.all_shifts(), (key, old_shift, new_shift) => {
     shift = new_shift else return true
     is_let_go = shift.exit != old_shift?.exit and shift.exit?.kind is some(:released | :sent_home)
     if not is_let_go and shift.volunteered_at == old_shift?.volunteered_at { return true }
@@ -123,7 +119,7 @@ pub fn times_are_own(before: State, after: State, tx: Tx) -> Bool {
 }
 
 pub fn sheets_fix_their_shifts(before: State, after: State) -> Bool {
-  after.shifts.all_changes(before.shifts, (key, old_shift, new_shift) => {
+  after.all_shifts().all_changes(before.all_shifts(), (key, old_shift, new_shift) => {
     old_shift is none or new_shift is none or not before.sheets.has(key)
   })
 }
@@ -152,7 +148,7 @@ pub fn accepted_pay_is_due(before: State, after: State) -> Bool {
     sheet = opened(new_row) else return true
     :accepted(pay) = sheet.status else return true
     after.nights.get(key.0) is some(night)
-      and after.shifts.get(key) is some(shift)
+      and after.all_shifts().get(key) is some(shift)
       and is_due(pay, night, shift, sheet.times)
   })
 }
@@ -185,10 +181,10 @@ pub fn sheets_are_for_the_past(before: State, after: State, tx: Tx) -> Bool {
 pub fn sheets_have_shifts(before: State, after: State) -> Bool {
   after.sheets.all_changes(before.sheets, (key, _, new_row) => {
     row = new_row else return true
-    row.owner == key.1 and after.shifts.has(key)
+    row.owner == key.1 and after.all_shifts().has(key)
   })
-    and after.shifts.all_changes(
-      before.shifts,
+    and after.all_shifts().all_changes(
+      before.all_shifts(),
       (key, _, shift) => shift is not none or not after.sheets.has(key),
     )
 }
@@ -196,10 +192,10 @@ pub fn sheets_have_shifts(before: State, after: State) -> Bool {
 // A sheet that's only edited isn't tested again, since that can't break this.
 pub fn absentees_have_no_sheets(before: State, after: State) -> Bool {
   after.sheets.all_changes(before.sheets, (key, old_row, _) => {
-    old_row is not none or after.shifts.get(key)?.exit?.kind != :absent
+    old_row is not none or after.all_shifts().get(key)?.exit?.kind != :absent
   })
-    and after.shifts.all_changes(
-      before.shifts,
+    and after.all_shifts().all_changes(
+      before.all_shifts(),
       (key, _, shift) => shift?.exit?.kind != :absent or not after.sheets.has(key),
     )
 }

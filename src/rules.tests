@@ -21,9 +21,9 @@ const anns = (march(1), Text("ann"))
 fn planned() -> State { with_shift(Shift {}) }
 
 fn with_shift(shift: Shift) -> State {
-  var db = State {}
+  var db = State()
   db.nights.insert(march(1), monday_night())
-  db.shifts.insert(anns, shift)
+  db.put_shift(anns, shift)
   db
 }
 
@@ -85,26 +85,26 @@ test "nights don't overlap" {
 
 test "only a supervisor picks a crew, and nobody comes off one that has begun" {
   rule = "only a supervisor picks a crew, and nobody comes off one that has begun"
-  expect broken(planned(), "sue", "17:00", db => db.shifts.put((march(1), "bo"), Shift {})) == ""
-  expect broken(planned(), "bo", "12:00", db => db.shifts.put((march(1), "bo"), Shift {})) == rule
-  expect broken(planned(), "sue", "15:59", db => db.shifts.remove(anns)) == ""
-  expect broken(planned(), "ann", "15:59", db => db.shifts.remove(anns)) == rule
-  expect broken(planned(), "sue", "16:00", db => db.shifts.remove(anns)) == rule
+  expect broken(planned(), "sue", "17:00", db => db.put_shift((march(1), "bo"), Shift {})) == ""
+  expect broken(planned(), "bo", "12:00", db => db.put_shift((march(1), "bo"), Shift {})) == rule
+  expect broken(planned(), "sue", "15:59", db => db.remove_shift(anns)) == ""
+  expect broken(planned(), "ann", "15:59", db => db.remove_shift(anns)) == rule
+  expect broken(planned(), "sue", "16:00", db => db.remove_shift(anns)) == rule
 }
 
 test "every shift has its night" {
   rule = "every shift has its night"
-  expect broken(planned(), "sue", "12:00", db => db.shifts.put((march(2), "bo"), Shift {})) == rule
+  expect broken(planned(), "sue", "12:00", db => db.put_shift((march(2), "bo"), Shift {})) == rule
   expect broken(planned(), "sue", "12:00", db => db.nights.remove(march(1))) == rule
 }
 
 test "only a sorter marks themselves as a volunteer, or withdraws" {
   rule = "only a sorter marks themselves as a volunteer, or withdraws"
   (other, ticked) = (each("sue", "bo"), Shift { volunteered_at: at("12:00") })
-  expect broken(planned(), "ann", "12:00", db => db.shifts.put(anns, ticked)) == ""
-  expect broken(planned(), other, "12:00", db => db.shifts.put(anns, ticked)) == rule
-  expect broken(with_shift(ticked), other, "13:00", db => db.shifts.put(anns, Shift {})) == rule
-  expect broken(planned(), "sue", "12:00", db => db.shifts.put((march(1), "bo"), ticked)) == rule
+  expect broken(planned(), "ann", "12:00", db => db.put_shift(anns, ticked)) == ""
+  expect broken(planned(), other, "12:00", db => db.put_shift(anns, ticked)) == rule
+  expect broken(with_shift(ticked), other, "13:00", db => db.put_shift(anns, Shift {})) == rule
+  expect broken(planned(), "sue", "12:00", db => db.put_shift((march(1), "bo"), ticked)) == rule
 }
 
 fn volunteer() -> Shift { Shift { volunteered_at: at("12:00") } }
@@ -115,7 +115,7 @@ fn after_exit(shift: Shift, kind: ExitKind, time: Str = "17:00") -> Shift {
 
 // Returns the rule that's broken by changing Ann's shift from one thing to another.
 fn broken_by_shift(from: Shift, to: Shift, user_id: Str, time: Str) -> Text {
-  broken(with_shift(from), user_id, time, db => db.shifts.put(anns, to))
+  broken(with_shift(from), user_id, time, db => db.put_shift(anns, to))
 }
 
 test "only a volunteer is released" {
@@ -132,7 +132,7 @@ test "only a supervisor lets someone go, once their night has begun" {
   expect broken_by_shift(Shift {}, gone, "sue", "15:59") == rule
   expect broken_by_shift(Shift {}, gone, each("ann", "bo"), "17:00") == rule
   expect broken_by_shift(gone, Shift {}, "ann", "17:01") == rule
-  expect broken(planned(), "sue", "17:00", db => db.shifts.put((march(1), "sue"), gone)) == rule
+  expect broken(planned(), "sue", "17:00", db => db.put_shift((march(1), "sue"), gone)) == rule
 }
 
 test "an early finish stands, unless it's undone within 10 minutes" {
@@ -213,7 +213,7 @@ test "a shift that has a sheet doesn't change" {
     with_sheet(sheet(), shift: volunteer()),
     "sue",
     "17:00",
-    db => db.shifts.put(anns, released),
+    db => db.put_shift(anns, released),
   ) == "a shift that has a sheet doesn't change"
 }
 
@@ -222,7 +222,7 @@ test "every sheet has its shift, and belongs to that sorter" {
   bos = Private("bo", opened(sheet()) else never)
   expect broken(planned(), "bo", "23:00", db => db.sheets.put((march(1), "bo"), bos)) == rule
   expect broken(planned(), "ann", "23:00", db => db.sheets.put(anns, bos)) == rule
-  expect broken(with_sheet(sheet()), "sue", "12:00", db => db.shifts.remove(anns)) == rule
+  expect broken(with_sheet(sheet()), "sue", "12:00", db => db.remove_shift(anns)) == rule
 }
 
 // Ann's sheet, for that long from that far into Monday's night.
@@ -256,7 +256,7 @@ test "nobody is paid twice for the same minute" {
   tuesdays = (march(2), Text("ann"))
   var before = with_sheet(spell(0s, 7h))
   before.nights.insert(march(2), moved(8h))
-  before.shifts.insert(tuesdays, Shift {})
+  before.put_shift(tuesdays, Shift {})
   expect broken(before, "ann", "12:00", db => db.sheets.put(tuesdays, spell(7h, 1h)), day: 9) == ""
   expect broken(before, "ann", "12:00", db => db.sheets.put(tuesdays, spell(7h - 1m, 1h)), day: 9)
     == "nobody is paid twice for the same minute"
@@ -273,7 +273,7 @@ test "only a supervisor accepts or returns a sheet, and not their own" {
     == rule
 
   var promoted = planned()
-  promoted.shifts.insert((march(1), "sue"), Shift {})
+  promoted.put_shift((march(1), "sue"), Shift {})
   own = Private("sue", opened(decided) else never)
   expect broken(promoted, "sue", "23:00", db => db.sheets.put((march(1), "sue"), own)) == rule
 }
@@ -323,7 +323,7 @@ test "someone who is marked absent has no sheet, and no pay" {
     == "someone who is marked absent has no sheet"
 
   // A start tests every row, as if it were new.
-  expect not absentees_have_no_sheets(State {}, with_sheet(sheet(), shift: absent))
+  expect not absentees_have_no_sheets(State(), with_sheet(sheet(), shift: absent))
 
   accepted = sheet(status: each(guaranteed, as_worked))
   expect broken(

@@ -67,5 +67,5 @@ export mutation set_volunteer(
   if tick_refusal(db, user, now, date) is some(reason) { fail calls.invalid(reason) }
 
   volunteered_at: Moment? = if is_volunteer { now } else { none }
-  db.shifts.put((date, user.id), Shift { ..shift, volunteered_at })
+  db.put_shift((date, user.id), Shift { ..shift, volunteered_at })
 }

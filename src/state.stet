@@ -55,6 +55,8 @@ pub ShiftIndexes is store.Indexes<ShiftKey, Shift> {
   }
 }
 
+pub type Shifts = store.Table<ShiftKey, Shift, store.InMemory, ShiftIndexes>
+
 pub type Note = Text where it.char_count() <= 300, "Keep the note to 300 characters."
 
 // What a sorter says that they worked.
@@ -97,13 +99,31 @@ pub type State {
   // By user id. Show these to others, and not email addresses.
   pub names: store.Table<Text, UserName> = store.Table(),
   pub nights: store.Table<Date, Night> = store.Table(),  // by the date that each starts on
-  pub shifts: store.Table<ShiftKey, Shift, store.InMemory, ShiftIndexes> = store.Table(),
+  shifts: Shifts = store.Table(),
   pub sheets: store.Table<ShiftKey, Private<Sheet>, store.InMemory, SheetIndexes> = store.Table(),
   // By their shift, and then an id that keeps them in order.
   pub history: store.Table<(Date, Text, Text), Private<Event>> = store.Table(),
 }
 
 pub State is store.Tables
+
+pub fn State.new() -> State { State {} }
+
+// The only way to read a shift. A claim in main.stet lists who may call it. `Private` rows would
+// hide less, since any query could still read everyone's exits from the index.
+pub fn State.all_shifts(self) -> read Shifts { @shifts }
+
+// For claims, which don't run.
+pub spec fn State.shift_at(self, key: ShiftKey) -> Shift? { @shifts.row(key) }
+
+// Someone who is on the crew already keeps their shift as it is.
+pub fn State.add_shift(edit self, key: ShiftKey) {
+  if not @shifts.has(key) { @shifts.insert(key, Shift {}) }
+}
+
+pub fn State.put_shift(edit self, key: ShiftKey, take shift: Shift) { @shifts.put(key, shift) }
+pub fn State.remove_shift(edit self, key: ShiftKey) { @shifts.remove(key) }
+pub fn State.remove_crew(edit self, date: Date) { _ = @shifts.remove_range(:under(date)) }
 
 pub const database = saved_state.Database<State>.new()
 

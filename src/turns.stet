@@ -9,7 +9,7 @@ import ./state { ExitKind, Shift, ShiftKey, State }
 pub data Turn { date: Date, at: Moment }
 
 spec fn left_at(db: State, key: ShiftKey, kind: ExitKind) -> Moment? {
-  exit = try db.shifts.row(key)?.exit
+  exit = try db.shift_at(key)?.exit
   if exit.kind == kind { exit.at } else { none }
 }
 
@@ -26,25 +26,25 @@ pub fn latest(db: State, sorter_id: Str, kind: ExitKind) -> Turn? {
   claim if result is some(turn) { left_at(db, (turn.date, sorter_id), kind) == turn.at }
 
   key = try newest_exit(db, sorter_id, kind).first()
-  Turn { date: key.0, at: (try db.shifts.get(key)?.exit).at }
+  Turn { date: key.0, at: (try db.all_shifts().get(key)?.exit).at }
 }
 
 // The key of the shift that has it, in a list that's empty if there's none.
 fn newest_exit(db: State, sorter_id: Str, kind: ExitKind) -> List<ShiftKey> {
   claim every key in result { key.1 == sorter_id and left_at(db, key, kind) is not none }
   claim every date: Date {
-    if db.shifts.row((date, sorter_id))?.exit is some(exit) and exit.kind == kind {
-      result.size > 0 and db.shifts.row(result[0])?.exit is some(newest) and exit.at <= newest.at
+    if db.shift_at((date, sorter_id))?.exit is some(exit) and exit.kind == kind {
+      result.size > 0 and db.shift_at(result[0])?.exit is some(newest) and exit.at <= newest.at
     }
   }
 
-  db.shifts.all_by(it => it.exits).under((sorter_id, kind.name)).reversed().limit(1).keys()
+  db.all_shifts().all_by(it => it.exits).under((sorter_id, kind.name)).reversed().limit(1).keys()
 }
 
 // Being sent home doesn't use up a volunteer's turn, and a release doesn't excuse anyone from being
 // sent home, so each has a line of its own.
-pub fn that_counts(db: State, sorter_id: Str, is_volunteer: Bool) -> Turn? {
-  latest(db, sorter_id, if is_volunteer { :released } else { :sent_home })
+pub fn kind_that_counts(is_volunteer: Bool) -> ExitKind {
+  if is_volunteer { :released } else { :sent_home }
 }
 
 // Those of a crew who are still at work, in turn. If they tie, it's by name.
@@ -57,16 +57,16 @@ pub fn line_of(db: State, date: Date, crew: [(Text, Shift)]) -> List<Waiting> {
       id,
       name: account.name_of(db, id),
       volunteered_at: shift.volunteered_at,
-      last_turn: that_counts(db, id, shift.is_volunteer())?.at,
+      last_turn: latest(db, id, kind_that_counts(shift.is_volunteer()))?.at,
     })
 
   line.in_turn(waiting.sorted_by(sorter => sorter.name))
 }
 
 pub spec fn is_crew(db: State, date: Date, crew: [(Text, Shift)]) -> Bool {
-  (every (id, shift) in crew { db.shifts.row((date, id)) == shift })
+  (every (id, shift) in crew { db.shift_at((date, id)) == shift })
     and (every id: Text {
-      if db.shifts.row((date, id)) is some(shift) { crew.has((id, shift)) }
+      if db.shift_at((date, id)) is some(shift) { crew.has((id, shift)) }
     })
     and every i in 0..crew.size {
       every j in 0..i { crew[i].0 != crew[j].0 }
@@ -74,12 +74,12 @@ pub spec fn is_crew(db: State, date: Date, crew: [(Text, Shift)]) -> Bool {
 }
 
 spec fn is_at_work(db: State, key: ShiftKey) -> Bool {
-  db.shifts.row(key) is some(shift) and shift.exit is none and db.sheets.row(key) is none
+  db.shift_at(key) is some(shift) and shift.exit is none and db.sheets.row(key) is none
 }
 
 spec fn is_true_of(db: State, date: Date, sorter: Waiting) -> Bool {
   is_at_work(db, (date, sorter.id))
-    and sorter.volunteered_at == db.shifts.row((date, sorter.id))?.volunteered_at
+    and sorter.volunteered_at == db.shift_at((date, sorter.id))?.volunteered_at
     and is_latest(
       db,
       sorter.id,
