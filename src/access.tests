@@ -4,14 +4,16 @@ import server/scenarios { TestClient, anonymous }
 import server/two_worlds
 import ./account { joined, signed_in }
 import ./entries { Entry }
-import ./exits { Pick }
-import ./helpers { clock, hand_in, hub, march, release, terms, tick, wait_until }
+import ./exits { Pick, ShownExit }
+import ./statements { ShownSheet }
+import ../share/pay { Pay }
+import ./helpers { TestSorter, clock, hand_in, hub, march, release, terms, tick, wait_until }
 import ./main { play }
 import ./people { invited }
 import ./sheets
 import ./history
-import ./review
-import ./nights
+import ./review { Submission }
+import ./nights { ShownNight }
 import ./crews
 import ./shifts
 
@@ -27,18 +29,59 @@ test "each route keeps users apart" with scenarios {
   ])
 }
 
+// A sorter and a visitor make the calls that `two_worlds` can't make up arguments for, with guesses
+// at what `other_id` has. It's played in both worlds, so a refusal that confirms one is noticed.
+fn pry(sorter: TestSorter, other_id: Str) {
+  (date, entry) = (march(1), Entry { starts: clock("22:00"), ends: clock("22:30") })
+  night = sorter.client.send(Server.sheets.mine(date)).statement.night
+  sheet = ShownSheet {
+    entry: whole_night(),
+    ending: :regular,
+    pay: Pay { worked: 360 },
+    concerns: [],
+    reason: none,
+  }
+
+  submission = Submission { date, sorter_id: other_id, sheet }
+  exit = ShownExit { kind: :released, at: date.at(clock("23:00")), time: clock("23:00") }
+  for (outsider, refusal) in [(sorter.client, 403), (anonymous(), 401)] {
+    for call in [
+      Server.exits.undo(date, other_id, Seen.of(exit)),
+      Server.nights.plan([march(2)], terms(), "UTC", [other_id]),
+      Server.nights.cancel(Seen.of(night)),
+      Server.review.accept(Seen.of([submission])),
+      Server.review.send_back(Seen.of(submission), "Check the finish"),
+    ] {
+      expect outsider.post_call(call).status() == refusal
+    }
+
+    lowering = Server.nights.change(date, Edit.of(terms(), terms(guarantee: 0)))
+    expect outsider.post_call(lowering).status() == refusal
+  }
+
+  own = sorter.client.send(Server.sheets.preview(date, entry)).sheet else never
+  hand_in(sorter, "22:00", "22:30")
+  sorter.client.send(Server.sheets.take_back(date, Seen.of(own)))
+  expect anonymous().post_call(Server.sheets.preview(date, entry)).status() == 401
+}
+
+fn whole_night() -> Entry { Entry { starts: clock("22:00"), ends: clock("04:00") } }
+
 // The next tests each play a scene twice, changing only a secret, and fail if any route then sends
 // an outsider something different.
 test "only a supervisor can tell what a sorter's email address is" with scenarios {
   set_time_limit(5m)
   two_worlds.run(play, worlds => {
-    (admin, (bo, _)) = (signed_in("admin"), invited("bo"))
+    (admin, [bo]) = hub(["bo"]) else never
+    wait_until(1, "23:00")
     _ = worlds.secretly_either(
       owner: admin,
-      outsiders: [bo, anonymous()],
+      outsiders: [bo.client, anonymous()],
       () => admin.post_call(Server.people.invite("Ann", "ann@example.com", :sorter)),
       () => admin.post_call(Server.people.invite("Ann", "amy@example.com", :sorter)),
     )
+
+    pry(bo, bo.id)
   })
 }
 
@@ -47,7 +90,7 @@ test "a sorter can't tell what times another has handed in" with scenarios {
   two_worlds.run(play, worlds => {
     (_, [ann, bo]) = hub(["ann", "bo"]) else never
     wait_until(2, "09:00")
-    on_the_form = Entry { starts: clock("22:00"), ends: clock("04:00") }
+    on_the_form = whole_night()
     left_early = Entry { ..on_the_form, ends: clock("23:00"), chose_to_leave: true, note: "Unwell" }
     _ = worlds.secretly_either(
       owner: ann.client,
@@ -62,6 +105,7 @@ test "a sorter can't tell what times another has handed in" with scenarios {
     hand_in(bo, "22:00", "04:00")
     expect bo.client.send(Server.history.of_shift(march(1), ann.id)) fails _
     expect bo.client.send(Server.review.statement(march(1), ann.id)) fails _
+    pry(bo, ann.id)
   })
 }
 
@@ -70,6 +114,7 @@ test "a volunteer can tell how many others there are, but not who" with scenario
   two_worlds.run(play, worlds => {
     (boss, [ann, bo, cy]) = hub(["ann", "bo", "cy"]) else never
     tick([cy])
+    wait_until(1, "23:00")
     volunteering = Server.shifts.set_volunteer(march(1), true)
     _ = worlds.secretly_either(
       owner: boss,
@@ -77,6 +122,8 @@ test "a volunteer can tell how many others there are, but not who" with scenario
       () => ann.client.post_call(volunteering),
       () => bo.client.post_call(volunteering),
     )
+
+    pry(cy, ann.id)
   })
 }
 
@@ -96,6 +143,24 @@ test "a sorter can't tell whether another was released or sent home" with scenar
     )
 
     hand_in(bo, "22:00", "23:00")
+    pry(bo, ann.id)
+  })
+}
+
+// The first test can't try this, since a shift is named by its date and has no id of its own.
+test "someone who has been disabled can't reach the shifts that they could before" with scenarios {
+  play(() => {
+    ((boss, sorters), (sue, sue_id)) = (hub(["ann"]), invited("sue", :supervisor))
+    (leaver, leaver_id) = each((sorters[0].client, sorters[0].id), (sue, sue_id))
+    wait_until(1, "23:00")
+    reading = Server.history.of_shift(march(1), sorters[0].id)
+    expect leaver.send(reading).size == 1
+    boss.send(Server.people.set_disabled(leaver_id, true))
+    expect leaver.send(reading) fails e and e.kind is :signed_out
+    expect leaver.send(Server.shifts.set_volunteer(march(1), true)) fails e
+      and e.kind is :signed_out
+    expect leaver.send(Server.exits.mark_absent(march(1), sorters[0].id)) fails e
+      and e.kind is :signed_out
   })
 }
 
@@ -120,6 +185,7 @@ fn set_up_users(name: Str) -> Customer {
   ((user, user_id), signed_out, admin) = (invited(name), joined("old-{name}"), signed_in("admin"))
   expect signed_out.post("/_calls/sign_out", "").status() == 204
   ((clerk, _), (leaver, leaver_id)) = (invited("clerk-{name}", :supervisor), invited("left-{name}"))
+  (old_clerk, old_clerk_id) = invited("old-clerk-{name}", :supervisor)
   for (sorter, id) in [(user, user_id), (leaver, leaver_id)] {
     for day in [1, 2] { admin.send(Server.crews.add(march(day), id)) }
     use_each_route(sorter, name)
@@ -134,7 +200,10 @@ fn set_up_users(name: Str) -> Customer {
       "/payroll/*",
     ],
     refused: [(signed_out, "/_calls/account/me"), (clerk, only_for_admins)],
-    leavers: [(leaver, admin.new_call(Server.people.set_disabled(leaver_id, true)))],
+    leavers: [
+      (leaver, admin.new_call(Server.people.set_disabled(leaver_id, true))),
+      (old_clerk, admin.new_call(Server.people.set_disabled(old_clerk_id, true))),
+    ],
   }
 }
 

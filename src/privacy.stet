@@ -1,0 +1,64 @@
+// Proves that what one sorter has makes no difference to another's sheet. Nothing calls this.
+import time { Date }
+import server/backend { Now, User }
+import server/private_rows { Private }
+import ./entries { Entry }
+import ./sheets
+import ./state { Sheet, Shift, ShiftKey, State }
+
+// Anything that could be saved for one shift.
+pub data Secret { key: ShiftKey, shift: Shift?, sheet: Private<Sheet>? }
+
+fn swap_in(edit db: State, secret: Secret) {
+  if secret.shift is some(row) {
+    db.put_shift(secret.key, row)
+  } else {
+    db.remove_shift(secret.key)
+  }
+
+  if secret.sheet is some(row) {
+    db.sheets.put(secret.key, row)
+  } else {
+    db.sheets.remove(secret.key)
+  }
+}
+
+// A refusal can give a secret away too, so it's compared like any other reply.
+type Outcome<T, E> = replied(T) | refused(E)
+
+fn outcome<T, E>(ask: fn() -> T fails E) -> Outcome<T, E> {
+  :replied(ask() catch refusal { return :refused(refusal) })
+}
+
+pub fn a_preview_keeps_secrets(
+  edit db: State,
+  secret: Secret,
+  user: User,
+  now: Now,
+  date: Date,
+  entry: Entry?,
+) -> ProofOnly<Bool> fails nothing {
+  claim result
+
+  if secret.key.1 == user.id { return proof_only(true) }
+  before = outcome(() => sheets.preview(user, db, now, date, entry))
+  swap_in(edit db, secret)
+  after = outcome(() => sheets.preview(user, db, now, date, entry))
+  proof_only(identical(before, after))
+}
+
+pub fn a_sheet_keeps_secrets(
+  edit db: State,
+  secret: Secret,
+  user: User,
+  now: Now,
+  date: Date,
+) -> ProofOnly<Bool> fails nothing {
+  claim result
+
+  if secret.key.1 == user.id { return proof_only(true) }
+  before = outcome(() => sheets.mine(user, db, now, date))
+  swap_in(edit db, secret)
+  after = outcome(() => sheets.mine(user, db, now, date))
+  proof_only(identical(before, after))
+}
