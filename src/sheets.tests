@@ -1,3 +1,4 @@
+import tasks
 import test_tabs { css }
 import server/scenarios { kill, start, wait }
 import ../share/pay { Pay }
@@ -119,6 +120,43 @@ test "nobody is paid twice by sheets that are three dates apart, in distant time
     hand_in(ann, "11:00", "00:00")
     expect hand_in(ann, "00:59", "06:00", day: 4) fails e and e.message.contains("overlap")
     hand_in(ann, "01:00", "06:00", day: 4)
+  })
+}
+
+test "of two overlapping sheets that are handed in at once, just one is taken" {
+  play(() => {
+    (boss, [ann]) = hub(["ann"]) else never
+    boss.send(Server.nights.plan([march(2)], terms("05:00", "09:00"), "UTC", [ann.id]))
+    wait_until(2, "10:00")
+    handing_in = [(1, "22:00", "05:30"), (2, "05:00", "09:00")].map(((day, starts, ends)) => {
+      on_the_form = ann.client.send(Server.sheets.mine(march(day))).entry else never
+      entry = Entry { starts: clock(starts), ends: clock(ends) }
+      Server.sheets.hand_in(march(day), Edit.of(on_the_form, entry))
+    })
+
+    replies = simulate(only: [], () => tasks.map_index(2, i => ann.client.post_call(handing_in[i])))
+    expect replies.count(reply => reply.status() == 200) == 1
+    expect replies.count(reply => reply.contains("overlap another of your sheets")) == 1
+  })
+}
+
+test "when a sheet races a mark of absence, exactly one of them stands" {
+  play(() => {
+    (boss, [ann]) = hub(["ann"]) else never
+    wait_until(2, "05:00")
+    entry = Entry { starts: clock("22:00"), ends: clock("04:00") }
+    statuses = simulate(only: [], () => tasks.map_index(2, i => {
+      if i == 0 {
+        return boss.post_call(Server.exits.mark_absent(march(1), ann.id)).status()
+      }
+
+      ann.client.post_call(Server.sheets.hand_in(march(1), Edit.of(entry, entry))).status()
+    }))
+
+    shown = ann.client.send(Server.sheets.mine(march(1))).statement
+    expect statuses.sorted() == [200, 400]
+    expect (shown.exit is not none, shown.sheet is not none)
+      == (statuses[0] == 200, statuses[1] == 200)
   })
 }
 

@@ -1,0 +1,217 @@
+// Runs three nights of random calls on both the server and a plain model, which is written from
+// NOTES.md and shares no code with it. The proofs would pass a server that refused everything, so
+// this checks that just the right calls are refused, and what everyone is then shown.
+import calls { Edit, Seen }
+import random
+import server/scenarios { TestClient, kill, start, wait }
+import ../share/pay { Pay }
+import ./entries { Entry }
+import ./exits { Pick }
+import ./helpers { TestSorter, clock, hub, march, wait_until }
+import ./main { play }
+import ./review { Submission }
+import ./shifts { Place }
+import ./state { ExitKind }
+
+// Saturday, Sunday and Monday, so that they're in two weeks. Each is from 22:00 to 04:00.
+const days = [6, 7, 8]
+const names: [Str] = ["ann", "bo", "cy"]
+
+type Action =
+  | tick
+  | withdraw
+  | release
+  | send_home
+  | mark_absent
+  | undo
+  | hand_in
+  | take_back
+  | accept
+  | send_back
+
+// Those that lead somewhere come more often.
+const actions: List<Action> = [
+  :tick, :tick, :tick, :withdraw, :release, :release, :send_home, :mark_absent, :undo, :hand_in,
+  :hand_in, :hand_in, :take_back, :accept, :accept, :send_back,
+]
+
+data Step { action: Action, minutes: Int, chose_to_leave: Bool }
+
+type Paper = not_in | handed_in | returned | accepted
+
+data ModelShift {
+  day: Int,
+  who: Int,
+  ticked: Moment? = none,
+  left: (ExitKind, Moment)? = none,
+  paper: Paper = :not_in,
+  worked: Int = 0,
+  chose_to_leave: Bool = false,
+}
+
+fn ModelShift.starts(self) -> Moment { march(@day).at(clock("22:00")) }
+fn ModelShift.is_at_work(self) -> Bool { @left is none and @paper is :not_in }
+
+fn ModelShift.allows(self, step: Step, now: Moment) -> Bool {
+  (has_begun, is_over) = (@starts() <= now, @starts() + 6h <= now)
+  may_write = has_begun and @left?.0 != :absent and @paper is not :accepted
+  match step.action {
+    :tick => @ticked is not none or (@is_at_work() and not is_over)
+    :withdraw => @ticked is none or (@is_at_work() and not is_over)
+    :release => @is_at_work() and has_begun and not is_over and @ticked is not none
+    :send_home => @is_at_work() and has_begun and not is_over
+    :mark_absent => @is_at_work() and has_begun
+    :undo =>
+      @paper is :not_in and @left is some((kind, at)) and (kind is :absent or now <= at + 10m)
+    :hand_in => may_write and @starts() + 1m * step.minutes <= now
+    :take_back => may_write and @paper is not :not_in
+    :accept | :send_back => @paper is :handed_in
+  }
+}
+
+fn ModelShift.apply(edit self, step: Step, now: Moment) {
+  match step.action {
+    :tick => @ticked = @ticked else now
+    :withdraw => @ticked = none
+    :release => @left = (:released, now)
+    :send_home => @left = (:sent_home, now)
+    :mark_absent => @left = (:absent, now)
+    :undo => @left = none
+    :hand_in => {
+      @paper = :handed_in
+      @worked = step.minutes
+      @chose_to_leave = step.chose_to_leave and @left is none
+    }
+    :take_back => @paper = :not_in
+    :accept => @paper = :accepted
+    :send_back => @paper = :returned
+  }
+}
+
+fn ModelShift.paid(self) -> Int {
+  if @paper is not :accepted { return 0 }
+  if @left?.0 == :released or @chose_to_leave { @worked } else { max(@worked, 240) }
+}
+
+// Who is still at work that night, in turn.
+fn line_in(model: [ModelShift], day: Int) -> List<ModelShift> {
+  model.filter(shift => shift.day == day and shift.is_at_work()).sorted_by(shift => {
+    kind: ExitKind = if shift.ticked is none { :sent_home } else { :released }
+    turns = model.filter(other => other.who == shift.who and other.left?.0 == kind)
+    last_turn = turns.filter_map(other => other.left?.1).max() else Moment.epoch()
+    (shift.ticked is none, last_turn, shift.ticked else Moment.epoch(), shift.who)
+  })
+}
+
+// Makes the call as an up-to-date screen would, and returns whether it was accepted.
+fn attempt(step: Step, boss: TestClient, sorter: TestSorter, shift: ModelShift) -> Bool {
+  (date, sorter_id, was_volunteer) = (march(shift.day), sorter.id, shift.ticked is not none)
+  shown = boss.send(Server.review.statement(date, sorter_id))
+  reply = match step.action {
+    :tick | :withdraw =>
+      sorter.client.post_call(Server.shifts.set_volunteer(date, step.action is :tick))
+    :release => boss.post_call(Server.exits.let_go(date, [
+      Pick { sorter_id, way: :release, was_volunteer: true },
+    ]))
+    :send_home => boss.post_call(Server.exits.let_go(date, [
+      Pick { sorter_id, way: :send_home, was_volunteer },
+    ]))
+    :mark_absent => boss.post_call(Server.exits.mark_absent(date, sorter_id))
+    :undo =>
+      boss.post_call(Server.exits.undo(date, sorter_id, Seen.of(shown.exit else return false)))
+    :hand_in => {
+      ends = clock("22:00").plus(1m * step.minutes)
+      entry = Entry { starts: clock("22:00"), ends, chose_to_leave: step.chose_to_leave }
+      on_the_form = sorter.client.send(Server.sheets.mine(date)).entry else entry
+      sorter.client.post_call(Server.sheets.hand_in(date, Edit.of(on_the_form, entry)))
+    }
+    :take_back =>
+      sorter.client.post_call(Server.sheets.take_back(date, Seen.of(shown.sheet else return false)))
+    :accept | :send_back => {
+      submission = Submission { date, sorter_id, sheet: shown.sheet else return false }
+      if step.action is :accept {
+        boss.post_call(Server.review.accept(Seen.of([submission])))
+      } else {
+        boss.post_call(Server.review.send_back(Seen.of(submission), "Check the finish"))
+      }
+    }
+  }
+
+  expect reply.status() is 200 | 400
+  reply.status() == 200
+}
+
+fn check_lines(model: [ModelShift], boss: TestClient, sorters: [TestSorter]) {
+  for day in days {
+    if march(day + 1).at(clock("04:00")) <= Clock.now() { continue }
+    line = line_in(model, day)
+    expect boss.send(Server.floor.night(march(day))).at_work.map(row => row.sorter.id)
+      == line.map(shift => sorters[shift.who].id)
+
+    volunteers = line.filter(shift => shift.ticked is not none)
+    for who, sorter in sorters {
+      shown =
+        sorter.client.send(Server.shifts.ahead()).first_where(shift => shift.date == march(day))
+      expect shown is some(shift)
+        and shift.place == volunteers
+          .find_where(other => other.who == who)
+          .map(ahead => Place { position: ahead + 1, volunteers: volunteers.size })
+    }
+  }
+}
+
+fn check_pay(model: [ModelShift], boss: TestClient, sorters: [TestSorter]) {
+  for monday in [1, 8] {
+    week = model.filter(shift => monday <= shift.day < monday + 7)
+    owed = [0, 1, 2].map(who => week.filter(shift => shift.who == who).sum(shift => shift.paid()))
+    payroll = boss.send(Server.hours.everyone(march(monday)))
+    expect payroll.total.paid() == owed.sum()
+    for who, sorter in sorters {
+      expect sorter.client.send(Server.hours.mine(march(monday))).total.paid() == owed[who]
+      expect payroll.sorters.first_where(row => row.id == sorter.id)?.total.paid() == owed[who]
+    }
+
+    file = boss.get("/payroll/{march(monday)}").body.replace("\"", "")
+    rows = file.lines()[1..]
+      .map(row => row.split(',').list())
+      .map(cells => "{cells[0]} {cells[1]} {cells[8]}")
+    expect rows.sorted() == week
+      .filter(shift => shift.paper is :accepted)
+      .map(shift => "{march(shift.day)} {names[shift.who]} {shift.paid()}")
+  }
+}
+
+test "the server agrees with a plain model of three nights" (seed: u64) with scenarios {
+  set_time_limit(5m)
+  play(() => {
+    (boss, sorters) = hub(names, days: days)
+    var rng = random.new(seed)
+    var model = days.flat_map(day => [0, 1, 2].map(who => ModelShift { day, who }))
+    for night, day in days {
+      // The third is just too late to undo what was done at the second.
+      for time in ["21:00", "23:00", "23:11", "03:00", "04:00"] {
+        wait_until(if time < "12:00" { day + 1 } else { day }, time)
+        for _ in 0..6 {
+          at = if rng.below(4) == 0 { rng.below(model.size) } else { night * 3 + rng.below(3) }
+          step = Step {
+            action: actions[rng.below(actions.size)],
+            minutes: [45, 240, 241, 360][rng.below(4)],
+            chose_to_leave: rng.below(2) == 0,
+          }
+
+          now = Clock.now()
+          is_allowed = model[at].allows(step, now)
+          expect attempt(step, boss, sorters[model[at].who], model[at]) == is_allowed
+          if is_allowed { model[at].apply(step, now) }
+          wait(1s)
+        }
+
+        check_lines(model, boss, sorters)
+      }
+
+      kill()
+      start([])
+      check_pay(model, boss, sorters)
+    }
+  })
+}
