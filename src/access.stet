@@ -85,8 +85,15 @@ pub fn place_in_line(db: State, user: User, date: Date) -> (Int, Int)? {
 fn whole_crew(db: State, date: Date) -> List<(Text, Shift)> {
   claim turns.is_crew(db, date, result)
 
-  keys_on(db, date)
-    .map(key => (key.1, db.all_shifts().get(key) else panic("its key was just found")))
+  rows = db.all_shifts().all().under(date).to_list()
+  spec keys = rows.map(row => row.0)
+  prove settled.has_no_repeats(keys)
+  prove every key: ShiftKey {
+    keys.has(key) == (key.0 == date and db.shift_at(key) is not none)
+  }
+
+  prove every i, row in rows { keys[i] == row.0 and row.0.0 == date }
+  rows.map(((key, row)) => (key.1, row))
 }
 
 fn keys_on(db: State, date: Date) -> List<ShiftKey> {

@@ -4,7 +4,6 @@
 import calls { Edit, Seen }
 import random
 import server/scenarios { TestClient, kill, start, wait }
-import ../share/pay { Pay }
 import ./entries { Entry }
 import ./exits { Pick }
 import ./helpers { TestSorter, clock, hub, march, wait_until }
