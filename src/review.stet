@@ -10,11 +10,21 @@ import ./rules
 import ./state { Sheet, ShiftKey, State }
 import ./statements
 import ./statements { ShownSheet, Statement }
+import ./settled
 
 pub type Reason = state.Reason
 
 // All that a decision depends on. If the sorter corrects any of it, an old screen's is refused.
 pub data Submission { date: Date, sorter_id: Text, sheet: ShownSheet }
+
+spec fn Submission.key(self) -> ShiftKey { (@date, @sorter_id) }
+
+spec fn Submission.has_due_pay(self, db: State) -> Bool {
+  rules.opened(db.sheets.row(@key())) is some(saved)
+    and db.nights.row(@date) is some(night)
+    and db.shift_at(@key()) is some(shift)
+    and (shift.exit?.kind == :absent or rules.is_due(@sheet.pay, night, shift, saved.times))
+}
 
 // `outstanding` are the sheets that sorters have yet to hand in or correct. Both are oldest first.
 pub data Queue { waiting: List<Statement>, outstanding: List<Statement> }
@@ -51,11 +61,21 @@ export query waiting_count(staff: Staff, db: State) -> Int {
 
 // If any of the sheets has changed, none is accepted.
 export mutation accept(staff: Staff, edit db: State, edit tx: Tx, seen: Seen<List<Submission>>) {
+  // Each is accepted for the pay that the supervisor was shown.
+  claim if succeeds {
+    every submission in seen.value { settled.pay_of(db, submission.key()) == submission.sheet.pay }
+  }
+
   seen.check_unchanged(
     seen.value.map(it => as_it_is(db, staff, tx, it.date, it.sorter_id)),
     message: changed,
   )
-  for submission in seen.value {
+  prove every submission in seen.value { submission.has_due_pay(db) }
+  for done, submission in seen.value {
+    invariant every earlier in seen.value[..done] {
+      is_just_accepted(old db, db, tx, earlier.key())
+    }
+
     invariant every key: ShiftKey {
       db.sheets.row(key) == (old db).sheets.row(key) or is_just_accepted(old db, db, tx, key)
     }
@@ -116,6 +136,8 @@ fn return_one(edit db: State, staff: Staff, date: Date, sorter_id: Str, reason: 
 const changed = "A sheet has been corrected since you saw it. Check it, and then decide again."
 
 fn as_it_is(db: State, staff: Staff, tx: Tx, date: Date, sorter_id: Str) -> Submission {
+  claim if succeeds { result.key() == (date, sorter_id) and result.has_due_pay(db) }
+
   shift = access.shift_to_decide(db, tx, date, sorter_id)
   sheet = waiting_sheet(db, staff, date, sorter_id)
   Submission {

@@ -164,7 +164,9 @@ pub fn is_due(pay: Pay, night: Night, shift: Shift, times: Times) -> Bool {
   }
 
   due = if gave_up_guarantee { worked } else { max(worked, night.guarantee) }
-  pay.worked == worked and pay.top_up == due - worked
+  pay.worked == worked
+    and pay.top_up == due - worked
+    and pay.given_up == max(worked, night.guarantee) - due
 }
 
 pub fn accepted_sheets_are_fixed(before: State, after: State) -> Bool {
