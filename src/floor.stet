@@ -75,17 +75,13 @@ fn board_for(db: State, staff: Staff, now: Moment, date: Date) -> Board {
       wall_clock.of(saved),
       saved.starts + 1m * saved.guarantee,
     ),
-    at_work: line.map(sorter => AtWork {
-      sorter,
-      last_turn_on: access.last_turn(
-        db,
-        staff,
-        sorter.id,
-        turns.kind_that_counts(sorter.is_volunteer()),
-      )?.date,
-    }),
+    at_work: line.map(sorter => AtWork { sorter, last_turn_on: last_turn_on(db, staff, sorter) }),
     gone: gone.sorted_by(row => (row.exit?.at else saved.ends, row.name)),
   }
+}
+
+fn last_turn_on(db: State, staff: Staff, sorter: Waiting) -> Date? {
+  access.last_turn(db, staff, sorter.id, turns.kind_that_counts(sorter.is_volunteer()))?.date
 }
 
 fn gone_row(saved: Night, statement: Statement, now: Moment) -> Gone {

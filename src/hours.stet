@@ -78,6 +78,7 @@ spec fn is_by_sorter(rows: [SorterWeek], db: State, keys: [ShiftKey]) -> Bool {
     }
 }
 
+// The week's shifts, each once. The claims on totals rest on these two.
 fn own_keys(db: State, user: User, monday: Date) -> List<ShiftKey> {
   claim settled.has_no_repeats(result)
   claim every key: ShiftKey {
@@ -132,11 +133,11 @@ fn accepted_total(shifts: [Statement]) -> Pay {
     }
   }
 
-  pay.total(shifts.map(shift => if shift.stage is :accepted {
-    shift.sheet?.pay else Pay {}
-  } else {
-    Pay {}
-  }))
+  pay.total(shifts.map(accepted_pay))
+}
+
+fn accepted_pay(shift: Statement) -> Pay {
+  if shift.stage is :accepted and shift.sheet is some(sheet) { sheet.pay } else { Pay {} }
 }
 
 pub fn add_download(edit router: backend.Router) {

@@ -1,8 +1,8 @@
 // The rules that keep nights apart, and each sorter's sheets.
 //
-// Comparing a row with all the others would be slow, so the mutations and the checks only
-// look at the dates around its own. `all_is_apart` is about any two rows, and `State.rules` proves
-// that every mutation keeps it true.
+// Comparing a row with all the others would be slow, so the mutations and the checks only look at
+// the dates around its own. `all_is_apart` is about any two rows, and `State.rules` proves that
+// every mutation keeps it true.
 import time { Date }
 import ./rules
 import ./state { Night, ShiftKey, State, Times }
@@ -110,6 +110,7 @@ spec fn all_sheets_are_apart(db: State) -> Bool {
 
 pub proof fn a_new_hub_has_no_overlaps() { claim all_is_apart(State()) }
 
+// Those times overlap none of that sorter's sheets for the dates around.
 pub spec fn is_clear(db: State, key: ShiftKey, times: Times) -> Bool {
   every date in dates_around(key.0) {
     if date != key.0 and times_of(db, (date, key.1)) is some(other) {

@@ -63,6 +63,9 @@ pub fn line_of(db: State, date: Date, crew: [(Text, Shift)]) -> List<Waiting> {
   line.in_turn(waiting.sorted_by(sorter => sorter.name))
 }
 
+// ## What a line has to be
+
+// It has each of that night's shifts once, as it's saved.
 pub spec fn is_crew(db: State, date: Date, crew: [(Text, Shift)]) -> Bool {
   (every (id, shift) in crew { db.shift_at((date, id)) == shift })
     and (every id: Text {
@@ -88,6 +91,7 @@ spec fn is_true_of(db: State, date: Date, sorter: Waiting) -> Bool {
     )
 }
 
+// It has just those who are at work, each once, with their real tick and last turn, and in turn.
 pub spec fn is_the_line(db: State, date: Date, queue: [Waiting]) -> Bool {
   (every sorter in queue { is_true_of(db, date, sorter) })
     and (every id: Text {
