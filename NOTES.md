@@ -29,18 +29,21 @@ The brief is silent on these. Each says what the app does until the owner decide
 - Only a supervisor releases me, sends me home or marks me absent, and only once the night has
   begun. Nobody does that for their own shift.
 - Once I've been released or sent home, that stands, unless it's undone within 10 minutes.
+- My tick, and the record that I left, have the time at which they were really made.
 - Volunteers are suggested before anyone is sent home, starting with whoever has waited longest.
 
 ### Pay
 - If I'm released as a volunteer, or say that I chose to leave early, I'm paid for my minutes worked.
 - If I'm sent home, or stay, I'm paid the greater of my minutes worked and the guarantee.
 - So I'm never paid for less than I worked, and I only lose the guarantee by my own tick.
+- If I'm marked absent, I have no sheet and no pay, until a supervisor undoes that.
+- A week's totals and the payroll file count each of my accepted sheets once, and nothing else.
 - Once a night has begun, its hours and its guarantee don't change, and I'm not taken off its crew.
 
 ### Sheets
-- Only I can enter my times.
+- Only I can enter my times, or hand them in.
 - Only a supervisor accepts or returns my sheet, and never their own. They decide on the sheet as
-  they saw it.
+  they saw it. Once it's returned, it isn't accepted until I've handed it in again.
 - While my sheet is handed in, nobody changes how that shift ended.
 - An accepted sheet never changes.
 - I'm not paid twice for the same minute.
@@ -61,7 +64,6 @@ The brief is silent on these. Each says what the app does until the owner decide
 - People are let go only while the night is under way. The supervisor may choose other people than
   those suggested, and a group goes all together or not at all.
 - The cost that's shown assumes that everyone started on time and leaves now.
-- Someone who's marked absent has no sheet and no pay, until a supervisor undoes that.
 - A sheet starts at most 4 hours before its night does, and before that ends. It lasts up to 16
   hours, and can't finish in the future. Its sorter can correct it, or take it back, until it's
   accepted.
@@ -71,4 +73,4 @@ The brief is silent on these. Each says what the app does until the owner decide
 - Missing sheets are chased, and turns are shown, for the last four weeks. A sorter sees all of their
   own unsettled sheets, however old.
 - Returning a sheet takes a reason, which its sorter sees.
-- A week runs from Monday's night to Sunday's, and its totals count only accepted sheets.
+- A week runs from Monday's night to Sunday's.

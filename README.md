@@ -20,31 +20,61 @@ Nobody joins without an invitation. Admins give out roles, and can demote or dis
 
 ## What's proved
 
-These are proved for every mutation, and checked again as each change is saved. The proofs trust Stet's store and its sign-in.
+The proofs trust Stet's store, its sign-in and the server's clock. Each says what happens if a call succeeds. That a valid call does succeed is only tested.
 
-- Only a sorter can mark themselves as a volunteer, or withdraw. A tick also goes if its sorter is taken off the crew.
+### Every change
+
+These are proved for every mutation, including one that's added later, and checked again as each change is saved.
+
+- Only a sorter can mark themselves as a volunteer, or withdraw, and only until they've left or the night is over. A tick also goes if its sorter is taken off the crew.
 - Only someone who is a volunteer at that moment is released.
-- Only a supervisor releases someone, sends them home or marks them absent, never before the night begins, and never on their own shift. A release or a sending home can only be undone, and only within 10 minutes.
-- A sheet is accepted for the minutes worked if its sorter was released, or says that they chose to leave and wasn't sent home. Otherwise it's for the greater of those minutes and the guarantee.
-- Only its sorter enters a sheet's times, and only a supervisor other than them accepts or returns it. While it's handed in, the record of how that shift ended can't change. Once it's accepted, the sheet can't either.
+- Only a supervisor releases someone, sends them home or marks them absent, never before the night begins, and never on their own shift. Nobody is released or sent home once it's over. A release or a sending home can only be undone, and only within 10 minutes.
+- A tick or an exit has the time at which it was made, so nobody can backdate one to move up the line or to stretch those 10 minutes.
+- A sheet is accepted for the minutes worked if its sorter was released, or says that they chose to leave and wasn't sent home. Otherwise it's for the greater of those minutes and the guarantee. Someone who is marked absent has no sheet, and so no pay.
+- Only its sorter enters a sheet's times or hands it in, and it can't finish in the future. Only a supervisor other than them accepts or returns it, and only while it's handed in, so a returned sheet waits for its sorter. While there's a sheet, the record of how that shift ended can't change. Once it's accepted, the sheet can't either.
 - Only a supervisor plans a night or picks its crew. Once it has begun, its hours and its guarantee are fixed, and nobody comes off its crew.
+- An entry in a shift's history is never changed or removed. That each change adds the right entry is only tested.
+- No two nights overlap, and no two of a sorter's sheets, however far apart their dates are. A night lasts up to 14 hours, and at least its guarantee. A sheet starts during its night or up to 4 hours before, and lasts up to 16 hours.
 
-These are proved of the functions in share/, which the screens use.
+The last of those is proved of a hub that began empty. If an earlier release saved the data, its nights are checked at the first start, but its sheets only when they next change.
 
-- The line has volunteers first, then goes by who has waited longest, and then by who ticked first. A suggestion never includes someone who would rather stay while it leaves out a volunteer. Finding each person's last turn is only tested.
-- A suggestion's cost is the unworked part of the guarantee, once for each person who'd be sent home. Working longer never pays less, and being sent home never pays less than being released.
+### What people are shown
+
+These are proved of what the server sends, and of the functions in share/ that the screens call. How the screens call those and draw their answers is only tested.
+
+- **The line** that a supervisor gets, until the night ends, has just those who are still at work, each once. Volunteers come first, starting with whoever's latest release is oldest, and then by who ticked first. The rest go by when they were last sent home. Someone who has never had such a turn goes ahead of those who have. Breaking any other tie by name, and the place that a sorter is told, are only tested.
+- **A suggestion** is the front of that line. It never includes someone who would rather stay while it leaves out a volunteer.
+- **Its cost** is the unworked part of the guarantee, once for each person who'd be sent home. "Paid hours saved" is the rest of the night for each who goes, less that cost, and it's never negative. Working longer never pays less, and being sent home never pays less than being released.
+- **A sheet is accepted** for the pay that the supervisor was shown. That any other correction stops an old screen's decision is only tested.
+- **A week's totals,** for a sorter, for the hub and in each sorter's row, add up each accepted sheet of that week once, at the pay that it was accepted for, and nothing else. The counts of accepted and unsettled shifts are only tested.
+- **The payroll file** has one row for each of those sheets, with its date, its sorter's address and its minutes. Its other columns, looking up the addresses and writing the rows as CSV are only tested.
+
+### Privacy
+
+- The compiler only lets a query read ticks and exits, or open a sheet or a history, through the functions that src/main.stet lists. Those that return a row are proved to give it only to its sorter or a supervisor, or else need a supervisor to call them. Whether someone has a sheet, and whether it's waiting, isn't guarded in that way.
+- Nothing in another sorter's shift or sheet makes any difference to a sorter's own sheet or its preview, or to how those are refused.
+- For the other routes, it's only tested that a sorter learns nothing of another's shifts beyond their own place among the volunteers.
+
+## What's checked as it runs
+
+A change that broke one of these would be refused, but it isn't proved that none tries to.
+
+- Every shift has its night, and every sheet has its shift and belongs to that sorter. The totals find sheets by their shifts, so they rest on this.
+- Only a supervisor names someone else.
+- A night's time zone is within 26 hours of UTC. The proof about overlaps rests on this.
 
 ## What's only tested
 
-- That a sorter's sheets don't overlap, and that a shift's history isn't rewritten. Both are also checked as each change is saved.
-- That a sorter sees nothing of another's shifts, beyond their own place among the volunteers. Sheets and history are private rows, which the compiler only lets a query open through one function. That's proved to open a row just for its owner or a supervisor.
-- Turning clock times into minutes, across midnight and a change of the clocks.
-- That what should be allowed does succeed, and all that the screens and the payroll file show.
-- Old screens, races, lost replies, crashes and restarts.
+- That what should be allowed does succeed. src/routes.tests runs three nights of random calls against a plain model, and compares each refusal, line, place, total and payroll file.
+- Turning clock times into the right moments, across midnight and a change of the clocks.
+- Invitations, roles, and who can be put on a crew.
+- The screens, old screens, races, lost replies, crashes and restarts.
+
+The access test prints two kinds of "Not tested" note. A preview has no saved text for it to look for, so src/privacy.stet proves that route instead. And shifts have no ids for a disabled person to try, so src/access.tests has a scene for that.
 
 ## Finding your way
 
-Start with src/state.stet, which has the saved data, src/rules.stet and src/access.stet. share/pay.stet and share/line.stet work out pay and turns. The other files in src/ export what the screens in site/src/ call, and each .tests file tests the file beside it.
+Start with src/state.stet, which has the saved data, src/rules.stet, src/overlaps.stet and src/access.stet. share/pay.stet and share/line.stet work out pay and turns. src/settled.stet and src/privacy.stet are only for proofs. The other files in src/ export what the screens in site/src/ call, and each .tests file tests the file beside it.
 
 The page uses Stet's data table, dialogs, menus, toasts and combobox. A crew is picked with checkboxes rather than `MultiSelect`, since it's usually most of the hub. A night's line is a numbered list rather than a data table, since its order is the point and mustn't be sorted.
 
