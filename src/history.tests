@@ -77,3 +77,20 @@ test "a sorter can't read another's history" {
       and e.kind is :not_found
   })
 }
+
+test "a sorter can't make a shift's history grow without end" {
+  play(() => {
+    (boss, [ann]) = hub(["ann"]) else never
+    wait_until(1, "23:00")
+    is_ticking = each(true, false)
+    for round in 0..150 {
+      if is_ticking {
+        _ = ann.client.post_call(Server.shifts.set_volunteer(march(1), round % 2 == 0))
+      } else {
+        hand_in(ann, "22:00", "22:30", note: "Round {round}") catch _ {}
+      }
+    }
+
+    expect boss.send(Server.history.of_shift(march(1), ann.id)).size <= 102
+  })
+}
