@@ -207,3 +207,18 @@ pub fn absentees_have_no_sheets(before: State, after: State) -> Bool {
 pub fn history_only_grows(before: State, after: State) -> Bool {
   after.history.all_old_rows(before.history, _ => false)
 }
+
+// A history is kept for good, so one person mustn't be able to fill the server with it. Its sorter
+// can still withdraw, and hand in a sheet, but can't then undo either by themselves.
+pub fn full_histories_stop_growing(before: State, after: State, tx: Tx) -> Bool {
+  after.all_shifts().all_changes(before.all_shifts(), (key, _, new_shift) => {
+    key.1 != tx.user_id
+      or before.history.count_under(key) < 100
+      or new_shift?.volunteered_at is none
+  })
+    and after.sheets.all_changes(before.sheets, (key, old_row, _) => {
+      key.1 != tx.user_id
+        or before.history.count_under(key) < 100
+        or opened(old_row)?.status != :handed_in
+    })
+}

@@ -348,3 +348,28 @@ test "a shift's history is never rewritten" {
   expect broken(before, "sue", "23:00", db => db.history.put(key, rewritten)) == rule
   expect broken(before, "sue", "23:00", db => db.history.remove(key)) == rule
 }
+
+fn with_history(take db: State, size: Int) -> State {
+  for id in 0..size {
+    event = Event { what: :withdrew, at: at("12:00"), by_id: "ann" }
+    db.history.insert((march(1), "ann", "{id}"), Private("ann", event))
+  }
+
+  db
+}
+
+test "once a shift's history is full, its sorter doesn't tick, or change a sheet that's waiting" {
+  rule = "once a shift's history is full, its sorter doesn't tick, or change a sheet that's waiting"
+  (size, verdict) = each((99, Text("")), (100, Text(rule)))
+  (unticked, ticked) = (with_history(planned(), size), with_history(with_shift(volunteer()), size))
+  waiting = with_history(with_sheet(sheet()), size)
+  returned = with_history(with_sheet(sheet(status: :returned("Check the finish"))), size)
+  expect broken(unticked, "ann", "12:00", db => db.put_shift(anns, volunteer())) == verdict
+  expect broken(waiting, "ann", "23:00", db => db.sheets.put(anns, sheet("16:30"))) == verdict
+  expect broken(waiting, "ann", "23:00", db => db.sheets.remove(anns)) == verdict
+
+  expect broken(ticked, "ann", "12:00", db => db.put_shift(anns, Shift {})) == ""
+  expect broken(unticked, "ann", "23:00", db => db.sheets.put(anns, sheet())) == ""
+  expect broken(returned, "ann", "23:00", db => db.sheets.put(anns, sheet())) == ""
+  expect broken(waiting, "sue", "23:00", db => db.sheets.put(anns, sheet(status: guaranteed))) == ""
+}

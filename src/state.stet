@@ -256,6 +256,12 @@ pub State is saved_state.Stored {
       tx.keeps_rule("a shift's history is never rewritten", rules.history_only_grows(before, after))
     proved require records
 
+    growth = tx.keeps_rule(
+      "once a shift's history is full, its sorter doesn't tick, or change a sheet that's waiting",
+      rules.full_histories_stop_growing(before, after, tx),
+    )
+    proved require growth
+
     // These would be invariants, but main.stet doesn't let those look inside a sheet.
     tx.guard_rule(
       "a sheet starts during its night or up to 4 hours before, and lasts up to 16 hours",
