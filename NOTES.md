@@ -72,5 +72,7 @@ The brief is silent on these. Each says what the app does until the owner decide
   such a time, or with a note, is left out when the rest are accepted together.
 - Missing sheets are chased, and turns are shown, for the last four weeks. A sorter sees all of their
   own unsettled sheets, however old.
+- Once a shift's history has 100 entries, its sorter can't tick it again, or change a sheet that's
+  waiting. They can always withdraw, hand in a sheet, and answer a return.
 - Returning a sheet takes a reason, which its sorter sees.
 - A week runs from Monday's night to Sunday's.

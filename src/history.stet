@@ -41,6 +41,9 @@ pub fn record(before: State, edit after: State, edit tx: Tx) {
   }
 }
 
+// Entries are kept for good, so from here on its sorter can't keep adding to them.
+pub fn is_full(db: State, key: ShiftKey) -> Bool { db.history.count_under(key) >= 100 }
+
 fn change_of_shift(old_shift: Shift?, new_shift: Shift?) -> Happening {
   was = old_shift else return :put_on_crew
   shift = new_shift else return :taken_off_crew

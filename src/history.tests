@@ -91,6 +91,30 @@ test "a sorter can't make a shift's history grow without end" {
       }
     }
 
-    expect boss.send(Server.history.of_shift(march(1), ann.id)).size <= 102
+    // The hundredth entry is a tick, which can still be withdrawn.
+    expect boss.send(Server.history.of_shift(march(1), ann.id)).size
+      == if is_ticking { 101 } else { 100 }
+  })
+}
+
+test "a sorter whose shift has a full history can still withdraw, and be paid" {
+  play(() => {
+    (boss, [ann]) = hub(["ann"], days: [1, 2]) else never
+    for round in 0..100 {
+      ann.client.send(Server.shifts.set_volunteer(march(1), round % 2 == 0))
+    }
+
+    expect tick([ann]) fails e and e.message.contains("too many times")
+    tick([ann], day: 2)
+
+    wait_until(2, "09:00")
+    hand_in(ann, "22:00", "04:00")
+    expect hand_in(ann, "22:00", "04:10") fails e and e.message.contains("too many times")
+    expect ann.client.send(
+      Server.sheets.take_back(march(1), Seen.of(waiting(boss)[0].sheet))
+    ) fails e and e.message.contains("too many times")
+    boss.send(Server.review.send_back(Seen.of(waiting(boss)[0]), "Correct it, then"))
+    hand_in(ann, "22:00", "04:10")
+    expect waiting(boss).map(it => it.sheet.pay.paid()) == [370]
   })
 }

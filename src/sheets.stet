@@ -6,6 +6,7 @@ import server/private_rows { Private }
 import ./access
 import ./entries
 import ./entries { Entry }
+import ./history
 import ./nights
 import ./overlaps
 import ./state { Sheet, State, Times }
@@ -71,6 +72,7 @@ export mutation hand_in(
   entry: Edit<Entry>,
 ) -> Entry {
   if refusal(db, user, now, date) is some(reason) { fail calls.invalid(reason) }
+  check_history_has_room(db, user, date)
 
   (night, shift) = (nights.found(db, date), access.own_shift(db, user, date))
   times = entries.to_times(entry.over(current_entry(db, user, date)), date, night, shift, now)
@@ -78,6 +80,14 @@ export mutation hand_in(
   db.sheets.put((date, user.id), Private(user.id, Sheet { times, status: :handed_in }))
   proof overlaps.a_clear_sheet_is_apart(old db, db, (date, user.id), times)
   entries.of(night, times)
+}
+
+// There's always room for a first sheet, or for the answer to a return, so everyone can be paid.
+fn check_history_has_room(db: State, user: User, date: Date) {
+  key = (date, user.id)
+  if history.is_full(db, key) and access.sheet(db, user, key)?.status == :handed_in {
+    fail calls.invalid("This shift has been changed too many times. Ask to have it returned.")
+  }
 }
 
 fn check_no_overlap(db: State, user: User, date: Date, times: Times) {
@@ -100,6 +110,7 @@ export mutation take_back(
   seen: Seen<ShownSheet>,
 ) {
   if refusal(db, user, now, date) is some(reason) { fail calls.invalid(reason) }
+  check_history_has_room(db, user, date)
 
   current = statements.of(db, user, now, (date, user.id)).sheet else return
   seen.check_unchanged(current)

@@ -5,6 +5,7 @@ import server/backend { Now, User }
 import ./access
 import ./exits
 import ./exits { ShownExit }
+import ./history
 import ./nights
 import ./nights { ShownNight }
 import ./state { Night, Shift, State }
@@ -65,6 +66,9 @@ export mutation set_volunteer(
   shift = access.own_shift(db, user, date)
   if is_volunteer == shift.is_volunteer() { return }
   if tick_refusal(db, user, now, date) is some(reason) { fail calls.invalid(reason) }
+  if is_volunteer and history.is_full(db, (date, user.id)) {
+    fail calls.invalid("This shift has been changed too many times to tick it again.")
+  }
 
   volunteered_at: Moment? = if is_volunteer { now } else { none }
   db.put_shift((date, user.id), Shift { ..shift, volunteered_at })
