@@ -74,3 +74,11 @@ test "choosing to leave only counts before the night's end, and if no exit was r
     long_after,
   ).chose_to_leave
 }
+
+test "someone who leaves at the first 01:30 isn't refused, or paid until the second" {
+  fall = Date { year: 2027, month: 11, day: 6 }
+  night = night_on(fall, "America/Chicago")
+  left = night.starts + 210m
+  entry = of(night, Times { starts: night.starts, ends: left, chose_to_leave: true })
+  expect to_times(entry, fall, night, Shift {}, each(long_after, left + 10m)).worked() == 210
+}
