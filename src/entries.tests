@@ -1,3 +1,4 @@
+import random
 import tzdata
 import ./helpers { clock, march }
 import ./state { Exit }
@@ -81,4 +82,21 @@ test "someone who leaves at the first 01:30 isn't refused, or paid until the sec
   left = night.starts + 210m
   entry = of(night, Times { starts: night.starts, ends: left, chose_to_leave: true })
   expect to_times(entry, fall, night, Shift {}, each(long_after, left + 10m)).worked() == 210
+}
+
+// Lord Howe's clocks move by half an hour, Troll's by two hours, and Santiago's at midnight.
+test "any times that were really worked can be entered, however the clocks change" (seed: u64) {
+  zone_name = each("America/Chicago", "Australia/Lord_Howe", "Antarctica/Troll", "America/Santiago")
+  clocks = tzdata.load(zone_name) else never
+  first_change = clocks.next_change(march(1).start_of_day()) else never
+  change = each(first_change, clocks.next_change(first_change) else never)
+  date = clocks.to_local(change - 12h).date
+  night = night_on(date, zone_name)
+  var rng = random.new(seed)
+  for _ in 0..10 {
+    starts = night.starts - 4h + 1m * rng.below(240 + minutes.between(night.starts, night.ends))
+    times = Times { starts, ends: starts + 1m * rng.below(961) }
+    now = times.ends + 1m * rng.below(120)
+    expect to_times(of(night, times), date, night, Shift {}, now) == times
+  }
 }
