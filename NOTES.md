@@ -53,7 +53,8 @@ The brief is silent on these. Each says what the app does until the owner decide
 - There's one night for each date, named by the date that it starts on. It lasts up to 14 hours, its
   guarantee is in quarter hours and no longer than it is, and it can't overlap another night.
 - A night's times are in the time zone that it was planned in. When the clocks change, the minutes
-  that count are those that really passed.
+  that count are those that really passed. If they show a time on a sheet twice, its sorter has to
+  say which they mean. For a night's own start or end, it's the first.
 - A night can be planned from a year ahead until it ends, and changed or canceled until it begins.
 - Only sorters are put on a crew. One can be added late, even after the night. A sorter who is
   disabled or promoted, or whose invitation is withdrawn, comes off the nights that haven't begun.

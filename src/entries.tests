@@ -16,9 +16,9 @@ fn night_on(date: Date, zone_name: Str) -> Night {
   }
 }
 
-fn worked(starts: Str, ends: Str, date: Date = march(1), shift: Shift = Shift {}) -> Int {
+fn worked(starts: Str, ends: Str, date: Date = march(1)) -> Int {
   entry = Entry { starts: clock(starts), ends: clock(ends) }
-  to_times(entry, date, night_on(date, "America/Chicago"), shift, long_after).worked()
+  to_times(entry, date, night_on(date, "America/Chicago"), Shift {}, long_after).worked()
 }
 
 test "times are counted across midnight, to the minute" {
@@ -40,12 +40,16 @@ test "when the clocks change, the minutes that really passed are counted" {
   expect worked("22:00", "04:00", date: march(13)) == 300
   expect worked("22:00", "04:00", date: fall) == 420
 
-  // The clocks show 01:30 twice, and the release says which was meant.
-  starts = night_on(fall, "America/Chicago").starts
+  // The clocks show 01:30 twice. The form starts with the one at which they were sent home.
+  night = night_on(fall, "America/Chicago")
   for length in [210, 270] {
-    shift = Shift { exit: Exit { kind: :sent_home, at: starts + 1m * length } }
-    expect worked("22:00", "01:30", date: fall, shift: shift) == length
+    shift = Shift { exit: Exit { kind: :sent_home, at: night.starts + 1m * length } }
+    expect suggested(night, shift).ends == clock("01:30")
+    expect to_times(suggested(night, shift), fall, night, shift, long_after).worked() == length
   }
+
+  expect worked("22:00", "01:30", date: fall) fails e and e.field == "ends_pass"
+  expect worked("01:30", "04:00", date: fall) fails e and e.field == "starts_pass"
 }
 
 test "whatever is entered is refused, or reads back as it was entered" (
@@ -97,6 +101,8 @@ test "any times that were really worked can be entered, however the clocks chang
     starts = night.starts - 4h + 1m * rng.below(240 + minutes.between(night.starts, night.ends))
     times = Times { starts, ends: starts + 1m * rng.below(961) }
     now = times.ends + 1m * rng.below(120)
-    expect to_times(of(night, times), date, night, Shift {}, now) == times
+    entry = of(night, times)
+    expect to_times(entry, date, night, Shift {}, now) == times
+    expect may_need_pass(night) or (entry.starts_pass is none and entry.ends_pass is none)
   }
 }

@@ -14,7 +14,7 @@ import ./statements
 import ./statements { ShownSheet, Statement }
 
 // `entry` is what the form starts with, and is none if times can't be entered.
-pub data OwnSheet { statement: Statement, entry: Entry? }
+pub data OwnSheet { statement: Statement, entry: Entry?, may_need_pass: Bool }
 
 // What some times would pay, or else what's wrong with them.
 pub data Preview { sheet: ShownSheet? = none, problem: Text? = none }
@@ -39,6 +39,7 @@ export query mine(user: User, db: State, now: Now, date: Date) -> OwnSheet {
   OwnSheet {
     statement: statements.of(db, user, now, (date, user.id)),
     entry: if refusal(db, user, now, date) is none { current_entry(db, user, date) } else { none },
+    may_need_pass: entries.may_need_pass(nights.found(db, date)),
   }
 }
 

@@ -2,6 +2,7 @@ import tasks
 import test_tabs { css }
 import server/scenarios { kill, start, wait }
 import ../share/pay { Pay }
+import ./account { signed_in }
 import ./exits { Pick }
 import ./floor
 import ./helpers {
@@ -238,5 +239,29 @@ test "a sheet is handed in once, even if the reply is lost" with test_tabs {
     tab.click("Hand in")
     wait(45s)
     expect tab.texts(css(".sheets small")) == ["Pays 6h 07m once it's accepted"]
+  })
+}
+
+test "when the clocks go back, a sorter says which 01:30 they left at" with test_tabs {
+  play(() => {
+    (boss, [ann]) = hub(["ann"]) else never
+    fall = Date { year: 2027, month: 11, day: 6 }
+    boss.send(Server.nights.plan([fall], terms(), "America/Chicago", [ann.id]))
+    expect not ann.client.open_tab("/shifts/{march(1)}").is_visible("Which finish")
+
+    wait(fall.start_of_day() + 48h - Clock.now(), jumps: 1)
+    tab = signed_in("ann").open_tab("/shifts/{fall}")
+    tab.type("Finished", "01:30")
+    tab.click("I chose to leave early")
+    tab.click("Hand in")
+    expect tab.texts(css(".field-error"))
+      == ["The clocks show that time twice. Say which you mean."]
+
+    (side, paid) = each(("Before", "3h 30m"), ("After", "4h 30m"))
+    tab.type("Which finish", "{side} they went back")
+    tab.click("Hand in")
+    expect tab.texts(css(".sheets small")).last() == "Pays {paid} once it's accepted"
+    expect signed_in("admin").open_tab("/sheets").texts(css(".times span"))
+      == ["10:00 PM – 1:30 AM ({side.lower_ascii()} the clocks went back)"]
   })
 }

@@ -29,3 +29,12 @@ pub fn moments_on(clocks: Zone, date: Date, reading: TimeOfDay) -> List<Moment> 
 pub fn reading_at(clocks: Zone, moment: Moment) -> TimeOfDay {
   TimeOfDay { ..clocks.to_local(moment).time, second: 0, ms: 0 }
 }
+
+// Tells apart the two moments at which the clocks show one reading, before and after they go back.
+pub type Pass = first | second
+
+// Returns none if the clocks only show that moment's reading once.
+pub fn pass_at(clocks: Zone, moment: Moment) -> Pass? {
+  :ambiguous(_, second) = clocks.to_moment(clocks.to_local(moment)) else return none
+  if moment < second { :first } else { :second }
+}

@@ -35,7 +35,7 @@ view MySheetScreen(date: Date) at "/shifts/{date}" in Shell {
     </div>
   }
   if @own.entry is some(entry) {
-    <SheetForm statement={@statement} entry={entry}/>
+    <SheetForm statement={@statement} entry={entry} may_need_pass={@own.may_need_pass}/>
   } else if @statement.sheet is some(sheet) {
     <div class="beside">
       <Settled sheet={sheet}/>
@@ -57,7 +57,7 @@ view Settled(sheet: ShownSheet) {
   </div>
 }
 
-view SheetForm(statement: Statement, entry: Entry) {
+view SheetForm(statement: Statement, entry: Entry, may_need_pass: Bool) {
   var draft = Draft.of(entry)
   live preview =
     Server.sheets.preview(statement.date, @draft.value().map(typed => Entry { ..typed, note: "" }))
@@ -78,6 +78,11 @@ view SheetForm(statement: Statement, entry: Entry) {
         <Field label="Started" type="time" value={edit @draft.starts} required/>
         <Field label="Finished" type="time" value={edit @draft.ends} required/>
       </div>
+      if may_need_pass {
+        <small class="muted">"The clocks go back, so they show some times twice."</small>
+        <label>"Which start" <select value={edit @draft.starts_pass}><PassOptions/></select></label>
+        <label>"Which finish" <select value={edit @draft.ends_pass}><PassOptions/></select></label>
+      }
       if statement.exit is none {
         <div>
           <label>
@@ -106,6 +111,12 @@ view SheetForm(statement: Statement, entry: Entry) {
       </aside>
     }
   </div>
+}
+
+view PassOptions() {
+  <option value="">"Only shown once"</option>
+  <option value="first">"Before they went back"</option>
+  <option value="second">"After they went back"</option>
 }
 
 view TakeBack(date: Date, sheet: ShownSheet) {

@@ -1,14 +1,24 @@
 // How a sheet's pay and its progress are shown, to its sorter and to a supervisor.
 import locale
+import time { TimeOfDay }
 import ../../share/minutes
 import ../../share/pay { Ending, Pay }
 import ../../src/entries { Entry }
 import ../../src/exits { ShownExit }
 import ../../src/nights { ShownNight }
 import ../../src/statements { ShownSheet, Stage }
+import ../../src/wall_clock { Pass }
 
 pub fn times_text(entry: Entry) -> Text {
-  "{locale.time(entry.starts)} – {locale.time(entry.ends)}"
+  "{time_text(entry.starts, entry.starts_pass)} – {time_text(entry.ends, entry.ends_pass)}"
+}
+
+fn time_text(reading: TimeOfDay, pass: Pass?) -> Text {
+  match pass {
+    none => locale.time(reading)
+    some(:first) => "{locale.time(reading)} (before the clocks went back)"
+    some(:second) => "{locale.time(reading)} (after the clocks went back)"
+  }
 }
 
 pub view StageBadge(stage: Stage) {
