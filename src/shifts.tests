@@ -2,7 +2,8 @@ import test_tabs { css }
 import server/scenarios { kill, start, wait }
 import ./account { signed_in }
 import ./crews
-import ./helpers { hub, march, plan_nights, release, send_home, tick, wait_until }
+import ./floor
+import ./helpers { hub, march, plan_nights, release, send_home, terms, tick, wait_until }
 import ./main { play }
 import ./people { invited }
 
@@ -88,5 +89,15 @@ test "a volunteer sees their place, and everyone is told how they were let go" w
       and not anns.is_visible("I'd like to leave early")
     expect cys.is_visible("You were sent home at 11:30 PM")
       and cys.has_text(css(".next"), "at least 4h")
+  })
+}
+
+test "tonight stays on everyone's screen when a later night is in another time zone" {
+  play(() => {
+    (boss, [ann]) = hub(["ann"], days: [20]) else never
+    boss.send(Server.nights.plan([march(1)], terms(), "America/Los_Angeles", [ann.id]))
+    wait_until(2, "02:00")  // It's 18:00 on Monday at the hub.
+    expect ann.client.send(Server.shifts.ahead()).map(shift => shift.date) == [march(1), march(20)]
+    expect boss.send(Server.floor.tonight())?.night.date == march(1)
   })
 }
