@@ -1,10 +1,14 @@
+import random
 import test_tabs { css }
-import server/scenarios { TestClient, becomes_true }
+import server/scenarios { TestClient, becomes_true, wait }
 import ./account { joined, signed_in }
-import ./helpers { march, plan_nights, terms, wait_until }
+import ./helpers { clock, march, plan_nights, terms, wait_until }
 import ./main { play }
 import ./people { invited }
+import ./fairness
 import ./floor
+import ./review
+import ./shifts
 
 with scenarios
 
@@ -173,5 +177,46 @@ test "the form offers the dates that are still free, and the latest night's crew
     tab.click("Plan nights")
     expect tab.texts(css("[name=dates] label")) == ["Fri, Mar 5", "Sun, Mar 7"]
     expect tab.is_checked("ann") and not tab.is_checked("bo")
+  })
+}
+
+data Planned { date: Date, starts: Moment, ends: Moment }
+
+// None of these changes its clocks in the first week of March.
+const zones_and_offsets: List<(Text, Duration)> = [
+  ("Pacific/Pago_Pago", -11h),
+  ("America/Los_Angeles", -8h),
+  ("UTC", 0h),
+  ("Pacific/Kiritimati", 14h),
+]
+
+test "every night is shown as coming until it ends, and then as owing a sheet" (seed: u64) {
+  set_time_limit(5m)
+  play(() => {
+    (boss, (ann, ann_id)) = (signed_in("admin"), invited("ann"))
+    var rng = random.new(seed), planned = List<Planned>()
+    for date in march(3).through(march(6)) {
+      ((time_zone, offset), hour) = (zones_and_offsets[rng.below(4)], 1h * rng.below(24))
+      midnight = clock("00:00")
+      asked = Terms { starts: midnight.plus(hour), ends: midnight.plus(hour + 6h), guarantee: 240 }
+      starts = date.start_of_day() + hour - offset
+      if planned.any(other => (other.starts - starts).abs() < 6h) { continue }
+      boss.send(Server.nights.plan([date], asked, time_zone, [ann_id]))
+      planned.push(Planned { date, starts, ends: starts + 6h })
+    }
+
+    planned.sort_by(night => night.starts)
+    for moment in planned
+        .flat_map(night => [night.starts - 1m, night.ends - 1m, night.ends])
+        .sorted() {
+      wait(max(0s, moment - Clock.now()), jumps: 1)
+      coming = planned.filter(night => moment < night.ends).map(night => night.date)
+      worked = planned.filter(night => night.ends <= moment).map(night => night.date).sorted()
+      expect ann.send(Server.shifts.ahead()).map(shift => shift.date) == coming
+      expect boss.send(Server.floor.tonight())?.night.date == coming.first()
+      expect boss.send(Server.review.queue()).outstanding.map(shift => shift.date) == worked
+      expect boss.send(Server.fairness.records()).flat_map(it => it.marks.map(mark => mark.date))
+        == worked
+    }
   })
 }
