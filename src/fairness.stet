@@ -14,13 +14,11 @@ pub data Mark { key date: Date, outcome: Outcome }
 // `marks` are oldest first. `last_released` may be from before any of them.
 pub data Record { key id: Text, name: Text, marks: List<Mark>, last_released: Date? }
 
-const days_shown = 28
-
 // Those who have waited longest for a release come first.
 export query records(staff: Staff, db: State, now: Now) -> List<Record> {
-  today = nights.working_date(db, now)
+  (first, last) = nights.recent_dates(db, now)
   var by_sorter = Map<Text, List<Mark>>()
-  for date in (today.plus_days(-days_shown) else today).through(today) {
+  for date in first.through(last) {
     is_over = db.nights.get(date)?.phase(now) == :over
     for (id, shift) in access.crew(db, staff, date) {
       if is_over or shift.exit is not none {

@@ -44,7 +44,7 @@ export query night(staff: Staff, db: State, now: Now, date: Date) -> Board {
 
 // The night that's under way, or else the next one.
 export query tonight(staff: Staff, db: State, now: Now) -> Board? {
-  nights.current_or_next(db, now).map(date => board_for(db, staff, now, date))
+  nights.current_or_next(db, now).map(((date, _)) => board_for(db, staff, now, date))
 }
 
 fn board_for(db: State, staff: Staff, now: Moment, date: Date) -> Board {

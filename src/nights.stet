@@ -47,21 +47,31 @@ pub fn shown(date: Date, night: Night, now: Moment) -> ShownNight {
 
 fn latest(db: State) -> (Date, Night)? { db.nights.all().reversed().limit(1).to_list().first() }
 
-// The date that the hub is working on. After midnight that's still yesterday's, until its night
-// ends.
-pub fn working_date(db: State, now: Moment) -> Date {
-  (_, last_night) = latest(db) else return time.date(now)
-  today = wall_clock.of(last_night).to_local(now).date
-  yesterday = today.plus_days(-1) else return today
-  if db.nights.get(yesterday)?.phase(now) == :under_way { yesterday } else { today }
+// Each night has its own time zone, so "today" can't say which are over or have begun. These two
+// allow for any zone, as `overlaps.is_workable` does.
+pub fn earliest_unfinished_date(now: Moment) -> Date { time.date(now - (24h + 26h + 14h)) }
+fn latest_begun_date(now: Moment) -> Date { time.date(now + 26h) }
+
+// The night that's under way, or else the next to begin.
+pub fn current_or_next(db: State, now: Moment) -> (Date, Night)? {
+  db.nights.all()
+    .from(earliest_unfinished_date(now))
+    .to_list()
+    .filter(((_, night)) => night.phase(now) is not :over)
+    .min_by(((_, night)) => night.starts)
 }
 
-pub fn current_or_next(db: State, now: Moment) -> Date? {
-  for row in db.nights.all().from(working_date(db, now)) {
-    if row.value().phase(now) is not :over { return row.key() }
-  }
+// The date that the hub is working on, by the clocks of its nearest night. After midnight that's
+// still yesterday's, until its night ends.
+pub fn working_date(db: State, now: Moment) -> Date {
+  (date, night) = current_or_next(db, now) else latest(db) else return time.date(now)
+  if night.phase(now) is :under_way { date } else { wall_clock.of(night).to_local(now).date }
+}
 
-  none
+// The first and last dates of the last four weeks' nights. Some may not have begun.
+pub fn recent_dates(db: State, now: Moment) -> (Date, Date) {
+  today = working_date(db, now)
+  (today.plus_days(-28) else today, latest_begun_date(now))
 }
 
 // The dates from that Monday to its Sunday, or to the end of the calendar.

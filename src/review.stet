@@ -29,12 +29,10 @@ spec fn Submission.has_due_pay(self, db: State) -> Bool {
 // `outstanding` are the sheets that sorters have yet to hand in or correct. Both are oldest first.
 pub data Queue { waiting: List<Statement>, outstanding: List<Statement> }
 
-// An older sheet that's still outstanding shows on its own night, and in its own week's hours.
-const days_chased = 28
-
+// A sheet that's outstanding for over four weeks shows on its own night, and in its week's hours.
 export query queue(staff: Staff, db: State, now: Now) -> Queue {
-  (user, today) = (User.of_staff(staff), nights.working_date(db, now))
-  recent = access.shift_keys(db, staff, today.plus_days(-days_chased) else today, today)
+  (user, (first, last)) = (User.of_staff(staff), nights.recent_dates(db, now))
+  recent = access.shift_keys(db, staff, first, last)
   Queue {
     waiting: access.waiting_sheet_keys(db, staff)
       .map(key => statements.of(db, user, now, key))

@@ -23,7 +23,8 @@ pub data OwnShift {
 
 // The shifts that haven't ended, soonest first.
 export query ahead(user: User, db: State, now: Now) -> List<OwnShift> {
-  access.own_shifts(db, user, since: nights.working_date(db, now))
+  access.own_shifts(db, user, since: nights.earliest_unfinished_date(now))
+    .sorted_by(((date, _)) => nights.found(db, date).starts)
     .map(((date, shift)) => own_shift(db, user, now, date, shift))
     .filter(shift => shift.night.phase is not :over)
 }
