@@ -63,6 +63,19 @@ test "so does one whose invitation is withdrawn, and their name stays on the res
   })
 }
 
+test "so does one who is invited again as a supervisor, but not one who is invited as before" {
+  play(() => {
+    boss = signed_in("admin")
+    boss.send(Server.people.invite("cy", "cy@example.com", :sorter))
+    plan_nights(boss, [1, 2], [boss.send(Server.crews.sorters())[0].id])
+    wait_until(1, "23:00")
+    boss.send(Server.people.invite("cy", "cy@example.com", :sorter))
+    expect crew_of(boss, 2) == ["cy"]
+    boss.send(Server.people.invite("cy", "cy@example.com", :supervisor))
+    expect crew_of(boss, 1) == ["cy"] and crew_of(boss, 2) == []
+  })
+}
+
 test "a supervisor picks a week's crew, and then changes one night's" with test_tabs {
   play(() => {
     _ = (invited("ann"), invited("bo"), invited("cy"))
