@@ -5,6 +5,7 @@ import ./helpers { march, plan_nights, wait_until }
 import ./main { play }
 import ./people { invited }
 import ./floor
+import ./roles { Role }
 
 with scenarios
 
@@ -73,6 +74,34 @@ test "so does one who is invited again as a supervisor, but not one who is invit
     expect crew_of(boss, 2) == ["cy"]
     boss.send(Server.people.invite("cy", "cy@example.com", :supervisor))
     expect crew_of(boss, 1) == ["cy"] and crew_of(boss, 2) == []
+  })
+}
+
+type AccountChange = invite(Role) | set_role(Role) | disable | enable | withdraw
+
+test "whatever is done to an account, it's on a coming night only while it's a sorter's" (
+  changes: [AccountChange; 6],
+) {
+  play(() => {
+    boss = signed_in("admin")
+    plan_nights(boss, [2])
+    boss.send(Server.people.invite("cy", "cy@example.com", :sorter))
+    for change in changes {
+      id = boss.send(Server.people.list()).first_where(person => person.name == "cy")?.id
+        else "gone"
+      was_on_crew = boss.post_call(Server.crews.add(march(2), id)).status() == 200
+      _ = boss.post_call(match change {
+        :invite(role) => Server.people.invite("cy", "cy@example.com", role)
+        :set_role(role) => Server.people.set_role(id, role)
+        :disable => Server.people.set_disabled(id, true)
+        :enable => Server.people.set_disabled(id, false)
+        :withdraw => Server.people.withdraw(id)
+      })
+
+      is_sorter = boss.send(Server.people.list())
+        .any(person => person.id == id and person.role is :sorter and not person.is_disabled)
+      expect crew_of(boss, 2).size == if was_on_crew and is_sorter { 1 } else { 0 }
+    }
   })
 }
 
