@@ -220,3 +220,18 @@ test "every night is shown as coming until it ends, and then as owing a sheet" (
     }
   })
 }
+
+test "a night that nobody planned can still be added after midnight" with test_tabs {
+  play(() => {
+    boss = signed_in("admin")
+    wait_until(3, "00:30")
+    tab = boss.open_tab("/schedule")
+    tab.click("Plan nights")
+
+    // It couldn't be canceled afterward, so it's only planned if it's asked for.
+    expect not tab.is_checked("Tue, Mar 2") and tab.is_checked("Wed, Mar 3")
+    tab.click("Tue, Mar 2")
+    tab.click("Add to the schedule")
+    expect boss.send(Server.floor.night(march(2))).night.phase is :under_way
+  })
+}
