@@ -235,3 +235,20 @@ test "a night that nobody planned can still be added after midnight" with test_t
     expect boss.send(Server.floor.night(march(2))).night.phase is :under_way
   })
 }
+
+test "the form offers any date that the server would plan" (seed: u64) with test_tabs {
+  play(() => {
+    var rng = random.new(seed)
+    wait_until(4, "00:00")
+    wait(1h * rng.below(24), jumps: 1)
+    boss = signed_in("admin")
+    tab = boss.open_tab("/schedule")
+    tab.click("Plan nights")
+    offered = tab.texts(css("[name=dates] label"))
+    time_zone = ["Etc/GMT+12", "America/Chicago", "UTC", "Pacific/Kiritimati"][rng.below(4)]
+    for date in march(1).through(march(7)) {
+      is_planned = refusal(boss, date, terms("23:59", "13:59"), time_zone) == ""
+      expect offered.has(name(date)) or not is_planned
+    }
+  })
+}
