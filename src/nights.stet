@@ -19,7 +19,8 @@ pub data Terms { starts: TimeOfDay, ends: TimeOfDay, guarantee: Guarantee }
 // `length` is in minutes, and allows for a change of the clocks.
 pub data ShownNight { key date: Date, terms: Terms, length: Worked, zone: Text, phase: Phase }
 
-pub data Day { key date: Date, night: ShownNight?, crew_size: Int, is_past: Bool }
+// A date that's past may still be planned, since its night would run into the next day.
+pub data Day { key date: Date, night: ShownNight?, crew_size: Int, is_past: Bool, may_plan: Bool }
 
 // The last night that's planned, which a new one starts out like.
 pub data Pattern { terms: Terms, zone: Text, crew_ids: List<Text> }
@@ -94,6 +95,8 @@ export query schedule(staff: Staff, db: State, now: Now, week: Date?) -> Schedul
       night: db.nights.get(date).map(night => shown(date, night, now)),
       crew_size: access.crew(db, staff, date).size,
       is_past: date < today,
+      // Its zone hasn't been chosen yet, and the last one's date ends 12 hours after UTC's.
+      may_plan: not db.nights.has(date) and now < date.start_of_day() + 24h + 12h + 14h,
     }),
     pattern: latest(db).map(((date, night)) => Pattern {
       terms: shown(date, night, now).terms,

@@ -175,7 +175,7 @@ test "the form offers the dates that are still free, and the latest night's crew
     wait_until(5, "12:00")
     tab = boss.open_tab("/schedule")
     tab.click("Plan nights")
-    expect tab.texts(css("[name=dates] label")) == ["Fri, Mar 5", "Sun, Mar 7"]
+    expect tab.texts(css("[name=dates] label")) == ["Thu, Mar 4", "Fri, Mar 5", "Sun, Mar 7"]
     expect tab.is_checked("ann") and not tab.is_checked("bo")
   })
 }

@@ -1,14 +1,13 @@
 // The form that plans some of a week's nights. It starts out like the latest night.
 import locale
-import time { Date }
 import widgets/combobox { Option }
 import widgets/dialog
 import ../../src/crews { Sorter }
-import ../../src/nights { Pattern }
+import ../../src/nights { Day, Pattern }
 import ./layout { Field }
 import ./night_parts { GuaranteeOptions, short_date }
 
-pub view PlanDialog(dates: [Date], pattern: Pattern?, sorters: [Sorter], on.close) {
+pub view PlanDialog(days: [Day], pattern: Pattern?, sorters: [Sorter], on.close) {
   <dialog.Dialog aria-label="Plan nights" class="roomy" on.close={on.close()}>
     // allow(unchecked-edit): the latest night only suggests the terms, and nothing is replaced.
     <form
@@ -20,10 +19,11 @@ pub view PlanDialog(dates: [Date], pattern: Pattern?, sorters: [Sorter], on.clos
       <h2>"Plan nights"</h2>
       <fieldset name="dates" class="choices">
         <legend>"Nights"</legend>
-        for date in dates key date {
+        for day in days {
+          is_usual = day.date.weekday() <= 5 and not day.is_past
           <label>
-            <input type="checkbox" name="dates" value={date} checked={date.weekday() <= 5}/>
-            {short_date(date)}
+            <input type="checkbox" name="dates" value={day.date} checked={is_usual}/>
+            {short_date(day.date)}
           </label>
         }
       </fieldset>

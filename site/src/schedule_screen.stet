@@ -10,15 +10,14 @@ import ./plan_dialog { PlanDialog }
 view ScheduleScreen(week: Date? = none) at "/schedule" in Shell {
   live schedule = await Server.nights.schedule(week)
   live sorters = await Server.crews.sorters()
-  live free_dates =
-    @schedule.days.filter(day => day.night is none and not day.is_past).map(day => day.date)
+  live free_days = @schedule.days.filter(day => day.may_plan)
   var is_planning = false
 
   <title>"Schedule"</title>
   <header>
     <hgroup><h1>"Schedule"</h1><p>{week_text(@schedule.monday)}</p></hgroup>
     <WeekLinks section="schedule" monday={@schedule.monday}/>
-    if not @free_dates.is_empty() {
+    if not @free_days.is_empty() {
       <button class="primary" on.click={@is_planning = true}>
         <Icon name={icons.plus}/>"Plan nights"
       </button>
@@ -29,7 +28,7 @@ view ScheduleScreen(week: Date? = none) at "/schedule" in Shell {
   </ul>
   if @is_planning {
     <PlanDialog
-      dates={@free_dates}
+      days={@free_days}
       pattern={@schedule.pattern}
       sorters={@sorters}
       on.close={@is_planning = false}
