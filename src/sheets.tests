@@ -265,3 +265,20 @@ test "when the clocks go back, a sorter says which 01:30 they left at" with test
       == ["10:00 PM – 1:30 AM ({side.lower_ascii()} the clocks went back)"]
   })
 }
+
+// Ann has handed in Monday's sheet, until 07:00. Tuesday's night began at 06:00.
+fn with_a_morning_shift() -> TestSorter {
+  (boss, [ann]) = hub(["ann"]) else never
+  boss.send(Server.nights.plan([march(2)], terms("06:00", "12:00"), "UTC", [ann.id]))
+  wait_until(2, "13:00")
+  hand_in(ann, "22:00", "07:00")
+  ann
+}
+
+test "a preview doesn't promise pay for minutes that are on another sheet" {
+  play(() => {
+    entry = Entry { starts: clock("06:00"), ends: clock("12:00") }
+    expect with_a_morning_shift().client.send(Server.sheets.preview(march(2), entry))
+      == Preview { problem: "Those times overlap another of your sheets." }
+  })
+}
