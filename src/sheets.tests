@@ -1,3 +1,4 @@
+import random
 import tasks
 import test_tabs { css }
 import server/scenarios { kill, start, wait }
@@ -280,5 +281,26 @@ test "a preview doesn't promise pay for minutes that are on another sheet" {
     entry = Entry { starts: clock("06:00"), ends: clock("12:00") }
     expect with_a_morning_shift().client.send(Server.sheets.preview(march(2), entry))
       == Preview { problem: "Those times overlap another of your sheets." }
+  })
+}
+
+test "a preview is just what handing in those times would give" (seed: u64) {
+  play(() => {
+    ann = with_a_morning_shift()
+    var rng = random.new(seed)
+    for _ in 0..8 {
+      starts = clock("00:00").plus(30m * rng.below(28))
+      ends = starts.plus(30m * rng.below(16))
+      entry = Entry { starts, ends, chose_to_leave: rng.below(2) == 0 }
+      promised = ann.client.send(Server.sheets.preview(march(2), entry))
+      on_the_form = ann.client.send(Server.sheets.mine(march(2))).entry else never
+      _ = ann.client.send(Server.sheets.hand_in(march(2), Edit.of(on_the_form, entry))) catch e {
+        expect promised == Preview { problem: e.message }
+        continue
+      }
+
+      saved = ann.client.send(Server.sheets.mine(march(2))).statement.sheet
+      expect promised == Preview { sheet: saved }
+    }
   })
 }
