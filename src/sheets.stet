@@ -28,7 +28,7 @@ export query unsettled(user: User, db: State, now: Now) -> List<Statement> {
 
 export query preview(user: User, db: State, now: Now, date: Date, entry: Entry?) -> Preview {
   (night, shift) = (nights.found(db, date), access.own_shift(db, user, date))
-  times = entries.to_times(entry else return Preview {}, date, night, shift, now) catch e {
+  times = checked_times(db, user, now, date, entry else return Preview {}) catch e {
     return Preview { problem: e.message }
   }
 
@@ -75,12 +75,10 @@ export mutation hand_in(
   if refusal(db, user, now, date) is some(reason) { fail calls.invalid(reason) }
   check_history_has_room(db, user, date)
 
-  (night, shift) = (nights.found(db, date), access.own_shift(db, user, date))
-  times = entries.to_times(entry.over(current_entry(db, user, date)), date, night, shift, now)
-  check_no_overlap(db, user, date, times)
+  times = checked_times(db, user, now, date, entry.over(current_entry(db, user, date)))
   db.sheets.put((date, user.id), Private(user.id, Sheet { times, status: :handed_in }))
   proof overlaps.a_clear_sheet_is_apart(old db, db, (date, user.id), times)
-  entries.of(night, times)
+  entries.of(nights.found(db, date), times)
 }
 
 // There's always room for a first sheet, or for the answer to a return, so everyone can be paid.
@@ -91,15 +89,27 @@ fn check_history_has_room(db: State, user: User, date: Date) {
   }
 }
 
-fn check_no_overlap(db: State, user: User, date: Date, times: Times) {
-  claim succeeds == overlaps.is_clear(db, (date, user.id), times)
+fn checked_times(db: State, user: User, now: Moment, date: Date, entry: Entry) -> Times {
+  (night, shift) = (nights.found(db, date), access.own_shift(db, user, date))
+  times = entries.to_times(entry, date, night, shift, now)
+  if overlaps_another(db, user, date, times) {
+    fail calls.invalid("Those times overlap another of your sheets.")
+  }
+
+  times
+}
+
+fn overlaps_another(db: State, user: User, date: Date, times: Times) -> Bool {
+  claim result != overlaps.is_clear(db, (date, user.id), times)
 
   for other_date in overlaps.dates_around(date) {
     other = access.sheet(db, user, (other_date, user.id))?.times else continue
     if other_date != date and other.starts < times.ends and times.starts < other.ends {
-      fail calls.invalid("Those times overlap another of your sheets.")
+      return true
     }
   }
+
+  false
 }
 
 // For a sheet that was handed in by mistake, as for a night that wasn't worked or hasn't finished.
