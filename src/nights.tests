@@ -252,3 +252,11 @@ test "the form offers any date that the server would plan" (seed: u64) with test
     }
   })
 }
+
+test "the date that Samoa skipped is refused like any other in the past" {
+  play(() => {
+    skipped = Date { year: 2011, month: 12, day: 30 }
+    expect refusal(signed_in("admin"), skipped, terms(), "Pacific/Apia")
+      == "Fri, Dec 30 would be over already."
+  })
+}
