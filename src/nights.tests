@@ -260,3 +260,28 @@ test "the date that Samoa skipped is refused like any other in the past" {
       == "Fri, Dec 30 would be over already."
   })
 }
+
+test "around any leap of a zone's clocks, a night is refused or starts and ends as was asked" {
+  for time_zone in tzdata.names() {
+    clocks = tzdata.load(time_zone) else never
+    var since = Moment.epoch()
+    while clocks.next_change(since) is some(change) and change < march(1).start_of_day() {
+      leap = clocks.offset_at(change).seconds - clocks.offset_at(since).seconds
+      since = change
+      if leap.abs() <= 3600 { continue }
+      for date in time.date(change - 48h).through(time.date(change + 48h)) {
+        night = checked_night(
+          State(),
+          change - 120h,
+          date,
+          terms("20:00", "08:00"),
+          time_zone,
+        ) catch _ {
+          continue
+        }
+
+        expect shown(date, night, change).terms == terms("20:00", "08:00")
+      }
+    }
+  }
+}
