@@ -189,7 +189,8 @@ fn checked_night(db: State, now: Moment, date: Date, terms: Terms, time_zone: St
 
   starts = wall_clock.moments_on(clocks, date, terms.starts)[0]
   if (starts - date.at(terms.starts)).abs() > 26h { panic("no time zone is that far from UTC") }
-  ends = wall_clock.moments_around(clocks, date, terms.ends).first_where(moment => moment > starts)
+  ends = wall_clock.moments_around(clocks, clocks.to_local(starts).date, terms.ends)
+      .first_where(moment => moment > starts)
     else panic("the next day has a later one")
   if ends <= now { fail calls.invalid("{name(date)} would be over already.") }
 
