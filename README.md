@@ -38,6 +38,11 @@ These are proved for every mutation, including one that's added later, and check
 
 The last of those is proved of a hub that began empty. If an earlier release saved the data, its nights are checked at the first start, but its sheets only when they next change.
 
+### What a call does
+
+- If a sorter is told that their tick or their withdrawal was saved, it was.
+- Letting a group go records each of them as the supervisor chose, so nobody who is sent home is recorded as released. It changes nobody else's shift.
+
 ### What people are shown
 
 These are proved of what the server sends, and of the functions in share/ that the screens call. How the screens call those and draw their answers is only tested.

@@ -25,13 +25,22 @@ pub fn shown(night: Night, exit: Exit) -> ShownExit {
 
 // A refusal undoes the whole change, so the group goes together or not at all.
 export mutation let_go(_: Staff, edit db: State, edit tx: Tx, date: Date, picks: List<Pick>) {
+  // Just those who were chosen go, and nobody who is sent home is recorded as released.
+  claim if succeeds {
+    every pick in picks { pick.is_recorded(db, date) }
+  }
+
+  claim if succeeds { only_picks_differ(old db, db, date, picks) }
+
   match nights.found(db, date).phase(tx.now) {
     :upcoming => fail calls.invalid("That night hasn't begun.")
     :over => fail calls.invalid("That night is over.")
     :under_way => {}
   }
 
-  for pick in picks {
+  for done, pick in picks {
+    invariant every earlier in picks[..done] { earlier.is_recorded(db, date) }
+    invariant only_picks_differ(old db, db, date, picks)
     invariant every key: ShiftKey {
       db.shift_at(key) == (old db).shift_at(key)
         or (key.0 == date and has_just_left(old db, db, tx, key))
@@ -40,6 +49,18 @@ export mutation let_go(_: Staff, edit db: State, edit tx: Tx, date: Date, picks:
     shift = still_at_work(db, tx, date, pick.sorter_id)
     kind = exit_for(pick, shift, account.name_of(db, pick.sorter_id))
     db.put_shift((date, pick.sorter_id), Shift { ..shift, exit: Exit { kind, at: tx.now } })
+  }
+}
+
+spec fn Pick.is_recorded(self, db: State, date: Date) -> Bool {
+  db.shift_at((date, @sorter_id))?.exit is some(exit)
+    and (@way, exit.kind) is (:release, :released) | (:send_home, :sent_home)
+}
+
+spec fn only_picks_differ(before: State, after: State, date: Date, picks: [Pick]) -> Bool {
+  every key: ShiftKey {
+    after.shift_at(key) == before.shift_at(key)
+      or (key.0 == date and picks.any(pick => pick.sorter_id == key.1))
   }
 }
 

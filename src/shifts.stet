@@ -64,6 +64,9 @@ export mutation set_volunteer(
   date: Date,
   is_volunteer: Bool,
 ) {
+  // Someone who is told that they've withdrawn really has, and so can't be released.
+  claim if succeeds { db.shift_at((date, user.id))?.is_volunteer() == is_volunteer }
+
   shift = access.own_shift(db, user, date)
   if is_volunteer == shift.is_volunteer() { return }
   if tick_refusal(db, user, now, date) is some(reason) { fail calls.invalid(reason) }
