@@ -13,6 +13,28 @@ The brief is silent on these. Each says what the app does until the owner decide
 4. **Are breaks paid?** Yes. Minutes worked run from the start time to the finish time.
 5. **Can an accepted sheet be corrected?** No, since payroll may have used it.
 
+These let someone be harmed today, so they need the owner's answer before a release.
+
+6. **Can a sending home become something that pays less?** Yes. Within 10 minutes a supervisor can
+   undo it, and then release that person if they'd ticked, or mark them absent. They may have gone
+   by then, having been told that the guarantee is theirs. The alternative is that it can't be undone.
+7. **Can a sorter dispute an absence?** Not in the app. Anyone with no exit or sheet can be marked
+   absent, even after working all night, and then can't hand in. The alternative is to take their
+   sheet, and have a supervisor decide on it.
+8. **Should a returned sheet still fix how the shift ended?** It does, until its sorter takes it back.
+   So a no-show with a false sheet can't be marked absent, and someone at work who hands in early
+   can't be sent home. If they hand the same times in again, those can be accepted with the rest,
+   unread. The alternative is that a supervisor can void a returned sheet.
+9. **How is someone paid who is disabled before they hand in?** They aren't, unless they're enabled
+   again, and nothing warns of that. The alternative is to refuse while they have unsettled shifts.
+10. **How late can a night change?** Up to its start, with no notice to its crew. Its guarantee can go
+    to nothing, it can be canceled on those who came early, and its start can move into the past,
+    which fixes it at once. Taking someone off its crew and adding them again clears their tick. The
+    alternative is a cutoff some hours before.
+11. **Which payroll file has a sheet that's accepted late?** That of the week in which it was worked,
+    even if that's been downloaded. So it's missed unless payroll fetches that week again, and pays
+    just the difference. The alternative is to go by the week in which it was accepted.
+
 ## Rules that must always hold
 
 ### Who may see and do what
@@ -44,7 +66,7 @@ The brief is silent on these. Each says what the app does until the owner decide
 - Only I can enter my times, or hand them in.
 - Only a supervisor accepts or returns my sheet, and never their own. They decide on the sheet as
   they saw it. Once it's returned, it isn't accepted until I've handed it in again.
-- While my sheet is handed in, nobody changes how that shift ended.
+- While I have a sheet, even a returned one, nobody changes how that shift ended.
 - An accepted sheet never changes.
 - I'm not paid twice for the same minute.
 - A shift's history is never rewritten.

@@ -33,10 +33,10 @@ These are proved for every mutation, including one that's added later, and check
 - A sheet is accepted for the minutes worked if its sorter was released, or says that they chose to leave and wasn't sent home. Otherwise it's for the greater of those minutes and the guarantee. Someone who is marked absent has no sheet, and so no pay.
 - Only its sorter enters a sheet's times or hands it in, and it can't finish in the future. Only a supervisor other than them accepts or returns it, and only while it's handed in, so a returned sheet waits for its sorter. While there's a sheet, the record of how that shift ended can't change. Once it's accepted, the sheet can't either.
 - Only a supervisor plans a night or picks its crew. Once it has begun, its hours and its guarantee are fixed, and nobody comes off its crew.
-- An entry in a shift's history is never changed or removed. That each change adds the right entry is only tested. Once it has 100 entries, its sorter can't tick again or change a sheet that's waiting, so they can't fill the server with it.
+- An entry in a shift's history is never changed or removed. That each change adds the right entry is only tested. Once it has 100 entries, its sorter can't tick again or change a sheet that's waiting, so they can't fill the server with it. That they can still withdraw and hand in is only tested.
 - No two nights overlap, and no two of a sorter's sheets, however far apart their dates are. A night lasts up to 14 hours, and at least its guarantee. A sheet starts during its night or up to 4 hours before, and lasts up to 16 hours.
 
-The last of those is proved of a hub that began empty. If an earlier release saved the data, its nights are checked at the first start, but its sheets only when they next change.
+The last of those is proved of a hub that began empty. If an earlier release saved the data, its nights are checked at the first start, but its sheets only when they next change. Two old nights that overlap stop that start, so cancel one beforehand. Of two old sheets that overlap, neither can be accepted or returned until its sorter corrects one, and any that were accepted stay paid.
 
 ### What a call does
 
@@ -71,7 +71,9 @@ A change that broke one of these would be refused, but it isn't proved that none
 ## What's only tested
 
 - That what should be allowed does succeed. src/routes.tests runs three nights of random calls against a plain model, and compares each refusal, line, place, total and payroll file.
-- Turning clock times into the right moments, across midnight and a change of the clocks.
+- Turning clock times into the right moments, across midnight and a change of the clocks. Pay is proved from those moments.
+- Which night is tonight, and which shifts are listed as coming or as owing a sheet.
+- That a preview agrees with handing in.
 - Invitations, roles, and who can be put on a crew.
 - The screens, old screens, races, lost replies, crashes and restarts.
 
