@@ -210,7 +210,14 @@ fn set_up_users(name: Str) -> Customer {
 fn use_each_route(sorter: TestClient, name: Str) {
   sorter.send(Server.shifts.set_volunteer(march(2), true))
   on_the_form = sorter.send(Server.sheets.mine(march(1))).entry else never
-  entry = Entry { starts: clock("06:00"), ends: clock("08:00"), note: "from {name}" }
+  entry = Entry {
+    starts: clock("06:00"),
+    starts_pass: :first,
+    ends: clock("08:00"),
+    ends_pass: :first,
+    note: "from {name}",
+  }
+
   sheet = sorter.send(Server.sheets.preview(march(1), entry)).sheet else never
   handing_in = Server.sheets.hand_in(march(1), Edit.of(on_the_form, entry))
   _ = sorter.send(handing_in)
