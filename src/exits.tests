@@ -1,9 +1,10 @@
 import tasks
 import server/scenarios { TestClient, wait }
 import ./account { signed_in }
-import ./helpers { hub, march, release, send_home, tick, wait_until }
+import ./helpers { hand_in, hub, march, release, send_home, tick, wait_until, waiting }
 import ./main { play }
 import ./people { invited }
+import ./floor
 import ./shifts
 
 with scenarios
@@ -155,5 +156,56 @@ test "an old screen doesn't undo a newer exit" {
     boss.send(old_undo)
     boss.send(Server.exits.let_go(march(1), [send_home(ann)]))
     expect boss.send(old_undo) fails e and e.code == "changed_elsewhere"
+  })
+}
+
+test "a volunteer who was sent home can't be released on that tick once it's undone" {
+  play(() => {
+    (boss, [ana]) = hub(["ana"]) else never
+    tick([ana])
+    wait_until(1, "23:00")
+    boss.send(Server.exits.let_go(march(1), [Pick { ..release(ana), way: :send_home }]))
+    wait_until(1, "23:05")
+    boss.send(undo_for(ana.client, ana.id))
+
+    // The second is from a screen that still shows her tick.
+    for was_volunteer in [false, true] {
+      expect boss.send(Server.exits.let_go(march(1), [
+        Pick { ..release(ana), was_volunteer },
+      ])) fails e
+        and e.message
+          == "ana hasn't ticked since being sent home, and can't be released. Nobody was let go."
+    }
+
+    line = boss.send(Server.floor.night(march(1))).at_work
+    expect line.map(row => (row.sorter.name, row.sorter.is_volunteer())) == [("ana", false)]
+    hand_in(ana, "22:00", "23:00", chose_to_leave: false)
+    expect waiting(boss).map(it => it.sheet.pay.paid()) == [240]
+  })
+}
+
+test "they can be released on a new tick, and undoing a release leaves the tick as it was" {
+  play(() => {
+    (boss, [ana, ben]) = hub(["ana", "ben"]) else never
+    tick([ana, ben])
+    bens_tick = boss.send(Server.floor.night(march(1))).at_work[1].sorter.volunteered_at
+    wait_until(1, "23:00")
+    boss.send(Server.exits.let_go(march(1), [
+      Pick { ..release(ana), way: :send_home },
+      release(ben),
+    ]))
+    wait_until(1, "23:05")
+    for sorter in [ana, ben] { boss.send(undo_for(sorter.client, sorter.id)) }
+    wait_until(1, "23:06")
+    tick([ana])
+
+    line = boss.send(Server.floor.night(march(1))).at_work.map(row => row.sorter)
+    expect line.map(sorter => sorter.name) == ["ben", "ana"]
+    expect bens_tick is not none and line[0].volunteered_at == bens_tick
+
+    wait_until(1, "23:30")
+    boss.send(Server.exits.let_go(march(1), [release(ana)]))
+    hand_in(ana, "22:00", "23:30")
+    expect waiting(boss).map(it => it.sheet.pay.paid()) == [90]
   })
 }
