@@ -75,7 +75,10 @@ fn ModelShift.apply(edit self, step: Step, now: Moment) {
     :release => @left = (:released, now)
     :send_home => @left = (:sent_home, now)
     :mark_absent => @left = (:absent, now)
-    :undo => @left = none
+    :undo => {
+      if @left?.0 == :sent_home { @ticked = none }
+      @left = none
+    }
     :hand_in => {
       @paper = :handed_in
       @worked = step.minutes

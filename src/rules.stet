@@ -58,6 +58,14 @@ pub fn only_volunteers_are_released(before: State, after: State) -> Bool {
   })
 }
 
+// A release takes a tick, and a tick has its true time, so any release after this rests on a new
+// one.
+pub fn sending_home_ends_a_tick(before: State, after: State) -> Bool {
+  after.all_shifts().all_changes(before.all_shifts(), (_, old_shift, new_shift) => {
+    old_shift?.exit?.kind != :sent_home or new_shift?.volunteered_at is none
+  })
+}
+
 pub fn exits_are_by_supervisors(before: State, after: State, tx: Tx) -> Bool {
   after.all_shifts().all_changes(before.all_shifts(), (key, old_shift, new_shift) => {
     shift = new_shift else return true

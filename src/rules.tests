@@ -138,8 +138,10 @@ test "only a supervisor lets someone go, once their night has begun" {
 test "an early finish stands, unless it's undone within 10 minutes" {
   rule = "an early finish stands, unless it's undone within 10 minutes"
   sent_home = after_exit(volunteer(), :sent_home)
-  expect broken_by_shift(sent_home, volunteer(), "sue", "17:10") == ""
-  expect broken_by_shift(sent_home, volunteer(), "sue", "17:11") == rule
+  released = after_exit(volunteer(), :released)
+  (gone, back) = each((released, volunteer()), (after_exit(Shift {}, :sent_home), Shift {}))
+  expect broken_by_shift(gone, back, "sue", "17:10") == ""
+  expect broken_by_shift(gone, back, "sue", "17:11") == rule
   expect broken_by_shift(
     sent_home,
     after_exit(volunteer(), each(:released, :absent)),
@@ -172,6 +174,13 @@ test "nobody ticks, withdraws or is let go once they've left, or their night is 
   expect broken_by_shift(volunteer(), Shift {}, "ann", "21:59") == ""
   expect broken_by_shift(volunteer(), Shift {}, "ann", "22:00") == rule
   expect broken_by_shift(Shift {}, Shift { volunteered_at: at("22:00") }, "ann", "22:00") == rule
+}
+
+test "someone who was sent home comes back without their tick" {
+  expect broken_by_shift(after_exit(volunteer(), :sent_home), volunteer(), "sue", "17:05")
+    == "someone who was sent home comes back without their tick"
+  gone = after_exit(volunteer(), each(:released, :absent))
+  expect broken_by_shift(gone, volunteer(), "sue", "17:05") == ""
 }
 
 // Ann's sheet, from 16:00.

@@ -210,6 +210,12 @@ pub State is saved_state.Stored {
     )
     proved require closed_shifts
 
+    old_ticks = tx.keeps_rule(
+      "someone who was sent home comes back without their tick",
+      rules.sending_home_ends_a_tick(before, after),
+    )
+    proved require old_ticks
+
     times = tx.keeps_rule(
       "only its sorter enters a sheet's times",
       rules.times_are_own(before, after, tx),
