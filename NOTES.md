@@ -15,9 +15,6 @@ The brief is silent on these. Each says what the app does until the owner decide
 
 These let someone be harmed today, so they need the owner's answer before a release.
 
-6. **Can a sending home become something that pays less?** Yes. Within 10 minutes a supervisor can
-   undo it, and then release that person if they'd ticked, or mark them absent. They may have gone
-   by then, having been told that the guarantee is theirs. The alternative is that it can't be undone.
 7. **Can a sorter dispute an absence?** Not in the app. Anyone with no exit or sheet can be marked
    absent, even after working all night, and then can't hand in. The alternative is to take their
    sheet, and have a supervisor decide on it.
@@ -46,7 +43,9 @@ These let someone be harmed today, so they need the owner's answer before a rele
 - Anyone else sees only the sign-in form. Nobody joins without an invitation.
 
 ### Volunteering and leaving
-- Only I can mark myself as a volunteer, or take that back.
+- Only I can mark myself as a volunteer, or take that back. Someone else clears my tick only by
+  taking me off the crew, or by undoing my sending home, which always clears it.
+- I'm never released on a tick that I made before I was sent home from that shift.
 - I'm only released while I'm a volunteer. If I've withdrawn, a release from an old screen fails.
 - Only a supervisor releases me, sends me home or marks me absent, and only once the night has
   begun. Nobody does that for their own shift.
@@ -82,6 +81,8 @@ These let someone be harmed today, so they need the owner's answer before a rele
   disabled or promoted, or whose invitation is withdrawn, comes off the nights that haven't begun.
 - A sorter can tick or untick until they've left or the night has ended. Ticking again counts as a
   new tick.
+- When an undo clears a tick, the history says so and why, and so does the sorter's screen until
+  they tick again. Undoing a release or an absence leaves the tick as it was.
 - If there are too few volunteers, the app suggests sending home whoever was last sent home longest
   ago. Any tie that's left goes by name. Only a release uses up a volunteer's turn.
 - People are let go only while the night is under way. The supervisor may choose other people than

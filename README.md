@@ -26,8 +26,8 @@ The proofs trust Stet's store, its sign-in and the server's clock. Each says wha
 
 These are proved for every mutation, including one that's added later, and checked again as each change is saved.
 
-- Only a sorter can mark themselves as a volunteer, or withdraw, and only until they've left or the night is over. A tick also goes if its sorter is taken off the crew.
-- Only someone who is a volunteer at that moment is released.
+- Only a sorter can mark themselves as a volunteer, or withdraw, and only until they've left or the night is over. Someone else can clear a tick only by taking its sorter off the crew, or by undoing their sending home.
+- Only someone who is a volunteer at that moment is released. Undoing a sending home always clears the tick, so nobody is released on one that they made before they were sent home.
 - Only a supervisor releases someone, sends them home or marks them absent, never before the night begins, and never on their own shift. Nobody is released or sent home once it's over. A release or a sending home can only be undone, and only within 10 minutes.
 - A tick or an exit has the time at which it was made, so nobody can backdate one to move up the line or to stretch those 10 minutes.
 - A sheet is accepted for the minutes worked if its sorter was released, or says that they chose to leave and wasn't sent home. Otherwise it's for the greater of those minutes and the guarantee. Someone who is marked absent has no sheet, and so no pay.

@@ -1,10 +1,11 @@
 // Releasing volunteers, sending people home and marking absences, and undoing those.
 import calls { Seen }
 import time { Date, TimeOfDay }
-import server/backend { Staff, Tx }
+import server/backend { Staff, Tx, User }
 import ../share/line { Way }
 import ./access
 import ./account
+import ./history
 import ./nights
 import ./state { Exit, ExitKind, Night, Shift, ShiftKey, State }
 import ./wall_clock
@@ -24,7 +25,7 @@ pub fn shown(night: Night, exit: Exit) -> ShownExit {
 }
 
 // A refusal undoes the whole change, so the group goes together or not at all.
-export mutation let_go(_: Staff, edit db: State, edit tx: Tx, date: Date, picks: List<Pick>) {
+export mutation let_go(staff: Staff, edit db: State, edit tx: Tx, date: Date, picks: List<Pick>) {
   // Just those who were chosen go, and nobody who is sent home is recorded as released.
   claim if succeeds {
     every pick in picks { pick.is_recorded(db, date) }
@@ -47,6 +48,10 @@ export mutation let_go(_: Staff, edit db: State, edit tx: Tx, date: Date, picks:
     }
 
     shift = still_at_work(db, tx, date, pick.sorter_id)
+    if pick.way is :release {
+      check_ticked_since_sent_home(db, staff, (date, pick.sorter_id))
+    }
+
     kind = exit_for(pick, shift, account.name_of(db, pick.sorter_id))
     db.put_shift((date, pick.sorter_id), Shift { ..shift, exit: Exit { kind, at: tx.now } })
   }
@@ -74,6 +79,16 @@ spec fn has_just_left(before: State, after: State, tx: Tx, key: ShiftKey) -> Boo
     and (exit.kind is :sent_home or was.is_volunteer())
     and key.1 != tx.user_id
     and not before.sheets.has(key)
+}
+
+// This goes by the history, since data from an earlier version may have a tick that an undo left.
+fn check_ticked_since_sent_home(db: State, staff: Staff, key: ShiftKey) {
+  if history.is_sent_home_since_tick(access.history(db, User.of_staff(staff), key)) {
+    name = account.name_of(db, key.1)
+    fail calls.invalid(
+      "{name} hasn't ticked since being sent home, and can't be released. Nobody was let go."
+    )
+  }
 }
 
 // The supervisor's screen may be out of date, so this goes by the sorter's tick as it is now.
@@ -141,7 +156,9 @@ export mutation undo(
     fail calls.invalid("That was more than 10 minutes ago, so it stands.")
   }
 
-  db.put_shift((date, sorter_id), Shift { ..shift, exit: none })
+  // They may have gone already, having been told that the guarantee is theirs.
+  volunteered_at = if exit.kind is :sent_home { none } else { shift.volunteered_at }
+  db.put_shift((date, sorter_id), Shift { ..shift, volunteered_at, exit: none })
 }
 
 // Someone who has gone home has done so on the terms that they were given. But someone who was

@@ -1,10 +1,12 @@
 import tasks
+import test_tabs { css }
 import server/scenarios { TestClient, wait }
 import ./account { signed_in }
 import ./helpers { hand_in, hub, march, release, send_home, tick, wait_until, waiting }
 import ./main { play }
 import ./people { invited }
 import ./floor
+import ./history
 import ./shifts
 
 with scenarios
@@ -207,5 +209,40 @@ test "they can be released on a new tick, and undoing a release leaves the tick 
     boss.send(Server.exits.let_go(march(1), [release(ana)]))
     hand_in(ana, "22:00", "23:30")
     expect waiting(boss).map(it => it.sheet.pay.paid()) == [90]
+  })
+}
+
+test "their screen and the history say why the tick went, and they can be marked absent"
+    with test_tabs {
+  play(() => {
+    (boss, [ana, ben]) = hub(["ana", "ben"]) else never
+    tick([ana])
+    wait_until(1, "23:00")
+    boss.send(Server.exits.let_go(march(1), [
+      Pick { ..release(ana), way: :send_home },
+      send_home(ben),
+    ]))
+    for sorter in [ana, ben] { boss.send(undo_for(sorter.client, sorter.id)) }
+
+    // Ben had no tick to clear.
+    expect not ben.client.open_tab("/").is_visible("Your tick was cleared")
+    expect [ana, ben].map(
+      it => it.client.send(Server.history.of_shift(march(1), none)).last()?.text
+    )
+      == [
+        some("Undone by Admin. The tick was cleared, as it was made before being sent home"),
+        some("Undone by Admin"),
+      ]
+
+    phone = ana.client.open_tab("/")
+    expect phone.is_visible("Your tick was cleared")
+      and phone.has_text(css(".next"), "You were sent home, and then that was undone.")
+      and not phone.is_checked("I'd like to leave early")
+    boss.send(Server.exits.mark_absent(march(1), ana.id))
+    boss.send(undo_for(ana.client, ana.id))
+    for _ in 0..2 {
+      phone.click("I'd like to leave early")
+      expect not phone.is_visible("Your tick was cleared")
+    }
   })
 }

@@ -48,7 +48,14 @@ fn change_of_shift(old_shift: Shift?, new_shift: Shift?) -> Happening {
   was = old_shift else return :put_on_crew
   shift = new_shift else return :taken_off_crew
   if shift.exit is some(exit) { return :left(exit.kind) }
-  if was.exit is not none { return :exit_undone }
+  if was.exit is not none {
+    return if was.is_volunteer() and not shift.is_volunteer() {
+      :tick_cleared
+    } else {
+      :exit_undone
+    }
+  }
+
   if shift.is_volunteer() { :volunteered } else { :withdrew }
 }
 
@@ -59,6 +66,19 @@ fn change_of_sheet(new_sheet: Sheet?) -> Happening {
     :returned(reason) => :returned(reason)
     :accepted(_) => :accepted
   }
+}
+
+// ## What a shift's events say
+// Each of these takes them oldest first.
+
+pub fn is_sent_home_since_tick(events: [Event]) -> Bool {
+  events.last_where(event => event.what is :volunteered | :left(:sent_home))?.what
+    == :left(:sent_home)
+}
+
+// An undo cleared their tick, and they haven't ticked since.
+pub fn is_tick_cleared(events: [Event]) -> Bool {
+  events.last_where(event => event.what is :volunteered | :tick_cleared)?.what == :tick_cleared
 }
 
 // ## Reading
@@ -99,6 +119,7 @@ fn describe(what: Happening, name: Str) -> Text {
     :left(:sent_home) => "Sent home by {name}"
     :left(:absent) => "Marked absent by {name}"
     :exit_undone => "Undone by {name}"
+    :tick_cleared => "Undone by {name}. The tick was cleared, as it was made before being sent home"
     :handed_in(times) => if times.chose_to_leave {
       "{name} chose to leave, and handed in"
     } else {

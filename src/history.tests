@@ -8,6 +8,7 @@ import ./review
 import ./shifts
 import ./crews
 import ./sheets
+import ./state { ExitKind }
 
 with scenarios
 
@@ -117,4 +118,17 @@ test "a sorter whose shift has a full history can still withdraw, and be paid" {
     hand_in(ann, "22:00", "04:10")
     expect waiting(boss).map(it => it.sheet.pay.paid()) == [370]
   })
+}
+
+test "a tick that an earlier version's undo left is known to be from before the sending home" {
+  (kind, afterward, is_from_before) = each<(ExitKind, List<Happening>, Bool)>(
+    (:sent_home, [], true),
+    (:sent_home, [:left(:absent), :exit_undone], true),
+    (:sent_home, [:withdrew, :volunteered], false),
+    (:released, [], false),
+  )
+
+  undone: List<Happening> = [:put_on_crew, :volunteered, :left(kind), :exit_undone]
+  events = (undone + afterward).map(what => Event { what, at: Clock.now(), by_id: "" })
+  expect is_sent_home_since_tick(events) == is_from_before
 }

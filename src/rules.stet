@@ -43,10 +43,17 @@ pub fn shifts_have_nights(before: State, after: State) -> Bool {
 
 // ## Volunteering and leaving
 
+// This is the one way that a tick changes without its sorter, or once they've left.
+fn undoes_sending_home(old_shift: Shift?, shift: Shift) -> Bool {
+  old_shift?.exit?.kind == :sent_home and shift.exit is none and shift.volunteered_at is none
+}
+
 pub fn ticks_are_own(before: State, after: State, tx: Tx) -> Bool {
   after.all_shifts().all_changes(before.all_shifts(), (key, old_shift, new_shift) => {
     shift = new_shift else return true
-    key.1 == tx.user_id or shift.volunteered_at == old_shift?.volunteered_at
+    key.1 == tx.user_id
+      or shift.volunteered_at == old_shift?.volunteered_at
+      or undoes_sending_home(old_shift, shift)
   })
 }
 
@@ -101,6 +108,7 @@ pub fn moments_are_true(before: State, after: State, tx: Tx) -> Bool {
 pub fn finished_shifts_are_closed(before: State, after: State, tx: Tx) -> Bool {
   after.all_shifts().all_changes(before.all_shifts(), (key, old_shift, new_shift) => {
     shift = new_shift else return true
+    if undoes_sending_home(old_shift, shift) { return true }
     is_let_go = shift.exit != old_shift?.exit and shift.exit?.kind is some(:released | :sent_home)
     if not is_let_go and shift.volunteered_at == old_shift?.volunteered_at { return true }
     night = before.nights.get(key.0) else return false

@@ -138,8 +138,7 @@ test "only a supervisor lets someone go, once their night has begun" {
 test "an early finish stands, unless it's undone within 10 minutes" {
   rule = "an early finish stands, unless it's undone within 10 minutes"
   sent_home = after_exit(volunteer(), :sent_home)
-  released = after_exit(volunteer(), :released)
-  (gone, back) = each((released, volunteer()), (after_exit(Shift {}, :sent_home), Shift {}))
+  (gone, back) = each((after_exit(volunteer(), :released), volunteer()), (sent_home, Shift {}))
   expect broken_by_shift(gone, back, "sue", "17:10") == ""
   expect broken_by_shift(gone, back, "sue", "17:11") == rule
   expect broken_by_shift(
@@ -174,6 +173,17 @@ test "nobody ticks, withdraws or is let go once they've left, or their night is 
   expect broken_by_shift(volunteer(), Shift {}, "ann", "21:59") == ""
   expect broken_by_shift(volunteer(), Shift {}, "ann", "22:00") == rule
   expect broken_by_shift(Shift {}, Shift { volunteered_at: at("22:00") }, "ann", "22:00") == rule
+}
+
+test "someone else clears a tick only by undoing a sending home" {
+  rule = "only a sorter marks themselves as a volunteer, or withdraws"
+  sent_home = after_exit(volunteer(), :sent_home, "21:55")
+  expect broken_by_shift(sent_home, Shift {}, "sue", each("21:59", "22:05")) == ""
+  expect broken_by_shift(sent_home, Shift { ..sent_home, volunteered_at: none }, "sue", "21:59")
+    == rule
+  expect broken_by_shift(sent_home, Shift { volunteered_at: at("21:59") }, "sue", "21:59") == rule
+  gone = after_exit(volunteer(), each(:released, :absent))
+  expect broken_by_shift(gone, Shift {}, "sue", "17:05") == rule
 }
 
 test "someone who was sent home comes back without their tick" {

@@ -16,6 +16,7 @@ pub data OwnShift {
   key date: Date,
   night: ShownNight,
   is_volunteer: Bool,
+  is_tick_cleared: Bool,
   has_sheet: Bool,
   place: Place?,
   exit: ShownExit?,
@@ -35,6 +36,8 @@ fn own_shift(db: State, user: User, now: Moment, date: Date, shift: Shift) -> Ow
     date,
     night: nights.shown(date, night, now),
     is_volunteer: shift.is_volunteer(),
+    is_tick_cleared: night.phase(now) is :under_way
+      and history.is_tick_cleared(access.history(db, user, (date, user.id))),
     has_sheet: db.sheets.has((date, user.id)),
     place: if shift.is_volunteer() { place_of(db, user, date) } else { none },
     exit: shift.exit.map(exit => exits.shown(night, exit)),

@@ -88,6 +88,7 @@ pub type Happening =
   | withdrew
   | left(ExitKind)
   | exit_undone
+  | tick_cleared  // by undoing a sending home
   | handed_in(Times)
   | taken_back
   | returned(Reason)

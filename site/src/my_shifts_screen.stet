@@ -98,6 +98,12 @@ view NextShift(shift: OwnShift) {
 }
 
 view Choice(shift: OwnShift, guarantee: Str) {
+  if shift.is_tick_cleared {
+    <h3 role="status">"Your tick was cleared"</h3>
+    <p>
+      "You were sent home, and then that was undone. You can only be released if you tick again."
+    </p>
+  }
   <Tick shift={shift}>"I'd like to leave early"</Tick>
   if shift.place is some(place) { <LinePicture place={place}/> }
   <p>
