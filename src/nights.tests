@@ -2,9 +2,10 @@ import random
 import test_tabs { css }
 import server/scenarios { TestClient, becomes_true, wait }
 import ./account { joined, signed_in }
-import ./helpers { clock, march, plan_nights, terms, wait_until }
+import ./helpers { clock, hub, march, plan_nights, terms, tick, wait_until }
 import ./main { play }
 import ./people { invited }
+import ./crews
 import ./fairness
 import ./floor
 import ./review
@@ -121,6 +122,57 @@ test "a night is changed or canceled only until it begins" {
     expect boss.send(lowering) fails e and e.message.contains("This night has begun")
     expect boss.send(Server.nights.cancel(Seen.of(seen))) fails e
       and e.message.contains("has begun")
+  })
+}
+
+// Returns why Monday's night isn't given those terms, or "" if it is.
+fn change_refusal(supervisor: TestClient, asked: Terms) -> Text {
+  shown_terms = supervisor.send(Server.floor.night(march(1))).night.terms
+  _ = supervisor.send(Server.nights.change(march(1), Edit.of(shown_terms, asked))) catch e {
+    return e.message
+  }
+
+  ""
+}
+
+test "from 4 hours before a night starts, it isn't changed or canceled, and keeps its crew" {
+  play(() => {
+    ((boss, sorters), (_, eve_id)) = (hub(["ana", "ben", "cy", "di"]), invited("eve"))
+    [ana, ben, cy, _] = sorters else never
+    wait_until(1, "17:59")
+    expect change_refusal(boss, terms(guarantee: 180)) == ""
+    seen = boss.send(Server.floor.night(march(1))).night
+
+    wait_until(1, each("18:00", "21:59"))
+    fixed = "This night is fixed, as each is from 4 hours before it starts."
+    for guarantee in [0, 120, 240] {
+      expect change_refusal(boss, terms(guarantee: guarantee)).starts_with(fixed)
+    }
+
+    for call in [Server.nights.cancel(Seen.of(seen)), Server.crews.remove(march(1), ben.id)] {
+      expect boss.send(call) fails e and e.message.starts_with(fixed)
+    }
+
+    boss.send(Server.crews.add(march(1), eve_id))
+    tick([ana])
+    boss.send(Server.people.set_disabled(cy.id, true))
+    board = boss.send(Server.floor.night(march(1)))
+    expect board.night.terms == terms(guarantee: 180)
+    expect board.at_work.map(row => (row.sorter.name, row.sorter.is_volunteer()))
+      == [("ana", true), ("ben", false), ("di", false), ("eve", false)]
+  })
+}
+
+test "a night isn't moved to start within 4 hours, or in the past" {
+  play(() => {
+    boss = signed_in("admin")
+    plan_nights(boss, [1])
+    wait_until(1, "12:00")
+    for asked in [terms("16:00", "22:00"), terms("11:00", "17:00")] {
+      expect change_refusal(boss, asked) == "The new start has to be more than 4 hours away."
+    }
+
+    expect change_refusal(boss, terms("16:01", "22:00")) == ""
   })
 }
 
