@@ -18,8 +18,17 @@ pub fn only_supervisors_plan(before: State, after: State, tx: Tx) -> Bool {
   after.nights.all_changes(before.nights, (_, _, _) => is_by_supervisor(tx))
 }
 
-pub fn begun_nights_are_fixed(before: State, after: State, tx: Tx) -> Bool {
-  after.nights.all_old_rows(before.nights, night => tx.now < night.starts)
+// That's when the earliest sheet can start. This doesn't call `Night.is_fixed`, which it checks.
+fn is_over_4_hours_away(night: Night, tx: Tx) -> Bool { tx.now < night.starts - 4h }
+
+pub fn near_nights_are_fixed(before: State, after: State, tx: Tx) -> Bool {
+  after.nights.all_old_rows(before.nights, night => is_over_4_hours_away(night, tx))
+}
+
+pub fn changes_give_notice(before: State, after: State, tx: Tx) -> Bool {
+  after.nights.all_changes(before.nights, (_, old_night, new_night) => {
+    old_night is none or is_over_4_hours_away(new_night else return true, tx)
+  })
 }
 
 pub fn crews_are_kept(before: State, after: State, tx: Tx) -> Bool {
@@ -30,6 +39,17 @@ pub fn crews_are_kept(before: State, after: State, tx: Tx) -> Bool {
       (some(_), none) =>
         is_by_supervisor(tx) and before.nights.get(key.0) is some(night) and tx.now < night.starts
     })
+}
+
+// `tx.members` has the accounts as the change leaves them.
+pub fn near_crews_keep_their_sorters(before: State, after: State, tx: Tx) -> Bool {
+  after.all_shifts().all_changes(before.all_shifts(), (key, _, new_shift) => {
+    if new_shift is not none { return true }
+    member = tx.members.get(key.1) else return true
+    member.disabled
+      or member.role >= Role.supervisor.rank()
+      or (before.nights.get(key.0) is some(night) and is_over_4_hours_away(night, tx))
+  })
 }
 
 pub fn shifts_have_nights(before: State, after: State) -> Bool {

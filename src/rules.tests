@@ -1,8 +1,9 @@
 // These tests break each rule on purpose. The mutations never do, so nothing else would notice if a
 // rule were weakened or removed.
+import server/members
 import server/saved_state
 import ./helpers { clock, march }
-import ./state { Event, Exit, ExitKind, Status }
+import ./state { database, Event, Exit, ExitKind, Status }
 
 // Monday's night runs from 16:00 to 22:00, with four hours guaranteed.
 fn at(time: Str) -> Moment { march(1).at(clock(time)) }
@@ -54,17 +55,27 @@ test "only a supervisor plans a night" {
   ) == "only a supervisor plans a night"
 }
 
-test "a night that has begun never changes" {
-  rule = "a night that has begun never changes"
-  expect broken(planned(), "sue", "15:59", db => db.nights.put(march(1), monday_night(0))) == ""
-  expect broken(planned(), "sue", "16:00", db => db.nights.put(march(1), monday_night(0))) == rule
-  expect broken(planned(), "sue", "23:00", db => db.nights.remove(march(1))) == rule
+test "from 4 hours before it starts, a night never changes" {
+  (rule, late) =
+    ("from 4 hours before it starts, a night never changes", each("12:00", "16:00", "23:00"))
+  changed = each(monday_night(0), moved(12h))
+  expect broken(planned(), "sue", "11:59", db => db.nights.put(march(1), changed)) == ""
+  expect broken(planned(), "sue", late, db => db.nights.put(march(1), changed)) == rule
+  expect broken(planned(), "sue", late, db => db.nights.remove(march(1))) == rule
+}
+
+test "a night that's changed starts over 4 hours later" {
+  too_soon = moved(each(-2h, -7h))
+  expect broken(planned(), "sue", "09:59", db => db.nights.put(march(1), moved(-2h))) == ""
+  expect broken(planned(), "sue", "10:00", db => db.nights.put(march(1), too_soon))
+    == "a night that's changed starts over 4 hours later"
+  expect broken(State(), "sue", "10:00", db => db.nights.put(march(1), too_soon)) == ""
 }
 
 test "a night starts on its date, and lasts from its guarantee up to 14 hours" {
   longest = Night { ..monday_night(), ends: at("16:00") + 14h }
   fine = each(longest, monday_night(360))
-  expect broken(planned(), "sue", "12:00", db => db.nights.put(march(1), fine)) == ""
+  expect broken(planned(), "sue", "11:00", db => db.nights.put(march(1), fine)) == ""
 
   wrong = each(
     Night { ..longest, ends: longest.ends + 1m },
@@ -73,7 +84,7 @@ test "a night starts on its date, and lasts from its guarantee up to 14 hours" {
     moved(48h),
     moved(-48h),
   )
-  expect broken(planned(), "sue", "12:00", db => db.nights.put(march(1), wrong))
+  expect broken(State(), "sue", "11:00", db => db.nights.put(march(1), wrong))
     == "a night starts on its date, and lasts from its guarantee up to 14 hours"
 }
 
@@ -92,10 +103,36 @@ test "only a supervisor picks a crew, and nobody comes off one that has begun" {
   expect broken(planned(), "sue", "16:00", db => db.remove_shift(anns)) == rule
 }
 
+test "from 4 hours before a night, only someone who is no longer a sorter comes off its crew" {
+  (time, role, is_disabled, is_allowed) = each<(Str, Role, Bool, Bool)>(
+    ("11:59", :sorter, false, true),
+    ("12:00", :sorter, false, false),
+    ("12:00", :sorter, true, true),
+    ("12:00", :supervisor, false, true),
+  )
+
+  var tx = saved_state.fake_tx("sue", at(time), Role.supervisor.rank())
+  id = members.add_account(edit tx, "bo@example.com", members.no_password(), database).id
+  members.set_role(edit tx, id, role.rank(), members.allowed_by_app(), database)
+  if is_disabled {
+    members.disable(edit tx, id, members.allowed_by_app(), database)
+  }
+
+  var before = planned()
+  before.put_shift((march(1), id), Shift {})
+  saved_state.run_rules(before, planned(), edit tx)
+  expect (tx.broken_rule?.text() else "")
+    == if is_allowed {
+      ""
+    } else {
+      "from 4 hours before a night, only someone who is no longer a sorter comes off its crew"
+    }
+}
+
 test "every shift has its night" {
   rule = "every shift has its night"
   expect broken(planned(), "sue", "12:00", db => db.put_shift((march(2), "bo"), Shift {})) == rule
-  expect broken(planned(), "sue", "12:00", db => db.nights.remove(march(1))) == rule
+  expect broken(planned(), "sue", "11:00", db => db.nights.remove(march(1))) == rule
 }
 
 test "only a sorter marks themselves as a volunteer, or withdraws" {
@@ -268,7 +305,7 @@ test "a sheet starts during its night or up to 4 hours before, and lasts up to 1
   expect broken(planned(), "ann", "12:00", db => db.sheets.put(anns, wrong), day: 9) == rule
   expect broken(planned(), "ann", "23:00", db => db.sheets.put((march(9), "ann"), fine), day: 9)
     == rule
-  expect broken(with_sheet(fine), "sue", "12:00", db => db.nights.put(march(1), moved(7h))) == rule
+  expect broken(with_sheet(fine), "sue", "11:00", db => db.nights.put(march(1), moved(7h))) == rule
 }
 
 test "nobody is paid twice for the same minute" {

@@ -163,17 +163,29 @@ pub State is saved_state.Stored {
     )
     proved require planning
 
-    begun_nights = tx.keeps_rule(
-      "a night that has begun never changes",
-      rules.begun_nights_are_fixed(before, after, tx),
+    near_nights = tx.keeps_rule(
+      "from 4 hours before it starts, a night never changes",
+      rules.near_nights_are_fixed(before, after, tx),
     )
-    proved require begun_nights
+    proved require near_nights
+
+    notice = tx.keeps_rule(
+      "a night that's changed starts over 4 hours later",
+      rules.changes_give_notice(before, after, tx),
+    )
+    proved require notice
 
     crews = tx.keeps_rule(
       "only a supervisor picks a crew, and nobody comes off one that has begun",
       rules.crews_are_kept(before, after, tx),
     )
     proved require crews
+
+    near_crews = tx.keeps_rule(
+      "from 4 hours before a night, only someone who is no longer a sorter comes off its crew",
+      rules.near_crews_keep_their_sorters(before, after, tx),
+    )
+    proved require near_crews
 
     ticks = tx.keeps_rule(
       "only a sorter marks themselves as a volunteer, or withdraws",
