@@ -24,10 +24,6 @@ These let someone be harmed today, so they need the owner's answer before a rele
    unread. The alternative is that a supervisor can void a returned sheet.
 9. **How is someone paid who is disabled before they hand in?** They aren't, unless they're enabled
    again, and nothing warns of that. The alternative is to refuse while they have unsettled shifts.
-10. **How late can a night change?** Up to its start, with no notice to its crew. Its guarantee can go
-    to nothing, it can be canceled on those who came early, and its start can move into the past,
-    which fixes it at once. Taking someone off its crew and adding them again clears their tick. The
-    alternative is a cutoff some hours before.
 11. **Which payroll file has a sheet that's accepted late?** That of the week in which it was worked,
     even if that's been downloaded. So it's missed unless payroll fetches that week again, and pays
     just the difference. The alternative is to go by the week in which it was accepted.
@@ -59,7 +55,9 @@ These let someone be harmed today, so they need the owner's answer before a rele
 - So I'm never paid for less than I worked, and I only lose the guarantee by my own tick.
 - If I'm marked absent, I have no sheet and no pay, until a supervisor undoes that.
 - A week's totals and the payroll file count each of my accepted sheets once, and nothing else.
-- Once a night has begun, its hours and its guarantee don't change, and I'm not taken off its crew.
+- From 4 hours before a night starts, it's *fixed*: its hours and its guarantee never change, and it
+  isn't canceled. A change can't bring its start to within 4 hours.
+- I'm not taken off a fixed night's crew while I'm a sorter, or off any that has begun.
 
 ### Sheets
 - Only I can enter my times, or hand them in.
@@ -76,9 +74,10 @@ These let someone be harmed today, so they need the owner's answer before a rele
 - A night's times are in the time zone that it was planned in. When the clocks change, the minutes
   that count are those that really passed. If they show a time on a sheet twice, its sorter has to
   say which they mean. For a night's own start or end, it's the first.
-- A night can be planned from a year ahead until it ends, and changed or canceled until it begins.
+- A night can be planned from a year ahead until it ends, even if that makes it fixed at once.
 - Only sorters are put on a crew. One can be added late, even after the night. A sorter who is
-  disabled or promoted, or whose invitation is withdrawn, comes off the nights that haven't begun.
+  disabled or promoted, or whose invitation is withdrawn, comes off the nights that haven't begun,
+  even those that are fixed.
 - A sorter can tick or untick until they've left or the night has ended. Ticking again counts as a
   new tick.
 - When an undo clears a tick, the history says so and why, and so does the sorter's screen until

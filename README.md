@@ -32,7 +32,7 @@ These are proved for every mutation, including one that's added later, and check
 - A tick or an exit has the time at which it was made, so nobody can backdate one to move up the line or to stretch those 10 minutes.
 - A sheet is accepted for the minutes worked if its sorter was released, or says that they chose to leave and wasn't sent home. Otherwise it's for the greater of those minutes and the guarantee. Someone who is marked absent has no sheet, and so no pay.
 - Only its sorter enters a sheet's times or hands it in, and it can't finish in the future. Only a supervisor other than them accepts or returns it, and only while it's handed in, so a returned sheet waits for its sorter. While there's a sheet, the record of how that shift ended can't change. Once it's accepted, the sheet can't either.
-- Only a supervisor plans a night or picks its crew. Once it has begun, its hours and its guarantee are fixed, and nobody comes off its crew.
+- Only a supervisor plans a night or picks its crew. From 4 hours before it starts, its hours and its guarantee never change, and it can't be canceled. Nor can a change bring its start that near. In those 4 hours, only someone who is disabled, promoted or no longer has an account comes off its crew, and once it has begun, nobody does.
 - An entry in a shift's history is never changed or removed. That each change adds the right entry is only tested. Once it has 100 entries, its sorter can't tick again or change a sheet that's waiting, so they can't fill the server with it. That they can still withdraw and hand in is only tested.
 - No two nights overlap, and no two of a sorter's sheets, however far apart their dates are. A night lasts up to 14 hours, and at least its guarantee. A sheet starts during its night or up to 4 hours before, and lasts up to 16 hours.
 

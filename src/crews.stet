@@ -6,13 +6,13 @@ import server/members { Member }
 import ./access
 import ./account
 import ./nights
-import ./roles
+import ./roles { Role }
 import ./state { database, Shift, ShiftKey, State }
 
 pub data Sorter { key id: Text, name: Text }
 
 fn can_be_on_a_crew(member: Member) -> Bool {
-  roles.with_rank(member.role) is :sorter and not member.disabled
+  member.role < Role.supervisor.rank() and not member.disabled
 }
 
 export query sorters(_: Staff) -> List<Sorter> {
@@ -47,20 +47,26 @@ pub spec fn has_only_new_shifts(before: State, after: State) -> Bool {
 }
 
 export mutation remove(_: Staff, edit db: State, edit tx: Tx, date: Date, sorter_id: Text) {
-  if nights.found(db, date).phase(tx.now) is not :upcoming {
+  night = nights.found(db, date)
+  if night.phase(tx.now) is not :upcoming {
     fail calls.invalid("This night has begun, so nobody can be taken off its crew.")
   }
 
+  nights.check_not_fixed(night, tx.now)
   db.remove_shift((date, sorter_id))
 }
 
-// For someone who is no longer a sorter. The shifts that they've begun stay, since those may be
-// owed pay.
-pub fn take_off_upcoming(edit db: State, staff: Staff, tx: Tx, sorter_id: Str) {
+// Someone who is no longer a sorter comes off the nights that haven't begun, even those that are
+// fixed. The shifts that they've begun stay, since those may be owed pay.
+pub fn take_off_unless_sorter(edit db: State, staff: Staff, tx: Tx, sorter_id: Str) {
+  if tx.members.get(sorter_id) is some(member) and can_be_on_a_crew(member) { return }
+
   for key in access.shift_keys_of(db, staff, sorter_id) {
     invariant every other: ShiftKey {
       db.shift_at(other) == (old db).shift_at(other)
-        or (db.shift_at(other) is none and db.nights.row(other.0)?.phase(tx.now) == :upcoming)
+        or (other.1 == sorter_id
+          and db.shift_at(other) is none
+          and db.nights.row(other.0)?.phase(tx.now) == :upcoming)
     }
 
     if db.nights.get(key.0)?.phase(tx.now) == :upcoming { db.remove_shift(key) }

@@ -5,7 +5,6 @@ import ./helpers { march, plan_nights, wait_until }
 import ./main { play }
 import ./people { invited }
 import ./floor
-import ./roles { Role }
 
 with scenarios
 
@@ -74,6 +73,26 @@ test "so does one who is invited again as a supervisor, but not one who is invit
     expect crew_of(boss, 2) == ["cy"]
     boss.send(Server.people.invite("cy", "cy@example.com", :supervisor))
     expect crew_of(boss, 1) == ["cy"] and crew_of(boss, 2) == []
+  })
+}
+
+test "each of those comes off a night that's fixed too" {
+  play(() => {
+    boss = signed_in("admin")
+    boss.send(Server.people.invite("cy", "cy@example.com", :sorter))
+    cy_id = boss.send(Server.crews.sorters())[0].id
+    plan_nights(boss, [1], [cy_id])
+    wait_until(1, "21:59")
+    boss.send(Server.people.set_role(cy_id, :sorter))
+    expect crew_of(boss, 1) == ["cy"]
+    boss.send(
+      each(
+        Server.people.set_disabled(cy_id, true),
+        Server.people.set_role(cy_id, :supervisor),
+        Server.people.withdraw(cy_id),
+      )
+    )
+    expect crew_of(boss, 1) == []
   })
 }
 

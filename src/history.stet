@@ -20,6 +20,8 @@ pub fn record(before: State, edit after: State, edit tx: Tx) {
     if (old after).history.row(key) is some(row) { identical(after.history.row(key), some(row)) }
   }
 
+  claim identical(tx.members, (old tx).members)
+
   var found = List<(ShiftKey, Happening)>()
   _ = after.all_shifts().all_changes(before.all_shifts(), (key, old_shift, new_shift) => {
     found.push((key, change_of_shift(old_shift, new_shift)))
@@ -35,6 +37,8 @@ pub fn record(before: State, edit after: State, edit tx: Tx) {
     invariant every key: (Date, Text, Text) {
       if (old after).history.row(key) is some(row) { identical(after.history.row(key), some(row)) }
     }
+
+    invariant identical(tx.members, (old tx).members)
 
     event = Event { what, at: tx.now, by_id: tx.user_id }
     after.history.insert((date, sorter_id, tx.new_id()), Private(sorter_id, event))

@@ -146,20 +146,24 @@ export mutation change(
   date: Date,
   terms: Edit<Terms>,
 ) -> Terms {
-  saved = upcoming(db, now, date)
+  saved = changeable(db, now, date)
   changed = checked_night(db, now, date, terms.over(shown(date, saved, now).terms), saved.zone)
+  if changed.is_fixed(now) {
+    fail calls.invalid("The new start has to be more than 4 hours away.")
+  }
+
   db.nights.put(date, changed)
   shown(date, changed, now).terms
 }
 
 export mutation cancel(_: Staff, edit db: State, now: Now, seen: Seen<ShownNight>) {
   date = seen.value.date
-  seen.check_unchanged(shown(date, upcoming(db, now, date), now))
+  seen.check_unchanged(shown(date, changeable(db, now, date), now))
   db.remove_crew(date)
   db.nights.remove(date)
 }
 
-fn upcoming(db: State, now: Moment, date: Date) -> Night {
+fn changeable(db: State, now: Moment, date: Date) -> Night {
   night = found(db, date)
 
   // A sheet shows that it has begun, even if the server's clock has since been put back.
@@ -167,7 +171,14 @@ fn upcoming(db: State, now: Moment, date: Date) -> Night {
     fail calls.invalid("This night has begun, so its hours and its guarantee stand.")
   }
 
+  check_not_fixed(night, now)
   night
+}
+
+pub fn check_not_fixed(night: Night, now: Moment) {
+  if night.is_fixed(now) {
+    fail calls.invalid("This night is fixed, as each is from 4 hours before it starts.")
+  }
 }
 
 // Works out when the night starts and ends, and refuses one that can't be worked.

@@ -112,7 +112,7 @@ test "a supervisor plans a week, and the next starts out like it" with test_tabs
   })
 }
 
-test "a night is changed or canceled only until it begins" {
+test "a night that has begun isn't changed or canceled" {
   play(() => {
     boss = signed_in("admin")
     plan_nights(boss, [1])
@@ -146,11 +146,11 @@ test "from 4 hours before a night starts, it isn't changed or canceled, and keep
     wait_until(1, each("18:00", "21:59"))
     fixed = "This night is fixed, as each is from 4 hours before it starts."
     for guarantee in [0, 120, 240] {
-      expect change_refusal(boss, terms(guarantee: guarantee)).starts_with(fixed)
+      expect change_refusal(boss, terms(guarantee: guarantee)) == fixed
     }
 
     for call in [Server.nights.cancel(Seen.of(seen)), Server.crews.remove(march(1), ben.id)] {
-      expect boss.send(call) fails e and e.message.starts_with(fixed)
+      expect boss.send(call) fails e and e.message == fixed
     }
 
     boss.send(Server.crews.add(march(1), eve_id))

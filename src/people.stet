@@ -73,7 +73,7 @@ Invitation is backend.Change {
 // Removes someone who hasn't accepted, which ends their link and frees their address.
 export mutation withdraw(staff: Staff, edit db: State, edit tx: Tx, id: Text) {
   members.withdraw_invitation(edit tx, id, members.as_staff(staff), database)
-  crews.take_off_upcoming(edit db, staff, tx, id)
+  crews.take_off_unless_sorter(edit db, staff, tx, id)
   if access.shift_keys_of(db, staff, id).is_empty() { db.names.remove(id) }
 }
 
@@ -84,7 +84,7 @@ export mutation set_role(staff: Staff, edit db: State, edit tx: Tx, id: Text, ro
 
 fn give_role(staff: Staff, edit db: State, edit tx: Tx, id: Str, role: Role) {
   members.set_role(edit tx, id, role.rank(), members.as_staff(staff), database)
-  if role is not :sorter { crews.take_off_upcoming(edit db, staff, tx, id) }
+  crews.take_off_unless_sorter(edit db, staff, tx, id)
 }
 
 // For someone who has left. They're signed out and can't sign in, and their past shifts stay.
@@ -97,7 +97,7 @@ export mutation set_disabled(
 ) {
   if is_disabled {
     members.disable(edit tx, id, members.as_staff(staff), database)
-    crews.take_off_upcoming(edit db, staff, tx, id)
+    crews.take_off_unless_sorter(edit db, staff, tx, id)
   } else {
     members.enable(edit tx, id, members.as_staff(staff), database)
   }

@@ -26,6 +26,11 @@ pub fn Night.phase(self, now: Moment) -> Phase {
   if now < @starts { :upcoming } else if now < @ends { :under_way } else { :over }
 }
 
+// People may be at work from then on, so it can't be changed or canceled.
+pub fn fixed_from(starts: Moment) -> Moment { starts - 4h }
+
+pub fn Night.is_fixed(self, now: Moment) -> Bool { fixed_from(@starts) <= now }
+
 pub type ExitKind = released | sent_home | absent
 
 pub table ExitKind.words(self) -> Str {
