@@ -75,6 +75,7 @@ These let someone be harmed today, so they need the owner's answer before a rele
   that count are those that really passed. If they show a time on a sheet twice, its sorter has to
   say which they mean. For a night's own start or end, it's the first.
 - A night can be planned from a year ahead until it ends, even if that makes it fixed at once.
+- The screens say when a night is fixed, and stop offering to change it, cancel it or take someone off.
 - Only sorters are put on a crew. One can be added late, even after the night. A sorter who is
   disabled or promoted, or whose invitation is withdrawn, comes off the nights that haven't begun,
   even those that are fixed.

@@ -1,5 +1,6 @@
 // One night as its supervisor sees it: who is still at work, whose turn it is, and who has gone.
 import time { Date, TimeOfDay }
+import zone { LocalTime }
 import server/backend { Now, Staff, User }
 import ../share/line { Waiting }
 import ../share/minutes
@@ -32,6 +33,7 @@ pub data Gone {
 // `at_work` is in turn. `guarantee_ends` is when those who started on time have worked it off.
 pub data Board {
   night: ShownNight,
+  fixed_from: LocalTime,
   minutes_in: Worked,
   guarantee_ends: TimeOfDay,
   at_work: List<AtWork>,
@@ -70,6 +72,7 @@ fn board_for(db: State, staff: Staff, now: Moment, date: Date) -> Board {
     )
   Board {
     night: nights.shown(date, saved, now),
+    fixed_from: wall_clock.of(saved).to_local(state.fixed_from(saved.starts)),
     minutes_in: minutes_into(saved, now),
     guarantee_ends: wall_clock.reading_at(
       wall_clock.of(saved),

@@ -17,7 +17,14 @@ import ./wall_clock
 pub data Terms { starts: TimeOfDay, ends: TimeOfDay, guarantee: Guarantee }
 
 // `length` is in minutes, and allows for a change of the clocks.
-pub data ShownNight { key date: Date, terms: Terms, length: Worked, zone: Text, phase: Phase }
+pub data ShownNight {
+  key date: Date,
+  terms: Terms,
+  length: Worked,
+  zone: Text,
+  phase: Phase,
+  is_fixed: Bool,
+}
 
 // A date that's past may still be planned, since its night would run into the next day.
 pub data Day { key date: Date, night: ShownNight?, crew_size: Int, is_past: Bool, may_plan: Bool }
@@ -43,6 +50,7 @@ pub fn shown(date: Date, night: Night, now: Moment) -> ShownNight {
     length: minutes.between(night.starts, night.ends),
     zone: night.zone,
     phase: night.phase(now),
+    is_fixed: night.is_fixed(now),
   }
 }
 

@@ -193,6 +193,32 @@ test "a supervisor changes a night's hours, and then cancels it" with test_tabs 
   })
 }
 
+test "the screens say when a night is fixed, and stop offering to change it" with test_tabs {
+  play(() => {
+    (boss, (ana, ana_id)) = (signed_in("admin"), invited("ana"))
+    boss.send(Server.nights.plan([march(2), march(3)], terms("01:00", "07:00"), "America/Chicago", [
+      ana_id,
+    ]))
+    wait_until(2, "02:59")  // It's 20:59 on Monday at the hub.
+    (office, phone) = (boss.open_tab("/"), ana.open_tab("/"))
+    offers: [Str] = ["Change hours", "Cancel night", "Take off the crew"]
+    office.click("More for ana")
+    expect offers.all(offer => office.is_visible(offer))
+    expect office.is_visible(
+      "This night can be changed until it's fixed, at 9:00 PM on Mon, Mar 1."
+    )
+    expect not phone.is_visible("The hours and the guarantee are fixed.")
+
+    wait(2m)
+    expect office.has_text(css(".cutoff"), "This night has been fixed since 9:00 PM on Mon, Mar 1.")
+    expect office.is_visible("History") and not office.is_visible("Mark absent")
+    expect not offers.any(offer => office.is_visible(offer))
+    expect phone.is_visible("The hours and the guarantee are fixed.")
+    office.visit("/schedule")
+    expect office.texts(css(".week .badge")) == ["Fixed", "Planned"]
+  })
+}
+
 test "a night's times are the hub's, wherever the sorter's phone thinks it is" with test_tabs {
   play(() => {
     (ann, _) = invited("ann")

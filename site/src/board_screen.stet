@@ -7,7 +7,7 @@ import ../../share/minutes
 import ./crew_lists { GoneList, Line }
 import ./layout { Shell }
 import ./night_controls { AddToCrew, NightButtons }
-import ./night_parts { PhaseBadge, guarantee_text, hours_text }
+import ./night_parts { PhaseBadge, guarantee_text, hours_text, short_date }
 import ./planner { Plan, Planner }
 
 view TonightScreen() at "/tonight" in Shell {
@@ -45,12 +45,13 @@ view NightBoard(board: Board) {
     <hgroup>
       <h1>{locale.date(@night.date, :full)}</h1>
       <p>
-        <PhaseBadge phase={@night.phase}/>
+        <PhaseBadge night={@night}/>
         " {hours_text(@night.terms)} · {guarantee_text(@night.terms)}"
       </p>
     </hgroup>
-    if @night.phase is :upcoming { <NightButtons night={@night}/> }
+    if not @night.is_fixed { <NightButtons night={@night}/> }
   </header>
+  if @night.phase is :upcoming { <Cutoff board={board}/> }
   if @night.phase is :over {
     <Outcome gone={board.gone}/>
     <GoneList date={@night.date} gone={board.gone} heading="The crew"/>
@@ -68,6 +69,18 @@ view NightBoard(board: Board) {
       <div><AddToCrew date={@night.date} crew_ids={@crew_ids}/></div>
     </div>
   </div>
+}
+
+view Cutoff(board: Board) {
+  live when = "{locale.time(board.fixed_from.time)} on {short_date(board.fixed_from.date)}"
+
+  <p class="muted cutoff">
+    if board.night.is_fixed {
+      "This night has been fixed since {@when}. It can't be changed or canceled, and nobody can be taken off its crew."
+    } else {
+      "This night can be changed until it's fixed, at {@when}."
+    }
+  </p>
 }
 
 fn guarantee_cost(gone: [Gone]) -> Text {

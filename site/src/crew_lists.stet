@@ -66,11 +66,11 @@ view LineRow(board: Board, row: AtWork, is_leaving: Bool, edit plan: Plan) {
     <menus.Menu class="ghost icon" aria-label="More for {@sorter.name}">
       view label() { <Icon name={icons.ellipsis}/> }
       <menus.MenuLink href="/sheets/{board.night.date}/{@sorter.id}">"History"</menus.MenuLink>
-      if board.night.phase is :upcoming {
+      if not board.night.is_fixed {
         <menus.MenuItem on.click={await Server.crews.remove(board.night.date, @sorter.id)}>
           "Take off the crew"
         </menus.MenuItem>
-      } else {
+      } else if board.night.phase is not :upcoming {
         <menus.MenuItem on.click={await Server.exits.mark_absent(board.night.date, @sorter.id)}>
           "Mark absent"
         </menus.MenuItem>

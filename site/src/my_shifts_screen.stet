@@ -81,6 +81,7 @@ view NextShift(shift: OwnShift) {
       </p>
       <h2>"{locale.date(shift.date, :weekday)}, {locale.date(shift.date, :month_and_day)}"</h2>
       <p>"{hours_text(shift.night.terms)} · {guarantee_text(shift.night.terms)}"</p>
+      if shift.night.is_fixed { <p>"The hours and the guarantee are fixed."</p> }
     </div>
     <div class="choice">
       if shift.exit is some(exit) {

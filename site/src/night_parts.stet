@@ -3,8 +3,7 @@ import icons { Icon }
 import locale
 import time { Date }
 import ../../share/minutes
-import ../../src/nights { Terms }
-import ../../src/state { Phase }
+import ../../src/nights { ShownNight, Terms }
 
 // As in "Mon, Mar 1".
 pub fn short_date(date: Date) -> Text {
@@ -17,8 +16,9 @@ pub fn hours_text(terms: Terms) -> Text {
 
 pub fn guarantee_text(terms: Terms) -> Text { "{minutes.text(terms.guarantee)} guaranteed" }
 
-pub view PhaseBadge(phase: Phase) {
-  match phase {
+pub view PhaseBadge(night: ShownNight) {
+  match night.phase {
+    :upcoming if night.is_fixed => <span class="badge primary">"Fixed"</span>
     :upcoming => <span class="badge">"Planned"</span>
     :under_way => <span class="badge success">"Under way"</span>
     :over => <span class="badge">"Over"</span>

@@ -42,7 +42,7 @@ view DayRow(day: Day) {
       <h2><a href="/schedule/{day.date}">{short_date(day.date)}</a></h2>
       <p>{hours_text(night.terms)}<small>{guarantee_text(night.terms)}</small></p>
       <p>{day.crew_size.with_noun("sorter", "sorters")}</p>
-      <PhaseBadge phase={night.phase}/>
+      <PhaseBadge night={night}/>
     } else {
       <h2>{short_date(day.date)}</h2>
       <p>"No night planned"</p>
