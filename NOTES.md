@@ -74,7 +74,7 @@ These let someone be harmed today, so they need the owner's answer before a rele
 - A night's times are in the time zone that it was planned in. When the clocks change, the minutes
   that count are those that really passed. If they show a time on a sheet twice, its sorter has to
   say which they mean. For a night's own start or end, it's the first.
-- A night can be planned from a year ahead until it ends, even if that makes it fixed at once.
+- A night can be planned from a year ahead until it ends. The form warns if it would be fixed at once.
 - The screens say when a night is fixed, and stop offering to change it, cancel it or take someone off.
 - Only sorters are put on a crew. One can be added late, even after the night. A sorter who is
   disabled or promoted, or whose invitation is withdrawn, comes off the nights that haven't begun,

@@ -57,6 +57,10 @@ fn pry(sorter: TestSorter, other_id: Str) {
 
     lowering = Server.nights.change(date, Edit.of(terms(), terms(guarantee: 0)))
     expect outsider.post_call(lowering).status() == refusal
+    warning = Server.nights.fixed_at_once([date], clock("22:00"), "UTC")
+    expect outsider.post_call(warning).status() == refusal
+    expect outsider.post_call(Server.review.statement(date, other_id)).status() == refusal
+    _ = outsider.post_call(Server.history.of_shift(date, other_id))
   }
 
   own = sorter.client.send(Server.sheets.preview(date, entry)).sheet else never

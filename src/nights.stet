@@ -121,6 +121,21 @@ export query zones(_: Staff, search: Text) -> List<Text> {
   names
 }
 
+// Those of the dates whose nights would be fixed as soon as they were planned.
+export query fixed_at_once(
+  _: Staff,
+  now: Now,
+  dates: List<Date>,
+  starts: TimeOfDay?,
+  typed_zone: Text,
+) -> List<Date> {
+  // The form may not be filled in yet, and takes a zone's name in any case.
+  wanted = typed_zone.trim().replace(" ", "_")
+  time_zone = tzdata.names().first_where(it => it.equals_no_case_ascii(wanted)) else return []
+  (some(reading), some(clocks)) = (starts, tzdata.load(time_zone)) else return []
+  dates.filter(date => state.fixed_from(wall_clock.moments_on(clocks, date, reading)[0]) <= now)
+}
+
 export mutation plan(
   _: Staff,
   edit db: State,

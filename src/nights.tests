@@ -314,6 +314,49 @@ test "a night that nobody planned can still be added after midnight" with test_t
   })
 }
 
+test "the form warns of each night that would be fixed at once, and still plans it" with test_tabs {
+  play(() => {
+    boss = signed_in("admin")
+    wait_until(1, "17:30")
+    tab = boss.open_tab("/schedule")
+    tab.click("Plan nights")
+    (warning, monday) = (css("dialog .alert strong"), "Mon, Mar 1 would be fixed at once.")
+    for (starts, is_fixed) in [("21:31", false), ("21:30", true), ("22:00", false)] {
+      tab.type("Starts", starts)
+      expect tab.is_visible(warning) == is_fixed
+    }
+
+    // It's 18:30 in Berlin. Escape takes back what was typed afterward.
+    tab.type("The hub's time zone", "berlin")
+    tab.click("Europe/Berlin")
+    tab.type("The hub's time zone", "new")
+    for _ in 0..2 { tab.press("escape") }
+    expect tab.texts(warning) == [monday]
+    tab.click("Mon, Mar 1")
+    expect not tab.is_visible(warning)
+    tab.click("Mon, Mar 1")
+
+    // It's 01:30 on Tuesday in Hong Kong.
+    tab.type("The hub's time zone", "asia/hong kong")
+    tab.type("Starts", "05:30")
+    expect tab.texts(warning) == ["Mon, Mar 1 and Tue, Mar 2 would be fixed at once."]
+    tab.type("Starts", "22:00")
+    tab.click("Add to the schedule")
+    expect tab.texts(css(".week .badge"))[..2] == ["Under way", "Planned"]
+  })
+}
+
+test "the warning copes with an unfinished form, and with the ends of the calendar" {
+  play(() => {
+    boss = signed_in("admin")
+    (first, last) = (Date { year: 0, month: 1, day: 1 }, Date { year: 9999, month: 12, day: 31 })
+    (starts, far_zone) = (clock(each("00:00", "23:59")), each("Pacific/Kiritimati", "Etc/GMT+12"))
+    expect boss.send(Server.nights.fixed_at_once([first, last], starts, far_zone)) == [first]
+    expect boss.send(Server.nights.fixed_at_once([first], none, "UTC")).is_empty()
+    expect boss.send(Server.nights.fixed_at_once([first], starts, "Mars")).is_empty()
+  })
+}
+
 test "the form offers any date that the server would plan" (seed: u64) with test_tabs {
   play(() => {
     var rng = random.new(seed)

@@ -1,5 +1,6 @@
 // The form that plans some of a week's nights. It starts out like the latest night.
 import locale
+import time { Date, TimeOfDay }
 import widgets/combobox { Option }
 import widgets/dialog
 import ../../src/crews { Sorter }
@@ -8,6 +9,11 @@ import ./layout { Field }
 import ./night_parts { GuaranteeOptions, short_date }
 
 pub view PlanDialog(days: [Day], pattern: Pattern?, sorters: [Sorter], on.close) {
+  var ticked = Set.of(days.filter(is_usual).map(day => day.date))
+  var starts: TimeOfDay? = pattern?.terms.starts else TimeOfDay.parse("22:00")
+  var typed_zone = pattern?.zone else (locale.zone_name() else "UTC")
+  live dates = days.map(day => day.date).filter(date => @ticked.has(date))
+
   <dialog.Dialog aria-label="Plan nights" class="roomy" on.close={on.close()}>
     // allow(unchecked-edit): the latest night only suggests the terms, and nothing is replaced.
     <form
@@ -20,21 +26,22 @@ pub view PlanDialog(days: [Day], pattern: Pattern?, sorters: [Sorter], on.close)
       <fieldset name="dates" class="choices">
         <legend>"Nights"</legend>
         for day in days {
-          is_usual = day.date.weekday() <= 5 and not day.is_past
           <label>
-            <input type="checkbox" name="dates" value={day.date} checked={is_usual}/>
+            <input
+              type="checkbox"
+              name="dates"
+              value={day.date}
+              checked={@ticked.has(day.date)}
+              on.change={
+                if checked { @ticked.add(day.date) } else { @ticked.swap_remove(day.date) }
+              }
+            />
             {short_date(day.date)}
           </label>
         }
       </fieldset>
       <div class="fields">
-        <Field
-          label="Starts"
-          name="starts"
-          type="time"
-          value="{pattern?.terms.starts.text() else "22:00"}"
-          required
-        />
+        <Field label="Starts" name="starts" type="time" value={edit @starts} required/>
         <Field
           label="Ends"
           name="ends"
@@ -49,14 +56,30 @@ pub view PlanDialog(days: [Day], pattern: Pattern?, sorters: [Sorter], on.close)
           </select>
         </label>
       </div>
-      <ZoneField initial={pattern?.zone else (locale.zone_name() else "UTC")}/>
+      <ZoneField typed_zone={edit @typed_zone}/>
       <CrewChoices sorters={sorters} pattern={pattern}/>
+      <FixedWarning dates={@dates} starts={@starts} typed_zone={@typed_zone}/>
       <footer>
         <button type="button" on.click={on.close()}>"Cancel"</button>
         <button class="primary">"Add to the schedule"</button>
       </footer>
     </form>
   </dialog.Dialog>
+}
+
+fn is_usual(day: Day) -> Bool { day.date.weekday() <= 5 and not day.is_past }
+
+view FixedWarning(dates: [Date], starts: TimeOfDay?, typed_zone: Str) {
+  live fixed = Server.nights.fixed_at_once(dates, starts, typed_zone)
+
+  if @fixed is some(soon) and not soon.is_empty() {
+    <div class="alert warning" role="status">
+      <p>
+        <strong>"{locale.list(soon.map(short_date))} would be fixed at once. "</strong>
+        "From 4 hours before a night starts, it can't be changed or canceled, and nobody can be taken off its crew."
+      </p>
+    </div>
+  }
 }
 
 view CrewChoices(sorters: [Sorter], pattern: Pattern?) {
@@ -77,7 +100,8 @@ view CrewChoices(sorters: [Sorter], pattern: Pattern?) {
   </fieldset>
 }
 
-view ZoneField(initial: Str) {
+view ZoneField(edit typed_zone: Text) {
+  var initial = zone_option(@typed_zone)
   var search = ""
   live found = Server.nights.zones(@search)
 
@@ -87,9 +111,14 @@ view ZoneField(initial: Str) {
       id="time-zone"
       name="time_zone"
       options={@found.map(names => names.map(zone_option))}
-      initial={zone_option(initial)}
+      initial={@initial}
       required
-      on.search={@search = value}
+      on.search={
+        @search = value
+        @typed_zone = value
+      }
+      on.change={@typed_zone = value}
+      on.keyup.escape={@typed_zone = value}
     />
   </div>
 }
