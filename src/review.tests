@@ -8,6 +8,7 @@ import ./main { play }
 import ./people { invited }
 import ./sheets
 import ./exits
+import ./hours
 
 with scenarios
 
@@ -177,5 +178,45 @@ test "accepting together leaves out a sheet with a note, and the supervisor's ow
     tab.click("Accept them")
     expect tab.texts(css(".waiting a")) == ["ann", "bo"]
     expect tab.texts(css(".waiting small")) == ["For another supervisor", "“My scanner was down”"]
+  })
+}
+
+test "a sheet that comes back after a return is pointed out, and only accepted alone"
+    with test_tabs {
+  play(() => {
+    (boss, [_, ben, cy, di]) = hub(["ana", "ben", "cy", "di"]) else never
+    wait_until(2, "04:10")
+    for sorter in [ben, cy, di] { hand_in(sorter, "22:00", "04:00") }
+    boss.send(Server.review.send_back(Seen.of(waiting(boss)[0]), "You weren't here"))
+    if each(true, false) {
+      returned = ben.client.send(Server.sheets.mine(march(1))).statement.sheet else never
+      ben.client.send(Server.sheets.take_back(march(1), Seen.of(returned)))
+    }
+
+    hand_in(ben, "22:00", "04:00")
+    tab = boss.open_tab("/sheets")
+    expect tab.texts(css(".times small")) == ["Returned before: “You weren't here”"]
+    tab.click("Accept 2 with nothing to check")
+    tab.click("Accept them")
+    expect tab.texts(css(".waiting a")) == ["ben"]
+
+    tab.click("ben")
+    expect tab.is_visible("Returned before: “You weren't here”")
+    tab.click("Accept ben's sheet for Mon, Mar 1")
+    expect ben.client.send(Server.hours.mine(march(1))).total.paid() == 360
+    expect not tab.is_visible("Returned before: “You weren't here”")
+  })
+}
+
+test "a screen from before a return doesn't accept the same times, handed in again" {
+  play(() => {
+    (boss, [ben, cy]) = hub(["ben", "cy"]) else never
+    wait_until(2, "04:10")
+    for sorter in [ben, cy] { hand_in(sorter, "22:00", "04:00") }
+    seen = waiting(boss)
+    invited("sue", :supervisor).0
+      .send(Server.review.send_back(Seen.of(seen[0]), "You weren't here"))
+    hand_in(ben, "22:00", "04:00")
+    expect boss.send(accepting(seen)) fails e and e.code == "changed_elsewhere"
   })
 }
