@@ -34,7 +34,7 @@ const actions: List<Action> = [
   :hand_in, :hand_in, :take_back, :accept, :accept, :send_back,
 ]
 
-data Step { action: Action, minutes: Int, chose_to_leave: Bool }
+data Step { action: Action, minutes: Int, chose_to_leave: Bool, reason: Text }
 
 type Paper = not_in | handed_in | returned | accepted
 
@@ -46,6 +46,7 @@ data ModelShift {
   paper: Paper = :not_in,
   worked: Int = 0,
   chose_to_leave: Bool = false,
+  last_reason: Text? = none,
 }
 
 fn ModelShift.starts(self) -> Moment { march(@day).at(clock("22:00")) }
@@ -86,7 +87,10 @@ fn ModelShift.apply(edit self, step: Step, now: Moment) {
     }
     :take_back => @paper = :not_in
     :accept => @paper = :accepted
-    :send_back => @paper = :returned
+    :send_back => {
+      @paper = :returned
+      @last_reason = step.reason
+    }
   }
 }
 
@@ -134,7 +138,7 @@ fn attempt(step: Step, boss: TestClient, sorter: TestSorter, shift: ModelShift) 
       if step.action is :accept {
         boss.post_call(Server.review.accept(Seen.of([submission])))
       } else {
-        boss.post_call(Server.review.send_back(Seen.of(submission), "Check the finish"))
+        boss.post_call(Server.review.send_back(Seen.of(submission), step.reason))
       }
     }
   }
@@ -160,6 +164,16 @@ fn check_lines(model: [ModelShift], boss: TestClient, sorters: [TestSorter]) {
           .map(ahead => Place { position: ahead + 1, volunteers: volunteers.size })
     }
   }
+}
+
+fn check_returns(shift: ModelShift, boss: TestClient, sorter: TestSorter) {
+  concerns = boss.send(Server.review.statement(march(shift.day), sorter.id)).sheet?.concerns else []
+  expect concerns.filter(concern => concern.starts_with("Returned"))
+    == if shift.paper is :handed_in and shift.last_reason is some(reason) {
+      ["Returned before: “{reason}”"]
+    } else {
+      []
+    }
 }
 
 fn check_pay(model: [ModelShift], boss: TestClient, sorters: [TestSorter]) {
@@ -199,12 +213,14 @@ test "the server agrees with a plain model of three nights" (seed: u64) with sce
             action: actions[rng.below(actions.size)],
             minutes: [45, 240, 241, 360][rng.below(4)],
             chose_to_leave: rng.below(2) == 0,
+            reason: "Reason {rng.below(1000)}",
           }
 
           now = Clock.now()
           is_allowed = model[at].allows(step, now)
           expect attempt(step, boss, sorters[model[at].who], model[at]) == is_allowed
           if is_allowed { model[at].apply(step, now) }
+          check_returns(model[at], boss, sorters[model[at].who])
           wait(1s)
         }
 

@@ -140,7 +140,7 @@ pub fn finished_shifts_are_closed(before: State, after: State, tx: Tx) -> Bool {
 
 // The rules and the history look inside everyone's sheets. A claim in main.stet keeps queries and
 // mutations from calling this.
-pub fn opened(stored: Private<Sheet>?) -> Sheet? {
+pub fn opened<T: Copy>(stored: Private<T>?) -> T? {
   // If this missed a sheet, the rules would pass without looking at it.
   claim (result is none) == (stored is none)
 

@@ -12,6 +12,7 @@ import ./exits
 import ./exits { ShownExit }
 import ./nights
 import ./nights { ShownNight }
+import ./rules
 import ./settled
 import ./state { Night, Sheet, Shift, ShiftKey, State, Times }
 
@@ -43,9 +44,19 @@ pub spec fn Statement.is_as_saved(self, db: State) -> Bool {
   }
 }
 
+// Any sheet for that shift has been returned, whatever became of it.
+pub spec fn was_returned(db: State, key: ShiftKey) -> Bool {
+  any id: Text { rules.opened(db.history.row((key.0, key.1, id)))?.what is some(:returned(_)) }
+}
+
 pub fn of(db: State, user: User, now: Moment, key: ShiftKey) -> Statement {
   claim if succeeds {
     (result.date, result.sorter_id) == key and result.is_as_saved(db)
+  }
+
+  // After a return, a sheet that's waiting always has something to check.
+  claim if succeeds and result.stage is :handed_in and was_returned(db, key) {
+    result.sheet is some(shown) and not shown.concerns.is_empty()
   }
 
   (date, sorter_id) = key
