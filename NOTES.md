@@ -18,10 +18,6 @@ These let someone be harmed today, so they need the owner's answer before a rele
 7. **Can a sorter dispute an absence?** Not in the app. Anyone with no exit or sheet can be marked
    absent, even after working all night, and then can't hand in. The alternative is to take their
    sheet, and have a supervisor decide on it.
-8. **Should a returned sheet still fix how the shift ended?** It does, until its sorter takes it back.
-   So a no-show with a false sheet can't be marked absent, and someone at work who hands in early
-   can't be sent home. If they hand the same times in again, those can be accepted with the rest,
-   unread. The alternative is that a supervisor can void a returned sheet.
 9. **How is someone paid who is disabled before they hand in?** They aren't, unless they're enabled
    again, and nothing warns of that. The alternative is to refuse while they have unsettled shifts.
 11. **Which payroll file has a sheet that's accepted late?** That of the week in which it was worked,
@@ -63,6 +59,7 @@ These let someone be harmed today, so they need the owner's answer before a rele
 - Only I can enter my times, or hand them in.
 - Only a supervisor accepts or returns my sheet, and never their own. They decide on the sheet as
   they saw it. Once it's returned, it isn't accepted until I've handed it in again.
+- Once my sheet has been returned, no later one for that shift counts as having nothing to check.
 - While I have a sheet, even a returned one, nobody changes how that shift ended.
 - An accepted sheet never changes.
 - I'm not paid twice for the same minute.
@@ -98,5 +95,7 @@ These let someone be harmed today, so they need the owner's answer before a rele
   own unsettled sheets, however old.
 - Once a shift's history has 100 entries, its sorter can't tick it again, or change a sheet that's
   waiting. They can always withdraw, hand in a sheet, and answer a return.
-- Returning a sheet takes a reason, which its sorter sees.
+- Returning a sheet takes a reason, which its sorter sees. Each later sheet for that shift is pointed
+  out to the supervisor with the latest reason until it's accepted, and is left out when the rest
+  are accepted together.
 - A week runs from Monday's night to Sunday's.

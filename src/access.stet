@@ -44,7 +44,10 @@ pub fn sheet(db: State, user: User, key: ShiftKey) -> Sheet? {
 
 pub fn history(db: State, user: User, key: ShiftKey) -> List<Event> {
   _ = shift(db, user, key)
-  db.history.all().under(key).values().filter_map(row => open(user, row))
+  db.history.all()
+    .under(key)
+    .values()
+    .map(row => open(user, row) else panic("an event belongs to the sorter in its key"))
 }
 
 // ## A sorter's own shifts

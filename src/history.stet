@@ -9,7 +9,7 @@ import ./entries
 import ./entries { Entry }
 import ./nights
 import ./rules
-import ./state { Event, Happening, Night, Sheet, Shift, ShiftKey, State }
+import ./state { Event, Happening, Night, Reason, Sheet, Shift, ShiftKey, State }
 import ./wall_clock
 
 // ## Recording
@@ -83,6 +83,11 @@ pub fn is_sent_home_since_tick(events: [Event]) -> Bool {
 // An undo cleared their tick, and they haven't ticked since.
 pub fn is_tick_cleared(events: [Event]) -> Bool {
   events.last_where(event => event.what is :volunteered | :tick_cleared)?.what == :tick_cleared
+}
+
+pub fn latest_return(events: [Event]) -> Reason? {
+  :returned(reason) = (try events.last_where(event => event.what is :returned(_))).what else never
+  reason
 }
 
 // ## Reading

@@ -136,12 +136,12 @@ const changed = "A sheet has been corrected since you saw it. Check it, and then
 fn as_it_is(db: State, staff: Staff, tx: Tx, date: Date, sorter_id: Str) -> Submission {
   claim if succeeds { result.key() == (date, sorter_id) and result.has_due_pay(db) }
 
-  shift = access.shift_to_decide(db, tx, date, sorter_id)
+  _ = access.shift_to_decide(db, tx, date, sorter_id)
   sheet = waiting_sheet(db, staff, date, sorter_id)
   Submission {
     date,
     sorter_id,
-    sheet: statements.shown_sheet(nights.found(db, date), shift, sheet),
+    sheet: statements.shown_sheet(db, User.of_staff(staff), (date, sorter_id), sheet),
   }
 }
 

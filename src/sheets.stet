@@ -27,12 +27,15 @@ export query unsettled(user: User, db: State, now: Now) -> List<Statement> {
 }
 
 export query preview(user: User, db: State, now: Now, date: Date, entry: Entry?) -> Preview {
-  (night, shift) = (nights.found(db, date), access.own_shift(db, user, date))
+  // A missing shift is refused, and isn't shown as a problem with the times.
+  _ = (nights.found(db, date), access.own_shift(db, user, date))
   times = checked_times(db, user, now, date, entry else return Preview {}) catch e {
     return Preview { problem: e.message }
   }
 
-  Preview { sheet: statements.shown_sheet(night, shift, Sheet { times, status: :handed_in }) }
+  Preview {
+    sheet: statements.shown_sheet(db, user, (date, user.id), Sheet { times, status: :handed_in }),
+  }
 }
 
 export query mine(user: User, db: State, now: Now, date: Date) -> OwnSheet {

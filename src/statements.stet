@@ -10,6 +10,7 @@ import ./entries
 import ./entries { Entry }
 import ./exits
 import ./exits { ShownExit }
+import ./history
 import ./nights
 import ./nights { ShownNight }
 import ./rules
@@ -46,7 +47,9 @@ pub spec fn Statement.is_as_saved(self, db: State) -> Bool {
 
 // Any sheet for that shift has been returned, whatever became of it.
 pub spec fn was_returned(db: State, key: ShiftKey) -> Bool {
-  any id: Text { rules.opened(db.history.row((key.0, key.1, id)))?.what is some(:returned(_)) }
+  any id: Text {
+    rules.opened(db.history.row((key.0, key.1, id)))?.what is some(:returned(_))
+  }
 }
 
 pub fn of(db: State, user: User, now: Moment, key: ShiftKey) -> Statement {
@@ -69,7 +72,7 @@ pub fn of(db: State, user: User, now: Moment, key: ShiftKey) -> Statement {
     night: nights.shown(date, night, now),
     exit: shift.exit.map(exit => exits.shown(night, exit)),
     stage: stage(db, user, now, key),
-    sheet: sheet.map(saved => shown_sheet(night, shift, saved)),
+    sheet: sheet.map(saved => shown_sheet(db, user, key, saved)),
     may_decide: access.may_decide(user, sorter_id),
   }
 }
@@ -85,14 +88,22 @@ pub fn stage(db: State, user: User, now: Moment, key: ShiftKey) -> Stage {
   }
 }
 
-pub fn shown_sheet(night: Night, shift: Shift, sheet: Sheet) -> ShownSheet {
+pub fn shown_sheet(db: State, user: User, key: ShiftKey, sheet: Sheet) -> ShownSheet {
+  (night, shift) = (nights.found(db, key.0), access.shift(db, user, key))
   ShownSheet {
     entry: entries.of(night, sheet.times),
     ending: ending_of(shift, sheet.times),
     pay: if sheet.status is :accepted(saved) { saved } else { pay_for(night, shift, sheet.times) },
-    concerns: concerns.about(night, shift, sheet.times),
+    concerns: earlier_return(db, user, key, sheet) + concerns.about(night, shift, sheet.times),
     reason: if sheet.status is :returned(reason) { reason } else { none },
   }
+}
+
+// A return is found in the history, since its sheet may have been replaced or taken back.
+fn earlier_return(db: State, user: User, key: ShiftKey, sheet: Sheet) -> List<Text> {
+  if sheet.status is not :handed_in { return [] }
+  reason = history.latest_return(access.history(db, user, key)) else return []
+  ["Returned before: “{reason}”"]
 }
 
 pub fn ending_of(shift: Shift, times: Times) -> Ending {
