@@ -1,28 +1,7 @@
 # Notes
 
 ## Open questions
-The brief is silent on these. Each says what the app does until the owner decides otherwise.
-
-1. **Waited longest since when?** Since their last release, since that's what shares the early
-   finishes out. Someone who has never been released goes first, and who ticked first only breaks a
-   tie. Going by the tick alone would let the quickest sorter leave first every night.
-2. **What if someone leaves early, and the supervisor recorded nothing?** Their sheet asks whether
-   that was their own choice. If so, they give up the guarantee. If not, they keep it, and the
-   supervisor is shown the gap before accepting.
-3. **Can a volunteer be sent home?** Yes, as when a belt breaks, and they then keep the guarantee.
-4. **Are breaks paid?** Yes. Minutes worked run from the start time to the finish time.
-5. **Can an accepted sheet be corrected?** No, since payroll may have used it.
-
-These let someone be harmed today, so they need the owner's answer before a release.
-
-7. **Can a sorter dispute an absence?** Not in the app. Anyone with no exit or sheet can be marked
-   absent, even after working all night, and then can't hand in. The alternative is to take their
-   sheet, and have a supervisor decide on it.
-9. **How is someone paid who is disabled before they hand in?** They aren't, unless they're enabled
-   again, and nothing warns of that. The alternative is to refuse while they have unsettled shifts.
-11. **Which payroll file has a sheet that's accepted late?** That of the week in which it was worked,
-    even if that's been downloaded. So it's missed unless payroll fetches that week again, and pays
-    just the difference. The alternative is to go by the week in which it was accepted.
+None.
 
 ## Rules that must always hold
 
@@ -61,7 +40,7 @@ These let someone be harmed today, so they need the owner's answer before a rele
   they saw it. Once it's returned, it isn't accepted until I've handed it in again.
 - Once my sheet has been returned, no later one for that shift counts as having nothing to check.
 - While I have a sheet, even a returned one, nobody changes how that shift ended.
-- An accepted sheet never changes.
+- An accepted sheet never changes, since payroll may have used it.
 - I'm not paid twice for the same minute.
 - A shift's history is never rewritten.
 
@@ -71,23 +50,37 @@ These let someone be harmed today, so they need the owner's answer before a rele
 - A night's times are in the time zone that it was planned in. When the clocks change, the minutes
   that count are those that really passed. If they show a time on a sheet twice, its sorter has to
   say which they mean. For a night's own start or end, it's the first.
-- A night can be planned from a year ahead until it ends. The form warns if it would be fixed at once.
-- The screens say when a night is fixed, and stop offering to change it, cancel it or take someone off.
+- A night can be planned from a year ahead until it ends. The form warns if it would be fixed at
+  once.
+- The screens say when a night is fixed, and stop offering to change it, cancel it or take someone
+  off its crew.
 - Only sorters are put on a crew. One can be added late, even after the night. A sorter who is
   disabled or promoted, or whose invitation is withdrawn, comes off the nights that haven't begun,
   even those that are fixed.
+- Disabling is never refused for pay that's owed. But its question first lists the sorter's shifts
+  that have begun and have no sheet or a returned one, however old, apart from absences. It says
+  that those can't be paid unless the sorter is enabled again and hands in. Sheets and Hours mark
+  the sorter as disabled where they show such a shift.
 - A sorter can tick or untick until they've left or the night has ended. Ticking again counts as a
-  new tick.
+  new tick. Someone who comes off a crew and is added again has no tick.
 - When an undo clears a tick, the history says so and why, and so does the sorter's screen until
   they tick again. Undoing a release or an absence leaves the tick as it was.
+- A volunteer's wait runs from their last release. Someone who has never been released goes first,
+  and who ticked first only breaks a tie.
+- A volunteer can be sent home too, as when a belt breaks, and then keeps the guarantee.
 - If there are too few volunteers, the app suggests sending home whoever was last sent home longest
   ago. Any tie that's left goes by name. Only a release uses up a volunteer's turn.
 - People are let go only while the night is under way. The supervisor may choose other people than
   those suggested, and a group goes all together or not at all.
+- Anyone with no exit or sheet can be marked absent, even after the night or an undone sending home.
+  A sorter can't dispute that in the app.
 - The cost that's shown assumes that everyone started on time and leaves now.
 - A sheet starts at most 4 hours before its night does, and before that ends. It lasts up to 16
   hours, and can't finish in the future. Its sorter can correct it, or take it back, until it's
   accepted.
+- Breaks are paid. Minutes worked run from the start time to the finish time.
+- If someone leaves early and the supervisor recorded nothing, their sheet asks whether that was
+  their own choice. If it wasn't, they keep the guarantee.
 - Someone who starts late still has the guarantee. The supervisor is shown that they were late.
 - A time that's over 15 minutes from what was expected is pointed out to the supervisor. A sheet with
   such a time, or with a note, is left out when the rest are accepted together.
@@ -98,4 +91,8 @@ These let someone be harmed today, so they need the owner's answer before a rele
 - Returning a sheet takes a reason, which its sorter sees. Each later sheet for that shift is pointed
   out to the supervisor with the latest reason until it's accepted, and is left out when the rest
   are accepted together.
-- A week runs from Monday's night to Sunday's.
+- A week runs from Monday's night to Sunday's. A sheet is in the payroll file of the week that was
+  worked, however late it's accepted. The file's last column, "Accepted", has that date and time by
+  the night's clocks.
+- Hours warns of the week's shifts that have no accepted sheet, and counts separately those that
+  aren't due a sheet yet, which include its nights that haven't begun.

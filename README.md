@@ -5,7 +5,7 @@ A timesheet for an overnight parcel hub, which tells volunteering to leave apart
 - **Sorters** tick the nights that they'd like to leave early, and see their place in line. Afterward they hand in their actual times, and see what those pay and why.
 - **Supervisors** plan nights and crews. On a light night they say how many can go, and the app suggests who, starting with the volunteers who have waited longest, and shows the cost in guaranteed hours. They accept or return the sheets, and download each week's for payroll.
 
-[NOTES.md](NOTES.md) has the rules, and the questions that the brief left open.
+[NOTES.md](NOTES.md) has the rules.
 
 ## Starting it
 
@@ -58,7 +58,7 @@ These are proved of what the server sends, and of the functions in share/ that t
 ### Privacy
 
 - The compiler only lets a query read ticks and exits, or open a sheet or a history, through the functions that src/main.stet lists. Those that return a row are proved to give it only to its sorter or a supervisor, or else need a supervisor to call them. Whether someone has a sheet, and whether it's waiting, isn't guarded in that way.
-- Nothing in another sorter's shift or sheet makes any difference to a sorter's own sheet or its preview, or to how those are refused.
+- Nothing in another sorter's shift or sheet makes any difference to a sorter's own sheet or its preview, or to how those are refused. That the same goes for another's history is only tested.
 - For the other routes, it's only tested that a sorter learns nothing of another's shifts beyond their own place among the volunteers.
 
 ## What's checked as it runs
