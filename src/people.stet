@@ -4,7 +4,8 @@
 //
 // Nothing here sets a password or an address, since whoever can do that can sign in as anyone, and
 // read what's private to them. People choose their own passwords, by a link that's mailed to them.
-import server/backend { After, Staff, Tx }
+import time { Date }
+import server/backend { After, Now, Staff, Tx, User }
 import server/members
 import server/password_reset
 import ./access
@@ -15,6 +16,7 @@ import ./crews
 import ./roles
 import ./roles { Role }
 import ./state { database, State }
+import ./statements
 
 // If the role went to whoever joined first, a stranger could take over a new server. If no admin
 // can sign in, a new ADMIN_EMAIL adds another, who can then disable the old ones.
@@ -85,6 +87,13 @@ export mutation set_role(staff: Staff, edit db: State, edit tx: Tx, id: Text, ro
 fn give_role(staff: Staff, edit db: State, edit tx: Tx, id: Str, role: Role) {
   members.set_role(edit tx, id, role.rank(), members.as_staff(staff), database)
   crews.take_off_unless_sorter(edit db, staff, tx, id)
+}
+
+// The dates of the shifts that couldn't be paid while they were disabled, oldest first.
+export query shifts_awaiting(staff: Staff, db: State, now: Now, id: Text) -> List<Date> {
+  access.shift_keys_of(db, staff, id)
+    .filter(key => statements.awaits_sorter(db, User.of_staff(staff), now, key))
+    .map(key => key.0)
 }
 
 // For someone who has left. They're signed out and can't sign in, and their past shifts stay.

@@ -1,9 +1,13 @@
-import test_tabs { open_tab }
-import server/scenarios { TestClient, anonymous, checkpoint }
+import calls { Seen }
+import test_tabs { BrowserTab, css, open_tab }
+import server/scenarios { TestClient, anonymous, checkpoint, wait }
 import ./account { mailed_code, signed_in }
+import ./exits
+import ./helpers { TestSorter, hand_in, hub, march, wait_until, waiting }
 import ./main { play }
 import ./people
 import ./reset
+import ./review
 import ./roles { Role }
 
 // Returns someone whom the admin has invited, and their account's id.
@@ -60,5 +64,59 @@ test "an admin can disable another, even the first, but not themselves" with sce
     ann.send(Server.people.set_disabled(id_of(ann, "admin"), true))
     expect first.send(Server.people.list()) fails e and e.kind is :signed_out
     expect ann.send(Server.people.set_disabled(ann_id, true)) fails e and e.kind is :forbidden
+  })
+}
+
+// It's noon on March 5. Cy has no sheet for the 1st, a returned one for the 2nd and a waiting one
+// for the 3rd, and was marked absent on the 4th. Di has handed in nothing.
+fn cy_is_owed_pay() -> TestClient {
+  (boss, [cy, _]) = hub(["cy", "di"], days: [1, 2, 3, 4, 5]) else never
+  wait_until(5, "12:00")
+  for day in [2, 3] { hand_in(cy, "22:00", "04:00", day: day) }
+  boss.send(Server.review.send_back(Seen.of(waiting(boss)[0]), "Check the finish"))
+  boss.send(Server.exits.mark_absent(march(4), cy.id))
+  boss
+}
+
+fn ask_to_disable_cy(boss: TestClient) -> BrowserTab {
+  tab = boss.open_tab("/people")
+  tab.click("Change cy@example.com")
+  tab.click("Disable")
+  tab
+}
+
+test "the question before disabling lists the shifts that couldn't then be paid"
+    with scenarios, test_tabs {
+  play(() => {
+    boss = cy_is_owed_pay()
+    tab = ask_to_disable_cy(boss)
+    expect tab.has_text(
+      css("dialog"),
+      "cy has 2 shifts with no sheet or a returned one: Mar 1, 2027; Mar 2, 2027. "
+        + "Those can't be paid unless cy is enabled again and hands in.",
+    )
+    tab.click("Disable them")
+    expect tab.texts(css("td .badge")) == ["Disabled"]
+    boss.send(Server.review.accept(Seen.of(waiting(boss))))
+  })
+}
+
+test "it lists a shift from when it begins, however old, until its sheet is in"
+    with scenarios, test_tabs {
+  play(() => {
+    (boss, [cy, _]) = hub(["cy", "di"]) else never
+    awaiting = Server.people.shifts_awaiting(cy.id)
+    wait_until(1, "21:59")
+    expect not ask_to_disable_cy(boss).has_text(css("dialog"), "paid")
+    wait_until(1, "22:00")
+    expect boss.send(awaiting) == [march(1)]
+
+    wait(24h * 400, jumps: 1)
+    (boss_later, cy_later) = (signed_in("admin"), TestSorter { ..cy, client: signed_in("cy") })
+    expect ask_to_disable_cy(boss_later).has_text(css("dialog"), "Mar 1, 2027. It can't be paid")
+    hand_in(cy_later, "22:00", "04:00")
+    expect boss_later.send(awaiting).is_empty()
+    boss_later.send(Server.review.accept(Seen.of(waiting(boss_later))))
+    expect boss_later.send(awaiting).is_empty()
   })
 }

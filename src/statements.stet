@@ -88,6 +88,15 @@ pub fn stage(db: State, user: User, now: Moment, key: ShiftKey) -> Stage {
   }
 }
 
+// It has begun, and can't be paid until its sorter hands in a sheet.
+pub fn awaits_sorter(db: State, user: User, now: Moment, key: ShiftKey) -> Bool {
+  match stage(db, user, now, key) {
+    :due | :returned => true
+    :not_yet_due => nights.found(db, key.0).phase(now) is :under_way
+    :absent | :handed_in | :accepted => false
+  }
+}
+
 pub fn shown_sheet(db: State, user: User, key: ShiftKey, sheet: Sheet) -> ShownSheet {
   (night, shift) = (nights.found(db, key.0), access.shift(db, user, key))
   ShownSheet {

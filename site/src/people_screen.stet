@@ -3,6 +3,8 @@
 import avatar { Avatar }
 import fields
 import icons { Icon }
+import locale
+import time { Date }
 import extra/data_table
 import widgets/dialog
 import widgets/menus
@@ -76,9 +78,16 @@ view Cell(person: Person, field: Str, is_admin: Bool) {
   }
 }
 
+fn unpaid_warning(name: Str, dates: [Date]) -> Text {
+  if dates.is_empty() { return "" }
+  listed = dates.map(date => locale.date(date)).join("; ")
+  "{name} has {dates.size.with_noun("shift", "shifts")} with no sheet or a returned one: {listed}. "
+    + "{if dates.size == 1 { "It" } else { "Those" }} can't be paid unless {name} is enabled again and hands in. "
+}
+
 view PersonMenu(person: Person, is_admin: Bool) {
-  fn confirm_leaving(question: Str, verb: Str) -> Bool {
-    detail = "They'll come off the nights that haven't begun. Their past shifts stay."
+  fn confirm_leaving(question: Str, verb: Str, warning: Str = "") -> Bool {
+    detail = "{warning}They'll come off the nights that haven't begun. Their past shifts stay."
     await dialog.confirm(question, detail: detail, accept: verb)
   }
 
@@ -103,7 +112,8 @@ view PersonMenu(person: Person, is_admin: Bool) {
     } else {
       <menus.MenuItem
         on.click={
-          if await confirm_leaving("Disable {person.name}?", "Disable them") {
+          warning = unpaid_warning(person.name, await Server.people.shifts_awaiting(person.id))
+          if await confirm_leaving("Disable {person.name}?", "Disable them", warning: warning) {
             await Server.people.set_disabled(person.id, true)
           }
         }
