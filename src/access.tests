@@ -171,7 +171,7 @@ test "someone who has been disabled can't reach the shifts that they could befor
 // List what a lower role may use after `except`, so that a route that's added later is refused too.
 const only_for_admins = """
   /_calls/people/* except /_calls/people/list /_calls/people/invite /_calls/people/withdraw
-  /_calls/people/set_disabled /_calls/people/shifts_awaiting
+  /_calls/people/set_disabled /_calls/people/shifts_awaiting /_calls/people/disabled_ids
   """
 
 // The first night is under way, and the second hasn't begun.

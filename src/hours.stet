@@ -18,7 +18,15 @@ import ./statements { Statement }
 pub data OwnWeek { monday: Date, shifts: List<Statement>, total: Pay }
 
 // `unsettled` counts the shifts that have been worked, but whose sheets aren't accepted yet.
-pub data SorterWeek { key id: Text, name: Text, accepted: Int, unsettled: Int, total: Pay }
+// `awaits_sorter` is whether any shift that has begun needs them to hand in a sheet.
+pub data SorterWeek {
+  key id: Text,
+  name: Text,
+  accepted: Int,
+  unsettled: Int,
+  awaits_sorter: Bool,
+  total: Pay,
+}
 
 pub data Payroll { monday: Date, sorters: List<SorterWeek>, total: Pay }
 
@@ -63,6 +71,7 @@ fn sorter_weeks(shifts: [Statement]) -> List<SorterWeek> {
     name: theirs[0].name,
     accepted: theirs.count(shift => shift.stage is :accepted),
     unsettled: theirs.count(shift => shift.stage.is_unsettled()),
+    awaits_sorter: theirs.any(shift => shift.awaits_sorter),
     total: accepted_total(theirs),
   })
 }

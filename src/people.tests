@@ -120,3 +120,40 @@ test "it lists a shift from when it begins, however old, until its sheet is in"
     expect boss_later.send(awaiting).is_empty()
   })
 }
+
+test "Sheets and Hours mark someone as disabled on just those shifts" with scenarios, test_tabs {
+  play(() => {
+    boss = cy_is_owed_pay()
+    cy_id = id_of(boss, "cy")
+    boss.send(Server.people.set_disabled(cy_id, true))
+    tab = boss.open_tab("/sheets")
+    expect tab.texts(css(".outstanding li", showing: "Disabled"))
+      == ["cy Mon, Mar 1 Disabled Not handed in", "cy Tue, Mar 2 Disabled Returned"]
+    expect tab.count(css(".waiting .badge", text: "Disabled")) == 0
+    tab.click("Accept cy's sheet for Wed, Mar 3")
+    expect tab.is_visible("No sheets are waiting.")
+
+    for day in 1..=4 {
+      tab.visit("/sheets/{march(day)}/{cy_id}")
+      expect tab.is_visible("Disabled") == (day <= 2)
+    }
+
+    tab.visit("/hours")
+    expect tab.texts(css(".payroll tbody tr > :first-child")) == ["cy Disabled", "di"]
+    boss.send(Server.people.set_disabled(cy_id, false))
+    wait(3s)
+    expect not tab.is_visible("Disabled")
+  })
+}
+
+test "Hours doesn't mark someone who is disabled once their sheets are in"
+    with scenarios, test_tabs {
+  play(() => {
+    (boss, [cy, di]) = hub(["cy", "di"]) else never
+    wait_until(1, "23:00")
+    hand_in(di, "22:00", "23:00")
+    for sorter in [cy, di] { boss.send(Server.people.set_disabled(sorter.id, true)) }
+    expect boss.open_tab("/hours").texts(css(".payroll tbody tr > :first-child"))
+      == ["cy Disabled", "di"]
+  })
+}

@@ -33,6 +33,7 @@ pub data Statement {
   night: ShownNight,
   exit: ShownExit?,
   stage: Stage,
+  awaits_sorter: Bool,
   sheet: ShownSheet?,
   may_decide: Bool,
 }
@@ -72,6 +73,7 @@ pub fn of(db: State, user: User, now: Moment, key: ShiftKey) -> Statement {
     night: nights.shown(date, night, now),
     exit: shift.exit.map(exit => exits.shown(night, exit)),
     stage: stage(db, user, now, key),
+    awaits_sorter: awaits_sorter(db, user, now, key),
     sheet: sheet.map(saved => shown_sheet(db, user, key, saved)),
     may_decide: access.may_decide(user, sorter_id),
   }

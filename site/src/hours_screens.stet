@@ -6,10 +6,11 @@ import extra/data_table
 import ../../share/minutes
 import ../../share/pay { Pay }
 import ../../src/hours { SorterWeek }
+import ../../src/people
 import ../../src/statements { Statement }
 import ./layout { Shell }
 import ./night_parts { WeekLinks, hours_text, short_date, week_text }
-import ./pay_parts { EndingBadge, PayBar, PayBarKey, StageBadge, times_text }
+import ./pay_parts { DisabledBadge, EndingBadge, PayBar, PayBarKey, StageBadge, times_text }
 
 view MyHoursScreen(week: Date? = none) at "/my-hours" in Shell {
   live own = await Server.hours.mine(week)
@@ -67,6 +68,7 @@ view Totals(total: Pay) {
 
 view PayrollScreen(week: Date? = none) at "/hours" in Shell {
   live payroll = await Server.hours.everyone(week)
+  live disabled_ids = await Server.people.disabled_ids()
   live unsettled = @payroll.sorters.sum(sorter => sorter.unsettled)
 
   <title>"Hours"</title>
@@ -88,12 +90,13 @@ view PayrollScreen(week: Date? = none) at "/hours" in Shell {
     </div>
   }
   <Totals total={@payroll.total}/>
-  <PayrollTable sorters={@payroll.sorters}/>
+  <PayrollTable sorters={@payroll.sorters} disabled_ids={@disabled_ids}/>
 }
 
 data Row {
   id: Text,
   name: Text,
+  cannot_hand_in: Bool,
   accepted: Int,
   unsettled: Int,
   worked: Int,
@@ -103,10 +106,11 @@ data Row {
 
 Row is fields.Fields
 
-view PayrollTable(sorters: [SorterWeek]) {
+view PayrollTable(sorters: [SorterWeek], disabled_ids: [Text]) {
   live rows = sorters.map(sorter => Row {
     id: sorter.id,
     name: sorter.name,
+    cannot_hand_in: sorter.awaits_sorter and disabled_ids.has(sorter.id),
     accepted: sorter.accepted,
     unsettled: sorter.unsettled,
     worked: sorter.total.worked,
@@ -133,6 +137,7 @@ view PayrollTable(sorters: [SorterWeek]) {
   >
     view cell(row, field) {
       match field {
+        "name" if row.cannot_hand_in => <span class="row">{row.name}<DisabledBadge/></span>
         "unsettled" if row.unsettled > 0 => <span class="badge warning">"{row.unsettled}"</span>
         "worked" => "{minutes.text(row.worked)}"
         "top_up" => "{minutes.text(row.top_up)}"

@@ -32,6 +32,12 @@ pub view StageBadge(stage: Stage) {
   }
 }
 
+pub view DisabledBadge() {
+  <span class="badge danger" title="They can't hand in until they're enabled again.">
+    "Disabled"
+  </span>
+}
+
 pub view EndingBadge(ending: Ending) {
   match ending {
     :regular => <span class="badge">"Regular"</span>

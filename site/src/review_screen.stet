@@ -7,15 +7,17 @@ import extra/data_table
 import widgets/dialog
 import widgets/toasts
 import ../../share/minutes
+import ../../src/people
 import ../../src/review { Submission }
 import ../../src/statements { Statement }
 import ./decision_buttons { DecisionButtons, submission_of }
 import ./layout { Shell }
 import ./night_parts { short_date }
-import ./pay_parts { EndingBadge, PayBar, PayBarKey, StageBadge, times_text }
+import ./pay_parts { DisabledBadge, EndingBadge, PayBar, PayBarKey, StageBadge, times_text }
 
 view ReviewScreen() at "/sheets" in Shell {
   live queue = await Server.review.queue()
+  live disabled_ids = await Server.people.disabled_ids()
   live plain = @queue.waiting.filter_map(submission_of).filter(is_plain)
 
   <title>"Sheets"</title>
@@ -36,7 +38,9 @@ view ReviewScreen() at "/sheets" in Shell {
     <WaitingTable waiting={@queue.waiting}/>
     <div class="bar-key"><PayBarKey/></div>
   }
-  if not @queue.outstanding.is_empty() { <Outstanding statements={@queue.outstanding}/> }
+  if not @queue.outstanding.is_empty() {
+    <Outstanding statements={@queue.outstanding} disabled_ids={@disabled_ids}/>
+  }
 }
 
 fn is_plain(submission: Submission) -> Bool {
@@ -118,7 +122,7 @@ view Cell(statement: Statement, field: Str) {
   }
 }
 
-view Outstanding(statements: [Statement]) {
+view Outstanding(statements: [Statement], disabled_ids: [Text]) {
   <section>
     <h2>"Still with sorters, from the last four weeks"</h2>
     <ul class="list outstanding">
@@ -128,6 +132,7 @@ view Outstanding(statements: [Statement]) {
             <a href="/sheets/{statement.date}/{statement.sorter_id}">{statement.name}</a>
             <small>{short_date(statement.date)}</small>
           </div>
+          if disabled_ids.has(statement.sorter_id) { <DisabledBadge/> }
           <StageBadge stage={statement.stage}/>
         </li>
       }

@@ -2,17 +2,19 @@
 import locale
 import time { Date }
 import ../../src/history
+import ../../src/people
 import ../../src/review
 import ../../src/statements { ShownSheet, Statement }
 import ./decision_buttons { DecisionButtons, submission_of }
 import ./history_list { HistoryList }
 import ./layout { Shell }
 import ./night_parts { guarantee_text, hours_text }
-import ./pay_parts { ExitBadge, PayCard, StageBadge, times_text }
+import ./pay_parts { DisabledBadge, ExitBadge, PayCard, StageBadge, times_text }
 
 view SheetScreen(date: Date, sorter_id: Text) at "/sheets/{date}/{sorter_id}" in Shell {
   live statement = await Server.review.statement(date, sorter_id)
   live events = await Server.history.of_shift(date, sorter_id)
+  live disabled_ids = await Server.people.disabled_ids()
   live terms = @statement.night.terms
 
   <title>"{@statement.name}'s sheet"</title>
@@ -24,6 +26,7 @@ view SheetScreen(date: Date, sorter_id: Text) at "/sheets/{date}/{sorter_id}" in
         " · {hours_text(@terms)} · {guarantee_text(@terms)}"
       </p>
     </hgroup>
+    if @statement.awaits_sorter and @disabled_ids.has(sorter_id) { <DisabledBadge/> }
     if @statement.exit is some(exit) and exit.kind is not :absent { <ExitBadge exit={exit}/> }
     <StageBadge stage={@statement.stage}/>
   </header>
