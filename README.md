@@ -53,7 +53,7 @@ These are proved of what the server sends, and of the functions in share/ that t
 - **A sheet is accepted** for the pay that the supervisor was shown. That any other correction stops an old screen's decision is only tested.
 - **After a return,** which is in that shift's history, any sheet that's waiting comes with something to check. That it's the latest reason, and that the page then leaves the sheet out of those that are accepted together, are only tested.
 - **A week's totals,** for a sorter, for the hub and in each sorter's row, add up each accepted sheet of that week once, at the pay that it was accepted for, and nothing else. The counts of accepted and unsettled shifts are only tested.
-- **The payroll file** has one row for each of those sheets, with its date, its sorter's address and its minutes. Its other columns, looking up the addresses and writing the rows as CSV are only tested.
+- **The payroll file** has one row for each of those sheets, with its date, its sorter's address and its minutes. Its other columns, such as when the sheet was accepted, looking up the addresses and writing the rows as CSV are only tested.
 
 ### Privacy
 

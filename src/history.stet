@@ -90,6 +90,10 @@ pub fn latest_return(events: [Event]) -> Reason? {
   reason
 }
 
+pub fn accepted_at(events: [Event]) -> Moment? {
+  events.last_where(event => event.what is :accepted)?.at
+}
+
 // ## Reading
 
 // `entry` has the times that were handed in, and `remark` is a note or a reason.

@@ -9,11 +9,13 @@ import server/verbs { Verbs }
 import ../share/pay
 import ../share/pay { Pay }
 import ./access
+import ./history
 import ./nights
 import ./settled
 import ./state { database, ShiftKey, State }
 import ./statements
 import ./statements { Statement }
+import ./wall_clock
 
 pub data OwnWeek { monday: Date, shifts: List<Statement>, total: Pay }
 
@@ -167,7 +169,7 @@ fn download(
   var file = csv.Writer.for_people(',', [:general, :words, :words])
   file.write_row([
     "Night", "Sorter", "Email", "Started", "Finished", "Ending", "Minutes worked", "Minutes added",
-    "Minutes paid",
+    "Minutes paid", "Accepted",
   ])
   for row in rows { file.write_row(row) }
 
@@ -191,12 +193,12 @@ fn payroll_rows(
   shifts = statements_of(db, User.of_staff(staff), now, all_keys(db, staff, week.monday()))
   paid = shifts.filter(shift => shift.stage is :accepted)
   prove identical(keys_of(paid), accepted)
-  paid.map(shift => payroll_row(shift, emails))
+  paid.map(shift => payroll_row(shift, emails, accepted_text(db, staff, shift)))
 }
 
 spec fn is_row_for(row: [Text], db: State, key: ShiftKey, emails: Map<Text, Text>) -> Bool {
   settled.pay_of(db, key) is some(saved)
-    and row.size == 9
+    and row.size == 10
     and row[0] == "{key.0}"
     and row[2] == (emails.get(key.1) else "")
     and row[6] == "{saved.worked}"
@@ -205,7 +207,7 @@ spec fn is_row_for(row: [Text], db: State, key: ShiftKey, emails: Map<Text, Text
 }
 
 // Two sorters may share a name, so each row has an email address too.
-fn payroll_row(shift: Statement, emails: Map<Text, Text>) -> List<Text> {
+fn payroll_row(shift: Statement, emails: Map<Text, Text>, accepted: Str) -> List<Text> {
   sheet = shift.sheet else panic("an accepted shift has a sheet")
   [
     "{shift.date}",
@@ -217,7 +219,16 @@ fn payroll_row(shift: Statement, emails: Map<Text, Text>) -> List<Text> {
     "{sheet.pay.worked}",
     "{sheet.pay.top_up}",
     "{sheet.pay.paid()}",
+    accepted,
   ]
+}
+
+// When its sheet was accepted, by that night's clocks.
+fn accepted_text(db: State, staff: Staff, shift: Statement) -> Text {
+  events = access.history(db, User.of_staff(staff), (shift.date, shift.sorter_id))
+  moment = history.accepted_at(events) else panic("every acceptance is in its shift's history")
+  local = wall_clock.of(nights.found(db, shift.date)).to_local(moment)
+  "{local.date} {clock_text(local.time)}"
 }
 
 fn clock_text(reading: TimeOfDay) -> Text {

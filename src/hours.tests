@@ -1,8 +1,11 @@
 import calls { Seen }
 import test_tabs { css }
-import server/scenarios { TestClient, anonymous }
+import server/scenarios { TestClient, anonymous, wait }
+import ./account { signed_in }
 import ./exits
-import ./helpers { TestSorter, hand_in, hub, march, release, send_home, tick, wait_until, waiting }
+import ./helpers {
+  TestSorter, hand_in, hub, march, release, send_home, terms, tick, wait_until, waiting,
+}
 import ./main { play }
 import ./review
 
@@ -57,14 +60,34 @@ test "the payroll file has a row for each accepted sheet, and is only for superv
   play(() => {
     (boss, ann) = worked_week()
     expect boss.get("/payroll/2027-03-01").body.replace("\"", "").lines()[1..].sorted() == [
-      "2027-03-05,ann,ann@example.com,22:00,23:30,released,90,0,90",
-      "2027-03-05,bo,bo@example.com,21:55,04:00,regular,365,0,365",
-      "2027-03-06,ann,ann@example.com,22:00,23:30,sent home,90,150,240",
-      "2027-03-07,ann,ann@example.com,22:00,04:10,regular,370,0,370",
+      "2027-03-05,ann,ann@example.com,22:00,23:30,released,90,0,90,2027-03-09 09:00",
+      "2027-03-05,bo,bo@example.com,21:55,04:00,regular,365,0,365,2027-03-09 09:00",
+      "2027-03-06,ann,ann@example.com,22:00,23:30,sent home,90,150,240,2027-03-09 09:00",
+      "2027-03-07,ann,ann@example.com,22:00,04:10,regular,370,0,370,2027-03-09 09:00",
     ]
 
     expect ann.client.get("/payroll/2027-03-01").status() == 403
     expect anonymous().get("/payroll/2027-03-01").status() == 401
+  })
+}
+
+test "a sheet that's accepted late is in the week that was worked, with when by that night's clocks" {
+  play(() => {
+    (boss, [ana]) = hub(["ana"], days: [20]) else never
+    boss.send(Server.nights.plan([march(7)], terms(), "America/Chicago", [ana.id]))
+    wait_until(8, "12:00")
+    hand_in(ana, "22:00", "04:00", day: 7)
+
+    // The second is after the clocks have gone forward, and on the day before by them.
+    (day, time, accepted) =
+      each((9, "16:15", "2027-03-09 10:15"), (16, "04:05", "2027-03-15 23:05"))
+    wait_until(day, time)
+    boss_later = signed_in("admin")
+    boss_later.send(Server.review.accept(Seen.of(waiting(boss_later))))
+    wait(1h)
+    [heading, row] = boss_later.get("/payroll/2027-03-01").body.replace("\"", "").lines() else never
+    expect heading.ends_with("Minutes paid,Accepted") and row.ends_with(",360,0,360,{accepted}")
+    expect boss_later.get("/payroll/2027-03-08").body.lines().size == 1
   })
 }
 
