@@ -52,7 +52,7 @@ These are proved of what the server sends, and of the functions in share/ that t
 - **Its cost** is the unworked part of the guarantee, once for each person who'd be sent home. "Paid hours saved" is the rest of the night for each who goes, less that cost, and it's never negative. Working longer never pays less, and being sent home never pays less than being released.
 - **A sheet is accepted** for the pay that the supervisor was shown. That any other correction stops an old screen's decision is only tested.
 - **After a return,** which is in that shift's history, any sheet that's waiting comes with something to check. That it's the latest reason, and that the page then leaves the sheet out of those that are accepted together, are only tested.
-- **A week's totals,** for a sorter, for the hub and in each sorter's row, add up each accepted sheet of that week once, at the pay that it was accepted for, and nothing else. The counts of accepted and unsettled shifts are only tested.
+- **A week's totals,** for a sorter, for the hub and in each sorter's row, add up each accepted sheet of that week once, at the pay that it was accepted for, and nothing else. The counts of shifts that are accepted, unsettled or not yet due are only tested.
 - **The payroll file** has one row for each of those sheets, with its date, its sorter's address and its minutes. Its other columns, such as when the sheet was accepted, looking up the addresses and writing the rows as CSV are only tested.
 
 ### Privacy
@@ -76,6 +76,8 @@ A change that broke one of these would be refused, but it isn't proved that none
 - Which night is tonight, and which shifts are listed as coming or as owing a sheet.
 - That a preview agrees with handing in.
 - Invitations, roles, and who can be put on a crew.
+- Which shifts are listed before someone is disabled, and marked afterward.
+- The warning that a night would be fixed at once.
 - The screens, old screens, races, lost replies, crashes and restarts.
 
 The access test prints two kinds of "Not tested" note. A preview has no saved text for it to look for, so src/privacy.stet proves that route instead. And shifts have no ids for a disabled person to try, so src/access.tests has a scene for that.

@@ -30,7 +30,8 @@ pub data SorterWeek {
   total: Pay,
 }
 
-pub data Payroll { monday: Date, sorters: List<SorterWeek>, total: Pay }
+// `not_yet_due` counts the shifts that are under way or still to come, and have no sheet.
+pub data Payroll { monday: Date, sorters: List<SorterWeek>, not_yet_due: Int, total: Pay }
 
 export query mine(user: User, db: State, now: Now, week: Date?) -> OwnWeek {
   claim if succeeds and week is some(date) { result.monday == date.monday() }
@@ -55,7 +56,12 @@ export query everyone(staff: Staff, db: State, now: Now, week: Date?) -> Payroll
 
   monday = (week else nights.working_date(db, now)).monday()
   shifts = statements_of(db, User.of_staff(staff), now, all_keys(db, staff, monday))
-  Payroll { monday, sorters: sorter_weeks(shifts), total: accepted_total(shifts) }
+  Payroll {
+    monday,
+    sorters: sorter_weeks(shifts),
+    not_yet_due: shifts.count(shift => shift.stage is :not_yet_due),
+    total: accepted_total(shifts),
+  }
 }
 
 fn sorter_weeks(shifts: [Statement]) -> List<SorterWeek> {

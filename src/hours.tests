@@ -56,6 +56,26 @@ test "payroll counts only accepted sheets, and says how many it leaves out" with
   })
 }
 
+test "Hours counts the shifts that aren't due a sheet yet apart from the rest" with test_tabs {
+  play(() => {
+    (boss, [ana, _, _, _]) = hub(["ana", "ben", "cy", "di"], days: [1, 8]) else never
+    wait_until(1, "23:00")
+    boss.send(Server.exits.let_go(march(1), [send_home(ana)]))
+    wait_until(1, "23:30")
+    expect boss.open_tab("/hours").texts(css(".alert")) == [
+      "This leaves out 1 shift with no accepted sheet yet. Go to the sheets",
+      "This leaves out 3 shifts that aren't due a sheet yet.",
+    ]
+
+    wait_until(2, "04:00")
+    tab = boss.open_tab("/hours")
+    expect tab.texts(css(".alert"))
+      == ["This leaves out 4 shifts with no accepted sheet yet. Go to the sheets"]
+    tab.click("Next week")
+    expect tab.texts(css(".alert")) == ["This leaves out 4 shifts that aren't due a sheet yet."]
+  })
+}
+
 test "the payroll file has a row for each accepted sheet, and is only for supervisors" {
   play(() => {
     (boss, ann) = worked_week()

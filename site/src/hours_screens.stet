@@ -89,6 +89,13 @@ view PayrollScreen(week: Date? = none) at "/hours" in Shell {
       </p>
     </div>
   }
+  if @payroll.not_yet_due > 0 {
+    <div class="alert warning">
+      <p>
+        "This leaves out {@payroll.not_yet_due.with_noun("shift that isn't", "shifts that aren't")} due a sheet yet."
+      </p>
+    </div>
+  }
   <Totals total={@payroll.total}/>
   <PayrollTable sorters={@payroll.sorters} disabled_ids={@disabled_ids}/>
 }
