@@ -197,9 +197,21 @@ fn payroll_rows(
   }
 
   shifts = statements_of(db, User.of_staff(staff), now, all_keys(db, staff, week.monday()))
-  paid = shifts.filter(shift => shift.stage is :accepted)
-  prove identical(keys_of(paid), accepted)
-  paid.map(shift => payroll_row(shift, emails, accepted_text(db, staff, shift)))
+  only_accepted(shifts).map(shift => payroll_row(db, staff, shift, emails))
+}
+
+fn only_accepted(shifts: [Statement]) -> List<Statement> {
+  claim every db: State {
+    if every shift in shifts { shift.is_as_saved(db) } {
+      are_statements_of(
+        result,
+        db,
+        keys_of(shifts).filter(key => settled.pay_of(db, key) is not none),
+      )
+    }
+  }
+
+  shifts.filter(shift => shift.stage is :accepted)
 }
 
 spec fn is_row_for(row: [Text], db: State, key: ShiftKey, emails: Map<Text, Text>) -> Bool {
@@ -213,7 +225,11 @@ spec fn is_row_for(row: [Text], db: State, key: ShiftKey, emails: Map<Text, Text
 }
 
 // Two sorters may share a name, so each row has an email address too.
-fn payroll_row(shift: Statement, emails: Map<Text, Text>, accepted: Str) -> List<Text> {
+fn payroll_row(db: State, staff: Staff, shift: Statement, emails: Map<Text, Text>) -> List<Text> {
+  claim if succeeds and shift.is_as_saved(db) and shift.stage is :accepted {
+    is_row_for(result, db, (shift.date, shift.sorter_id), emails)
+  }
+
   sheet = shift.sheet else panic("an accepted shift has a sheet")
   [
     "{shift.date}",
@@ -225,7 +241,7 @@ fn payroll_row(shift: Statement, emails: Map<Text, Text>, accepted: Str) -> List
     "{sheet.pay.worked}",
     "{sheet.pay.top_up}",
     "{sheet.pay.paid()}",
-    accepted,
+    accepted_text(db, staff, shift),
   ]
 }
 
