@@ -32,7 +32,8 @@ None.
 - A week's totals and the payroll file count each of my accepted sheets once, and nothing else.
 - From 4 hours before a night starts, it's *fixed*: its hours and its guarantee never change, and it
   isn't canceled. A change can't bring its start to within 4 hours.
-- I'm not taken off a fixed night's crew while I'm a sorter, or off any that has begun.
+- I only come off a fixed night's crew if I'm disabled or promoted, or my invitation is withdrawn,
+  and never once it has begun.
 
 ### Sheets
 - Only I can enter my times, or hand them in.
@@ -63,8 +64,8 @@ None.
   the sorter as disabled where they show such a shift.
 - A sorter can tick or untick until they've left or the night has ended. Ticking again counts as a
   new tick. Someone who comes off a crew and is added again has no tick.
-- When an undo clears a tick, the history says so and why, and so does the sorter's screen until
-  they tick again. Undoing a release or an absence leaves the tick as it was.
+- When an undo clears a tick, the history says so and why, and so does My shifts until the sorter
+  ticks again or their shift ends. Undoing a release or an absence leaves the tick as it was.
 - A volunteer's wait runs from their last release. Someone who has never been released goes first,
   and who ticked first only breaks a tie.
 - A volunteer can be sent home too, as when a belt breaks, and then keeps the guarantee.
@@ -88,9 +89,9 @@ None.
   own unsettled sheets, however old.
 - Once a shift's history has 100 entries, its sorter can't tick it again, or change a sheet that's
   waiting. They can always withdraw, hand in a sheet, and answer a return.
-- Returning a sheet takes a reason, which its sorter sees. Each later sheet for that shift is pointed
-  out to the supervisor with the latest reason until it's accepted, and is left out when the rest
-  are accepted together.
+- Returning a sheet takes a reason, which its sorter sees. Each later sheet for that shift is
+  pointed out to the supervisor with the latest reason until it's accepted, and is left out when the
+  rest are accepted together.
 - A week runs from Monday's night to Sunday's. A sheet is in the payroll file of the week that was
   worked, however late it's accepted. The file's last column, "Accepted", has that date and time by
   the night's clocks.

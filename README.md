@@ -27,7 +27,7 @@ The proofs trust Stet's store, its sign-in and the server's clock. Each says wha
 These are proved for every mutation, including one that's added later, and checked again as each change is saved.
 
 - Only a sorter can mark themselves as a volunteer, or withdraw, and only until they've left or the night is over. Someone else can clear a tick only by taking its sorter off the crew, or by undoing their sending home.
-- Only someone who is a volunteer at that moment is released. Undoing a sending home always clears the tick, so nobody is released on one that they made before they were sent home.
+- Only someone who is a volunteer at that moment is released. Undoing a sending home always clears the tick, so nobody is released on one that they made before they were sent home. If an earlier release's undo left such a tick, releasing them on it is refused, which is only tested.
 - Only a supervisor releases someone, sends them home or marks them absent, never before the night begins, and never on their own shift. Nobody is released or sent home once it's over. A release or a sending home can only be undone, and only within 10 minutes.
 - A tick or an exit has the time at which it was made, so nobody can backdate one to move up the line or to stretch those 10 minutes.
 - A sheet is accepted for the minutes worked if its sorter was released, or says that they chose to leave and wasn't sent home. Otherwise it's for the greater of those minutes and the guarantee. Someone who is marked absent has no sheet, and so no pay.
@@ -51,7 +51,7 @@ These are proved of what the server sends, and of the functions in share/ that t
 - **A suggestion** is the front of that line. It never includes someone who would rather stay while it leaves out a volunteer.
 - **Its cost** is the unworked part of the guarantee, once for each person who'd be sent home. "Paid hours saved" is the rest of the night for each who goes, less that cost, and it's never negative. Working longer never pays less, and being sent home never pays less than being released.
 - **A sheet is accepted** for the pay that the supervisor was shown. That any other correction stops an old screen's decision is only tested.
-- **After a return,** which is in that shift's history, any sheet that's waiting comes with something to check. That it's the latest reason, and that the page then leaves the sheet out of those that are accepted together, are only tested.
+- **Once a return is in a shift's history,** any sheet that's waiting for that shift comes with something to check. That each return is recorded there, that what's shown is the latest reason, and that the page then leaves the sheet out of those that are accepted together, are only tested.
 - **A week's totals,** for a sorter, for the hub and in each sorter's row, add up each accepted sheet of that week once, at the pay that it was accepted for, and nothing else. The counts of shifts that are accepted, unsettled or not yet due are only tested.
 - **The payroll file** has one row for each of those sheets, with its date, its sorter's address and its minutes. Its other columns, such as when the sheet was accepted, looking up the addresses and writing the rows as CSV are only tested.
 

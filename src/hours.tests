@@ -91,7 +91,7 @@ test "the payroll file has a row for each accepted sheet, and is only for superv
   })
 }
 
-test "a sheet that's accepted late is in the week that was worked, with when by that night's clocks" {
+test "a sheet that's accepted late is in the week that was worked, with when it was accepted" {
   play(() => {
     (boss, [ana]) = hub(["ana"], days: [20]) else never
     boss.send(Server.nights.plan([march(7)], terms(), "America/Chicago", [ana.id]))
