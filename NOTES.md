@@ -1,15 +1,21 @@
 # Notes
 
 ## Open questions
-None.
+- **May someone who was sent home say that they didn't work?** The ticket on corrections says that
+  this pays nothing, and that the supervisor's record stays. But anyone who is sent home gets the
+  guarantee, and the ticket doesn't lift that rule. Someone who is turned away at the gate could
+  also take the words to mean them. So that one correction is refused, and they can correct their
+  times down to no minutes instead. The cost is that if a supervisor sent home someone who never
+  came, and accepted a sheet for it, the guarantee can't be taken back in the app.
 
 ## Rules that must always hold
 
 ### Who may see and do what
 - A **sorter** sees their own shifts, sheets, pay and place in line, and nobody else's. They tick or
-  untick their own shifts, and hand in their own times.
+  untick their own shifts, and hand in their own times and corrections.
 - A **supervisor** sees everyone's. They plan nights and crews, release volunteers, send people
-  home, mark absences, accept or return sheets, and invite or disable sorters.
+  home, mark absences, accept or return sheets, ask for corrections and decide on them, close and
+  download pay runs, and invite or disable sorters.
 - An **admin** is a supervisor who also gives out roles.
 - Anyone else sees only the sign-in form. Nobody joins without an invitation.
 
@@ -29,7 +35,9 @@ None.
 - If I'm sent home, or stay, I'm paid the greater of my minutes worked and the guarantee.
 - So I'm never paid for less than I worked, and I only lose the guarantee by my own tick.
 - If I'm marked absent, I have no sheet and no pay, until a supervisor undoes that.
-- A week's totals and the payroll file count each of my accepted sheets once, and nothing else.
+- If my accepted correction says that I didn't work, that shift pays nothing.
+- A week's totals and its report count each of my accepted sheets once, as corrected, and nothing
+  else.
 - From 4 hours before a night starts, it's *fixed*: its hours and its guarantee never change, and it
   isn't canceled. A change can't bring its start to within 4 hours.
 - I only come off a fixed night's crew if I'm disabled or promoted, or my invitation is withdrawn,
@@ -41,9 +49,16 @@ None.
   they saw it. Once it's returned, it isn't accepted until I've handed it in again.
 - Once my sheet has been returned, no later one for that shift counts as having nothing to check.
 - While I have a sheet, even a returned one, nobody changes how that shift ended.
-- An accepted sheet never changes, since payroll may have used it.
-- I'm not paid twice for the same minute.
+- My accepted sheet changes only by a correction that I handed in, and that a supervisor other than
+  me accepted, as they saw it. Until then, the old sheet counts everywhere.
+- I'm not paid twice for the same minute. While my correction waits, my other sheets and corrections
+  overlap neither its times nor the accepted ones.
 - A shift's history is never rewritten.
+
+### Pay runs
+- When a run closes, all the runs together have sent exactly the accepted pay of each shift up to
+  its last night.
+- A closed run never changes, and is never removed.
 
 ## Other rules that a user would notice
 - There's one night for each date, named by the date that it starts on. It lasts up to 14 hours, its
@@ -77,7 +92,7 @@ None.
   A sorter can't dispute that in the app.
 - The cost that's shown assumes that everyone started on time and leaves now.
 - A sheet starts at most 4 hours before its night does, and before that ends. It lasts up to 16
-  hours, and can't finish in the future. Its sorter can correct it, or take it back, until it's
+  hours, and can't finish in the future. Its sorter can change it, or take it back, until it's
   accepted.
 - Breaks are paid. Minutes worked run from the start time to the finish time.
 - If someone leaves early and the supervisor recorded nothing, their sheet asks whether that was
@@ -88,12 +103,46 @@ None.
 - Missing sheets are chased, and turns are shown, for the last four weeks. A sorter sees all of their
   own unsettled sheets, however old.
 - Once a shift's history has 100 entries, its sorter can't tick it again, or change a sheet that's
-  waiting. They can always withdraw, hand in a sheet, and answer a return.
+  waiting. They can hand in a correction only when asked, and can't change it or take it back. They
+  can always withdraw, hand in a sheet, and answer a return.
 - Returning a sheet takes a reason, which its sorter sees. Each later sheet for that shift is
   pointed out to the supervisor with the latest reason until it's accepted, and is left out when the
   rest are accepted together.
-- A week runs from Monday's night to Sunday's. A sheet is in the payroll file of the week that was
-  worked, however late it's accepted. The file's last column, "Accepted", has that date and time by
-  the night's clocks.
+- A week runs from Monday's night to Sunday's. A sheet is in Hours and the report of the week that
+  was worked, however late it's accepted or corrected. The report's last column, "Accepted", has the
+  date and time of its latest acceptance, by the night's clocks. The download is labeled as a
+  report, since pay goes by the runs.
 - Hours warns of the week's shifts that have no accepted sheet, and counts separately those that
   aren't due a sheet yet, which include its nights that haven't begun.
+- "How many can go" can be typed. A number that's more than those at work means all of them.
+
+### Corrections
+- A correction is for an accepted sheet, needs a note, and is checked, previewed and paid as any
+  sheet is. A shift has at most one waiting, which its sorter can change or take back.
+- It may say that they didn't work, unless they were sent home. Once that's accepted, the shift
+  isn't chased, has no row in the report, takes up none of their time, and can be corrected again.
+- Sheets shows a correction with the old and new times and the difference in pay, and never accepts
+  it together with the rest. If one has been asked for or declined since the sheet was last
+  accepted, it's shown with the latest reason.
+- Declining takes a reason. The shift's page has it until the next correction or request, and My
+  shifts for up to four weeks.
+- Asking for a correction takes a reason, and changes no pay. My shifts and Sheets show the request
+  until a correction is handed in or a supervisor drops it, and taking that correction back doesn't
+  revive it. Nobody asks while there's a request or a correction waiting, and nobody asks or drops
+  for their own shift.
+
+### Pay runs
+- A run's last night is any date that the supervisor chooses, by default the latest Sunday before
+  tonight. It has a row for each shift up to then, however old, whose accepted minutes worked or
+  added differ from what earlier runs sent. The row holds the difference.
+- Sheets that were accepted before there were pay runs count as unsent.
+- Before closing, the supervisor sees the run's total and each sorter's, with any negative one
+  pointed out. They're warned of waiting corrections, and of shifts with no accepted sheet, begun or
+  not, up to that night and apart from absences. Neither stops the run.
+- Closing is refused if there are no rows, or if the rows aren't those that they saw.
+- Runs are numbered from 1, and listed with their last night, their total, and who closed them and
+  when.
+- A run's file is ordered by night and then email, with names and addresses as they were when it
+  closed. Kind is "sheet" the first time that a shift is sent, and "correction" afterward. A
+  negative number is plain, as -60.
+- My hours and a shift's page say which runs sent how much for it, and what isn't sent yet.
