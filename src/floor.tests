@@ -127,6 +127,31 @@ test "the suggestion takes volunteers first, and only those sent home cost anyth
   })
 }
 
+test "how many can go may be typed, up to all who are at work" with test_tabs {
+  play(() => {
+    (tab, _) = light_night()
+    tab.type("How many can go", "3")
+    expect tab.texts(css(".who dd")) == ["bo and ann", "di"]
+    tab.click("One fewer")
+    expect tab.value("How many can go") == "2"
+    tab.click("Let cy go")
+    expect tab.value("How many can go") == "3"
+
+    for _ in 0..2 {
+      tab.type("How many can go", "30")
+      tab.press("enter")
+      expect tab.value("How many can go") == "4" and tab.is_visible("Let 4 go now")
+    }
+
+    tab.type("How many can go", each("", "-1", "two"))
+    expect tab.count(css(".who")) == 0
+    tab.type("How many can go", "1")
+    tab.click("Let 1 go now")
+    tab.click("Let them go")
+    expect tab.texts(css(".gone strong")) == ["bo"] and tab.value("How many can go") == "0"
+  })
+}
+
 test "the cost falls as the night goes on, until the guarantee has been worked" with test_tabs {
   play(() => {
     (tab, _) = light_night()

@@ -3,7 +3,7 @@ h2, p, dl, dd { margin: 0 }
 .stepper { display: flex; align-items: center; gap: .25rem }
 .stepper span { flex: 1 }
 .stepper button { width: 2.75rem; height: 2.75rem }
-output { min-width: 3rem; font-size: 1.75rem; font-weight: 700; text-align: center }
+.stepper input { width: 4.5rem; height: 2.75rem; padding: 0; font-size: 1.75rem; font-weight: 700; text-align: center }
 
 dl { display: grid; grid-template-columns: 1fr; gap: .5rem }
 dl > div { display: flex; align-items: baseline; gap: .75rem }

@@ -57,6 +57,15 @@ pub view Planner(board: Board, edit plan: Plan) {
     board.night.terms.guarantee,
   )
 
+  var typed: Size? = 0
+
+  // The field follows the buttons and the ticks, but may be left blank on the way to a number.
+  task follow_count {
+    restart on @count
+
+    if @count != (@typed else 0) { @typed = @count }
+  }
+
   fn let_go() {
     // The picks are fixed before the question is asked, so the server is sent just what was agreed
     // to, and refuses it if someone has changed their mind meanwhile.
@@ -89,7 +98,14 @@ pub view Planner(board: Board, edit plan: Plan) {
       >
         <Icon name={icons.minus}/>
       </button>
-      <output aria-label="How many can go">"{@count}"</output>
+      <input
+        aria-label="How many can go"
+        inputmode="numeric"
+        data-never-store=""
+        value={edit @typed}
+        on.input={@plan.choice = :suggested(min(@typed else 0, board.at_work.size))}
+        on.change={@typed = @count}
+      />
       <button
         class="icon"
         aria-label="One more"
