@@ -8,7 +8,7 @@ import server/private_rows { Private }
 import ../share/line { Waiting }
 import ./roles { Role }
 import ./settled
-import ./state { Event, ExitKind, Sheet, Shift, ShiftKey, State }
+import ./state { Event, ExitKind, Payment, Sheet, Shift, ShiftKey, State }
 import ./turns
 import ./turns { Turn }
 
@@ -48,6 +48,13 @@ pub fn history(db: State, user: User, key: ShiftKey) -> List<Event> {
     .under(key)
     .values()
     .map(row => open(user, row) else panic("an event belongs to the sorter in its key"))
+}
+
+// What the runs have sent for a shift, oldest first.
+pub fn payments(db: State, user: User, key: ShiftKey) -> List<Payment> {
+  stored = db.sent.get(key) else return []
+  if not may_see(user, key.1) { return [] }
+  open(user, stored)?.payments else panic("a payment belongs to the sorter in its key")
 }
 
 // ## A sorter's own shifts
@@ -167,6 +174,10 @@ pub fn shift_keys(db: State, _supervisor: Staff, first: Date, last: Date) -> Lis
   }
 
   keys
+}
+
+pub fn shift_keys_through(db: State, _supervisor: Staff, last: Date) -> List<ShiftKey> {
+  db.all_shifts().all().through(last).keys()
 }
 
 pub fn shift_keys_of(db: State, _supervisor: Staff, sorter_id: Str) -> List<ShiftKey> {

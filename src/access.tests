@@ -13,6 +13,7 @@ import ./people { invited }
 import ./sheets
 import ./history
 import ./review { Submission }
+import ./runs { Proposal }
 import ./nights { ShownNight }
 import ./crews
 import ./shifts
@@ -43,6 +44,7 @@ fn pry(sorter: TestSorter, other_id: Str) {
   }
 
   submission = Submission { date, sorter_id: other_id, sheet }
+  proposal = Proposal { number: 1, last_night: date, rows: 1, paid: 360, fingerprint: "" }
   exit = ShownExit { kind: :released, at: date.at(clock("23:00")), time: clock("23:00") }
   for (outsider, refusal) in [(sorter.client, 403), (anonymous(), 401)] {
     for call in [
@@ -51,6 +53,7 @@ fn pry(sorter: TestSorter, other_id: Str) {
       Server.nights.cancel(Seen.of(night)),
       Server.review.accept(Seen.of([submission])),
       Server.review.send_back(Seen.of(submission), "Check the finish"),
+      Server.runs.close(Seen.of(proposal)),
     ] {
       expect outsider.post_call(call).status() == refusal
     }
@@ -201,7 +204,7 @@ fn set_up_users(name: Str) -> Customer {
     staff_only: [
       "/_calls/people/*", "/_calls/nights/*", "/_calls/crews/*", "/_calls/floor/*",
       "/_calls/exits/*", "/_calls/review/*", "/_calls/fairness/*", "/_calls/hours/everyone",
-      "/payroll/*",
+      "/payroll/*", "/_calls/runs/*",
     ],
     refused: [(signed_out, "/_calls/account/me"), (clerk, only_for_admins)],
     leavers: [

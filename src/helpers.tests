@@ -1,5 +1,5 @@
 // What the scenes share. A scene starts on Monday, March 1, 2027, just after 09:00 UTC.
-import calls { Edit }
+import calls { Edit, Seen }
 import time { Date, TimeOfDay }
 import server/scenarios { TestClient, wait }
 import ./account { signed_in }
@@ -8,6 +8,7 @@ import ./exits { Pick }
 import ./nights { Terms }
 import ./people { invited }
 import ./review { Submission }
+import ./runs
 import ./sheets
 import ./shifts
 
@@ -77,4 +78,37 @@ pub fn waiting(supervisor: TestClient) -> List<Submission> {
     sorter_id: statement.sorter_id,
     sheet: statement.sheet else panic("it has been handed in"),
   })
+}
+
+pub fn accept_waiting(supervisor: TestClient) {
+  supervisor.send(Server.review.accept(Seen.of(waiting(supervisor))))
+}
+
+// It's noon on Tuesday, March 9, and Ana, Ben and Cy were on March 1, 7 and 8. On the first, Ana
+// was released, Ben was sent home and Cy stayed. Those sheets are accepted, for 90, 240 and 360
+// minutes, and so is Ana's for the whole of March 8.
+pub fn hub_on_march_9() -> (TestClient, List<TestSorter>) {
+  (boss, sorters) = hub(["Ana", "Ben", "Cy"], days: [1, 7, 8])
+  [ana, ben, cy] = sorters else never
+  tick([ana])
+  for (time, pick) in [("23:00", send_home(ben)), ("23:30", release(ana))] {
+    wait_until(1, time)
+    boss.send(Server.exits.let_go(march(1), [pick]))
+  }
+
+  wait_until(9, "11:00")
+  for (sorter, ends) in [(ana, "23:30"), (ben, "23:00"), (cy, "04:00")] {
+    hand_in(sorter, "22:00", ends)
+  }
+
+  hand_in(ana, "22:00", "04:00", day: 8)
+  accept_waiting(boss)
+  wait_until(9, "12:00")
+  (boss, sorters)
+}
+
+// Closes a run up to that day of March, as an up-to-date screen would.
+pub fn close_run(supervisor: TestClient, day: Int = 7) {
+  seen = supervisor.send(Server.runs.next(march(day))).proposal
+  supervisor.send(Server.runs.close(Seen.of(seen)))
 }

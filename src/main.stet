@@ -40,6 +40,7 @@ claim never uses state.State.all_shifts except [
   access.last_turn,
   access.shift_to_decide,
   access.shift_keys,
+  access.shift_keys_through,
   access.shift_keys_of,
   // These send nothing.
   state.State.rules,

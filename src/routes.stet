@@ -13,6 +13,7 @@ import ./nights
 import ./people
 import ./reset
 import ./review
+import ./runs
 import ./sheets
 import ./shifts
 import ./state { database }
@@ -38,6 +39,7 @@ pub fn add(edit router: backend.Router) {
   people.add_routes(edit router)
   reset.add_routes(edit router)
   review.add_routes(edit router)
+  runs.add_routes(edit router)
   sheets.add_routes(edit router)
   shifts.add_routes(edit router)
   backend.add_sign_out(edit router, database)

@@ -4,7 +4,7 @@ import server/private_rows { Private }
 import server/saved_state { Tx }
 import ../share/pay { Pay }
 import ./roles { Role }
-import ./state { Night, Sheet, Shift, State, Times }
+import ./state { Night, Payment, Sent, Sheet, Shift, ShiftKey, State, Times }
 
 fn is_by_supervisor(tx: Tx) -> Bool { tx.role >= Role.supervisor.rank() }
 
@@ -236,6 +236,62 @@ pub fn absentees_have_no_sheets(before: State, after: State) -> Bool {
       before.all_shifts(),
       (key, _, shift) => shift?.exit?.kind != :absent or not after.sheets.has(key),
     )
+}
+
+// ## Pay runs
+
+fn payments_in(row: Private<Sent>?) -> List<Payment> { opened(row)?.payments else [] }
+
+pub fn runs_are_closed_in_turn(before: State, after: State, tx: Tx) -> Bool {
+  after.runs.all_changes(before.runs, (number, old_run, new_run) => {
+    if old_run is not none { return true }
+    is_by_supervisor(tx)
+      and number == before.runs.size() + 1
+      and new_run?.closed_by == tx.user_id
+      and new_run?.closed_at == tx.now
+  })
+}
+
+// What a shift has been sent only ever gains one payment, from a run that's closing and covers it.
+pub fn closed_runs_are_fixed(before: State, after: State) -> Bool {
+  after.runs.all_old_rows(before.runs, _ => false)
+    and after.sent.all_changes(before.sent, (key, old_row, new_row) => {
+      payments = payments_in(new_row)
+      latest = payments.last() else return false
+      payments[..payments.size - 1] == payments_in(old_row)
+        and not before.runs.has(latest.run)
+        and after.runs.get(latest.run) is some(run)
+        and key.0 <= run.last_night
+    })
+}
+
+pub fn runs_send_the_accepted_pay(before: State, after: State) -> Bool {
+  after.runs.all_changes(before.runs, (_, _, new_run) => {
+    run = new_run else return true
+    after.all_shifts().all().through(run.last_night).keys().all(key => is_paid_up(after, key))
+  })
+}
+
+// This doesn't call `runs.unsent`, which it checks.
+pub fn is_paid_up(db: State, key: ShiftKey) -> Bool {
+  due = if opened(db.sheets.get(key))?.status is some(:accepted(pay)) { pay } else { Pay {} }
+  payments = payments_in(db.sent.get(key))
+  payments.sum(payment => payment.worked) == due.worked
+    and payments.sum(payment => payment.top_up) == due.top_up
+}
+
+pub fn run_totals_add_up(before: State, after: State) -> Bool {
+  after.runs.total_change(before.runs, run => run.paid)
+    == after.sent.total_change(before.sent, row => {
+      payments_in(row).sum(payment => payment.worked + payment.top_up)
+    })
+}
+
+pub fn payments_have_sheets(before: State, after: State) -> Bool {
+  after.sent.all_changes(before.sent, (key, _, new_row) => {
+    row = new_row else return true
+    row.owner == key.1 and after.sheets.has(key)
+  })
 }
 
 // ## History

@@ -3,7 +3,7 @@
 import server/members
 import server/saved_state
 import ./helpers { clock, march }
-import ./state { database, Event, Exit, ExitKind, Status }
+import ./state { database, Event, Exit, ExitKind, Run, Status }
 
 // Monday's night runs from 16:00 to 22:00, with four hours guaranteed.
 fn at(time: Str) -> Moment { march(1).at(clock(time)) }
@@ -428,4 +428,87 @@ test "once a shift's history is full, its sorter doesn't tick, or change a sheet
   expect broken(unticked, "ann", "23:00", db => db.sheets.put(anns, sheet())) == ""
   expect broken(returned, "ann", "23:00", db => db.sheets.put(anns, sheet())) == ""
   expect broken(waiting, "sue", "23:00", db => db.sheets.put(anns, sheet(status: guaranteed))) == ""
+}
+
+fn payment(run: Int, worked: Int, top_up: Int) -> Payment {
+  Payment { run, name: "Ann", email: "ann@example.com", worked, top_up }
+}
+
+fn run_of(paid: Int) -> Run {
+  Run { last_night: march(1), paid, closed_at: at("23:00"), closed_by: "sue" }
+}
+
+// Saves a run, and all that has then been sent for Ann's shift.
+fn close(edit db: State, number: Int, run: Run, payments: [Payment]) {
+  db.runs.put(number, run)
+  db.sent.put(anns, Private("ann", Sent { payments }))
+}
+
+fn with_accepted_sheet() -> State { with_sheet(sheet(status: guaranteed)) }
+
+fn with_run() -> State {
+  var db = with_accepted_sheet()
+  close(edit db, 1, run_of(240), [payment(1, 60, 180)])
+  db
+}
+
+test "only a supervisor closes a run, which has the next number, their name and the time" {
+  (user_id, number, run) = each<(Str, Int, Run)>(
+    ("ann", 1, Run { ..run_of(240), closed_by: "ann" }),
+    ("sue", 2, run_of(240)),
+    ("sue", 1, Run { ..run_of(240), closed_by: "ann" }),
+    ("sue", 1, Run { ..run_of(240), closed_at: at("22:00") }),
+  )
+
+  before = with_accepted_sheet()
+  expect broken(before, "sue", "23:00", db => close(edit db, 1, run_of(240), [payment(1, 60, 180)]))
+    == ""
+  expect broken(before, user_id, "23:00", db => close(edit db, number, run, [
+    payment(number, 60, 180),
+  ])) == "only a supervisor closes a run, which has the next number, their name and the time"
+}
+
+test "a closed run never changes, and is never removed" {
+  (rule, sent) = ("a closed run never changes, and is never removed", payment(1, 60, 180))
+  expect broken(with_run(), "sue", "23:00", db => db.runs.remove(1)) == rule
+  expect broken(with_run(), "sue", "23:00", db => db.runs.put(1, run_of(0))) == rule
+  expect broken(with_run(), "sue", "23:00", db => db.sent.remove(anns)) == rule
+
+  earlier = Run { ..run_of(0), last_night: march(1).plus_days(-1) else never }
+  (run, payments) = each<(Run, List<Payment>)>(
+    (run_of(0), [Payment { ..sent, email: "bo@example.com" }, payment(2, 0, 0)]),
+    (run_of(0), [sent, payment(1, 0, 0)]),
+    (run_of(0), [sent, payment(3, 0, 0)]),
+    (run_of(0), [payment(2, 60, 180)]),
+    (earlier, [sent, payment(2, 0, 0)]),
+  )
+  expect broken(with_run(), "sue", "23:00", db => close(edit db, 2, run, payments)) == rule
+}
+
+test "when a run closes, the runs have sent just the accepted pay of each shift up to its last night" {
+  rule =
+    "when a run closes, the runs have sent just the accepted pay of each shift up to its last night"
+  expect broken(with_accepted_sheet(), "sue", "23:00", db => db.runs.put(1, run_of(0))) == rule
+
+  (before, number, payments) = each<(State, Int, List<Payment>)>(
+    (with_accepted_sheet(), 1, [payment(1, 240, 0)]),
+    (with_sheet(sheet()), 1, [payment(1, 60, 180)]),
+    (with_run(), 2, [payment(1, 60, 180), payment(2, 60, 180)]),
+  )
+  expect broken(before, "sue", "23:00", db => close(edit db, number, run_of(240), payments)) == rule
+}
+
+test "a run's total is what it sent" {
+  expect broken(with_accepted_sheet(), "sue", "23:00", db => close(edit db, 1, run_of(60), [
+    payment(1, 60, 180),
+  ])) == "a run's total is what it sent"
+}
+
+test "pay is only sent for a sheet, and belongs to that sorter" {
+  (before, owner, sent) =
+    each((planned(), "ann", payment(1, 0, 0)), (with_sheet(sheet()), "bo", payment(1, 0, 0)))
+  expect broken(before, "sue", "23:00", db => {
+    db.runs.put(1, run_of(0))
+    db.sent.put(anns, Private(owner, Sent { payments: [sent] }))
+  }) == "pay is only sent for a sheet, and belongs to that sorter"
 }

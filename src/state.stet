@@ -101,6 +101,24 @@ pub type Happening =
 
 pub data Event { what: Happening, at: Moment, by_id: Text }
 
+// A pay run that has closed. `paid` is its total, in minutes.
+pub data Run { last_night: Date, paid: Int, closed_at: Moment, closed_by: Text }
+
+// What one run sent for one shift, which may be negative. It has its own copy of the sorter's name
+// and address, so that the run's file never changes.
+pub data Payment { run: Int, name: Text, email: Text, worked: Int, top_up: Int }
+
+// All that has been sent for one shift, oldest first.
+pub data Sent { payments: List<Payment> }
+
+pub data SentIndexes { run: store.Index<Int> }
+
+pub SentIndexes is store.Indexes<ShiftKey, Private<Sent>> {
+  fn add_keys(edit self, _key: ShiftKey, row: Private<Sent>) {
+    for run in row.read_for_index(@run).payments.map(payment => payment.run) { @run.add(run) }
+  }
+}
+
 pub type State {
   // By user id. Show these to others, and not email addresses.
   pub names: store.Table<Text, UserName> = store.Table(),
@@ -109,6 +127,8 @@ pub type State {
   pub sheets: store.Table<ShiftKey, Private<Sheet>, store.InMemory, SheetIndexes> = store.Table(),
   // By their shift, and then an id that keeps them in order.
   pub history: store.Table<(Date, Text, Text), Private<Event>> = store.Table(),
+  pub runs: store.Table<Int, Run> = store.Table(),  // by number
+  pub sent: store.Table<ShiftKey, Private<Sent>, store.InMemory, SentIndexes> = store.Table(),
 }
 
 pub State is store.Tables
@@ -155,7 +175,7 @@ pub State is saved_state.Stored {
   // also has `stet prove` show that no mutation could break its rule.
   fn rules(before: State, after: State, edit tx: saved_state.Tx) {
     // A new table won't compile until it's listed here, which is a reminder to give it rules.
-    State { names: _, nights: _, shifts: _, sheets: _, history: _ } = after
+    State { names: _, nights: _, shifts: _, sheets: _, history: _, runs: _, sent: _ } = after
 
     tx.guard_rule(
       "only a supervisor names someone else",
@@ -286,6 +306,26 @@ pub State is saved_state.Stored {
     )
     proved require growth
 
+    closings = tx.keeps_rule(
+      "only a supervisor closes a run, which has the next number, their name and the time",
+      rules.runs_are_closed_in_turn(before, after, tx),
+    )
+    proved require closings
+
+    closed_runs = tx.keeps_rule(
+      "a closed run never changes, and is never removed",
+      rules.closed_runs_are_fixed(before, after),
+    )
+    proved require closed_runs
+
+    payments = tx.keeps_rule(
+      "when a run closes, the runs have sent just the accepted pay of each shift up to its last night",
+      rules.runs_send_the_accepted_pay(before, after),
+    )
+    proved require payments
+
+    tx.guard_rule("a run's total is what it sent", rules.run_totals_add_up(before, after))
+
     // These would be invariants, but main.stet doesn't let those look inside a sheet.
     tx.guard_rule(
       "a sheet starts during its night or up to 4 hours before, and lasts up to 16 hours",
@@ -308,6 +348,11 @@ pub State is saved_state.Stored {
     checks.guard_rule(
       "every sheet has its shift, and belongs to that sorter",
       rules.sheets_have_shifts(before, after),
+    )
+
+    checks.guard_rule(
+      "pay is only sent for a sheet, and belongs to that sorter",
+      rules.payments_have_sheets(before, after),
     )
 
     absences = checks.keeps_rule(

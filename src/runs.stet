@@ -1,0 +1,139 @@
+// Pay runs, which record what payroll has been sent.
+import calls { Seen }
+import codec
+import sha256 { Sha256 }
+import time { Date }
+import server/backend { Now, Staff, Tx, User }
+import server/private_rows { Private }
+import ../share/pay { Pay }
+import ./access
+import ./account
+import ./nights
+import ./state { Payment, Run, Sent, ShiftKey, State }
+import ./statements
+
+// Returns how a shift's accepted minutes differ from those that have been sent, or none if they
+// don't. The pay may be the same even so.
+pub fn unsent(db: State, user: User, key: ShiftKey) -> Pay? {
+  due = if access.sheet(db, user, key)?.status is some(:accepted(pay)) { pay } else { Pay {} }
+  payments = access.payments(db, user, key)
+  difference = Pay {
+    worked: due.worked - payments.sum(payment => payment.worked),
+    top_up: due.top_up - payments.sum(payment => payment.top_up),
+  }
+
+  if difference == Pay {} { none } else { difference }
+}
+
+// ## The next run
+
+data Row { shift: ShiftKey, difference: Pay }
+
+fn rows_through(db: State, staff: Staff, last_night: Date) -> List<Row> {
+  user = User.of_staff(staff)
+  access.shift_keys_through(db, staff, last_night)
+    .filter_map(key => Row { shift: key, difference: try unsent(db, user, key) })
+}
+
+// All that closing a run depends on. A first run may have more rows than a request can hold, so
+// `fingerprint` stands for them.
+pub data Proposal { number: Int, last_night: Date, rows: Int, paid: Int, fingerprint: Text }
+
+fn proposal_for(db: State, last_night: Date, rows: [Row]) -> Proposal {
+  var hash = Sha256()
+  for Row { shift, difference } in rows {
+    hash.add("{shift.0} {shift.1} {difference.worked} {difference.top_up}\n")
+  }
+
+  Proposal {
+    number: db.runs.size() + 1,
+    last_night,
+    rows: rows.size,
+    paid: rows.sum(row => row.difference.paid()),
+    fingerprint: codec.hex(hash.digest()),
+  }
+}
+
+pub data SorterTotal { key id: Text, name: Text, rows: Int = 0, worked: Int = 0, top_up: Int = 0 }
+
+// `unaccepted` counts the shifts up to its last night with no accepted sheet, apart from absences.
+pub data NextRun { proposal: Proposal, sorters: List<SorterTotal>, unaccepted: Int }
+
+export query next(staff: Staff, db: State, now: Now, last_night: Date?) -> NextRun {
+  last = last_night else latest_sunday(db, now)
+  (user, rows) = (User.of_staff(staff), rows_through(db, staff, last))
+  NextRun {
+    proposal: proposal_for(db, last, rows),
+    sorters: sorter_totals(db, rows),
+    unaccepted: access.shift_keys_through(db, staff, last)
+      .count(key => statements.stage(db, user, now, key) is not :accepted | :absent),
+  }
+}
+
+fn latest_sunday(db: State, now: Moment) -> Date {
+  nights.working_date(db, now).monday().plus_days(-1) else panic("the calendar began long ago")
+}
+
+fn sorter_totals(db: State, rows: [Row]) -> List<SorterTotal> {
+  var totals = Map<Text, SorterTotal>()
+  for Row { shift: (_, id), difference } in rows {
+    edit total = totals.get_or_insert(id, SorterTotal { id, name: account.name_of(db, id) })
+    total.rows += 1
+    total.worked += difference.worked
+    total.top_up += difference.top_up
+  }
+
+  totals.values()
+}
+
+// ## Closing
+
+export mutation close(staff: Staff, edit db: State, edit tx: Tx, seen: Seen<Proposal>) {
+  Proposal { number, last_night, paid, .. } = seen.value
+  rows = rows_through(db, staff, last_night)
+  if rows.is_empty() {
+    fail calls.invalid("There's nothing to send up to {nights.name(last_night)}.")
+  }
+
+  seen.check_unchanged(
+    proposal_for(db, last_night, rows),
+    message: "This run has changed since you saw it. Check it, and then close it again.",
+  )
+  db.runs.insert(number, Run { last_night, paid, closed_at: tx.now, closed_by: tx.user_id })
+  for row in rows { send(edit db, staff, tx, number, row) }
+}
+
+fn send(edit db: State, staff: Staff, tx: Tx, number: Int, row: Row) {
+  sorter_id = row.shift.1
+  var payments = access.payments(db, User.of_staff(staff), row.shift)
+  payments.push(Payment {
+    run: number,
+    name: account.name_of(db, sorter_id),
+    email: tx.members.get(sorter_id)?.name else panic("whoever has handed in keeps their account"),
+    worked: row.difference.worked,
+    top_up: row.difference.top_up,
+  })
+
+  db.sent.put(row.shift, Private(sorter_id, Sent { payments }))
+}
+
+// ## Closed runs
+
+pub data ShownRun {
+  key number: Int,
+  last_night: Date,
+  paid: Int,
+  closed_by: Text,
+  closed_at: Moment,
+}
+
+// Newest first.
+export query closed(_: Staff, db: State) -> List<ShownRun> {
+  db.runs.all().reversed().to_list().map(((number, run)) => ShownRun {
+    number,
+    last_night: run.last_night,
+    paid: run.paid,
+    closed_by: account.name_of(db, run.closed_by),
+    closed_at: run.closed_at,
+  })
+}

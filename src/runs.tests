@@ -1,0 +1,105 @@
+import tasks
+import server/scenarios { TestClient }
+import ./helpers { accept_waiting, close_run, hand_in, hub, hub_on_march_9, march, wait_until }
+import ./main { play }
+import ./people { invited }
+import ./exits
+
+with scenarios
+
+fn proposed(supervisor: TestClient, day: Int = 7) -> Proposal {
+  copy supervisor.send(Server.runs.next(march(day))).proposal
+}
+
+fn closing(seen: Proposal) -> calls.ExportCall<()> { Server.runs.close(Seen.of(seen)) }
+
+fn totals(supervisor: TestClient) -> List<(Int, Int)> {
+  supervisor.send(Server.runs.closed()).map(run => (run.number, run.paid))
+}
+
+test "a run sends what's accepted up to its last night, and only once" {
+  play(() => {
+    (boss, [ana, _, _]) = hub_on_march_9() else never
+    NextRun { proposal, sorters, unaccepted } = boss.send(Server.runs.next(none))
+    expect (proposal.last_night, proposal.paid, unaccepted) == (march(7), 690, 3)
+    expect sorters.map(it => "{it.name} {it.worked} {it.top_up}").sorted()
+      == ["Ana 90 0", "Ben 60 180", "Cy 360 0"]
+    expect ana.client.send(closing(proposal)) fails e and e.kind is :forbidden
+
+    close_run(boss)
+    expect close_run(boss, day: each(1, 7)) fails e and e.message.contains("nothing to send")
+    close_run(boss, day: 8)
+    expect totals(boss) == [(2, 360), (1, 690)]
+  })
+}
+
+test "the last night is by default the latest Sunday before tonight" {
+  play(() => {
+    (boss, _) = hub(["ann"], days: [7, 8])
+    february_28 = march(1).plus_days(-1) else never
+    for (day, time, sunday) in [
+      (7, "12:00", february_28), (8, "03:59", february_28), (8, "04:01", march(7)),
+      (14, "23:00", march(7)), (15, "00:01", march(14)),
+    ] {
+      wait_until(day, time)
+      expect boss.send(Server.runs.next(none)).proposal.last_night == sunday
+    }
+  })
+}
+
+test "the warning counts each shift with no accepted sheet, however old, apart from absences" {
+  play(() => {
+    (boss, [_, ben, cy]) = hub_on_march_9() else never
+    boss.send(Server.exits.mark_absent(march(7), ben.id))
+    hand_in(cy, "22:00", "04:00", day: 7)
+    for (last_night, count) in [
+      (Date { year: 0, month: 1, day: 1 }, 0),
+      (march(6), 0),
+      (march(7), 2),
+      (Date { year: 9999, month: 12, day: 31 }, 4),
+    ] {
+      expect boss.send(Server.runs.next(last_night)).unaccepted == count
+    }
+  })
+}
+
+test "a run closes only with the rows that were seen, whatever is accepted for later nights" {
+  play(() => {
+    ((sue, _), (boss, sorters)) = (invited("sue", :supervisor), hub_on_march_9())
+    too_early = proposed(boss)
+    hand_in(sorters[1], "22:00", "04:00", day: 7)
+    accept_waiting(sue)
+    expect boss.send(closing(too_early)) fails e and e.code == "changed_elsewhere"
+    expect totals(boss).is_empty()
+
+    (first, other) = (proposed(boss), proposed(sue))
+    hand_in(sorters[1], "22:00", "04:00", day: 8)
+    accept_waiting(sue)
+    boss.send(closing(first))
+    expect sue.send(closing(other)) fails e and e.message.contains("nothing to send")
+    expect first.rows == 4 and totals(boss) == [(1, 1050)]
+  })
+}
+
+test "a supervisor can't choose a run's number or its total" {
+  play(() => {
+    (boss, _) = hub_on_march_9()
+    seen = proposed(boss)
+    for forged in [Proposal { ..seen, number: 2 }, Proposal { ..seen, paid: 1 }] {
+      expect boss.send(closing(forged)) fails e and e.code == "changed_elsewhere"
+    }
+  })
+}
+
+test "when two supervisors close at once, just one run is made" {
+  play(() => {
+    ((sue, _), (boss, _)) = (invited("sue", :supervisor), hub_on_march_9())
+    (supervisors, seen) = ([boss, sue], [proposed(boss), proposed(sue, day: each(7, 8))])
+    statuses = simulate(
+      only: [],
+      () => tasks.map_index(2, i => supervisors[i].post_call(closing(seen[i])).status()),
+    )
+    expect statuses.count(status => status == 200) == 1
+    expect totals(boss) == [(1, seen[statuses.find(200) else never].paid)]
+  })
+}
