@@ -187,3 +187,7 @@ pub fn shift_keys_of(db: State, _supervisor: Staff, sorter_id: Str) -> List<Shif
 pub fn waiting_sheet_keys(db: State, _supervisor: Staff) -> List<ShiftKey> {
   db.sheets.all_by(it => it.waiting).keys()
 }
+
+pub fn keys_in_run(db: State, _supervisor: Staff, number: Int) -> List<ShiftKey> {
+  db.sent.all_with_key(it => it.run, number).keys()
+}

@@ -204,7 +204,7 @@ fn set_up_users(name: Str) -> Customer {
     staff_only: [
       "/_calls/people/*", "/_calls/nights/*", "/_calls/crews/*", "/_calls/floor/*",
       "/_calls/exits/*", "/_calls/review/*", "/_calls/fairness/*", "/_calls/hours/everyone",
-      "/payroll/*", "/_calls/runs/*",
+      "/payroll/*", "/_calls/runs/*", "/run-files/*",
     ],
     refused: [(signed_out, "/_calls/account/me"), (clerk, only_for_admins)],
     leavers: [

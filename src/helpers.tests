@@ -112,3 +112,9 @@ pub fn close_run(supervisor: TestClient, day: Int = 7) {
   seen = supervisor.send(Server.runs.next(march(day))).proposal
   supervisor.send(Server.runs.close(Seen.of(seen)))
 }
+
+// The rows of a run's file, below its heading and without their quotes.
+pub fn run_rows(supervisor: TestClient, number: Int) -> List<Text> {
+  file = supervisor.get("/run-files/{number}").body.replace("\"", "")
+  file.lines()[1..].map(row => Text(row))
+}

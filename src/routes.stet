@@ -40,6 +40,7 @@ pub fn add(edit router: backend.Router) {
   reset.add_routes(edit router)
   review.add_routes(edit router)
   runs.add_routes(edit router)
+  runs.add_download(edit router)
   sheets.add_routes(edit router)
   shifts.add_routes(edit router)
   backend.add_sign_out(edit router, database)

@@ -1,15 +1,20 @@
 // Pay runs, which record what payroll has been sent.
 import calls { Seen }
 import codec
+import csv
+import error
 import sha256 { Sha256 }
 import time { Date }
 import server/backend { Now, Staff, Tx, User }
+import server/http
 import server/private_rows { Private }
+import server/sheets as spreadsheets
+import server/verbs { Verbs }
 import ../share/pay { Pay }
 import ./access
 import ./account
 import ./nights
-import ./state { Payment, Run, Sent, ShiftKey, State }
+import ./state { database, Payment, Run, Sent, ShiftKey, State }
 import ./statements
 
 // Returns how a shift's accepted minutes differ from those that have been sent, or none if they
@@ -136,4 +141,41 @@ export query closed(_: Staff, db: State) -> List<ShownRun> {
     closed_by: account.name_of(db, run.closed_by),
     closed_at: run.closed_at,
   })
+}
+
+pub fn add_download(edit router: backend.Router) {
+  router.read("GET /run-files/:number", (staff: Staff, request: http.Request, number: Int) => {
+    database.read(request, db => download(db, staff, number))
+  })
+}
+
+// This reads only what the run saved, so the file is the same each time.
+fn download(db: State, staff: Staff, number: Int) -> http.Response {
+  if not db.runs.has(number) { fail error.not_found() }
+
+  var file = csv.Writer.for_people(',', [:general, :general, :words, :words])
+  file.write_row([
+    "Run", "Night", "Sorter", "Email", "Kind", "Minutes worked", "Minutes added", "Minutes paid",
+  ])
+  rows = access.keys_in_run(db, staff, number).map(key => file_row(db, staff, number, key))
+  for row in rows.sorted_by(cells => (cells[1], cells[3])) { file.write_row(row) }
+
+  spreadsheets.download("pay-run-{number}.csv", file)
+}
+
+fn file_row(db: State, staff: Staff, number: Int, key: ShiftKey) -> List<Text> {
+  payments = access.payments(db, User.of_staff(staff), key)
+  earlier = payments.find_where(payment => payment.run == number)
+    else panic("the index only has the shifts that the run sent")
+  Payment { name, email, worked, top_up, .. } = payments[earlier]
+  [
+    "{number}",
+    "{key.0}",
+    name,
+    email,
+    if earlier == 0 { "sheet" } else { "correction" },
+    "{worked}",
+    "{top_up}",
+    "{worked + top_up}",
+  ]
 }

@@ -1,6 +1,8 @@
 import tasks
-import server/scenarios { TestClient }
-import ./helpers { accept_waiting, close_run, hand_in, hub, hub_on_march_9, march, wait_until }
+import server/scenarios { TestClient, anonymous, kill, start }
+import ./helpers {
+  accept_waiting, close_run, hand_in, hub, hub_on_march_9, march, run_rows, wait_until,
+}
 import ./main { play }
 import ./people { invited }
 import ./exits
@@ -101,5 +103,58 @@ test "when two supervisors close at once, just one run is made" {
     )
     expect statuses.count(status => status == 200) == 1
     expect totals(boss) == [(1, seen[statuses.find(200) else never].paid)]
+  })
+}
+
+// ## Files
+
+test "a run's file has a row for each shift that it sent, and is only for supervisors" {
+  play(() => {
+    (boss, [ana, _, _]) = hub_on_march_9() else never
+    expect boss.get("/run-files/1").status() == 404
+    close_run(boss)
+    expect boss.get("/run-files/1").body.replace("\"", "").lines() == [
+      "Run,Night,Sorter,Email,Kind,Minutes worked,Minutes added,Minutes paid",
+      "1,2027-03-01,Ana,ana@example.com,sheet,90,0,90",
+      "1,2027-03-01,Ben,ben@example.com,sheet,60,180,240",
+      "1,2027-03-01,Cy,cy@example.com,sheet,360,0,360",
+    ]
+
+    expect ana.client.get("/run-files/1").status() == 403
+    expect anonymous().get("/run-files/1").status() == 401
+  })
+}
+
+test "a late sheet is in the next run, though its sorter has left, and the first stays as it was" {
+  play(() => {
+    (boss, [_, _, cy]) = hub_on_march_9() else never
+    close_run(boss)
+    first_file = copy boss.get("/run-files/1").body
+    hand_in(cy, "22:00", "04:00", day: 7)
+    accept_waiting(boss)
+    boss.send(Server.people.set_disabled(cy.id, true))
+    wait_until(15, "12:00")
+    close_run(boss, day: 14)
+    for _ in 0..2 {
+      expect run_rows(boss, 2) == [
+        "2,2027-03-07,Cy,cy@example.com,sheet,360,0,360",
+        "2,2027-03-08,Ana,ana@example.com,sheet,360,0,360",
+      ]
+
+      expect boss.get("/run-files/1").body == first_file
+      kill()
+      start([])
+    }
+  })
+}
+
+test "a night's rows go by email, and not by name or by who joined first" {
+  play(() => {
+    (boss, sorters) = hub(["Cy", "ann", "Bo"])
+    wait_until(2, "09:00")
+    for sorter in sorters { hand_in(sorter, "22:00", "04:00") }
+    accept_waiting(boss)
+    close_run(boss)
+    expect run_rows(boss, 1).map(row => Text(row.split(',').list()[2])) == ["ann", "Bo", "Cy"]
   })
 }
