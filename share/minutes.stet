@@ -11,13 +11,15 @@ pub type Guarantee = Int
 // Counts the whole minutes from one moment to a later one.
 pub fn between(from: Moment, to: Moment) -> Int { (to - from).ms() / 60_000 }
 
-// Writes a length as "3h 05m", "4h" or "45m".
+// Writes a length as "3h 05m", "4h", "45m" or "-1h 30m".
 pub fn text(minutes: Int) -> Text {
-  match (minutes / 60, minutes % 60) {
-    (hours, 0) => "{hours}h"
-    (0, rest) => "{rest}m"
-    (hours, rest) => "{hours}h {rest.zero_pad(2)}m"
+  sign = if minutes < 0 { "-" } else { "" }
+  match (minutes.abs() / 60, minutes.abs() % 60) {
+    (hours, 0) => "{sign}{hours}h"
+    (0, rest) => "{sign}{rest}m"
+    (hours, rest) => "{sign}{hours}h {rest.zero_pad(2)}m"
   }
 }
 
 expect [0, 45, 60, 185, 2400].map(text) == ["0h", "45m", "1h", "3h 05m", "40h"]
+expect [-45, -60, -90].map(text) == ["-45m", "-1h", "-1h 30m"]

@@ -1,4 +1,4 @@
-// A week's pay, for a sorter and for payroll. Only accepted sheets count.
+// A week's pay, for a sorter and for a supervisor's report. Only accepted sheets count.
 import csv
 import error
 import time { Date, TimeOfDay }
@@ -179,7 +179,7 @@ fn download(
   ])
   for row in rows { file.write_row(row) }
 
-  spreadsheets.download("payroll-{week.monday()}.csv", file)
+  spreadsheets.download("hours-report-{week.monday()}.csv", file)
 }
 
 fn payroll_rows(

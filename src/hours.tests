@@ -52,7 +52,8 @@ test "payroll counts only accepted sheets, and says how many it leaves out" with
     expect tab.has_text(css(".alert"), "This leaves out 2 shifts")
     expect tab.texts(css(".payroll tbody tr > *"))
       == ["ann", "3", "0", "9h 10m", "2h 30m", "11h 40m", "bo", "1", "2", "6h 05m", "0h", "6h 05m"]
-    expect tab.attribute("Download for payroll", "href") == "/payroll/2027-03-01"
+    expect tab.attribute("Download report", "href") == "/payroll/2027-03-01"
+    expect tab.has_text(css("main"), "don't pay from it")
   })
 }
 

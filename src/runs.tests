@@ -1,5 +1,6 @@
 import tasks
-import server/scenarios { TestClient, anonymous, kill, start }
+import test_tabs { css }
+import server/scenarios { TestClient, anonymous, kill, start, wait }
 import ./helpers {
   accept_waiting, close_run, hand_in, hub, hub_on_march_9, march, run_rows, wait_until,
 }
@@ -156,5 +157,58 @@ test "a night's rows go by email, and not by name or by who joined first" {
     accept_waiting(boss)
     close_run(boss)
     expect run_rows(boss, 1).map(row => Text(row.split(',').list()[2])) == ["ann", "Bo", "Cy"]
+  })
+}
+
+// ## Through the page
+
+test "Pay runs shows what the next run would send, and lists it once it's closed" with test_tabs {
+  play(() => {
+    tab = hub_on_march_9().0.open_tab("/")
+    tab.click("Pay runs")
+    expect tab.value("Last night in the run") == "2027-03-07"
+      and tab.is_visible("No run has closed yet.")
+    expect tab.texts(css(".stats dd")) == ["11h 30m", "3", "3"]
+    expect tab.texts(css(".alert"))
+      == ["This leaves out 3 shifts with no accepted sheet. Go to the sheets"]
+    expect tab.texts(css(".next-run tbody tr > *")) == [
+      "Ana", "1", "1h 30m", "0h", "1h 30m", "Ben", "1", "1h", "3h", "4h", "Cy", "1", "6h", "0h",
+      "6h",
+    ]
+
+    tab.click("Close run 1")
+    tab.click("Close it")
+    expect tab.is_disabled("Close run 2")
+    tab.type("Last night in the run", "2027-03-08")
+    tab.press("enter")
+    expect tab.texts(css(".stats dd")) == ["6h", "1", "1"]
+    tab.click("Close run 2")
+    tab.set_network(each(:ok, :lost_reply(1)))
+    tab.click("Close it")
+    wait(45s)
+    expect tab.texts(css(".closed tbody tr > *")) == [
+      "2", "Mar 8, 2027", "6h", "Admin", "Mar 9, 2027, 12:00 PM", "Download",
+      "1", "Mar 7, 2027", "11h 30m", "Admin", "Mar 9, 2027, 12:00 PM", "Download",
+    ]
+
+    expect tab.attribute("Download run 1", "href") == "/run-files/1"
+  })
+}
+
+test "Close is stopped once if a sheet was accepted while the run was on the screen"
+    with test_tabs {
+  play(() => {
+    (boss, [_, ben, _]) = hub_on_march_9() else never
+    (tab, is_asked_first) = (boss.open_tab("/runs"), each(true, false))
+    if is_asked_first { tab.click("Close run 1") }
+    hand_in(ben, "22:00", "04:00", day: 7)
+    accept_waiting(boss)
+    wait(3s)
+    if not is_asked_first { tab.click("Close run 1") }
+    tab.click("Close it")
+    expect totals(boss).is_empty() and tab.texts(css(".stats dd"))[0] == "17h 30m"
+    tab.click("Close run 1")
+    tab.click("Close it")
+    expect totals(boss) == [(1, 1050)]
   })
 }

@@ -12,6 +12,7 @@ import ./my_shifts_screen
 import ./people_screen
 import ./reset_screens
 import ./review_screen
+import ./runs_screen
 import ./schedule_screen
 import ./sheet_screen
 import ./sign_in { Welcome }

@@ -1,4 +1,4 @@
-// A week's pay: a sorter's own, night by night, and everyone's for payroll.
+// A week's pay: a sorter's own, night by night, and everyone's as a report.
 import fields
 import icons { Icon }
 import time { Date }
@@ -77,10 +77,14 @@ view PayrollScreen(week: Date? = none) at "/hours" in Shell {
       <h1>"Hours"</h1><p>"{week_text(@payroll.monday)} · Totals count accepted sheets."</p>
     </hgroup>
     <WeekLinks section="hours" monday={@payroll.monday}/>
-    <a class="button primary" href="/payroll/{@payroll.monday}" download="">
-      <Icon name={icons.download}/>"Download for payroll"
+    <a class="button" href="/payroll/{@payroll.monday}" download="">
+      <Icon name={icons.download}/>"Download report"
     </a>
   </header>
+  <p class="muted">
+    "This is a report of the week worked, so don't pay from it. Payroll's files are under "
+    <a href="/runs">"Pay runs"</a>"."
+  </p>
   if @unsettled > 0 {
     <div class="alert warning">
       <p>

@@ -44,6 +44,7 @@ pub view Shell(children: view()) in Layout {
             <Icon name={icons.clipboard_check}/>"Sheets"<WaitingCount/>
           </NavLink>
           <NavLink section="hours"><Icon name={icons.clock}/>"Hours"</NavLink>
+          <NavLink section="runs"><Icon name={icons.banknote}/>"Pay runs"</NavLink>
           <NavLink section="turns"><Icon name={icons.scale}/>"Turns"</NavLink>
           <NavLink section="people"><Icon name={icons.users}/>"People"</NavLink>
         } else {
