@@ -7,7 +7,9 @@ import ./entries { Entry }
 import ./exits { Pick, ShownExit }
 import ./statements { ShownSheet }
 import ../share/pay { Pay }
-import ./helpers { TestSorter, clock, hand_in, hub, march, release, terms, tick, wait_until }
+import ./helpers {
+  TestSorter, accept_waiting, clock, hand_in, hub, march, release, terms, tick, wait_until,
+}
 import ./main { play }
 import ./people { invited }
 import ./sheets
@@ -150,6 +152,28 @@ test "a sorter can't tell whether another was released or sent home" with scenar
     )
 
     hand_in(bo, "22:00", "23:00")
+    pry(bo, ann.id)
+  })
+}
+
+test "a sorter can't tell what a run has sent for another" with scenarios {
+  set_time_limit(5m)
+  two_worlds.run(play, worlds => {
+    (boss, [ann, bo]) = hub(["ann", "bo"], days: [1, 2]) else never
+    wait_until(3, "09:00")
+    for day in [1, 2] { hand_in(ann, "22:00", "04:00", day: day) }
+    accept_waiting(boss)
+    closings = [1, 2].map(day => {
+      Server.runs.close(Seen.of(boss.send(Server.runs.next(march(day))).proposal))
+    })
+
+    _ = worlds.secretly_either(
+      owner: boss,
+      outsiders: [bo.client, anonymous()],
+      () => boss.post_call(closings[0]),
+      () => boss.post_call(closings[1]),
+    )
+
     pry(bo, ann.id)
   })
 }

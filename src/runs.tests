@@ -212,3 +212,20 @@ test "Close is stopped once if a sheet was accepted while the run was on the scr
     expect totals(boss) == [(1, 1050)]
   })
 }
+
+test "a sorter sees which run sent each of their own shifts, and what isn't sent yet"
+    with test_tabs {
+  play(() => {
+    (boss, [ana, _, _]) = hub_on_march_9() else never
+    close_run(boss)
+    tab = ana.client.open_tab("/my-hours")
+    expect tab.texts(css(".sent li")) == ["6h isn't sent yet"] and not tab.is_visible("Pay runs")
+    tab.click("Previous week")
+    expect tab.texts(css(".sent li")) == ["Run 1 sent 1h 30m"]
+    tab.click("Mon, Mar 1")
+    expect tab.texts(css(".sent li")) == ["Run 1 sent 1h 30m"]
+
+    expect ana.client.send(Server.runs.next(none)) fails e and e.kind is :forbidden
+    expect ana.client.send(Server.runs.closed()) fails e and e.kind is :forbidden
+  })
+}

@@ -14,6 +14,7 @@ import ./history
 import ./nights
 import ./nights { ShownNight }
 import ./rules
+import ./runs
 import ./settled
 import ./state { Night, Sheet, Shift, ShiftKey, State, Times }
 
@@ -26,6 +27,10 @@ pub fn Stage.is_unsettled(self) -> Bool { self is :due | :handed_in | :returned 
 // `reason` is why it was returned. Until it's accepted, `pay` is what it would pay.
 pub data ShownSheet { entry: Entry, ending: Ending, pay: Pay, concerns: List<Text>, reason: Text? }
 
+// The minutes that one run sent for a shift.
+pub data ShownPayment { key run: Int, paid: Int }
+
+// `unsent` is what the next run would send, and is none if it would have no row for this shift.
 pub data Statement {
   date: Date,
   sorter_id: Text,
@@ -35,6 +40,8 @@ pub data Statement {
   stage: Stage,
   awaits_sorter: Bool,
   sheet: ShownSheet?,
+  payments: List<ShownPayment>,
+  unsent: Int?,
   may_decide: Bool,
 }
 
@@ -75,6 +82,9 @@ pub fn of(db: State, user: User, now: Moment, key: ShiftKey) -> Statement {
     stage: stage(db, user, now, key),
     awaits_sorter: awaits_sorter(db, user, now, key),
     sheet: sheet.map(saved => shown_sheet(db, user, key, saved)),
+    payments: access.payments(db, user, key)
+      .map(payment => ShownPayment { run: payment.run, paid: payment.worked + payment.top_up }),
+    unsent: runs.unsent(db, user, key)?.paid(),
     may_decide: access.may_decide(user, sorter_id),
   }
 }

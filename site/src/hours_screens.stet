@@ -10,7 +10,9 @@ import ../../src/people
 import ../../src/statements { Statement }
 import ./layout { Shell }
 import ./night_parts { WeekLinks, hours_text, short_date, week_text }
-import ./pay_parts { DisabledBadge, EndingBadge, PayBar, PayBarKey, StageBadge, times_text }
+import ./pay_parts {
+  DisabledBadge, EndingBadge, PayBar, PayBarKey, SentList, StageBadge, times_text,
+}
 
 view MyHoursScreen(week: Date? = none) at "/my-hours" in Shell {
   live own = await Server.hours.mine(week)
@@ -54,6 +56,7 @@ view NightRow(shift: Statement) {
         {minutes.text(sheet.pay.paid())}
       </strong>
     }
+    <SentList statement={shift}/>
   </li>
 }
 

@@ -13,7 +13,7 @@ import ../../src/statements { ShownSheet, Statement }
 import ./history_list { HistoryList }
 import ./layout { Field, Shell }
 import ./night_parts { guarantee_text, hours_text }
-import ./pay_parts { ExitBadge, PayCard, StageBadge, times_text }
+import ./pay_parts { ExitBadge, PayCard, SentList, StageBadge, times_text }
 
 view MySheetScreen(date: Date) at "/shifts/{date}" in Shell {
   live own = await Server.sheets.mine(date)
@@ -46,6 +46,7 @@ view MySheetScreen(date: Date) at "/shifts/{date}" in Shell {
   } else {
     <p class="empty">"You can hand in your times once you've worked this shift."</p>
   }
+  <SentList statement={@statement}/>
   <HistoryList events={@events}/>
 }
 

@@ -15,3 +15,4 @@ i { display: inline-block; width: .75rem; height: .75rem; margin-inline-end: .5r
 i.line { width: 2px; background: var(--foreground) }
 .key { --gap: .25rem 1.25rem; color: var(--muted-foreground) }
 .key small { display: flex; align-items: center }
+.sent { --gap: .25rem 1.25rem; grid-column: 1 / -1; padding: 0; list-style: none; color: var(--muted-foreground); font-size: .875rem }

@@ -6,7 +6,7 @@ import ../../share/pay { Ending, Pay }
 import ../../src/entries { Entry }
 import ../../src/exits { ShownExit }
 import ../../src/nights { ShownNight }
-import ../../src/statements { ShownSheet, Stage }
+import ../../src/statements { ShownSheet, Stage, Statement }
 import ../../src/wall_clock { Pass }
 
 pub fn times_text(entry: Entry) -> Text {
@@ -105,6 +105,22 @@ pub view PayCard(sheet: ShownSheet, night: ShownNight, heading: Str) {
     </dl>
     <p class="muted">{explanation(sheet.ending, minutes.text(night.terms.guarantee))}</p>
   </aside>
+}
+
+// Which runs have sent a shift's pay, and what they haven't.
+pub view SentList(statement: Statement) {
+  if statement.payments.is_empty() and statement.unsent is none { return }
+
+  <ul class="row sent" aria-label="Sent to payroll">
+    for payment in statement.payments {
+      <li>"Run {payment.run} sent {minutes.text(payment.paid)}"</li>
+    }
+    match statement.unsent {
+      none => {}
+      some(0) => <li class="warning">"A correction isn't sent yet, but pays the same"</li>
+      some(unsent) => <li class="warning">"{minutes.text(unsent)} isn't sent yet"</li>
+    }
+  </ul>
 }
 
 fn explanation(ending: Ending, guarantee: Str) -> Text {

@@ -9,7 +9,7 @@ import ./decision_buttons { DecisionButtons, submission_of }
 import ./history_list { HistoryList }
 import ./layout { Shell }
 import ./night_parts { guarantee_text, hours_text }
-import ./pay_parts { DisabledBadge, ExitBadge, PayCard, StageBadge, times_text }
+import ./pay_parts { DisabledBadge, ExitBadge, PayCard, SentList, StageBadge, times_text }
 
 view SheetScreen(date: Date, sorter_id: Text) at "/sheets/{date}/{sorter_id}" in Shell {
   live statement = await Server.review.statement(date, sorter_id)
@@ -42,6 +42,7 @@ view SheetScreen(date: Date, sorter_id: Text) at "/sheets/{date}/{sorter_id}" in
   } else {
     <p class="empty">"No sheet has been handed in."</p>
   }
+  <SentList statement={@statement}/>
   <HistoryList events={@events}/>
 }
 
