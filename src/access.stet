@@ -8,7 +8,7 @@ import server/private_rows { Private }
 import ../share/line { Waiting }
 import ./roles { Role }
 import ./settled
-import ./state { Event, ExitKind, Payment, Sheet, Shift, ShiftKey, State }
+import ./state { Correction, Event, ExitKind, Payment, Sheet, Shift, ShiftKey, State, Times }
 import ./turns
 import ./turns { Turn }
 
@@ -40,6 +40,16 @@ pub fn sheet(db: State, user: User, key: ShiftKey) -> Sheet? {
   stored = try db.sheets.get(key)
   if not may_see(user, key.1) { return none }
   open(user, stored) else panic("a sheet belongs to the sorter in its key")
+}
+
+pub fn correction(db: State, user: User, key: ShiftKey) -> Correction? {
+  stored = try db.corrections.get(key)
+  if not may_see(user, key.1) { return none }
+  open(user, stored) else panic("a correction belongs to the sorter in its key")
+}
+
+pub fn waiting_correction(db: State, user: User, key: ShiftKey) -> Times? {
+  if correction(db, user, key) is some(:waiting(times)) { times } else { none }
 }
 
 pub fn history(db: State, user: User, key: ShiftKey) -> List<Event> {

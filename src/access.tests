@@ -8,7 +8,8 @@ import ./exits { Pick, ShownExit }
 import ./statements { ShownSheet }
 import ../share/pay { Pay }
 import ./helpers {
-  TestSorter, accept_waiting, clock, hand_in, hub, march, release, terms, tick, wait_until,
+  TestSorter, accept_waiting, clock, close_run, waiting, hand_in, hub, march, release, terms, tick,
+  wait_until,
 }
 import ./main { play }
 import ./people { invited }
@@ -19,6 +20,7 @@ import ./runs { Proposal }
 import ./nights { ShownNight }
 import ./crews
 import ./shifts
+import ./corrections
 
 // This fails if a user can see or change what's another's, or use what's only for staff. It finds
 // each export by itself.
@@ -72,6 +74,10 @@ fn pry(sorter: TestSorter, other_id: Str) {
   hand_in(sorter, "22:00", "22:30")
   sorter.client.send(Server.sheets.take_back(date, Seen.of(own)))
   expect anonymous().post_call(Server.sheets.preview(date, entry)).status() == 401
+  for (outsider, refusal) in [(sorter.client, 404), (anonymous(), 401)] {
+    expect outsider.post_call(Server.corrections.take_back(date, Seen.of(sheet))).status()
+      == refusal
+  }
 }
 
 fn whole_night() -> Entry { Entry { starts: clock("22:00"), ends: clock("04:00") } }
@@ -201,11 +207,12 @@ const only_for_admins = """
   /_calls/people/set_disabled /_calls/people/shifts_awaiting /_calls/people/disabled_ids
   """
 
-// The first night is under way, and the second hasn't begun.
+// The first night is over, the second is under way, and the third hasn't begun.
 fn play_with_nights(scene: fn()) {
   play(() => {
-    planning = Server.nights.plan([march(1), march(2)], terms("06:00", "12:00"), "UTC", [])
+    planning = Server.nights.plan([1, 2, 3].map(march), terms("06:00", "12:00"), "UTC", [])
     signed_in("admin").send(planning) catch e { panic("{e}") }
+    wait_until(2, "09:00")
     scene()
   })
 }
@@ -217,10 +224,16 @@ fn set_up_users(name: Str) -> Customer {
   expect signed_out.post("/_calls/sign_out", "").status() == 204
   ((clerk, _), (leaver, leaver_id)) = (invited("clerk-{name}", :supervisor), invited("left-{name}"))
   (old_clerk, old_clerk_id) = invited("old-clerk-{name}", :supervisor)
-  for (sorter, id) in [(user, user_id), (leaver, leaver_id)] {
-    for day in [1, 2] { admin.send(Server.crews.add(march(day), id)) }
-    use_each_route(sorter, name)
+  sorters = [TestSorter { client: user, id: user_id }, TestSorter { client: leaver, id: leaver_id }]
+  for sorter in sorters {
+    for day in [1, 2, 3] { admin.send(Server.crews.add(march(day), sorter.id)) }
+    use_each_route(sorter.client, name)
+    hand_in(sorter, "06:00", "12:00", note: "from {name}")
   }
+
+  admin.send(Server.review.accept(Seen.of(waiting(admin).filter(it => it.date == march(1)))))
+  for sorter in sorters { use_corrections(sorter, name) }
+  close_run(admin, day: 1)
 
   Customer {
     people: [user],
@@ -239,8 +252,8 @@ fn set_up_users(name: Str) -> Customer {
 }
 
 fn use_each_route(sorter: TestClient, name: Str) {
-  sorter.send(Server.shifts.set_volunteer(march(2), true))
-  on_the_form = sorter.send(Server.sheets.mine(march(1))).entry else never
+  sorter.send(Server.shifts.set_volunteer(march(3), true))
+  on_the_form = sorter.send(Server.sheets.mine(march(2))).entry else never
   entry = Entry {
     starts: clock("06:00"),
     starts_pass: :first,
@@ -249,10 +262,20 @@ fn use_each_route(sorter: TestClient, name: Str) {
     note: "from {name}",
   }
 
-  sheet = sorter.send(Server.sheets.preview(march(1), entry)).sheet else never
-  handing_in = Server.sheets.hand_in(march(1), Edit.of(on_the_form, entry))
+  sheet = sorter.send(Server.sheets.preview(march(2), entry)).sheet else never
+  handing_in = Server.sheets.hand_in(march(2), Edit.of(on_the_form, entry))
   _ = sorter.send(handing_in)
-  sorter.send(Server.sheets.take_back(march(1), Seen.of(sheet)))
+  sorter.send(Server.sheets.take_back(march(2), Seen.of(sheet)))
   _ = sorter.send(handing_in)
-  _ = sorter.send(Server.history.of_shift(march(1), none))
+  _ = sorter.send(Server.history.of_shift(march(2), none))
+}
+
+fn use_corrections(sorter: TestSorter, name: Str) {
+  on_the_form = sorter.client.send(Server.sheets.mine(march(1))).correction else never
+  entry = Entry { ..on_the_form, starts_pass: :first, ends_pass: :first, note: "again from {name}" }
+  sheet = sorter.client.send(Server.sheets.preview(march(1), entry)).sheet else never
+  handing_in = Server.corrections.hand_in(march(1), Edit.of(on_the_form, entry))
+  _ = sorter.client.send(handing_in)
+  sorter.client.send(Server.corrections.take_back(march(1), Seen.of(sheet)))
+  _ = sorter.client.send(handing_in)
 }

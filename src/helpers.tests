@@ -3,6 +3,7 @@ import calls { Edit, Seen }
 import time { Date, TimeOfDay }
 import server/scenarios { TestClient, wait }
 import ./account { signed_in }
+import ./corrections
 import ./entries { Entry }
 import ./exits { Pick }
 import ./nights { Terms }
@@ -86,10 +87,15 @@ pub fn accept_waiting(supervisor: TestClient) {
 
 // It's noon on Tuesday, March 9, and Ana, Ben and Cy were on March 1, 7 and 8. On the first, Ana
 // was released, Ben was sent home and Cy stayed. Those sheets are accepted, for 90, 240 and 360
-// minutes, and so is Ana's for the whole of March 8.
-pub fn hub_on_march_9() -> (TestClient, List<TestSorter>) {
+// minutes, and so is Ana's for the whole of March 8. Cy may also be on March 2, from 12:00 to
+// 18:00.
+pub fn hub_on_march_9(has_day_shift: Bool = false) -> (TestClient, List<TestSorter>) {
   (boss, sorters) = hub(["Ana", "Ben", "Cy"], days: [1, 7, 8])
   [ana, ben, cy] = sorters else never
+  if has_day_shift {
+    boss.send(Server.nights.plan([march(2)], terms("12:00", "18:00"), "UTC", [cy.id]))
+  }
+
   tick([ana])
   for (time, pick) in [("23:00", send_home(ben)), ("23:30", release(ana))] {
     wait_until(1, time)
@@ -117,4 +123,17 @@ pub fn close_run(supervisor: TestClient, day: Int = 7) {
 pub fn run_rows(supervisor: TestClient, number: Int) -> List<Text> {
   file = supervisor.get("/run-files/{number}").body.replace("\"", "")
   file.lines()[1..].map(row => Text(row))
+}
+
+pub fn correct(
+  sorter: TestSorter,
+  starts: Str,
+  ends: Str,
+  day: Int = 1,
+  chose_to_leave: Bool = false,
+  note: Str = "I misread the clock",
+) {
+  entry = Entry { starts: clock(starts), ends: clock(ends), chose_to_leave, note }
+  on_the_form = sorter.client.send(Server.sheets.mine(march(day))).correction else entry
+  _ = sorter.client.send(Server.corrections.hand_in(march(day), Edit.of(on_the_form, entry)))
 }

@@ -9,7 +9,7 @@ import ./entries
 import ./entries { Entry }
 import ./nights
 import ./rules
-import ./state { Event, Happening, Night, Reason, Sheet, Shift, ShiftKey, State }
+import ./state { Correction, Event, Happening, Night, Reason, Sheet, Shift, ShiftKey, State }
 import ./wall_clock
 
 // ## Recording
@@ -30,6 +30,11 @@ pub fn record(before: State, edit after: State, edit tx: Tx) {
 
   _ = after.sheets.all_changes(before.sheets, (key, _, new_row) => {
     found.push((key, change_of_sheet(rules.opened(new_row))))
+    true
+  })
+
+  _ = after.corrections.all_changes(before.corrections, (key, _, new_row) => {
+    found.push((key, change_of_correction(rules.opened(new_row))))
     true
   })
 
@@ -69,6 +74,13 @@ fn change_of_sheet(new_sheet: Sheet?) -> Happening {
     :handed_in => :handed_in(sheet.times)
     :returned(reason) => :returned(reason)
     :accepted(_) => :accepted
+  }
+}
+
+fn change_of_correction(new_correction: Correction?) -> Happening {
+  match new_correction {
+    some(:waiting(times)) => :correction_handed_in(times)
+    none => :correction_taken_back
   }
 }
 
@@ -116,7 +128,11 @@ fn shown(night: Night, event: Event, name: Str) -> ShownEvent {
   local = wall_clock.of(night).to_local(event.at)
   plain = ShownEvent { date: local.date, time: local.time, text: describe(event.what, name) }
   match event.what {
-    :handed_in(times) => ShownEvent { ..plain, entry: entries.of(night, times), remark: times.note }
+    :handed_in(times) | :correction_handed_in(times) => ShownEvent {
+      ..plain,
+      entry: entries.of(night, times),
+      remark: times.note,
+    }
     :returned(reason) => ShownEvent { ..plain, remark: reason }
     else => plain
   }
@@ -141,5 +157,11 @@ fn describe(what: Happening, name: Str) -> Text {
     :taken_back => "{name} took the sheet back"
     :returned(_) => "Returned by {name}"
     :accepted => "Accepted by {name}"
+    :correction_handed_in(times) => if times.chose_to_leave {
+      "{name} chose to leave, and handed in a correction"
+    } else {
+      "{name} handed in a correction"
+    }
+    :correction_taken_back => "{name} took the correction back"
   }
 }

@@ -50,7 +50,29 @@ pub fn nights_are_apart(before: State, after: State) -> Bool {
 
 // ## Sheets
 
-fn times_of(db: State, key: ShiftKey) -> Times? { rules.opened(db.sheets.get(key))?.times }
+// While a correction waits, its shift takes up both sets of times, since either may be paid.
+pub type Version = sheet | correction
+
+fn times_of(db: State, key: ShiftKey, version: Version) -> Times? {
+  match version {
+    :sheet => rules.opened(db.sheets.get(key))?.times
+    :correction => if rules.opened(db.corrections.get(key)) is some(:waiting(times)) {
+      times
+    } else {
+      none
+    }
+  }
+}
+
+// Tests the times of each sheet and correction that was edited.
+fn all_new_times(before: State, after: State, rule: fn(ShiftKey, Times) -> Bool) -> Bool {
+  after.sheets.all_changes(before.sheets, (key, _, _) => {
+    rule(key, times_of(after, key, :sheet) else return true)
+  })
+    and after.corrections.all_changes(before.corrections, (key, _, _) => {
+      rule(key, times_of(after, key, :correction) else return true)
+    })
+}
 
 pub fn belong_to(times: Times, night: Night) -> Bool {
   -4h <= times.starts - night.starts
@@ -59,8 +81,8 @@ pub fn belong_to(times: Times, night: Night) -> Bool {
 }
 
 pub fn sheets_are_near_their_nights(before: State, after: State) -> Bool {
-  after.sheets.all_changes(before.sheets, (key, _, _) => {
-    belong_to(times_of(after, key) else return true, after.nights.get(key.0) else return false)
+  all_new_times(before, after, (key, times) => {
+    belong_to(times, after.nights.get(key.0) else return false)
   })
     and after.nights.all_changes(
       before.nights,
@@ -69,19 +91,26 @@ pub fn sheets_are_near_their_nights(before: State, after: State) -> Bool {
 }
 
 pub fn sheets_are_apart(before: State, after: State) -> Bool {
-  after.sheets.all_changes(before.sheets, (key, _, _) => {
-    times = times_of(after, key) else return true
-    dates_around(key.0).all(date => {
-      other = times_of(after, (date, key.1)) else return true
+  all_new_times(before, after, (key, times) => {
+    dates_around(key.0).all(date => Version.all.all(version => {
+      other = times_of(after, (date, key.1), version) else return true
       date == key.0 or are_apart(times.starts, times.ends, other.starts, other.ends)
-    })
+    }))
   })
 }
 
 // ## All the rows
 
 pub spec fn all_is_apart(db: State) -> Bool {
-  all_nights_are_apart(db) and all_sheets_are_apart(db)
+  all_nights_are_apart(db) and all_sheets_are_apart(db) and only_accepted_are_corrected(db)
+}
+
+// So a night that has no sheets, and may be moved, has no corrections either.
+spec fn only_accepted_are_corrected(db: State) -> Bool {
+  every key: ShiftKey {
+    times_of(db, key, :correction) is none
+      or rules.opened(db.sheets.row(key))?.is_accepted() == true
+  }
 }
 
 spec fn all_nights_are_apart(db: State) -> Bool {
@@ -98,32 +127,44 @@ spec fn all_nights_are_apart(db: State) -> Bool {
 
 spec fn all_sheets_are_apart(db: State) -> Bool {
   every key: ShiftKey {
-    if times_of(db, key) is some(times) {
-      db.nights.row(key.0) is some(night) and belong_to(times, night) and every other_date: Date {
-        if other_date != key.0 and times_of(db, (other_date, key.1)) is some(other) {
-          times.ends <= other.starts or other.ends <= times.starts
+    every version: Version {
+      if times_of(db, key, version) is some(times) {
+        db.nights.row(key.0) is some(night) and belong_to(times, night) and every other_date: Date {
+          other_date == key.0 or misses(db, (other_date, key.1), times)
         }
       }
     }
   }
 }
 
-pub proof fn a_new_hub_has_no_overlaps() { claim all_is_apart(State()) }
-
-// Those times overlap none of that sorter's sheets for the dates around.
-pub spec fn is_clear(db: State, key: ShiftKey, times: Times) -> Bool {
-  every date in dates_around(key.0) {
-    if date != key.0 and times_of(db, (date, key.1)) is some(other) {
+// Those times overlap neither that shift's sheet nor its correction.
+spec fn misses(db: State, key: ShiftKey, times: Times) -> Bool {
+  every version: Version {
+    if times_of(db, key, version) is some(other) {
       times.ends <= other.starts or other.ends <= times.starts
     }
   }
+}
+
+pub proof fn a_new_hub_has_no_overlaps() { claim all_is_apart(State()) }
+
+// Those times overlap none of that sorter's sheets or corrections for the dates around.
+pub spec fn is_clear(db: State, key: ShiftKey, times: Times) -> Bool {
+  every date in dates_around(key.0) { date == key.0 or misses(db, (date, key.1), times) }
 }
 
 // A sheet is near its night, and a night near its date, so four days each way is far enough.
 pub proof fn a_clear_sheet_is_apart(before: State, after: State, key: ShiftKey, times: Times) {
   require identical(after.nights, before.nights)
     and after.sheets.differs_only_at(before.sheets, key)
-  require times_of(after, key) == times and is_clear(before, key, times)
+    and after.corrections.differs_only_at(before.corrections, key)
+  require every version: Version {
+    times_of(after, key, version) is none
+      or times_of(after, key, version) == times_of(before, key, version)
+      or times_of(after, key, version) == times
+  }
+
+  require is_clear(before, key, times)
   require before.nights.row(key.0) is some(night) and belong_to(times, night)
-  claim if all_is_apart(before) { all_is_apart(after) }
+  claim if all_is_apart(before) { all_sheets_are_apart(after) }
 }

@@ -4,10 +4,15 @@ import server/backend { Now, User }
 import server/private_rows { Private }
 import ./entries { Entry }
 import ./sheets
-import ./state { Sheet, Shift, ShiftKey, State }
+import ./state { Correction, Sheet, Shift, ShiftKey, State }
 
 // Anything that could be saved for one shift.
-pub data Secret { key: ShiftKey, shift: Shift?, sheet: Private<Sheet>? }
+pub data Secret {
+  key: ShiftKey,
+  shift: Shift?,
+  sheet: Private<Sheet>?,
+  correction: Private<Correction>?,
+}
 
 fn swap_in(edit db: State, secret: Secret) {
   if secret.shift is some(row) {
@@ -20,6 +25,12 @@ fn swap_in(edit db: State, secret: Secret) {
     db.sheets.put(secret.key, row)
   } else {
     db.sheets.remove(secret.key)
+  }
+
+  if secret.correction is some(row) {
+    db.corrections.put(secret.key, row)
+  } else {
+    db.corrections.remove(secret.key)
   }
 }
 

@@ -238,6 +238,35 @@ pub fn absentees_have_no_sheets(before: State, after: State) -> Bool {
     )
 }
 
+// ## Corrections
+
+pub fn corrections_are_own(before: State, after: State, tx: Tx) -> Bool {
+  after.corrections.all_changes(before.corrections, (key, _, new_row) => {
+    some(:waiting(times)) = opened(new_row) else return true
+    key.1 == tx.user_id
+      and opened(before.sheets.get(key))?.is_accepted() == true
+      and not times.note.is_blank()
+      and times.ends <= tx.now
+  })
+}
+
+pub fn corrections_take_turns(before: State, after: State, tx: Tx) -> Bool {
+  after.corrections.all_changes(before.corrections, (key, _, _) => key.1 == tx.user_id)
+}
+
+pub fn full_histories_stop_corrections(before: State, after: State, tx: Tx) -> Bool {
+  after.corrections.all_changes(before.corrections, (key, _, _) => {
+    key.1 != tx.user_id or before.history.count_under(key) < 100
+  })
+}
+
+pub fn corrections_have_sheets(before: State, after: State) -> Bool {
+  after.corrections.all_changes(before.corrections, (key, _, new_row) => {
+    row = new_row else return true
+    row.owner == key.1 and after.sheets.has(key)
+  })
+}
+
 // ## Pay runs
 
 fn payments_in(row: Private<Sent>?) -> List<Payment> { opened(row)?.payments else [] }

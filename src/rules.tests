@@ -3,7 +3,7 @@
 import server/members
 import server/saved_state
 import ./helpers { clock, march }
-import ./state { database, Event, Exit, ExitKind, Run, Status }
+import ./state { database, Correction, Event, Exit, ExitKind, Run, Status }
 
 // Monday's night runs from 16:00 to 22:00, with four hours guaranteed.
 fn at(time: Str) -> Moment { march(1).at(clock(time)) }
@@ -511,4 +511,70 @@ test "pay is only sent for a sheet, and belongs to that sorter" {
     db.runs.put(1, run_of(0))
     db.sent.put(anns, Private(owner, Sent { payments: [sent] }))
   }) == "pay is only sent for a sheet, and belongs to that sorter"
+}
+
+// Ann says that she finished then.
+fn corrected(ends: Str = "18:00", note: Str = "I misread the clock") -> Times {
+  Times { starts: at("16:00"), ends: at(ends), note }
+}
+
+fn set_correction(edit db: State, correction: Correction?) {
+  if correction is some(row) {
+    db.corrections.put(anns, Private("ann", row))
+  } else {
+    db.corrections.remove(anns)
+  }
+}
+
+fn with_correction(correction: Correction?) -> State {
+  var db = with_accepted_sheet()
+  set_correction(edit db, correction)
+  db
+}
+
+test "only its sorter hands in a correction, for an accepted sheet, with a note and past times" {
+  (before, user_id, times) = each<(State, Str, Times)>(
+    (with_accepted_sheet(), "sue", corrected()),
+    (with_correction(:waiting(corrected("19:00"))), "bo", corrected()),
+    (with_sheet(sheet()), "ann", corrected()),
+    (with_accepted_sheet(), "ann", corrected(note: " ")),
+    (with_accepted_sheet(), "ann", corrected("23:01")),
+  )
+  expect broken(
+    with_accepted_sheet(),
+    "ann",
+    "23:00",
+    db => set_correction(edit db, :waiting(corrected())),
+  ) == ""
+  expect broken(before, user_id, "23:00", db => set_correction(edit db, :waiting(times)))
+    == "only its sorter hands in a correction, for an accepted sheet, with a note and past times"
+}
+
+test "every correction has its sheet, and belongs to that sorter" {
+  bos = Private("bo", Correction.waiting(corrected()))
+  expect broken(with_accepted_sheet(), "ann", "23:00", db => db.corrections.put(anns, bos))
+    == "every correction has its sheet, and belongs to that sorter"
+}
+
+test "a correction is near its night, and apart from its sorter's other shifts, as a sheet is" {
+  tuesdays = (march(2), Text("ann"))
+  twice = "nobody is paid twice for the same minute"
+  var before = with_correction(:waiting(corrected("23:00")))
+  before.nights.insert(march(2), moved(8h))
+  before.put_shift(tuesdays, Shift {})
+  expect broken(before, "ann", "12:00", db => db.sheets.put(tuesdays, spell(7h - 1m, 1h)), day: 9)
+    == twice
+
+  before.sheets.put(tuesdays, spell(7h, 1h))
+  for (times, verdict) in [
+    (corrected("22:59"), ""),
+    (corrected("23:01"), twice),
+    (
+      Times { ..corrected(), starts: at("11:59") },
+      "a sheet starts during its night or up to 4 hours before, and lasts up to 16 hours",
+    ),
+  ] {
+    expect broken(before, "ann", "12:00", db => set_correction(edit db, :waiting(times)), day: 9)
+      == verdict
+  }
 }

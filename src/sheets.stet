@@ -4,6 +4,7 @@ import time { Date }
 import server/backend { Now, User }
 import server/private_rows { Private }
 import ./access
+import ./corrections
 import ./entries
 import ./entries { Entry }
 import ./history
@@ -13,8 +14,9 @@ import ./state { Sheet, State, Times }
 import ./statements
 import ./statements { ShownSheet, Statement }
 
-// `entry` is what the form starts with, and is none if times can't be entered.
-pub data OwnSheet { statement: Statement, entry: Entry?, may_need_pass: Bool }
+// `entry` is what the form starts with, and is none if times can't be entered. Once the sheet has
+// been accepted, `correction` is the same for the form that corrects it.
+pub data OwnSheet { statement: Statement, entry: Entry?, correction: Entry?, may_need_pass: Bool }
 
 // What some times would pay, or else what's wrong with them.
 pub data Preview { sheet: ShownSheet? = none, problem: Text? = none }
@@ -33,15 +35,19 @@ export query preview(user: User, db: State, now: Now, date: Date, entry: Entry?)
     return Preview { problem: e.message }
   }
 
-  Preview {
-    sheet: statements.shown_sheet(db, user, (date, user.id), Sheet { times, status: :handed_in }),
+  key = (date, user.id)
+  if access.sheet(db, user, key)?.is_accepted() == true {
+    return Preview { sheet: statements.corrected_sheet(db, user, key, times) }
   }
+
+  Preview { sheet: statements.shown_sheet(db, user, key, Sheet { times, status: :handed_in }) }
 }
 
 export query mine(user: User, db: State, now: Now, date: Date) -> OwnSheet {
   OwnSheet {
     statement: statements.of(db, user, now, (date, user.id)),
     entry: if refusal(db, user, now, date) is none { current_entry(db, user, date) } else { none },
+    correction: corrections.current_entry(db, user, date),
     may_need_pass: entries.may_need_pass(nights.found(db, date)),
   }
 }
@@ -61,13 +67,13 @@ fn refusal(db: State, user: User, now: Moment, date: Date) -> Str? {
 
   if nights.found(db, date).phase(now) is :upcoming { return "That night hasn't begun." }
   if access.sheet(db, user, (date, user.id))?.is_accepted() == true {
-    return "That sheet has been accepted, and can't be changed."
+    return "That sheet has been accepted, so only a correction can change it."
   }
 
   none
 }
 
-// This also corrects a sheet that's waiting, or has been returned.
+// This also changes a sheet that's waiting, or has been returned.
 export mutation hand_in(
   user: User,
   edit db: State,
@@ -92,7 +98,7 @@ fn check_history_has_room(db: State, user: User, date: Date) {
   }
 }
 
-fn checked_times(db: State, user: User, now: Moment, date: Date, entry: Entry) -> Times {
+pub fn checked_times(db: State, user: User, now: Moment, date: Date, entry: Entry) -> Times {
   (night, shift) = (nights.found(db, date), access.own_shift(db, user, date))
   times = entries.to_times(entry, date, night, shift, now)
   if overlaps_another(db, user, date, times) {
@@ -106,13 +112,19 @@ fn overlaps_another(db: State, user: User, date: Date, times: Times) -> Bool {
   claim result != overlaps.is_clear(db, (date, user.id), times)
 
   for other_date in overlaps.dates_around(date) {
-    other = access.sheet(db, user, (other_date, user.id))?.times else continue
-    if other_date != date and other.starts < times.ends and times.starts < other.ends {
+    if other_date == date { continue }
+    key = (other_date, user.id)
+    if overlap(times, access.sheet(db, user, key)?.times)
+        or overlap(times, access.waiting_correction(db, user, key)) {
       return true
     }
   }
 
   false
+}
+
+fn overlap(times: Times, other: Times?) -> Bool {
+  other is some(taken) and taken.starts < times.ends and times.starts < taken.ends
 }
 
 // For a sheet that was handed in by mistake, as for a night that wasn't worked or hasn't finished.

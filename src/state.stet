@@ -86,6 +86,21 @@ pub SheetIndexes is store.Indexes<ShiftKey, Private<Sheet>> {
   }
 }
 
+// Where a change to an accepted sheet stands. That sheet counts until the change is accepted.
+pub type Correction = | waiting(Times)
+
+pub data CorrectionIndexes { waiting: store.Index<Date> }
+
+pub CorrectionIndexes is store.Indexes<ShiftKey, Private<Correction>> {
+  fn add_keys(edit self, key: ShiftKey, row: Private<Correction>) {
+    match row.read_for_index(@waiting) {
+      :waiting(_) => @waiting.add(key.0)
+    }
+  }
+}
+
+pub type Corrections = store.Table<ShiftKey, Private<Correction>, store.InMemory, CorrectionIndexes>
+
 pub type Happening =
   | put_on_crew
   | taken_off_crew
@@ -98,6 +113,8 @@ pub type Happening =
   | taken_back
   | returned(Reason)
   | accepted
+  | correction_handed_in(Times)
+  | correction_taken_back
 
 pub data Event { what: Happening, at: Moment, by_id: Text }
 
@@ -125,6 +142,7 @@ pub type State {
   pub nights: store.Table<Date, Night> = store.Table(),  // by the date that each starts on
   shifts: Shifts = store.Table(),
   pub sheets: store.Table<ShiftKey, Private<Sheet>, store.InMemory, SheetIndexes> = store.Table(),
+  pub corrections: Corrections = store.Table(),
   // By their shift, and then an id that keeps them in order.
   pub history: store.Table<(Date, Text, Text), Private<Event>> = store.Table(),
   pub runs: store.Table<Int, Run> = store.Table(),  // by number
@@ -175,7 +193,16 @@ pub State is saved_state.Stored {
   // also has `stet prove` show that no mutation could break its rule.
   fn rules(before: State, after: State, edit tx: saved_state.Tx) {
     // A new table won't compile until it's listed here, which is a reminder to give it rules.
-    State { names: _, nights: _, shifts: _, sheets: _, history: _, runs: _, sent: _ } = after
+    State {
+      names: _,
+      nights: _,
+      shifts: _,
+      sheets: _,
+      corrections: _,
+      history: _,
+      runs: _,
+      sent: _,
+    } = after
 
     tx.guard_rule(
       "only a supervisor names someone else",
@@ -296,6 +323,24 @@ pub State is saved_state.Stored {
     )
     proved require past_times
 
+    corrected_times = tx.keeps_rule(
+      "only its sorter hands in a correction, for an accepted sheet, with a note and past times",
+      rules.corrections_are_own(before, after, tx),
+    )
+    proved require corrected_times
+
+    corrected_turns = tx.keeps_rule(
+      "only its sorter takes a correction back, and only another supervisor asks for or decides one",
+      rules.corrections_take_turns(before, after, tx),
+    )
+    proved require corrected_turns
+
+    corrected_growth = tx.keeps_rule(
+      "once a shift's history is full, its sorter only hands in a correction when asked",
+      rules.full_histories_stop_corrections(before, after, tx),
+    )
+    proved require corrected_growth
+
     records =
       tx.keeps_rule("a shift's history is never rewritten", rules.history_only_grows(before, after))
     proved require records
@@ -350,6 +395,10 @@ pub State is saved_state.Stored {
       rules.sheets_have_shifts(before, after),
     )
 
+    checks.guard_rule(
+      "every correction has its sheet, and belongs to that sorter",
+      rules.corrections_have_sheets(before, after),
+    )
     checks.guard_rule(
       "pay is only sent for a sheet, and belongs to that sorter",
       rules.payments_have_sheets(before, after),

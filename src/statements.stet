@@ -16,7 +16,7 @@ import ./nights { ShownNight }
 import ./rules
 import ./runs
 import ./settled
-import ./state { Night, Sheet, Shift, ShiftKey, State, Times }
+import ./state { Correction, Night, Sheet, Shift, ShiftKey, State, Times }
 
 // Where a shift is on its way to being paid.
 pub type Stage = not_yet_due | absent | due | handed_in | returned | accepted
@@ -26,6 +26,8 @@ pub fn Stage.is_unsettled(self) -> Bool { self is :due | :handed_in | :returned 
 
 // `reason` is why it was returned. Until it's accepted, `pay` is what it would pay.
 pub data ShownSheet { entry: Entry, ending: Ending, pay: Pay, concerns: List<Text>, reason: Text? }
+
+pub type ShownCorrection = | waiting(ShownSheet)
 
 // The minutes that one run sent for a shift.
 pub data ShownPayment { key run: Int, paid: Int }
@@ -40,6 +42,7 @@ pub data Statement {
   stage: Stage,
   awaits_sorter: Bool,
   sheet: ShownSheet?,
+  correction: ShownCorrection?,
   payments: List<ShownPayment>,
   unsent: Int?,
   may_decide: Bool,
@@ -82,6 +85,8 @@ pub fn of(db: State, user: User, now: Moment, key: ShiftKey) -> Statement {
     stage: stage(db, user, now, key),
     awaits_sorter: awaits_sorter(db, user, now, key),
     sheet: sheet.map(saved => shown_sheet(db, user, key, saved)),
+    correction: access.correction(db, user, key)
+      .map(saved => shown_correction(db, user, key, saved)),
     payments: access.payments(db, user, key)
       .map(payment => ShownPayment { run: payment.run, paid: payment.worked + payment.top_up }),
     unsent: runs.unsent(db, user, key)?.paid(),
@@ -125,6 +130,29 @@ fn earlier_return(db: State, user: User, key: ShiftKey, sheet: Sheet) -> List<Te
   if sheet.status is not :handed_in { return [] }
   reason = history.latest_return(access.history(db, user, key)) else return []
   ["Returned before: “{reason}”"]
+}
+
+fn shown_correction(
+  db: State,
+  user: User,
+  key: ShiftKey,
+  correction: Correction,
+) -> ShownCorrection {
+  match correction {
+    :waiting(times) => :waiting(corrected_sheet(db, user, key, times))
+  }
+}
+
+// What a shift's sheet would be, if it were corrected to those times.
+pub fn corrected_sheet(db: State, user: User, key: ShiftKey, times: Times) -> ShownSheet {
+  (night, shift) = (nights.found(db, key.0), access.shift(db, user, key))
+  ShownSheet {
+    entry: entries.of(night, times),
+    ending: ending_of(shift, times),
+    pay: pay_for(night, shift, times),
+    concerns: concerns.about(night, shift, times),
+    reason: none,
+  }
 }
 
 pub fn ending_of(shift: Shift, times: Times) -> Ending {
