@@ -198,6 +198,10 @@ pub fn waiting_sheet_keys(db: State, _supervisor: Staff) -> List<ShiftKey> {
   db.sheets.all_by(it => it.waiting).keys()
 }
 
+pub fn waiting_correction_keys(db: State, _supervisor: Staff) -> List<ShiftKey> {
+  db.corrections.all_by(it => it.waiting).keys()
+}
+
 pub fn keys_in_run(db: State, _supervisor: Staff, number: Int) -> List<ShiftKey> {
   db.sent.all_with_key(it => it.run, number).keys()
 }

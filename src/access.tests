@@ -3,6 +3,7 @@ import server/access_test { Customer }
 import server/scenarios { TestClient, anonymous }
 import server/two_worlds
 import ./account { joined, signed_in }
+import ./correction_review { Amendment }
 import ./entries { Entry }
 import ./exits { Pick, ShownExit }
 import ./statements { ShownSheet }
@@ -48,6 +49,7 @@ fn pry(sorter: TestSorter, other_id: Str) {
   }
 
   submission = Submission { date, sorter_id: other_id, sheet }
+  amendment = Amendment { date, sorter_id: other_id, accepted: sheet, corrected: sheet }
   proposal = Proposal { number: 1, last_night: date, rows: 1, paid: 360, fingerprint: "" }
   exit = ShownExit { kind: :released, at: date.at(clock("23:00")), time: clock("23:00") }
   for (outsider, refusal) in [(sorter.client, 403), (anonymous(), 401)] {
@@ -58,6 +60,8 @@ fn pry(sorter: TestSorter, other_id: Str) {
       Server.review.accept(Seen.of([submission])),
       Server.review.send_back(Seen.of(submission), "Check the finish"),
       Server.runs.close(Seen.of(proposal)),
+      Server.correction_review.accept(Seen.of(amendment)),
+      Server.correction_review.decline(Seen.of(amendment), "Check the finish"),
     ] {
       expect outsider.post_call(call).status() == refusal
     }
@@ -241,7 +245,7 @@ fn set_up_users(name: Str) -> Customer {
     staff_only: [
       "/_calls/people/*", "/_calls/nights/*", "/_calls/crews/*", "/_calls/floor/*",
       "/_calls/exits/*", "/_calls/review/*", "/_calls/fairness/*", "/_calls/hours/everyone",
-      "/payroll/*", "/_calls/runs/*", "/run-files/*",
+      "/payroll/*", "/_calls/runs/*", "/run-files/*", "/_calls/correction_review/*",
     ],
     refused: [(signed_out, "/_calls/account/me"), (clerk, only_for_admins)],
     leavers: [

@@ -3,6 +3,7 @@ import calls { Edit, Seen }
 import time { Date, TimeOfDay }
 import server/scenarios { TestClient, wait }
 import ./account { signed_in }
+import ./correction_review { Amendment }
 import ./corrections
 import ./entries { Entry }
 import ./exits { Pick }
@@ -136,4 +137,18 @@ pub fn correct(
   entry = Entry { starts: clock(starts), ends: clock(ends), chose_to_leave, note }
   on_the_form = sorter.client.send(Server.sheets.mine(march(day))).correction else entry
   _ = sorter.client.send(Server.corrections.hand_in(march(day), Edit.of(on_the_form, entry)))
+}
+
+// The corrections that are waiting, as a supervisor's screen has them.
+pub fn amendments(supervisor: TestClient) -> List<Amendment> {
+  supervisor.send(Server.review.queue()).corrections.map(statement => {
+    (some(accepted), some(:waiting(corrected))) = (statement.sheet, statement.correction) else never
+    Amendment { date: statement.date, sorter_id: statement.sorter_id, accepted, corrected }
+  })
+}
+
+pub fn accept_corrections(supervisor: TestClient) {
+  for seen in amendments(supervisor) {
+    supervisor.send(Server.correction_review.accept(Seen.of(seen)))
+  }
 }

@@ -28,13 +28,17 @@ pub fn record(before: State, edit after: State, edit tx: Tx) {
     true
   })
 
-  _ = after.sheets.all_changes(before.sheets, (key, _, new_row) => {
-    found.push((key, change_of_sheet(rules.opened(new_row))))
+  _ = after.sheets.all_changes(before.sheets, (key, old_row, new_row) => {
+    // An accepted sheet only changes with its correction, which has the entry for both.
+    if rules.opened(old_row)?.is_accepted() != true {
+      found.push((key, change_of_sheet(rules.opened(new_row))))
+    }
+
     true
   })
 
   _ = after.corrections.all_changes(before.corrections, (key, _, new_row) => {
-    found.push((key, change_of_correction(rules.opened(new_row))))
+    found.push((key, change_of_correction(rules.opened(new_row), is_own: key.1 == tx.user_id)))
     true
   })
 
@@ -77,10 +81,11 @@ fn change_of_sheet(new_sheet: Sheet?) -> Happening {
   }
 }
 
-fn change_of_correction(new_correction: Correction?) -> Happening {
+fn change_of_correction(new_correction: Correction?, is_own: Bool) -> Happening {
   match new_correction {
     some(:waiting(times)) => :correction_handed_in(times)
-    none => :correction_taken_back
+    some(:declined(reason)) => :correction_declined(reason)
+    none => if is_own { :correction_taken_back } else { :correction_accepted }
   }
 }
 
@@ -102,8 +107,16 @@ pub fn latest_return(events: [Event]) -> Reason? {
   reason
 }
 
+// The latest acceptance, of the sheet or of a correction.
 pub fn accepted_at(events: [Event]) -> Moment? {
-  events.last_where(event => event.what is :accepted)?.at
+  events.last_where(event => event.what is :accepted | :correction_accepted)?.at
+}
+
+// The last that a supervisor said about correcting the sheet as it's now accepted.
+pub fn latest_word_on_correction(events: [Event]) -> Event? {
+  latest =
+    try events.last_where(event => event.what is :correction_declined(_) | :correction_accepted)
+  if latest.what is :correction_accepted { none } else { latest }
 }
 
 // ## Reading
@@ -133,7 +146,7 @@ fn shown(night: Night, event: Event, name: Str) -> ShownEvent {
       entry: entries.of(night, times),
       remark: times.note,
     }
-    :returned(reason) => ShownEvent { ..plain, remark: reason }
+    :returned(reason) | :correction_declined(reason) => ShownEvent { ..plain, remark: reason }
     else => plain
   }
 }
@@ -163,5 +176,7 @@ fn describe(what: Happening, name: Str) -> Text {
       "{name} handed in a correction"
     }
     :correction_taken_back => "{name} took the correction back"
+    :correction_declined(_) => "Correction declined by {name}"
+    :correction_accepted => "Correction accepted by {name}"
   }
 }

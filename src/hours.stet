@@ -245,7 +245,7 @@ fn payroll_row(db: State, staff: Staff, shift: Statement, emails: Map<Text, Text
   ]
 }
 
-// When its sheet was accepted, by that night's clocks.
+// When its sheet was last accepted, by that night's clocks.
 fn accepted_text(db: State, staff: Staff, shift: Statement) -> Text {
   events = access.history(db, User.of_staff(staff), (shift.date, shift.sorter_id))
   moment = history.accepted_at(events) else panic("every acceptance is in its shift's history")

@@ -26,21 +26,28 @@ spec fn Submission.has_due_pay(self, db: State) -> Bool {
     and (shift.exit?.kind == :absent or rules.is_due(@sheet.pay, night, shift, saved.times))
 }
 
-// `outstanding` are the sheets that sorters have yet to hand in or correct. Both are oldest first.
-pub data Queue { waiting: List<Statement>, outstanding: List<Statement> }
+// `outstanding` are the sheets that sorters have yet to hand in or correct. All are oldest first.
+pub data Queue {
+  waiting: List<Statement>,
+  corrections: List<Statement>,
+  outstanding: List<Statement>,
+}
 
 // A sheet that's outstanding for over four weeks shows on its own night, and in its week's hours.
 export query queue(staff: Staff, db: State, now: Now) -> Queue {
   (user, (first, last)) = (User.of_staff(staff), nights.recent_dates(db, now))
   recent = access.shift_keys(db, staff, first, last)
   Queue {
-    waiting: access.waiting_sheet_keys(db, staff)
-      .map(key => statements.of(db, user, now, key))
-      .sorted_by(it => (it.date, it.name)),
+    waiting: in_order(db, user, now, access.waiting_sheet_keys(db, staff)),
+    corrections: in_order(db, user, now, access.waiting_correction_keys(db, staff)),
     outstanding: recent
       .filter(key => statements.stage(db, user, now, key) is :due | :returned)
       .map(key => statements.of(db, user, now, key)),
   }
+}
+
+fn in_order(db: State, user: User, now: Moment, keys: [ShiftKey]) -> List<Statement> {
+  keys.map(key => statements.of(db, user, now, key)).sorted_by(it => (it.date, it.name))
 }
 
 export query statement(
@@ -54,7 +61,7 @@ export query statement(
 }
 
 export query waiting_count(staff: Staff, db: State) -> Int {
-  access.waiting_sheet_keys(db, staff).size
+  access.waiting_sheet_keys(db, staff).size + access.waiting_correction_keys(db, staff).size
 }
 
 // If any of the sheets has changed, none is accepted.

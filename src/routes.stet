@@ -3,6 +3,7 @@ import server/backend
 import server/http
 import ./account
 import ./account_mail
+import ./correction_review
 import ./corrections
 import ./exits
 import ./fairness
@@ -29,6 +30,7 @@ pub fn config() -> http.Config {
 // A file's add_routes serves its queries and mutations.
 pub fn add(edit router: backend.Router) {
   account.add_routes(edit router)
+  correction_review.add_routes(edit router)
   corrections.add_routes(edit router)
   exits.add_routes(edit router)
   fairness.add_routes(edit router)

@@ -150,7 +150,9 @@ pub fn opened<T: Copy>(stored: Private<T>?) -> T? {
 
 pub fn times_are_own(before: State, after: State, tx: Tx) -> Bool {
   after.sheets.all_changes(before.sheets, (key, old_row, new_row) => {
-    key.1 == tx.user_id or opened(old_row)?.times == opened(new_row)?.times
+    key.1 == tx.user_id
+      or opened(old_row)?.times == opened(new_row)?.times
+      or accepts_correction(before, after, tx, key)
   })
 }
 
@@ -174,7 +176,8 @@ pub fn sheets_take_turns(before: State, after: State, tx: Tx) -> Bool {
     sheet = opened(new_row) else return true
     match sheet.status {
       :handed_in => key.1 == tx.user_id
-      :returned(_) | :accepted(_) => opened(old_row)?.status == :handed_in
+      :returned(_) | :accepted(_) =>
+        opened(old_row)?.status == :handed_in or accepts_correction(before, after, tx, key)
     }
   })
 }
@@ -205,14 +208,18 @@ pub fn is_due(pay: Pay, night: Night, shift: Shift, times: Times) -> Bool {
     and pay.given_up == max(worked, night.guarantee) - due
 }
 
-pub fn accepted_sheets_are_fixed(before: State, after: State) -> Bool {
-  after.sheets.all_old_rows(before.sheets, row => opened(row)?.is_accepted() != true)
+pub fn accepted_sheets_are_only_corrected(before: State, after: State, tx: Tx) -> Bool {
+  after.sheets.all_changes(before.sheets, (key, old_row, _) => {
+    opened(old_row)?.is_accepted() != true or accepts_correction(before, after, tx, key)
+  })
 }
 
 pub fn sheets_are_for_the_past(before: State, after: State, tx: Tx) -> Bool {
-  after.sheets.all_changes(before.sheets, (_, old_row, new_row) => {
+  after.sheets.all_changes(before.sheets, (key, old_row, new_row) => {
     times = opened(new_row)?.times else return true
-    times == opened(old_row)?.times or times.ends <= tx.now
+    times == opened(old_row)?.times
+      or times.ends <= tx.now
+      or accepts_correction(before, after, tx, key)  // That was tested when it was handed in.
   })
 }
 
@@ -240,6 +247,18 @@ pub fn absentees_have_no_sheets(before: State, after: State) -> Bool {
 
 // ## Corrections
 
+// A supervisor makes the times that another has waiting into their accepted sheet.
+fn accepts_correction(before: State, after: State, tx: Tx, key: ShiftKey) -> Bool {
+  some(:waiting(times)) = opened(before.corrections.get(key)) else return false
+  is_by_supervisor(tx)
+    and key.1 != tx.user_id
+    and opened(before.sheets.get(key))?.is_accepted() == true
+    and opened(after.sheets.get(key)) is some(sheet)
+    and sheet.times == times
+    and sheet.is_accepted()
+    and not after.corrections.has(key)
+}
+
 pub fn corrections_are_own(before: State, after: State, tx: Tx) -> Bool {
   after.corrections.all_changes(before.corrections, (key, _, new_row) => {
     some(:waiting(times)) = opened(new_row) else return true
@@ -251,7 +270,15 @@ pub fn corrections_are_own(before: State, after: State, tx: Tx) -> Bool {
 }
 
 pub fn corrections_take_turns(before: State, after: State, tx: Tx) -> Bool {
-  after.corrections.all_changes(before.corrections, (key, _, _) => key.1 == tx.user_id)
+  after.corrections.all_changes(before.corrections, (key, old_row, new_row) => {
+    is_own = key.1 == tx.user_id
+    match (opened(old_row), opened(new_row)) {
+      (_, some(:waiting(_))) => is_own
+      (some(:waiting(_)), none) => is_own or accepts_correction(before, after, tx, key)
+      (some(:waiting(_)), some(:declined(_))) => is_by_supervisor(tx) and not is_own
+      else => false
+    }
+  })
 }
 
 pub fn full_histories_stop_corrections(before: State, after: State, tx: Tx) -> Bool {

@@ -357,8 +357,10 @@ test "a sheet is accepted for just the pay that's due" {
   ) == "a sheet is accepted for just the pay that's due"
 }
 
-test "an accepted sheet never changes" {
-  (rule, before) = ("an accepted sheet never changes", with_sheet(sheet(status: guaranteed)))
+test "an accepted sheet changes only by its sorter's correction, which another supervisor accepts" {
+  rule =
+    "an accepted sheet changes only by its sorter's correction, which another supervisor accepts"
+  before = with_correction(each<Correction?>(none, :waiting(corrected()), :declined("No")))
   expect broken(before, each("ann", "sue"), "23:00", db => db.sheets.put(anns, sheet())) == rule
   expect broken(before, "ann", "23:00", db => db.sheets.remove(anns)) == rule
 }
@@ -577,4 +579,52 @@ test "a correction is near its night, and apart from its sorter's other shifts, 
     expect broken(before, "ann", "12:00", db => set_correction(edit db, :waiting(times)), day: 9)
       == verdict
   }
+}
+
+// Makes those times Ann's accepted sheet, for two hours' work.
+fn accept_correction(edit db: State, times: Times = corrected(), left: Correction? = none) {
+  status = Status.accepted(Pay { worked: 120, top_up: 120 })
+  db.sheets.put(anns, Private("ann", Sheet { times, status }))
+  set_correction(edit db, left)
+}
+
+test "a supervisor accepts just the correction that's waiting, which is then used up" {
+  (waiting, rule) = (Correction.waiting(corrected()), "only its sorter enters a sheet's times")
+  before = with_correction(waiting)
+  expect broken(before, "sue", "23:00", db => accept_correction(edit db)) == ""
+  expect broken(before, "bo", "23:00", db => accept_correction(edit db)) == rule
+  expect broken(before, "ann", "23:00", db => accept_correction(edit db))
+    == "only a supervisor accepts or returns a sheet, and not their own"
+  expect broken(before, "sue", "23:00", db => accept_correction(edit db, left: waiting)) == rule
+  expect broken(before, "sue", "23:00", db => accept_correction(edit db, corrected(note: "Mine")))
+    == rule
+  expect broken(with_accepted_sheet(), "sue", "23:00", db => accept_correction(edit db)) == rule
+}
+
+test "only its sorter takes a correction back, and only another supervisor asks for or decides one" {
+  (waiting, declined) = (Correction.waiting(corrected()), Correction.declined("No"))
+  (from, to, allowed_for) = each<(Correction?, Correction?, Str)>(
+    (waiting, none, "ann"),
+    (waiting, declined, "sue"),
+    (none, declined, ""),
+    (declined, none, ""),
+  )
+
+  user_id = each("ann", "bo", "sue")
+  expect broken(with_correction(from), user_id, "23:00", db => set_correction(edit db, to))
+    == if user_id == allowed_for {
+      ""
+    } else {
+      "only its sorter takes a correction back, and only another supervisor asks for or decides one"
+    }
+}
+
+test "of two accepted sheets that an earlier release let overlap, one can be corrected" {
+  tuesdays = (march(2), Text("ann"))
+  var before = with_accepted_sheet()
+  before.nights.insert(march(2), moved(8h))
+  before.put_shift(tuesdays, Shift {})
+  before.sheets.put(tuesdays, spell(30m, 1h))
+  shorter = Correction.waiting(corrected("16:30"))
+  expect broken(before, "ann", "23:00", db => set_correction(edit db, shorter)) == ""
 }

@@ -61,8 +61,14 @@ fn proposal_for(db: State, last_night: Date, rows: [Row]) -> Proposal {
 
 pub data SorterTotal { key id: Text, name: Text, rows: Int = 0, worked: Int = 0, top_up: Int = 0 }
 
-// `unaccepted` counts the shifts up to its last night with no accepted sheet, apart from absences.
-pub data NextRun { proposal: Proposal, sorters: List<SorterTotal>, unaccepted: Int }
+// `unaccepted` counts the shifts up to its last night with no accepted sheet, apart from absences,
+// and `corrections` those with one waiting.
+pub data NextRun {
+  proposal: Proposal,
+  sorters: List<SorterTotal>,
+  unaccepted: Int,
+  corrections: Int,
+}
 
 export query next(staff: Staff, db: State, now: Now, last_night: Date?) -> NextRun {
   last = last_night else latest_sunday(db, now)
@@ -72,6 +78,7 @@ export query next(staff: Staff, db: State, now: Now, last_night: Date?) -> NextR
     sorters: sorter_totals(db, rows),
     unaccepted: access.shift_keys_through(db, staff, last)
       .count(key => statements.stage(db, user, now, key) is not :accepted | :absent),
+    corrections: access.waiting_correction_keys(db, staff).count(key => key.0 <= last),
   }
 }
 

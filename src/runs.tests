@@ -23,7 +23,7 @@ fn totals(supervisor: TestClient) -> List<(Int, Int)> {
 test "a run sends what's accepted up to its last night, and only once" {
   play(() => {
     (boss, [ana, _, _]) = hub_on_march_9() else never
-    NextRun { proposal, sorters, unaccepted } = boss.send(Server.runs.next(none))
+    NextRun { proposal, sorters, unaccepted, .. } = boss.send(Server.runs.next(none))
     expect (proposal.last_night, proposal.paid, unaccepted) == (march(7), 690, 3)
     expect sorters.map(it => "{it.name} {it.worked} {it.top_up}").sorted()
       == ["Ana 90 0", "Ben 60 180", "Cy 360 0"]

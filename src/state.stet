@@ -87,7 +87,7 @@ pub SheetIndexes is store.Indexes<ShiftKey, Private<Sheet>> {
 }
 
 // Where a change to an accepted sheet stands. That sheet counts until the change is accepted.
-pub type Correction = | waiting(Times)
+pub type Correction = waiting(Times) | declined(Reason)
 
 pub data CorrectionIndexes { waiting: store.Index<Date> }
 
@@ -95,6 +95,7 @@ pub CorrectionIndexes is store.Indexes<ShiftKey, Private<Correction>> {
   fn add_keys(edit self, key: ShiftKey, row: Private<Correction>) {
     match row.read_for_index(@waiting) {
       :waiting(_) => @waiting.add(key.0)
+      :declined(_) => {}
     }
   }
 }
@@ -115,6 +116,8 @@ pub type Happening =
   | accepted
   | correction_handed_in(Times)
   | correction_taken_back
+  | correction_declined(Reason)
+  | correction_accepted
 
 pub data Event { what: Happening, at: Moment, by_id: Text }
 
@@ -306,8 +309,8 @@ pub State is saved_state.Stored {
     proved require amounts
 
     settled = tx.keeps_rule(
-      "an accepted sheet never changes",
-      rules.accepted_sheets_are_fixed(before, after),
+      "an accepted sheet changes only by its sorter's correction, which another supervisor accepts",
+      rules.accepted_sheets_are_only_corrected(before, after, tx),
     )
     proved require settled
 

@@ -27,7 +27,7 @@ pub fn Stage.is_unsettled(self) -> Bool { self is :due | :handed_in | :returned 
 // `reason` is why it was returned. Until it's accepted, `pay` is what it would pay.
 pub data ShownSheet { entry: Entry, ending: Ending, pay: Pay, concerns: List<Text>, reason: Text? }
 
-pub type ShownCorrection = | waiting(ShownSheet)
+pub type ShownCorrection = waiting(ShownSheet) | declined(Text)
 
 // The minutes that one run sent for a shift.
 pub data ShownPayment { key run: Int, paid: Int }
@@ -140,6 +140,7 @@ fn shown_correction(
 ) -> ShownCorrection {
   match correction {
     :waiting(times) => :waiting(corrected_sheet(db, user, key, times))
+    :declined(reason) => :declined(reason)
   }
 }
 
@@ -150,8 +151,15 @@ pub fn corrected_sheet(db: State, user: User, key: ShiftKey, times: Times) -> Sh
     entry: entries.of(night, times),
     ending: ending_of(shift, times),
     pay: pay_for(night, shift, times),
-    concerns: concerns.about(night, shift, times),
+    concerns: earlier_word(db, user, key) + concerns.about(night, shift, times),
     reason: none,
+  }
+}
+
+fn earlier_word(db: State, user: User, key: ShiftKey) -> List<Text> {
+  match history.latest_word_on_correction(access.history(db, user, key))?.what {
+    some(:correction_declined(reason)) => ["Declined before: “{reason}”"]
+    else => []
   }
 }
 

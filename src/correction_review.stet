@@ -1,0 +1,68 @@
+// A supervisor accepts or declines corrections, one at a time.
+import calls { Seen }
+import time { Date }
+import server/backend { Staff, Tx, User }
+import server/private_rows { Private }
+import ./access
+import ./account
+import ./nights
+import ./review { Reason }
+import ./settled
+import ./state { Correction, Sheet, ShiftKey, State, Times }
+import ./statements
+import ./statements { ShownSheet }
+
+// All that a decision depends on: the sheet as it's accepted, and as it would be.
+pub data Amendment { date: Date, sorter_id: Text, accepted: ShownSheet, corrected: ShownSheet }
+
+fn Amendment.key(self) -> ShiftKey { (@date, @sorter_id) }
+
+export mutation accept(staff: Staff, edit db: State, edit tx: Tx, seen: Seen<Amendment>) {
+  // It's accepted for the pay that the supervisor was shown.
+  claim if succeeds {
+    settled.pay_of(db, seen.value.key()) == seen.value.corrected.pay
+  }
+
+  key = seen.value.key()
+  times = times_as_seen(db, staff, tx, seen)
+  shift = access.shift_to_decide(db, tx, key.0, key.1)
+  if shift.exit?.kind == :absent { panic("someone who is marked absent has no sheet") }
+  pay = statements.pay_for(nights.found(db, key.0), shift, times)
+  db.sheets.put(key, Private(key.1, Sheet { times, status: :accepted(pay) }))
+  db.corrections.remove(key)
+}
+
+export mutation decline(
+  staff: Staff,
+  edit db: State,
+  edit tx: Tx,
+  seen: Seen<Amendment>,
+  reason: Reason,
+) {
+  key = seen.value.key()
+  _ = times_as_seen(db, staff, tx, seen)
+  db.corrections.put(key, Private(key.1, Correction.declined(reason)))
+}
+
+// Returns the correction's times, if it's waiting as it was seen and this supervisor may decide.
+fn times_as_seen(db: State, staff: Staff, tx: Tx, seen: Seen<Amendment>) -> Times {
+  (key, user) = (seen.value.key(), User.of_staff(staff))
+  (date, sorter_id) = key
+  _ = access.shift_to_decide(db, tx, date, sorter_id)
+  times = access.waiting_correction(db, user, key) else fail calls.invalid(
+    "{account.name_of(db, sorter_id)}'s correction for {nights.name(date)} is no longer waiting."
+  )
+
+  sheet = access.sheet(db, user, key) else panic("every correction has its sheet")
+  if not sheet.is_accepted() { panic("only an accepted sheet is corrected") }
+  seen.check_unchanged(
+    Amendment {
+      date,
+      sorter_id,
+      accepted: statements.shown_sheet(db, user, key, sheet),
+      corrected: statements.corrected_sheet(db, user, key, times),
+    },
+    message: "That correction has changed since you saw it. Check it, and then decide again.",
+  )
+  times
+}

@@ -1,0 +1,172 @@
+import tasks
+import server/scenarios { TestClient }
+import ./account { signed_in }
+import ./helpers {
+  accept_corrections, accept_waiting, amendments, close_run, correct, hand_in, hub_on_march_9,
+  march, run_rows, wait_until, waiting,
+}
+import ./main { play }
+import ./people { invited }
+import ./review { Submission }
+import ./hours
+import ./runs
+import ./sheets
+import ./corrections
+
+with scenarios
+
+fn accepting(seen: Amendment) -> calls.ExportCall<()> {
+  Server.correction_review.accept(Seen.of(seen))
+}
+
+fn declining(seen: Amendment, reason: Reason = "The gate log says 04:00") -> calls.ExportCall<()> {
+  Server.correction_review.decline(Seen.of(seen), reason)
+}
+
+fn first_week(supervisor: TestClient) -> Int {
+  supervisor.send(Server.hours.everyone(march(1))).total.paid()
+}
+
+fn report_rows(supervisor: TestClient) -> List<Text> {
+  supervisor.get("/payroll/2027-03-01").body.replace("\"", "").lines()[1..].map(row => Text(row))
+}
+
+test "the old sheets count until their corrections are accepted, and the next run has the rest" {
+  play(() => {
+    (boss, [ana, ben, cy]) = hub_on_march_9() else never
+    close_run(boss)
+    (first_file, old_report) = (run_rows(boss, 1), report_rows(boss))
+    correct(ana, "22:00", "00:00")
+    correct(ben, "22:00", "23:30")
+    correct(cy, "22:00", "23:00", chose_to_leave: true)
+    correct(ana, "22:00", "04:05", day: 8)
+    expect first_week(boss) == 690 and report_rows(boss) == old_report and waiting(boss).is_empty()
+    expect boss.send(Server.runs.next(none)).corrections == 3
+    expect close_run(boss) fails e and e.message.contains("nothing to send")
+
+    wait_until(10, "15:30")
+    accept_corrections(boss)
+    expect first_week(boss) == 420
+      and report_rows(boss).sorted() == [
+        "2027-03-01,Ana,ana@example.com,22:00,00:00,released,120,0,120,2027-03-10 15:30",
+        "2027-03-01,Ben,ben@example.com,22:00,23:30,sent home,90,150,240,2027-03-10 15:30",
+        "2027-03-01,Cy,cy@example.com,22:00,23:00,chose to leave,60,0,60,2027-03-10 15:30",
+      ]
+
+    close_run(boss)
+    expect run_rows(boss, 1) == first_file
+      and run_rows(boss, 2) == [
+        "2,2027-03-01,Ana,ana@example.com,correction,30,0,30",
+        "2,2027-03-01,Ben,ben@example.com,correction,30,-30,0",
+        "2,2027-03-01,Cy,cy@example.com,correction,-300,0,-300",
+      ]
+  })
+}
+
+test "a sheet that's corrected before any run is sent once, and the same minutes give no row" {
+  play(() => {
+    (boss, [_, _, cy]) = hub_on_march_9() else never
+    correct(cy, "22:00", "04:30")
+    accept_corrections(boss)
+    close_run(boss)
+    expect run_rows(boss, 1)[2..] == ["1,2027-03-01,Cy,cy@example.com,sheet,390,0,390"]
+    correct(cy, "21:30", "04:00")
+    accept_corrections(boss)
+    expect boss.send(Server.runs.next(none)).proposal.rows == 0
+  })
+}
+
+test "a run isn't closed if its rows have changed, even though its totals haven't" {
+  play(() => {
+    (boss, [ana, _, _]) = hub_on_march_9() else never
+    seen = boss.send(Server.runs.next(march(8)))
+    correct(ana, "22:00", "00:00")
+    correct(ana, "22:00", "03:30", day: 8)
+    accept_corrections(boss)
+    expect boss.send(Server.runs.next(march(8))).sorters == seen.sorters
+    expect boss.send(Server.runs.close(Seen.of(seen.proposal))) fails e
+      and e.code == "changed_elsewhere"
+  })
+}
+
+test "a correction is decided as it was seen, and never by its own sorter" {
+  play(() => {
+    (boss, [_, _, cy]) = hub_on_march_9() else never
+    correct(cy, "22:00", "05:00")
+    too_old = copy amendments(boss)[0]
+    correct(cy, "22:00", "04:45")
+    expect boss.send(each(accepting(too_old), declining(too_old))) fails e
+      and e.code == "changed_elsewhere"
+    boss.send(declining(amendments(boss)[0]))
+    shown = cy.client.send(Server.sheets.mine(march(1))).statement
+    expect shown.correction == :declined("The gate log says 04:00")
+      and shown.sheet?.pay.paid() == 360
+
+    correct(cy, "22:00", "04:10")
+    seen = copy amendments(boss)[0]
+    expect cy.client.send(accepting(seen)) fails e and e.kind is :forbidden
+    boss.send(Server.people.set_role(cy.id, :supervisor))
+    for call in [accepting(seen), declining(seen)] {
+      expect signed_in("cy").send(call) fails e and e.message.contains("your own shift")
+    }
+
+    boss.send(accepting(seen))
+    expect signed_in("cy").send(Server.hours.mine(march(1))).total.paid() == 370
+    expect boss.send(accepting(seen)) fails e and e.message.contains("no longer waiting")
+  })
+}
+
+test "a correction isn't accepted among the sheets, or from a screen from before it was declined" {
+  play(() => {
+    (boss, [_, _, cy]) = hub_on_march_9() else never
+    correct(cy, "22:00", "04:10")
+    seen = copy amendments(boss)[0]
+    as_a_sheet = Submission { date: seen.date, sorter_id: seen.sorter_id, sheet: seen.corrected }
+    expect boss.send(Server.review.accept(Seen.of([as_a_sheet]))) fails e
+      and e.message.contains("accepted already")
+
+    boss.send(declining(seen))
+    correct(cy, "22:00", "04:10")
+    expect boss.send(accepting(seen)) fails e and e.code == "changed_elsewhere"
+    expect amendments(boss)[0].corrected.concerns == ["Declined before: “The gate log says 04:00”"]
+    accept_corrections(boss)
+    correct(cy, "22:00", "04:05")
+    expect amendments(boss)[0].corrected.concerns.is_empty()
+  })
+}
+
+test "while a correction waits, no other sheet or correction overlaps its times or the old ones" {
+  play(() => {
+    (boss, [_, _, cy]) = hub_on_march_9(has_day_shift: true) else never
+    for finish in ["09:00", "04:00"] {
+      correct(cy, "22:00", finish)
+      expect hand_in(cy, "08:30", "18:00", day: 2) fails e and e.message.contains("overlap")
+      accept_corrections(boss)
+    }
+
+    hand_in(cy, "08:30", "18:00", day: 2)
+    expect correct(cy, "22:00", "08:31") fails e and e.message.contains("overlap")
+    accept_waiting(boss)
+    correct(cy, "08:00", "18:00", day: 2)
+    expect correct(cy, "22:00", "08:01") fails e and e.message.contains("overlap")
+    correct(cy, "22:00", "08:00")
+  })
+}
+
+test "when a correction is accepted, declined and taken back at once, just one of those stands" {
+  play(() => {
+    ((sue, _), (boss, sorters)) = (invited("sue", :supervisor), hub_on_march_9())
+    correct(sorters[2], "22:00", "05:00")
+    seen = copy amendments(boss)[0]
+    clients = [boss, sue, sorters[2].client]
+    sent = [
+      accepting(seen),
+      declining(seen),
+      Server.corrections.take_back(march(1), Seen.of(seen.corrected)),
+    ]
+    statuses =
+      simulate(only: [], () => tasks.map_index(3, i => clients[i].post_call(sent[i]).status()))
+    expect statuses.count(status => status == 200) == 1
+    expect first_week(boss) == if statuses[0] == 200 { 750 } else { 690 }
+  })
+}
