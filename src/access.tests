@@ -81,6 +81,8 @@ fn pry(sorter: TestSorter, other_id: Str) {
   for (outsider, refusal) in [(sorter.client, 404), (anonymous(), 401)] {
     expect outsider.post_call(Server.corrections.take_back(date, Seen.of(sheet))).status()
       == refusal
+    expect outsider.post_call(Server.corrections.hand_in(date, Edit.of(entry, entry))).status()
+      == refusal
   }
 }
 

@@ -7,6 +7,7 @@ import ./state { Night, Shift, Times }
 const leeway = 15
 
 pub fn about(night: Night, shift: Shift, times: Times) -> List<Text> {
+  if times.did_not_work { return [] }
   expected_end = match shift.exit?.kind {
     some(kind) => "being {kind.words()}"
     none => "the end"

@@ -20,7 +20,7 @@ fn Amendment.key(self) -> ShiftKey { (@date, @sorter_id) }
 export mutation accept(staff: Staff, edit db: State, edit tx: Tx, seen: Seen<Amendment>) {
   // It's accepted for the pay that the supervisor was shown.
   claim if succeeds {
-    settled.pay_of(db, seen.value.key()) == seen.value.corrected.pay
+    settled.accepted_pay(db, seen.value.key()) == seen.value.corrected.pay
   }
 
   key = seen.value.key()

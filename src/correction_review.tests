@@ -73,6 +73,48 @@ test "a sheet that's corrected before any run is sent once, and the same minutes
     correct(cy, "21:30", "04:00")
     accept_corrections(boss)
     expect boss.send(Server.runs.next(none)).proposal.rows == 0
+
+    correct(cy, "21:30", "04:00", did_not_work: true)
+    accept_corrections(boss)
+    close_run(boss)
+    expect run_rows(boss, 2) == ["2,2027-03-01,Cy,cy@example.com,correction,-390,0,-390"]
+  })
+}
+
+test "a night that wasn't worked pays nothing, isn't chased, and can be corrected in turn" {
+  play(() => {
+    (boss, [ana, _, cy]) = hub_on_march_9() else never
+    close_run(boss)
+    for sorter in [ana, cy] { correct(sorter, "22:00", "04:00", did_not_work: true) }
+    accept_corrections(boss)
+    close_run(boss)
+    expect first_week(boss) == 240
+      and report_rows(boss).map(row => Text(row[..14])) == ["2027-03-01,Ben"]
+    expect boss.send(Server.review.queue()).outstanding.all(it => it.date != march(1))
+    expect cy.client.send(Server.sheets.unsettled()).map(it => it.date) == [march(7), march(8)]
+    expect boss.send(Server.people.shifts_awaiting(cy.id)) == [march(7), march(8)]
+    expect boss.send(Server.runs.next(march(1))).unaccepted == 0
+    expect boss.send(Server.review.statement(march(1), ana.id)).exit?.kind == :released
+
+    correct(cy, "22:00", "04:00")
+    accept_corrections(boss)
+    close_run(boss)
+    expect run_rows(boss, 3) == ["3,2027-03-01,Cy,cy@example.com,correction,360,0,360"]
+  })
+}
+
+test "a night that wasn't worked takes up none of its sorter's time, once that's accepted" {
+  play(() => {
+    (boss, [_, _, cy]) = hub_on_march_9(has_day_shift: true) else never
+    hand_in(cy, "12:00", "18:00", day: 2)
+    accept_waiting(boss)
+    correct(cy, "12:00", "18:00", day: 2, did_not_work: true)
+    expect correct(cy, "22:00", "13:00") fails e and e.message.contains("overlap")
+    accept_corrections(boss)
+    correct(cy, "22:00", "13:00")
+    correct(cy, "12:00", "18:00", day: 2, note: "I still didn't", did_not_work: true)
+    accept_corrections(boss)
+    expect first_week(boss) == 90 + 240 + 900
   })
 }
 

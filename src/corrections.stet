@@ -10,7 +10,7 @@ import ./history
 import ./nights
 import ./overlaps
 import ./sheets
-import ./state { Correction, State }
+import ./state { Correction, Note, State, Times }
 import ./statements
 import ./statements { ShownSheet }
 
@@ -18,11 +18,38 @@ import ./statements { ShownSheet }
 // is left out, since it doesn't say why that's being corrected.
 pub fn current_entry(db: State, user: User, date: Date) -> Entry? {
   key = (date, user.id)
-  night = nights.found(db, date)
   sheet = try access.sheet(db, user, key)
   if not sheet.is_accepted() { return none }
-  if access.waiting_correction(db, user, key) is some(times) { return entries.of(night, times) }
-  Entry { ..entries.of(night, sheet.times), note: "" }
+  if access.waiting_correction(db, user, key) is some(times) {
+    return form_for(db, user, date, times)
+  }
+
+  Entry { ..form_for(db, user, date, sheet.times), note: "" }
+}
+
+// If they didn't work, there are still times to start from, in case they untick that.
+fn form_for(db: State, user: User, date: Date, times: Times) -> Entry {
+  night = nights.found(db, date)
+  if not times.did_not_work { return entries.of(night, times) }
+  suggested = entries.suggested(night, access.own_shift(db, user, date))
+  Entry { ..suggested, note: times.note, did_not_work: true }
+}
+
+// What's saved for a night that the sorter says they didn't work.
+pub fn no_times(db: State, user: User, now: Moment, date: Date, note: Note) -> Times {
+  starts = nights.found(db, date).starts
+  if access.sheet(db, user, (date, user.id))?.is_accepted() != true or now < starts {
+    fail calls.invalid("If you didn't work that night, ask to be marked absent.")
+  }
+
+  if access.own_shift(db, user, date).exit?.kind == :sent_home {
+    fail calls.invalid(
+      "You were sent home, so you keep the guarantee. If you did no work, finish when you started.",
+      field: "did_not_work",
+    )
+  }
+
+  Times { starts, ends: starts, note, did_not_work: true }
 }
 
 // This also changes a correction that's waiting.
@@ -34,7 +61,7 @@ export mutation hand_in(
   entry: Edit<Entry>,
 ) -> Entry {
   on_the_form = current_entry(db, user, date)
-    else fail calls.invalid("That sheet hasn't been accepted, so it needs no correction.")
+    else fail calls.not_found("A sheet that hasn't been accepted needs no correction.")
   check_history_has_room(db, user, date)
 
   times = sheets.checked_times(db, user, now, date, entry.over(on_the_form))
@@ -44,7 +71,7 @@ export mutation hand_in(
 
   db.corrections.put((date, user.id), Private(user.id, Correction.waiting(times)))
   proof overlaps.a_clear_sheet_is_apart(old db, db, (date, user.id), times)
-  entries.of(nights.found(db, date), times)
+  form_for(db, user, date, times)
 }
 
 export mutation take_back(user: User, edit db: State, date: Date, seen: Seen<ShownSheet>) {

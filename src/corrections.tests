@@ -94,3 +94,17 @@ test "of a correction and a sheet that overlap and are handed in at once, just o
     expect replies.count(reply => reply.contains("overlap another of your sheets")) == 1
   })
 }
+
+test "only a correction says that they didn't work, and someone who was sent home keeps the guarantee" {
+  play(() => {
+    (_, [_, ben, _]) = hub_on_march_9() else never
+    suggested = ben.client.send(Server.sheets.mine(march(7))).entry else never
+    denial = Edit.of(suggested, Entry { ..suggested, did_not_work: true })
+    expect ben.client.send(Server.sheets.hand_in(march(7), denial)) fails e
+      and e.message.contains("marked absent")
+    expect correct(ben, "22:00", "23:00", did_not_work: true) fails e
+      and e.message.contains("you keep the guarantee")
+    correct(ben, "23:00", "23:00")
+    expect waiting_for(ben)?.pay.paid() == 240
+  })
+}

@@ -16,6 +16,7 @@ pub data Entry {
   ends_pass: Pass? = none,
   chose_to_leave: Bool = false,
   note: Note = "",
+  did_not_work: Bool = false,
 }
 
 pub fn of(night: Night, times: Times) -> Entry {
@@ -27,6 +28,7 @@ pub fn of(night: Night, times: Times) -> Entry {
     ends_pass: wall_clock.pass_at(clocks, times.ends),
     chose_to_leave: times.chose_to_leave,
     note: times.note,
+    did_not_work: times.did_not_work,
   }
 }
 

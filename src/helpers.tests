@@ -133,8 +133,9 @@ pub fn correct(
   day: Int = 1,
   chose_to_leave: Bool = false,
   note: Str = "I misread the clock",
+  did_not_work: Bool = false,
 ) {
-  entry = Entry { starts: clock(starts), ends: clock(ends), chose_to_leave, note }
+  entry = Entry { starts: clock(starts), ends: clock(ends), chose_to_leave, note, did_not_work }
   on_the_form = sorter.client.send(Server.sheets.mine(march(day))).correction else entry
   _ = sorter.client.send(Server.corrections.hand_in(march(day), Edit.of(on_the_form, entry)))
 }

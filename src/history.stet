@@ -143,7 +143,7 @@ fn shown(night: Night, event: Event, name: Str) -> ShownEvent {
   match event.what {
     :handed_in(times) | :correction_handed_in(times) => ShownEvent {
       ..plain,
-      entry: entries.of(night, times),
+      entry: if times.did_not_work { none } else { entries.of(night, times) },
       remark: times.note,
     }
     :returned(reason) | :correction_declined(reason) => ShownEvent { ..plain, remark: reason }
@@ -170,6 +170,8 @@ fn describe(what: Happening, name: Str) -> Text {
     :taken_back => "{name} took the sheet back"
     :returned(_) => "Returned by {name}"
     :accepted => "Accepted by {name}"
+    :correction_handed_in(times) if times.did_not_work =>
+      "{name} handed in a correction, saying that they didn't work"
     :correction_handed_in(times) => if times.chose_to_leave {
       "{name} chose to leave, and handed in a correction"
     } else {

@@ -53,15 +53,15 @@ pub fn nights_are_apart(before: State, after: State) -> Bool {
 // While a correction waits, its shift takes up both sets of times, since either may be paid.
 pub type Version = sheet | correction
 
+// A night that wasn't worked takes up no time.
 fn times_of(db: State, key: ShiftKey, version: Version) -> Times? {
-  match version {
-    :sheet => rules.opened(db.sheets.get(key))?.times
-    :correction => if rules.opened(db.corrections.get(key)) is some(:waiting(times)) {
-      times
-    } else {
-      none
-    }
-  }
+  times = try saved_times(db, key, version)
+  if times.did_not_work { none } else { times }
+}
+
+fn saved_times(db: State, key: ShiftKey, version: Version) -> Times? {
+  if version is :sheet { return rules.opened(db.sheets.get(key))?.times }
+  if rules.opened(db.corrections.get(key)) is some(:waiting(times)) { times } else { none }
 }
 
 // Tests the times of each sheet and correction that was edited.
@@ -108,7 +108,7 @@ pub spec fn all_is_apart(db: State) -> Bool {
 // So a night that has no sheets, and may be moved, has no corrections either.
 spec fn only_accepted_are_corrected(db: State) -> Bool {
   every key: ShiftKey {
-    times_of(db, key, :correction) is none
+    saved_times(db, key, :correction) is none
       or rules.opened(db.sheets.row(key))?.is_accepted() == true
   }
 }

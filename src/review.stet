@@ -68,7 +68,9 @@ export query waiting_count(staff: Staff, db: State) -> Int {
 export mutation accept(staff: Staff, edit db: State, edit tx: Tx, seen: Seen<List<Submission>>) {
   // Each is accepted for the pay that the supervisor was shown.
   claim if succeeds {
-    every submission in seen.value { settled.pay_of(db, submission.key()) == submission.sheet.pay }
+    every submission in seen.value {
+      settled.accepted_pay(db, submission.key()) == submission.sheet.pay
+    }
   }
 
   seen.check_unchanged(

@@ -202,6 +202,8 @@ pub fn is_due(pay: Pay, night: Night, shift: Shift, times: Times) -> Bool {
     none => times.chose_to_leave
   }
 
+  if times.did_not_work { return pay == Pay {} }
+
   due = if gave_up_guarantee { worked } else { max(worked, night.guarantee) }
   pay.worked == worked
     and pay.top_up == due - worked
@@ -279,6 +281,18 @@ pub fn corrections_take_turns(before: State, after: State, tx: Tx) -> Bool {
       else => false
     }
   })
+}
+
+// Otherwise someone who was sent home would lose the guarantee.
+pub fn only_corrections_deny_work(before: State, after: State) -> Bool {
+  after.sheets.all_changes(before.sheets, (_, _, new_row) => {
+    sheet = opened(new_row) else return true
+    sheet.status is not :handed_in or not sheet.times.did_not_work
+  })
+    and after.corrections.all_changes(before.corrections, (key, _, new_row) => {
+      some(:waiting(times)) = opened(new_row) else return true
+      not times.did_not_work or after.all_shifts().get(key)?.exit?.kind != :sent_home
+    })
 }
 
 pub fn full_histories_stop_corrections(before: State, after: State, tx: Tx) -> Bool {

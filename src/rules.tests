@@ -628,3 +628,25 @@ test "of two accepted sheets that an earlier release let overlap, one can be cor
   shorter = Correction.waiting(corrected("16:30"))
   expect broken(before, "ann", "23:00", db => set_correction(edit db, shorter)) == ""
 }
+
+fn not_worked() -> Times { Times { ..corrected("16:00"), did_not_work: true } }
+
+test "only a correction says that someone didn't work, and not if they were sent home" {
+  rule = "only a correction says that someone didn't work, and not if they were sent home"
+  first = Private("ann", Sheet { times: not_worked(), status: :handed_in })
+  expect broken(planned(), "ann", "23:00", db => db.sheets.put(anns, first)) == rule
+
+  kind: ExitKind = each(:released, :sent_home)
+  before = with_sheet(sheet(status: guaranteed), shift: after_exit(volunteer(), kind))
+  expect broken(before, "ann", "23:00", db => set_correction(edit db, :waiting(not_worked())))
+    == if kind is :sent_home { rule } else { "" }
+}
+
+test "a night that wasn't worked is accepted for nothing" {
+  (pay, verdict) =
+    each((Pay {}, ""), (Pay { top_up: 240 }, "a sheet is accepted for just the pay that's due"))
+  expect broken(with_correction(:waiting(not_worked())), "sue", "23:00", db => {
+    db.sheets.put(anns, Private("ann", Sheet { times: not_worked(), status: :accepted(pay) }))
+    set_correction(edit db, none)
+  }) == verdict
+}

@@ -77,7 +77,7 @@ export query next(staff: Staff, db: State, now: Now, last_night: Date?) -> NextR
     proposal: proposal_for(db, last, rows),
     sorters: sorter_totals(db, rows),
     unaccepted: access.shift_keys_through(db, staff, last)
-      .count(key => statements.stage(db, user, now, key) is not :accepted | :absent),
+      .count(key => statements.stage(db, user, now, key) is not :accepted | :not_worked | :absent),
     corrections: access.waiting_correction_keys(db, staff).count(key => key.0 <= last),
   }
 }

@@ -6,8 +6,14 @@ import ./rules
 import ./state { ShiftKey, State }
 
 // Returns none unless that shift's sheet has been accepted.
-pub spec fn pay_of(db: State, key: ShiftKey) -> Pay? {
+pub spec fn accepted_pay(db: State, key: ShiftKey) -> Pay? {
   if rules.opened(db.sheets.row(key))?.status is some(:accepted(pay)) { pay } else { none }
+}
+
+// The same, but it's also none if that sheet says that they didn't work, and so pays nothing.
+pub spec fn pay_of(db: State, key: ShiftKey) -> Pay? {
+  if rules.opened(db.sheets.row(key))?.times.did_not_work == true { return none }
+  accepted_pay(db, key)
 }
 
 pub spec fn is_total(total: Pay, db: State, keys: [ShiftKey]) -> Bool {

@@ -100,6 +100,7 @@ fn check_history_has_room(db: State, user: User, date: Date) {
 
 pub fn checked_times(db: State, user: User, now: Moment, date: Date, entry: Entry) -> Times {
   (night, shift) = (nights.found(db, date), access.own_shift(db, user, date))
+  if entry.did_not_work { return corrections.no_times(db, user, now, date, entry.note) }
   times = entries.to_times(entry, date, night, shift, now)
   if overlaps_another(db, user, date, times) {
     fail calls.invalid("Those times overlap another of your sheets.")
@@ -124,7 +125,10 @@ fn overlaps_another(db: State, user: User, date: Date, times: Times) -> Bool {
 }
 
 fn overlap(times: Times, other: Times?) -> Bool {
-  other is some(taken) and taken.starts < times.ends and times.starts < taken.ends
+  other is some(taken)
+    and not taken.did_not_work
+    and taken.starts < times.ends
+    and times.starts < taken.ends
 }
 
 // For a sheet that was handed in by mistake, as for a night that wasn't worked or hasn't finished.

@@ -64,8 +64,15 @@ pub type Shifts = store.Table<ShiftKey, Shift, store.InMemory, ShiftIndexes>
 
 pub type Note = Text where it.char_count() <= 300, "Keep the note to 300 characters."
 
-// What a sorter says that they worked.
-pub data Times { starts: Moment, ends: Moment, chose_to_leave: Bool = false, note: Note = "" }
+// What a sorter says that they worked. If it's that they didn't, the times are both the night's
+// start.
+pub data Times {
+  starts: Moment,
+  ends: Moment,
+  chose_to_leave: Bool = false,
+  note: Note = "",
+  did_not_work: Bool = false,
+}
 
 pub fn Times.worked(self) -> Worked { minutes.between(@starts, @ends) }
 
@@ -343,6 +350,12 @@ pub State is saved_state.Stored {
       rules.full_histories_stop_corrections(before, after, tx),
     )
     proved require corrected_growth
+
+    denials = tx.keeps_rule(
+      "only a correction says that someone didn't work, and not if they were sent home",
+      rules.only_corrections_deny_work(before, after),
+    )
+    proved require denials
 
     records =
       tx.keeps_rule("a shift's history is never rewritten", rules.history_only_grows(before, after))

@@ -18,8 +18,8 @@ import ./runs
 import ./settled
 import ./state { Correction, Night, Sheet, Shift, ShiftKey, State, Times }
 
-// Where a shift is on its way to being paid.
-pub type Stage = not_yet_due | absent | due | handed_in | returned | accepted
+// Where a shift is on its way to being paid. It's `not_worked` if an accepted correction says so.
+pub type Stage = not_yet_due | absent | due | handed_in | returned | accepted | not_worked
 
 // It has been worked, but isn't ready for payroll.
 pub fn Stage.is_unsettled(self) -> Bool { self is :due | :handed_in | :returned }
@@ -95,10 +95,15 @@ pub fn of(db: State, user: User, now: Moment, key: ShiftKey) -> Statement {
 }
 
 pub fn stage(db: State, user: User, now: Moment, key: ShiftKey) -> Stage {
-  match (access.sheet(db, user, key)?.status, access.shift(db, user, key).exit?.kind) {
+  sheet = access.sheet(db, user, key)
+  match (sheet?.status, access.shift(db, user, key).exit?.kind) {
     (some(:handed_in), _) => :handed_in
     (some(:returned(_)), _) => :returned
-    (some(:accepted(_)), _) => :accepted
+    (some(:accepted(_)), _) => if sheet?.times.did_not_work == true {
+      :not_worked
+    } else {
+      :accepted
+    }
     (none, some(:absent)) => :absent
     (none, some(_)) => :due
     (none, none) => if nights.found(db, key.0).phase(now) is :over { :due } else { :not_yet_due }
@@ -110,7 +115,7 @@ pub fn awaits_sorter(db: State, user: User, now: Moment, key: ShiftKey) -> Bool 
   match stage(db, user, now, key) {
     :due | :returned => true
     :not_yet_due => nights.found(db, key.0).phase(now) is :under_way
-    :absent | :handed_in | :accepted => false
+    :absent | :handed_in | :accepted | :not_worked => false
   }
 }
 
@@ -172,5 +177,6 @@ pub fn ending_of(shift: Shift, times: Times) -> Ending {
 }
 
 pub fn pay_for(night: Night, shift: Shift, times: Times) -> Pay {
+  if times.did_not_work { return Pay {} }
   pay.for_shift(ending_of(shift, times), times.worked(), night.guarantee)
 }

@@ -52,7 +52,13 @@ view MySheetScreen(date: Date) at "/shifts/{date}" in Shell {
 
 view Settled(sheet: ShownSheet) {
   <div class="card stack">
-    <h2>"You worked {times_text(sheet.entry)}"</h2>
+    <h2>
+      if sheet.entry.did_not_work {
+        "You didn't work"
+      } else {
+        "You worked {times_text(sheet.entry)}"
+      }
+    </h2>
     if not sheet.entry.note.is_empty() { <blockquote>{sheet.entry.note}</blockquote> }
     <p class="muted">"This sheet has been accepted, and can't be changed."</p>
   </div>

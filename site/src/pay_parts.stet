@@ -10,6 +10,7 @@ import ../../src/statements { ShownSheet, Stage, Statement }
 import ../../src/wall_clock { Pass }
 
 pub fn times_text(entry: Entry) -> Text {
+  if entry.did_not_work { return "Didn't work" }
   "{time_text(entry.starts, entry.starts_pass)} – {time_text(entry.ends, entry.ends_pass)}"
 }
 
@@ -29,6 +30,7 @@ pub view StageBadge(stage: Stage) {
     :handed_in => <span class="badge primary">"Handed in"</span>
     :returned => <span class="badge danger">"Returned"</span>
     :accepted => <span class="badge success">"Accepted"</span>
+    :not_worked => <span class="badge">"Not worked"</span>
   }
 }
 
@@ -103,7 +105,7 @@ pub view PayCard(sheet: ShownSheet, night: ShownNight, heading: Str) {
         </div>
       }
     </dl>
-    <p class="muted">{explanation(sheet.ending, minutes.text(night.terms.guarantee))}</p>
+    <p class="muted">{explanation(sheet, minutes.text(night.terms.guarantee))}</p>
   </aside>
 }
 
@@ -123,8 +125,9 @@ pub view SentList(statement: Statement) {
   </ul>
 }
 
-fn explanation(ending: Ending, guarantee: Str) -> Text {
-  match ending {
+fn explanation(sheet: ShownSheet, guarantee: Str) -> Text {
+  if sheet.entry.did_not_work { return "A night that wasn't worked pays nothing." }
+  match sheet.ending {
     :regular => "A shift pays the time worked or the {guarantee} guarantee, whichever is greater."
     :sent_home =>
       "Being sent home pays the time worked or the {guarantee} guarantee, whichever is greater."

@@ -36,7 +36,9 @@ view SheetScreen(date: Date, sorter_id: Text) at "/sheets/{date}/{sorter_id}" in
       <PayCard
         sheet={sheet}
         night={@statement.night}
-        heading={if @statement.stage is :accepted { "Paid" } else { "This would pay" }}
+        heading={
+          if @statement.stage is :accepted | :not_worked { "Paid" } else { "This would pay" }
+        }
       />
     </div>
   } else {
@@ -48,7 +50,9 @@ view SheetScreen(date: Date, sorter_id: Text) at "/sheets/{date}/{sorter_id}" in
 
 view Entered(statement: Statement, sheet: ShownSheet) {
   <div class="card stack">
-    <h2>"Worked {times_text(sheet.entry)}"</h2>
+    <h2>
+      if sheet.entry.did_not_work { "Didn't work" } else { "Worked {times_text(sheet.entry)}" }
+    </h2>
     for concern in sheet.concerns { <p class="warning">{concern}</p> }
     if not sheet.entry.note.is_blank() { <blockquote>{sheet.entry.note}</blockquote> }
     if sheet.reason is some(reason) { <p><strong>"Returned: "</strong>{reason}</p> }
