@@ -202,6 +202,10 @@ pub fn waiting_correction_keys(db: State, _supervisor: Staff) -> List<ShiftKey> 
   db.corrections.all_by(it => it.waiting).keys()
 }
 
+pub fn requested_correction_keys(db: State, _supervisor: Staff) -> List<ShiftKey> {
+  db.corrections.all_by(it => it.requested).keys()
+}
+
 pub fn keys_in_run(db: State, _supervisor: Staff, number: Int) -> List<ShiftKey> {
   db.sent.all_with_key(it => it.run, number).keys()
 }

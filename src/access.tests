@@ -3,7 +3,7 @@ import server/access_test { Customer }
 import server/scenarios { TestClient, anonymous }
 import server/two_worlds
 import ./account { joined, signed_in }
-import ./correction_review { Amendment }
+import ./correction_review { Amendment, Request }
 import ./entries { Entry }
 import ./exits { Pick, ShownExit }
 import ./statements { ShownSheet }
@@ -60,6 +60,12 @@ fn pry(sorter: TestSorter, other_id: Str) {
       Server.review.accept(Seen.of([submission])),
       Server.review.send_back(Seen.of(submission), "Check the finish"),
       Server.runs.close(Seen.of(proposal)),
+      Server.correction_review.ask(date, other_id, "Check the finish"),
+      Server.correction_review.drop_request(Seen.of(Request {
+        date,
+        sorter_id: other_id,
+        reason: "No",
+      })),
       Server.correction_review.accept(Seen.of(amendment)),
       Server.correction_review.decline(Seen.of(amendment), "Check the finish"),
     ] {

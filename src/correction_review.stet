@@ -1,4 +1,4 @@
-// A supervisor accepts or declines corrections, one at a time.
+// A supervisor accepts or declines corrections, one at a time, and may ask for one.
 import calls { Seen }
 import time { Date }
 import server/backend { Staff, Tx, User }
@@ -65,4 +65,42 @@ fn times_as_seen(db: State, staff: Staff, tx: Tx, seen: Seen<Amendment>) -> Time
     message: "That correction has changed since you saw it. Check it, and then decide again.",
   )
   times
+}
+
+// ## Requests
+
+export mutation ask(
+  staff: Staff,
+  edit db: State,
+  edit tx: Tx,
+  date: Date,
+  sorter_id: Text,
+  reason: Reason,
+) {
+  key = (date, sorter_id)
+  user = User.of_staff(staff)
+  _ = access.shift_to_decide(db, tx, date, sorter_id)
+  if access.sheet(db, user, key)?.is_accepted() != true {
+    fail calls.invalid("That sheet hasn't been accepted, so it needs no correction.")
+  }
+
+  name = account.name_of(db, sorter_id)
+  match access.correction(db, user, key) {
+    some(:requested(_)) => fail calls.invalid("{name} has been asked for a correction already.")
+    some(:waiting(_)) =>
+      fail calls.invalid("{name} has a correction waiting. Decide on that first.")
+    some(:declined(_)) | none =>
+      db.corrections.put(key, Private(sorter_id, Correction.requested(reason)))
+  }
+}
+
+pub data Request { date: Date, sorter_id: Text, reason: Text }
+
+export mutation drop_request(staff: Staff, edit db: State, edit tx: Tx, seen: Seen<Request>) {
+  Request { date, sorter_id, .. } = seen.value
+  _ = access.shift_to_decide(db, tx, date, sorter_id)
+  some(:requested(reason)) = access.correction(db, User.of_staff(staff), (date, sorter_id))
+    else fail calls.invalid("That request has been answered or dropped.")
+  seen.check_unchanged(Request { date, sorter_id, reason })
+  db.corrections.remove((date, sorter_id))
 }

@@ -2,12 +2,13 @@ import tasks
 import server/scenarios { TestClient }
 import ./account { signed_in }
 import ./helpers {
-  accept_corrections, accept_waiting, amendments, close_run, correct, hand_in, hub_on_march_9,
-  march, run_rows, wait_until, waiting,
+  TestSorter, accept_corrections, accept_waiting, amendments, close_run, correct, hand_in,
+  hub_on_march_9, march, run_rows, wait_until, waiting,
 }
 import ./main { play }
 import ./people { invited }
 import ./review { Submission }
+import ./history
 import ./hours
 import ./runs
 import ./sheets
@@ -210,5 +211,90 @@ test "when a correction is accepted, declined and taken back at once, just one o
       simulate(only: [], () => tasks.map_index(3, i => clients[i].post_call(sent[i]).status()))
     expect statuses.count(status => status == 200) == 1
     expect first_week(boss) == if statuses[0] == 200 { 750 } else { 690 }
+  })
+}
+
+// ## Requests
+
+fn asking(
+  sorter: TestSorter,
+  day: Int = 1,
+  reason: Reason = "You came at 22:30",
+) -> calls.ExportCall<()> {
+  Server.correction_review.ask(march(day), sorter.id, reason)
+}
+
+fn dropping(sorter: TestSorter) -> calls.ExportCall<()> {
+  seen = Request { date: march(1), sorter_id: sorter.id, reason: "You came at 22:30" }
+  Server.correction_review.drop_request(Seen.of(seen))
+}
+
+fn requests(supervisor: TestClient) -> List<Text> {
+  supervisor.send(Server.review.queue()).requests.map(statement => copy statement.name)
+}
+
+test "asking changes no pay, only its sorter can answer, and the history keeps every step" {
+  play(() => {
+    (boss, [_, ben, _]) = hub_on_march_9() else never
+    boss.send(asking(ben))
+    close_run(boss)
+    expect requests(boss) == ["Ben"] and run_rows(boss, 1)[1].ends_with("sheet,60,180,240")
+    expect correct(TestSorter { ..ben, client: boss }, "22:30", "23:00") fails e
+      and e.kind is :not_found
+
+    correct(ben, "22:30", "23:00")
+    expect requests(boss).is_empty()
+    expect amendments(boss)[0].corrected.concerns[0] == "Asked for: “You came at 22:30”"
+    accept_corrections(boss)
+    close_run(boss)
+    expect run_rows(boss, 2) == ["2,2027-03-01,Ben,ben@example.com,correction,-30,30,0"]
+
+    events = ben.client.send(Server.history.of_shift(march(1), none))[2..]
+    expect events.map(event => (event.text, event.entry?.starts.minute, event.remark)) == [
+      ("Ben handed in", some(0), ""),
+      ("Accepted by Admin", none, ""),
+      ("Admin asked for a correction", none, "You came at 22:30"),
+      ("Ben handed in a correction", some(30), "I misread the clock"),
+      ("Correction accepted by Admin", none, ""),
+    ]
+  })
+}
+
+test "a request is for an accepted sheet, and never displaces another or a correction" {
+  play(() => {
+    (boss, [_, ben, cy]) = hub_on_march_9() else never
+    expect boss.send(asking(ben, day: 7)) fails e and e.message.contains("hasn't been accepted")
+    boss.send(asking(ben))
+    expect boss.send(asking(ben)) fails e and e.message.contains("already")
+    boss.send(dropping(ben))
+    boss.send(asking(ben, reason: "You came at 22:45"))
+    expect boss.send(dropping(ben)) fails e and e.code == "changed_elsewhere"
+    correct(ben, "22:45", "23:00")
+    expect boss.send(asking(ben)) fails e and e.message.contains("has a correction waiting")
+    expect boss.send(dropping(ben)) fails e and e.message.contains("answered or dropped")
+
+    boss.send(asking(cy))
+    boss.send(Server.people.set_role(cy.id, :supervisor))
+    for call in [asking(cy), dropping(cy)] {
+      expect signed_in("cy").send(call) fails e and e.message.contains("your own shift")
+    }
+  })
+}
+
+test "once a history has 100 entries, a correction has to be asked for, and can't be changed" {
+  play(() => {
+    (boss, [_, _, cy]) = hub_on_march_9() else never
+    for round in 3..100 { correct(cy, "22:00", "05:00", note: "Round {round}") }
+    expect correct(cy, "22:00", "04:10") fails e and e.message.contains("too many times")
+    boss.send(declining(amendments(boss)[0]))
+    expect correct(cy, "22:00", "04:10") fails e and e.message.contains("too many times")
+
+    boss.send(asking(cy))
+    correct(cy, "22:00", "04:10")
+    expect correct(cy, "22:00", "04:20") fails e and e.message.contains("too many times")
+    taking_back = Server.corrections.take_back(march(1), Seen.of(amendments(boss)[0].corrected))
+    expect cy.client.send(taking_back) fails e and e.message.contains("too many times")
+    accept_corrections(boss)
+    expect first_week(boss) == 700
   })
 }

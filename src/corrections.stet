@@ -84,8 +84,12 @@ export mutation take_back(user: User, edit db: State, date: Date, seen: Seen<Sho
   db.corrections.remove(key)
 }
 
+// There's always room for the answer to a request.
 fn check_history_has_room(db: State, user: User, date: Date) {
-  if history.is_full(db, (date, user.id)) {
-    fail calls.invalid("This shift has been changed too many times.")
+  key = (date, user.id)
+  if history.is_full(db, key) and access.correction(db, user, key) is not some(:requested(_)) {
+    fail calls.invalid(
+      "This shift has been changed too many times. A supervisor has to ask you for another correction."
+    )
   }
 }

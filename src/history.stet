@@ -37,8 +37,9 @@ pub fn record(before: State, edit after: State, edit tx: Tx) {
     true
   })
 
-  _ = after.corrections.all_changes(before.corrections, (key, _, new_row) => {
-    found.push((key, change_of_correction(rules.opened(new_row), is_own: key.1 == tx.user_id)))
+  _ = after.corrections.all_changes(before.corrections, (key, old_row, new_row) => {
+    is_own = key.1 == tx.user_id
+    found.push((key, change_of_correction(rules.opened(old_row), rules.opened(new_row), is_own)))
     true
   })
 
@@ -81,10 +82,16 @@ fn change_of_sheet(new_sheet: Sheet?) -> Happening {
   }
 }
 
-fn change_of_correction(new_correction: Correction?, is_own: Bool) -> Happening {
+fn change_of_correction(
+  old_correction: Correction?,
+  new_correction: Correction?,
+  is_own: Bool,
+) -> Happening {
   match new_correction {
+    some(:requested(reason)) => :correction_requested(reason)
     some(:waiting(times)) => :correction_handed_in(times)
     some(:declined(reason)) => :correction_declined(reason)
+    none if old_correction is some(:requested(_)) => :request_dropped
     none => if is_own { :correction_taken_back } else { :correction_accepted }
   }
 }
@@ -114,8 +121,10 @@ pub fn accepted_at(events: [Event]) -> Moment? {
 
 // The last that a supervisor said about correcting the sheet as it's now accepted.
 pub fn latest_word_on_correction(events: [Event]) -> Event? {
-  latest =
-    try events.last_where(event => event.what is :correction_declined(_) | :correction_accepted)
+  latest = try events.last_where(event => {
+    event.what is :correction_requested(_) | :correction_declined(_) | :correction_accepted
+  })
+
   if latest.what is :correction_accepted { none } else { latest }
 }
 
@@ -146,7 +155,10 @@ fn shown(night: Night, event: Event, name: Str) -> ShownEvent {
       entry: if times.did_not_work { none } else { entries.of(night, times) },
       remark: times.note,
     }
-    :returned(reason) | :correction_declined(reason) => ShownEvent { ..plain, remark: reason }
+    :returned(reason) | :correction_requested(reason) | :correction_declined(reason) => ShownEvent {
+      ..plain,
+      remark: reason,
+    }
     else => plain
   }
 }
@@ -170,6 +182,8 @@ fn describe(what: Happening, name: Str) -> Text {
     :taken_back => "{name} took the sheet back"
     :returned(_) => "Returned by {name}"
     :accepted => "Accepted by {name}"
+    :correction_requested(_) => "{name} asked for a correction"
+    :request_dropped => "{name} dropped the request"
     :correction_handed_in(times) if times.did_not_work =>
       "{name} handed in a correction, saying that they didn't work"
     :correction_handed_in(times) => if times.chose_to_leave {

@@ -26,10 +26,12 @@ spec fn Submission.has_due_pay(self, db: State) -> Bool {
     and (shift.exit?.kind == :absent or rules.is_due(@sheet.pay, night, shift, saved.times))
 }
 
-// `outstanding` are the sheets that sorters have yet to hand in or correct. All are oldest first.
+// `outstanding` are the sheets that sorters have yet to hand in or correct, and `requests` the
+// accepted ones that they've been asked to. All are oldest first.
 pub data Queue {
   waiting: List<Statement>,
   corrections: List<Statement>,
+  requests: List<Statement>,
   outstanding: List<Statement>,
 }
 
@@ -40,6 +42,7 @@ export query queue(staff: Staff, db: State, now: Now) -> Queue {
   Queue {
     waiting: in_order(db, user, now, access.waiting_sheet_keys(db, staff)),
     corrections: in_order(db, user, now, access.waiting_correction_keys(db, staff)),
+    requests: in_order(db, user, now, access.requested_correction_keys(db, staff)),
     outstanding: recent
       .filter(key => statements.stage(db, user, now, key) is :due | :returned)
       .map(key => statements.of(db, user, now, key)),

@@ -277,7 +277,9 @@ pub fn corrections_take_turns(before: State, after: State, tx: Tx) -> Bool {
     match (opened(old_row), opened(new_row)) {
       (_, some(:waiting(_))) => is_own
       (some(:waiting(_)), none) => is_own or accepts_correction(before, after, tx, key)
-      (some(:waiting(_)), some(:declined(_))) => is_by_supervisor(tx) and not is_own
+      (some(:waiting(_)), some(:declined(_)))
+        | (none | some(:declined(_)), some(:requested(_)))
+        | (some(:requested(_)), none) => is_by_supervisor(tx) and not is_own
       else => false
     }
   })
@@ -296,8 +298,10 @@ pub fn only_corrections_deny_work(before: State, after: State) -> Bool {
 }
 
 pub fn full_histories_stop_corrections(before: State, after: State, tx: Tx) -> Bool {
-  after.corrections.all_changes(before.corrections, (key, _, _) => {
-    key.1 != tx.user_id or before.history.count_under(key) < 100
+  after.corrections.all_changes(before.corrections, (key, old_row, _) => {
+    key.1 != tx.user_id
+      or before.history.count_under(key) < 100
+      or opened(old_row) is some(:requested(_))
   })
 }
 

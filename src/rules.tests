@@ -603,9 +603,14 @@ test "a supervisor accepts just the correction that's waiting, which is then use
 
 test "only its sorter takes a correction back, and only another supervisor asks for or decides one" {
   (waiting, declined) = (Correction.waiting(corrected()), Correction.declined("No"))
+  requested = Correction.requested("Look again")
   (from, to, allowed_for) = each<(Correction?, Correction?, Str)>(
     (waiting, none, "ann"),
     (waiting, declined, "sue"),
+    (none, requested, "sue"),
+    (declined, requested, "sue"),
+    (requested, none, "sue"),
+    (waiting, requested, ""),
     (none, declined, ""),
     (declined, none, ""),
   )
@@ -649,4 +654,24 @@ test "a night that wasn't worked is accepted for nothing" {
     db.sheets.put(anns, Private("ann", Sheet { times: not_worked(), status: :accepted(pay) }))
     set_correction(edit db, none)
   }) == verdict
+}
+
+test "once a shift's history is full, its sorter only hands in a correction when asked" {
+  rule = "once a shift's history is full, its sorter only hands in a correction when asked"
+  (size, waiting) = (each(99, 100), Correction.waiting(corrected()))
+  (from, to) = each<(Correction?, Correction?)>(
+    (none, waiting),
+    (:declined("No"), waiting),
+    (:waiting(corrected("19:00")), waiting),
+    (waiting, none),
+  )
+  expect broken(
+    with_history(with_correction(from), size),
+    "ann",
+    "23:00",
+    db => set_correction(edit db, to),
+  ) == if size == 100 { rule } else { "" }
+
+  asked = with_history(with_correction(:requested("Look again")), size)
+  expect broken(asked, "ann", "23:00", db => set_correction(edit db, waiting)) == ""
 }

@@ -94,13 +94,14 @@ pub SheetIndexes is store.Indexes<ShiftKey, Private<Sheet>> {
 }
 
 // Where a change to an accepted sheet stands. That sheet counts until the change is accepted.
-pub type Correction = waiting(Times) | declined(Reason)
+pub type Correction = requested(Reason) | waiting(Times) | declined(Reason)
 
-pub data CorrectionIndexes { waiting: store.Index<Date> }
+pub data CorrectionIndexes { requested: store.Index<Date>, waiting: store.Index<Date> }
 
 pub CorrectionIndexes is store.Indexes<ShiftKey, Private<Correction>> {
   fn add_keys(edit self, key: ShiftKey, row: Private<Correction>) {
     match row.read_for_index(@waiting) {
+      :requested(_) => @requested.add(key.0)
       :waiting(_) => @waiting.add(key.0)
       :declined(_) => {}
     }
@@ -121,6 +122,8 @@ pub type Happening =
   | taken_back
   | returned(Reason)
   | accepted
+  | correction_requested(Reason)
+  | request_dropped
   | correction_handed_in(Times)
   | correction_taken_back
   | correction_declined(Reason)

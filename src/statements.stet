@@ -27,7 +27,7 @@ pub fn Stage.is_unsettled(self) -> Bool { self is :due | :handed_in | :returned 
 // `reason` is why it was returned. Until it's accepted, `pay` is what it would pay.
 pub data ShownSheet { entry: Entry, ending: Ending, pay: Pay, concerns: List<Text>, reason: Text? }
 
-pub type ShownCorrection = waiting(ShownSheet) | declined(Text)
+pub type ShownCorrection = requested(Text) | waiting(ShownSheet) | declined(Text)
 
 // The minutes that one run sent for a shift.
 pub data ShownPayment { key run: Int, paid: Int }
@@ -144,6 +144,7 @@ fn shown_correction(
   correction: Correction,
 ) -> ShownCorrection {
   match correction {
+    :requested(reason) => :requested(reason)
     :waiting(times) => :waiting(corrected_sheet(db, user, key, times))
     :declined(reason) => :declined(reason)
   }
@@ -163,6 +164,7 @@ pub fn corrected_sheet(db: State, user: User, key: ShiftKey, times: Times) -> Sh
 
 fn earlier_word(db: State, user: User, key: ShiftKey) -> List<Text> {
   match history.latest_word_on_correction(access.history(db, user, key))?.what {
+    some(:correction_requested(reason)) => ["Asked for: “{reason}”"]
     some(:correction_declined(reason)) => ["Declined before: “{reason}”"]
     else => []
   }
