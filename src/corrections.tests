@@ -1,6 +1,12 @@
 import tasks
-import server/scenarios
-import ./helpers { TestSorter, clock, correct, hand_in, hub_on_march_9, march }
+import test_tabs { css }
+import server/scenarios { wait }
+import ./account { signed_in }
+import ./correction_review
+import ./helpers {
+  TestSorter, accept_corrections, amendments, clock, close_run, correct, hand_in, hub_on_march_9,
+  march,
+}
 import ./main { play }
 import ./statements { Statement }
 
@@ -106,5 +112,95 @@ test "only a correction says that they didn't work, and someone who was sent hom
       and e.message.contains("you keep the guarantee")
     correct(ben, "23:00", "23:00")
     expect waiting_for(ben)?.pay.paid() == 240
+  })
+}
+
+// ## Through the page
+
+test "a sorter previews a correction, hands it in, changes it and takes it back" with test_tabs {
+  play(() => {
+    (_, [_, _, cy]) = hub_on_march_9() else never
+    tab = cy.client.open_tab("/shifts/2027-03-01")
+    tab.click("Correct this sheet")
+    tab.type("Finished", "05:00")
+    wait(1s)
+    expect tab.texts(css(".pay output")) == ["6h", "7h"]
+    tab.click("Hand in")
+    expect tab.texts(css(".field-error")) == ["Say why you're correcting it."]
+    tab.type("Why are you correcting it?", "I stayed on")
+    tab.click("Hand in")
+    expect tab.texts(css(".corrections small")) == ["Pays 7h once it's accepted"]
+
+    tab.click("Open Mon, Mar 1")
+    expect tab.value("Why are you correcting it?") == "I stayed on"
+    tab.type("Finished", "04:45")
+    tab.click("Hand in again")
+    expect tab.texts(css(".corrections small")) == ["Pays 6h 45m once it's accepted"]
+    tab.click("Open Mon, Mar 1")
+    tab.click("Take back")
+    tab.click("Take it back")
+    expect tab.texts(css(".pay output")) == ["6h"]
+      and tab.texts(css(".history p"))[3..] == [
+        "Cy handed in a correction 10:00 PM – 5:00 AM: “I stayed on”",
+        "Cy handed in a correction 10:00 PM – 4:45 AM: “I stayed on”",
+        "Cy took the correction back",
+      ]
+  })
+}
+
+test "My shifts shows a request until it's answered, and a decline for four weeks" with test_tabs {
+  play(() => {
+    (boss, [_, ben, _]) = hub_on_march_9() else never
+    boss.send(Server.correction_review.ask(march(1), ben.id, "You came at 22:30"))
+    tab = ben.client.open_tab("/")
+    expect tab.texts(css(".corrections small")) == ["You came at 22:30"]
+    tab.click("Correct Mon, Mar 1")
+    expect tab.has_text(css(".alert"), "You came at 22:30")
+    expect not tab.is_visible("I didn't work that night")
+    tab.type("Started", "22:15")
+    tab.type("Why are you correcting it?", "I was late")
+    tab.click("Hand in")
+    expect tab.texts(css(".corrections .badge")) == ["Correction waiting"]
+
+    boss.send(Server.correction_review.decline(Seen.of(amendments(boss)[0]), "The log says 22:30"))
+    wait(3s)
+    expect tab.texts(css(".corrections small")) == ["The log says 22:30"]
+    tab.close()
+    for (days, listed) in [(27, 1), (1, 0)] {
+      wait(24h * days, jumps: 1)
+      expect signed_in("ben").send(Server.corrections.current()).size == listed
+    }
+
+    expect signed_in("ben").open_tab("/shifts/2027-03-01").texts(css(".alert"))
+      == ["Your correction was declined: The log says 22:30"]
+  })
+}
+
+test "a sorter says that they didn't work, and sees what's taken back" with test_tabs {
+  play(() => {
+    (boss, [_, ben, cy]) = hub_on_march_9() else never
+    close_run(boss)
+    tab = cy.client.open_tab("/shifts/2027-03-01")
+    tab.click("Correct this sheet")
+    tab.type("Started", "")
+    tab.click("I didn't work that night")
+    wait(1s)
+    expect tab.texts(css(".pay output")) == ["6h", "0h"] and not tab.is_visible("Finished")
+    tab.type("Why are you correcting it?", "Wrong night")
+    tab.click("Hand in")
+    correct(ben, "22:00", "23:30")
+    accept_corrections(boss)
+    expect ben.client.open_tab("/my-hours?week=2027-03-01").texts(css(".sent li"))
+      == ["Run 1 sent 4h", "A correction isn't sent yet, but pays the same"]
+
+    tab.visit("/shifts/2027-03-01")
+    expect tab.is_visible("You didn't work") and tab.is_visible("Not worked")
+    expect tab.texts(css(".sent li")) == ["Run 1 sent 6h", "-6h isn't sent yet"]
+    close_run(boss)
+    wait(3s)
+    expect tab.texts(css(".sent li")) == ["Run 1 sent 6h", "Run 2 sent -6h"]
+    tab.click("Correct this sheet")
+    tab.click("I didn't work that night")
+    expect (tab.value("Started"), tab.value("Finished")) == ("22:00", "04:00")
   })
 }

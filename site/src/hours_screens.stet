@@ -11,7 +11,7 @@ import ../../src/statements { Statement }
 import ./layout { Shell }
 import ./night_parts { WeekLinks, hours_text, short_date, week_text }
 import ./pay_parts {
-  DisabledBadge, EndingBadge, PayBar, PayBarKey, SentList, StageBadge, times_text,
+  CorrectionBadge, DisabledBadge, EndingBadge, PayBar, PayBarKey, SentList, StageBadge, times_text,
 }
 
 view MyHoursScreen(week: Date? = none) at "/my-hours" in Shell {
@@ -49,6 +49,7 @@ view NightRow(shift: Statement) {
         <EndingBadge ending={sheet.ending}/>
       }
       <StageBadge stage={shift.stage}/>
+      if shift.correction is some(correction) { <CorrectionBadge correction={correction}/> }
     </span>
     if shift.sheet is some(sheet) {
       <div class="picture"><PayBar pay={sheet.pay} night={shift.night}/></div>

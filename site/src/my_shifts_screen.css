@@ -26,4 +26,4 @@
 
 .tick label { align-items: center; cursor: pointer }
 .later .tick { flex: none; width: 6.5rem }
-.sheets .button { min-width: 5.5rem }
+.sheets .button, .corrections .button { min-width: 5.5rem }

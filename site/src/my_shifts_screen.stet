@@ -2,17 +2,19 @@
 import icons { Icon }
 import locale
 import ../../share/minutes
+import ../../src/corrections
 import ../../src/exits { ShownExit }
 import ../../src/sheets
 import ../../src/shifts { OwnShift, Place }
 import ../../src/statements { Statement }
 import ./layout { Shell }
 import ./night_parts { guarantee_text, hours_text, short_date }
-import ./pay_parts { StageBadge }
+import ./pay_parts { CorrectionBadge, StageBadge }
 
 view MyShiftsScreen() at "/shifts" in Shell {
   live ahead = await Server.shifts.ahead()
   live unsettled = await Server.sheets.unsettled()
+  live corrected = await Server.corrections.current()
 
   <title>"My shifts"</title>
   <h1>"My shifts"</h1>
@@ -29,6 +31,14 @@ view MyShiftsScreen() at "/shifts" in Shell {
       <h2>"Your sheets"</h2>
       <ul class="list sheets">
         for statement in @unsettled key statement.date { <SheetRow statement={statement}/> }
+      </ul>
+    </section>
+  }
+  if not @corrected.is_empty() {
+    <section>
+      <h2>"Corrections"</h2>
+      <ul class="list corrections">
+        for statement in @corrected key statement.date { <CorrectionRow statement={statement}/> }
       </ul>
     </section>
   }
@@ -63,6 +73,35 @@ view SheetRow(statement: Statement) {
     <a
       class="button"
       class.primary={statement.stage is not :handed_in}
+      href="/shifts/{statement.date}"
+      aria-label="{verb} {@date}"
+    >
+      {verb}
+    </a>
+  </li>
+}
+
+view CorrectionRow(statement: Statement) {
+  live date = short_date(statement.date)
+
+  correction = statement.correction else return
+
+  <li>
+    <div>
+      <strong>{@date}</strong>
+      <small>
+        match correction {
+          :requested(reason) | :declined(reason) => "{reason}"
+          :waiting(sheet) => "Pays {minutes.text(sheet.pay.paid())} once it's accepted"
+        }
+      </small>
+    </div>
+    <CorrectionBadge correction={correction}/>
+    is_asked = correction is :requested(_)
+    verb = if is_asked { "Correct" } else { "Open" }
+    <a
+      class="button"
+      class.primary={is_asked}
       href="/shifts/{statement.date}"
       aria-label="{verb} {@date}"
     >

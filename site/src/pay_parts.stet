@@ -6,7 +6,7 @@ import ../../share/pay { Ending, Pay }
 import ../../src/entries { Entry }
 import ../../src/exits { ShownExit }
 import ../../src/nights { ShownNight }
-import ../../src/statements { ShownSheet, Stage, Statement }
+import ../../src/statements { ShownCorrection, ShownSheet, Stage, Statement }
 import ../../src/wall_clock { Pass }
 
 pub fn times_text(entry: Entry) -> Text {
@@ -31,6 +31,14 @@ pub view StageBadge(stage: Stage) {
     :returned => <span class="badge danger">"Returned"</span>
     :accepted => <span class="badge success">"Accepted"</span>
     :not_worked => <span class="badge">"Not worked"</span>
+  }
+}
+
+pub view CorrectionBadge(correction: ShownCorrection) {
+  match correction {
+    :requested(_) => <span class="badge warning">"Correction asked for"</span>
+    :waiting(_) => <span class="badge primary">"Correction waiting"</span>
+    :declined(_) => <span class="badge danger">"Correction declined"</span>
   }
 }
 
