@@ -28,6 +28,10 @@
   .brand span, .me .wide-only { display: none }
 }
 
+@media (48rem <= width < 58rem) {
+  .shell > header > nav svg { display: none }
+}
+
 @media (max-width: 47.99rem) {
   .count { position: absolute; top: .15rem; inset-inline-start: 56% }
 }

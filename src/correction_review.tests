@@ -1,5 +1,6 @@
 import tasks
-import server/scenarios { TestClient }
+import test_tabs { css }
+import server/scenarios { TestClient, wait }
 import ./account { signed_in }
 import ./helpers {
   TestSorter, accept_corrections, accept_waiting, amendments, close_run, correct, hand_in,
@@ -296,5 +297,84 @@ test "once a history has 100 entries, a correction has to be asked for, and can'
     expect cy.client.send(taking_back) fails e and e.message.contains("too many times")
     accept_corrections(boss)
     expect first_week(boss) == 700
+  })
+}
+
+// ## Through the page
+
+test "Sheets shows each correction's times and difference, and Pay runs points out a negative total"
+    with test_tabs {
+  play(() => {
+    (boss, [ana, ben, cy]) = hub_on_march_9() else never
+    close_run(boss)
+    correct(ana, "22:00", "00:00")
+    correct(ben, "22:00", "23:30")
+    correct(cy, "22:00", "23:00", chose_to_leave: true)
+    tab = boss.open_tab("/runs")
+    expect tab.has_text(css("main"), "This leaves out 3 waiting corrections.")
+    expect tab.is_disabled("Close run 2")
+
+    tab.visit("/sheets")
+    expect tab.texts(css(".count")) == ["3 waiting"]
+      and not tab.has_text(css("main"), "nothing to check")
+    expect tab.texts(css(".hours > span:first-child")) == [
+      "Old: 10:00 PM – 11:30 PM",
+      "New: 10:00 PM – 12:00 AM",
+      "Old: 10:00 PM – 11:00 PM",
+      "New: 10:00 PM – 11:30 PM",
+      "Old: 10:00 PM – 4:00 AM",
+      "New: 10:00 PM – 11:00 PM",
+    ]
+    expect tab.texts(css(".difference")) == ["+30m", "0h", "-5h"]
+    for name in ["Ana", "Ben", "Cy"] { tab.click("Accept {name}'s correction for Mon, Mar 1") }
+    expect tab.is_visible("No sheets are waiting.")
+
+    tab.visit("/hours?week=2027-03-01")
+    expect tab.texts(css(".stats dd"))[0] == "7h"
+    tab.visit("/runs")
+    expect tab.texts(css(".alert.danger")) == ["This run takes pay back from Cy (-5h)."]
+    expect tab.texts(css(".next-run strong")) == ["30m", "0h", "-5h"]
+    expect tab.texts(css(".stats dd"))[0] == "-4h 30m"
+  })
+}
+
+test "Accept is stopped once if a correction changed on the screen, and Decline takes a reason"
+    with test_tabs {
+  play(() => {
+    (boss, [_, _, cy]) = hub_on_march_9() else never
+    correct(cy, "22:00", "05:00")
+    tab = boss.open_tab(each("/sheets", "/sheets/2027-03-01/{cy.id}"))
+    correct(cy, "22:00", "04:45")
+    wait(3s)
+    tab.click("Accept Cy's correction for Mon, Mar 1")
+    expect first_week(boss) == 690 and tab.texts(css(".difference")) == ["+45m"]
+
+    tab.click("Decline Cy's correction for Mon, Mar 1")
+    tab.type("Why is it declined?", "The gate log says 04:00")
+    tab.click("Decline it")
+    expect cy.client.open_tab("/").texts(css(".corrections small")) == ["The gate log says 04:00"]
+
+    correct(cy, "22:00", "04:10")
+    boss.send(Server.people.set_role(cy.id, :supervisor))
+    expect signed_in("cy").open_tab("/sheets").is_visible("For another supervisor")
+  })
+}
+
+test "a supervisor asks from a sheet's page, and Sheets lists the request until it's dropped"
+    with test_tabs {
+  play(() => {
+    (boss, [_, ben, _]) = hub_on_march_9() else never
+    tab = boss.open_tab("/sheets/2027-03-01/{ben.id}")
+    tab.click("Ask for a correction")
+    tab.type("What should they correct?", "You came at 22:30")
+    tab.click("Ask")
+    expect tab.has_text(css(".correction"), "You came at 22:30")
+    tab.click("Sheets")
+    expect tab.texts(css(".requests small")) == ["Mon, Mar 1 · “You came at 22:30”"]
+    tab.click("Drop the request to Ben for Mon, Mar 1")
+    expect tab.count(css(".requests")) == 0
+      and ben.client.send(Server.corrections.current()).is_empty()
+    expect ben.client.send(Server.history.of_shift(march(1), none)).last()?.text
+      == "Admin dropped the request"
   })
 }

@@ -3,8 +3,8 @@ import calls
 import widgets/dialog
 import widgets/toasts
 import ../../share/minutes
-import ../../src/review { Submission }
-import ../../src/statements { Statement }
+import ../../src/review { Reason, Submission }
+import ../../src/statements { ShownSheet, Statement }
 import ./night_parts { short_date }
 import ./pay_parts { times_text }
 
@@ -36,23 +36,42 @@ pub view DecisionButtons(name: Str, submission: Submission) {
     </button>
   </div>
   if @is_returning {
-    <dialog.Dialog aria-label="Return a sheet" class="returning" on.close={@is_returning = false}>
-      <form
-        on.submit={
-          await Server.review.send_back(@returning.seen, form)
-          @is_returning = false
-        }
-      >
-        <h2>"Return {@whose}"</h2>
-        <p class="muted">"They entered {times_text(submission.sheet.entry)}."</p>
-        <label>
-          "What should they correct?" <textarea name="reason" required autofocus></textarea>
-        </label>
-        <footer>
-          <button type="button" on.click={@is_returning = false}>"Cancel"</button>
-          <button class="primary">"Return it"</button>
-        </footer>
-      </form>
-    </dialog.Dialog>
+    <ReasonDialog
+      title="Return {@whose}"
+      question="What should they correct?"
+      verb="Return it"
+      sheet={submission.sheet}
+      on.send={await Server.review.send_back(@returning.seen, value.reason)}
+      on.close={@is_returning = false}
+    />
   }
+}
+
+pub data Answer { reason: Reason }
+
+// Asks for the reason that a sorter will be given.
+pub view ReasonDialog(
+  title: Str,
+  question: Str,
+  verb: Str,
+  sheet: ShownSheet,
+  on.send: Answer,
+  on.close,
+) {
+  <dialog.Dialog aria-label={title} class="returning" on.close={on.close()}>
+    <form
+      on.submit={
+        await on.send(form)
+        await on.close()
+      }
+    >
+      <h2>{title}</h2>
+      <p class="muted">"They entered: {times_text(sheet.entry)}"</p>
+      <label>{question} <textarea name="reason" required autofocus></textarea></label>
+      <footer>
+        <button type="button" on.click={on.close()}>"Cancel"</button>
+        <button class="primary">{verb}</button>
+      </footer>
+    </form>
+  </dialog.Dialog>
 }

@@ -10,6 +10,7 @@ import ../../share/minutes
 import ../../src/people
 import ../../src/review { Submission }
 import ../../src/statements { Statement }
+import ./correction_parts { CorrectionTable, RequestList }
 import ./decision_buttons { DecisionButtons, submission_of }
 import ./layout { Shell }
 import ./night_parts { short_date }
@@ -24,7 +25,10 @@ view ReviewScreen() at "/sheets" in Shell {
   <header>
     <hgroup>
       <h1>"Sheets"</h1>
-      <p>"{@queue.waiting.size} waiting for you. Once a sheet is accepted, it can't be changed."</p>
+      <p>
+        "{@queue.waiting.size + @queue.corrections.size} waiting for you. "
+        "Once a sheet is accepted, only its sorter's correction can change it."
+      </p>
     </hgroup>
     if @plain.size > 1 {
       <button class="primary" on.click={await accept_all(@plain)}>
@@ -32,11 +36,20 @@ view ReviewScreen() at "/sheets" in Shell {
       </button>
     }
   </header>
-  if @queue.waiting.is_empty() {
-    <div class="empty"><Icon name={icons.clipboard_check}/><p>"No sheets are waiting."</p></div>
-  } else {
+  if not @queue.waiting.is_empty() {
     <WaitingTable waiting={@queue.waiting}/>
     <div class="bar-key"><PayBarKey/></div>
+  } else if @queue.corrections.is_empty() {
+    <div class="empty"><Icon name={icons.clipboard_check}/><p>"No sheets are waiting."</p></div>
+  }
+  if not @queue.corrections.is_empty() {
+    <section><h2>"Corrections"</h2><CorrectionTable waiting={@queue.corrections}/></section>
+  }
+  if not @queue.requests.is_empty() {
+    <section>
+      <h2>"Corrections that have been asked for"</h2>
+      <RequestList requests={@queue.requests} disabled_ids={@disabled_ids}/>
+    </section>
   }
   if not @queue.outstanding.is_empty() {
     <Outstanding statements={@queue.outstanding} disabled_ids={@disabled_ids}/>
@@ -50,7 +63,7 @@ fn is_plain(submission: Submission) -> Bool {
 // This is given the sheets before it asks, so one that comes in meanwhile isn't accepted unread.
 fn accept_all(take submissions: List<Submission>) {
   (count, paid) = (submissions.size, submissions.sum(it => it.sheet.pay.paid()))
-  detail = "They pay {minutes.text(paid)} in all, and can't be changed afterward."
+  detail = "They pay {minutes.text(paid)} in all, and only a correction can change them afterward."
   if not await dialog.confirm("Accept {count} sheets?", detail: detail, accept: "Accept them") {
     return
   }

@@ -40,6 +40,9 @@ view RunsScreen(last_night: Date? = none) at "/runs" in Shell {
   if @next.unaccepted > 0 {
     <LeftOut what="{@next.unaccepted.with_noun("shift", "shifts")} with no accepted sheet"/>
   }
+  if @next.corrections > 0 {
+    <LeftOut what={@next.corrections.with_noun("waiting correction", "waiting corrections")}/>
+  }
   if not @owing.is_empty() {
     <div class="alert danger">
       <p>

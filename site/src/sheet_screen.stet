@@ -5,6 +5,7 @@ import ../../src/history
 import ../../src/people
 import ../../src/review
 import ../../src/statements { ShownSheet, Statement }
+import ./correction_parts { CorrectionSection }
 import ./decision_buttons { DecisionButtons, submission_of }
 import ./history_list { HistoryList }
 import ./layout { Shell }
@@ -15,6 +16,7 @@ view SheetScreen(date: Date, sorter_id: Text) at "/sheets/{date}/{sorter_id}" in
   live statement = await Server.review.statement(date, sorter_id)
   live events = await Server.history.of_shift(date, sorter_id)
   live disabled_ids = await Server.people.disabled_ids()
+  live is_accepted = @statement.stage is :accepted | :not_worked
   live terms = @statement.night.terms
 
   <title>"{@statement.name}'s sheet"</title>
@@ -36,11 +38,12 @@ view SheetScreen(date: Date, sorter_id: Text) at "/sheets/{date}/{sorter_id}" in
       <PayCard
         sheet={sheet}
         night={@statement.night}
-        heading={
-          if @statement.stage is :accepted | :not_worked { "Paid" } else { "This would pay" }
-        }
+        heading={if @is_accepted { "Paid" } else { "This would pay" }}
       />
     </div>
+    if @is_accepted {
+      <CorrectionSection statement={@statement} accepted={sheet}/>
+    }
   } else {
     <p class="empty">"No sheet has been handed in."</p>
   }

@@ -1,0 +1,204 @@
+// What a supervisor sees of corrections, and the buttons for deciding on one or asking for one.
+import calls
+import fields
+import time { Date }
+import extra/data_table
+import widgets/toasts
+import ../../share/minutes
+import ../../src/correction_review { Amendment, Request }
+import ../../src/statements { ShownSheet, Statement }
+import ./decision_buttons { ReasonDialog }
+import ./night_parts { short_date }
+import ./pay_parts { DisabledBadge, EndingBadge, PayCard, times_text }
+
+// This is none unless a correction is waiting.
+fn amendment_of(statement: Statement) -> Amendment? {
+  some(:waiting(corrected)) = statement.correction else return none
+  Amendment {
+    date: statement.date,
+    sorter_id: statement.sorter_id,
+    accepted: try statement.sheet,
+    corrected,
+  }
+}
+
+fn difference(amendment: Amendment) -> Int {
+  amendment.corrected.pay.paid() - amendment.accepted.pay.paid()
+}
+
+view Difference(change: Int) {
+  <strong class="difference" class.danger={change < 0}>
+    "{if change > 0 { "+" } else { "" }}{minutes.text(change)}"
+  </strong>
+}
+
+// ## On Sheets
+
+// The fields that the table sorts by, and where the rest is in the list.
+data Row { id: Text, name: Text, date: Date, change: Int, position: Size }
+
+Row is fields.Fields
+
+pub view CorrectionTable(waiting: [Statement]) {
+  live rows = List.filled_by(waiting.size, position => {
+    statement = waiting[position]
+    Row {
+      id: "{statement.date} {statement.sorter_id}",
+      name: statement.name,
+      date: statement.date,
+      change: difference(amendment_of(statement) else panic("its correction is waiting")),
+      position,
+    }
+  })
+
+  live columns = [
+    data_table.column("name", "Sorter", cell_class: "wrap"),
+    data_table.column("date", "Night"),
+    data_table.column("times", "Times", cell_class: "wrap", has_data: false),
+    data_table.column("change", "Difference"),
+    data_table.column("decision", "Decision", has_data: false),
+  ]
+
+  live table = data_table.table(@rows, row => row.id, @columns, default_sort: "date")
+
+  <data_table.Table table={@table} label="Waiting corrections" class="corrections">
+    view cell(row, field) {
+      statement = waiting.get(row.position) else return
+      amendment = amendment_of(statement) else return
+      match field {
+        "name" => <a href="/sheets/{statement.date}/{statement.sorter_id}">{statement.name}</a>
+        "date" => "{short_date(statement.date)}"
+        "times" => <Versions amendment={amendment}/>
+        "change" => <Difference change={row.change}/>
+        else => <Buttons statement={statement} amendment={amendment}/>
+      }
+    }
+  </data_table.Table>
+  if @table.page_count > 1 { <data_table.Footer table={@table}/> }
+}
+
+view Versions(amendment: Amendment) {
+  <div class="versions">
+    <Hours label="Old" sheet={amendment.accepted}/>
+    <Hours label="New" sheet={amendment.corrected}/>
+    for concern in amendment.corrected.concerns { <small class="warning">{concern}</small> }
+    <small class="muted">"“{amendment.corrected.entry.note}”"</small>
+  </div>
+}
+
+view Hours(label: Str, sheet: ShownSheet) {
+  <div class="row hours">
+    <span>"{label}: {times_text(sheet.entry)}"</span>
+    if sheet.ending is not :regular { <EndingBadge ending={sheet.ending}/> }
+  </div>
+}
+
+pub view RequestList(requests: [Statement], disabled_ids: [Text]) {
+  <ul class="list requests">
+    for statement in requests key (statement.date, statement.sorter_id) {
+      some(:requested(reason)) = statement.correction else continue
+      <li>
+        <div>
+          <a href="/sheets/{statement.date}/{statement.sorter_id}">{statement.name}</a>
+          <small>"{short_date(statement.date)} · “{reason}”"</small>
+        </div>
+        if disabled_ids.has(statement.sorter_id) { <DisabledBadge/> }
+        <DropButton statement={statement} reason={reason}/>
+      </li>
+    }
+  </ul>
+}
+
+// ## On a shift's page
+
+pub view CorrectionSection(statement: Statement, accepted: ShownSheet) {
+  if amendment_of(statement) is some(amendment) {
+    <div class="beside">
+      <div class="card stack correction">
+        <h2>"A correction is waiting"</h2>
+        <Versions amendment={amendment}/>
+        <p>"Difference in pay: "<Difference change={difference(amendment)}/></p>
+        <Buttons statement={statement} amendment={amendment}/>
+      </div>
+      <PayCard sheet={amendment.corrected} night={statement.night} heading="This would pay"/>
+    </div>
+  } else if statement.correction is some(:requested(reason)) {
+    <div class="row correction">
+      <p><strong>"A correction has been asked for: "</strong>{reason}</p>
+      <DropButton statement={statement} reason={reason}/>
+    </div>
+  } else if statement.may_decide {
+    <AskButton statement={statement} accepted={accepted}/>
+  }
+}
+
+// ## Buttons
+
+view Buttons(statement: Statement, amendment: Amendment) {
+  live decision = calls.deciding_on(amendment)
+  live whose = "{statement.name}'s correction for {short_date(amendment.date)}"
+  var is_declining = false
+
+  if not statement.may_decide {
+    <small class="muted">"For another supervisor"</small>
+    return
+  }
+  <div class="row buttons">
+    <button
+      aria-label="Accept {@whose}"
+      on.click={
+        news = "Accepted {@whose}, which now pays {minutes.text(amendment.corrected.pay.paid())}."
+        await Server.correction_review.accept(@decision.seen)
+        toasts.show(news, kind: :success)
+      }
+    >
+      "Accept"
+    </button>
+    <button class="ghost" aria-label="Decline {@whose}" on.click={@is_declining = true}>
+      "Decline"
+    </button>
+  </div>
+  if @is_declining {
+    <ReasonDialog
+      title="Decline {@whose}"
+      question="Why is it declined?"
+      verb="Decline it"
+      sheet={amendment.corrected}
+      on.send={await Server.correction_review.decline(@decision.seen, value.reason)}
+      on.close={@is_declining = false}
+    />
+  }
+}
+
+view AskButton(statement: Statement, accepted: ShownSheet) {
+  var is_asking = false
+
+  <div><button on.click={@is_asking = true}>"Ask for a correction"</button></div>
+  if @is_asking {
+    <ReasonDialog
+      title="Ask {statement.name} to correct {short_date(statement.date)}"
+      question="What should they correct?"
+      verb="Ask"
+      sheet={accepted}
+      on.send={
+        await Server.correction_review.ask(statement.date, statement.sorter_id, value.reason)
+      }
+      on.close={@is_asking = false}
+    />
+  }
+}
+
+view DropButton(statement: Statement, reason: Str) {
+  live decision =
+    calls.deciding_on(Request { date: statement.date, sorter_id: statement.sorter_id, reason })
+
+  if statement.may_decide {
+    <button
+      class="ghost small"
+      aria-label="Drop the request to {statement.name} for {short_date(statement.date)}"
+      on.click={await Server.correction_review.drop_request(@decision.seen)}
+    >
+      "Drop request"
+    </button>
+  }
+}
