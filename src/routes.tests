@@ -4,9 +4,12 @@
 import calls { Edit, Seen }
 import random
 import server/scenarios { TestClient, kill, start, wait }
+import ./correction_review { Amendment, Request }
+import ./corrections
+import ./runs
 import ./entries { Entry }
 import ./exits { Pick }
-import ./helpers { TestSorter, clock, hub, march, wait_until }
+import ./helpers { TestSorter, clock, close_run, hub, march, run_rows, wait_until }
 import ./main { play }
 import ./review { Submission }
 import ./shifts { Place }
@@ -27,11 +30,24 @@ type Action =
   | take_back
   | accept
   | send_back
+  | correct
+  | deny_work
+  | take_back_correction
+  | accept_correction
+  | decline
+  | ask
+  | drop_request
 
 // Those that lead somewhere come more often.
 const actions: List<Action> = [
   :tick, :tick, :tick, :withdraw, :release, :release, :send_home, :mark_absent, :undo, :hand_in,
   :hand_in, :hand_in, :take_back, :accept, :accept, :send_back,
+]
+
+// For once the nights are over.
+const later_actions: List<Action> = [
+  :hand_in, :accept, :accept, :correct, :correct, :correct, :deny_work, :take_back_correction,
+  :accept_correction, :accept_correction, :accept_correction, :decline, :ask, :drop_request,
 ]
 
 data Step { action: Action, minutes: Int, chose_to_leave: Bool, reason: Text }
@@ -47,6 +63,10 @@ data ModelShift {
   worked: Int = 0,
   chose_to_leave: Bool = false,
   last_reason: Text? = none,
+  did_not_work: Bool = false,
+  is_asked: Bool = false,
+  correction: Step? = none,
+  sent: (Int, Int)? = none,  // the minutes worked and added, in all the runs
 }
 
 fn ModelShift.starts(self) -> Moment { march(@day).at(clock("22:00")) }
@@ -66,6 +86,11 @@ fn ModelShift.allows(self, step: Step, now: Moment) -> Bool {
     :hand_in => may_write and @starts() + 1m * step.minutes <= now
     :take_back => may_write and @paper is not :not_in
     :accept | :send_back => @paper is :handed_in
+    :correct => @paper is :accepted and @starts() + 1m * step.minutes <= now
+    :deny_work => @paper is :accepted and @left?.0 != :sent_home
+    :take_back_correction | :accept_correction | :decline => @correction is not none
+    :ask => @paper is :accepted and @correction is none and not @is_asked
+    :drop_request => @is_asked
   }
 }
 
@@ -91,11 +116,24 @@ fn ModelShift.apply(edit self, step: Step, now: Moment) {
       @paper = :returned
       @last_reason = step.reason
     }
+    :correct | :deny_work => {
+      @correction = step
+      @is_asked = false
+    }
+    :accept_correction => {
+      accepted = @correction.take() else never
+      @did_not_work = accepted.action is :deny_work
+      @worked = if @did_not_work { 0 } else { accepted.minutes }
+      @chose_to_leave = accepted.chose_to_leave and @left is none
+    }
+    :take_back_correction | :decline => @correction = none
+    :ask => @is_asked = true
+    :drop_request => @is_asked = false
   }
 }
 
 fn ModelShift.paid(self) -> Int {
-  if @paper is not :accepted { return 0 }
+  if @paper is not :accepted or @did_not_work { return 0 }
   if @left?.0 == :released or @chose_to_leave { @worked } else { max(@worked, 240) }
 }
 
@@ -140,6 +178,36 @@ fn attempt(step: Step, boss: TestClient, sorter: TestSorter, shift: ModelShift) 
       } else {
         boss.post_call(Server.review.send_back(Seen.of(submission), step.reason))
       }
+    }
+    :correct | :deny_work => {
+      on_the_form = sorter.client.send(Server.sheets.mine(date)).correction else return false
+      entry = Entry {
+        starts: clock("22:00"),
+        ends: clock("22:00").plus(1m * step.minutes),
+        chose_to_leave: step.chose_to_leave,
+        note: step.reason,
+        did_not_work: step.action is :deny_work,
+      }
+
+      sorter.client.post_call(Server.corrections.hand_in(date, Edit.of(on_the_form, entry)))
+    }
+    :take_back_correction | :accept_correction | :decline => {
+      some(:waiting(corrected)) = shown.correction else return false
+      seen = Seen.of(Amendment { date, sorter_id, accepted: shown.sheet else never, corrected })
+      match step.action {
+        :accept_correction => boss.post_call(Server.correction_review.accept(seen))
+        :decline => boss.post_call(Server.correction_review.decline(seen, step.reason))
+        else => sorter.client.post_call(Server.corrections.take_back(date, Seen.of(corrected)))
+      }
+    }
+    :ask => boss.post_call(Server.correction_review.ask(date, sorter_id, step.reason))
+    :drop_request => {
+      some(:requested(reason)) = shown.correction else return false
+      boss.post_call(Server.correction_review.drop_request(Seen.of(Request {
+        date,
+        sorter_id,
+        reason,
+      })))
     }
   }
 
@@ -191,17 +259,82 @@ fn check_pay(model: [ModelShift], boss: TestClient, sorters: [TestSorter]) {
     rows = file.lines()[1..]
       .map(row => row.split(',').list())
       .map(cells => "{cells[0]} {cells[1]} {cells[8]}")
-    expect rows.sorted() == week
-      .filter(shift => shift.paper is :accepted)
-      .map(shift => "{march(shift.day)} {names[shift.who]} {shift.paid()}")
+    expect rows.sorted()
+      == week
+        .filter(shift => shift.paper is :accepted and not shift.did_not_work)
+        .map(shift => "{march(shift.day)} {names[shift.who]} {shift.paid()}")
   }
+}
+
+// Closes a run up to that day if there should be one, and adds its rows to `files`.
+fn check_run(
+  edit model: List<ModelShift>,
+  edit files: List<List<Text>>,
+  boss: TestClient,
+  last_day: Int,
+) {
+  var rows = List<Text>(), totals = [0, 0, 0]
+  for edit shift in model {
+    if shift.day > last_day or shift.paper is not :accepted { continue }
+    (sent_worked, sent_added) = shift.sent else (0, 0)
+    (worked, added) = (shift.worked - sent_worked, shift.paid() - shift.worked - sent_added)
+    if worked == 0 and added == 0 { continue }
+    (name, kind) = (names[shift.who], if shift.sent is none { "sheet" } else { "correction" })
+    rows.push(
+      "{files.size + 1},{march(shift.day)},{name},{name}@example.com,{kind},{worked},{added},{worked + added}"
+    )
+    totals[shift.who] += worked + added
+    shift.sent = (shift.worked, shift.paid() - shift.worked)
+  }
+
+  (shown, covered) =
+    (boss.send(Server.runs.next(march(last_day))), model.filter(it => it.day <= last_day))
+  expect shown.proposal.paid == totals.sum()
+  for who, name in names {
+    expect shown.sorters.filter(it => it.name == name).sum(it => it.worked + it.top_up)
+      == totals[who]
+  }
+
+  expect shown.corrections == covered.count(it => it.correction is not none)
+  expect shown.unaccepted
+    == covered.count(it => it.paper is not :accepted and it.left?.0 != :absent)
+  if rows.is_empty() {
+    expect close_run(boss, day: last_day) fails e and e.message.contains("nothing to send")
+  } else {
+    close_run(boss, day: last_day)
+    files.push(rows)
+  }
+
+  for index, file in files { expect run_rows(boss, index + 1) == file }
+}
+
+fn take_step(
+  edit shift: ModelShift,
+  edit rng: random.Rng,
+  choices: [Action],
+  boss: TestClient,
+  sorters: [TestSorter],
+) {
+  step = Step {
+    action: choices[rng.below(choices.size)],
+    minutes: [45, 240, 241, 360][rng.below(4)],
+    chose_to_leave: rng.below(2) == 0,
+    reason: "Reason {rng.below(1000)}",
+  }
+
+  now = Clock.now()
+  is_allowed = shift.allows(step, now)
+  expect attempt(step, boss, sorters[shift.who], shift) == is_allowed
+  if is_allowed { shift.apply(step, now) }
+  check_returns(shift, boss, sorters[shift.who])
+  wait(1s)
 }
 
 test "the server agrees with a plain model of three nights" (seed: u64) with scenarios {
   set_time_limit(5m)
   play(() => {
     (boss, sorters) = hub(names, days: days)
-    var rng = random.new(seed)
+    var rng = random.new(seed), files = List<List<Text>>()
     var model = days.flat_map(day => [0, 1, 2].map(who => ModelShift { day, who }))
     for night, day in days {
       // The third is just too late to undo what was done at the second.
@@ -209,19 +342,7 @@ test "the server agrees with a plain model of three nights" (seed: u64) with sce
         wait_until(if time < "12:00" { day + 1 } else { day }, time)
         for _ in 0..6 {
           at = if rng.below(4) == 0 { rng.below(model.size) } else { night * 3 + rng.below(3) }
-          step = Step {
-            action: actions[rng.below(actions.size)],
-            minutes: [45, 240, 241, 360][rng.below(4)],
-            chose_to_leave: rng.below(2) == 0,
-            reason: "Reason {rng.below(1000)}",
-          }
-
-          now = Clock.now()
-          is_allowed = model[at].allows(step, now)
-          expect attempt(step, boss, sorters[model[at].who], model[at]) == is_allowed
-          if is_allowed { model[at].apply(step, now) }
-          check_returns(model[at], boss, sorters[model[at].who])
-          wait(1s)
+          take_step(edit model[at], edit rng, actions, boss, sorters)
         }
 
         check_lines(model, boss, sorters)
@@ -230,6 +351,18 @@ test "the server agrees with a plain model of three nights" (seed: u64) with sce
       kill()
       start([])
       check_pay(model, boss, sorters)
+      check_run(edit model, edit files, boss, days[rng.below(3)])
     }
+
+    for _ in 0..6 {
+      at = rng.below(model.size)
+      for _ in 0..12 {
+        take_step(edit model[at], edit rng, later_actions, boss, sorters)
+      }
+
+      check_run(edit model, edit files, boss, days[rng.below(3)])
+    }
+
+    check_pay(model, boss, sorters)
   })
 }
