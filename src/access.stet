@@ -62,8 +62,8 @@ pub fn history(db: State, user: User, key: ShiftKey) -> List<Event> {
 
 // What the runs have sent for a shift, oldest first.
 pub fn payments(db: State, user: User, key: ShiftKey) -> List<Payment> {
+  _ = shift(db, user, key)
   stored = db.sent.get(key) else return []
-  if not may_see(user, key.1) { return [] }
   open(user, stored)?.payments else panic("a payment belongs to the sorter in its key")
 }
 
@@ -187,7 +187,11 @@ pub fn shift_keys(db: State, _supervisor: Staff, first: Date, last: Date) -> Lis
 }
 
 pub fn shift_keys_through(db: State, _supervisor: Staff, last: Date) -> List<ShiftKey> {
-  db.all_shifts().all().through(last).keys()
+  claim every key: ShiftKey {
+    result.has(key) == (key.0 <= last and db.shift_at(key) is not none)
+  }
+
+  db.all_shifts().all().keys().filter(key => key.0 <= last)
 }
 
 pub fn shift_keys_of(db: State, _supervisor: Staff, sorter_id: Str) -> List<ShiftKey> {

@@ -6,6 +6,9 @@ import server/private_rows { Private }
 import ./access
 import ./account
 import ./nights
+import ./overlaps
+import ./roles { Role }
+import ./rules
 import ./review { Reason }
 import ./settled
 import ./state { Correction, Sheet, ShiftKey, State, Times }
@@ -27,9 +30,22 @@ export mutation accept(staff: Staff, edit db: State, edit tx: Tx, seen: Seen<Ame
   times = times_as_seen(db, staff, tx, seen)
   shift = access.shift_to_decide(db, tx, key.0, key.1)
   if shift.exit?.kind == :absent { panic("someone who is marked absent has no sheet") }
-  pay = statements.pay_for(nights.found(db, key.0), shift, times)
-  db.sheets.put(key, Private(key.1, Sheet { times, status: :accepted(pay) }))
+  night = nights.found(db, key.0)
+  pay = statements.pay_for(night, shift, times)
+  prove rules.is_due(pay, night, shift, times)
+  replace_sheet(edit db, key, Sheet { times, status: :accepted(pay) })
+}
+
+fn replace_sheet(edit db: State, key: ShiftKey, sheet: Sheet) {
+  proved require rules.opened(db.corrections.row(key)) == Correction.waiting(sheet.times)
+  claim rules.opened(db.sheets.row(key)) == sheet and db.corrections.row(key) is none
+  claim db.sheets.differs_only_at((old db).sheets, key)
+  claim db.corrections.differs_only_at((old db).corrections, key)
+  claim if overlaps.all_is_apart(old db) { overlaps.all_is_apart(db) }
+
+  db.sheets.put(key, Private(key.1, sheet))
   db.corrections.remove(key)
+  proof overlaps.a_decision_keeps_all_apart(old db, db, key)
 }
 
 export mutation decline(
@@ -39,13 +55,35 @@ export mutation decline(
   seen: Seen<Amendment>,
   reason: Reason,
 ) {
-  key = seen.value.key()
   _ = times_as_seen(db, staff, tx, seen)
+  save_decline(edit db, seen.value.key(), reason)
+}
+
+fn save_decline(edit db: State, key: ShiftKey, reason: Reason) {
+  claim rules.opened(db.corrections.row(key)) == Correction.declined(reason)
+  claim db.corrections.differs_only_at((old db).corrections, key)
+  claim if overlaps.all_is_apart(old db) { overlaps.all_is_apart(db) }
+
   db.corrections.put(key, Private(key.1, Correction.declined(reason)))
+  proof overlaps.a_decision_keeps_all_apart(old db, db, key)
 }
 
 // Returns the correction's times, if it's waiting as it was seen and this supervisor may decide.
 fn times_as_seen(db: State, staff: Staff, tx: Tx, seen: Seen<Amendment>) -> Times {
+  spec shift_key = seen.value.key()
+  claim if succeeds {
+    rules.opened(db.corrections.row(shift_key)) == Correction.waiting(result)
+      and settled.accepted_pay(db, shift_key) is not none
+      and tx.role >= Role.supervisor.rank()
+      and shift_key.1 != tx.user_id
+  }
+
+  claim if succeeds {
+    db.nights.row(shift_key.0) is some(night)
+      and db.shift_at(shift_key) is some(shift)
+      and seen.value.corrected.pay == statements.pay_for(night, shift, result)
+  }
+
   (key, user) = (seen.value.key(), User.of_staff(staff))
   (date, sorter_id) = key
   _ = access.shift_to_decide(db, tx, date, sorter_id)

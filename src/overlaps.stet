@@ -153,6 +153,10 @@ pub spec fn is_clear(db: State, key: ShiftKey, times: Times) -> Bool {
   every date in dates_around(key.0) { date == key.0 or misses(db, (date, key.1), times) }
 }
 
+pub spec fn fits(db: State, key: ShiftKey, times: Times) -> Bool {
+  db.nights.row(key.0) is some(night) and belong_to(times, night) and is_clear(db, key, times)
+}
+
 // A sheet is near its night, and a night near its date, so four days each way is far enough.
 pub proof fn a_clear_sheet_is_apart(before: State, after: State, key: ShiftKey, times: Times) {
   require identical(after.nights, before.nights)
@@ -164,7 +168,28 @@ pub proof fn a_clear_sheet_is_apart(before: State, after: State, key: ShiftKey, 
       or times_of(after, key, version) == times
   }
 
-  require is_clear(before, key, times)
-  require before.nights.row(key.0) is some(night) and belong_to(times, night)
+  require times.did_not_work or fits(before, key, times)
   claim if all_is_apart(before) { all_sheets_are_apart(after) }
+
+  if not all_is_apart(before) { return }
+  prove every date: Date {
+    times.did_not_work or date == key.0 or misses(before, (date, key.1), times)
+  }
+
+  prove every other: ShiftKey {
+    every version: Version {
+      other == key or times_of(after, other, version) == times_of(before, other, version)
+    }
+  }
+}
+
+// Deciding on a correction leaves its shift with only times that it had already.
+pub proof fn a_decision_keeps_all_apart(before: State, after: State, key: ShiftKey) {
+  require identical(after.nights, before.nights)
+    and after.sheets.differs_only_at(before.sheets, key)
+    and after.corrections.differs_only_at(before.corrections, key)
+  require saved_times(after, key, :correction) is none
+  require saved_times(after, key, :sheet) == saved_times(before, key, :sheet)
+    or saved_times(after, key, :sheet) == saved_times(before, key, :correction)
+  claim if all_is_apart(before) { all_is_apart(after) }
 }

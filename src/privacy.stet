@@ -4,7 +4,7 @@ import server/backend { Now, User }
 import server/private_rows { Private }
 import ./entries { Entry }
 import ./sheets
-import ./state { Correction, Sheet, Shift, ShiftKey, State }
+import ./state { Correction, Sent, Sheet, Shift, ShiftKey, State }
 
 // Anything that could be saved for one shift.
 pub data Secret {
@@ -12,6 +12,7 @@ pub data Secret {
   shift: Shift?,
   sheet: Private<Sheet>?,
   correction: Private<Correction>?,
+  sent: Private<Sent>?,
 }
 
 fn swap_in(edit db: State, secret: Secret) {
@@ -32,6 +33,8 @@ fn swap_in(edit db: State, secret: Secret) {
   } else {
     db.corrections.remove(secret.key)
   }
+
+  if secret.sent is some(row) { db.sent.put(secret.key, row) } else { db.sent.remove(secret.key) }
 }
 
 // A refusal can give a secret away too, so it's compared like any other reply.

@@ -4,6 +4,7 @@ import server/private_rows { Private }
 import server/saved_state { Tx }
 import ../share/pay { Pay }
 import ./roles { Role }
+import ./settled
 import ./state { Night, Payment, Sent, Sheet, Shift, ShiftKey, State, Times }
 
 fn is_by_supervisor(tx: Tx) -> Bool { tx.role >= Role.supervisor.rank() }
@@ -314,7 +315,7 @@ pub fn corrections_have_sheets(before: State, after: State) -> Bool {
 
 // ## Pay runs
 
-fn payments_in(row: Private<Sent>?) -> List<Payment> { opened(row)?.payments else [] }
+pub fn payments_in(row: Private<Sent>?) -> List<Payment> { opened(row)?.payments else [] }
 
 pub fn runs_are_closed_in_turn(before: State, after: State, tx: Tx) -> Bool {
   after.runs.all_changes(before.runs, (number, old_run, new_run) => {
@@ -342,12 +343,14 @@ pub fn closed_runs_are_fixed(before: State, after: State) -> Bool {
 pub fn runs_send_the_accepted_pay(before: State, after: State) -> Bool {
   after.runs.all_changes(before.runs, (_, _, new_run) => {
     run = new_run else return true
-    after.all_shifts().all().through(run.last_night).keys().all(key => is_paid_up(after, key))
+    after.all_shifts().all().keys().all(key => key.0 > run.last_night or is_paid_up(after, key))
   })
 }
 
 // This doesn't call `runs.unsent`, which it checks.
-pub fn is_paid_up(db: State, key: ShiftKey) -> Bool {
+fn is_paid_up(db: State, key: ShiftKey) -> Bool {
+  claim result == settled.is_paid_up(db, key)
+
   due = if opened(db.sheets.get(key))?.status is some(:accepted(pay)) { pay } else { Pay {} }
   payments = payments_in(db.sent.get(key))
   payments.sum(payment => payment.worked) == due.worked

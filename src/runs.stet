@@ -14,12 +14,16 @@ import ../share/pay { Pay }
 import ./access
 import ./account
 import ./nights
+import ./rules
+import ./settled
 import ./state { database, Payment, Run, Sent, ShiftKey, State }
 import ./statements
 
 // Returns how a shift's accepted minutes differ from those that have been sent, or none if they
 // don't. The pay may be the same even so.
 pub fn unsent(db: State, user: User, key: ShiftKey) -> Pay? {
+  claim if succeeds { (result is none) == settled.is_paid_up(db, key) }
+
   due = if access.sheet(db, user, key)?.status is some(:accepted(pay)) { pay } else { Pay {} }
   payments = access.payments(db, user, key)
   difference = Pay {
@@ -35,6 +39,18 @@ pub fn unsent(db: State, user: User, key: ShiftKey) -> Pay? {
 data Row { shift: ShiftKey, difference: Pay }
 
 fn rows_through(db: State, staff: Staff, last_night: Date) -> List<Row> {
+  claim if succeeds {
+    every row in result { row.shift.0 <= last_night }
+  }
+
+  claim if succeeds {
+    every key: ShiftKey {
+      if key.0 <= last_night and db.shift_at(key) is not none {
+        settled.is_paid_up(db, key) or result.any(row => row.shift == key)
+      }
+    }
+  }
+
   user = User.of_staff(staff)
   access.shift_keys_through(db, staff, last_night)
     .filter_map(key => Row { shift: key, difference: try unsent(db, user, key) })
@@ -45,6 +61,8 @@ fn rows_through(db: State, staff: Staff, last_night: Date) -> List<Row> {
 pub data Proposal { number: Int, last_night: Date, rows: Int, paid: Int, fingerprint: Text }
 
 fn proposal_for(db: State, last_night: Date, rows: [Row]) -> Proposal {
+  claim result.number == db.runs.size() + 1
+
   var hash = Sha256()
   for Row { shift, difference } in rows {
     hash.add("{shift.0} {shift.1} {difference.worked} {difference.top_up}\n")
@@ -101,6 +119,12 @@ fn sorter_totals(db: State, rows: [Row]) -> List<SorterTotal> {
 // ## Closing
 
 export mutation close(staff: Staff, edit db: State, edit tx: Tx, seen: Seen<Proposal>) {
+  // The run has the number, the last night and the total that the supervisor was shown.
+  claim if succeeds {
+    db.runs.row(seen.value.number) is some(run)
+      and (run.last_night, run.paid) == (seen.value.last_night, seen.value.paid)
+  }
+
   Proposal { number, last_night, paid, .. } = seen.value
   rows = rows_through(db, staff, last_night)
   if rows.is_empty() {
@@ -111,22 +135,60 @@ export mutation close(staff: Staff, edit db: State, edit tx: Tx, seen: Seen<Prop
     proposal_for(db, last_night, rows),
     message: "This run has changed since you saw it. Check it, and then close it again.",
   )
+  send_all(edit db, staff, tx, number, rows)
   db.runs.insert(number, Run { last_night, paid, closed_at: tx.now, closed_by: tx.user_id })
-  for row in rows { send(edit db, staff, tx, number, row) }
 }
 
-fn send(edit db: State, staff: Staff, tx: Tx, number: Int, row: Row) {
-  sorter_id = row.shift.1
-  var payments = access.payments(db, User.of_staff(staff), row.shift)
+fn send_all(edit db: State, staff: Staff, tx: Tx, number: Int, rows: [Row]) {
+  claim if succeeds {
+    every row in rows { settled.is_paid_up(db, row.shift) }
+  }
+
+  claim if succeeds {
+    every key: ShiftKey {
+      db.sent.row(key) == (old db).sent.row(key)
+        or (rows.any(row => row.shift == key) and is_just_sent(old db, db, number, key))
+    }
+  }
+
+  for done, row in rows {
+    invariant every earlier in rows[..done] { settled.is_paid_up(db, earlier.shift) }
+    invariant every key: ShiftKey {
+      db.sent.row(key) == (old db).sent.row(key)
+        or (rows.any(it => it.shift == key) and is_just_sent(old db, db, number, key))
+    }
+
+    send(edit db, staff, tx, number, row.shift)
+  }
+}
+
+// That run has added one payment to the shift's, which leaves it paid up.
+spec fn is_just_sent(before: State, after: State, number: Int, key: ShiftKey) -> Bool {
+  payments = rules.payments_in(after.sent.row(key))
+  payments.last()?.run == number
+    and payments[..payments.size - 1] == rules.payments_in(before.sent.row(key))
+    and settled.is_paid_up(after, key)
+}
+
+fn send(edit db: State, staff: Staff, tx: Tx, number: Int, key: ShiftKey) {
+  claim if succeeds {
+    not settled.is_paid_up(old db, key) and is_just_sent(old db, db, number, key)
+  }
+
+  claim db.sent.differs_only_at((old db).sent, key)
+
+  (user, sorter_id) = (User.of_staff(staff), key.1)
+  difference = unsent(db, user, key) else panic("a run has one row for each shift that it sends")
+  var payments = access.payments(db, user, key)
   payments.push(Payment {
     run: number,
     name: account.name_of(db, sorter_id),
     email: tx.members.get(sorter_id)?.name else panic("whoever has handed in keeps their account"),
-    worked: row.difference.worked,
-    top_up: row.difference.top_up,
+    worked: difference.worked,
+    top_up: difference.top_up,
   })
 
-  db.sent.put(row.shift, Private(sorter_id, Sent { payments }))
+  db.sent.put(key, Private(sorter_id, Sent { payments }))
 }
 
 // ## Closed runs
@@ -164,7 +226,11 @@ fn download(db: State, staff: Staff, number: Int) -> http.Response {
   file.write_row([
     "Run", "Night", "Sorter", "Email", "Kind", "Minutes worked", "Minutes added", "Minutes paid",
   ])
-  rows = access.keys_in_run(db, staff, number).map(key => file_row(db, staff, number, key))
+  rows = access.keys_in_run(db, staff, number)
+      .map(key => file_row(db, staff, number, key)) catch e {
+    fail error.other("pay run: {e}")
+  }
+
   for row in rows.sorted_by(cells => (cells[1], cells[3])) { file.write_row(row) }
 
   spreadsheets.download("pay-run-{number}.csv", file)

@@ -1,5 +1,5 @@
 // What payroll owes, read straight from the saved sheets. It's only for claims, and is kept apart
-// from the code in hours.stet and statements.stet that those check.
+// from the code in hours.stet, runs.stet and statements.stet that those check.
 import time { Date }
 import ../share/pay { Pay }
 import ./rules
@@ -20,6 +20,13 @@ pub spec fn is_total(total: Pay, db: State, keys: [ShiftKey]) -> Bool {
   total.worked == keys.sum(key => pay_of(db, key)?.worked else 0)
     and total.top_up == keys.sum(key => pay_of(db, key)?.top_up else 0)
     and total.given_up == keys.sum(key => pay_of(db, key)?.given_up else 0)
+}
+
+// All the runs together have sent just that shift's accepted minutes, or none if it has none.
+pub spec fn is_paid_up(db: State, key: ShiftKey) -> Bool {
+  (due, payments) = (accepted_pay(db, key), rules.payments_in(db.sent.row(key)))
+  payments.sum(payment => payment.worked) == (due?.worked else 0)
+    and payments.sum(payment => payment.top_up) == (due?.top_up else 0)
 }
 
 pub spec fn is_in_week(date: Date, monday: Date) -> Bool {

@@ -10,7 +10,9 @@ import ./entries { Entry }
 import ./history
 import ./nights
 import ./overlaps
-import ./state { Sheet, State, Times }
+import ./rules
+import ./settled
+import ./state { Sheet, ShiftKey, State, Times }
 import ./statements
 import ./statements { ShownSheet, Statement }
 
@@ -85,9 +87,19 @@ export mutation hand_in(
   check_history_has_room(db, user, date)
 
   times = checked_times(db, user, now, date, entry.over(current_entry(db, user, date)))
-  db.sheets.put((date, user.id), Private(user.id, Sheet { times, status: :handed_in }))
-  proof overlaps.a_clear_sheet_is_apart(old db, db, (date, user.id), times)
+  save(edit db, (date, user.id), times)
   entries.of(nights.found(db, date), times)
+}
+
+fn save(edit db: State, key: ShiftKey, times: Times) {
+  proved require not times.did_not_work and overlaps.fits(db, key, times)
+  proved require settled.accepted_pay(db, key) is none
+  claim rules.opened(db.sheets.row(key)) == Sheet { times, status: :handed_in }
+  claim db.sheets.differs_only_at((old db).sheets, key)
+  claim if overlaps.all_is_apart(old db) { overlaps.all_is_apart(db) }
+
+  db.sheets.put(key, Private(key.1, Sheet { times, status: :handed_in }))
+  proof overlaps.a_clear_sheet_is_apart(old db, db, key, times)
 }
 
 // There's always room for a first sheet, or for the answer to a return, so everyone can be paid.
@@ -99,6 +111,13 @@ fn check_history_has_room(db: State, user: User, date: Date) {
 }
 
 pub fn checked_times(db: State, user: User, now: Moment, date: Date, entry: Entry) -> Times {
+  spec key = (date, user.id)
+  claim if succeeds { result.ends <= now }
+  claim if succeeds and not result.did_not_work { overlaps.fits(db, key, result) }
+  claim if succeeds and result.did_not_work {
+    settled.accepted_pay(db, key) is not none and db.shift_at(key)?.exit?.kind != :sent_home
+  }
+
   (night, shift) = (nights.found(db, date), access.own_shift(db, user, date))
   if entry.did_not_work { return corrections.no_times(db, user, now, date, entry.note) }
   times = entries.to_times(entry, date, night, shift, now)
