@@ -2,8 +2,8 @@
 
 A timesheet for an overnight parcel hub, which tells volunteering to leave apart from being sent home.
 
-- **Sorters** tick the nights that they'd like to leave early, and see their place in line. Afterward they hand in their actual times, and see what those pay and why.
-- **Supervisors** plan nights and crews. On a light night they say how many can go, and the app suggests who, starting with the volunteers who have waited longest, and shows the cost in guaranteed hours. They accept or return the sheets, and download each week's for payroll.
+- **Sorters** tick the nights that they'd like to leave early, and see their place in line. Afterward they hand in their actual times, and see what those pay and why, and which pay run sent it. If an accepted sheet is wrong, they hand in a correction.
+- **Supervisors** plan nights and crews. On a light night they say how many can go, and the app suggests who, starting with the volunteers who have waited longest, and shows the cost in guaranteed hours. They accept or return the sheets, decide on corrections, and close pay runs, whose files go to payroll. The weekly download under Hours is only a report, so don't pay from it.
 
 [NOTES.md](NOTES.md) has the rules.
 
@@ -18,6 +18,16 @@ Nobody joins without an invitation. Admins give out roles, and can demote or dis
     stet prove --thorough
     stet test --thorough --scripts
 
+### If you've been paying from the weekly files
+
+Sheets that were accepted before there were pay runs count as unsent, so the first run would pay them again. Do this once, before you accept any more sheets or any correction:
+
+1. Under Pay runs, choose the last night that you've already paid for, and close run 1.
+2. **Don't pay run 1's file.** It only records those sheets as sent.
+3. Compare that file with what you did pay. A sheet that was accepted after you'd paid its week is in it too, and won't be in a later run, so pay any that you missed by hand. The "Accepted" column of each week's report helps to find them.
+
+Pay every later run as it is. The earlier release can't read what this one saves, so take a backup before you upgrade.
+
 ## What's proved
 
 The proofs trust Stet's store, its sign-in and the server's clock. Each says what happens if a call succeeds. That a valid call does succeed is only tested.
@@ -30,18 +40,22 @@ These are proved for every mutation, including one that's added later, and check
 - Only someone who is a volunteer at that moment is released. Undoing a sending home always clears the tick, so nobody is released on one that they made before they were sent home. If an earlier release's undo left such a tick, releasing them on it is refused, which is only tested.
 - Only a supervisor releases someone, sends them home or marks them absent, never before the night begins, and never on their own shift. Nobody is released or sent home once it's over. A release or a sending home can only be undone, and only within 10 minutes.
 - A tick or an exit has the time at which it was made, so nobody can backdate one to move up the line or to stretch those 10 minutes.
-- A sheet is accepted for the minutes worked if its sorter was released, or says that they chose to leave and wasn't sent home. Otherwise it's for the greater of those minutes and the guarantee. Someone who is marked absent has no sheet, and so no pay.
-- Only its sorter enters a sheet's times or hands it in, and it can't finish in the future. Only a supervisor other than them accepts or returns it, and only while it's handed in, so a returned sheet waits for its sorter. While there's a sheet, the record of how that shift ended can't change. Once it's accepted, the sheet can't either.
+- A sheet is accepted for the minutes worked if its sorter was released, or says that they chose to leave and wasn't sent home. Otherwise it's for the greater of those minutes and the guarantee. A correction is paid in the same way, unless it says that they didn't work, which pays nothing. A first sheet can't say that, and nor can someone who was sent home. Someone who is marked absent has no sheet, and so no pay.
+- Only its sorter enters a sheet's times or hands it in, and it can't finish in the future. Only a supervisor other than them accepts or returns it, and only while it's handed in, so a returned sheet waits for its sorter. While there's a sheet, the record of how that shift ended can't change.
+- An accepted sheet changes only to the times of the correction that's waiting for it, when a supervisor other than its sorter accepts that. Only its sorter hands in a correction, changes it or takes it back, and it has a note and doesn't finish in the future. Only another supervisor declines one, asks for one or drops a request.
+- When a pay run closes, all the runs together have sent exactly the accepted minutes, both worked and added, of each shift up to its last night, and none for a shift with no accepted sheet. It sends nothing for a later night.
+- Only a supervisor closes a run, which has the next number, who closed it and when. A closed run never changes and is never removed, and nor is what it sent for each shift, with its sorter's name and address.
 - Only a supervisor plans a night or picks its crew. From 4 hours before it starts, its hours and its guarantee never change, and it can't be canceled. Nor can a change bring its start that near. In those 4 hours, only someone who is disabled, promoted or no longer has an account comes off its crew, and once it has begun, nobody does.
-- An entry in a shift's history is never changed or removed. That each change adds the right entry is only tested. Once it has 100 entries, its sorter can't tick again or change a sheet that's waiting, so they can't fill the server with it. That they can still withdraw and hand in is only tested.
-- No two nights overlap, and no two of a sorter's sheets, however far apart their dates are. A night lasts up to 14 hours, and at least its guarantee. A sheet starts during its night or up to 4 hours before, and lasts up to 16 hours.
+- An entry in a shift's history is never changed or removed. That each change adds the right entry is only tested. Once it has 100 entries, its sorter can't tick again or change a sheet that's waiting, and can only hand in a correction when asked, and not change it. So they can't fill the server with it. That they can still withdraw and hand in is only tested.
+- No two nights overlap, and no two of a sorter's shifts, by their sheets or their waiting corrections, however far apart their dates are. A night lasts up to 14 hours, and at least its guarantee. A sheet or a correction starts during its night or up to 4 hours before, and lasts up to 16 hours.
 
-The last of those is proved of a hub that began empty. If an earlier release saved the data, its nights are checked at the first start, but its sheets only when they next change. Two old nights that overlap stop that start, so cancel one beforehand. Of two old sheets that overlap, neither can be accepted or returned until its sorter corrects one, and any that were accepted stay paid.
+The last of those is proved of a hub that began empty. If an earlier release saved the data, its nights are checked at the first start, but its sheets only when they next change. Two old nights that overlap stop that start, so cancel one beforehand. Of two old sheets that overlap, neither can be accepted or returned until its sorter corrects one, and any that were accepted stay paid until they're corrected.
 
 ### What a call does
 
 - If a sorter is told that their tick or their withdrawal was saved, it was.
 - Letting a group go records each of them as the supervisor chose, so nobody who is sent home is recorded as released. It changes nobody else's shift.
+- A run is saved with the number, the last night and the total that its supervisor sent back. That it's refused if it has no rows, or if they aren't those that were shown, is only tested.
 
 ### What people are shown
 
@@ -50,41 +64,46 @@ These are proved of what the server sends, and of the functions in share/ that t
 - **The line** that a supervisor gets, until the night ends, has just those who are still at work, each once. Volunteers come first, starting with whoever's latest release is oldest, and then by who ticked first. The rest go by when they were last sent home. Someone who has never had such a turn goes ahead of those who have. Breaking any other tie by name, and the place that a sorter is told, are only tested.
 - **A suggestion** is the front of that line. It never includes someone who would rather stay while it leaves out a volunteer.
 - **Its cost** is the unworked part of the guarantee, once for each person who'd be sent home. "Paid hours saved" is the rest of the night for each who goes, less that cost, and it's never negative. Working longer never pays less, and being sent home never pays less than being released.
-- **A sheet is accepted** for the pay that the supervisor was shown. That any other correction stops an old screen's decision is only tested.
+- **A sheet or a correction is accepted** for the pay that the supervisor was shown. That any other change to it stops an old screen's decision is only tested.
 - **Once a return is in a shift's history,** any sheet that's waiting for that shift comes with something to check. That each return is recorded there, that what's shown is the latest reason, and that the page then leaves the sheet out of those that are accepted together, are only tested.
-- **A week's totals,** for a sorter, for the hub and in each sorter's row, add up each accepted sheet of that week once, at the pay that it was accepted for, and nothing else. The counts of shifts that are accepted, unsettled or not yet due are only tested.
-- **The payroll file** has one row for each of those sheets, with its date, its sorter's address and its minutes. Its other columns, such as when the sheet was accepted, looking up the addresses and writing the rows as CSV are only tested.
+- **A week's totals,** for a sorter, for the hub and in each sorter's row, add up each accepted sheet of that week once, at the pay that it was last accepted for, and nothing else. A night that wasn't worked is left out. The counts of shifts that are accepted, unsettled or not yet due are only tested.
+- **The week's report** has one row for each of those sheets, with its date, its sorter's address and its minutes. Its other columns, such as when the sheet was accepted, looking up the addresses and writing the rows as CSV are only tested.
 
 ### Privacy
 
-- The compiler only lets a query read ticks and exits, or open a sheet or a history, through the functions that src/main.stet lists. Those that return a row are proved to give it only to its sorter or a supervisor, or else need a supervisor to call them. Whether someone has a sheet, and whether it's waiting, isn't guarded in that way.
-- Nothing in another sorter's shift or sheet makes any difference to a sorter's own sheet or its preview, or to how those are refused. That the same goes for another's history is only tested.
+- The compiler only lets a query read ticks and exits, or open a sheet, a correction, a payment or a history, through the functions that src/main.stet lists. Those that return a row are proved to give it only to its sorter or a supervisor, or else need a supervisor to call them. Whether someone has a sheet or a correction, whether it's waiting or asked for, which runs had their shift, and a run's total aren't guarded in that way.
+- Nothing in another sorter's shift, sheet, correction or payments makes any difference to a sorter's own sheet or its preview, or to how those are refused. That the same goes for another's history is only tested.
 - For the other routes, it's only tested that a sorter learns nothing of another's shifts beyond their own place among the volunteers.
 
 ## What's checked as it runs
 
 A change that broke one of these would be refused, but it isn't proved that none tries to.
 
-- Every shift has its night, and every sheet has its shift and belongs to that sorter. The totals find sheets by their shifts, so they rest on this.
+- Every shift has its night, and every sheet has its shift and belongs to that sorter. The totals find sheets by their shifts, so they rest on this, as do the runs.
+- Every correction and payment has its sheet, and belongs to that sorter.
+- A run's total is the sum of what it sent.
 - Only a supervisor names someone else.
 - A night's time zone is within 26 hours of UTC. The proof about overlaps rests on this.
 
 ## What's only tested
 
-- That what should be allowed does succeed. src/routes.tests runs three nights of random calls against a plain model, and compares each refusal, line, place, total and payroll file.
+- That what should be allowed does succeed. src/routes.tests runs three nights of random calls against a plain model, and compares each refusal, line, place, total, report and pay run.
 - Turning clock times into the right moments, across midnight and a change of the clocks. Pay is proved from those moments.
 - Which night is tonight, and which shifts are listed as coming or as owing a sheet.
 - That a preview agrees with handing in.
+- What Pay runs shows: its default last night, each sorter's total and the warnings.
+- A run's file: that it has what the run saved, in order, with the right kind, name and address. The same goes for what a sorter is told was sent.
+- Which corrections and requests Sheets and My shifts list, and the difference in pay that's shown.
 - Invitations, roles, and who can be put on a crew.
 - Which shifts are listed before someone is disabled, and marked afterward.
 - The warning that a night would be fixed at once.
 - The screens, old screens, races, lost replies, crashes and restarts.
 
-The access test prints two kinds of "Not tested" note. A preview has no saved text for it to look for, so src/privacy.stet proves that route instead. And shifts have no ids for a disabled person to try, so src/access.tests has a scene for that.
+The access test prints two kinds of "Not tested" note. Its set-up has to accept a sheet before anyone can correct one, so it can't replay that call as everyone. And shifts have no ids for a disabled person to try. src/access.tests has scenes for both.
 
 ## Finding your way
 
-Start with src/state.stet, which has the saved data, src/rules.stet, src/overlaps.stet and src/access.stet. share/pay.stet and share/line.stet work out pay and turns. src/settled.stet and src/privacy.stet are only for proofs. The other files in src/ export what the screens in site/src/ call, and each .tests file tests the file beside it.
+Start with src/state.stet, which has the saved data, src/rules.stet, src/overlaps.stet and src/access.stet. share/pay.stet and share/line.stet work out pay and turns, and src/runs.stet what's still to be sent. src/settled.stet and src/privacy.stet are only for proofs. The other files in src/ export what the screens in site/src/ call, and each .tests file tests the file beside it.
 
 The page uses Stet's data table, dialogs, menus, toasts and combobox. A crew is picked with checkboxes rather than `MultiSelect`, since it's usually most of the hub. A night's line is a numbered list rather than a data table, since its order is the point and mustn't be sorted.
 
