@@ -1,12 +1,7 @@
 # Notes
 
 ## Open questions
-- **May someone who was sent home say that they didn't work?** The ticket on corrections says that
-  this pays nothing, and that the supervisor's record stays. But anyone who is sent home gets the
-  guarantee, and the ticket doesn't lift that rule. Someone who is turned away at the gate could
-  also take the words to mean them. So that one correction is refused, and they can correct their
-  times down to no minutes instead. The cost is that if a supervisor sent home someone who never
-  came, and accepted a sheet for it, the guarantee can't be taken back in the app.
+None.
 
 ## Rules that must always hold
 
@@ -18,6 +13,11 @@
   download pay runs, and invite or disable sorters.
 - An **admin** is a supervisor who also gives out roles.
 - Anyone else sees only the sign-in form. Nobody joins without an invitation.
+
+### Names
+- A sorter never changes a name. A supervisor who isn't an admin changes only a sorter's, or their
+  own. An admin changes anyone's.
+- Changing a name changes nobody's pay, crews, ticks or last turn.
 
 ### Volunteering and leaving
 - Only I can mark myself as a volunteer, or take that back. Someone else clears my tick only by
@@ -116,11 +116,25 @@
   aren't due a sheet yet, which include its nights that haven't begun.
 - "How many can go" can be typed. A number that's more than those at work means all of them.
 
+### Renaming
+- Someone else is renamed from their menu under People, even if they're invited or disabled.
+  Supervisors and admins change their own name on their account's page, where a sorter is told to
+  ask a supervisor.
+- A name isn't blank, and has up to 100 characters. Two people may share one.
+- The form starts with the present name. If that's no longer their name, saving is refused and says
+  so, until the form is opened again. A name that was changed and changed back counts as unchanged.
+- The new name is used at once, with no new sign-in: in a tie in the line, in the next run, and also
+  in past weeks' reports, in histories and for who closed a run. Only a closed run's file keeps the
+  old one.
+- Renaming leaves their email, password and role as they are, and sends no mail.
+
 ### Corrections
 - A correction is for an accepted sheet, needs a note, and is checked, previewed and paid as any
   sheet is. A shift has at most one waiting, which its sorter can change or take back.
-- It may say that they didn't work, unless they were sent home. Once that's accepted, the shift
-  isn't chased, has no row in the report, takes up none of their time, and can be corrected again.
+- It may say that they didn't work. Once that's accepted, the shift isn't chased, has no row in the
+  report, takes up none of their time, and can be corrected again.
+- Someone who was sent home can't say that they didn't work. They can correct their times down to no
+  minutes, and keep the guarantee.
 - Sheets shows a correction with the old and new times and the difference in pay, and never accepts
   it together with the rest. If one has been asked for or declined since the sheet was last
   accepted, it's shown with the latest reason.
