@@ -9,8 +9,23 @@ import ./state { Night, Payment, Sent, Sheet, Shift, ShiftKey, State, Times }
 
 fn is_by_supervisor(tx: Tx) -> Bool { tx.role >= Role.supervisor.rank() }
 
-pub fn only_supervisors_name_others(before: State, after: State, tx: Tx) -> Bool {
-  is_by_supervisor(tx) or after.names.all_changes(before.names, (id, _, _) => id == tx.user_id)
+// ## Names
+
+// Someone who joins by themselves gives themselves a name, but had none to change.
+pub fn sorters_change_no_names(before: State, after: State, tx: Tx) -> Bool {
+  after.names.all_changes(before.names, (id, old_name, _) => {
+    is_by_supervisor(tx) or (id == tx.user_id and old_name is none)
+  })
+}
+
+// `tx.members` has the accounts as the change leaves them. A name may go with its account, when an
+// invitation is withdrawn.
+pub fn only_admins_name_other_supervisors(before: State, after: State, tx: Tx) -> Bool {
+  after.names.all_changes(before.names, (id, _, new_name) => {
+    if tx.role >= Role.admin.rank() or id == tx.user_id { return true }
+    member = tx.members.get(id) else return new_name is none
+    member.role < Role.supervisor.rank()
+  })
 }
 
 // ## Nights

@@ -39,10 +39,45 @@ fn broken(before: State, user_id: Str, time: Str, make_edit: fn(edit State), day
   tx.broken_rule?.text() else ""
 }
 
-test "only a supervisor names someone else" {
-  expect broken(planned(), each("ann", "sue"), "12:00", db => db.names.put("ann", "Ann")) == ""
-  expect broken(planned(), "bo", "12:00", db => db.names.put("ann", "Ann"))
-    == "only a supervisor names someone else"
+test "a sorter never changes a name" {
+  (rule, sorter) = ("a sorter never changes a name", each("ann", "bo"))
+  expect broken(planned(), "ann", "12:00", db => db.names.put("ann", "Ann")) == ""
+  expect broken(planned(), "bo", "12:00", db => db.names.put("ann", "Ann")) == rule
+
+  var named = planned()
+  named.names.put("ann", "Ann")
+  expect broken(named, sorter, "12:00", db => db.names.put("ann", "Anna")) == rule
+  expect broken(named, sorter, "12:00", db => db.names.remove("ann")) == rule
+}
+
+const others_names = "a supervisor who isn't an admin only changes a sorter's name, or their own"
+
+test "a supervisor who isn't an admin only changes a sorter's name, or their own" {
+  (role, their_role, is_allowed) = each<(Role, Role, Bool)>(
+    (:supervisor, :sorter, true),
+    (:supervisor, :supervisor, false),
+    (:supervisor, :admin, false),
+    (:admin, :supervisor, true),
+    (:admin, :admin, true),
+  )
+
+  var tx = saved_state.fake_tx("sue", at("12:00"), role.rank())
+  id = members.add_account(edit tx, "bo@example.com", members.no_password(), database).id
+  members.set_role(edit tx, id, their_role.rank(), members.allowed_by_app(), database)
+
+  var before = State(), after = State()
+  if each(true, false) { before.names.put(id, "Bo") }
+  after.names.put(id, "Bob")
+  saved_state.run_rules(before, after, edit tx)
+  expect (tx.broken_rule?.text() else "") == if is_allowed { "" } else { others_names }
+}
+
+test "a supervisor changes their own name, and only removes one that has no account" {
+  var named = State()
+  for id in ["sue", "gone"] { named.names.put(id, "Old") }
+  expect broken(named, "sue", "12:00", db => db.names.put("sue", "New")) == ""
+  expect broken(named, "sue", "12:00", db => db.names.remove("gone")) == ""
+  expect broken(named, "sue", "12:00", db => db.names.put("gone", "New")) == others_names
 }
 
 test "only a supervisor plans a night" {

@@ -217,9 +217,10 @@ pub State is saved_state.Stored {
       sent: _,
     } = after
 
+    tx.guard_rule("a sorter never changes a name", rules.sorters_change_no_names(before, after, tx))
     tx.guard_rule(
-      "only a supervisor names someone else",
-      rules.only_supervisors_name_others(before, after, tx),
+      "a supervisor who isn't an admin only changes a sorter's name, or their own",
+      rules.only_admins_name_other_supervisors(before, after, tx),
     )
 
     planning = tx.keeps_rule(
