@@ -162,6 +162,15 @@ pub fn shift_to_decide(db: State, tx: Tx, date: Date, sorter_id: Str) -> Shift {
     else fail calls.not_found("They aren't on the crew for that night.")
 }
 
+// A supervisor renames a sorter or themselves, and an admin renames anyone.
+pub fn check_may_rename(tx: Tx, id: Str) {
+  member = tx.members.get(id) else fail calls.not_found("They no longer have an account.")
+  is_sorter_or_self = member.role < Role.supervisor.rank() or id == tx.user_id
+  if tx.role < (if is_sorter_or_self { Role.supervisor } else { Role.admin }).rank() {
+    fail calls.forbidden("You aren't allowed to rename them.")
+  }
+}
+
 // Every shift from one date through another.
 pub fn shift_keys(db: State, _supervisor: Staff, first: Date, last: Date) -> List<ShiftKey> {
   claim settled.has_no_repeats(result)

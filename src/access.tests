@@ -14,6 +14,7 @@ import ./helpers {
 }
 import ./main { play }
 import ./people { invited }
+import ./renaming
 import ./sheets
 import ./history
 import ./review { Submission }
@@ -74,6 +75,11 @@ fn pry(sorter: TestSorter, other_id: Str) {
 
     lowering = Server.nights.change(date, Edit.of(terms(), terms(guarantee: 0)))
     expect outsider.post_call(lowering).status() == refusal
+    for id in [Text(other_id), sorter.id] {
+      expect outsider.post_call(Server.renaming.rename(id, Edit.of("ann", "Anna"))).status()
+        == refusal
+    }
+
     warning = Server.nights.fixed_at_once([date], clock("22:00"), "UTC")
     expect outsider.post_call(warning).status() == refusal
     expect outsider.post_call(Server.review.statement(date, other_id)).status() == refusal
@@ -254,6 +260,7 @@ fn set_up_users(name: Str) -> Customer {
       "/_calls/people/*", "/_calls/nights/*", "/_calls/crews/*", "/_calls/floor/*",
       "/_calls/exits/*", "/_calls/review/*", "/_calls/fairness/*", "/_calls/hours/everyone",
       "/payroll/*", "/_calls/runs/*", "/run-files/*", "/_calls/correction_review/*",
+      "/_calls/renaming/*",
     ],
     refused: [(signed_out, "/_calls/account/me"), (clerk, only_for_admins)],
     leavers: [

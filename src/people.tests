@@ -12,14 +12,18 @@ import ./roles { Role }
 
 // Returns someone whom the admin has invited, and their account's id.
 pub fn invited(name: Str, role: Role = :sorter) -> (TestClient, Text) {
+  invited_as(name.cut(' ').0.lower_ascii(), name, role)
+}
+
+// `login` is their address, up to the @.
+pub fn invited_as(login: Str, name: Str, role: Role = :sorter) -> (TestClient, Text) {
   (admin, since) = (signed_in("admin"), checkpoint())
-  login = name.cut(' ').0.lower_ascii()
   admin.send(Server.people.invite(name, "{login}@example.com", role))
   anonymous().send(Server.reset.set_password(mailed_code(login, since), "a-password"))
   (signed_in(login), id_of(admin, login))
 }
 
-fn id_of(staff: TestClient, name: Str) -> Text {
+pub fn id_of(staff: TestClient, name: Str) -> Text {
   everyone = staff.send(Server.people.list())
   copy (everyone.first_where(it => it.email == "{name}@example.com") else panic("not listed")).id
 }

@@ -13,6 +13,7 @@ import ./history
 import ./hours
 import ./nights
 import ./people
+import ./renaming
 import ./reset
 import ./review
 import ./runs
@@ -41,6 +42,7 @@ pub fn add(edit router: backend.Router) {
   hours.add_download(edit router)
   nights.add_routes(edit router)
   people.add_routes(edit router)
+  renaming.add_routes(edit router)
   reset.add_routes(edit router)
   review.add_routes(edit router)
   runs.add_routes(edit router)

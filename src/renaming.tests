@@ -1,0 +1,222 @@
+import calls { ExportCall }
+import tasks
+import server/scenarios { TestClient, anonymous, checkpoint, kill, start, wait }
+import ./account { mailed_code, signed_in }
+import ./exits
+import ./floor
+import ./helpers {
+  TestSorter, accept_waiting, close_run, correct, accept_corrections, hand_in, march, plan_nights,
+  run_rows, send_home, wait_until,
+}
+import ./history
+import ./hours
+import ./main { play }
+import ./people { Person, id_of, invited, invited_as }
+import ./reset
+import ./roles { Role }
+import ./runs
+
+with scenarios
+
+data Hub { admin: TestClient, dee: TestClient, eli: TestClient, sorters: List<TestSorter> }
+
+// Ana, Bne and Cy are on March 1 and 2, and Dee and Eli are supervisors. Bne's address is ben@.
+fn misspelled_hub() -> Hub {
+  sorters: List<TestSorter> = [invited("Ana"), invited_as("ben", "Bne"), invited("Cy")].map(
+    ((client, id)) => TestSorter { client, id }
+  )
+  ((dee, _), (eli, _)) = (invited("Dee", :supervisor), invited("Eli", :supervisor))
+  plan_nights(eli, [1, 2], sorters.map(sorter => sorter.id))
+  Hub { admin: signed_in("admin"), dee, eli, sorters }
+}
+
+fn Hub.person(self, login: Str) -> Person {
+  @admin.send(Server.people.list()).first_where(it => it.email == "{login}@example.com") else never
+}
+
+// The call that a form would make if it were opened now.
+fn Hub.naming(self, login: Str, name: Str) -> ExportCall<UserName> {
+  person = @person(login)
+  Server.renaming.rename(person.id, Edit.of(person.name, name))
+}
+
+fn Hub.line(self, day: Int) -> List<Text> {
+  @eli.send(Server.floor.night(march(day))).at_work.map(row => row.sorter.name)
+}
+
+test "a new name is used at once and after a restart, and the account is as it was" {
+  play(() => {
+    hub = misspelled_hub()
+    (was, since) = (hub.person("ben"), checkpoint())
+    expect hub.dee.send(hub.naming("ben", "Ben")) == "Ben"
+    expect hub.person("ben") == Person { ..was, name: "Ben" }
+    for day in [1, 2] { expect hub.line(day) == ["Ana", "Ben", "Cy"] }
+    expect hub.sorters[1].client.send(Server.account.me()).name == "Ben"
+
+    kill()
+    start([])
+    expect signed_in("ben").send(Server.account.me()).name == "Ben"
+    wait(1m)
+    expect since.outgoing_calls("MAIL").is_empty()
+  })
+}
+
+test "a supervisor renames themselves but not another, and a sorter renames nobody" {
+  play(() => {
+    hub = misspelled_hub()
+    _ = hub.admin.send(hub.naming("admin", "Pat"))
+    _ = hub.dee.send(hub.naming("dee", "Deena"))
+    expect hub.person("dee").name == "Deena"
+    for login in ["eli", "admin"] {
+      expect hub.dee.send(hub.naming(login, "Max")) fails e and e.kind is :forbidden
+    }
+
+    _ = hub.admin.send(hub.naming("dee", "Dee"))
+    for login in ["ana", "cy"] {
+      call = hub.naming(login, "Max")
+      expect hub.sorters[0].client.send(call) fails e and e.kind is :forbidden
+      expect anonymous().send(call) fails e and e.kind is :signed_out
+    }
+
+    expect hub.admin.send(Server.people.list()).map(person => person.name).sorted()
+      == ["Ana", "Bne", "Cy", "Dee", "Eli", "Pat"]
+
+    hub.admin.send(Server.people.set_role(hub.person("eli").id, :admin))
+    expect hub.eli.send(hub.naming("admin", "Patricia")) == "Patricia"
+  })
+}
+
+test "an old form doesn't rename someone who has been promoted, or whose invitation has gone" {
+  play(() => {
+    hub = misspelled_hub()
+    hub.dee.send(Server.people.invite("Flo", "flo@example.com", :sorter))
+    (for_cy, for_flo) = (hub.naming("cy", "Cyrus"), hub.naming("flo", "Florence"))
+    hub.admin.send(Server.people.set_role(hub.person("cy").id, :supervisor))
+    hub.admin.send(Server.people.withdraw(hub.person("flo").id))
+    expect hub.dee.send(for_cy) fails e and e.kind is :forbidden
+    expect hub.dee.send(for_flo) fails e and e.kind is :not_found
+  })
+}
+
+test "inviting another supervisor again is no way for a supervisor to rename them" {
+  play(() => {
+    hub = misspelled_hub()
+    hub.admin.send(Server.people.invite("Flo", "flo@example.com", each<Role>(:supervisor, :admin)))
+    expect hub.dee.send(Server.people.invite("Max", "flo@example.com", :sorter)) fails e
+      and e.kind is :forbidden
+    expect hub.person("flo").name == "Flo"
+  })
+}
+
+test "a name isn't blank, has up to 100 characters, and may be shared" {
+  play(() => {
+    hub = misspelled_hub()
+    call = hub.naming("cy", "TYPED")
+    for (typed, status) in [
+      ("", 400),
+      ("   ", 400),
+      ("é".repeat(101), 400),
+      ("é".repeat(100), 200),
+    ] {
+      expect hub.person("cy").name == "Cy"
+      unchecked = ExportCall { ..call, body: call.body.replace("TYPED", typed) }
+      expect hub.dee.post_call(unchecked).status() == status
+    }
+
+    expect hub.person("cy").name == "é".repeat(100)
+    _ = hub.dee.send(hub.naming("cy", "Ana"))
+    expect hub.dee.send(Server.people.list())
+        .filter(it => it.name == "Ana")
+        .map(it => it.email)
+        .sorted()
+      == ["ana@example.com", "cy@example.com"]
+  })
+}
+
+test "a name that has changed since the form was opened isn't saved over" {
+  play(() => {
+    hub = misspelled_hub()
+    from_old_form = hub.naming("ben", each("Benny", "Ben", "Bne"))
+    _ = hub.dee.send(hub.naming("ben", "Ben"))
+    expect hub.admin.send(from_old_form) fails e
+      and e.message.starts_with("Someone else has changed")
+    expect hub.person("ben").name == "Ben"
+    expect hub.admin.send(hub.naming("ben", "Benny")) == "Benny"
+  })
+}
+
+test "when two supervisors rename someone at once, just one name is taken" {
+  play(() => {
+    hub = misspelled_hub()
+    (supervisors, names) = ([hub.dee, hub.eli], ["Ben", "Benny"])
+    forms = names.map(name => hub.naming("ben", name))
+    statuses =
+      simulate(only: [], () => tasks.map_index(2, i => supervisors[i].post_call(forms[i]).status()))
+    expect statuses.sorted() == [200, 400]
+    expect hub.person("ben").name == names[statuses.find(200) else never]
+  })
+}
+
+test "a tie in the line goes by the new name, and a last turn stays with its sorter" {
+  play(() => {
+    hub = misspelled_hub()
+    _ = hub.dee.send(hub.naming("ana", "Zoe"))
+    wait_until(1, "23:00")
+    expect hub.line(1) == ["Bne", "Cy", "Zoe"]
+    hub.eli.send(Server.exits.let_go(march(1), [send_home(hub.sorters[1])]))
+    wait_until(2, "09:00")
+    _ = hub.dee.send(hub.naming("ben", "Abe"))
+    wait_until(2, "23:00")
+    expect hub.line(2) == ["Cy", "Zoe", "Abe"]
+  })
+}
+
+test "Hours, the report and the next run have the new name, and a closed run keeps the old" {
+  play(() => {
+    hub = misspelled_hub()
+    (cy, name) = (hub.sorters[2], "Cyrus O'Neil, Jr.")
+    _ = hub.dee.send(hub.naming("cy", name))
+    wait_until(2, "09:00")
+    hand_in(cy, "22:00", "04:00")
+    accept_waiting(hub.eli)
+    expect hub.eli.send(Server.hours.everyone(march(1))).sorters
+      .any(row => row.name == name and row.total.paid() == 360)
+    expect hub.eli.get("/payroll/2027-03-01").body
+      .lines()[1]
+      .starts_with(
+        `"2027-03-01","Cyrus O'Neil, Jr.","cy@example.com","22:00","04:00","regular","360","0","360"`
+      )
+    close_run(hub.eli, day: 1)
+    first_file = copy hub.eli.get("/run-files/1").body
+    expect first_file.lines()[1..]
+      == [`"1","2027-03-01","Cyrus O'Neil, Jr.","cy@example.com","sheet","360","0","360"`]
+
+    _ = hub.dee.send(hub.naming("cy", "Cyrus"))
+    expect hub.eli.send(Server.runs.next(march(1))).proposal.rows == 0
+    expect hub.eli.get("/payroll/2027-03-01").body.replace("\"", "").contains(",Cyrus,cy@")
+    correct(cy, "22:00", "03:00")
+    accept_corrections(hub.eli)
+    close_run(hub.eli, day: 1)
+    expect hub.eli.get("/run-files/1").body == first_file
+    expect run_rows(hub.eli, 2) == ["2,2027-03-01,Cyrus,cy@example.com,correction,-60,0,-60"]
+  })
+}
+
+test "someone who is invited or disabled is renamed, and stays so" {
+  play(() => {
+    hub = misspelled_hub()
+    since = checkpoint()
+    hub.dee.send(Server.people.invite("Flo", "flo@example.com", :sorter))
+    code = mailed_code("flo", since)
+    _ = hub.dee.send(hub.naming("flo", "Florence"))
+    wait(1m)
+    expect hub.person("flo").is_invited and since.outgoing_calls("MAIL").size == 1
+    anonymous().send(Server.reset.set_password(code, "a-password"))
+    expect signed_in("flo").send(Server.account.me()).name == "Florence"
+
+    hub.dee.send(Server.people.set_disabled(hub.person("cy").id, true))
+    _ = hub.dee.send(hub.naming("cy", "Cyrus"))
+    expect hub.person("cy").name == "Cyrus" and hub.person("cy").is_disabled
+    expect anonymous().send(Server.account.sign_in("cy@example.com", "a-password")) fails _
+  })
+}
