@@ -1,5 +1,6 @@
 import calls { ExportCall }
 import tasks
+import test_tabs { BrowserTab, css }
 import server/scenarios { TestClient, anonymous, checkpoint, kill, start, wait }
 import ./account { mailed_code, signed_in }
 import ./exits
@@ -218,5 +219,101 @@ test "someone who is invited or disabled is renamed, and stays so" {
     _ = hub.dee.send(hub.naming("cy", "Cyrus"))
     expect hub.person("cy").name == "Cyrus" and hub.person("cy").is_disabled
     expect anonymous().send(Server.account.sign_in("cy@example.com", "a-password")) fails _
+  })
+}
+
+// ## Screens
+
+fn open_form(tab: BrowserTab, login: Str) {
+  tab.click("Change {login}@example.com")
+  tab.click("Rename")
+}
+
+fn save(tab: BrowserTab, name: Str) {
+  tab.type("Name", name)
+  tab.click("Save")
+}
+
+// Each cell begins with its avatar's initials.
+fn names_listed(tab: BrowserTab) -> List<Text> {
+  tab.texts(css("tbody tr > :first-child")).map(cell => Text(cell.cut(' ').1 else never))
+}
+
+test "Rename under People changes the name on the screens that are open" with test_tabs {
+  play(() => {
+    hub = misspelled_hub()
+    (tab, bens) = (hub.dee.open_tab("/people"), hub.sorters[1].client.open_tab("/"))
+    open_form(tab, "ben")
+    expect tab.value("Name") == "Bne"
+    save(tab, "Ben")
+    expect tab.count(css("dialog")) == 0
+    expect names_listed(tab) == ["Admin", "Ana", "Ben", "Cy", "Dee", "Eli"]
+    wait(3s)
+    expect bens.texts(css(".me .wide-only")) == ["Ben"]
+    for day in [1, 2] {
+      tab.visit("/schedule/{march(day)}")
+      expect tab.texts(css("main li strong")) == ["Ana", "Ben", "Cy"]
+    }
+  })
+}
+
+test "the form refuses a blank or a long name, and starts afresh after Cancel" with test_tabs {
+  play(() => {
+    hub = misspelled_hub()
+    tab = hub.dee.open_tab("/people")
+    open_form(tab, "cy")
+    for typed in [Text(""), "   ", "x".repeat(101)] {
+      save(tab, typed)
+      expect tab.count(css(".field-error")) == 1 and hub.person("cy").name == "Cy"
+    }
+
+    expect tab.is_visible("Enter a name of up to 100 characters.")
+    tab.click("Cancel")
+    open_form(tab, "cy")
+    expect tab.value("Name") == "Cy"
+    save(tab, "x".repeat(100))
+    expect hub.person("cy").name == "x".repeat(100)
+    open_form(tab, "cy")
+    save(tab, "Ana")
+    expect names_listed(tab) == ["Admin", "Ana", "Ana", "Bne", "Dee", "Eli"]
+  })
+}
+
+test "a form that was open when the name changed is refused until it's opened again"
+    with test_tabs {
+  play(() => {
+    hub = misspelled_hub()
+    (dees, admins) = (hub.dee.open_tab("/people"), hub.admin.open_tab("/people"))
+    for tab in [dees, admins] { open_form(tab, "ben") }
+    if each(true, false) { admins.type("Name", "Benny") }
+    save(dees, "Ben")
+    wait(3s)
+    for _ in 0..2 {
+      save(admins, "Benny")
+      expect admins.has_text(css("dialog"), "Someone else has changed this name to Ben.")
+      expect hub.person("ben").name == "Ben"
+    }
+
+    admins.click("Cancel")
+    open_form(admins, "ben")
+    expect admins.value("Name") == "Ben"
+    save(admins, "Benny")
+    expect hub.person("ben").name == "Benny"
+  })
+}
+
+test "a supervisor is offered Rename for each sorter, and an admin for everyone else"
+    with test_tabs {
+  play(() => {
+    hub = misspelled_hub()
+    hub.dee.send(Server.people.invite("Flo", "flo@example.com", :sorter))
+    hub.dee.send(Server.people.set_disabled(hub.person("cy").id, true))
+    (dees, admins) = (hub.dee.open_tab("/people"), hub.admin.open_tab("/people"))
+    for login in ["eli", "admin"] { expect not dees.is_visible("Change {login}@example.com") }
+    for (tab, login) in [(dees, "flo"), (dees, "cy"), (admins, "eli")] {
+      open_form(tab, login)
+      save(tab, "Max")
+      expect hub.person(login).name == "Max"
+    }
   })
 }

@@ -13,6 +13,7 @@ import ../../src/account
 import ../../src/people { Person }
 import ../../src/roles { Role }
 import ./layout { Field, Shell }
+import ./rename_dialog { RenameDialog }
 
 table title(role: Role) -> Str {
   :sorter     => "Sorter"
@@ -37,6 +38,7 @@ view PeopleScreen() at "/people" in Shell {
 
   live table = data_table.table(@rows, row => row.id, @columns, default_sort: "name")
   var is_inviting = false
+  var to_rename: Person? = none
 
   <title>"People"</title>
   <header>
@@ -51,7 +53,7 @@ view PeopleScreen() at "/people" in Shell {
   <data_table.Table table={@table} label="People">
     view cell(row, field) {
       if @everyone.first_where(it => it.id == row.id) is some(person) {
-        <Cell person={person} field={field} is_admin={@me.is_admin}/>
+        <Cell person={person} field={field} is_admin={@me.is_admin} on.rename={@to_rename = person}/>
       }
     }
   </data_table.Table>
@@ -59,9 +61,14 @@ view PeopleScreen() at "/people" in Shell {
   if @is_inviting {
     <InviteDialog is_admin={@me.is_admin} on.close={@is_inviting = false}/>
   }
+
+  // This isn't in their row, since a new name can move that off the page.
+  if @to_rename is some(person) {
+    <RenameDialog title="Rename {person.email}" id={person.id} name={person.name} on.close={@to_rename = none}/>
+  }
 }
 
-view Cell(person: Person, field: Str, is_admin: Bool) {
+view Cell(person: Person, field: Str, is_admin: Bool, on.rename) {
   match field {
     "name" => <span class="row">
       <Avatar name={person.name}/>
@@ -74,7 +81,7 @@ view Cell(person: Person, field: Str, is_admin: Bool) {
     </span>
     "email" => "{person.email}"
     "role" => "{title(person.role)}"
-    else => if person.may_change { <PersonMenu person={person} is_admin={is_admin}/> }
+    else => if person.may_change { <PersonMenu person={person} is_admin={is_admin} on.rename={on.rename()}/> }
   }
 }
 
@@ -85,7 +92,7 @@ fn unpaid_warning(name: Str, dates: [Date]) -> Text {
     + "{if dates.size == 1 { "It" } else { "Those" }} can't be paid unless {name} is enabled again and hands in. "
 }
 
-view PersonMenu(person: Person, is_admin: Bool) {
+view PersonMenu(person: Person, is_admin: Bool, on.rename) {
   fn confirm_leaving(question: Str, verb: Str, warning: Str = "") -> Bool {
     detail = "{warning}They'll come off the nights that haven't begun. Their past shifts stay."
     await dialog.confirm(question, detail: detail, accept: verb)
@@ -93,6 +100,7 @@ view PersonMenu(person: Person, is_admin: Bool) {
 
   <menus.Menu class="ghost icon" aria-label="Change {person.email}">
     view label() { <Icon name={icons.ellipsis}/> }
+    <menus.MenuItem on.click={on.rename()}>"Rename"</menus.MenuItem>
     for role in Role.all.filter(it => is_admin and it != person.role) key role {
       <menus.MenuItem
         on.click={
