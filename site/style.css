@@ -42,6 +42,7 @@ hgroup .badge { margin-inline-end: .35rem }
 .me { display: flex; align-items: center; gap: .5rem; color: inherit; text-decoration: none }
 .count { min-width: 1.2rem; padding: 0 .3rem; border-radius: 1rem; background: var(--lamp); color: var(--night); font-size: .75rem; font-weight: 700; line-height: 1.2rem; text-align: center }
 .week-links { --gap: .25rem }
+.own-name { overflow-wrap: anywhere }
 
 .badge.released { background: var(--released-tint); color: var(--released) }
 .badge.sent_home { background: var(--sent-home-tint); color: var(--sent-home) }

@@ -11,10 +11,11 @@ pub type UserName = state.UserName
 
 pub fn name_of(db: State, user_id: Str) -> Text { db.names.get(user_id) else "" }
 
-pub data Me { name: Text, is_supervisor: Bool, is_admin: Bool, has_shifts: Bool }
+pub data Me { id: Text, name: Text, is_supervisor: Bool, is_admin: Bool, has_shifts: Bool }
 
 export query me(user: User, db: State) -> Me {
   Me {
+    id: user.id,
     name: name_of(db, user.id),
     is_supervisor: user.role >= Role.supervisor.rank(),
     is_admin: user.role >= Role.admin.rank(),

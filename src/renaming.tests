@@ -317,3 +317,37 @@ test "a supervisor is offered Rename for each sorter, and an admin for everyone 
     }
   })
 }
+
+test "a supervisor or an admin changes their own name on their account's page" with test_tabs {
+  play(() => {
+    hub = misspelled_hub()
+    for (client, was, name) in [(hub.admin, "Admin", "Pat"), (hub.dee, "Dee", "Deena")] {
+      tab = client.open_tab("/account")
+      tab.click("Change name")
+      expect tab.value("Name") == was
+      save(tab, name)
+      expect tab.is_visible("Your name is {name}") and tab.texts(css(".me .wide-only")) == [name]
+    }
+  })
+}
+
+test "their own form is refused too if an admin has renamed them since it opened" with test_tabs {
+  play(() => {
+    hub = misspelled_hub()
+    tab = hub.dee.open_tab("/account")
+    tab.click("Change name")
+    _ = hub.admin.send(hub.naming("dee", "Dee Smith"))
+    wait(3s)
+    save(tab, "Deena")
+    expect tab.has_text(css("dialog"), "Someone else has changed this name to Dee Smith.")
+    expect hub.person("dee").name == "Dee Smith"
+  })
+}
+
+test "a sorter's page tells them to ask a supervisor" with test_tabs {
+  play(() => {
+    tab = invited("Ana").0.open_tab("/account")
+    expect tab.is_visible("Your name is Ana") and not tab.is_visible("Change name")
+    expect tab.is_visible("Payroll reads it, so ask a supervisor to change it.")
+  })
+}
