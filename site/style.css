@@ -40,6 +40,7 @@ main > section { border-top: 1px solid var(--border) }
 hgroup .badge { margin-inline-end: .35rem }
 .brand svg { color: var(--lamp) }
 .me { display: flex; align-items: center; gap: .5rem; color: inherit; text-decoration: none }
+.me .wide-only { max-width: 10rem; overflow: hidden; text-overflow: ellipsis }
 .count { min-width: 1.2rem; padding: 0 .3rem; border-radius: 1rem; background: var(--lamp); color: var(--night); font-size: .75rem; font-weight: 700; line-height: 1.2rem; text-align: center }
 .week-links { --gap: .25rem }
 .own-name { overflow-wrap: anywhere }
