@@ -11,13 +11,15 @@ import ./entries { Entry }
 import ./exits { Pick }
 import ./helpers { TestSorter, clock, close_run, hub, march, run_rows, wait_until }
 import ./main { play }
+import ./renaming
 import ./review { Submission }
 import ./shifts { Place }
 import ./state { ExitKind }
 
 // Saturday, Sunday and Monday, so that they're in two weeks. Each is from 22:00 to 04:00.
 const days = [6, 7, 8]
-const names: [Str] = ["ann", "bo", "cy"]
+const logins: [Str] = ["ann", "bo", "cy"]  // These are their names too, until they're renamed.
+const new_names: [Str] = ["abe", "bo", "zoe"]
 
 type Action =
   | tick
@@ -57,6 +59,7 @@ type Paper = not_in | handed_in | returned | accepted
 data ModelShift {
   day: Int,
   who: Int,
+  name: Text,
   ticked: Moment? = none,
   left: (ExitKind, Moment)? = none,
   paper: Paper = :not_in,
@@ -143,7 +146,7 @@ fn line_in(model: [ModelShift], day: Int) -> List<ModelShift> {
     kind: ExitKind = if shift.ticked is none { :sent_home } else { :released }
     turns = model.filter(other => other.who == shift.who and other.left?.0 == kind)
     last_turn = turns.filter_map(other => other.left?.1).max() else Moment.epoch()
-    (shift.ticked is none, last_turn, shift.ticked else Moment.epoch(), shift.who)
+    (shift.ticked is none, last_turn, shift.ticked else Moment.epoch(), (shift.name, shift.who))
   })
 }
 
@@ -262,7 +265,8 @@ fn check_pay(model: [ModelShift], boss: TestClient, sorters: [TestSorter]) {
     expect rows.sorted()
       == week
         .filter(shift => shift.paper is :accepted and not shift.did_not_work)
-        .map(shift => "{march(shift.day)} {names[shift.who]} {shift.paid()}")
+        .map(shift => "{march(shift.day)} {shift.name} {shift.paid()}")
+        .sorted()
   }
 }
 
@@ -271,6 +275,7 @@ fn check_run(
   edit model: List<ModelShift>,
   edit files: List<List<Text>>,
   boss: TestClient,
+  sorters: [TestSorter],
   last_day: Int,
 ) {
   var rows = List<Text>(), totals = [0, 0, 0]
@@ -279,9 +284,9 @@ fn check_run(
     (sent_worked, sent_added) = shift.sent else (0, 0)
     (worked, added) = (shift.worked - sent_worked, shift.paid() - shift.worked - sent_added)
     if worked == 0 and added == 0 { continue }
-    (name, kind) = (names[shift.who], if shift.sent is none { "sheet" } else { "correction" })
+    (login, kind) = (logins[shift.who], if shift.sent is none { "sheet" } else { "correction" })
     rows.push(
-      "{files.size + 1},{march(shift.day)},{name},{name}@example.com,{kind},{worked},{added},{worked + added}"
+      "{files.size + 1},{march(shift.day)},{shift.name},{login}@example.com,{kind},{worked},{added},{worked + added}"
     )
     totals[shift.who] += worked + added
     shift.sent = (shift.worked, shift.paid() - shift.worked)
@@ -290,8 +295,8 @@ fn check_run(
   (shown, covered) =
     (boss.send(Server.runs.next(march(last_day))), model.filter(it => it.day <= last_day))
   expect shown.proposal.paid == totals.sum()
-  for who, name in names {
-    expect shown.sorters.filter(it => it.name == name).sum(it => it.worked + it.top_up)
+  for who, sorter in sorters {
+    expect shown.sorters.filter(it => it.id == sorter.id).sum(it => it.worked + it.top_up)
       == totals[who]
   }
 
@@ -330,12 +335,32 @@ fn take_step(
   wait(1s)
 }
 
+// Now and then it's a sorter who tries, or the form is an old one.
+fn try_renaming(
+  edit model: List<ModelShift>,
+  edit rng: random.Rng,
+  boss: TestClient,
+  sorters: [TestSorter],
+) {
+  ModelShift { who, name: present, .. } = copy model[rng.below(model.size)]
+  (typed, is_by_sorter, is_old) = (new_names[rng.below(3)], rng.below(5) == 0, rng.below(5) == 0)
+  on_the_form: Text = if is_old { logins[who] } else { present }
+  caller = if is_by_sorter { sorters[rng.below(3)].client } else { boss }
+  reply = caller.post_call(Server.renaming.rename(sorters[who].id, Edit.of(on_the_form, typed)))
+  status = if is_by_sorter { 403 } else if on_the_form == present { 200 } else { 400 }
+  expect reply.status() == status
+  for edit shift in model {
+    if status == 200 and shift.who == who { shift.name = typed }
+  }
+}
+
 test "the server agrees with a plain model of three nights" (seed: u64) with scenarios {
   set_time_limit(5m)
   play(() => {
-    (boss, sorters) = hub(names, days: days)
+    (boss, sorters) = hub(logins, days: days)
     var rng = random.new(seed), files = List<List<Text>>()
-    var model = days.flat_map(day => [0, 1, 2].map(who => ModelShift { day, who }))
+    var model =
+      days.flat_map(day => [0, 1, 2].map(who => ModelShift { day, who, name: logins[who] }))
     for night, day in days {
       // The third is just too late to undo what was done at the second.
       for time in ["21:00", "23:00", "23:11", "03:00", "04:00"] {
@@ -345,13 +370,14 @@ test "the server agrees with a plain model of three nights" (seed: u64) with sce
           take_step(edit model[at], edit rng, actions, boss, sorters)
         }
 
+        try_renaming(edit model, edit rng, boss, sorters)
         check_lines(model, boss, sorters)
       }
 
       kill()
       start([])
       check_pay(model, boss, sorters)
-      check_run(edit model, edit files, boss, days[rng.below(3)])
+      check_run(edit model, edit files, boss, sorters, days[rng.below(3)])
     }
 
     for _ in 0..6 {
@@ -360,7 +386,8 @@ test "the server agrees with a plain model of three nights" (seed: u64) with sce
         take_step(edit model[at], edit rng, later_actions, boss, sorters)
       }
 
-      check_run(edit model, edit files, boss, days[rng.below(3)])
+      try_renaming(edit model, edit rng, boss, sorters)
+      check_run(edit model, edit files, boss, sorters, days[rng.below(3)])
     }
 
     check_pay(model, boss, sorters)
