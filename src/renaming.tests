@@ -9,7 +9,6 @@ import ./helpers {
   TestSorter, accept_waiting, close_run, correct, accept_corrections, hand_in, march, plan_nights,
   run_rows, send_home, wait_until,
 }
-import ./history
 import ./hours
 import ./main { play }
 import ./people { Person, id_of, invited, invited_as }

@@ -27,7 +27,12 @@ view AccountScreen() at "/account" in Shell {
     }
   </div>
   if @name_to_change is some(name) {
-    <RenameDialog title="Change your name" id={@me.id} name={name} on.close={@name_to_change = none}/>
+    <RenameDialog
+      title="Change your name"
+      id={@me.id}
+      name={name}
+      on.close={@name_to_change = none}
+    />
   }
   <form
     class="card slim"

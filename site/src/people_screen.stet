@@ -53,7 +53,12 @@ view PeopleScreen() at "/people" in Shell {
   <data_table.Table table={@table} label="People">
     view cell(row, field) {
       if @everyone.first_where(it => it.id == row.id) is some(person) {
-        <Cell person={person} field={field} is_admin={@me.is_admin} on.rename={@to_rename = person}/>
+        <Cell
+          person={person}
+          field={field}
+          is_admin={@me.is_admin}
+          on.rename={@to_rename = person}
+        />
       }
     }
   </data_table.Table>
@@ -64,7 +69,12 @@ view PeopleScreen() at "/people" in Shell {
 
   // This isn't in their row, since a new name can move that off the page.
   if @to_rename is some(person) {
-    <RenameDialog title="Rename {person.email}" id={person.id} name={person.name} on.close={@to_rename = none}/>
+    <RenameDialog
+      title="Rename {person.email}"
+      id={person.id}
+      name={person.name}
+      on.close={@to_rename = none}
+    />
   }
 }
 
@@ -81,7 +91,9 @@ view Cell(person: Person, field: Str, is_admin: Bool, on.rename) {
     </span>
     "email" => "{person.email}"
     "role" => "{title(person.role)}"
-    else => if person.may_change { <PersonMenu person={person} is_admin={is_admin} on.rename={on.rename()}/> }
+    else => if person.may_change {
+      <PersonMenu person={person} is_admin={is_admin} on.rename={on.rename()}/>
+    }
   }
 }
 
