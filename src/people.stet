@@ -73,6 +73,7 @@ Invitation is backend.Change {
     if @role is not :sorter { roles.check_at_least(staff.role, :admin) }
     member = password_reset.invite(edit tx, @email, members.as_staff(staff), database)
     give_role(staff, edit db, edit tx, member.id, @role)
+    access.check_may_rename(tx, member.id)  // Inviting someone again renames them.
     db.names.put(member.id, @name)
   }
 }
@@ -80,6 +81,7 @@ Invitation is backend.Change {
 // Removes someone who hasn't accepted, which ends their link and frees their address.
 export mutation withdraw(staff: Staff, edit db: State, edit tx: Tx, id: Text) {
   members.withdraw_invitation(edit tx, id, members.as_staff(staff), database)
+  if tx.members.get(id) is not none { panic("withdrawing an invitation removes its account") }
   crews.take_off_unless_sorter(edit db, staff, tx, id)
   if access.shift_keys_of(db, staff, id).is_empty() { db.names.remove(id) }
 }

@@ -13,6 +13,10 @@ export mutation rename(
   id: Text,
   change: Edit<UserName>,
 ) -> UserName {
+  // So nobody's pay, crews, ticks or last turn change, and nor does any account.
+  claim db.differs_only_in_name(old db, id) and identical(tx.members, (old tx).members)
+  claim if succeeds { db.names.row(id) == result }
+
   access.check_may_rename(tx, id)
   present = db.names.get(id) else panic("every account is added with a name")
   name = change.over(

@@ -173,6 +173,10 @@ pub fn State.all_shifts(self) -> read Shifts { @shifts }
 // For claims, which don't run.
 pub spec fn State.shift_at(self, key: ShiftKey) -> Shift? { @shifts.row(key) }
 
+pub spec fn State.differs_only_in_name(self, other: State, id: Text) -> Bool {
+  identical(self, State { ..other, names: @names }) and @names.differs_only_at(other.names, id)
+}
+
 // Someone who is on the crew already keeps their shift as it is.
 pub fn State.add_shift(edit self, key: ShiftKey) {
   if not @shifts.has(key) { @shifts.insert(key, Shift {}) }
@@ -217,11 +221,17 @@ pub State is saved_state.Stored {
       sent: _,
     } = after
 
-    tx.guard_rule("a sorter never changes a name", rules.sorters_change_no_names(before, after, tx))
-    tx.guard_rule(
+    sorters_naming = tx.keeps_rule(
+      "a sorter never changes a name",
+      rules.sorters_change_no_names(before, after, tx),
+    )
+    proved require sorters_naming
+
+    supervisors_naming = tx.keeps_rule(
       "a supervisor who isn't an admin only changes a sorter's name, or their own",
       rules.only_admins_name_other_supervisors(before, after, tx),
     )
+    proved require supervisors_naming
 
     planning = tx.keeps_rule(
       "only a supervisor plans a night",
