@@ -126,6 +126,7 @@ None.
 - The new name is used at once, with no new sign-in: in a tie in the line, in the next run, and also
   in past weeks' reports, in histories and for who closed a run. Only a closed run's file keeps the
   old one.
+- The top bar cuts a long name short.
 - Renaming leaves their email, password and role as they are, and sends no mail.
 
 ### Corrections

@@ -13,7 +13,7 @@ A timesheet for an overnight parcel hub, which tells volunteering to leave apart
 
 Open http://127.0.0.1:8081, sign in, invite sorters under People, and plan their nights under Schedule. `stet run` prints each invitation's link in place of mailing it. To try a release straight away, plan a night for today that began an hour ago.
 
-Nobody joins without an invitation. Admins give out roles, and can demote or disable each other. It needs Node 22.15 or later.
+Nobody joins without an invitation. Admins give out roles, and can demote or disable each other. The first is called "Admin" until they change that on their account's page, and other people are renamed under People. It needs Node 22.15 or later.
 
     stet prove --thorough
     stet test --thorough --scripts
@@ -36,6 +36,7 @@ The proofs trust Stet's store, its sign-in and the server's clock. Each says wha
 
 These are proved for every mutation, including one that's added later, and checked again as each change is saved.
 
+- A sorter never changes a name. A supervisor who isn't an admin changes only a sorter's or their own, even by inviting someone again. They can also remove a name whose account has gone, and that withdrawing an invitation removes its account is checked on every call.
 - Only a sorter can mark themselves as a volunteer, or withdraw, and only until they've left or the night is over. Someone else can clear a tick only by taking its sorter off the crew, or by undoing their sending home.
 - Only someone who is a volunteer at that moment is released. Undoing a sending home always clears the tick, so nobody is released on one that they made before they were sent home. If an earlier release's undo left such a tick, releasing them on it is refused, which is only tested.
 - Only a supervisor releases someone, sends them home or marks them absent, never before the night begins, and never on their own shift. Nobody is released or sent home once it's over. A release or a sending home can only be undone, and only within 10 minutes.
@@ -55,6 +56,7 @@ The last of those is proved of a hub that began empty. If an earlier release sav
 
 - If a sorter is told that their tick or their withdrawal was saved, it was.
 - Letting a group go records each of them as the supervisor chose, so nobody who is sent home is recorded as released. It changes nobody else's shift.
+- Renaming someone changes their name, and nothing else in the hub's records or in any account. So everyone's shifts, sheets, payments, crews, ticks and last turns stay as they were. That the name is the one that was typed, that an old form is refused, and that no mail is sent are only tested.
 - A run is saved with the number, the last night and the total that its supervisor sent back. That it's refused if it has no rows, or if they aren't those that were shown, is only tested.
 
 ### What people are shown
@@ -82,7 +84,6 @@ A change that broke one of these would be refused, but it isn't proved that none
 - Every shift has its night, and every sheet has its shift and belongs to that sorter. The totals find sheets by their shifts, so they rest on this, as do the runs.
 - Every correction and payment has its sheet, and belongs to that sorter.
 - A run's total is the sum of what it sent.
-- Only a supervisor names someone else.
 - A night's time zone is within 26 hours of UTC. The proof about overlaps rests on this.
 
 ## What's only tested
@@ -94,6 +95,7 @@ A change that broke one of these would be refused, but it isn't proved that none
 - What Pay runs shows: its default last night, each sorter's total and the warnings.
 - A run's file: that it has what the run saved, in order, with the right kind, name and address. The same goes for what a sorter is told was sent.
 - Which corrections and requests Sheets and My shifts list, and the difference in pay that's shown.
+- That the screens, the report and the next run use a new name.
 - Invitations, roles, and who can be put on a crew.
 - Which shifts are listed before someone is disabled, and marked afterward.
 - The warning that a night would be fixed at once.
