@@ -30,50 +30,55 @@ Pay every later run as it is. The earlier release can't read what this one saves
 
 ## What's proved
 
-The proofs trust Stet's store, its sign-in and the server's clock. Each says what happens if a call succeeds. That a valid call does succeed is only tested.
+The proofs are about the server, and the sums for pay and turns that it shares with the page. They trust Stet's store, its sign-in and the server's clock. Three things that all of them rest on are only tested:
+
+- that a valid request succeeds, since each proof says what happens if it does
+- that a screen sends what its user chose, and shows what the server answered
+- that each person has the role that they were given
 
 ### Every change
 
-These are proved for every mutation, including one that's added later, and checked again as each change is saved.
+These are proved for every way of changing the data, including any that's added later, and checked again as each change is saved.
 
-- A sorter never changes a name. A supervisor who isn't an admin changes only a sorter's or their own, even by inviting someone again. They can also remove a name whose account has gone, and that withdrawing an invitation removes its account is checked on every call.
+- A sorter never changes a name. A supervisor who isn't an admin changes only a sorter's or their own, even by inviting someone again. Withdrawing an invitation can remove a name, but only with its account, which is checked on every call.
 - Only a sorter can mark themselves as a volunteer, or withdraw, and only until they've left or the night is over. Someone else can clear a tick only by taking its sorter off the crew, or by undoing their sending home.
-- Only someone who is a volunteer at that moment is released. Undoing a sending home always clears the tick, so nobody is released on one that they made before they were sent home. If an earlier release's undo left such a tick, releasing them on it is refused, which is only tested.
-- Only a supervisor releases someone, sends them home or marks them absent, never before the night begins, and never on their own shift. Nobody is released or sent home once it's over. A release or a sending home can only be undone, and only within 10 minutes.
-- A tick or an exit has the time at which it was made, so nobody can backdate one to move up the line or to stretch those 10 minutes.
-- A sheet is accepted for the minutes worked if its sorter was released, or says that they chose to leave and wasn't sent home. Otherwise it's for the greater of those minutes and the guarantee. A correction is paid in the same way, unless it says that they didn't work, which pays nothing. A first sheet can't say that, and nor can someone who was sent home. Someone who is marked absent has no sheet, and so no pay.
+- Only someone who is a volunteer at that moment is released. Undoing a sending home always clears the tick, so nobody is released on one that they made before they were sent home. A tick like that in data from an earlier version is refused too, which is only tested.
+- Only a supervisor releases someone, sends them home or marks them absent, never before the night begins, and never on their own shift. Nobody is released or sent home once it's over. A release or a sending home stands, unless it's undone within 10 minutes.
+- A tick, a release or a sending home has the time at which it was made, so nobody can backdate one to move up the line or to stretch those 10 minutes.
+- An accepted sheet pays the minutes worked if its sorter was released, or says that they chose to leave and wasn't sent home. Otherwise it pays the greater of those minutes and the guarantee. Someone who is marked absent has no sheet, and so no pay.
+- A correction is paid in the same way, unless it says that they didn't work, which pays nothing. A first sheet can't say that, and nor can someone who was sent home.
+- Nothing is paid without a sheet, and it isn't proved that everyone who is owed can hand one in. Someone who is disabled can't, and nor can someone whose invitation was withdrawn ([REVIEWS.md](REVIEWS.md)).
 - Only its sorter enters a sheet's times or hands it in, and it can't finish in the future. Only a supervisor other than them accepts or returns it, and only while it's handed in, so a returned sheet waits for its sorter. While there's a sheet, the record of how that shift ended can't change.
 - An accepted sheet changes only to the times of the correction that's waiting for it, when a supervisor other than its sorter accepts that. Only its sorter hands in a correction, changes it or takes it back, and it has a note and doesn't finish in the future. Only another supervisor declines one, asks for one or drops a request.
-- When a pay run closes, all the runs together have sent exactly the accepted minutes, both worked and added, of each shift up to its last night, and none for a shift with no accepted sheet. It sends nothing for a later night.
-- Only a supervisor closes a run, which has the next number, who closed it and when. A closed run never changes and is never removed, and nor is what it sent for each shift, with its sorter's name and address.
-- Only a supervisor plans a night or picks its crew. From 4 hours before it starts, its hours and its guarantee never change, and it can't be canceled. Nor can a change bring its start that near. In those 4 hours, only someone who is disabled, promoted or no longer has an account comes off its crew, and once it has begun, nobody does.
-- An entry in a shift's history is never changed or removed. That each change adds the right entry is only tested. Once it has 100 entries, its sorter can't tick again or change a sheet that's waiting, and can only hand in a correction when asked, and not change it. So they can't fill the server with it. That they can still withdraw and hand in is only tested.
-- No two nights overlap, and no two of a sorter's shifts, by their sheets or their waiting corrections, however far apart their dates are. A night lasts up to 14 hours, and at least its guarantee. A sheet or a correction starts during its night or up to 4 hours before, and lasts up to 16 hours.
+- When a pay run closes, all the runs together hold exactly the accepted minutes, both worked and added, of each shift up to its last night. They hold none for a shift with no accepted sheet, and it adds none for a later night. That's proved of what's saved. The file that goes to payroll is only tested.
+- Only a supervisor closes a run. It gets the next number, and records who closed it and when. After that it never changes and is never removed, down to each shift's minutes, name and address.
+- Only a supervisor plans a night or picks its crew. From 4 hours before it starts, its hours and its guarantee never change, and it can't be canceled. Nor can a change bring its start that near. In those 4 hours, only someone who is disabled, promoted or no longer has an account comes off its crew, and once it has begun, nobody does. That a night is saved with the hours, guarantee and crew that were chosen is only tested.
+- An entry in a shift's history is never changed or removed. That each change adds the right entry is only tested. Once it has 100 entries, its sorter can't tick again, change a waiting sheet or correction, or hand in a correction unless they're asked.
+- No two nights overlap. Nor do the times on a sorter's sheets or waiting corrections for different nights. A night lasts up to 14 hours, and at least its guarantee. A sheet or a correction starts during its night or up to 4 hours before, and lasts up to 16 hours.
 
-The last of those is proved of a hub that began empty. If an earlier release saved the data, its nights are checked at the first start, but its sheets only when they next change. Two old nights that overlap stop that start, so cancel one beforehand. Of two old sheets that overlap, neither can be accepted or returned until its sorter corrects one, and any that were accepted stay paid until they're corrected.
+That last rule is proved of a hub that began empty. If an earlier version saved the data, its nights are checked at the first start, but its sheets only when they next change. Two old nights that overlap stop that start, so cancel one beforehand. Of two old sheets that overlap, neither can be accepted or returned until its sorter corrects one, and any that were accepted stay paid until they're corrected.
 
 ### What a call does
 
-- If a sorter is told that their tick or their withdrawal was saved, it was.
-- Letting a group go records each of them as the supervisor chose, so nobody who is sent home is recorded as released. It changes nobody else's shift.
+- If the server says that a tick or a withdrawal was saved, it was.
+- Letting a group go records each of them as the supervisor chose, so nobody who is sent home is recorded as released. It changes nobody else's shift. The group doesn't have to follow the line, so someone can be sent home while a volunteer stays.
 - Renaming someone changes their name, and nothing else in the hub's records or in any account. So everyone's shifts, sheets, payments, crews, ticks and last turns stay as they were. That the name is the one that was typed, that an old form is refused, and that no mail is sent are only tested.
-- A run is saved with the number, the last night and the total that its supervisor sent back. That it's refused if it has no rows, or if they aren't those that were shown, is only tested.
+- A run is saved with the number, the last night and the total that its supervisor was shown. That it's refused if it has no rows, or if its rows have changed since, is only tested.
 
 ### What people are shown
 
-These are proved of what the server sends, and of the functions in share/ that the screens call. How the screens call those and draw their answers is only tested.
-
-- **The line** that a supervisor gets, until the night ends, has just those who are still at work, each once. Volunteers come first, starting with whoever's latest release is oldest, and then by who ticked first. The rest go by when they were last sent home. Someone who has never had such a turn goes ahead of those who have. Breaking any other tie by name, and the place that a sorter is told, are only tested.
+- **The line** that a supervisor gets, until the night ends, has everyone on the crew once, apart from those who have been let go, are marked absent or have a sheet. Volunteers come first, starting with whoever's latest release is oldest, and then by who ticked first. The rest go by when they were last sent home. Someone who has never had such a turn goes ahead of those who have. Breaking any other tie by name, and the place that a sorter is told, are only tested.
 - **A suggestion** is the front of that line. It never includes someone who would rather stay while it leaves out a volunteer.
-- **Its cost** is the unworked part of the guarantee, once for each person who'd be sent home. "Paid hours saved" is the rest of the night for each who goes, less that cost, and it's never negative. Working longer never pays less, and being sent home never pays less than being released.
+- **Its cost** is the unworked part of the guarantee for each person who'd be sent home, if they started on time and left now. "Paid hours saved" is the rest of the night for each who goes, less that cost, and it's never negative. A night's "Guarantee cost", for those who have already gone, is only tested.
+- **Working longer** never pays less, and being sent home never pays less than being released.
 - **A sheet or a correction is accepted** for the pay that the supervisor was shown. That any other change to it stops an old screen's decision is only tested.
-- **Once a return is in a shift's history,** any sheet that's waiting for that shift comes with something to check. That each return is recorded there, that what's shown is the latest reason, and that the page then leaves the sheet out of those that are accepted together, are only tested.
+- **Once a return is in a shift's history,** any sheet that's waiting for that shift is flagged for the supervisor. That the flag gives the latest reason, and keeps the sheet out of those that are accepted together, is only tested.
 - **A week's totals,** for a sorter, for the hub and in each sorter's row, add up each accepted sheet of that week once, at the pay that it was last accepted for, and nothing else. A night that wasn't worked is left out. The counts of shifts that are accepted, unsettled or not yet due are only tested.
 - **The week's report** has one row for each of those sheets, with its date, its sorter's address and its minutes. Its other columns, such as when the sheet was accepted, looking up the addresses and writing the rows as CSV are only tested.
 
 ### Privacy
 
-- The compiler only lets a query read ticks and exits, or open a sheet, a correction, a payment or a history, through the functions that src/main.stet lists. Those that return a row are proved to give it only to its sorter or a supervisor, or else need a supervisor to call them. Whether someone has a sheet or a correction, whether it's waiting or asked for, which runs had their shift, and a run's total aren't guarded in that way.
+- A shift, a sheet, a correction, a payment or a history can only be read through the functions that src/main.stet lists, which the compiler enforces. Those give the record only to its sorter or a supervisor. Whether someone has a sheet or a correction, whether it's waiting or asked for, which runs had their shift, and a run's total aren't guarded in that way.
 - Nothing in another sorter's shift, sheet, correction or payments makes any difference to a sorter's own sheet or its preview, or to how those are refused. That the same goes for another's history is only tested.
 - For the other routes, it's only tested that a sorter learns nothing of another's shifts beyond their own place among the volunteers.
 
@@ -91,6 +96,7 @@ A change that broke one of these would be refused, but it isn't proved that none
 - That what should be allowed does succeed. src/routes.tests runs three nights of random calls against a plain model, and compares each refusal, line, place, total, report and pay run.
 - Turning clock times into the right moments, across midnight and a change of the clocks. Pay is proved from those moments.
 - Which night is tonight, and which shifts are listed as coming or as owing a sheet.
+- What Turns shows.
 - That a preview agrees with handing in.
 - What Pay runs shows: its default last night, each sorter's total and the warnings.
 - A run's file: that it has what the run saved, in order, with the right kind, name and address. The same goes for what a sorter is told was sent.
