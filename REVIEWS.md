@@ -61,3 +61,62 @@ Each of these was seen, and is allowed by NOTES.md or the ticket, but could hurt
   that a supervisor doubts goes to payroll unremarked.
 - **Nothing records a renaming,** though payroll reads the names. And inviting "Gus" at the address
   of Flo, who hasn't joined yet, renames her without asking.
+
+## 2027-01-09, at 75217cc
+
+The code is the same as at 67a8f11, so the two bugs above are still open. This review looked
+elsewhere, and found no wrong pay, no lost record and no leak.
+
+### What was tried
+- Years of sheets, on the built server with 200 sorters. The nights and sheets were put in by a
+  scratch build. With a year of weekly runs, Pay runs opened in 0.2 s in Chromium, and with three
+  years its query took 0.3 s. A first run of 146,000 rows closed in 0.7 s, and its total and its
+  file's length were right.
+- Data saved by 81d889f, 57b92a4 and dfd1558, and then opened by this build. Sessions, pay, returns
+  and histories carried over, a release on a tick from before a sending home was refused, and the old
+  sheets could be corrected and sent. Each old build then refused to start, and left the run intact.
+- In Chromium: double clicks on Accept and Undo, a row that moves under the pointer, typing "How many
+  can go", letting 60 go at once, and thousands of waiting or missing sheets.
+- In scenes: names and addresses with capitals, accents and spaces; two admins disabling each other;
+  a restart once the first admin is demoted; joining by "Forgot your password?"; two sorters on one
+  browser; Back and reload after a tick; a promotion during the night; and a sending home, a
+  cancellation or a new sheet while a form or a question is open.
+
+Not tried: hundreds of open screens at once, a real mail relay, and restoring a backup.
+
+### Bugs
+
+**1. A tie in the line isn't alphabetical if a name has a small letter or an accent.**
+- Input: de Souza, Émile and Zoe are on March 1. None has ticked, or has ever been sent home. At 23:00
+  the supervisor says that one can go.
+- Right: de Souza, Émile, Zoe, as People lists them. NOTES.md says that a tie goes by name, and it
+  decides who is sent home, and loses the rest of the night's pay beyond the guarantee.
+- Seen: the line is Zoe, de Souza, Émile, and the app suggests Zoe. Choosing de Souza gets "This
+  passes over Zoe." In the same way "DeShawn" goes before "Dean", and "ben" after "Zoe". A name with
+  a space typed before it, " Yan", shows as "Yan" and goes ahead of Ana.
+- A run's file, which should go by email, has the same fault: Cy@example.com and Zoe@example.com come
+  before ana@example.com, though signing in ignores the capitals.
+
+**2. A large backlog of sheets can't be accepted together.** This takes a big hub and a long wait.
+- Input: 200 sorters have handed in 22:00 to 04:00 for 45 nights, and 8,996 of those sheets are
+  waiting. The supervisor presses "Accept 8996 with nothing to check", and confirms.
+- Right: they're accepted, or as many are offered as can be. No rule limits them, and the owner has
+  asked for 200 sorters.
+- Seen, in Chromium: "the request is too large", and none is accepted. There's no way to choose fewer,
+  so about 1,300 would have to be accepted singly first. 31 nights' 6,200 sheets did go through.
+
+### For the owner to decide
+Each of these was seen, and breaks no rule, but could hurt someone.
+- **A mistaken absence is easy to miss.** After the night, "Mark absent" takes one press, with no
+  question. The shift then vanishes from that sorter's My shifts, with no message, and Sheets, Hours
+  and Pay runs stop warning of it. If it was a Sunday, their My hours opens on the next week.
+- **A disabled sorter's waiting sheet isn't marked as such,** in Sheets or in the form that returns
+  it. Once it's returned, it can't be accepted or answered unless they're enabled again.
+- **The Return form closes by itself** if a new sheet pushes its row onto the next page. With 25
+  waiting, a reason was being typed for the last when a 26th came in. The text is quoted in a notice,
+  but the doubted sheet is still one of "Accept 26 with nothing to check".
+- **Letting many go hides the cost and the button.** With 60 chosen of 200, in a window of 1366 by
+  768, "Let 60 go now" only came into view at the foot of the crew, 11,500 pixels down. With 50 it
+  was in reach.
+- **A sorter who is promoted during a night stays in its line.** If they're first, their own screen
+  suggests letting them go, and that's then refused.
