@@ -44,6 +44,18 @@ pub fn hub(names: [Str], days: [Int] = [1]) -> (TestClient, List<TestSorter>) {
   (boss, sorters)
 }
 
+pub data StaffedHub { dee: TestClient, eli: TestClient, sorters: List<TestSorter> }
+
+// Dee and Eli are supervisors, and Eli has planned March 1 with Ana, Ben and Cy.
+pub fn staffed_hub() -> StaffedHub {
+  sorters: List<TestSorter> = [invited("Ana"), invited("Ben"), invited("Cy")].map(
+    ((client, id)) => TestSorter { client, id }
+  )
+  ((dee, _), (eli, _)) = (invited("Dee", :supervisor), invited("Eli", :supervisor))
+  plan_nights(eli, [1], sorters.map(sorter => sorter.id))
+  StaffedHub { dee, eli, sorters }
+}
+
 // They volunteer in this order, a second apart.
 pub fn tick(sorters: [TestSorter], day: Int = 1) {
   for sorter in sorters {

@@ -7,8 +7,9 @@ import ./exits
 import ./floor
 import ./helpers {
   TestSorter, accept_waiting, close_run, correct, accept_corrections, hand_in, march, plan_nights,
-  run_rows, send_home, wait_until,
+  run_rows, send_home, wait_until, StaffedHub, staffed_hub,
 }
+import ./history
 import ./hours
 import ./main { play }
 import ./people { Person, id_of, invited, invited_as }
@@ -199,6 +200,40 @@ test "Hours, the report and the next run have the new name, and a closed run kee
     close_run(hub.eli, day: 1)
     expect hub.eli.get("/run-files/1").body == first_file
     expect run_rows(hub.eli, 2) == ["2,2027-03-01,Cyrus,cy@example.com,correction,-60,0,-60"]
+  })
+}
+
+test "a history and a closed run keep the names that people had at the time" with test_tabs {
+  play(() => {
+    StaffedHub { dee, eli, sorters } = staffed_hub()
+    ben = sorters[1]
+    wait_until(1, "23:00")
+    dee.send(Server.exits.let_go(march(1), [send_home(ben)]))
+    wait_until(2, "09:00")
+    hand_in(ben, "22:00", "23:00")
+    accept_waiting(dee)
+    close_run(dee, day: 1)
+    _ = dee.send(Server.renaming.rename(ben.id, Edit.of("Ben", "Benjamin")))
+    _ = dee.send(Server.renaming.rename(id_of(dee, "dee"), Edit.of("Dee", "Eli")))
+    correct(ben, "22:00", "23:05")
+
+    for _ in 0..2 {
+      expect ben.client.send(Server.history.of_shift(march(1), none)).map(event => event.text) == [
+        "Put on the crew by Eli",
+        "Sent home by Dee",
+        "Ben handed in",
+        "Accepted by Dee",
+        "Benjamin handed in a correction",
+      ]
+
+      tab = eli.open_tab("/runs")
+      expect tab.texts(css(".closed tbody td:nth-child(4)")) == ["Dee"]
+      tab.visit("/hours")
+      expect tab.texts(css(".payroll tbody tr > :first-child")) == ["Ana", "Benjamin", "Cy"]
+      tab.close()
+      kill()
+      start([])
+    }
   })
 }
 
