@@ -48,9 +48,8 @@ pub data StaffedHub { dee: TestClient, eli: TestClient, sorters: List<TestSorter
 
 // Dee and Eli are supervisors, and Eli has planned March 1 with Ana, Ben and Cy.
 pub fn staffed_hub() -> StaffedHub {
-  sorters: List<TestSorter> = [invited("Ana"), invited("Ben"), invited("Cy")].map(
-    ((client, id)) => TestSorter { client, id }
-  )
+  sorters: List<TestSorter> =
+    [invited("Ana"), invited("Ben"), invited("Cy")].map(((client, id)) => TestSorter { client, id })
   ((dee, _), (eli, _)) = (invited("Dee", :supervisor), invited("Eli", :supervisor))
   plan_nights(eli, [1], sorters.map(sorter => sorter.id))
   StaffedHub { dee, eli, sorters }

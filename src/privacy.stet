@@ -38,9 +38,9 @@ fn swap_in(edit db: State, secret: Secret) {
 }
 
 // A refusal can give a secret away too, so it's compared like any other reply.
-type Outcome<T, E> = replied(T) | refused(E)
+pub type Outcome<T, E> = replied(T) | refused(E)
 
-fn outcome<T, E>(ask: fn() -> T fails E) -> Outcome<T, E> {
+pub fn outcome<T, E>(ask: fn() -> T fails E) -> Outcome<T, E> {
   :replied(ask() catch refusal { return :refused(refusal) })
 }
 
