@@ -18,6 +18,7 @@ None.
 - A sorter never changes a name. A supervisor who isn't an admin changes only a sorter's, or their
   own. An admin changes anyone's.
 - Changing a name changes nobody's pay, crews, ticks or last turn.
+- Changing a name never changes what an earlier history entry or a closed run says.
 
 ### Volunteering and leaving
 - Only I can mark myself as a volunteer, or take that back. Someone else clears my tick only by
@@ -124,8 +125,8 @@ None.
 - The form starts with the present name. If that's no longer their name, saving is refused and says
   so, until the form is opened again. A name that was changed and changed back counts as unchanged.
 - The new name is used at once, with no new sign-in: in a tie in the line, in the next run, and also
-  in past weeks' reports, in histories and for who closed a run. Only a closed run's file keeps the
-  old one.
+  in past weeks' reports. Each history entry, and each closed run with its file, keeps the name that
+  the person had at the time.
 - The top bar cuts a long name short.
 - Renaming leaves their email, password and role as they are, and sends no mail.
 

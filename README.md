@@ -28,6 +28,10 @@ Sheets that were accepted before there were pay runs count as unsent, so the fir
 
 Pay every later run as it is. The earlier release can't read what this one saves, so take a backup before you upgrade.
 
+### Names in records from earlier versions
+
+A history entry or a closed run keeps the name that the person had at the time. Earlier versions didn't save that name, so their entries and runs keep the one that the person has when this version first starts, even if it was changed before then. It can't be mended afterward, so put right any name before you upgrade. A run's file has always kept its names. Take a backup first, since earlier versions can't read what this one saves.
+
 ## What's proved
 
 The proofs are about the server, and the sums for pay and turns that it shares with the page. They trust Stet's store, its sign-in and the server's clock. Three things that all of them rest on are only tested:
@@ -41,6 +45,7 @@ The proofs are about the server, and the sums for pay and turns that it shares w
 These are proved for every way of changing the data, including any that's added later, and checked again as each change is saved.
 
 - A sorter never changes a name. A supervisor who isn't an admin changes only a sorter's or their own, even by inviting someone again. Withdrawing an invitation can remove a name, but only with its account, which is checked on every call.
+- The names that are kept for earlier versions' records never change once this version has started. That everyone's is kept is only tested.
 - Only a sorter can mark themselves as a volunteer, or withdraw, and only until they've left or the night is over. Someone else can clear a tick only by taking its sorter off the crew, or by undoing their sending home.
 - Only someone who is a volunteer at that moment is released. Undoing a sending home always clears the tick, so nobody is released on one that they made before they were sent home. A tick like that in data from an earlier version is refused too, which is only tested.
 - Only a supervisor releases someone, sends them home or marks them absent, never before the night begins, and never on their own shift. Nobody is released or sent home once it's over. A release or a sending home stands, unless it's undone within 10 minutes.
@@ -51,7 +56,7 @@ These are proved for every way of changing the data, including any that's added 
 - Only its sorter enters a sheet's times or hands it in, and it can't finish in the future. Only a supervisor other than them accepts or returns it, and only while it's handed in, so a returned sheet waits for its sorter. While there's a sheet, the record of how that shift ended can't change.
 - An accepted sheet changes only to the times of the correction that's waiting for it, when a supervisor other than its sorter accepts that. Only its sorter hands in a correction, changes it or takes it back, and it has a note and doesn't finish in the future. Only another supervisor declines one, asks for one or drops a request.
 - When a pay run closes, all the runs together hold exactly the accepted minutes, both worked and added, of each shift up to its last night. They hold none for a shift with no accepted sheet, and it adds none for a later night. That's proved of what's saved. The file that goes to payroll is only tested.
-- Only a supervisor closes a run. It gets the next number, and records who closed it and when. After that it never changes and is never removed, down to each shift's minutes, name and address.
+- Only a supervisor closes a run. It gets the next number, and records who closed it, their name at the time, and when. After that it never changes and is never removed, down to each shift's minutes, name and address.
 - Only a supervisor plans a night or picks its crew. From 4 hours before it starts, its hours and its guarantee never change, and it can't be canceled. Nor can a change bring its start that near. In those 4 hours, only someone who is disabled, promoted or no longer has an account comes off its crew, and once it has begun, nobody does. That a night is saved with the hours, guarantee and crew that were chosen is only tested.
 - An entry in a shift's history is never changed or removed. That each change adds the right entry is only tested. Once it has 100 entries, its sorter can't tick again, change a waiting sheet or correction, or hand in a correction unless they're asked.
 - No two nights overlap. Nor do the times on a sorter's sheets or waiting corrections for different nights. A night lasts up to 14 hours, and at least its guarantee. A sheet or a correction starts during its night or up to 4 hours before, and lasts up to 16 hours.
@@ -73,6 +78,7 @@ That last rule is proved of a hub that began empty. If an earlier version saved 
 - **Working longer** never pays less, and being sent home never pays less than being released.
 - **A sheet or a correction is accepted** for the pay that the supervisor was shown. That any other change to it stops an old screen's decision is only tested.
 - **Once a return is in a shift's history,** any sheet that's waiting for that shift is flagged for the supervisor. That the flag gives the latest reason, and keeps the sheet out of those that are accepted together, is only tested.
+- **A shift's history and the list of closed runs** say just the same, whatever anyone's name is changed to. That an entry has the name that its person had at the time is only tested.
 - **A week's totals,** for a sorter, for the hub and in each sorter's row, add up each accepted sheet of that week once, at the pay that it was last accepted for, and nothing else. A night that wasn't worked is left out. The counts of shifts that are accepted, unsettled or not yet due are only tested.
 - **The week's report** has one row for each of those sheets, with its date, its sorter's address and its minutes. Its other columns, such as when the sheet was accepted, looking up the addresses and writing the rows as CSV are only tested.
 
@@ -111,7 +117,7 @@ The access test prints two kinds of "Not tested" note. Its set-up has to accept 
 
 ## Finding your way
 
-Start with src/state.stet, which has the saved data, src/rules.stet, src/overlaps.stet and src/access.stet. share/pay.stet and share/line.stet work out pay and turns, and src/runs.stet what's still to be sent. src/settled.stet and src/privacy.stet are only for proofs. The other files in src/ export what the screens in site/src/ call, and each .tests file tests the file beside it.
+Start with src/state.stet, which has the saved data, src/rules.stet, src/overlaps.stet and src/access.stet. share/pay.stet and share/line.stet work out pay and turns, and src/runs.stet what's still to be sent. src/settled.stet, src/privacy.stet and src/records.stet are only for proofs. src/upgrade.stet fills in what earlier versions didn't save, and is tested on the data in test/earlier_release/. The other files in src/ export what the screens in site/src/ call, and each .tests file tests the file beside it.
 
 The page uses Stet's data table, dialogs, menus, toasts and combobox. A crew is picked with checkboxes rather than `MultiSelect`, since it's usually most of the hub. A night's line is a numbered list rather than a data table, since its order is the point and mustn't be sorted.
 

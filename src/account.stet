@@ -11,6 +11,11 @@ pub type UserName = state.UserName
 
 pub fn name_of(db: State, user_id: Str) -> Text { db.names.get(user_id) else "" }
 
+// What a history entry or a closed run calls someone, given the name that was saved in it.
+pub fn name_on_record(db: State, user_id: Str, saved_name: Text?) -> Text {
+  saved_name else db.names_at_upgrade.get(user_id) else ""
+}
+
 pub data Me { id: Text, name: Text, is_supervisor: Bool, is_admin: Bool, has_shifts: Bool }
 
 export query me(user: User, db: State) -> Me {

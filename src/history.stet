@@ -50,7 +50,7 @@ pub fn record(before: State, edit after: State, edit tx: Tx) {
 
     invariant identical(tx.members, (old tx).members)
 
-    event = Event { what, at: tx.now, by_id: tx.user_id }
+    event = Event { what, at: tx.now, by_id: tx.user_id, by_name: after.names.get(tx.user_id) }
     after.history.insert((date, sorter_id, tx.new_id()), Private(sorter_id, event))
   }
 }
@@ -143,7 +143,7 @@ pub data ShownEvent {
 export query of_shift(user: User, db: State, date: Date, sorter_id: Text?) -> List<ShownEvent> {
   events = access.history(db, user, (date, sorter_id else user.id))
   night = nights.found(db, date)
-  events.map(event => shown(night, event, account.name_of(db, event.by_id)))
+  events.map(event => shown(night, event, account.name_on_record(db, event.by_id, event.by_name)))
 }
 
 fn shown(night: Night, event: Event, name: Str) -> ShownEvent {

@@ -18,6 +18,7 @@ import ./privacy  // so that it's proved
 import ./records  // so that it's proved
 import ./routes
 import ./state { database }
+import ./upgrade
 
 // A query or a mutation can only look inside a private row through access.open. This doesn't cover
 // a copy of one.
@@ -58,6 +59,7 @@ fn main() {
   with saved_state.Store = database.open(state.store_options) {
     // After a deploy, a returning visitor then downloads only what has changed in the scripts.
     earlier_pages.remember(edit page, database.upload_folder().path)
+    upgrade.run_once()
     people.add_first_admin()
 
     // Up to four cores serve requests. They share what's provided above, and each has its own

@@ -1,4 +1,5 @@
-// Changing what someone is called. Everything else goes by their id, so only this one row changes.
+// Changing what someone is called. Histories and closed runs keep the name that they had, and
+// everything else goes by their id, so only this one row changes.
 import calls { Edit }
 import server/backend { Staff, Tx }
 import ./access

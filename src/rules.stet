@@ -28,6 +28,13 @@ pub fn only_admins_name_other_supervisors(before: State, after: State, tx: Tx) -
   })
 }
 
+pub fn names_at_upgrade_are_fixed(before: State, after: State) -> Bool {
+  (after.is_upgraded or not before.is_upgraded)
+    and after.names_at_upgrade.all_changes(before.names_at_upgrade, (id, _, name) => {
+      not before.is_upgraded and after.is_upgraded and name == before.names.get(id)
+    })
+}
+
 // ## Nights
 
 pub fn only_supervisors_plan(before: State, after: State, tx: Tx) -> Bool {
@@ -338,6 +345,7 @@ pub fn runs_are_closed_in_turn(before: State, after: State, tx: Tx) -> Bool {
     is_by_supervisor(tx)
       and number == before.runs.size() + 1
       and new_run?.closed_by == tx.user_id
+      and new_run?.closed_by_name == before.names.get(tx.user_id)
       and new_run?.closed_at == tx.now
   })
 }

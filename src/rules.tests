@@ -80,6 +80,27 @@ test "a supervisor changes their own name, and only removes one that has no acco
   expect broken(named, "sue", "12:00", db => db.names.put("gone", "New")) == others_names
 }
 
+// Keeps that name for Ann's earlier records.
+fn upgrade(edit db: State, name: Str) {
+  db.names_at_upgrade.put("ann", name)
+  db.is_upgraded = true
+}
+
+test "the names for earlier records are those at the upgrade, and never change" {
+  rule = "the names for earlier records are those at the upgrade, and never change"
+  var db = State()
+  db.names.put("ann", "Ann")
+  expect broken(db, "", "12:00", after => upgrade(edit after, "Ann")) == ""
+  expect broken(db, "", "12:00", after => upgrade(edit after, "Anna")) == rule
+  expect broken(db, "", "12:00", after => after.names_at_upgrade.put("ann", "Ann")) == rule
+
+  upgrade(edit db, "Ann")
+  db.names.put("ann", "Anna")
+  expect broken(db, "sue", "12:00", after => upgrade(edit after, "Anna")) == rule
+  expect broken(db, "sue", "12:00", after => after.names_at_upgrade.remove("ann")) == rule
+  expect broken(db, "sue", "12:00", after => { after.is_upgraded = false }) == rule
+}
+
 test "only a supervisor plans a night" {
   expect broken(planned(), "sue", "12:00", db => db.nights.put(march(2), moved(24h))) == ""
   expect broken(
@@ -494,6 +515,7 @@ test "only a supervisor closes a run, which has the next number, their name and 
     ("ann", 1, Run { ..run_of(240), closed_by: "ann" }),
     ("sue", 2, run_of(240)),
     ("sue", 1, Run { ..run_of(240), closed_by: "ann" }),
+    ("sue", 1, Run { ..run_of(240), closed_by_name: "Ann" }),
     ("sue", 1, Run { ..run_of(240), closed_at: at("22:00") }),
   )
 

@@ -136,7 +136,7 @@ export mutation close(staff: Staff, edit db: State, edit tx: Tx, seen: Seen<Prop
     message: "This run has changed since you saw it. Check it, and then close it again.",
   )
   send_all(edit db, staff, tx, number, rows)
-  db.runs.insert(number, Run { last_night, paid, closed_at: tx.now, closed_by: tx.user_id })
+  db.runs.insert(number, Run { last_night, paid, closed_at: tx.now, closed_by: tx.user_id, closed_by_name: db.names.get(tx.user_id) })
 }
 
 fn send_all(edit db: State, staff: Staff, tx: Tx, number: Int, rows: [Row]) {
@@ -207,7 +207,7 @@ export query closed(_: Staff, db: State) -> List<ShownRun> {
     number,
     last_night: run.last_night,
     paid: run.paid,
-    closed_by: account.name_of(db, run.closed_by),
+    closed_by: account.name_on_record(db, run.closed_by, run.closed_by_name),
     closed_at: run.closed_at,
   })
 }

@@ -129,10 +129,18 @@ pub type Happening =
   | correction_declined(Reason)
   | correction_accepted
 
-pub data Event { what: Happening, at: Moment, by_id: Text }
+// `by_name` is what they were called at the time. Earlier versions didn't save that.
+pub data Event { what: Happening, at: Moment, by_id: Text, by_name: Text? = none }
 
-// A pay run that has closed. `paid` is its total, in minutes.
-pub data Run { last_night: Date, paid: Int, closed_at: Moment, closed_by: Text }
+// A pay run that has closed. `paid` is its total, in minutes. `closed_by` is an id, and
+// `closed_by_name` is like an Event's `by_name`.
+pub data Run {
+  last_night: Date,
+  paid: Int,
+  closed_at: Moment,
+  closed_by: Text,
+  closed_by_name: Text? = none,
+}
 
 // What one run sent for one shift, which may be negative. It has its own copy of the sorter's name
 // and address, so that the run's file never changes.
@@ -160,6 +168,9 @@ pub type State {
   pub history: store.Table<(Date, Text, Text), Private<Event>> = store.Table(),
   pub runs: store.Table<Int, Run> = store.Table(),  // by number
   pub sent: store.Table<ShiftKey, Private<Sent>, store.InMemory, SentIndexes> = store.Table(),
+  pub is_upgraded: Bool = false,  // by upgrade.stet
+  // Everyone's name at that point, for the events and runs that were saved without one.
+  pub names_at_upgrade: store.Table<Text, UserName> = store.Table(),
 }
 
 pub State is store.Tables
@@ -219,6 +230,8 @@ pub State is saved_state.Stored {
       history: _,
       runs: _,
       sent: _,
+      is_upgraded: _,
+      names_at_upgrade: _,
     } = after
 
     sorters_naming = tx.keeps_rule(
@@ -232,6 +245,12 @@ pub State is saved_state.Stored {
       rules.only_admins_name_other_supervisors(before, after, tx),
     )
     proved require supervisors_naming
+
+    earlier_names = tx.keeps_rule(
+      "the names for earlier records are those at the upgrade, and never change",
+      rules.names_at_upgrade_are_fixed(before, after),
+    )
+    proved require earlier_names
 
     planning = tx.keeps_rule(
       "only a supervisor plans a night",

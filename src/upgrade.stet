@@ -1,0 +1,11 @@
+// Fills in what earlier versions didn't save, when this one first starts.
+import server/rules as callers
+import ./state { database }
+
+pub fn run_once() {
+  database.change(callers.no_caller(), (db, _) => {
+    if db.is_upgraded { return }
+    for (id, name) in db.names.all().to_list() { db.names_at_upgrade.put(id, name) }
+    db.is_upgraded = true
+  })
+}

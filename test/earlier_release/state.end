@@ -1,0 +1,2 @@
+
+2534211859 19334 10 4 16036
