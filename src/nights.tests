@@ -1,8 +1,10 @@
 import random
-import test_tabs { css }
+import test_tabs { BrowserTab, css }
 import server/scenarios { TestClient, becomes_true, wait }
 import ./account { joined, signed_in }
-import ./helpers { clock, hub, march, plan_nights, terms, tick, wait_until }
+import ./helpers {
+  StaffedHub, clock, hub, march, plan_nights, staffed_hub, terms, tick, wait_until,
+}
 import ./main { play }
 import ./people { invited }
 import ./crews
@@ -109,6 +111,63 @@ test "a supervisor plans a week, and the next starts out like it" with test_tabs
     expect tab.is_visible("Mar 8 – Mar 14, 2027")
     tab.click("Plan nights")
     expect tab.value("Starts") == "23:30"
+  })
+}
+
+// What the open form shows, apart from its dates.
+data Choices { starts: Text, ends: Text, guarantee: Text, time_zone: Text, crew: List<Text> }
+
+fn ticked_in(tab: BrowserTab, group: Str) -> List<Text> {
+  tab.texts(css("[name={group}] label")).filter(label => tab.is_checked(label))
+}
+
+fn choices_in(tab: BrowserTab) -> Choices {
+  Choices {
+    starts: tab.value("Starts"),
+    ends: tab.value("Ends"),
+    guarantee: tab.value("Guarantee"),
+    time_zone: tab.value("The hub's time zone"),
+    crew: ticked_in(tab, "crew_ids"),
+  }
+}
+
+fn as_planned(supervisor: TestClient, day: Int) -> Choices {
+  board = supervisor.send(Server.floor.night(march(day)))
+  Terms { starts, ends, guarantee } = board.night.terms
+  Choices {
+    starts: starts.text().first_bytes(5),
+    ends: ends.text().first_bytes(5),
+    guarantee: "{guarantee}",
+    time_zone: board.night.zone.replace("_", " "),
+    crew: board.at_work.map(row => row.sorter.name),
+  }
+}
+
+test "the form stays as it was while someone else changes the latest night" with test_tabs {
+  play(() => {
+    StaffedHub { dee, eli, sorters } = staffed_hub()
+    usual = Choices {
+      starts: "22:00",
+      ends: "04:00",
+      guarantee: "240",
+      time_zone: "UTC",
+      crew: ["Ana", "Ben", "Cy"],
+    }
+
+    tab = dee.open_tab("/schedule")
+    tab.click("Plan nights")
+    expect choices_in(tab) == usual
+    eli.send(Server.crews.remove(march(1), sorters[0].id))
+    eli.send(Server.nights.plan([march(20)], terms("20:00", "02:00", 60), "UTC", [sorters[1].id]))
+    wait(1m)
+    expect choices_in(tab) == usual
+    expect ticked_in(tab, "dates") == ["Tue, Mar 2", "Wed, Mar 3", "Thu, Mar 4", "Fri, Mar 5"]
+    tab.click("Add to the schedule")
+    for day in 2..=5 { expect as_planned(dee, day) == usual }
+
+    tab.click("Plan nights")
+    expect choices_in(tab)
+      == Choices { ..usual, starts: "20:00", ends: "02:00", guarantee: "60", crew: ["Ben"] }
   })
 }
 
