@@ -3,7 +3,7 @@ import test_tabs { BrowserTab, css }
 import server/scenarios { TestClient, becomes_true, wait }
 import ./account { joined, signed_in }
 import ./helpers {
-  StaffedHub, clock, hub, march, plan_nights, staffed_hub, terms, tick, wait_until,
+  StaffedHub, TestSorter, clock, hub, march, plan_nights, staffed_hub, terms, tick, wait_until,
 }
 import ./main { play }
 import ./people { invited }
@@ -168,6 +168,116 @@ test "the form stays as it was while someone else changes the latest night" with
     tab.click("Plan nights")
     expect choices_in(tab)
       == Choices { ..usual, starts: "20:00", ends: "02:00", guarantee: "60", crew: ["Ben"] }
+  })
+}
+
+type OwnEdit = starts | ends | guarantee | time_zone | tick_ana
+
+fn make_edit(tab: BrowserTab, edit chosen: Choices, own_edit: OwnEdit) {
+  match own_edit {
+    :starts => {
+      tab.type("Starts", "21:00")
+      chosen.starts = "21:00"
+    }
+    :ends => {
+      tab.type("Ends", "05:00")
+      chosen.ends = "05:00"
+    }
+    :guarantee => {
+      tab.type("Guarantee", "3h")
+      chosen.guarantee = "180"
+    }
+    :time_zone => {
+      tab.type("The hub's time zone", "lisbon")
+      tab.click("Europe/Lisbon")
+      chosen.time_zone = "Europe/Lisbon"
+    }
+    :tick_ana => {
+      tab.click("Ana")
+      others = chosen.crew.filter(name => name != "Ana")
+      chosen.crew = if chosen.crew.has("Ana") { others } else { (others + ["Ana"]).sorted() }
+    }
+  }
+}
+
+type Meanwhile =
+  | plan_later
+  | plan_wednesday
+  | change_latest
+  | cancel_latest
+  | take_ana_off
+  | add_cy
+  | invite_flo
+  | disable_ben
+  | enable_ben
+
+// Some of these are refused, as when there's no latest night.
+fn happen(what: Meanwhile, boss: TestClient, sorters: [TestSorter]) {
+  [ana, ben, cy] = sorters else never
+  (other_terms, bens) = (terms("20:00", "02:00", 60), [ben.id])
+  night = boss.send(Server.nights.schedule(march(10))).days[2].night
+  _ = boss.post_call(match what {
+    :plan_later => Server.nights.plan([march(20)], other_terms, "Europe/Berlin", bens)
+    :plan_wednesday => Server.nights.plan([march(3)], other_terms, "UTC", bens)
+    :change_latest => {
+      changing = Server.nights.change(march(10), Edit.of(terms(), other_terms))
+      _ = boss.post_call(changing)
+      return
+    }
+    :cancel_latest => Server.nights.cancel(Seen.of(night else return))
+    :take_ana_off => Server.crews.remove(march(10), ana.id)
+    :add_cy => Server.crews.add(march(10), cy.id)
+    :invite_flo => Server.people.invite("Flo", "flo@example.com", :sorter)
+    :disable_ben => Server.people.set_disabled(ben.id, true)
+    :enable_ben => Server.people.set_disabled(ben.id, false)
+  })
+}
+
+test "whatever others do, the form shows and saves what its user chose" (
+  has_latest_night: Bool,
+  steps: [(OwnEdit?, Meanwhile); 5],
+) with test_tabs {
+  set_time_limit(5m)
+  play(() => {
+    sorters: List<TestSorter> = ["Ana", "Ben", "Cy"].map(name => {
+      (client, id) = invited(name)
+      TestSorter { client, id }
+    })
+
+    boss = signed_in("admin")
+    if has_latest_night { plan_nights(boss, [10], [sorters[0].id, sorters[1].id]) }
+    tab = invited("Dee", :supervisor).0.open_tab("/schedule")
+    tab.click("Plan nights")
+    var chosen = choices_in(tab), days: List<Int> = [1, 2, 3, 4, 5], is_ben_disabled = false
+    var expected = copy chosen
+    for (own_edit, what) in steps {
+      if own_edit is some(it) { make_edit(tab, edit chosen, it) }
+      happen(what, boss, sorters)
+      wait(5s)
+      if what is :plan_wednesday and not is_ben_disabled { days.retain(day => day != 3) }
+      if what is :disable_ben | :enable_ben { is_ben_disabled = what is :disable_ben }
+      expected = copy chosen
+      if is_ben_disabled { expected.crew.retain(name => name != "Ben") }
+      expect choices_in(tab) == expected
+      expect ticked_in(tab, "dates") == days.map(day => name(march(day)))
+    }
+
+    tab.click("Add to the schedule")
+    for day in days { expect as_planned(boss, day) == expected }
+  })
+}
+
+test "the form keeps its week when the schedule behind it moves on to the next" with test_tabs {
+  play(() => {
+    wait_until(7, "23:50")
+    boss = signed_in("admin")
+    tab = boss.open_tab("/schedule")
+    tab.click("Plan nights")
+    tab.click("Sun, Mar 7")
+    wait(15m)
+    expect ticked_in(tab, "dates") == ["Sun, Mar 7"]
+    tab.click("Add to the schedule")
+    expect boss.send(Server.floor.night(march(7))).night.phase is :under_way
   })
 }
 
