@@ -39,6 +39,7 @@ None.
 - If my accepted correction says that I didn't work, that shift pays nothing.
 - A week's totals and its report count each of my accepted sheets once, as corrected, and nothing
   else.
+- A night is planned with the hours, guarantee and crew that its supervisor had chosen.
 - From 4 hours before a night starts, it's *fixed*: its hours and its guarantee never change, and it
   isn't canceled. A change can't bring its start to within 4 hours.
 - I only come off a fixed night's crew if I'm disabled or promoted, or my invitation is withdrawn,
@@ -69,6 +70,9 @@ None.
   say which they mean. For a night's own start or end, it's the first.
 - A night can be planned from a year ahead until it ends. The form warns if it would be fixed at
   once.
+- "Plan nights" starts out like the latest night. Once it's open, only its user changes its week,
+  hours, guarantee, time zone and ticks. A date or a sorter that can no longer be chosen drops out,
+  and one that wasn't offered when it opened comes in unticked.
 - The screens say when a night is fixed, and stop offering to change it, cancel it or take someone
   off its crew.
 - Only sorters are put on a crew. One can be added late, even after the night. A sorter who is

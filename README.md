@@ -110,7 +110,7 @@ A change that broke one of these would be refused, but it isn't proved that none
 - That the screens, the report and the next run use a new name.
 - Invitations, roles, and who can be put on a crew.
 - Which shifts are listed before someone is disabled, and marked afterward.
-- The warning that a night would be fixed at once.
+- That "Plan nights" keeps what its user chose while others change the schedule, and its warning that a night would be fixed at once.
 - The screens, old screens, races, lost replies, crashes and restarts.
 
 The access test prints two kinds of "Not tested" note. Its set-up has to accept a sheet before anyone can correct one, so it can't replay that call as everyone. And shifts have no ids for a disabled person to try. src/access.tests has scenes for both.

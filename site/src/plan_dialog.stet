@@ -4,15 +4,27 @@ import time { Date, TimeOfDay }
 import widgets/combobox { Option }
 import widgets/dialog
 import ../../src/crews { Sorter }
-import ../../src/nights { Day, Pattern }
+import ../../src/nights { Day, Schedule }
 import ./layout { Field }
 import ./night_parts { GuaranteeOptions, short_date }
 
-pub view PlanDialog(days: [Day], pattern: Pattern?, sorters: [Sorter], on.close) {
-  var ticked = Set.of(days.filter(is_usual).map(day => day.date))
-  var starts: TimeOfDay? = pattern?.terms.starts else TimeOfDay.parse("22:00")
-  var typed_zone = pattern?.zone else (locale.zone_name() else "UTC")
-  live dates = days.map(day => day.date).filter(date => @ticked.has(date))
+// The parameters follow other people's changes and the clock, so each choice is a var, which takes
+// only its first value from them.
+pub view PlanDialog(schedule: Schedule, sorters: [Sorter], on.close) {
+  var opened_on = schedule
+  var ticked = Set.of(schedule.days.filter(is_usual).map(day => day.date))
+  var starts: TimeOfDay? = schedule.pattern?.terms.starts else TimeOfDay.parse("22:00")
+  var ends: TimeOfDay? = schedule.pattern?.terms.ends else TimeOfDay.parse("04:00")
+  var guarantee: Int = schedule.pattern?.terms.guarantee else 240
+  var typed_zone = schedule.pattern?.zone else (locale.zone_name() else "UTC")
+  var crew_ids = Set.of(
+    sorters.map(sorter => sorter.id).filter(id => schedule.pattern?.crew_ids.has(id) else true)
+  )
+
+  // The schedule behind the form may move on to the next week.
+  live week = Server.nights.schedule(@opened_on.monday)
+  live days = (@week else @opened_on).days.filter(day => day.may_plan)
+  live dates = @days.map(day => day.date).filter(date => @ticked.has(date))
 
   <dialog.Dialog aria-label="Plan nights" class="roomy" on.close={on.close()}>
     // allow(unchecked-edit): the latest night only suggests the terms, and nothing is replaced.
@@ -25,7 +37,7 @@ pub view PlanDialog(days: [Day], pattern: Pattern?, sorters: [Sorter], on.close)
       <h2>"Plan nights"</h2>
       <fieldset name="dates" class="choices">
         <legend>"Nights"</legend>
-        for day in days {
+        for day in @days {
           <label>
             <input
               type="checkbox"
@@ -42,22 +54,16 @@ pub view PlanDialog(days: [Day], pattern: Pattern?, sorters: [Sorter], on.close)
       </fieldset>
       <div class="fields">
         <Field label="Starts" name="starts" type="time" value={edit @starts} required/>
-        <Field
-          label="Ends"
-          name="ends"
-          type="time"
-          value="{pattern?.terms.ends.text() else "04:00"}"
-          required
-        />
+        <Field label="Ends" name="ends" type="time" value={edit @ends} required/>
         <label>
           "Guarantee"
-          <select name="guarantee" value={pattern?.terms.guarantee else 240}>
+          <select name="guarantee" value={edit @guarantee}>
             <GuaranteeOptions/>
           </select>
         </label>
       </div>
       <ZoneField typed_zone={edit @typed_zone}/>
-      <CrewChoices sorters={sorters} pattern={pattern}/>
+      <CrewChoices sorters={sorters} ticked={edit @crew_ids}/>
       <FixedWarning dates={@dates} starts={@starts} typed_zone={@typed_zone}/>
       <footer>
         <button type="button" on.click={on.close()}>"Cancel"</button>
@@ -67,7 +73,7 @@ pub view PlanDialog(days: [Day], pattern: Pattern?, sorters: [Sorter], on.close)
   </dialog.Dialog>
 }
 
-fn is_usual(day: Day) -> Bool { day.date.weekday() <= 5 and not day.is_past }
+fn is_usual(day: Day) -> Bool { day.may_plan and day.date.weekday() <= 5 and not day.is_past }
 
 view FixedWarning(dates: [Date], starts: TimeOfDay?, typed_zone: Str) {
   live fixed = Server.nights.fixed_at_once(dates, starts, typed_zone)
@@ -82,7 +88,7 @@ view FixedWarning(dates: [Date], starts: TimeOfDay?, typed_zone: Str) {
   }
 }
 
-view CrewChoices(sorters: [Sorter], pattern: Pattern?) {
+view CrewChoices(sorters: [Sorter], edit ticked: Set<Text>) {
   <fieldset name="crew_ids" class="choices">
     <legend>"Crew"</legend>
     for sorter in sorters {
@@ -91,7 +97,8 @@ view CrewChoices(sorters: [Sorter], pattern: Pattern?) {
           type="checkbox"
           name="crew_ids"
           value={sorter.id}
-          checked={pattern?.crew_ids.has(sorter.id) else true}
+          checked={@ticked.has(sorter.id)}
+          on.change={if checked { @ticked.add(sorter.id) } else { @ticked.swap_remove(sorter.id) }}
         />
         {sorter.name}
       </label>

@@ -10,14 +10,13 @@ import ./plan_dialog { PlanDialog }
 view ScheduleScreen(week: Date? = none) at "/schedule" in Shell {
   live schedule = await Server.nights.schedule(week)
   live sorters = await Server.crews.sorters()
-  live free_days = @schedule.days.filter(day => day.may_plan)
   var is_planning = false
 
   <title>"Schedule"</title>
   <header>
     <hgroup><h1>"Schedule"</h1><p>{week_text(@schedule.monday)}</p></hgroup>
     <WeekLinks section="schedule" monday={@schedule.monday}/>
-    if not @free_days.is_empty() {
+    if @schedule.days.any(day => day.may_plan) {
       <button class="primary" on.click={@is_planning = true}>
         <Icon name={icons.plus}/>"Plan nights"
       </button>
@@ -27,12 +26,7 @@ view ScheduleScreen(week: Date? = none) at "/schedule" in Shell {
     for day in @schedule.days { <DayRow day={day}/> }
   </ul>
   if @is_planning {
-    <PlanDialog
-      days={@free_days}
-      pattern={@schedule.pattern}
-      sorters={@sorters}
-      on.close={@is_planning = false}
-    />
+    <PlanDialog schedule={@schedule} sorters={@sorters} on.close={@is_planning = false}/>
   }
 }
 
