@@ -3,7 +3,14 @@ import test_tabs { BrowserTab, css, open_tab }
 import server/scenarios { TestClient, anonymous, checkpoint, wait }
 import ./account { mailed_code, signed_in }
 import ./exits
-import ./helpers { TestSorter, hand_in, hub, march, wait_until, waiting }
+import ./crews
+import ./floor
+import ./helpers {
+  StaffedHub, TestSorter, accept_waiting, close_run, hand_in, hub, march, run_rows, send_home,
+  staffed_hub, wait_until, waiting,
+}
+import ./hours
+import ./runs
 import ./main { play }
 import ./people
 import ./reset
@@ -159,5 +166,83 @@ test "Hours doesn't mark someone who is disabled once their sheets are in"
     for sorter in [cy, di] { boss.send(Server.people.set_disabled(sorter.id, true)) }
     expect boss.open_tab("/hours").texts(css(".payroll tbody tr > :first-child"))
       == ["cy Disabled", "di"]
+  })
+}
+
+// ## Withdrawing an invitation
+
+// Invites Flo, who doesn't join, and adds her to those nights. Her client isn't signed in.
+fn invite_flo(supervisor: TestClient, days: [Int] = [1]) -> TestSorter {
+  supervisor.send(Server.people.invite("Flo", "flo@example.com", :sorter))
+  id = id_of(supervisor, "flo")
+  for day in days { supervisor.send(Server.crews.add(march(day), id)) }
+  TestSorter { client: anonymous(), id }
+}
+
+// It's the next morning, and the other three have been accepted for the whole night.
+fn flo_was_sent_home() -> (TestClient, TestSorter) {
+  StaffedHub { dee, sorters, .. } = staffed_hub()
+  flo = invite_flo(dee)
+  wait_until(1, "23:00")
+  dee.send(Server.exits.let_go(march(1), [send_home(flo)]))
+  wait_until(2, "09:00")
+  for sorter in sorters { hand_in(sorter, "22:00", "04:00") }
+  accept_waiting(dee)
+  (dee, flo)
+}
+
+fn ask_to_withdraw_flo(supervisor: TestClient) -> BrowserTab {
+  tab = supervisor.open_tab("/people")
+  tab.click("Change flo@example.com")
+  tab.click("Withdraw invitation")
+  tab
+}
+
+test "a shift whose invitation is withdrawn is asked about, and then isn't chased or counted"
+    with scenarios, test_tabs {
+  play(() => {
+    (dee, flo) = flo_was_sent_home()
+    tab = ask_to_withdraw_flo(dee)
+    expect tab.has_text(
+      css("dialog"),
+      "Flo has 1 shift that has begun: Mar 1, 2027. "
+        + "It's paid only if Flo is invited again and added to that night.",
+    )
+    tab.click("Withdraw it")
+
+    tab.visit("/sheets")
+    expect tab.count(css(".outstanding li")) == 0
+    for address in ["/hours", "/runs?last_night=2027-03-01"] {
+      tab.visit(address)
+      expect tab.has_text(css(".stats"), "18h") and tab.count(css(".alert")) == 0
+    }
+
+    tab.visit("/schedule/2027-03-01")
+    expect tab.texts(css(".gone li", showing: "Flo"))
+      == ["F Flo Sent home 11:00 PM Invitation withdrawn"]
+    expect tab.texts(css(".stats dd")) == ["0", "1", "0h", "3 of 3"]
+    tab.visit("/sheets/2027-03-01/{flo.id}")
+    expect tab.texts(css(".history p")) == ["Put on the crew by Dee", "Sent home by Dee"]
+  })
+}
+
+test "someone who is invited again and added to that night is paid and counted once"
+    with scenarios, test_tabs {
+  play(() => {
+    (dee, withdrawn) = flo_was_sent_home()
+    dee.send(Server.people.withdraw(withdrawn.id))
+    since = checkpoint()
+    id = invite_flo(dee).id
+    anonymous().send(Server.reset.set_password(mailed_code("flo", since), "a-password"))
+    hand_in(TestSorter { client: signed_in("flo"), id }, "22:00", "23:00", chose_to_leave: false)
+    accept_waiting(dee)
+
+    tab = dee.open_tab("/schedule/2027-03-01")
+    expect tab.texts(css(".stats dd"))[2..] == ["3h", "4 of 4"]
+    tab.visit("/runs?last_night=2027-03-01")
+    expect tab.texts(css(".stats dd")) == ["22h", "4", "4"] and tab.count(css(".alert")) == 0
+    close_run(dee, day: 1)
+    expect dee.send(Server.runs.closed())[0].paid == 1320 and run_rows(dee, 1).size == 4
+    expect run_rows(dee, 1)[3] == "1,2027-03-01,Flo,flo@example.com,sheet,60,180,240"
   })
 }

@@ -13,6 +13,7 @@ import ./history
 import ./main { scene_settings }
 import ./people { id_of }
 import ./renaming
+import ./review
 import ./runs
 
 with scenarios
@@ -56,5 +57,13 @@ test "earlier records keep the names that people had when this version first sta
     dee.send(Server.exits.mark_absent(march(1), id_of(dee, "cy")))
     expect dee.send(Server.history.of_shift(march(1), id_of(dee, "cy"))).last()?.text
       == "Marked absent by Dot"
+  })
+}
+
+test "an invitation that an earlier version withdrew isn't chased, but one that's still open is" {
+  play_on_earlier_data(() => {
+    dee = signed_in("dee")
+    expect dee.send(Server.review.queue()).outstanding.map(it => it.name) == ["Ana", "Cy", "Gus"]
+    expect dee.send(Server.runs.next(march(1))).unaccepted == 3
   })
 }
