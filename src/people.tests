@@ -246,3 +246,66 @@ test "someone who is invited again and added to that night is paid and counted o
     expect run_rows(dee, 1)[3] == "1,2027-03-01,Flo,flo@example.com,sheet,60,180,240"
   })
 }
+
+type Incident = invite | withdraw | disable | send_home | mark_absent | undo | time_passes
+
+const moments: List<(Int, Text)> = [
+  (1, "23:00"), (1, "23:05"), (2, "09:00"), (2, "23:00"), (3, "09:00"),
+]
+
+// This goes by the accounts, and nobody here hands in a sheet.
+fn check_only_accounts_are_chased(boss: TestClient) {
+  accounts = boss.send(Server.people.list()).map(person => person.id)
+  var due = List<(Date, Text)>(), at_work = 0
+  for date in [1, 2].map(march) {
+    board = boss.send(Server.floor.night(date))
+    expect board.at_work.all(row => accounts.has(row.sorter.id))
+    at_work += board.at_work.size
+    for row in board.gone {
+      expect (row.pay is not none) == (accounts.has(row.id) and row.exit?.kind == :sent_home)
+      if accounts.has(row.id) and row.exit?.kind != :absent { due.push((date, row.id)) }
+    }
+  }
+
+  expect boss.send(Server.review.queue()).outstanding.map(it => (it.date, it.sorter_id)).sorted()
+    == due.sorted()
+  week = boss.send(Server.hours.everyone(march(1)))
+  expect (week.sorters.sum(row => row.unsettled), week.not_yet_due) == (due.size, at_work)
+  expect boss.send(Server.runs.next(march(2))).unaccepted == due.size + at_work
+}
+
+test "whatever happens to an invitation, just the shifts that still have an account are chased" (
+  incidents: [Incident; 12],
+) with scenarios {
+  set_time_limit(5m)
+  play(() => {
+    (boss, _) = hub(["ana"], days: [1, 2])
+    var flo = invite_flo(boss, days: [1, 2]), step = 0
+    wait_until(1, "22:30")
+    for incident in incidents {
+      date = march(if step < 3 { 1 } else { 2 })
+
+      // Many of these are refused, as when there's no invitation to withdraw.
+      {
+        match incident {
+          :invite => flo = invite_flo(boss, days: [1, 2])
+          :withdraw => boss.send(Server.people.withdraw(flo.id))
+          :disable => boss.send(Server.people.set_disabled(flo.id, true))
+          :send_home => boss.send(Server.exits.let_go(date, [send_home(flo)]))
+          :mark_absent => boss.send(Server.exits.mark_absent(date, flo.id))
+          :undo => if boss.send(Server.review.statement(date, flo.id)).exit is some(exit) {
+            boss.send(Server.exits.undo(date, flo.id, Seen.of(exit)))
+          }
+          :time_passes => if moments.get(step) is some((day, time)) {
+            wait_until(day, time)
+            step += 1
+          }
+        }
+      } catch e {
+        expect e.kind is :invalid | :not_found
+      }
+
+      check_only_accounts_are_chased(boss)
+    }
+  })
+}
