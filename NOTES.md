@@ -55,6 +55,7 @@ None.
   me accepted, as they saw it. Until then, the old sheet counts everywhere.
 - I'm not paid twice for the same minute. While my correction waits, my other sheets and corrections
   overlap neither its times nor the accepted ones.
+- A shift is never chased for a sheet once its sorter's invitation has been withdrawn.
 - A shift's history is never rewritten.
 
 ### Pay runs
@@ -82,6 +83,13 @@ None.
   that have begun and have no sheet or a returned one, however old, apart from absences. It says
   that those can't be paid unless the sorter is enabled again and hands in. Sheets and Hours mark
   the sorter as disabled where they show such a shift.
+- Withdrawing an invitation is never refused for pay either. Its question first lists their shifts
+  that have begun, apart from absences, and says that those are paid only if they're invited again
+  and added to those nights. That gives them a new shift, with a history of its own.
+- The old shift keeps its history, and its night shows it as "Invitation withdrawn", or as absent if
+  it's marked so. It's in no warning, and isn't counted in that night's guarantee cost or sheets. It
+  leaves the line, and can't be let go or marked absent. If they'd been sent home, that night and
+  Turns still count it. All of that goes for invitations that an earlier version withdrew, too.
 - A sorter can tick or untick until they've left or the night has ended. Ticking again counts as a
   new tick. Someone who comes off a crew and is added again has no tick.
 - When an undo clears a tick, the history says so and why, and so does My shifts until the sorter
@@ -93,8 +101,8 @@ None.
   ago. Any tie that's left goes by name. Only a release uses up a volunteer's turn.
 - People are let go only while the night is under way. The supervisor may choose other people than
   those suggested, and a group goes all together or not at all.
-- Anyone with no exit or sheet can be marked absent, even after the night or an undone sending home.
-  A sorter can't dispute that in the app.
+- Anyone with an account, and no exit or sheet, can be marked absent, even after the night or an
+  undone sending home. A sorter can't dispute that in the app.
 - The cost that's shown assumes that everyone started on time and leaves now.
 - A sheet starts at most 4 hours before its night does, and before that ends. It lasts up to 16
   hours, and can't finish in the future. Its sorter can change it, or take it back, until it's
@@ -158,7 +166,7 @@ None.
 - Sheets that were accepted before there were pay runs count as unsent.
 - Before closing, the supervisor sees the run's total and each sorter's, with any negative one
   pointed out. They're warned of waiting corrections, and of shifts with no accepted sheet, begun or
-  not, up to that night and apart from absences. Neither stops the run.
+  not, up to that night and apart from absences and withdrawn invitations. Neither stops the run.
 - Closing is refused if there are no rows, or if the rows aren't those that they saw.
 - Runs are numbered from 1, and listed with their last night, their total, and who closed them and
   when.

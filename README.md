@@ -52,7 +52,8 @@ These are proved for every way of changing the data, including any that's added 
 - A tick, a release or a sending home has the time at which it was made, so nobody can backdate one to move up the line or to stretch those 10 minutes.
 - An accepted sheet pays the minutes worked if its sorter was released, or says that they chose to leave and wasn't sent home. Otherwise it pays the greater of those minutes and the guarantee. Someone who is marked absent has no sheet, and so no pay.
 - A correction is paid in the same way, unless it says that they didn't work, which pays nothing. A first sheet can't say that, and nor can someone who was sent home.
-- Nothing is paid without a sheet, and it isn't proved that everyone who is owed can hand one in. Someone who is disabled can't, and nor can someone whose invitation was withdrawn ([REVIEWS.md](REVIEWS.md)).
+- Nothing is paid without a sheet, and it isn't proved that everyone who is owed can hand one in. Someone who is disabled can't, and someone whose invitation was withdrawn has to be invited again and added to that night.
+- Someone is only recorded as having had their invitation withdrawn if they have no account, and that record is never removed.
 - Only its sorter enters a sheet's times or hands it in, and it can't finish in the future. Only a supervisor other than them accepts or returns it, and only while it's handed in, so a returned sheet waits for its sorter. While there's a sheet, the record of how that shift ended can't change.
 - An accepted sheet changes only to the times of the correction that's waiting for it, when a supervisor other than its sorter accepts that. Only its sorter hands in a correction, changes it or takes it back, and it has a note and doesn't finish in the future. Only another supervisor declines one, asks for one or drops a request.
 - When a pay run closes, all the runs together hold exactly the accepted minutes, both worked and added, of each shift up to its last night. They hold none for a shift with no accepted sheet, and it adds none for a later night. That's proved of what's saved. The file that goes to payroll is only tested.
@@ -72,12 +73,13 @@ That last rule is proved of a hub that began empty. If an earlier version saved 
 
 ### What people are shown
 
-- **The line** that a supervisor gets, until the night ends, has everyone on the crew once, apart from those who have been let go, are marked absent or have a sheet. Volunteers come first, starting with whoever's latest release is oldest, and then by who ticked first. The rest go by when they were last sent home. Someone who has never had such a turn goes ahead of those who have. Breaking any other tie by name, and the place that a sorter is told, are only tested.
+- **The line** that a supervisor gets, until the night ends, has everyone on the crew once, apart from those who have been let go, are marked absent, have a sheet or have had their invitation withdrawn. Volunteers come first, starting with whoever's latest release is oldest, and then by who ticked first. The rest go by when they were last sent home. Someone who has never had such a turn goes ahead of those who have. Breaking any other tie by name, and the place that a sorter is told, are only tested.
 - **A suggestion** is the front of that line. It never includes someone who would rather stay while it leaves out a volunteer.
 - **Its cost** is the unworked part of the guarantee for each person who'd be sent home, if they started on time and left now. "Paid hours saved" is the rest of the night for each who goes, less that cost, and it's never negative. A night's "Guarantee cost", for those who have already gone, is only tested.
 - **Working longer** never pays less, and being sent home never pays less than being released.
 - **A sheet or a correction is accepted** for the pay that the supervisor was shown. That any other change to it stops an old screen's decision is only tested.
 - **Once a return is in a shift's history,** any sheet that's waiting for that shift is flagged for the supervisor. That the flag gives the latest reason, and keeps the sheet out of those that are accepted together, is only tested.
+- **Sheets never chases** a shift for its first sheet once its sorter's invitation has been withdrawn. That such a shift has no sheet, that Hours, Pay runs and its night leave it out too, and that earlier versions' withdrawals are found, are only tested.
 - **A shift's history and the list of closed runs** say just the same, whatever anyone's name is changed to. That an entry has the name that its person had at the time is only tested.
 - **A week's totals,** for a sorter, for the hub and in each sorter's row, add up each accepted sheet of that week once, at the pay that it was last accepted for, and nothing else. A night that wasn't worked is left out. The counts of shifts that are accepted, unsettled or not yet due are only tested.
 - **The week's report** has one row for each of those sheets, with its date, its sorter's address and its minutes. Its other columns, such as when the sheet was accepted, looking up the addresses and writing the rows as CSV are only tested.
@@ -109,7 +111,7 @@ A change that broke one of these would be refused, but it isn't proved that none
 - Which corrections and requests Sheets and My shifts list, and the difference in pay that's shown.
 - That the screens, the report and the next run use a new name.
 - Invitations, roles, and who can be put on a crew.
-- Which shifts are listed before someone is disabled, and marked afterward.
+- Which shifts are listed before someone is disabled or their invitation is withdrawn, and marked afterward.
 - That "Plan nights" keeps what its user chose while others change the schedule, and its warning that a night would be fixed at once.
 - The screens, old screens, races, lost replies, crashes and restarts.
 

@@ -59,7 +59,9 @@ test "so does one whose invitation is withdrawn, and their name stays on the res
     plan_nights(boss, [1, 2], [cy_id])
     wait_until(1, "23:00")
     boss.send(Server.people.withdraw(cy_id))
-    expect crew_of(boss, 1) == ["cy"] and crew_of(boss, 2) == []
+    expect crew_of(boss, 1) == [] and crew_of(boss, 2) == []
+    expect [1, 2].map(day => boss.send(Server.floor.night(march(day))).gone.map(row => row.name))
+      == [["cy"], []]
   })
 }
 

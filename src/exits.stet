@@ -123,6 +123,12 @@ fn without_sheet(db: State, tx: Tx, date: Date, sorter_id: Str) -> Shift {
 
 fn still_at_work(db: State, tx: Tx, date: Date, sorter_id: Str) -> Shift {
   shift = without_sheet(db, tx, date, sorter_id)
+  if db.withdrawn.has(sorter_id) {
+    fail calls.invalid(
+      "{account.name_of(db, sorter_id)}'s invitation has been withdrawn. Nothing was changed."
+    )
+  }
+
   if shift.exit is some(exit) {
     fail calls.invalid(
       "{account.name_of(db, sorter_id)} has already been {exit.kind.words()}. Nothing was changed."

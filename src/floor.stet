@@ -95,7 +95,7 @@ fn gone_row(saved: Night, statement: Statement, now: Moment) -> Gone {
     exit,
     stage,
     may_undo: sheet is none and exit is some(shown) and exits.can_undo(shown.kind, shown.at, now),
-    pay: if sheet is some(handed_in) { handed_in.pay } else { expected_pay(saved, exit) },
+    pay: if stage is :due { expected_pay(saved, exit) } else { sheet?.pay },
   }
 }
 

@@ -78,11 +78,15 @@ Invitation is backend.Change {
   }
 }
 
-// Removes someone who hasn't accepted, which ends their link and frees their address.
+// Removes someone who hasn't accepted, which ends their link and frees their address. The shifts
+// that they've begun stay, but can never have a sheet.
 export mutation withdraw(staff: Staff, edit db: State, edit tx: Tx, id: Text) {
+  claim if succeeds { db.withdrawn.has(id) }
+
   members.withdraw_invitation(edit tx, id, members.as_staff(staff), database)
   if tx.members.get(id) is not none { panic("withdrawing an invitation removes its account") }
   crews.take_off_unless_sorter(edit db, staff, tx, id)
+  db.withdrawn.put(id, ())
   if access.shift_keys_of(db, staff, id).is_empty() { db.names.remove(id) }
 }
 
@@ -96,7 +100,8 @@ fn give_role(staff: Staff, edit db: State, edit tx: Tx, id: Str, role: Role) {
   crews.take_off_unless_sorter(edit db, staff, tx, id)
 }
 
-// The dates of the shifts that couldn't be paid while they were disabled, oldest first.
+// The dates of the shifts that couldn't be paid if they were disabled or their invitation were
+// withdrawn, oldest first.
 export query shifts_awaiting(staff: Staff, db: State, now: Now, id: Text) -> List<Date> {
   access.shift_keys_of(db, staff, id)
     .filter(key => statements.awaits_sorter(db, User.of_staff(staff), now, key))

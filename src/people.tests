@@ -247,6 +247,45 @@ test "someone who is invited again and added to that night is paid and counted o
   })
 }
 
+test "the question lists each shift that has begun, apart from absences" with scenarios, test_tabs {
+  play(() => {
+    (boss, _) = hub([], days: [1, 2, 3, 4])
+    flo = invite_flo(boss, days: [1, 2, 3, 4])
+    expect not ask_to_withdraw_flo(boss).has_text(css("dialog"), "paid")
+    wait_until(3, "23:00")
+    boss.send(Server.exits.mark_absent(march(2), flo.id))
+    tab = ask_to_withdraw_flo(boss)
+    expect tab.has_text(
+      css("dialog"),
+      "Flo has 2 shifts that have begun: Mar 1, 2027; Mar 3, 2027. "
+        + "Those are paid only if Flo is invited again and added to those nights.",
+    )
+    tab.click("Withdraw it")
+    for (day, mark) in [(1, "Invitation withdrawn"), (2, "Absent"), (3, "Invitation withdrawn")] {
+      tab.visit("/schedule/{march(day)}")
+      expect tab.texts(css(".gone .badge")) == [mark] and not tab.is_visible("Mark Flo absent")
+    }
+  })
+}
+
+test "a withdrawal during the night shows at once, and an old screen can't then let them go"
+    with scenarios, test_tabs {
+  play(() => {
+    (boss, [ana]) = hub(["Ana"]) else never
+    flo = invite_flo(boss)
+    wait_until(1, "23:00")
+    is_sent_home = each(true, false)
+    if is_sent_home { boss.send(Server.exits.let_go(march(1), [send_home(flo)])) }
+    boss.send(Server.people.withdraw(flo.id))
+    expect boss.send(Server.exits.let_go(march(1), [send_home(ana), send_home(flo)])) fails e
+      and e.message == "Flo's invitation has been withdrawn. Nothing was changed."
+
+    tab = boss.open_tab("/tonight")
+    expect tab.texts(css(".others strong")) == ["Ana"] and tab.is_visible("Invitation withdrawn")
+    expect tab.texts(css(".stats dd")) == ["1", "0", "1h", "0h"]
+  })
+}
+
 type Incident = invite | withdraw | disable | send_home | mark_absent | undo | time_passes
 
 const moments: List<(Int, Text)> = [

@@ -37,6 +37,13 @@ pub data Queue {
 
 // A sheet that's outstanding for over four weeks shows on its own night, and in its week's hours.
 export query queue(staff: Staff, db: State, now: Now) -> Queue {
+  // Nobody is chased for a first sheet once their invitation has been withdrawn.
+  claim if succeeds {
+    every shift in result.outstanding {
+      not db.withdrawn.has(shift.sorter_id) or db.sheets.has((shift.date, shift.sorter_id))
+    }
+  }
+
   (user, (first, last)) = (User.of_staff(staff), nights.recent_dates(db, now))
   recent = access.shift_keys(db, staff, first, last)
   Queue {

@@ -75,6 +75,13 @@ pub fn near_crews_keep_their_sorters(before: State, after: State, tx: Tx) -> Boo
   })
 }
 
+// Otherwise a shift that's owed pay could drop out of every warning.
+pub fn the_withdrawn_have_no_accounts(before: State, after: State, tx: Tx) -> Bool {
+  after.withdrawn.all_changes(before.withdrawn, (id, _, new_row) => {
+    new_row is not none and tx.members.get(id) is none
+  })
+}
+
 pub fn shifts_have_nights(before: State, after: State) -> Bool {
   after.all_shifts()
       .all_changes(before.all_shifts(), (key, _, shift) => shift is none or after.nights.has(key.0))

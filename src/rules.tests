@@ -185,6 +185,19 @@ test "from 4 hours before a night, only someone who is no longer a sorter comes 
     }
 }
 
+test "only someone who has no account counts as withdrawn, and they stay so" {
+  rule = "only someone who has no account counts as withdrawn, and they stay so"
+  expect broken(planned(), "sue", "23:00", db => db.withdrawn.put("ann", ())) == ""
+
+  var tx = saved_state.fake_tx("sue", at("23:00"), Role.supervisor.rank())
+  id = members.add_account(edit tx, "bo@example.com", members.no_password(), database).id
+  var withdrawn = State()
+  withdrawn.withdrawn.put(id, ())
+  saved_state.run_rules(State(), withdrawn, edit tx)
+  expect tx.broken_rule?.text() == rule
+  expect broken(withdrawn, "sue", "23:00", db => db.withdrawn.remove(id)) == rule
+}
+
 test "every shift has its night" {
   rule = "every shift has its night"
   expect broken(planned(), "sue", "12:00", db => db.put_shift((march(2), "bo"), Shift {})) == rule

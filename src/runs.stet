@@ -79,8 +79,8 @@ fn proposal_for(db: State, last_night: Date, rows: [Row]) -> Proposal {
 
 pub data SorterTotal { key id: Text, name: Text, rows: Int = 0, worked: Int = 0, top_up: Int = 0 }
 
-// `unaccepted` counts the shifts up to its last night with no accepted sheet, apart from absences,
-// and `corrections` those with one waiting.
+// `unaccepted` counts the shifts up to its last night with no accepted sheet, apart from absences
+// and withdrawn invitations, and `corrections` those with one waiting.
 pub data NextRun {
   proposal: Proposal,
   sorters: List<SorterTotal>,
@@ -95,7 +95,7 @@ export query next(staff: Staff, db: State, now: Now, last_night: Date?) -> NextR
     proposal: proposal_for(db, last, rows),
     sorters: sorter_totals(db, rows),
     unaccepted: access.shift_keys_through(db, staff, last)
-      .count(key => statements.stage(db, user, now, key) is not :accepted | :not_worked | :absent),
+      .count(key => statements.stage(db, user, now, key) is :not_yet_due | :due | :handed_in | :returned),
     corrections: access.waiting_correction_keys(db, staff).count(key => key.0 <= last),
   }
 }

@@ -168,6 +168,9 @@ pub type State {
   pub history: store.Table<(Date, Text, Text), Private<Event>> = store.Table(),
   pub runs: store.Table<Int, Run> = store.Table(),  // by number
   pub sent: store.Table<ShiftKey, Private<Sent>, store.InMemory, SentIndexes> = store.Table(),
+  // The ids of those whose invitations were withdrawn, since a query that reads the shifts can't read
+  // the accounts too. Someone who is invited again gets a new id.
+  pub withdrawn: store.Table<Text, ()> = store.Table(),
   pub is_upgraded: Bool = false,  // by upgrade.stet
   // Everyone's name at that point, for the events and runs that were saved without one.
   pub names_at_upgrade: store.Table<Text, UserName> = store.Table(),
@@ -230,6 +233,7 @@ pub State is saved_state.Stored {
       history: _,
       runs: _,
       sent: _,
+      withdrawn: _,
       is_upgraded: _,
       names_at_upgrade: _,
     } = after
@@ -281,6 +285,12 @@ pub State is saved_state.Stored {
       rules.near_crews_keep_their_sorters(before, after, tx),
     )
     proved require near_crews
+
+    withdrawals = tx.keeps_rule(
+      "only someone who has no account counts as withdrawn, and they stay so",
+      rules.the_withdrawn_have_no_accounts(before, after, tx),
+    )
+    proved require withdrawals
 
     ticks = tx.keeps_rule(
       "only a sorter marks themselves as a volunteer, or withdraws",

@@ -19,7 +19,7 @@ import ./settled
 import ./state { Correction, Night, Sheet, Shift, ShiftKey, State, Times }
 
 // Where a shift is on its way to being paid. It's `not_worked` if an accepted correction says so.
-pub type Stage = not_yet_due | absent | due | handed_in | returned | accepted | not_worked
+pub type Stage = not_yet_due | absent | invitation_withdrawn | due | handed_in | returned | accepted | not_worked
 
 // It has been worked, but isn't ready for payroll.
 pub fn Stage.is_unsettled(self) -> Bool { self is :due | :handed_in | :returned }
@@ -95,6 +95,12 @@ pub fn of(db: State, user: User, now: Moment, key: ShiftKey) -> Statement {
 }
 
 pub fn stage(db: State, user: User, now: Moment, key: ShiftKey) -> Stage {
+  // Someone whose invitation was withdrawn owes no sheet, and nobody else is let off in that way.
+  claim if succeeds and db.sheets.row(key) is none {
+    (result is :absent | :invitation_withdrawn)
+      == (db.withdrawn.has(key.1) or db.shift_at(key)?.exit?.kind == :absent)
+  }
+
   sheet = access.sheet(db, user, key)
   match (sheet?.status, access.shift(db, user, key).exit?.kind) {
     (some(:handed_in), _) => :handed_in
@@ -105,6 +111,7 @@ pub fn stage(db: State, user: User, now: Moment, key: ShiftKey) -> Stage {
       :accepted
     }
     (none, some(:absent)) => :absent
+    (none, _) if db.withdrawn.has(key.1) => :invitation_withdrawn
     (none, some(_)) => :due
     (none, none) => if nights.found(db, key.0).phase(now) is :over { :due } else { :not_yet_due }
   }
@@ -115,7 +122,7 @@ pub fn awaits_sorter(db: State, user: User, now: Moment, key: ShiftKey) -> Bool 
   match stage(db, user, now, key) {
     :due | :returned => true
     :not_yet_due => nights.found(db, key.0).phase(now) is :under_way
-    :absent | :handed_in | :accepted | :not_worked => false
+    :absent | :invitation_withdrawn | :handed_in | :accepted | :not_worked => false
   }
 }
 

@@ -3,9 +3,15 @@ import server/rules as callers
 import ./state { database }
 
 pub fn run_once() {
-  database.change(callers.no_caller(), (db, _) => {
+  database.change(callers.no_caller(), (db, tx) => {
     if db.is_upgraded { return }
-    for (id, name) in db.names.all().to_list() { db.names_at_upgrade.put(id, name) }
+    for (id, name) in db.names.all().to_list() {
+      db.names_at_upgrade.put(id, name)
+
+      // Only a withdrawal removes an account, and it leaves the name of anyone who has shifts.
+      if tx.members.get(id) is none { db.withdrawn.put(id, ()) }
+    }
+
     db.is_upgraded = true
   })
 }

@@ -116,7 +116,7 @@ view GoneRow(date: Date, row: Gone) {
           "Mark absent"
         </button>
       }
-      if row.stage is not :absent and not row.may_undo { <StageBadge stage={row.stage}/> }
+      if row.stage is :invitation_withdrawn or (row.stage is not :absent and not row.may_undo) { <StageBadge stage={row.stage}/> }
     </span>
   </li>
 }

@@ -26,6 +26,7 @@ pub view StageBadge(stage: Stage) {
   match stage {
     :not_yet_due => <span class="badge">"Not due yet"</span>
     :absent => <span class="badge danger">"Absent"</span>
+    :invitation_withdrawn => <span class="badge">"Invitation withdrawn"</span>
     :due => <span class="badge warning">"Not handed in"</span>
     :handed_in => <span class="badge primary">"Handed in"</span>
     :returned => <span class="badge danger">"Returned"</span>

@@ -97,11 +97,19 @@ view Cell(person: Person, field: Str, is_admin: Bool, on.rename) {
   }
 }
 
-fn unpaid_warning(name: Str, dates: [Date]) -> Text {
+fn listed(dates: [Date]) -> Text { dates.map(date => locale.date(date)).join("; ") }
+
+fn disabling_warning(name: Str, dates: [Date]) -> Text {
   if dates.is_empty() { return "" }
-  listed = dates.map(date => locale.date(date)).join("; ")
-  "{name} has {dates.size.with_noun("shift", "shifts")} with no sheet or a returned one: {listed}. "
+  "{name} has {dates.size.with_noun("shift", "shifts")} with no sheet or a returned one: {listed(dates)}. "
     + "{if dates.size == 1 { "It" } else { "Those" }} can't be paid unless {name} is enabled again and hands in. "
+}
+
+fn withdrawal_warning(name: Str, dates: [Date]) -> Text {
+  if dates.is_empty() { return "" }
+  (those_are, nights) = if dates.size == 1 { ("It's", "that night") } else { ("Those are", "those nights") }
+  "{name} has {dates.size.with_noun("shift that has", "shifts that have")} begun: {listed(dates)}. "
+    + "{those_are} paid only if {name} is invited again and added to {nights}. "
 }
 
 view PersonMenu(person: Person, is_admin: Bool, on.rename) {
@@ -132,7 +140,7 @@ view PersonMenu(person: Person, is_admin: Bool, on.rename) {
     } else {
       <menus.MenuItem
         on.click={
-          warning = unpaid_warning(person.name, await Server.people.shifts_awaiting(person.id))
+          warning = disabling_warning(person.name, await Server.people.shifts_awaiting(person.id))
           if await confirm_leaving("Disable {person.name}?", "Disable them", warning: warning) {
             await Server.people.set_disabled(person.id, true)
           }
@@ -144,7 +152,9 @@ view PersonMenu(person: Person, is_admin: Bool, on.rename) {
     if person.is_invited {
       <menus.MenuItem
         on.click={
-          if await confirm_leaving("Withdraw {person.name}'s invitation?", "Withdraw it") {
+          warning = withdrawal_warning(person.name, await Server.people.shifts_awaiting(person.id))
+          question = "Withdraw {person.name}'s invitation?"
+          if await confirm_leaving(question, "Withdraw it", warning: warning) {
             await Server.people.withdraw(person.id)
           }
         }
