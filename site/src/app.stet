@@ -2,7 +2,9 @@
 import calls { CallError }
 import router
 import site
+import widgets/dialog
 import ../../src/account
+import ../../src/exits
 import ./layout { Layout, Shell }
 import ./account_screen
 import ./board_screen
@@ -17,6 +19,9 @@ import ./schedule_screen
 import ./sheet_screen
 import ./sign_in { Welcome }
 import ./turns_screen
+
+// An absence pays nothing, so no screen marks one without a yes to a question.
+claim before Server.exits.mark_absent(_, _) { dialog.confirm returned true }
 
 const config = site.Config {}
 
