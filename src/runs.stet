@@ -94,8 +94,9 @@ export query next(staff: Staff, db: State, now: Now, last_night: Date?) -> NextR
   NextRun {
     proposal: proposal_for(db, last, rows),
     sorters: sorter_totals(db, rows),
-    unaccepted: access.shift_keys_through(db, staff, last)
-      .count(key => statements.stage(db, user, now, key) is :not_yet_due | :due | :handed_in | :returned),
+    unaccepted: access.shift_keys_through(db, staff, last).count(
+      key => statements.stage(db, user, now, key) is :not_yet_due | :due | :handed_in | :returned
+    ),
     corrections: access.waiting_correction_keys(db, staff).count(key => key.0 <= last),
   }
 }
@@ -136,7 +137,13 @@ export mutation close(staff: Staff, edit db: State, edit tx: Tx, seen: Seen<Prop
     message: "This run has changed since you saw it. Check it, and then close it again.",
   )
   send_all(edit db, staff, tx, number, rows)
-  db.runs.insert(number, Run { last_night, paid, closed_at: tx.now, closed_by: tx.user_id, closed_by_name: db.names.get(tx.user_id) })
+  db.runs.insert(number, Run {
+    last_night,
+    paid,
+    closed_at: tx.now,
+    closed_by: tx.user_id,
+    closed_by_name: db.names.get(tx.user_id),
+  })
 }
 
 fn send_all(edit db: State, staff: Staff, tx: Tx, number: Int, rows: [Row]) {

@@ -168,8 +168,8 @@ pub type State {
   pub history: store.Table<(Date, Text, Text), Private<Event>> = store.Table(),
   pub runs: store.Table<Int, Run> = store.Table(),  // by number
   pub sent: store.Table<ShiftKey, Private<Sent>, store.InMemory, SentIndexes> = store.Table(),
-  // The ids of those whose invitations were withdrawn, since a query that reads the shifts can't read
-  // the accounts too. Someone who is invited again gets a new id.
+  // The ids of those whose invitations were withdrawn, since a query that reads the shifts can't
+  // read the accounts too. Someone who is invited again gets a new id.
   pub withdrawn: store.Table<Text, ()> = store.Table(),
   pub is_upgraded: Bool = false,  // by upgrade.stet
   // Everyone's name at that point, for the events and runs that were saved without one.

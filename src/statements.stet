@@ -19,7 +19,15 @@ import ./settled
 import ./state { Correction, Night, Sheet, Shift, ShiftKey, State, Times }
 
 // Where a shift is on its way to being paid. It's `not_worked` if an accepted correction says so.
-pub type Stage = not_yet_due | absent | invitation_withdrawn | due | handed_in | returned | accepted | not_worked
+pub type Stage =
+  | not_yet_due
+  | absent
+  | invitation_withdrawn
+  | due
+  | handed_in
+  | returned
+  | accepted
+  | not_worked
 
 // It has been worked, but isn't ready for payroll.
 pub fn Stage.is_unsettled(self) -> Bool { self is :due | :handed_in | :returned }

@@ -52,7 +52,11 @@ pub fn line_of(db: State, date: Date, crew: [(Text, Shift)]) -> List<Waiting> {
   claim if is_crew(db, date, crew) { is_the_line(db, date, result) }
 
   waiting = crew
-    .filter(((id, shift)) => shift.exit is none and not db.sheets.has((date, id)) and not db.withdrawn.has(id))
+    .filter(
+      ((id, shift)) => shift.exit is none
+        and not db.sheets.has((date, id))
+        and not db.withdrawn.has(id)
+    )
     .map(((id, shift)) => Waiting {
       id,
       name: account.name_of(db, id),
@@ -77,7 +81,10 @@ pub spec fn is_crew(db: State, date: Date, crew: [(Text, Shift)]) -> Bool {
 }
 
 spec fn is_at_work(db: State, key: ShiftKey) -> Bool {
-  db.shift_at(key) is some(shift) and shift.exit is none and db.sheets.row(key) is none and db.withdrawn.row(key.1) is none
+  db.shift_at(key) is some(shift)
+    and shift.exit is none
+    and db.sheets.row(key) is none
+    and db.withdrawn.row(key.1) is none
 }
 
 spec fn is_true_of(db: State, date: Date, sorter: Waiting) -> Bool {

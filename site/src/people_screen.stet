@@ -107,7 +107,12 @@ fn disabling_warning(name: Str, dates: [Date]) -> Text {
 
 fn withdrawal_warning(name: Str, dates: [Date]) -> Text {
   if dates.is_empty() { return "" }
-  (those_are, nights) = if dates.size == 1 { ("It's", "that night") } else { ("Those are", "those nights") }
+  (those_are, nights) = if dates.size == 1 {
+    ("It's", "that night")
+  } else {
+    ("Those are", "those nights")
+  }
+
   "{name} has {dates.size.with_noun("shift that has", "shifts that have")} begun: {listed(dates)}. "
     + "{those_are} paid only if {name} is invited again and added to {nights}. "
 }
