@@ -102,7 +102,10 @@ None.
 - People are let go only while the night is under way. The supervisor may choose other people than
   those suggested, and a group goes all together or not at all.
 - Anyone with an account, and no exit or sheet, can be marked absent, even after the night or an
-  undone sending home. A sorter can't dispute that in the app.
+  undone sending home. It's first confirmed, by a question that names the sorter and the night, and
+  says that the shift will pay nothing.
+- My shifts lists an absence for four weeks from when it was marked, unless it's undone, and says to
+  ask a supervisor if it's wrong. A sorter can't dispute it in the app.
 - The cost that's shown assumes that everyone started on time and leaves now.
 - A sheet starts at most 4 hours before its night does, and before that ends. It lasts up to 16
   hours, and can't finish in the future. Its sorter can change it, or take it back, until it's

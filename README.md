@@ -34,7 +34,7 @@ A history entry or a closed run keeps the name that the person had at the time. 
 
 ## What's proved
 
-The proofs are about the server, and the sums for pay and turns that it shares with the page. They trust Stet's store, its sign-in and the server's clock. Three things that all of them rest on are only tested:
+The proofs are about the server, the sums for pay and turns that it shares with the page, and the page's asking before an absence. They trust Stet's store, its sign-in and the server's clock. Three things that all of them rest on are only tested:
 
 - that a valid request succeeds, since each proof says what happens if it does
 - that a screen sends what its user chose, and shows what the server answered
@@ -80,6 +80,7 @@ That last rule is proved of a hub that began empty. If an earlier version saved 
 - **A sheet or a correction is accepted** for the pay that the supervisor was shown. That any other change to it stops an old screen's decision is only tested.
 - **Once a return is in a shift's history,** any sheet that's waiting for that shift is flagged for the supervisor. That the flag gives the latest reason, and keeps the sheet out of those that are accepted together, is only tested.
 - **Sheets never chases** a shift for its first sheet once its sorter's invitation has been withdrawn. That such a shift has no sheet, that Hours, Pay runs and its night leave it out too, and that earlier versions' withdrawals are found, are only tested.
+- **"Mark absent"** is only sent by a screen once a question has been answered yes. What the question says, and that My shifts then lists the absence for four weeks, are only tested.
 - **A shift's history and the list of closed runs** say just the same, whatever anyone's name is changed to. That an entry has the name that its person had at the time is only tested.
 - **A week's totals,** for a sorter, for the hub and in each sorter's row, add up each accepted sheet of that week once, at the pay that it was last accepted for, and nothing else. A night that wasn't worked is left out. The counts of shifts that are accepted, unsettled or not yet due are only tested.
 - **The week's report** has one row for each of those sheets, with its date, its sorter's address and its minutes. Its other columns, such as when the sheet was accepted, looking up the addresses and writing the rows as CSV are only tested.
@@ -115,7 +116,7 @@ A change that broke one of these would be refused, but it isn't proved that none
 - That "Plan nights" keeps what its user chose while others change the schedule, and its warning that a night would be fixed at once.
 - The screens, old screens, races, lost replies, crashes and restarts.
 
-The access test prints two kinds of "Not tested" note. Its set-up has to accept a sheet before anyone can correct one, so it can't replay that call as everyone. And shifts have no ids for a disabled person to try. src/access.tests has scenes for both.
+The access test prints three kinds of "Not tested" note. Its set-up has to accept a sheet before anyone can correct one, so it can't replay that call as everyone. Shifts have no ids for a disabled person to try. And a list of absences has only dates, so it can't tell whose they are. src/access.tests has scenes for all three.
 
 ## Finding your way
 

@@ -180,6 +180,22 @@ test "a sorter can't tell whether another was released or sent home" with scenar
   })
 }
 
+test "a sorter can't tell when another is marked absent" with scenarios {
+  set_time_limit(5m)
+  two_worlds.run(play, worlds => {
+    (boss, [ann, bo]) = hub(["ann", "bo"], days: [1, 2]) else never
+    wait_until(3, "09:00")
+    _ = worlds.secretly_either(
+      owner: boss,
+      outsiders: [bo.client, anonymous()],
+      () => boss.post_call(Server.exits.mark_absent(march(1), ann.id)),
+      () => boss.post_call(Server.exits.mark_absent(march(2), ann.id)),
+    )
+
+    pry(bo, ann.id)
+  })
+}
+
 test "a sorter can't tell what a run has sent for another" with scenarios {
   set_time_limit(5m)
   two_worlds.run(play, worlds => {

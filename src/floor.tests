@@ -210,6 +210,7 @@ test "an absent sorter leaves the line, and is back in it once that's undone" wi
     (tab, _) = light_night()
     tab.click("More for bo")
     tab.click("Mark absent")
+    tab.click("Mark them absent")
     expect tab.texts(css(".volunteers strong")) == ["ann"]
       and tab.texts(css(".gone .badge")) == ["Absent"]
     tab.click("Undo for bo")
@@ -235,6 +236,7 @@ test "a night that's over shows how each shift ended, and goes by the sheets tha
       == ["1h for 1h worked", "4h for 1h 10m worked", "4h for 1h worked", "6h for 6h worked"]
     expect tab.count(css(".gone button")) == 1
     tab.click("Mark ed absent")
+    tab.click("Mark them absent")
     expect tab.texts(css(".stats dd")) == ["1", "2", "5h 50m", "1 of 4"]
   })
 }

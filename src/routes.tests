@@ -247,6 +247,13 @@ fn check_returns(shift: ModelShift, boss: TestClient, sorter: TestSorter) {
     }
 }
 
+fn check_absences(model: [ModelShift], sorters: [TestSorter]) {
+  for who, sorter in sorters {
+    expect sorter.client.send(Server.shifts.absences())
+      == model.filter(it => it.who == who and it.left?.0 == :absent).map(it => march(it.day))
+  }
+}
+
 fn check_pay(model: [ModelShift], boss: TestClient, sorters: [TestSorter]) {
   for monday in [1, 8] {
     week = model.filter(shift => monday <= shift.day < monday + 7)
@@ -372,6 +379,7 @@ test "the server agrees with a plain model of three nights" (seed: u64) with sce
 
         try_renaming(edit model, edit rng, boss, sorters)
         check_lines(model, boss, sorters)
+        check_absences(model, sorters)
       }
 
       kill()

@@ -49,6 +49,16 @@ fn place_of(db: State, user: User, date: Date) -> Place? {
   Place { position, volunteers }
 }
 
+// The nights that they've been marked absent from in the last four weeks, however old. Oldest
+// first.
+export query absences(user: User, db: State, now: Now) -> List<Date> {
+  access.own_shifts(db, user, since: time.date(Moment.epoch()))
+    .filter(
+      ((_, shift)) => shift.exit is some(exit) and exit.kind is :absent and now < exit.at + 24h * 28
+    )
+    .map(((date, _)) => date)
+}
+
 fn tick_refusal(db: State, user: User, now: Moment, date: Date) -> Text? {
   if access.own_shift(db, user, date).exit is some(exit) {
     return "You've already been {exit.kind.words()}."

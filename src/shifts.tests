@@ -145,6 +145,7 @@ test "Mark absent asks first, and My shifts lists the absence until it's old or 
       wait(3s)
       expect phone.is_visible("Hand in Mon, Mar 1") and phone.count(css(".absences")) == 0
     } else {
+      for tab in [office, phone] { tab.close() }
       for (day, is_listed) in [(29, true), (31, false)] {
         wait_until(day, "12:00")
         expect absences_listed("ana").size == if is_listed { 1 } else { 0 }
@@ -169,5 +170,17 @@ test "it asks from the line too, and is answered even if the night ends meanwhil
     }
 
     expect absences_listed("ana") == [march_1_absence]
+  })
+}
+
+test "an absence is listed for four weeks from when it was marked, however old its night is" {
+  play(() => {
+    (_, [ana]) = hub(["ana"]) else never
+    wait(24h * 100, jumps: 1)
+    signed_in("admin").send(Server.exits.mark_absent(march(1), ana.id))
+    wait(24h * 28 - 1m, jumps: 1)
+    expect signed_in("ana").send(Server.shifts.absences()) == [march(1)]
+    wait(1m)
+    expect signed_in("ana").send(Server.shifts.absences()).is_empty()
   })
 }

@@ -4,11 +4,13 @@ import calls
 import icons { Icon }
 import locale
 import time { Date }
+import widgets/dialog
 import widgets/menus
 import ../../share/minutes
 import ../../src/crews
 import ../../src/exits { ShownExit }
 import ../../src/floor { AtWork, Board, Gone }
+import ./night_parts { short_date }
 import ./pay_parts { ExitBadge, StageBadge }
 import ./planner { Plan }
 
@@ -71,12 +73,25 @@ view LineRow(board: Board, row: AtWork, is_leaving: Bool, edit plan: Plan) {
           "Take off the crew"
         </menus.MenuItem>
       } else if board.night.phase is not :upcoming {
-        <menus.MenuItem on.click={await Server.exits.mark_absent(board.night.date, @sorter.id)}>
+        <menus.MenuItem
+          on.click={await ask_and_mark_absent(board.night.date, @sorter.id, @sorter.name)}
+        >
           "Mark absent"
         </menus.MenuItem>
       }
     </menus.Menu>
   </li>
+}
+
+fn ask_and_mark_absent(date: Date, take sorter_id: Text, name: Str) {
+  is_sure = await dialog.confirm(
+    "Mark {name} absent on {short_date(date)}?",
+    detail: "That shift will pay nothing. They can't hand in a sheet for it unless this is undone.",
+    accept: "Mark them absent",
+    is_destructive: true,
+  )
+
+  if is_sure { await Server.exits.mark_absent(date, sorter_id) }
 }
 
 fn last_turn_text(row: AtWork) -> Text {
@@ -111,12 +126,14 @@ view GoneRow(date: Date, row: Gone) {
         <button
           class="ghost small"
           aria-label="Mark {row.name} absent"
-          on.click={await Server.exits.mark_absent(date, row.id)}
+          on.click={await ask_and_mark_absent(date, row.id, row.name)}
         >
           "Mark absent"
         </button>
       }
-      if row.stage is :invitation_withdrawn or (row.stage is not :absent and not row.may_undo) { <StageBadge stage={row.stage}/> }
+      if row.stage is :invitation_withdrawn or (row.stage is not :absent and not row.may_undo) {
+        <StageBadge stage={row.stage}/>
+      }
     </span>
   </li>
 }

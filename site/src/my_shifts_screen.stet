@@ -1,6 +1,7 @@
 // A sorter's first screen, where they tick the nights that they'd like to leave early.
 import icons { Icon }
 import locale
+import time { Date }
 import ../../share/minutes
 import ../../src/corrections
 import ../../src/exits { ShownExit }
@@ -15,6 +16,7 @@ view MyShiftsScreen() at "/shifts" in Shell {
   live ahead = await Server.shifts.ahead()
   live unsettled = await Server.sheets.unsettled()
   live corrected = await Server.corrections.current()
+  live absences = await Server.shifts.absences()
 
   <title>"My shifts"</title>
   <h1>"My shifts"</h1>
@@ -31,6 +33,14 @@ view MyShiftsScreen() at "/shifts" in Shell {
       <h2>"Your sheets"</h2>
       <ul class="list sheets">
         for statement in @unsettled key statement.date { <SheetRow statement={statement}/> }
+      </ul>
+    </section>
+  }
+  if not @absences.is_empty() {
+    <section>
+      <h2>"Absences"</h2>
+      <ul class="list absences">
+        for date in @absences key date { <AbsenceRow date={date}/> }
       </ul>
     </section>
   }
@@ -78,6 +88,16 @@ view SheetRow(statement: Statement) {
     >
       {verb}
     </a>
+  </li>
+}
+
+view AbsenceRow(date: Date) {
+  <li>
+    <div>
+      <a href="/shifts/{date}"><strong>{short_date(date)}</strong></a>
+      <small>"This shift pays nothing. If that's wrong, ask a supervisor to undo it."</small>
+    </div>
+    <StageBadge stage={:absent}/>
   </li>
 }
 
