@@ -19,7 +19,14 @@ import ./state { ExitKind }
 // Saturday, Sunday and Monday, so that they're in two weeks. Each is from 22:00 to 04:00.
 const days = [6, 7, 8]
 const logins: [Str] = ["ann", "bo", "cy"]  // These are their names too, until they're renamed.
-const new_names: [Str] = ["abe", "bo", "zoe"]
+const new_names: [Str] = ["Ábe", " bo", "Zoe"]
+
+table plainly(name: Str) -> Str {
+  "Ábe" => "abe"
+  " bo" => "bo"
+  "Zoe" => "zoe"
+  else  => name
+}
 
 type Action =
   | tick
@@ -146,7 +153,12 @@ fn line_in(model: [ModelShift], day: Int) -> List<ModelShift> {
     kind: ExitKind = if shift.ticked is none { :sent_home } else { :released }
     turns = model.filter(other => other.who == shift.who and other.left?.0 == kind)
     last_turn = turns.filter_map(other => other.left?.1).max() else Moment.epoch()
-    (shift.ticked is none, last_turn, shift.ticked else Moment.epoch(), (shift.name, shift.who))
+    (
+      shift.ticked is none,
+      last_turn,
+      shift.ticked else Moment.epoch(),
+      (Text(plainly(shift.name)), shift.who),
+    )
   })
 }
 
