@@ -99,6 +99,8 @@ None.
 - A volunteer can be sent home too, as when a belt breaks, and then keeps the guarantee.
 - If there are too few volunteers, the app suggests sending home whoever was last sent home longest
   ago. Any tie that's left goes by name. Only a release uses up a volunteer's turn.
+- Going by name is alphabetical, ignoring capitals, accents and spaces at either end, in the line and
+  in every list. A space inside a name comes before any letter, so de Souza is ahead of Dean.
 - People are let go only while the night is under way. The supervisor may choose other people than
   those suggested, and a group goes all together or not at all.
 - Anyone with an account, and no exit or sheet, can be marked absent, even after the night or an

@@ -28,6 +28,12 @@ Sheets that were accepted before there were pay runs count as unsent, so the fir
 
 Pay every later run as it is. The earlier release can't read what this one saves, so take a backup before you upgrade.
 
+### The order of names
+
+A tie in the line goes alphabetically, ignoring capitals, accents and spaces at either end of a name, and so do the lists that go by name. No one language's rules are used, so Å sorts as A, Ø as O and ß as ss. Numbers in a name go by their value.
+
+Names in other alphabets come after those in the Latin one, and aren't transliterated. Greek comes first, then Cyrillic, then the rest, each in Unicode's order of characters. That's alphabetical for Greek and Russian, whose capitals and accents are ignored too. But Icelandic Þ comes after Z, and Chinese names don't go by their sound. A table that's sorted by its column of names uses the browser's own order for the page's language, which may differ for those. A run's file goes by night and then address, with capitals first.
+
 ### Names in records from earlier versions
 
 A history entry or a closed run keeps the name that the person had at the time. Earlier versions didn't save that name, so their entries and runs keep the one that the person has when this version first starts, even if it was changed before then. It can't be mended afterward, so put right any name before you upgrade. A run's file has always kept its names. Take a backup first, since earlier versions can't read what this one saves.
@@ -110,6 +116,7 @@ A change that broke one of these would be refused, but it isn't proved that none
 - What Pay runs shows: its default last night, each sorter's total and the warnings.
 - A run's file: that it has what the run saved, in order, with the right kind, name and address. The same goes for what a sorter is told was sent.
 - Which corrections and requests Sheets and My shifts list, and the difference in pay that's shown.
+- That the lists go by name alphabetically.
 - That the screens, the report and the next run use a new name.
 - Invitations, roles, and who can be put on a crew.
 - Which shifts are listed before someone is disabled or their invitation is withdrawn, and marked afterward.

@@ -1,5 +1,7 @@
 // Joining, signing in, and a user's own account.
 import calls
+import unicode
+import extra/text_order
 import server/backend { Password, Session, User }
 import ../share/joining { anyone_may_join }
 import ./access
@@ -10,6 +12,9 @@ import ./state { database, State }
 pub type UserName = state.UserName
 
 pub fn name_of(db: State, user_id: Str) -> Text { db.names.get(user_id) else "" }
+
+// The key to sort a name by. It ignores capitals, accents, and spaces at either end.
+pub fn alphabetical(name: Str) -> Text { text_order.sort_key(unicode.trim(name)) }
 
 // What a history entry or a closed run calls someone, given the name that was saved in it.
 pub fn name_on_record(db: State, user_id: Str, saved_name: Text?) -> Text {

@@ -19,7 +19,7 @@ export query sorters(_: Staff) -> List<Sorter> {
   everyone = database.members().list().items.filter(can_be_on_a_crew)
   everyone
     .map(member => Sorter { id: member.id, name: account.name_of(database.state(), member.id) })
-    .sorted_by(sorter => sorter.name)
+    .sorted_by(sorter => account.alphabetical(sorter.name))
 }
 
 export mutation add(_: Staff, edit db: State, edit tx: Tx, date: Date, sorter_id: Text) {

@@ -37,7 +37,7 @@ export query records(staff: Staff, db: State, now: Now) -> List<Record> {
     .sorted_by(
       record => (
         access.last_turn(db, staff, record.id, :released)?.at else Moment.epoch(),
-        record.name,
+        account.alphabetical(record.name),
       )
     )
 }

@@ -8,6 +8,7 @@ import ../share/minutes { Worked }
 import ../share/pay
 import ../share/pay { Pay }
 import ./access
+import ./account
 import ./exits
 import ./exits { ShownExit }
 import ./nights
@@ -79,7 +80,7 @@ fn board_for(db: State, staff: Staff, now: Moment, date: Date) -> Board {
       saved.starts + 1m * saved.guarantee,
     ),
     at_work: line.map(sorter => AtWork { sorter, last_turn_on: last_turn_on(db, staff, sorter) }),
-    gone: gone.sorted_by(row => (row.exit?.at else saved.ends, row.name)),
+    gone: gone.sorted_by(row => (row.exit?.at else saved.ends, account.alphabetical(row.name))),
   }
 }
 

@@ -427,6 +427,9 @@ test "every list that goes by name is alphabetical" (seed: u64) with test_tabs {
     accept_waiting(boss)
     for sorter in sorters { correct(sorter, "22:00", "03:00") }
     check_table(tab, "/sheets", expected)
+    tab.visit("/people")
+    people = names_in(tab, "tbody tr > :first-child").filter(cell => not cell.ends_with("Admin"))
+    for i, name in expected { expect people[i].ends_with(name) }  // It follows their initials.
     tab.visit("/hours")
     expect names_in(tab, ".payroll tbody tr > :first-child") == expected
     tab.visit("/runs?last_night=2027-03-01")

@@ -57,7 +57,9 @@ export query queue(staff: Staff, db: State, now: Now) -> Queue {
 }
 
 fn in_order(db: State, user: User, now: Moment, keys: [ShiftKey]) -> List<Statement> {
-  keys.map(key => statements.of(db, user, now, key)).sorted_by(it => (it.date, it.name))
+  keys
+    .map(key => statements.of(db, user, now, key))
+    .sorted_by(it => (it.date, account.alphabetical(it.name)))
 }
 
 export query statement(

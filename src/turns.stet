@@ -64,7 +64,7 @@ pub fn line_of(db: State, date: Date, crew: [(Text, Shift)]) -> List<Waiting> {
       last_turn: latest(db, id, kind_that_counts(shift.is_volunteer()))?.at,
     })
 
-  line.in_turn(waiting.sorted_by(sorter => sorter.name))
+  line.in_turn(waiting.sorted_by(sorter => account.alphabetical(sorter.name)))
 }
 
 // ## What a line has to be

@@ -2,6 +2,7 @@
 import calls
 import fields
 import time { Date }
+import unicode
 import extra/data_table
 import widgets/toasts
 import ../../share/minutes
@@ -44,7 +45,7 @@ pub view CorrectionTable(waiting: [Statement]) {
     statement = waiting[position]
     Row {
       id: "{statement.date} {statement.sorter_id}",
-      name: statement.name,
+      name: unicode.trim(statement.name),
       date: statement.date,
       change: difference(amendment_of(statement) else panic("its correction is waiting")),
       position,

@@ -2,6 +2,7 @@
 import fields
 import icons { Icon }
 import time { Date }
+import unicode
 import extra/data_table
 import ../../share/minutes
 import ../../share/pay { Pay }
@@ -124,7 +125,7 @@ Row is fields.Fields
 view PayrollTable(sorters: [SorterWeek], disabled_ids: [Text]) {
   live rows = sorters.map(sorter => Row {
     id: sorter.id,
-    name: sorter.name,
+    name: unicode.trim(sorter.name),
     cannot_hand_in: sorter.awaits_sorter and disabled_ids.has(sorter.id),
     accepted: sorter.accepted,
     unsettled: sorter.unsettled,

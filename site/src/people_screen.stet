@@ -5,6 +5,7 @@ import fields
 import icons { Icon }
 import locale
 import time { Date }
+import unicode
 import extra/data_table
 import widgets/dialog
 import widgets/menus
@@ -28,7 +29,13 @@ Row is fields.Fields
 view PeopleScreen() at "/people" in Shell {
   live everyone = await Server.people.list()
   live me = await Server.account.me()
-  live rows = @everyone.map(it => Row { id: it.id, name: it.name, email: it.email, role: it.role })
+  live rows = @everyone.map(it => Row {
+    id: it.id,
+    name: unicode.trim(it.name),
+    email: it.email,
+    role: it.role,
+  })
+
   live columns = [
     data_table.column("name", "Name"),
     data_table.column("email", "Email"),

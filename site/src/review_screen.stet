@@ -3,6 +3,7 @@ import calls { Seen }
 import fields
 import icons { Icon }
 import time { Date }
+import unicode
 import extra/data_table
 import widgets/dialog
 import widgets/toasts
@@ -83,7 +84,7 @@ view WaitingTable(waiting: [Statement]) {
     statement = waiting[position]
     Row {
       id: "{statement.date} {statement.sorter_id}",
-      name: statement.name,
+      name: unicode.trim(statement.name),
       date: statement.date,
       paid: statement.sheet?.pay.paid() else 0,
       position,

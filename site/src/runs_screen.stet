@@ -5,6 +5,7 @@ import icons { Icon }
 import locale
 import router
 import time { Date }
+import unicode
 import extra/data_table
 import widgets/dialog
 import widgets/toasts
@@ -94,7 +95,7 @@ SorterRow is fields.Fields
 view SorterTable(sorters: [SorterTotal]) {
   live rows = sorters.map(sorter => SorterRow {
     id: sorter.id,
-    name: sorter.name,
+    name: unicode.trim(sorter.name),
     shifts: sorter.rows,
     worked: sorter.worked,
     top_up: sorter.top_up,

@@ -2,6 +2,7 @@
 import fields
 import locale
 import time { Date }
+import unicode
 import extra/data_table
 import ../../src/fairness { Mark, Outcome, Record }
 import ./layout { Shell }
@@ -29,7 +30,7 @@ Row is fields.Fields
 fn row_for(position: Size, record: Record) -> Row {
   Row {
     position,
-    name: record.name,
+    name: unicode.trim(record.name),
     released: record.marks.count(mark => mark.outcome is :released),
     kept: record.marks.count(mark => mark.outcome is :kept),
     sent_home: record.marks.count(mark => mark.outcome is :sent_home),
