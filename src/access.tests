@@ -9,8 +9,8 @@ import ./exits { Pick, ShownExit }
 import ./statements { ShownSheet }
 import ../share/pay { Pay }
 import ./helpers {
-  TestSorter, accept_waiting, clock, close_run, waiting, hand_in, hub, march, release, terms, tick,
-  wait_until,
+  TestSorter, accept_waiting, clock, close_run, hand_in, hub, march, release, terms, tick,
+  wait_until, waiting,
 }
 import ./main { play }
 import ./people { invited }

@@ -4,7 +4,7 @@ import server/scenarios { TestClient, wait }
 import ./account { signed_in }
 import ./helpers {
   TestSorter, accept_corrections, accept_waiting, amendments, close_run, correct, hand_in,
-  hub_on_march_9, march, run_rows, wait_until, waiting,
+  hub_on_march_9, march, report_rows, run_rows, wait_until, waiting,
 }
 import ./main { play }
 import ./people { invited }
@@ -27,10 +27,6 @@ fn declining(seen: Amendment, reason: Reason = "The gate log says 04:00") -> cal
 
 fn first_week(supervisor: TestClient) -> Int {
   supervisor.send(Server.hours.everyone(march(1))).total.paid()
-}
-
-fn report_rows(supervisor: TestClient) -> List<Text> {
-  supervisor.get("/payroll/2027-03-01").body.replace("\"", "").lines()[1..].map(row => Text(row))
 }
 
 test "the old sheets count until their corrections are accepted, and the next run has the rest" {

@@ -1,16 +1,12 @@
 import test_tabs { css }
-import server/scenarios { TestClient }
+import server/scenarios
 import ./account { signed_in }
-import ./helpers { march, plan_nights, wait_until }
+import ./helpers { hub, line_on, march, plan_nights, wait_until }
 import ./main { play }
 import ./people { invited }
 import ./floor
 
 with scenarios
-
-fn crew_of(supervisor: TestClient, day: Int) -> List<Text> {
-  supervisor.send(Server.floor.night(march(day))).at_work.map(row => row.sorter.name).sorted()
-}
 
 test "only a sorter whose account is in use is put on a crew" {
   play(() => {
@@ -29,25 +25,24 @@ test "only a sorter whose account is in use is put on a crew" {
 
 test "once a night has begun, someone can be added to it but not taken off" {
   play(() => {
-    (boss, (_, ann_id), (_, bo_id)) = (signed_in("admin"), invited("ann"), invited("bo"))
-    plan_nights(boss, [1], [ann_id])
+    (boss, [ann]) = hub(["ann"]) else never
+    (_, bo_id) = invited("bo")
     wait_until(1, "22:00")
-    expect boss.send(Server.crews.remove(march(1), ann_id)) fails e
+    expect boss.send(Server.crews.remove(march(1), ann.id)) fails e
       and e.message.contains("has begun")
     boss.send(Server.crews.add(march(1), bo_id))
-    expect crew_of(boss, 1) == ["ann", "bo"]
+    expect line_on(boss, 1) == ["ann", "bo"]
   })
 }
 
 test "a sorter who is disabled or promoted comes off the nights that haven't begun" {
   play(() => {
-    (boss, (_, ann_id)) = (signed_in("admin"), invited("ann"))
-    plan_nights(boss, [1, 2], [ann_id])
+    (boss, [ann]) = hub(["ann"], days: [1, 2]) else never
     wait_until(1, "23:00")
     boss.send(
-      each(Server.people.set_disabled(ann_id, true), Server.people.set_role(ann_id, :supervisor))
+      each(Server.people.set_disabled(ann.id, true), Server.people.set_role(ann.id, :supervisor))
     )
-    expect crew_of(boss, 1) == ["ann"] and crew_of(boss, 2) == []
+    expect line_on(boss, 1) == ["ann"] and line_on(boss, 2) == []
   })
 }
 
@@ -59,7 +54,7 @@ test "so does one whose invitation is withdrawn, and their name stays on the res
     plan_nights(boss, [1, 2], [cy_id])
     wait_until(1, "23:00")
     boss.send(Server.people.withdraw(cy_id))
-    expect crew_of(boss, 1) == [] and crew_of(boss, 2) == []
+    expect line_on(boss, 1) == [] and line_on(boss, 2) == []
     expect [1, 2].map(day => boss.send(Server.floor.night(march(day))).gone.map(row => row.name))
       == [["cy"], []]
   })
@@ -72,9 +67,9 @@ test "so does one who is invited again as a supervisor, but not one who is invit
     plan_nights(boss, [1, 2], [boss.send(Server.crews.sorters())[0].id])
     wait_until(1, "23:00")
     boss.send(Server.people.invite("cy", "cy@example.com", :sorter))
-    expect crew_of(boss, 2) == ["cy"]
+    expect line_on(boss, 2) == ["cy"]
     boss.send(Server.people.invite("cy", "cy@example.com", :supervisor))
-    expect crew_of(boss, 1) == ["cy"] and crew_of(boss, 2) == []
+    expect line_on(boss, 1) == ["cy"] and line_on(boss, 2) == []
   })
 }
 
@@ -86,7 +81,7 @@ test "each of those comes off a night that's fixed too" {
     plan_nights(boss, [1], [cy_id])
     wait_until(1, "21:59")
     boss.send(Server.people.set_role(cy_id, :sorter))
-    expect crew_of(boss, 1) == ["cy"]
+    expect line_on(boss, 1) == ["cy"]
     boss.send(
       each(
         Server.people.set_disabled(cy_id, true),
@@ -94,7 +89,7 @@ test "each of those comes off a night that's fixed too" {
         Server.people.withdraw(cy_id),
       )
     )
-    expect crew_of(boss, 1) == []
+    expect line_on(boss, 1) == []
   })
 }
 
@@ -121,7 +116,7 @@ test "whatever is done to an account, it's on a coming night only while it's a s
 
       is_sorter = boss.send(Server.people.list())
         .any(person => person.id == id and person.role is :sorter and not person.is_disabled)
-      expect crew_of(boss, 2).size == if was_on_crew and is_sorter { 1 } else { 0 }
+      expect line_on(boss, 2).size == if was_on_crew and is_sorter { 1 } else { 0 }
     }
   })
 }
@@ -141,6 +136,6 @@ test "a supervisor picks a week's crew, and then changes one night's" with test_
     tab.click("Take off the crew")
     tab.click("Add to the crew")
     tab.click("cy")
-    expect crew_of(boss, 1) == ["ann", "bo"] and crew_of(boss, 2) == ["bo", "cy"]
+    expect line_on(boss, 1) == ["ann", "bo"] and line_on(boss, 2) == ["bo", "cy"]
   })
 }

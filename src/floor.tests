@@ -3,20 +3,14 @@ import test_tabs { BrowserTab, css }
 import server/scenarios { TestClient, wait }
 import ./exits { Pick }
 import ./helpers {
-  StaffedHub, TestSorter, hand_in, hub, march, release, send_home, staffed_hub, tick, wait_until,
-  waiting,
+  TestSorter, accept_waiting, hand_in, hub, line_on, march, release, send_home, tick, wait_until,
 }
 import ./main { play }
 import ./crews
 import ./people { invited_as }
 import ./shifts { Place }
-import ./review
 
 with scenarios
-
-fn line_on(supervisor: TestClient, day: Int) -> List<Text> {
-  supervisor.send(Server.floor.night(march(day))).at_work.map(row => row.sorter.name)
-}
 
 test "releasing the first in line each night gives everyone a turn, however quickly they tick" {
   play(() => {
@@ -232,7 +226,7 @@ test "a night that's over shows how each shift ended, and goes by the sheets tha
     boss.send(Server.exits.let_go(march(1), [release(ann), send_home(bo), send_home(cy)]))
     wait_until(2, "09:00")
     hand_in(bo, "22:00", "23:10")
-    boss.send(Server.review.accept(Seen.of(waiting(boss))))
+    accept_waiting(boss)
     hand_in(di, "22:00", "04:00")
 
     tab = boss.open_tab("/schedule/2027-03-01")
@@ -261,7 +255,7 @@ test "before a night begins, a supervisor sees the cost but can't let anyone go"
 test "a tie goes alphabetically, whatever a name's capitals, accents or outer spaces"
     with test_tabs {
   play(() => {
-    StaffedHub { dee, .. } = staffed_hub()
+    (dee, _) = hub(["Ana", "Ben", "Cy"], supervisor: "Dee")
     var added = List<TestSorter>()
     for number, name in ["Zoe", " Yan", "Émile", "DeShawn", "Dean", "bo"] {
       (client, id) = invited_as("new{number}", name)

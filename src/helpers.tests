@@ -1,14 +1,16 @@
 // What the scenes share. A scene starts on Monday, March 1, 2027, just after 09:00 UTC.
 import calls { Edit, Seen }
 import time { Date, TimeOfDay }
-import server/scenarios { TestClient, wait }
+import server/scenarios { TestClient, anonymous, wait }
 import ./account { signed_in }
 import ./correction_review { Amendment }
 import ./corrections
+import ./crews
 import ./entries { Entry }
 import ./exits { Pick }
+import ./floor
 import ./nights { Terms }
-import ./people { invited }
+import ./people { id_of, invited }
 import ./review { Submission }
 import ./runs
 import ./sheets
@@ -32,27 +34,38 @@ pub fn plan_nights(supervisor: TestClient, days: [Int], crew_ids: [Text] = []) {
 
 pub data TestSorter { client: TestClient, id: Text }
 
-// Invites these sorters, and puts them all on the nights of `days`. Returns them with the admin.
-pub fn hub(names: [Str], days: [Int] = [1]) -> (TestClient, List<TestSorter>) {
-  sorters = names.map(name => {
+// They join, but are on no crew yet.
+pub fn invite_sorters(names: [Str]) -> List<TestSorter> {
+  names.map(name => {
     (client, id) = invited(name)
     TestSorter { client, id }
   })
+}
 
-  boss = signed_in("admin")
+// Invites these sorters, and puts them all on the nights of `days`. Returns them after whoever
+// planned those, who is the admin unless a `supervisor` is named.
+pub fn hub(
+  names: [Str],
+  days: [Int] = [1],
+  supervisor: Str? = none,
+) -> (TestClient, List<TestSorter>) {
+  sorters = invite_sorters(names)
+  boss = if supervisor is some(name) { invited(name, :supervisor).0 } else { signed_in("admin") }
   plan_nights(boss, days, sorters.map(sorter => sorter.id))
   (boss, sorters)
 }
 
-pub data StaffedHub { dee: TestClient, eli: TestClient, sorters: List<TestSorter> }
+// Invites Flo, who doesn't join, and adds her to those nights. Her client isn't signed in.
+pub fn invite_flo(supervisor: TestClient, days: [Int] = [1]) -> TestSorter {
+  supervisor.send(Server.people.invite("Flo", "flo@example.com", :sorter))
+  id = id_of(supervisor, "flo")
+  for day in days { supervisor.send(Server.crews.add(march(day), id)) }
+  TestSorter { client: anonymous(), id }
+}
 
-// Dee and Eli are supervisors, and Eli has planned March 1 with Ana, Ben and Cy.
-pub fn staffed_hub() -> StaffedHub {
-  sorters: List<TestSorter> =
-    [invited("Ana"), invited("Ben"), invited("Cy")].map(((client, id)) => TestSorter { client, id })
-  ((dee, _), (eli, _)) = (invited("Dee", :supervisor), invited("Eli", :supervisor))
-  plan_nights(eli, [1], sorters.map(sorter => sorter.id))
-  StaffedHub { dee, eli, sorters }
+// The names of those who are still at work that night, in turn.
+pub fn line_on(supervisor: TestClient, day: Int) -> List<Text> {
+  supervisor.send(Server.floor.night(march(day))).at_work.map(row => row.sorter.name)
 }
 
 // They volunteer in this order, a second apart.
@@ -131,10 +144,18 @@ pub fn close_run(supervisor: TestClient, day: Int = 7) {
   supervisor.send(Server.runs.close(Seen.of(seen)))
 }
 
-// The rows of a run's file, below its heading and without their quotes.
+// The lines of a CSV file, without their quotes. The first is its heading.
+pub fn file_lines(supervisor: TestClient, address: Str) -> List<Text> {
+  supervisor.get(address).body.replace("\"", "").lines().map(row => Text(row))
+}
+
 pub fn run_rows(supervisor: TestClient, number: Int) -> List<Text> {
-  file = supervisor.get("/run-files/{number}").body.replace("\"", "")
-  file.lines()[1..].map(row => Text(row))
+  file_lines(supervisor, "/run-files/{number}")[1..]
+}
+
+// The rows of the report for the week of that day.
+pub fn report_rows(supervisor: TestClient, day: Int = 1) -> List<Text> {
+  file_lines(supervisor, "/payroll/{march(day)}")[1..]
 }
 
 pub fn correct(

@@ -2,7 +2,7 @@ import calls { Seen }
 import test_tabs { css }
 import server/scenarios
 import ./exits
-import ./helpers { hand_in, hub, march, release, tick, wait_until, waiting }
+import ./helpers { accept_waiting, hand_in, hub, march, release, tick, wait_until, waiting }
 import ./main { play }
 import ./review
 import ./shifts
@@ -24,7 +24,7 @@ test "a sorter and their supervisor read the same history of a shift" with test_
     hand_in(ann, "22:00", "01:30")
     boss.send(Server.review.send_back(Seen.of(waiting(boss)[0]), "You left before midnight"))
     hand_in(ann, "22:00", "23:30")
-    boss.send(Server.review.accept(Seen.of(waiting(boss))))
+    accept_waiting(boss)
 
     for tab in [
       ann.client.open_tab("/shifts/2027-03-01"),

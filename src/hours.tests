@@ -4,10 +4,10 @@ import server/scenarios { TestClient, anonymous, wait }
 import ./account { signed_in }
 import ./exits
 import ./helpers {
-  TestSorter, hand_in, hub, march, release, send_home, terms, tick, wait_until, waiting,
+  TestSorter, accept_waiting, file_lines, hand_in, hub, march, release, report_rows, send_home,
+  terms, tick, wait_until,
 }
 import ./main { play }
-import ./review
 
 with scenarios
 
@@ -26,7 +26,7 @@ fn worked_week() -> (TestClient, TestSorter) {
   wait_until(9, "09:00")
   for day in [7, 8] { hand_in(ann, "22:00", "04:10", day: day) }
   hand_in(bo, "21:55", "04:00", day: 5)
-  boss.send(Server.review.accept(Seen.of(waiting(boss))))
+  accept_waiting(boss)
   hand_in(bo, "22:00", "04:00", day: 6)
   (boss, ann)
 }
@@ -80,7 +80,7 @@ test "Hours counts the shifts that aren't due a sheet yet apart from the rest" w
 test "the payroll file has a row for each accepted sheet, and is only for supervisors" {
   play(() => {
     (boss, ann) = worked_week()
-    expect boss.get("/payroll/2027-03-01").body.replace("\"", "").lines()[1..].sorted() == [
+    expect report_rows(boss).sorted() == [
       "2027-03-05,ann,ann@example.com,22:00,23:30,released,90,0,90,2027-03-09 09:00",
       "2027-03-05,bo,bo@example.com,21:55,04:00,regular,365,0,365,2027-03-09 09:00",
       "2027-03-06,ann,ann@example.com,22:00,23:30,sent home,90,150,240,2027-03-09 09:00",
@@ -104,11 +104,11 @@ test "a sheet that's accepted late is in the week that was worked, with when it 
       each((9, "16:15", "2027-03-09 10:15"), (16, "04:05", "2027-03-15 23:05"))
     wait_until(day, time)
     boss_later = signed_in("admin")
-    boss_later.send(Server.review.accept(Seen.of(waiting(boss_later))))
+    accept_waiting(boss_later)
     wait(1h)
-    [heading, row] = boss_later.get("/payroll/2027-03-01").body.replace("\"", "").lines() else never
+    [heading, row] = file_lines(boss_later, "/payroll/2027-03-01") else never
     expect heading.ends_with("Minutes paid,Accepted") and row.ends_with(",360,0,360,{accepted}")
-    expect boss_later.get("/payroll/2027-03-08").body.lines().size == 1
+    expect file_lines(boss_later, "/payroll/2027-03-08") == [heading]
   })
 }
 

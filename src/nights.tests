@@ -3,7 +3,7 @@ import test_tabs { BrowserTab, css }
 import server/scenarios { TestClient, becomes_true, wait }
 import ./account { joined, signed_in }
 import ./helpers {
-  StaffedHub, TestSorter, clock, hub, march, plan_nights, staffed_hub, terms, tick, wait_until,
+  TestSorter, clock, hub, invite_sorters, line_on, march, plan_nights, terms, tick, wait_until,
 }
 import ./main { play }
 import ./people { invited }
@@ -132,20 +132,21 @@ fn choices_in(tab: BrowserTab) -> Choices {
 }
 
 fn as_planned(supervisor: TestClient, day: Int) -> Choices {
-  board = supervisor.send(Server.floor.night(march(day)))
-  Terms { starts, ends, guarantee } = board.night.terms
+  night = supervisor.send(Server.floor.night(march(day))).night
+  Terms { starts, ends, guarantee } = night.terms
   Choices {
     starts: starts.text().first_bytes(5),
     ends: ends.text().first_bytes(5),
     guarantee: "{guarantee}",
-    time_zone: board.night.zone.replace("_", " "),
-    crew: board.at_work.map(row => row.sorter.name),
+    time_zone: night.zone.replace("_", " "),
+    crew: line_on(supervisor, day),
   }
 }
 
 test "the form stays as it was while someone else changes the latest night" with test_tabs {
   play(() => {
-    StaffedHub { dee, eli, sorters } = staffed_hub()
+    (eli, sorters) = hub(["Ana", "Ben", "Cy"], supervisor: "Eli")
+    (dee, _) = invited("Dee", :supervisor)
     usual = Choices {
       starts: "22:00",
       ends: "04:00",
@@ -239,12 +240,7 @@ test "whatever others do, the form shows and saves what its user chose" (
 ) with test_tabs {
   set_time_limit(5m)
   play(() => {
-    sorters: List<TestSorter> = ["Ana", "Ben", "Cy"].map(name => {
-      (client, id) = invited(name)
-      TestSorter { client, id }
-    })
-
-    boss = signed_in("admin")
+    (boss, sorters) = (signed_in("admin"), invite_sorters(["Ana", "Ben", "Cy"]))
     if has_latest_night { plan_nights(boss, [10], [sorters[0].id, sorters[1].id]) }
     tab = invited("Dee", :supervisor).0.open_tab("/schedule")
     tab.click("Plan nights")

@@ -3,11 +3,10 @@ import test_tabs { BrowserTab, css, open_tab }
 import server/scenarios { TestClient, anonymous, checkpoint, wait }
 import ./account { mailed_code, signed_in }
 import ./exits
-import ./crews
 import ./floor
 import ./helpers {
-  StaffedHub, TestSorter, accept_waiting, close_run, hand_in, hub, march, run_rows, send_home,
-  staffed_hub, wait_until, waiting,
+  TestSorter, accept_waiting, close_run, hand_in, hub, invite_flo, march, run_rows, send_home,
+  wait_until, waiting,
 }
 import ./hours
 import ./runs
@@ -108,7 +107,7 @@ test "the question before disabling lists the shifts that couldn't then be paid"
     )
     tab.click("Disable them")
     expect tab.texts(css("td .badge")) == ["Disabled"]
-    boss.send(Server.review.accept(Seen.of(waiting(boss))))
+    accept_waiting(boss)
   })
 }
 
@@ -127,7 +126,7 @@ test "it lists a shift from when it begins, however old, until its sheet is in"
     expect ask_to_disable_cy(boss_later).has_text(css("dialog"), "Mar 1, 2027. It can't be paid")
     hand_in(cy_later, "22:00", "04:00")
     expect boss_later.send(awaiting).is_empty()
-    boss_later.send(Server.review.accept(Seen.of(waiting(boss_later))))
+    accept_waiting(boss_later)
     expect boss_later.send(awaiting).is_empty()
   })
 }
@@ -171,17 +170,9 @@ test "Hours doesn't mark someone who is disabled once their sheets are in"
 
 // ## Withdrawing an invitation
 
-// Invites Flo, who doesn't join, and adds her to those nights. Her client isn't signed in.
-fn invite_flo(supervisor: TestClient, days: [Int] = [1]) -> TestSorter {
-  supervisor.send(Server.people.invite("Flo", "flo@example.com", :sorter))
-  id = id_of(supervisor, "flo")
-  for day in days { supervisor.send(Server.crews.add(march(day), id)) }
-  TestSorter { client: anonymous(), id }
-}
-
 // It's the next morning, and the other three have been accepted for the whole night.
 fn flo_was_sent_home() -> (TestClient, TestSorter) {
-  StaffedHub { dee, sorters, .. } = staffed_hub()
+  (dee, sorters) = hub(["Ana", "Ben", "Cy"], supervisor: "Dee")
   flo = invite_flo(dee)
   wait_until(1, "23:00")
   dee.send(Server.exits.let_go(march(1), [send_home(flo)]))

@@ -6,15 +6,14 @@ import unicode
 import server/scenarios { TestClient, anonymous, checkpoint, kill, start, wait }
 import ./account { mailed_code, signed_in }
 import ./exits
-import ./floor
 import ./helpers {
-  TestSorter, accept_waiting, close_run, correct, accept_corrections, hand_in, march, plan_nights,
-  run_rows, send_home, wait_until, StaffedHub, staffed_hub,
+  TestSorter, accept_corrections, accept_waiting, close_run, correct, hand_in, line_on, march,
+  report_rows, run_rows, send_home, wait_until,
 }
 import ./history
 import ./hours
 import ./main { play }
-import ./people { Person, id_of, invited, invited_as }
+import ./people { Person, invited }
 import ./reset
 import ./roles { Role }
 import ./runs
@@ -23,14 +22,10 @@ with scenarios
 
 data Hub { admin: TestClient, dee: TestClient, eli: TestClient, sorters: List<TestSorter> }
 
-// Ana, Bne and Cy are on March 1 and 2, and Dee and Eli are supervisors. Bne's address is ben@.
+// Ana, Bne and Cy are on March 1 and 2, and Dee and Eli are supervisors.
 fn misspelled_hub() -> Hub {
-  sorters: List<TestSorter> = [invited("Ana"), invited_as("ben", "Bne"), invited("Cy")].map(
-    ((client, id)) => TestSorter { client, id }
-  )
-  ((dee, _), (eli, _)) = (invited("Dee", :supervisor), invited("Eli", :supervisor))
-  plan_nights(eli, [1, 2], sorters.map(sorter => sorter.id))
-  Hub { admin: signed_in("admin"), dee, eli, sorters }
+  (eli, sorters) = helpers.hub(["Ana", "Bne", "Cy"], days: [1, 2], supervisor: "Eli")
+  Hub { admin: signed_in("admin"), dee: invited("Dee", :supervisor).0, eli, sorters }
 }
 
 fn Hub.person(self, login: Str) -> Person {
@@ -43,22 +38,18 @@ fn Hub.naming(self, login: Str, name: Str) -> ExportCall<UserName> {
   Server.renaming.rename(person.id, Edit.of(person.name, name))
 }
 
-fn Hub.line(self, day: Int) -> List<Text> {
-  @eli.send(Server.floor.night(march(day))).at_work.map(row => row.sorter.name)
-}
-
 test "a new name is used at once and after a restart, and the account is as it was" {
   play(() => {
     hub = misspelled_hub()
-    (was, since) = (hub.person("ben"), checkpoint())
-    expect hub.dee.send(hub.naming("ben", "Ben")) == "Ben"
-    expect hub.person("ben") == Person { ..was, name: "Ben" }
-    for day in [1, 2] { expect hub.line(day) == ["Ana", "Ben", "Cy"] }
+    (was, since) = (hub.person("bne"), checkpoint())
+    expect hub.dee.send(hub.naming("bne", "Ben")) == "Ben"
+    expect hub.person("bne") == Person { ..was, name: "Ben" }
+    for day in [1, 2] { expect line_on(hub.eli, day) == ["Ana", "Ben", "Cy"] }
     expect hub.sorters[1].client.send(Server.account.me()).name == "Ben"
 
     kill()
     start([])
-    expect signed_in("ben").send(Server.account.me()).name == "Ben"
+    expect signed_in("bne").send(Server.account.me()).name == "Ben"
     wait(1m)
     expect since.outgoing_calls("MAIL").is_empty()
   })
@@ -139,12 +130,12 @@ test "a name isn't blank, has up to 100 characters, and may be shared" {
 test "a name that has changed since the form was opened isn't saved over" {
   play(() => {
     hub = misspelled_hub()
-    from_old_form = hub.naming("ben", each("Benny", "Ben", "Bne"))
-    _ = hub.dee.send(hub.naming("ben", "Ben"))
+    from_old_form = hub.naming("bne", each("Benny", "Ben", "Bne"))
+    _ = hub.dee.send(hub.naming("bne", "Ben"))
     expect hub.admin.send(from_old_form) fails e
       and e.message.starts_with("Someone else has changed")
-    expect hub.person("ben").name == "Ben"
-    expect hub.admin.send(hub.naming("ben", "Benny")) == "Benny"
+    expect hub.person("bne").name == "Ben"
+    expect hub.admin.send(hub.naming("bne", "Benny")) == "Benny"
   })
 }
 
@@ -152,11 +143,11 @@ test "when two supervisors rename someone at once, just one name is taken" {
   play(() => {
     hub = misspelled_hub()
     (supervisors, names) = ([hub.dee, hub.eli], ["Ben", "Benny"])
-    forms = names.map(name => hub.naming("ben", name))
+    forms = names.map(name => hub.naming("bne", name))
     statuses =
       simulate(only: [], () => tasks.map_index(2, i => supervisors[i].post_call(forms[i]).status()))
     expect statuses.sorted() == [200, 400]
-    expect hub.person("ben").name == names[statuses.find(200) else never]
+    expect hub.person("bne").name == names[statuses.find(200) else never]
   })
 }
 
@@ -165,12 +156,12 @@ test "a tie in the line goes by the new name, and a last turn stays with its sor
     hub = misspelled_hub()
     _ = hub.dee.send(hub.naming("ana", "Zoe"))
     wait_until(1, "23:00")
-    expect hub.line(1) == ["Bne", "Cy", "Zoe"]
+    expect line_on(hub.eli, 1) == ["Bne", "Cy", "Zoe"]
     hub.eli.send(Server.exits.let_go(march(1), [send_home(hub.sorters[1])]))
     wait_until(2, "09:00")
-    _ = hub.dee.send(hub.naming("ben", "Abe"))
+    _ = hub.dee.send(hub.naming("bne", "Abe"))
     wait_until(2, "23:00")
-    expect hub.line(2) == ["Cy", "Zoe", "Abe"]
+    expect line_on(hub.eli, 2) == ["Cy", "Zoe", "Abe"]
   })
 }
 
@@ -196,7 +187,7 @@ test "Hours, the report and the next run have the new name, and a closed run kee
 
     _ = hub.dee.send(hub.naming("cy", "Cyrus"))
     expect hub.eli.send(Server.runs.next(march(1))).proposal.rows == 0
-    expect hub.eli.get("/payroll/2027-03-01").body.replace("\"", "").contains(",Cyrus,cy@")
+    expect report_rows(hub.eli)[0].contains(",Cyrus,cy@")
     correct(cy, "22:00", "03:00")
     accept_corrections(hub.eli)
     close_run(hub.eli, day: 1)
@@ -207,8 +198,8 @@ test "Hours, the report and the next run have the new name, and a closed run kee
 
 test "a history and a closed run keep the names that people had at the time" with test_tabs {
   play(() => {
-    StaffedHub { dee, eli, sorters } = staffed_hub()
-    ben = sorters[1]
+    (eli, [_, ben, _]) = helpers.hub(["Ana", "Ben", "Cy"], supervisor: "Eli") else never
+    (dee, dee_id) = invited("Dee", :supervisor)
     wait_until(1, "23:00")
     dee.send(Server.exits.let_go(march(1), [send_home(ben)]))
     wait_until(2, "09:00")
@@ -216,7 +207,7 @@ test "a history and a closed run keep the names that people had at the time" wit
     accept_waiting(dee)
     close_run(dee, day: 1)
     _ = dee.send(Server.renaming.rename(ben.id, Edit.of("Ben", "Benjamin")))
-    _ = dee.send(Server.renaming.rename(id_of(dee, "dee"), Edit.of("Dee", "Eli")))
+    _ = dee.send(Server.renaming.rename(dee_id, Edit.of("Dee", "Eli")))
     correct(ben, "22:00", "23:05")
 
     for _ in 0..2 {
@@ -279,7 +270,7 @@ test "Rename under People changes the name on the screens that are open" with te
   play(() => {
     hub = misspelled_hub()
     (tab, bens) = (hub.dee.open_tab("/people"), hub.sorters[1].client.open_tab("/"))
-    open_form(tab, "ben")
+    open_form(tab, "bne")
     expect tab.value("Name") == "Bne"
     save(tab, "Ben")
     expect tab.count(css("dialog")) == 0
@@ -320,21 +311,21 @@ test "a form that was open when the name changed is refused until it's opened ag
   play(() => {
     hub = misspelled_hub()
     (dees, admins) = (hub.dee.open_tab("/people"), hub.admin.open_tab("/people"))
-    for tab in [dees, admins] { open_form(tab, "ben") }
+    for tab in [dees, admins] { open_form(tab, "bne") }
     if each(true, false) { admins.type("Name", "Benny") }
     save(dees, "Ben")
     wait(3s)
     for _ in 0..2 {
       save(admins, "Benny")
       expect admins.has_text(css("dialog"), "Someone else has changed this name to Ben.")
-      expect hub.person("ben").name == "Ben"
+      expect hub.person("bne").name == "Ben"
     }
 
     admins.click("Cancel")
-    open_form(admins, "ben")
+    open_form(admins, "bne")
     expect admins.value("Name") == "Ben"
     save(admins, "Benny")
-    expect hub.person("ben").name == "Benny"
+    expect hub.person("bne").name == "Benny"
   })
 }
 

@@ -9,7 +9,7 @@ import ./corrections
 import ./runs
 import ./entries { Entry }
 import ./exits { Pick }
-import ./helpers { TestSorter, clock, close_run, hub, march, run_rows, wait_until }
+import ./helpers { TestSorter, clock, close_run, hub, march, report_rows, run_rows, wait_until }
 import ./main { play }
 import ./renaming
 import ./review { Submission }
@@ -277,8 +277,7 @@ fn check_pay(model: [ModelShift], boss: TestClient, sorters: [TestSorter]) {
       expect payroll.sorters.first_where(row => row.id == sorter.id)?.total.paid() == owed[who]
     }
 
-    file = boss.get("/payroll/{march(monday)}").body.replace("\"", "")
-    rows = file.lines()[1..]
+    rows = report_rows(boss, day: monday)
       .map(row => row.split(',').list())
       .map(cells => "{cells[0]} {cells[1]} {cells[8]}")
     expect rows.sorted()

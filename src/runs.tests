@@ -2,7 +2,7 @@ import tasks
 import test_tabs { css }
 import server/scenarios { TestClient, anonymous, kill, start, wait }
 import ./helpers {
-  accept_waiting, close_run, hand_in, hub, hub_on_march_9, march, run_rows, wait_until,
+  accept_waiting, close_run, file_lines, hand_in, hub, hub_on_march_9, march, run_rows, wait_until,
 }
 import ./main { play }
 import ./people { invited }
@@ -114,7 +114,7 @@ test "a run's file has a row for each shift that it sent, and is only for superv
     (boss, [ana, _, _]) = hub_on_march_9() else never
     expect boss.get("/run-files/1").status() == 404
     close_run(boss)
-    expect boss.get("/run-files/1").body.replace("\"", "").lines() == [
+    expect file_lines(boss, "/run-files/1") == [
       "Run,Night,Sorter,Email,Kind,Minutes worked,Minutes added,Minutes paid",
       "1,2027-03-01,Ana,ana@example.com,sheet,90,0,90",
       "1,2027-03-01,Ben,ben@example.com,sheet,60,180,240",

@@ -3,9 +3,7 @@ import server/scenarios { kill, start, wait }
 import ./account { signed_in }
 import ./crews
 import ./floor
-import ./helpers {
-  StaffedHub, hub, march, plan_nights, release, send_home, staffed_hub, terms, tick, wait_until,
-}
+import ./helpers { hub, march, plan_nights, release, send_home, terms, tick, wait_until }
 import ./main { play }
 import ./people { invited }
 
@@ -13,8 +11,8 @@ with scenarios
 
 test "a tick is only ever on the caller's own shift" {
   play(() => {
-    (boss, (ann, ann_id), (bo, bo_id)) = (signed_in("admin"), invited("ann"), invited("bo"))
-    plan_nights(boss, [1], [ann_id, bo_id])
+    (boss, sorters) = hub(["ann", "bo"])
+    (ann, bo) = (sorters[0].client, sorters[1].client)
     ann.send(Server.shifts.set_volunteer(march(1), true))
     expect boss.send(Server.shifts.set_volunteer(march(1), true)) fails e
       and e.message == "You aren't on the crew for that night."
@@ -27,8 +25,7 @@ test "a tick is only ever on the caller's own shift" {
 
 test "a sorter can tick during the night, but not once it's over" {
   play(() => {
-    (ann, ann_id) = invited("ann")
-    plan_nights(signed_in("admin"), [1], [ann_id])
+    ann = hub(["ann"]).1[0].client
     wait_until(2, "03:59")
     ann.send(Server.shifts.set_volunteer(march(1), true))
     wait_until(2, "04:00")
@@ -64,8 +61,7 @@ test "a sorter sees just their own nights, and ticks the ones that they'd leave"
 
 test "a withdrawal that can't reach the server says so, and the tick comes back" with test_tabs {
   play(() => {
-    (ann, ann_id) = invited("ann")
-    plan_nights(signed_in("admin"), [1], [ann_id])
+    ann = hub(["ann"]).1[0].client
     tab = ann.open_tab("/")
     tab.click("I'd like to leave early")
     tab.set_network(:offline)
@@ -125,7 +121,7 @@ const march_1_absence =
 test "Mark absent asks first, and My shifts lists the absence until it's old or undone"
     with test_tabs {
   play(() => {
-    StaffedHub { dee, sorters, .. } = staffed_hub()
+    (dee, sorters) = hub(["Ana", "Ben", "Cy"], supervisor: "Dee")
     wait_until(2, "09:00")
     (office, phone) = (dee.open_tab("/schedule/2027-03-01"), sorters[0].client.open_tab("/shifts"))
     office.click("Mark Ana absent")
@@ -157,7 +153,7 @@ test "Mark absent asks first, and My shifts lists the absence until it's old or 
 
 test "it asks from the line too, and is answered even if the night ends meanwhile" with test_tabs {
   play(() => {
-    StaffedHub { dee, .. } = staffed_hub()
+    (dee, _) = hub(["Ana", "Ben", "Cy"], supervisor: "Dee")
     wait_until(2, "03:58")
     office = dee.open_tab("/schedule/2027-03-01")
     for answer in ["Cancel", "Mark them absent"] {
