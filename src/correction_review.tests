@@ -116,19 +116,6 @@ test "a night that wasn't worked takes up none of its sorter's time, once that's
   })
 }
 
-test "a run isn't closed if its rows have changed, even though its totals haven't" {
-  play(() => {
-    (boss, [ana, _, _]) = hub_on_march_9() else never
-    seen = boss.send(Server.runs.next(march(8)))
-    correct(ana, "22:00", "00:00")
-    correct(ana, "22:00", "03:30", day: 8)
-    accept_corrections(boss)
-    expect boss.send(Server.runs.next(march(8))).sorters == seen.sorters
-    expect boss.send(Server.runs.close(Seen.of(seen.proposal))) fails e
-      and e.code == "changed_elsewhere"
-  })
-}
-
 test "a correction is decided as it was seen, and never by its own sorter" {
   play(() => {
     (boss, [_, _, cy]) = hub_on_march_9() else never

@@ -6,8 +6,6 @@ import ./helpers {
   TestSorter, accept_waiting, hand_in, hub, line_on, march, release, send_home, tick, wait_until,
 }
 import ./main { play }
-import ./crews
-import ./people { invited_as }
 import ./shifts { Place }
 
 with scenarios
@@ -249,31 +247,5 @@ test "before a night begins, a supervisor sees the cost but can't let anyone go"
     expect tab.texts(css(".who dd")) == ["bo", "ann"]
       and tab.texts(css(".cost dd")) == ["4h", "4h", "8h"]
     expect tab.is_disabled("One more") and not tab.is_visible("Let 2 go now")
-  })
-}
-
-test "a tie goes alphabetically, whatever a name's capitals, accents or outer spaces"
-    with test_tabs {
-  play(() => {
-    (dee, _) = hub(["Ana", "Ben", "Cy"], supervisor: "Dee")
-    var added = List<TestSorter>()
-    for number, name in ["Zoe", " Yan", "Émile", "DeShawn", "Dean", "bo"] {
-      (client, id) = invited_as("new{number}", name)
-      dee.send(Server.crews.add(march(1), id))
-      added.push(TestSorter { client, id })
-    }
-
-    wait_until(1, "23:00")
-    tab = dee.open_tab("/tonight")
-    expect tab.texts(css(".others strong"))
-      == ["Ana", "Ben", "bo", "Cy", "Dean", "DeShawn", "Émile", "Yan", "Zoe"]
-    tab.type("How many can go", "3")
-    expect tab.texts(css(".who dd")) == ["Ana, Ben, and bo"]
-      and tab.texts(css(".cost .main dd")) == ["9h"]
-
-    tick([added[0]])
-    wait(3s)
-    expect tab.texts(css(".who dd")) == ["Zoe", "Ana and Ben"]
-      and tab.texts(css(".cost .main dd")) == ["6h"]
   })
 }

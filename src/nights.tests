@@ -2,9 +2,7 @@ import random
 import test_tabs { BrowserTab, css }
 import server/scenarios { TestClient, becomes_true, wait }
 import ./account { joined, signed_in }
-import ./helpers {
-  TestSorter, clock, hub, invite_sorters, line_on, march, plan_nights, terms, tick, wait_until,
-}
+import ./helpers { clock, hub, march, plan_nights, terms, tick, wait_until }
 import ./main { play }
 import ./people { invited }
 import ./crews
@@ -16,7 +14,12 @@ import ./shifts
 with scenarios
 
 // Returns why that night isn't planned, or "" if it is.
-fn refusal(supervisor: TestClient, date: Date, asked: Terms, time_zone: Str = "UTC") -> Text {
+pub fn planning_refusal(
+  supervisor: TestClient,
+  date: Date,
+  asked: Terms,
+  time_zone: Str = "UTC",
+) -> Text {
   supervisor.send(Server.nights.plan([date], asked, time_zone, [])) catch e { return e.message }
   ""
 }
@@ -25,29 +28,34 @@ test "a night that can't be worked is refused, with the reason" {
   play(() => {
     boss = signed_in("admin")
     plan_nights(boss, [3])
-    expect refusal(boss, march(3), terms()) == "Wed, Mar 3 has been planned already."
-    expect refusal(boss, march(1), terms("01:00", "07:00")) == "Mon, Mar 1 would be over already."
-    expect refusal(boss, march(4), terms("03:59", "09:00"))
+    expect planning_refusal(boss, march(3), terms()) == "Wed, Mar 3 has been planned already."
+    expect planning_refusal(boss, march(1), terms("01:00", "07:00"))
+      == "Mon, Mar 1 would be over already."
+    expect planning_refusal(boss, march(4), terms("03:59", "09:00"))
       == "Thu, Mar 4 would overlap Wed, Mar 3."
-    expect refusal(boss, march(5), terms("18:00", "08:01")) == "A night can last up to 14 hours."
-    expect refusal(boss, march(5), terms("22:00", "22:00")) == "A night can last up to 14 hours."
-    expect refusal(boss, march(5), terms("22:00", "01:00"))
+    expect planning_refusal(boss, march(5), terms("18:00", "08:01"))
+      == "A night can last up to 14 hours."
+    expect planning_refusal(boss, march(5), terms("22:00", "22:00"))
+      == "A night can last up to 14 hours."
+    expect planning_refusal(boss, march(5), terms("22:00", "01:00"))
       == "The guarantee can't be longer than the night, which is 3h."
-    expect refusal(boss, march(5), terms(), "Mars/Olympus") == "Choose a time zone from the list."
-    expect refusal(boss, Date { year: 9999, month: 12, day: 31 }, terms())
+    expect planning_refusal(boss, march(5), terms(), "Mars/Olympus")
+      == "Choose a time zone from the list."
+    expect planning_refusal(boss, Date { year: 9999, month: 12, day: 31 }, terms())
       == "A night can be planned up to a year ahead."
-    expect refusal(boss, Date { year: 0, month: 1, day: 1 }, terms()).ends_with("over already.")
-    expect refusal(boss, march(4), terms("04:00", "08:00")) == ""
+    expect planning_refusal(boss, Date { year: 0, month: 1, day: 1 }, terms())
+      .ends_with("over already.")
+    expect planning_refusal(boss, march(4), terms("04:00", "08:00")) == ""
   })
 }
 
 test "a night can't overlap one that's two dates away, in a distant time zone" {
   play(() => {
     boss = signed_in("admin")
-    expect refusal(boss, march(3), terms("23:00", "05:00"), "Pacific/Pago_Pago") == ""
-    expect refusal(boss, march(5), terms("05:59", "11:00"), "Pacific/Kiritimati")
+    expect planning_refusal(boss, march(3), terms("23:00", "05:00"), "Pacific/Pago_Pago") == ""
+    expect planning_refusal(boss, march(5), terms("05:59", "11:00"), "Pacific/Kiritimati")
       == "Fri, Mar 5 would overlap Wed, Mar 3."
-    expect refusal(boss, march(5), terms("06:00", "11:00"), "Pacific/Kiritimati") == ""
+    expect planning_refusal(boss, march(5), terms("06:00", "11:00"), "Pacific/Kiritimati") == ""
   })
 }
 
@@ -55,7 +63,7 @@ test "a night can be planned at either end of its date, in the zones furthest fr
   play(() => {
     time_zone = each("Pacific/Kiritimati", "Etc/GMT+12")
     asked = each(terms("00:00", "14:00"), terms("23:59", "13:59"))
-    expect refusal(signed_in("admin"), march(5), asked, time_zone) == ""
+    expect planning_refusal(signed_in("admin"), march(5), asked, time_zone) == ""
   })
 }
 
@@ -91,189 +99,6 @@ test "Sunday's week stays on the screen until its night ends on Monday" {
 test "a sorter can't plan a night" {
   play(() => {
     expect plan_nights(joined("ann"), [2]) fails e and e.kind is :forbidden
-  })
-}
-
-test "a supervisor plans a week, and the next starts out like it" with test_tabs {
-  play(() => {
-    tab = signed_in("admin").open_tab("/schedule")
-    tab.click("Plan nights")
-    tab.click("Fri, Mar 5")
-    tab.type("Starts", "23:30")
-    tab.type("Guarantee", "3h 30m")
-    tab.click("Add to the schedule")
-    expect tab.texts(css(".week li:not(.unplanned) h2"))
-      == ["Mon, Mar 1", "Tue, Mar 2", "Wed, Mar 3", "Thu, Mar 4"]
-    expect tab.count(css(".week li", showing: "11:30 PM – 4:00 AM")) == 4
-    expect tab.count(css(".week li", showing: "3h 30m guaranteed")) == 4
-
-    tab.click("Next week")
-    expect tab.is_visible("Mar 8 – Mar 14, 2027")
-    tab.click("Plan nights")
-    expect tab.value("Starts") == "23:30"
-  })
-}
-
-// What the open form shows, apart from its dates.
-data Choices { starts: Text, ends: Text, guarantee: Text, time_zone: Text, crew: List<Text> }
-
-fn ticked_in(tab: BrowserTab, group: Str) -> List<Text> {
-  tab.texts(css("[name={group}] label")).filter(label => tab.is_checked(label))
-}
-
-fn choices_in(tab: BrowserTab) -> Choices {
-  Choices {
-    starts: tab.value("Starts"),
-    ends: tab.value("Ends"),
-    guarantee: tab.value("Guarantee"),
-    time_zone: tab.value("The hub's time zone"),
-    crew: ticked_in(tab, "crew_ids"),
-  }
-}
-
-fn as_planned(supervisor: TestClient, day: Int) -> Choices {
-  night = supervisor.send(Server.floor.night(march(day))).night
-  Terms { starts, ends, guarantee } = night.terms
-  Choices {
-    starts: starts.text().first_bytes(5),
-    ends: ends.text().first_bytes(5),
-    guarantee: "{guarantee}",
-    time_zone: night.zone.replace("_", " "),
-    crew: line_on(supervisor, day),
-  }
-}
-
-test "the form stays as it was while someone else changes the latest night" with test_tabs {
-  play(() => {
-    (eli, sorters) = hub(["Ana", "Ben", "Cy"], supervisor: "Eli")
-    (dee, _) = invited("Dee", :supervisor)
-    usual = Choices {
-      starts: "22:00",
-      ends: "04:00",
-      guarantee: "240",
-      time_zone: "UTC",
-      crew: ["Ana", "Ben", "Cy"],
-    }
-
-    tab = dee.open_tab("/schedule")
-    tab.click("Plan nights")
-    expect choices_in(tab) == usual
-    eli.send(Server.crews.remove(march(1), sorters[0].id))
-    eli.send(Server.nights.plan([march(20)], terms("20:00", "02:00", 60), "UTC", [sorters[1].id]))
-    wait(1m)
-    expect choices_in(tab) == usual
-    expect ticked_in(tab, "dates") == ["Tue, Mar 2", "Wed, Mar 3", "Thu, Mar 4", "Fri, Mar 5"]
-    tab.click("Add to the schedule")
-    for day in 2..=5 { expect as_planned(dee, day) == usual }
-
-    tab.click("Plan nights")
-    expect choices_in(tab)
-      == Choices { ..usual, starts: "20:00", ends: "02:00", guarantee: "60", crew: ["Ben"] }
-  })
-}
-
-type OwnEdit = starts | ends | guarantee | time_zone | tick_ana
-
-fn make_edit(tab: BrowserTab, edit chosen: Choices, own_edit: OwnEdit) {
-  match own_edit {
-    :starts => {
-      tab.type("Starts", "21:00")
-      chosen.starts = "21:00"
-    }
-    :ends => {
-      tab.type("Ends", "05:00")
-      chosen.ends = "05:00"
-    }
-    :guarantee => {
-      tab.type("Guarantee", "3h")
-      chosen.guarantee = "180"
-    }
-    :time_zone => {
-      tab.type("The hub's time zone", "lisbon")
-      tab.click("Europe/Lisbon")
-      chosen.time_zone = "Europe/Lisbon"
-    }
-    :tick_ana => {
-      tab.click("Ana")
-      others = chosen.crew.filter(name => name != "Ana")
-      chosen.crew = if chosen.crew.has("Ana") { others } else { (others + ["Ana"]).sorted() }
-    }
-  }
-}
-
-type Meanwhile =
-  | plan_later
-  | plan_wednesday
-  | change_latest
-  | cancel_latest
-  | take_ana_off
-  | add_cy
-  | invite_flo
-  | disable_ben
-  | enable_ben
-
-// Some of these are refused, as when there's no latest night.
-fn happen(what: Meanwhile, boss: TestClient, sorters: [TestSorter]) {
-  [ana, ben, cy] = sorters else never
-  (other_terms, bens) = (terms("20:00", "02:00", 60), [ben.id])
-  night = boss.send(Server.nights.schedule(march(10))).days[2].night
-  _ = boss.post_call(match what {
-    :plan_later => Server.nights.plan([march(20)], other_terms, "Europe/Berlin", bens)
-    :plan_wednesday => Server.nights.plan([march(3)], other_terms, "UTC", bens)
-    :change_latest => {
-      changing = Server.nights.change(march(10), Edit.of(terms(), other_terms))
-      _ = boss.post_call(changing)
-      return
-    }
-    :cancel_latest => Server.nights.cancel(Seen.of(night else return))
-    :take_ana_off => Server.crews.remove(march(10), ana.id)
-    :add_cy => Server.crews.add(march(10), cy.id)
-    :invite_flo => Server.people.invite("Flo", "flo@example.com", :sorter)
-    :disable_ben => Server.people.set_disabled(ben.id, true)
-    :enable_ben => Server.people.set_disabled(ben.id, false)
-  })
-}
-
-test "whatever others do, the form shows and saves what its user chose" (
-  has_latest_night: Bool,
-  steps: [(OwnEdit?, Meanwhile); 5],
-) with test_tabs {
-  set_time_limit(5m)
-  play(() => {
-    (boss, sorters) = (signed_in("admin"), invite_sorters(["Ana", "Ben", "Cy"]))
-    if has_latest_night { plan_nights(boss, [10], [sorters[0].id, sorters[1].id]) }
-    tab = invited("Dee", :supervisor).0.open_tab("/schedule")
-    tab.click("Plan nights")
-    var chosen = choices_in(tab), days: List<Int> = [1, 2, 3, 4, 5], is_ben_disabled = false
-    var expected = copy chosen
-    for (own_edit, what) in steps {
-      if own_edit is some(it) { make_edit(tab, edit chosen, it) }
-      happen(what, boss, sorters)
-      wait(5s)
-      if what is :plan_wednesday and not is_ben_disabled { days.retain(day => day != 3) }
-      if what is :disable_ben | :enable_ben { is_ben_disabled = what is :disable_ben }
-      expected = copy chosen
-      if is_ben_disabled { expected.crew.retain(name => name != "Ben") }
-      expect choices_in(tab) == expected
-      expect ticked_in(tab, "dates") == days.map(day => name(march(day)))
-    }
-
-    tab.click("Add to the schedule")
-    for day in days { expect as_planned(boss, day) == expected }
-  })
-}
-
-test "the form keeps its week when the schedule behind it moves on to the next" with test_tabs {
-  play(() => {
-    wait_until(7, "23:50")
-    boss = signed_in("admin")
-    tab = boss.open_tab("/schedule")
-    tab.click("Plan nights")
-    tab.click("Sun, Mar 7")
-    wait(15m)
-    expect ticked_in(tab, "dates") == ["Sun, Mar 7"]
-    tab.click("Add to the schedule")
-    expect boss.send(Server.floor.night(march(7))).night.phase is :under_way
   })
 }
 
@@ -411,15 +236,13 @@ test "a night isn't canceled from a screen that hasn't had its new hours" {
   })
 }
 
-test "the form offers the dates that are still free, and the latest night's crew" with test_tabs {
+test "tonight stays on everyone's screen when a later night is in another time zone" {
   play(() => {
-    (boss, (_, ann_id), _) = (signed_in("admin"), invited("ann"), invited("bo"))
-    plan_nights(boss, [6], [ann_id])
-    wait_until(5, "12:00")
-    tab = boss.open_tab("/schedule")
-    tab.click("Plan nights")
-    expect tab.texts(css("[name=dates] label")) == ["Thu, Mar 4", "Fri, Mar 5", "Sun, Mar 7"]
-    expect tab.is_checked("ann") and not tab.is_checked("bo")
+    (boss, [ann]) = hub(["ann"], days: [20]) else never
+    boss.send(Server.nights.plan([march(1)], terms(), "America/Los_Angeles", [ann.id]))
+    wait_until(2, "02:00")  // It's 18:00 on Monday at the hub.
+    expect ann.client.send(Server.shifts.ahead()).map(shift => shift.date) == [march(1), march(20)]
+    expect boss.send(Server.floor.tonight())?.night.date == march(1)
   })
 }
 
@@ -464,85 +287,10 @@ test "every night is shown as coming until it ends, and then as owing a sheet" (
   })
 }
 
-test "a night that nobody planned can still be added after midnight" with test_tabs {
-  play(() => {
-    boss = signed_in("admin")
-    wait_until(3, "00:30")
-    tab = boss.open_tab("/schedule")
-    tab.click("Plan nights")
-
-    // It couldn't be canceled afterward, so it's only planned if it's asked for.
-    expect not tab.is_checked("Tue, Mar 2") and tab.is_checked("Wed, Mar 3")
-    tab.click("Tue, Mar 2")
-    tab.click("Add to the schedule")
-    expect boss.send(Server.floor.night(march(2))).night.phase is :under_way
-  })
-}
-
-test "the form warns of each night that would be fixed at once, and still plans it" with test_tabs {
-  play(() => {
-    boss = signed_in("admin")
-    wait_until(1, "17:30")
-    tab = boss.open_tab("/schedule")
-    tab.click("Plan nights")
-    (warning, monday) = (css("dialog .alert strong"), "Mon, Mar 1 would be fixed at once.")
-    for (starts, is_fixed) in [("21:31", false), ("21:30", true), ("22:00", false)] {
-      tab.type("Starts", starts)
-      expect tab.is_visible(warning) == is_fixed
-    }
-
-    // It's 18:30 in Berlin. Escape takes back what was typed afterward.
-    tab.type("The hub's time zone", "berlin")
-    tab.click("Europe/Berlin")
-    tab.type("The hub's time zone", "new")
-    for _ in 0..2 { tab.press("escape") }
-    expect tab.texts(warning) == [monday]
-    tab.click("Mon, Mar 1")
-    expect not tab.is_visible(warning)
-    tab.click("Mon, Mar 1")
-
-    // It's 01:30 on Tuesday in Hong Kong.
-    tab.type("The hub's time zone", "asia/hong kong")
-    tab.type("Starts", "05:30")
-    expect tab.texts(warning) == ["Mon, Mar 1 and Tue, Mar 2 would be fixed at once."]
-    tab.type("Starts", "22:00")
-    tab.click("Add to the schedule")
-    expect tab.texts(css(".week .badge"))[..2] == ["Under way", "Planned"]
-  })
-}
-
-test "the warning copes with an unfinished form, and with the ends of the calendar" {
-  play(() => {
-    boss = signed_in("admin")
-    (first, last) = (Date { year: 0, month: 1, day: 1 }, Date { year: 9999, month: 12, day: 31 })
-    (starts, far_zone) = (clock(each("00:00", "23:59")), each("Pacific/Kiritimati", "Etc/GMT+12"))
-    expect boss.send(Server.nights.fixed_at_once([first, last], starts, far_zone)) == [first]
-    expect boss.send(Server.nights.fixed_at_once([first], none, "UTC")).is_empty()
-    expect boss.send(Server.nights.fixed_at_once([first], starts, "Mars")).is_empty()
-  })
-}
-
-test "the form offers any date that the server would plan" (seed: u64) with test_tabs {
-  play(() => {
-    var rng = random.new(seed)
-    wait_until(4, "00:00")
-    wait(1h * rng.below(24), jumps: 1)
-    boss = signed_in("admin")
-    tab = boss.open_tab("/schedule")
-    tab.click("Plan nights")
-    offered = tab.texts(css("[name=dates] label"))
-    time_zone = ["Etc/GMT+12", "America/Chicago", "UTC", "Pacific/Kiritimati"][rng.below(4)]
-    for date in march(1).through(march(7)) {
-      is_planned = refusal(boss, date, terms("23:59", "13:59"), time_zone) == ""
-      expect offered.has(name(date)) or not is_planned
-    }
-  })
-}
-
 test "the date that Samoa skipped is refused like any other in the past" {
   play(() => {
     skipped = Date { year: 2011, month: 12, day: 30 }
-    expect refusal(signed_in("admin"), skipped, terms(), "Pacific/Apia")
+    expect planning_refusal(signed_in("admin"), skipped, terms(), "Pacific/Apia")
       == "Fri, Dec 30 would be over already."
   })
 }

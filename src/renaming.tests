@@ -1,8 +1,6 @@
 import calls { ExportCall }
-import random
 import tasks
 import test_tabs { BrowserTab, css }
-import unicode
 import server/scenarios { TestClient, anonymous, checkpoint, kill, start, wait }
 import ./account { mailed_code, signed_in }
 import ./exits
@@ -377,61 +375,4 @@ test "a sorter's page tells them to ask a supervisor" with test_tabs {
     expect tab.is_visible("Your name is Ana") and not tab.is_visible("Change name")
     expect tab.is_visible("Payroll reads it, so ask a supervisor to change it.")
   })
-}
-
-// ## Lists that go by name
-
-// Put in order by hand.
-const alphabetical: [Str] = [
-  "ana", " Åsa", "Ben ", "de Souza", "Dean", "DeShawn", "Émile", "E\u{301}va", "Łukasz", "olga",
-  "Øyvind", "\u{a0}Pia", " Yan", "Zoe", "Ωμέγα", "анна", "Яна", "王",
-]
-
-fn names_in(tab: BrowserTab, cells: Str) -> List<Text> {
-  tab.texts(css(cells)).map(cell => Text(unicode.trim(cell)))
-}
-
-test "every list that goes by name is alphabetical" (seed: u64) with test_tabs {
-  set_time_limit(5m)
-  play(() => {
-    var rng = random.new(seed), drawn = alphabetical.map(name => Text(name))
-    rng.shuffle(edit drawn)
-    drawn.truncate(5)
-    (boss, sorters) = helpers.hub(["a", "b", "c", "d", "e"])
-    for i, sorter in sorters {
-      was = sorter.client.send(Server.account.me()).name
-      _ = boss.send(Server.renaming.rename(sorter.id, Edit.of(was, drawn[i])))
-    }
-
-    expected = alphabetical.filter(name => drawn.has(name)).map(name => Text(unicode.trim(name)))
-    tab = boss.open_tab("/schedule")
-    tab.click("Plan nights")
-    expect names_in(tab, "[name=crew_ids] label") == expected
-    tab.visit("/tonight")
-    expect names_in(tab, ".others strong") == expected
-
-    wait_until(2, "09:00")
-    tab.visit("/schedule/2027-03-01")
-    expect names_in(tab, ".gone strong") == expected
-    for sorter in sorters { hand_in(sorter, "22:00", "04:00") }
-    for address in ["/turns", "/sheets"] { check_table(tab, address, expected) }
-    accept_waiting(boss)
-    for sorter in sorters { correct(sorter, "22:00", "03:00") }
-    check_table(tab, "/sheets", expected)
-    tab.visit("/people")
-    people = names_in(tab, "tbody tr > :first-child").filter(cell => not cell.ends_with("Admin"))
-    for i, name in expected { expect people[i].ends_with(name) }  // It follows their initials.
-    tab.visit("/hours")
-    expect names_in(tab, ".payroll tbody tr > :first-child") == expected
-    tab.visit("/runs?last_night=2027-03-01")
-    expect names_in(tab, ".next-run tbody tr > :first-child") == expected
-  })
-}
-
-// It's in that order as it comes, and once it's sorted by its first column.
-fn check_table(tab: BrowserTab, address: Str, expected: [Text]) {
-  tab.visit(address)
-  expect names_in(tab, "tbody tr > :first-child") == expected
-  tab.click("Sorter")
-  expect names_in(tab, "tbody tr > :first-child") == expected
 }

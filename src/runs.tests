@@ -2,7 +2,8 @@ import tasks
 import test_tabs { css }
 import server/scenarios { TestClient, anonymous, kill, start, wait }
 import ./helpers {
-  accept_waiting, close_run, file_lines, hand_in, hub, hub_on_march_9, march, run_rows, wait_until,
+  accept_corrections, accept_waiting, close_run, correct, file_lines, hand_in, hub, hub_on_march_9,
+  march, run_rows, wait_until,
 }
 import ./main { play }
 import ./people { invited }
@@ -81,6 +82,19 @@ test "a run closes only with the rows that were seen, whatever is accepted for l
     boss.send(closing(first))
     expect sue.send(closing(other)) fails e and e.message.contains("nothing to send")
     expect first.rows == 4 and totals(boss) == [(1, 1050)]
+  })
+}
+
+test "a run isn't closed if its rows have changed, even though its totals haven't" {
+  play(() => {
+    (boss, [ana, _, _]) = hub_on_march_9() else never
+    seen = boss.send(Server.runs.next(march(8)))
+    correct(ana, "22:00", "00:00")
+    correct(ana, "22:00", "03:30", day: 8)
+    accept_corrections(boss)
+    expect boss.send(Server.runs.next(march(8))).sorters == seen.sorters
+    expect boss.send(Server.runs.close(Seen.of(seen.proposal))) fails e
+      and e.code == "changed_elsewhere"
   })
 }
 
