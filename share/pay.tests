@@ -3,7 +3,9 @@ test "with four hours guaranteed, an hour and a half pays by how the shift ended
   expect for_shift(each(:sent_home, :regular), 90, 240) == Pay { worked: 90, top_up: 150 }
 }
 
-test "from the guarantee on, it makes no difference" (ending: Ending) {
+test "once the guarantee has been worked, how a shift ended makes no difference to its pay" (
+  ending: Ending,
+) {
   worked = each(240, 241, 960)
   expect for_shift(ending, worked, 240) == Pay { worked }
 }

@@ -58,7 +58,8 @@ test "Mark absent asks first, and My shifts lists the absence until it's old or 
   })
 }
 
-test "it asks from the line too, and is answered even if the night ends meanwhile" with test_tabs {
+test "Mark absent asks first from the line, and is answered even if the night ends meanwhile"
+    with test_tabs {
   play(() => {
     (dee, _) = hub(["Ana", "Ben", "Cy"], supervisor: "Dee")
     wait_until(2, "03:58")

@@ -13,7 +13,7 @@ import ./renaming
 
 with scenarios
 
-test "a tie goes alphabetically, whatever a name's capitals, accents or outer spaces"
+test "a tie in the line goes alphabetically, whatever a name's capitals, accents or outer spaces"
     with test_tabs {
   play(() => {
     (dee, _) = hub(["Ana", "Ben", "Cy"], supervisor: "Dee")

@@ -217,7 +217,7 @@ fn requests(supervisor: TestClient) -> List<Text> {
   supervisor.send(Server.review.queue()).requests.map(statement => copy statement.name)
 }
 
-test "asking changes no pay, only its sorter can answer, and the history keeps every step" {
+test "asking for a correction changes no pay, only its sorter answers, and the history keeps it" {
   play(() => {
     (boss, [_, ben, _]) = hub_on_march_9() else never
     boss.send(asking(ben))

@@ -46,7 +46,7 @@ test "a sorter who is disabled or promoted comes off the nights that haven't beg
   })
 }
 
-test "so does one whose invitation is withdrawn, and their name stays on the rest" {
+test "withdrawing an invitation takes its sorter off coming nights, and past ones keep their name" {
   play(() => {
     boss = signed_in("admin")
     boss.send(Server.people.invite("cy", "cy@example.com", :sorter))
@@ -60,7 +60,7 @@ test "so does one whose invitation is withdrawn, and their name stays on the res
   })
 }
 
-test "so does one who is invited again as a supervisor, but not one who is invited as before" {
+test "a sorter who is invited again comes off coming nights only if it's as a supervisor" {
   play(() => {
     boss = signed_in("admin")
     boss.send(Server.people.invite("cy", "cy@example.com", :sorter))
@@ -73,7 +73,7 @@ test "so does one who is invited again as a supervisor, but not one who is invit
   })
 }
 
-test "each of those comes off a night that's fixed too" {
+test "disabling, promoting or withdrawing an invitation takes a sorter off even a fixed night" {
   play(() => {
     boss = signed_in("admin")
     boss.send(Server.people.invite("cy", "cy@example.com", :sorter))

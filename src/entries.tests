@@ -52,7 +52,7 @@ test "when the clocks change, the minutes that really passed are counted" {
   expect worked("01:30", "04:00", date: fall) fails e and e.field == "starts_pass"
 }
 
-test "whatever is entered is refused, or reads back as it was entered" (
+test "any times are refused, or read back as they were entered" (
   starts: TimeOfDay,
   ends: TimeOfDay,
 ) {

@@ -186,7 +186,7 @@ test "a volunteer who was sent home can't be released on that tick once it's und
   })
 }
 
-test "they can be released on a new tick, and undoing a release leaves the tick as it was" {
+test "someone who was sent home can be released on a new tick, and undoing a release keeps a tick" {
   play(() => {
     (boss, [ana, ben]) = hub(["ana", "ben"]) else never
     tick([ana, ben])
@@ -212,7 +212,7 @@ test "they can be released on a new tick, and undoing a release leaves the tick 
   })
 }
 
-test "their screen and the history say why the tick went, and they can be marked absent"
+test "when an undo clears a tick, its sorter is told why, and can still be marked absent"
     with test_tabs {
   play(() => {
     (boss, [ana, ben]) = hub(["ana", "ben"]) else never

@@ -6,7 +6,7 @@ import ./main { play }
 
 with scenarios
 
-test "the turns count each outcome, but not a night that's still open" with test_tabs {
+test "Turns counts each outcome, but not a night that's still open" with test_tabs {
   play(() => {
     (boss, [ann, bo, cy]) = hub(["ann", "bo", "cy"], days: [1, 2, 3, 4]) else never
     tab = boss.open_tab("/turns")
@@ -33,7 +33,7 @@ test "the turns count each outcome, but not a night that's still open" with test
   })
 }
 
-test "a release from over four weeks ago has no mark, but is still their last" {
+test "a release from over four weeks ago has no mark in Turns, but is still that sorter's last" {
   play(() => {
     (boss, [ann]) = hub(["ann"], days: [1, 2]) else never
     tick([ann])

@@ -149,7 +149,8 @@ test "how many can go may be typed, up to all who are at work" with test_tabs {
   })
 }
 
-test "the cost falls as the night goes on, until the guarantee has been worked" with test_tabs {
+test "sending someone home costs less as the night goes on, until the guarantee is worked"
+    with test_tabs {
   play(() => {
     (tab, _) = light_night()
     tab.click("Let di go")

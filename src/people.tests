@@ -111,7 +111,7 @@ test "the question before disabling lists the shifts that couldn't then be paid"
   })
 }
 
-test "it lists a shift from when it begins, however old, until its sheet is in"
+test "the question before disabling lists a shift from its start until its sheet is in, however old"
     with scenarios, test_tabs {
   play(() => {
     (boss, [cy, _]) = hub(["cy", "di"]) else never
@@ -131,7 +131,8 @@ test "it lists a shift from when it begins, however old, until its sheet is in"
   })
 }
 
-test "Sheets and Hours mark someone as disabled on just those shifts" with scenarios, test_tabs {
+test "Sheets and Hours mark someone as disabled on just the shifts that need a sheet from them"
+    with scenarios, test_tabs {
   play(() => {
     boss = cy_is_owed_pay()
     cy_id = id_of(boss, "cy")
@@ -238,7 +239,8 @@ test "someone who is invited again and added to that night is paid and counted o
   })
 }
 
-test "the question lists each shift that has begun, apart from absences" with scenarios, test_tabs {
+test "the question before withdrawing an invitation lists each begun shift, apart from absences"
+    with scenarios, test_tabs {
   play(() => {
     (boss, _) = hub([], days: [1, 2, 3, 4])
     flo = invite_flo(boss, days: [1, 2, 3, 4])
@@ -259,7 +261,7 @@ test "the question lists each shift that has begun, apart from absences" with sc
   })
 }
 
-test "a withdrawal during the night shows at once, and an old screen can't then let them go"
+test "an invitation withdrawn during the night shows at once, and an old screen can't let them go"
     with scenarios, test_tabs {
   play(() => {
     (boss, [ana]) = hub(["Ana"]) else never

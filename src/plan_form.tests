@@ -38,7 +38,8 @@ test "a supervisor plans a week, and the next starts out like it" with test_tabs
   })
 }
 
-test "the form offers the dates that are still free, and the latest night's crew" with test_tabs {
+test "Plan nights offers the dates that are still free, and the latest night's crew"
+    with test_tabs {
   play(() => {
     (boss, (_, ann_id), _) = (signed_in("admin"), invited("ann"), invited("bo"))
     plan_nights(boss, [6], [ann_id])
@@ -65,7 +66,7 @@ test "a night that nobody planned can still be added after midnight" with test_t
   })
 }
 
-test "the form offers any date that the server would plan" (seed: u64) with test_tabs {
+test "Plan nights offers any date that the server would plan" (seed: u64) with test_tabs {
   play(() => {
     var rng = random.new(seed)
     wait_until(4, "00:00")
@@ -113,7 +114,7 @@ fn as_planned(supervisor: TestClient, day: Int) -> Choices {
   }
 }
 
-test "the form stays as it was while someone else changes the latest night" with test_tabs {
+test "Plan nights stays as it was while someone else changes the latest night" with test_tabs {
   play(() => {
     (eli, sorters) = hub(["Ana", "Ben", "Cy"], supervisor: "Eli")
     (dee, _) = invited("Dee", :supervisor)
@@ -204,7 +205,7 @@ fn happen(what: Meanwhile, boss: TestClient, sorters: [TestSorter]) {
   })
 }
 
-test "whatever others do, the form shows and saves what its user chose" (
+test "whatever others do, Plan nights shows and saves what its user chose" (
   has_latest_night: Bool,
   steps: [(OwnEdit?, Meanwhile); 5],
 ) with test_tabs {
@@ -233,7 +234,7 @@ test "whatever others do, the form shows and saves what its user chose" (
   })
 }
 
-test "the form keeps its week when the schedule behind it moves on to the next" with test_tabs {
+test "Plan nights keeps its week when the schedule behind it moves on to the next" with test_tabs {
   play(() => {
     wait_until(7, "23:50")
     boss = signed_in("admin")
@@ -249,7 +250,8 @@ test "the form keeps its week when the schedule behind it moves on to the next" 
 
 // ## Nights that would be fixed at once
 
-test "the form warns of each night that would be fixed at once, and still plans it" with test_tabs {
+test "Plan nights warns of each night that would be fixed at once, and still plans it"
+    with test_tabs {
   play(() => {
     boss = signed_in("admin")
     wait_until(1, "17:30")
@@ -281,7 +283,7 @@ test "the form warns of each night that would be fixed at once, and still plans 
   })
 }
 
-test "the warning copes with an unfinished form, and with the ends of the calendar" {
+test "Plan nights' warning copes with an unfinished form, and with the ends of the calendar" {
   play(() => {
     boss = signed_in("admin")
     (first, last) = (Date { year: 0, month: 1, day: 1 }, Date { year: 9999, month: 12, day: 31 })

@@ -282,7 +282,7 @@ test "Rename under People changes the name on the screens that are open" with te
   })
 }
 
-test "the form refuses a blank or a long name, and starts afresh after Cancel" with test_tabs {
+test "Rename refuses a blank or a long name, and starts afresh after Cancel" with test_tabs {
   play(() => {
     hub = misspelled_hub()
     tab = hub.dee.open_tab("/people")
@@ -304,7 +304,7 @@ test "the form refuses a blank or a long name, and starts afresh after Cancel" w
   })
 }
 
-test "a form that was open when the name changed is refused until it's opened again"
+test "if a name changes while Rename is open, saving is refused until it's opened again"
     with test_tabs {
   play(() => {
     hub = misspelled_hub()
@@ -356,7 +356,8 @@ test "a supervisor or an admin changes their own name on their account's page" w
   })
 }
 
-test "their own form is refused too if an admin has renamed them since it opened" with test_tabs {
+test "Change name is refused if an admin has renamed that supervisor since it opened"
+    with test_tabs {
   play(() => {
     hub = misspelled_hub()
     tab = hub.dee.open_tab("/account")
@@ -369,7 +370,7 @@ test "their own form is refused too if an admin has renamed them since it opened
   })
 }
 
-test "a sorter's page tells them to ask a supervisor" with test_tabs {
+test "a sorter's account page tells them to ask a supervisor to change their name" with test_tabs {
   play(() => {
     tab = invited("Ana").0.open_tab("/account")
     expect tab.is_visible("Your name is Ana") and not tab.is_visible("Change name")

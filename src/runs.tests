@@ -37,7 +37,7 @@ test "a run sends what's accepted up to its last night, and only once" {
   })
 }
 
-test "the last night is by default the latest Sunday before tonight" {
+test "a run's last night is by default the latest Sunday before tonight" {
   play(() => {
     (boss, _) = hub(["ann"], days: [7, 8])
     february_28 = march(1).plus_days(-1) else never
@@ -51,7 +51,7 @@ test "the last night is by default the latest Sunday before tonight" {
   })
 }
 
-test "the warning counts each shift with no accepted sheet, however old, apart from absences" {
+test "a run warns of each shift with no accepted sheet, however old, apart from absences" {
   play(() => {
     (boss, [_, ben, cy]) = hub_on_march_9() else never
     boss.send(Server.exits.mark_absent(march(7), ben.id))
@@ -140,7 +140,7 @@ test "a run's file has a row for each shift that it sent, and is only for superv
   })
 }
 
-test "a late sheet is in the next run, though its sorter has left, and the first stays as it was" {
+test "a late sheet is in the next run, though its sorter has left, and no earlier file changes" {
   play(() => {
     (boss, [_, _, cy]) = hub_on_march_9() else never
     close_run(boss)
@@ -163,7 +163,7 @@ test "a late sheet is in the next run, though its sorter has left, and the first
   })
 }
 
-test "a night's rows go by email, and not by name or by who joined first" {
+test "in a run's file, a night's rows go by email, and not by name or by who joined first" {
   play(() => {
     (boss, sorters) = hub(["Cy", "ann", "Bo"])
     wait_until(2, "09:00")
