@@ -3,7 +3,7 @@ import test_tabs { css }
 import server/scenarios { TestClient, wait }
 import ./account { signed_in }
 import ./helpers {
-  TestSorter, accept_corrections, accept_waiting, amendments, close_run, correct, hand_in,
+  TestSorter, accept_corrections, accept_waiting, amendments, close_run, correct, hand_in, hub,
   hub_on_march_9, march, report_rows, run_rows, wait_until, waiting,
 }
 import ./main { play }
@@ -359,5 +359,39 @@ test "a supervisor asks from a sheet's page, and Sheets lists the request until 
       and ben.client.send(Server.corrections.current()).is_empty()
     expect ben.client.send(Server.history.of_shift(march(1), none)).last()?.text
       == "Admin dropped the request"
+  })
+}
+
+test "a request outlasts disabling, stops no run, and isn't revived when its answer is taken back"
+    with test_tabs {
+  play(() => {
+    (dee, sorters) = hub(["Ana", "Ben", "Cy"], supervisor: "Dee")
+    [_, ben, cy] = sorters else never
+    wait_until(2, "09:00")
+    for sorter in sorters { hand_in(sorter, "22:00", "04:00") }
+    accept_waiting(dee)
+    for sorter in [ben, cy] { dee.send(asking(sorter)) }
+    dee.send(Server.people.set_disabled(cy.id, true))
+    office = dee.open_tab("/runs?last_night=2027-03-01")
+    expect office.texts(css(".stats dd"))[0] == "18h" and office.count(css(".alert")) == 0
+    office.visit("/sheets")
+    expect office.texts(css(".requests li")) == [
+      "Ben Mon, Mar 1 · “You came at 22:30” Drop request",
+      "Cy Mon, Mar 1 · “You came at 22:30” Disabled Drop request",
+    ]
+
+    correct(ben, "22:30", "04:00")
+    wait(3s)
+    expect office.texts(css(".versions .warning"))[0] == "Asked for: “You came at 22:30”"
+    expect office.texts(css(".difference")) == ["-30m"]
+
+    phone = ben.client.open_tab("/shifts/2027-03-01")
+    phone.click("Take back")
+    expect phone.texts(css("dialog h2")) == ["Take back this correction?"]
+    phone.click("Take it back")
+    wait(3s)
+    expect office.texts(css(".requests a")) == ["Cy"] and office.count(css(".corrections")) == 0
+    phone.visit("/shifts")
+    expect phone.count(css(".corrections")) == 0
   })
 }

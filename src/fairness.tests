@@ -1,7 +1,7 @@
 import test_tabs { css }
 import server/scenarios
 import ./exits
-import ./helpers { hub, march, release, send_home, tick, wait_until }
+import ./helpers { hand_in, hub, line_on, march, release, send_home, tick, wait_until, waiting }
 import ./main { play }
 
 with scenarios
@@ -43,5 +43,27 @@ test "a release from over four weeks ago has no mark in Turns, but is still that
     record = copy boss.send(Server.fairness.records())[0]
     expect record.marks == [Mark { date: march(2), outcome: :stayed }]
       and record.last_released == march(1)
+  })
+}
+
+test "leaving by one's own choice uses up no turn, and even a late release uses one"
+    with test_tabs {
+  play(() => {
+    (dee, [ana, ben, _]) = hub(["Ana", "Ben", "Cy"], days: [1, 2], supervisor: "Dee") else never
+    tick([ben, ana])
+    wait_until(1, "23:00")
+    hand_in(ana, "22:00", "23:00", chose_to_leave: true)
+    wait_until(2, "03:55")
+    dee.send(Server.exits.let_go(march(1), [release(ben)]))
+    hand_in(ben, "22:00", "03:55")
+    expect waiting(dee).map(it => it.sheet.pay.paid()) == [60, 355]
+
+    wait_until(2, "09:00")
+    tick([ben, ana], day: 2)
+    expect line_on(dee, 2) == ["Ana", "Ben", "Cy"]
+    tab = dee.open_tab("/turns")
+    expect tab.texts(css(".turns tbody tr > :first-child")) == ["Ana", "Cy", "Ben"]
+    expect ["first", "last"].map(row => tab.attribute(css("tr:{row}-child .mark"), "title") else "")
+      == ["Mon, Mar 1: Volunteered, not let go", "Mon, Mar 1: Released"]
   })
 }

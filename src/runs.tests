@@ -2,11 +2,12 @@ import tasks
 import test_tabs { css }
 import server/scenarios { TestClient, anonymous, kill, start, wait }
 import ./helpers {
-  accept_corrections, accept_waiting, close_run, correct, file_lines, hand_in, hub, hub_on_march_9,
-  march, run_rows, wait_until,
+  TestSorter, accept_corrections, accept_waiting, close_run, correct, file_lines, hand_in, hub,
+  hub_on_march_9, march, report_rows, run_rows, wait_until, waiting,
 }
 import ./main { play }
-import ./people { invited }
+import ./people { invited, invited_as }
+import ./crews
 import ./exits
 
 with scenarios
@@ -171,6 +172,41 @@ test "in a run's file, a night's rows go by email, and not by name or by who joi
     accept_waiting(boss)
     close_run(boss)
     expect run_rows(boss, 1).map(row => Text(row.split(',').list()[2])) == ["ann", "Bo", "Cy"]
+  })
+}
+
+test "a sheet of no minutes reaches a run's file and the report, and each has its own name" {
+  play(() => {
+    (dee, [ana, _, _]) = hub(["Ana", "Ben", "Cy"], supervisor: "Dee") else never
+    (client, id) = invited_as("Zoe", "Zoe")
+    dee.send(Server.crews.add(march(1), id))
+    wait_until(2, "09:00")
+    hand_in(TestSorter { client, id }, "22:00", "04:00")
+    hand_in(ana, "22:00", "22:00")
+    anas = copy waiting(dee)[0].sheet
+    expect anas.pay.paid() == 240 and anas.concerns == ["Finished 6h before the end"]
+    expect dee.send(Server.exits.mark_absent(march(1), ana.id)) fails e
+      and e.message == "Ana has handed in a sheet. Nothing was changed."
+
+    accept_waiting(dee)
+    close_run(dee, day: 1)
+    expect run_rows(dee, 1) == [
+      "1,2027-03-01,Zoe,Zoe@example.com,sheet,360,0,360",
+      "1,2027-03-01,Ana,ana@example.com,sheet,0,240,240",
+    ]
+
+    expect report_rows(dee, day: 3).sorted() == [
+      "2027-03-01,Ana,ana@example.com,22:00,22:00,regular,0,240,240,2027-03-02 09:00",
+      "2027-03-01,Zoe,Zoe@example.com,22:00,04:00,regular,360,0,360,2027-03-02 09:00",
+    ]
+
+    for (address, name) in [
+      ("/run-files/1", "pay-run-1.csv"),
+      ("/payroll/2027-03-03", "hours-report-2027-03-01.csv"),
+    ] {
+      expect dee.get(address).header("content-disposition")
+        == "attachment; filename=\"{name}\"; filename*=UTF-8''{name}"
+    }
   })
 }
 
