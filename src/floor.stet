@@ -7,6 +7,7 @@ import ../share/minutes
 import ../share/minutes { Worked }
 import ../share/pay
 import ../share/pay { Pay }
+import ../share/stage { Stage }
 import ./access
 import ./account
 import ./exits
@@ -15,7 +16,7 @@ import ./nights
 import ./nights { ShownNight }
 import ./state { Night, State }
 import ./statements
-import ./statements { Stage, Statement }
+import ./statements { Statement }
 import ./turns
 import ./wall_clock
 

@@ -77,7 +77,7 @@ fn sorter_weeks(shifts: [Statement]) -> List<SorterWeek> {
   groups.map((id, theirs) => SorterWeek {
     id,
     name: theirs[0].name,
-    accepted: theirs.count(shift => shift.stage is :accepted),
+    accepted: theirs.count(shift => shift.stage.is_paid()),
     unsettled: theirs.count(shift => shift.stage.is_unsettled()),
     awaits_sorter: theirs.any(shift => shift.awaits_sorter),
     total: accepted_total(theirs),
@@ -154,7 +154,7 @@ fn accepted_total(shifts: [Statement]) -> Pay {
 }
 
 fn accepted_pay(shift: Statement) -> Pay {
-  if shift.stage is :accepted and shift.sheet is some(sheet) { sheet.pay } else { Pay {} }
+  if shift.stage.is_paid() and shift.sheet is some(sheet) { sheet.pay } else { Pay {} }
 }
 
 pub fn add_download(edit router: backend.Router) {
@@ -211,7 +211,7 @@ fn only_accepted(shifts: [Statement]) -> List<Statement> {
     }
   }
 
-  shifts.filter(shift => shift.stage is :accepted)
+  shifts.filter(shift => shift.stage.is_paid())
 }
 
 spec fn is_row_for(row: [Text], db: State, key: ShiftKey, emails: Map<Text, Text>) -> Bool {

@@ -51,7 +51,7 @@ export query queue(staff: Staff, db: State, now: Now) -> Queue {
     corrections: in_order(db, user, now, access.waiting_correction_keys(db, staff)),
     requests: in_order(db, user, now, access.requested_correction_keys(db, staff)),
     outstanding: recent
-      .filter(key => statements.stage(db, user, now, key) is :due | :returned)
+      .filter(key => statements.stage(db, user, now, key).is_chased)
       .map(key => statements.of(db, user, now, key)),
   }
 }

@@ -94,9 +94,8 @@ export query next(staff: Staff, db: State, now: Now, last_night: Date?) -> NextR
   NextRun {
     proposal: proposal_for(db, last, rows),
     sorters: sorter_totals(db, rows),
-    unaccepted: access.shift_keys_through(db, staff, last).count(
-      key => statements.stage(db, user, now, key) is :not_yet_due | :due | :handed_in | :returned
-    ),
+    unaccepted: access.shift_keys_through(db, staff, last)
+      .count(key => statements.stage(db, user, now, key).is_unaccepted()),
     corrections: access.waiting_correction_keys(db, staff).count(key => key.0 <= last),
   }
 }

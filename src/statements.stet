@@ -3,6 +3,7 @@ import time { Date }
 import server/backend { User }
 import ../share/pay
 import ../share/pay { Ending, Pay }
+import ../share/stage { Stage }
 import ./access
 import ./account
 import ./concerns
@@ -17,20 +18,6 @@ import ./rules
 import ./runs
 import ./settled
 import ./state { Correction, Night, Sheet, Shift, ShiftKey, State, Times }
-
-// Where a shift is on its way to being paid. It's `not_worked` if an accepted correction says so.
-pub type Stage =
-  | not_yet_due
-  | absent
-  | invitation_withdrawn
-  | due
-  | handed_in
-  | returned
-  | accepted
-  | not_worked
-
-// It has been worked, but isn't ready for payroll.
-pub fn Stage.is_unsettled(self) -> Bool { self is :due | :handed_in | :returned }
 
 // `reason` is why it was returned. Until it's accepted, `pay` is what it would pay.
 pub data ShownSheet { entry: Entry, ending: Ending, pay: Pay, concerns: List<Text>, reason: Text? }
@@ -125,13 +112,12 @@ pub fn stage(db: State, user: User, now: Moment, key: ShiftKey) -> Stage {
   }
 }
 
-// It has begun, and can't be paid until its sorter hands in a sheet.
+// It has begun, and can't be paid until its sorter hands in a sheet. That takes in a shift that's
+// under way, which isn't chased yet, since its sorter may be disabled before it ends.
 pub fn awaits_sorter(db: State, user: User, now: Moment, key: ShiftKey) -> Bool {
-  match stage(db, user, now, key) {
-    :due | :returned => true
-    :not_yet_due => nights.found(db, key.0).phase(now) is :under_way
-    :absent | :invitation_withdrawn | :handed_in | :accepted | :not_worked => false
-  }
+  current = stage(db, user, now, key)
+  current.is_chased
+    or (current is :not_yet_due and nights.found(db, key.0).phase(now) is :under_way)
 }
 
 pub fn shown_sheet(db: State, user: User, key: ShiftKey, sheet: Sheet) -> ShownSheet {

@@ -95,7 +95,7 @@ view Outcome(gone: [Gone]) {
     <div>
       <dt>"Sheets accepted"</dt>
       <dd>
-        "{gone.count(row => row.stage is :accepted)} of {gone.count(row => row.stage is not :absent | :invitation_withdrawn | :not_worked)}"
+        "{gone.count(row => row.stage.is_paid())} of {gone.count(row => row.stage.is_payable)}"
       </dd>
     </div>
   </dl>

@@ -131,11 +131,17 @@ view GoneRow(date: Date, row: Gone) {
           "Mark absent"
         </button>
       }
-      if row.stage is :invitation_withdrawn or (row.stage is not :absent and not row.may_undo) {
-        <StageBadge stage={row.stage}/>
-      }
+      if shows_stage(row) { <StageBadge stage={row.stage}/> }
     </span>
   </li>
+}
+
+fn shows_stage(row: Gone) -> Bool {
+  match row.stage {
+    :absent => false          // Its exit's badge says that already.
+    :due => not row.may_undo  // They may yet come back, so it's too soon to say "Not handed in".
+    else => true
+  }
 }
 
 view UndoButton(date: Date, row: Gone, exit: ShownExit) {

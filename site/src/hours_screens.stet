@@ -54,7 +54,7 @@ view NightRow(shift: Statement) {
     </span>
     if shift.sheet is some(sheet) {
       <div class="picture"><PayBar pay={sheet.pay} night={shift.night}/></div>
-      <strong class="paid" class.muted={shift.stage is not :accepted}>
+      <strong class="paid" class.muted={not shift.stage.is_paid()}>
         {minutes.text(sheet.pay.paid())}
       </strong>
     }

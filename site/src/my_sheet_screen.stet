@@ -94,7 +94,7 @@ view Settled(sheet: ShownSheet, children: view()) {
 // Once the sheet has been accepted, this hands in a correction to it.
 view SheetForm(statement: Statement, entry: Entry, may_need_pass: Bool) {
   var draft = Draft.of(entry)
-  live is_correction = statement.stage is :accepted | :not_worked
+  live is_correction = statement.stage.has_accepted_sheet
   live handed_in = match statement.correction {
     some(:waiting(corrected)) => some(corrected)
     else => if @is_correction { none } else { statement.sheet }

@@ -82,7 +82,7 @@ view SheetRow(statement: Statement) {
     }
     <a
       class="button"
-      class.primary={statement.stage is not :handed_in}
+      class.primary={statement.stage.is_chased}
       href="/shifts/{statement.date}"
       aria-label="{verb} {@date}"
     >

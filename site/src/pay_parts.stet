@@ -3,10 +3,11 @@ import locale
 import time { TimeOfDay }
 import ../../share/minutes
 import ../../share/pay { Ending, Pay }
+import ../../share/stage { Stage }
 import ../../src/entries { Entry }
 import ../../src/exits { ShownExit }
 import ../../src/nights { ShownNight }
-import ../../src/statements { ShownCorrection, ShownSheet, Stage, Statement }
+import ../../src/statements { ShownCorrection, ShownSheet, Statement }
 import ../../src/wall_clock { Pass }
 
 pub fn times_text(entry: Entry) -> Text {

@@ -16,7 +16,7 @@ view SheetScreen(date: Date, sorter_id: Text) at "/sheets/{date}/{sorter_id}" in
   live statement = await Server.review.statement(date, sorter_id)
   live events = await Server.history.of_shift(date, sorter_id)
   live disabled_ids = await Server.people.disabled_ids()
-  live is_accepted = @statement.stage is :accepted | :not_worked
+  live is_accepted = @statement.stage.has_accepted_sheet
   live terms = @statement.night.terms
 
   <title>"{@statement.name}'s sheet"</title>
