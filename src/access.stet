@@ -79,15 +79,13 @@ pub fn own_shift(db: State, user: User, date: Date) -> Shift {
   find_own_shift(db, user, date) else fail calls.not_found("You aren't on the crew for that night.")
 }
 
-// Earliest first.
-pub fn own_shifts(db: State, user: User, since: Date) -> List<(Date, Shift)> {
+// All of them, unless `since` is given. Earliest first.
+pub fn own_shifts(db: State, user: User, since: Date? = none) -> List<(Date, Shift)> {
   claim every (date, row) in result { db.shift_at((date, user.id)) == row }
 
-  db.all_shifts()
-    .all_with_key(it => it.sorter, user.id)
-    .from(since)
-    .to_list()
-    .map(((key, row)) => (key.0, row))
+  theirs = db.all_shifts().all_with_key(it => it.sorter, user.id)
+  rows = if since is some(first) { theirs.from(first).to_list() } else { theirs.to_list() }
+  rows.map(((key, row)) => (key.0, row))
 }
 
 pub fn has_shifts(db: State, user: User) -> Bool {

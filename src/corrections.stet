@@ -9,6 +9,7 @@ import ./entries { Entry }
 import ./history
 import ./nights
 import ./overlaps
+import ./recent
 import ./sheets
 import ./state { Correction, Note, ShiftKey, State, Times }
 import ./statements
@@ -17,7 +18,7 @@ import ./statements { ShownSheet, Statement }
 // The sorter's shifts that have a request, or a correction that's waiting or was declined in the
 // last four weeks. Oldest first.
 export query current(user: User, db: State, now: Now) -> List<Statement> {
-  access.own_shifts(db, user, since: time.date(Moment.epoch()))
+  access.own_shifts(db, user)
     .map(((date, _)) => (date, Text(user.id)))
     .filter(key => is_current(db, user, now, key))
     .map(key => statements.of(db, user, now, key))
@@ -28,7 +29,7 @@ fn is_current(db: State, user: User, now: Moment, key: ShiftKey) -> Bool {
   if correction is not :declined(_) { return true }
   declining = history.latest_word_on_correction(access.history(db, user, key))
     else panic("every decline is in its shift's history")
-  now < declining.at + 24h * 28
+  recent.includes(declining.at, now)
 }
 
 // What the form starts with, or none if the sheet hasn't been accepted. The accepted sheet's note

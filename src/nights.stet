@@ -10,6 +10,7 @@ import ../share/minutes { Guarantee, Worked }
 import ./access
 import ./crews
 import ./overlaps
+import ./recent
 import ./state { Night, Phase, State }
 import ./wall_clock
 
@@ -79,8 +80,7 @@ pub fn working_date(db: State, now: Moment) -> Date {
 
 // The first and last dates of the last four weeks' nights. Some may not have begun.
 pub fn recent_dates(db: State, now: Moment) -> (Date, Date) {
-  today = working_date(db, now)
-  (today.plus_days(-28) else today, latest_begun_date(now))
+  (recent.first_date(working_date(db, now)), latest_begun_date(now))
 }
 
 // The dates from that Monday to its Sunday, or to the end of the calendar.

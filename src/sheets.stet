@@ -25,7 +25,7 @@ pub data Preview { sheet: ShownSheet? = none, problem: Text? = none }
 
 // The sheets that the sorter has yet to hand in, or that haven't been accepted, oldest first.
 export query unsettled(user: User, db: State, now: Now) -> List<Statement> {
-  access.own_shifts(db, user, since: time.date(Moment.epoch()))
+  access.own_shifts(db, user)
     .filter(((date, _)) => statements.stage(db, user, now, (date, user.id)).is_unsettled())
     .map(((date, _)) => statements.of(db, user, now, (date, user.id)))
 }

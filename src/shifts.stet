@@ -8,6 +8,7 @@ import ./exits { ShownExit }
 import ./history
 import ./nights
 import ./nights { ShownNight }
+import ./recent
 import ./state { Night, Shift, State }
 
 pub data Place { position: Int, volunteers: Int }
@@ -52,9 +53,11 @@ fn place_of(db: State, user: User, date: Date) -> Place? {
 // The nights that they've been marked absent from in the last four weeks, however old. Oldest
 // first.
 export query absences(user: User, db: State, now: Now) -> List<Date> {
-  access.own_shifts(db, user, since: time.date(Moment.epoch()))
+  access.own_shifts(db, user)
     .filter(
-      ((_, shift)) => shift.exit is some(exit) and exit.kind is :absent and now < exit.at + 24h * 28
+      ((_, shift)) => shift.exit is some(exit)
+        and exit.kind is :absent
+        and recent.includes(exit.at, now)
     )
     .map(((date, _)) => date)
 }
