@@ -10,10 +10,10 @@ import ./history
 import ./nights
 import ./overlaps
 import ./recent
-import ./sheets
-import ./state { Correction, Note, ShiftKey, State, Times }
+import ./state { Correction, ShiftKey, State, Times }
 import ./statements
 import ./statements { ShownSheet, Statement }
+import ./time_checks
 
 // The sorter's shifts that have a request, or a correction that's waiting or was declined in the
 // last four weeks. Oldest first.
@@ -53,23 +53,6 @@ fn form_for(db: State, user: User, date: Date, times: Times) -> Entry {
   Entry { ..suggested, note: times.note, did_not_work: true }
 }
 
-// What's saved for a night that the sorter says they didn't work.
-pub fn no_times(db: State, user: User, now: Moment, date: Date, note: Note) -> Times {
-  starts = nights.found(db, date).starts
-  if access.sheet(db, user, (date, user.id))?.is_accepted() != true or now < starts {
-    fail calls.invalid("If you didn't work that night, ask to be marked absent.")
-  }
-
-  if access.own_shift(db, user, date).exit?.kind == :sent_home {
-    fail calls.invalid(
-      "You were sent home, so you keep the guarantee. If you did no work, finish when you started.",
-      field: "did_not_work",
-    )
-  }
-
-  Times { starts, ends: starts, note, did_not_work: true }
-}
-
 // This also changes a correction that's waiting.
 export mutation hand_in(
   user: User,
@@ -82,7 +65,7 @@ export mutation hand_in(
     else fail calls.not_found("A sheet that hasn't been accepted needs no correction.")
   check_history_has_room(db, user, date)
 
-  times = sheets.checked_times(db, user, now, date, entry.over(on_the_form))
+  times = time_checks.checked_times(db, user, now, date, entry.over(on_the_form))
   if times.note.is_blank() {
     fail calls.invalid("Say why you're correcting it.", field: "note")
   }

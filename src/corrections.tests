@@ -9,6 +9,7 @@ import ./helpers {
 }
 import ./main { play }
 import ./statements { Statement }
+import ./sheets
 
 with scenarios
 

@@ -15,6 +15,7 @@ import ./settled
 import ./state { Sheet, ShiftKey, State, Times }
 import ./statements
 import ./statements { ShownSheet, Statement }
+import ./time_checks
 
 // `entry` is what the form starts with, and is none if times can't be entered. Once the sheet has
 // been accepted, `correction` is the same for the form that corrects it.
@@ -33,7 +34,7 @@ export query unsettled(user: User, db: State, now: Now) -> List<Statement> {
 export query preview(user: User, db: State, now: Now, date: Date, entry: Entry?) -> Preview {
   // A missing shift is refused, and isn't shown as a problem with the times.
   _ = (nights.found(db, date), access.own_shift(db, user, date))
-  times = checked_times(db, user, now, date, entry else return Preview {}) catch e {
+  times = time_checks.checked_times(db, user, now, date, entry else return Preview {}) catch e {
     return Preview { problem: e.message }
   }
 
@@ -86,7 +87,7 @@ export mutation hand_in(
   if refusal(db, user, now, date) is some(reason) { fail calls.invalid(reason) }
   check_history_has_room(db, user, date)
 
-  times = checked_times(db, user, now, date, entry.over(current_entry(db, user, date)))
+  times = time_checks.checked_times(db, user, now, date, entry.over(current_entry(db, user, date)))
   save(edit db, (date, user.id), times)
   entries.of(nights.found(db, date), times)
 }
@@ -108,46 +109,6 @@ fn check_history_has_room(db: State, user: User, date: Date) {
   if history.is_full(db, key) and access.sheet(db, user, key)?.status == :handed_in {
     fail calls.invalid("This shift has been changed too many times. Ask to have it returned.")
   }
-}
-
-pub fn checked_times(db: State, user: User, now: Moment, date: Date, entry: Entry) -> Times {
-  spec key = (date, user.id)
-  claim if succeeds { result.ends <= now }
-  claim if succeeds and not result.did_not_work { overlaps.fits(db, key, result) }
-  claim if succeeds and result.did_not_work {
-    settled.accepted_pay(db, key) is not none and db.shift_at(key)?.exit?.kind != :sent_home
-  }
-
-  (night, shift) = (nights.found(db, date), access.own_shift(db, user, date))
-  if entry.did_not_work { return corrections.no_times(db, user, now, date, entry.note) }
-  times = entries.to_times(entry, date, night, shift, now)
-  if overlaps_another(db, user, date, times) {
-    fail calls.invalid("Those times overlap another of your sheets.")
-  }
-
-  times
-}
-
-fn overlaps_another(db: State, user: User, date: Date, times: Times) -> Bool {
-  claim result != overlaps.is_clear(db, (date, user.id), times)
-
-  for other_date in overlaps.dates_around(date) {
-    if other_date == date { continue }
-    key = (other_date, user.id)
-    if overlap(times, access.sheet(db, user, key)?.times)
-        or overlap(times, access.waiting_correction(db, user, key)) {
-      return true
-    }
-  }
-
-  false
-}
-
-fn overlap(times: Times, other: Times?) -> Bool {
-  other is some(taken)
-    and not taken.did_not_work
-    and taken.starts < times.ends
-    and times.starts < taken.ends
 }
 
 // For a sheet that was handed in by mistake, as for a night that wasn't worked or hasn't finished.

@@ -120,24 +120,6 @@ pub fn awaits_sorter(db: State, user: User, now: Moment, key: ShiftKey) -> Bool 
     or (current is :not_yet_due and nights.found(db, key.0).phase(now) is :under_way)
 }
 
-pub fn shown_sheet(db: State, user: User, key: ShiftKey, sheet: Sheet) -> ShownSheet {
-  (night, shift) = (nights.found(db, key.0), access.shift(db, user, key))
-  ShownSheet {
-    entry: entries.of(night, sheet.times),
-    ending: ending_of(shift, sheet.times),
-    pay: if sheet.status is :accepted(saved) { saved } else { pay_for(night, shift, sheet.times) },
-    concerns: earlier_return(db, user, key, sheet) + concerns.about(night, shift, sheet.times),
-    reason: if sheet.status is :returned(reason) { reason } else { none },
-  }
-}
-
-// A return is found in the history, since its sheet may have been replaced or taken back.
-fn earlier_return(db: State, user: User, key: ShiftKey, sheet: Sheet) -> List<Text> {
-  if sheet.status is not :handed_in { return [] }
-  reason = history.latest_return(access.history(db, user, key)) else return []
-  ["Returned before: “{reason}”"]
-}
-
 fn shown_correction(
   db: State,
   user: User,
@@ -151,16 +133,38 @@ fn shown_correction(
   }
 }
 
-// What a shift's sheet would be, if it were corrected to those times.
+pub fn shown_sheet(db: State, user: User, key: ShiftKey, sheet: Sheet) -> ShownSheet {
+  shown_with(db, user, key, sheet, earlier_return(db, user, key, sheet))
+}
+
+// A correction is shown just as a sheet with those times would be while it waited.
 pub fn corrected_sheet(db: State, user: User, key: ShiftKey, times: Times) -> ShownSheet {
+  shown_with(db, user, key, Sheet { times, status: :handed_in }, earlier_word(db, user, key))
+}
+
+// `reminders` are what a supervisor has said before, which lead its concerns.
+fn shown_with(
+  db: State,
+  user: User,
+  key: ShiftKey,
+  sheet: Sheet,
+  take reminders: List<Text>,
+) -> ShownSheet {
   (night, shift) = (nights.found(db, key.0), access.shift(db, user, key))
   ShownSheet {
-    entry: entries.of(night, times),
-    ending: ending_of(shift, times),
-    pay: pay_for(night, shift, times),
-    concerns: earlier_word(db, user, key) + concerns.about(night, shift, times),
-    reason: none,
+    entry: entries.of(night, sheet.times),
+    ending: ending_of(shift, sheet.times),
+    pay: if sheet.status is :accepted(saved) { saved } else { pay_for(night, shift, sheet.times) },
+    concerns: reminders + concerns.about(night, shift, sheet.times),
+    reason: if sheet.status is :returned(reason) { reason } else { none },
   }
+}
+
+// A return is found in the history, since its sheet may have been replaced or taken back.
+fn earlier_return(db: State, user: User, key: ShiftKey, sheet: Sheet) -> List<Text> {
+  if sheet.status is not :handed_in { return [] }
+  reason = history.latest_return(access.history(db, user, key)) else return []
+  ["Returned before: “{reason}”"]
 }
 
 fn earlier_word(db: State, user: User, key: ShiftKey) -> List<Text> {
