@@ -311,6 +311,7 @@ test "Sheets shows each correction's times and difference, and Pay runs points o
     expect tab.texts(css(".difference")) == ["+30m", "0h", "-5h"]
     for name in ["Ana", "Ben", "Cy"] { tab.click("Accept {name}'s correction for Mon, Mar 1") }
     expect tab.is_visible("No sheets are waiting.")
+    expect tab.is_visible("Accepted Cy's correction for Mon, Mar 1, which now pays 1h.")
 
     tab.visit("/hours?week=2027-03-01")
     expect tab.texts(css(".stats dd"))[0] == "7h"

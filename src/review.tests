@@ -162,6 +162,25 @@ test "Accept is stopped once if the sheet was corrected while it was on the scre
     expect waiting(boss).size == 1 and tab.texts(css(".pays strong")) == ["10h"]
     tab.click("Accept ann's sheet for Mon, Mar 1")
     expect waiting(boss).is_empty()
+      and tab.is_visible("Accepted ann's sheet for Mon, Mar 1, for 10h.")
+  })
+}
+
+test "Return is stopped once if the sheet was changed while it was on the screen" with test_tabs {
+  play(() => {
+    (boss, [ann]) = hub(["ann"]) else never
+    wait_until(2, "09:00")
+    hand_in(ann, "22:00", "04:00")
+    (tab, is_opened_first) = (boss.open_tab("/sheets"), each(true, false))
+    if is_opened_first { tab.click("Return ann's sheet for Mon, Mar 1") }
+    hand_in(ann, "22:00", "08:00")
+    wait(3s)
+    if not is_opened_first { tab.click("Return ann's sheet for Mon, Mar 1") }
+    tab.type("What should they correct?", "Check the finish")
+    for still_waiting in [1, 0] {
+      tab.click("Return it")
+      expect waiting(boss).size == still_waiting
+    }
   })
 }
 

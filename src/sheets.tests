@@ -230,6 +230,25 @@ test "someone who left by choice sees the guarantee go when they say so" with te
   })
 }
 
+test "Take back is stopped once if the sheet was changed on another device" with test_tabs {
+  play(() => {
+    (_, [ann]) = hub(["ann"]) else never
+    wait_until(2, "05:00")
+    (tab, is_changed) = (ann.client.open_tab("/shifts/2027-03-01"), each(true, false))
+    for ends in if is_changed { ["04:10", "04:20"][..] } else { ["04:10"][..] } {
+      hand_in(ann, "22:00", ends)
+      wait(3s)
+    }
+
+    for is_stopped in if is_changed { [true, false][..] } else { [false][..] } {
+      tab.click("Take back")
+      expect tab.texts(css("dialog h2")) == ["Take back this sheet?"]
+      tab.click("Take it back")
+      expect tab.is_visible("Handed in") == is_stopped
+    }
+  })
+}
+
 test "a sheet is handed in once, even if the reply is lost" with test_tabs {
   play(() => {
     (_, [ann]) = hub(["ann"]) else never
