@@ -4,11 +4,10 @@ import fields
 import time { Date }
 import unicode
 import extra/data_table
-import widgets/toasts
 import ../../share/minutes
 import ../../src/correction_review { Amendment, Request }
 import ../../src/statements { ShownSheet, Statement }
-import ./decision_buttons { ReasonDialog }
+import ./decision_buttons { DecisionButtons, ForAnotherSupervisor, ReasonDialog }
 import ./night_parts { short_date }
 import ./pay_parts { DisabledBadge, EndingBadge, PayCard, times_text }
 
@@ -71,7 +70,7 @@ pub view CorrectionTable(waiting: [Statement]) {
         "date" => "{short_date(statement.date)}"
         "times" => <Versions amendment={amendment}/>
         "change" => <Difference change={row.change}/>
-        else => <Buttons statement={statement} amendment={amendment}/>
+        else => <CorrectionButtons statement={statement} amendment={amendment}/>
       }
     }
   </data_table.Table>
@@ -119,7 +118,7 @@ pub view CorrectionSection(statement: Statement, accepted: ShownSheet) {
         <h2>"A correction is waiting"</h2>
         <Versions amendment={amendment}/>
         <p>"Difference in pay: "<Difference change={difference(amendment)}/></p>
-        <Buttons statement={statement} amendment={amendment}/>
+        <CorrectionButtons statement={statement} amendment={amendment}/>
       </div>
       <PayCard sheet={amendment.corrected} night={statement.night} heading="This would pay"/>
     </div>
@@ -135,39 +134,22 @@ pub view CorrectionSection(statement: Statement, accepted: ShownSheet) {
 
 // ## Buttons
 
-view Buttons(statement: Statement, amendment: Amendment) {
+view CorrectionButtons(statement: Statement, amendment: Amendment) {
   live decision = calls.deciding_on(amendment)
   live whose = "{statement.name}'s correction for {short_date(amendment.date)}"
-  var is_declining = false
 
-  if not statement.may_decide {
-    <small class="muted">"For another supervisor"</small>
-    return
-  }
-  <div class="row buttons">
-    <button
-      aria-label="Accept {@whose}"
-      on.click={
-        news = "Accepted {@whose}, which now pays {minutes.text(amendment.corrected.pay.paid())}."
-        await Server.correction_review.accept(@decision.seen)
-        toasts.show(news, kind: :success)
-      }
-    >
-      "Accept"
-    </button>
-    <button class="ghost" aria-label="Decline {@whose}" on.click={@is_declining = true}>
-      "Decline"
-    </button>
-  </div>
-  if @is_declining {
-    <ReasonDialog
-      title="Decline {@whose}"
-      question="Why is it declined?"
-      verb="Decline it"
+  if statement.may_decide {
+    <DecisionButtons
+      whose={@whose}
       sheet={amendment.corrected}
-      on.send={await Server.correction_review.decline(@decision.seen, value.reason)}
-      on.close={@is_declining = false}
+      accepted_text="Accepted {@whose}, which now pays {minutes.text(amendment.corrected.pay.paid())}."
+      refusal="Decline"
+      question="Why is it declined?"
+      on.accept={await Server.correction_review.accept(@decision.seen)}
+      on.refuse={await Server.correction_review.decline(@decision.seen, value.reason)}
     />
+  } else {
+    <ForAnotherSupervisor/>
   }
 }
 

@@ -1,4 +1,4 @@
-// Accepting or returning one sheet.
+// Accepting one sheet or correction, or refusing it with a reason.
 import calls
 import widgets/dialog
 import widgets/toasts
@@ -14,38 +14,63 @@ pub fn submission_of(statement: Statement) -> Submission? {
   Submission { date: statement.date, sorter_id: statement.sorter_id, sheet: try statement.sheet }
 }
 
-pub view DecisionButtons(name: Str, submission: Submission) {
+pub view SheetButtons(name: Str, submission: Submission) {
   live accepting = calls.deciding_on(List.filled(1, submission))
   live returning = calls.deciding_on(submission)
   live whose = "{name}'s sheet for {short_date(submission.date)}"
-  var is_returning = false
+
+  <DecisionButtons
+    whose={@whose}
+    sheet={submission.sheet}
+    accepted_text="Accepted {@whose}, for {minutes.text(submission.sheet.pay.paid())}."
+    refusal="Return"
+    question="What should they correct?"
+    on.accept={await Server.review.accept(@accepting.seen)}
+    on.refuse={await Server.review.send_back(@returning.seen, value.reason)}
+  />
+}
+
+// Accept, and a button named `refusal`, which asks for a reason.
+pub view DecisionButtons(
+  whose: Str,
+  sheet: ShownSheet,
+  accepted_text: Str,
+  refusal: Str,
+  question: Str,
+  on.accept,
+  on.refuse: Answer,
+) {
+  var is_refusing = false
 
   <div class="row decide">
     <button
-      aria-label="Accept {@whose}"
+      aria-label="Accept {whose}"
       on.click={
-        news = "Accepted {@whose}, for {minutes.text(submission.sheet.pay.paid())}."
-        await Server.review.accept(@accepting.seen)
+        news = Text(accepted_text)
+        await on.accept()
         toasts.show(news, kind: :success)
       }
     >
       "Accept"
     </button>
-    <button class="ghost" aria-label="Return {@whose}" on.click={@is_returning = true}>
-      "Return"
+    <button class="ghost" aria-label="{refusal} {whose}" on.click={@is_refusing = true}>
+      {refusal}
     </button>
   </div>
-  if @is_returning {
+  if @is_refusing {
     <ReasonDialog
-      title="Return {@whose}"
-      question="What should they correct?"
-      verb="Return it"
-      sheet={submission.sheet}
-      on.send={await Server.review.send_back(@returning.seen, value.reason)}
-      on.close={@is_returning = false}
+      title="{refusal} {whose}"
+      question={question}
+      verb="{refusal} it"
+      sheet={sheet}
+      on.send={await on.refuse(value)}
+      on.close={@is_refusing = false}
     />
   }
 }
+
+// This takes the buttons' place on a supervisor's own shift.
+pub view ForAnotherSupervisor() { <small class="muted">"For another supervisor"</small> }
 
 pub data Answer { reason: Reason }
 

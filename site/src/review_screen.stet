@@ -12,7 +12,7 @@ import ../../src/people
 import ../../src/review { Submission }
 import ../../src/statements { Statement }
 import ./correction_parts { CorrectionTable, RequestList }
-import ./decision_buttons { DecisionButtons, submission_of }
+import ./decision_buttons { ForAnotherSupervisor, SheetButtons, submission_of }
 import ./layout { Shell }
 import ./night_parts { short_date }
 import ./pay_parts { DisabledBadge, EndingBadge, PayBar, PayBarKey, StageBadge, times_text }
@@ -129,9 +129,9 @@ view Cell(statement: Statement, field: Str) {
       <strong>{minutes.text(sheet.pay.paid())}</strong>
     </div>
     else => if submission_of(statement) is some(submission) {
-      <DecisionButtons name={statement.name} submission={submission}/>
+      <SheetButtons name={statement.name} submission={submission}/>
     } else {
-      <small class="muted">"For another supervisor"</small>
+      <ForAnotherSupervisor/>
     }
   }
 }

@@ -6,7 +6,7 @@ import ../../src/people
 import ../../src/review
 import ../../src/statements { ShownSheet, Statement }
 import ./correction_parts { CorrectionSection }
-import ./decision_buttons { DecisionButtons, submission_of }
+import ./decision_buttons { SheetButtons, submission_of }
 import ./history_list { HistoryList }
 import ./layout { Shell }
 import ./night_parts { guarantee_text, hours_text }
@@ -60,7 +60,7 @@ view Entered(statement: Statement, sheet: ShownSheet) {
     if not sheet.entry.note.is_blank() { <blockquote>{sheet.entry.note}</blockquote> }
     if sheet.reason is some(reason) { <p><strong>"Returned: "</strong>{reason}</p> }
     if submission_of(statement) is some(submission) {
-      <DecisionButtons name={statement.name} submission={submission}/>
+      <SheetButtons name={statement.name} submission={submission}/>
     }
   </div>
 }
