@@ -1,7 +1,7 @@
 // What the page's tables have in common.
 import test_tabs { BrowserTab, css }
 import server/scenarios
-import ./helpers { correct, hand_in, hub, wait_until }
+import ./helpers { accept_waiting, correct, hand_in, hub, wait_until }
 import ./main { play }
 
 with scenarios
@@ -36,5 +36,22 @@ test "a table has 25 rows to a page, and its totals and Accept cover every page"
     expect tab.texts(css(".stats dd"))[0] == "156h"
     check_pages(tab, "/runs?last_night=2027-03-01", ".next-run", names)
     expect tab.texts(css(".stats dd"))[0] == "156h"
+  })
+}
+
+test "waiting sheets sort by what they pay, and corrections by the difference" with test_tabs {
+  play(() => {
+    (boss, sorters) = hub(["Ana", "Ben", "Cy"])
+    wait_until(2, "09:00")
+    for i, ends in ["08:00", "03:00", "04:00"] { hand_in(sorters[i], "22:00", ends) }
+    tab = boss.open_tab("/sheets")
+    tab.click("Pays")
+    expect tab.texts(css(".pays strong")) == ["5h", "6h", "10h"]
+
+    accept_waiting(boss)
+    for i, ends in ["08:30", "05:00", "03:00"] { correct(sorters[i], "22:00", ends) }
+    tab.reload()
+    tab.click("Difference")
+    expect tab.texts(css(".difference")) == ["-1h", "+30m", "+2h"]
   })
 }

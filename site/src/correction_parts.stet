@@ -1,8 +1,5 @@
 // What a supervisor sees of corrections, and the buttons for deciding on one or asking for one.
 import calls
-import fields
-import time { Date }
-import unicode
 import extra/data_table
 import ../../share/minutes
 import ../../src/correction_review { Amendment, Request }
@@ -10,6 +7,7 @@ import ../../src/statements { ShownSheet, Statement }
 import ./decision_buttons { DecisionButtons, ForAnotherSupervisor, ReasonDialog }
 import ./night_parts { short_date }
 import ./pay_parts { DisabledBadge, EndingBadge, PayCard, times_text }
+import ./waiting_table { WaitingTable }
 
 // This is none unless a correction is waiting.
 fn amendment_of(statement: Statement) -> Amendment? {
@@ -34,47 +32,25 @@ view Difference(change: Int) {
 
 // ## On Sheets
 
-// The fields that the table sorts by, and where the rest is in the list.
-data Row { id: Text, name: Text, date: Date, change: Int, position: Size }
-
-Row is fields.Fields
-
 pub view CorrectionTable(waiting: [Statement]) {
-  live rows = List.filled_by(waiting.size, position => {
-    statement = waiting[position]
-    Row {
-      id: "{statement.date} {statement.sorter_id}",
-      name: unicode.trim(statement.name),
-      date: statement.date,
-      change: difference(amendment_of(statement) else panic("its correction is waiting")),
-      position,
+  <WaitingTable
+    waiting={waiting}
+    label="Waiting corrections"
+    class="corrections"
+    more_columns={[data_table.column("amount", "Difference")]}
+    amount={
+      statement => difference(amendment_of(statement) else panic("its correction is waiting"))
     }
-  })
-
-  live columns = [
-    data_table.column("name", "Sorter", cell_class: "wrap"),
-    data_table.column("date", "Night"),
-    data_table.column("times", "Times", cell_class: "wrap", has_data: false),
-    data_table.column("change", "Difference"),
-    data_table.column("decision", "Decision", has_data: false),
-  ]
-
-  live table = data_table.table(@rows, row => row.id, @columns, default_sort: "date")
-
-  <data_table.Table table={@table} label="Waiting corrections" class="corrections">
-    view cell(row, field) {
-      statement = waiting.get(row.position) else return
+  >
+    view cell(statement, field) {
       amendment = amendment_of(statement) else return
       match field {
-        "name" => <a href="/sheets/{statement.date}/{statement.sorter_id}">{statement.name}</a>
-        "date" => "{short_date(statement.date)}"
         "times" => <Versions amendment={amendment}/>
-        "change" => <Difference change={row.change}/>
+        "amount" => <Difference change={difference(amendment)}/>
         else => <CorrectionButtons statement={statement} amendment={amendment}/>
       }
     }
-  </data_table.Table>
-  if @table.page_count > 1 { <data_table.Footer table={@table}/> }
+  </WaitingTable>
 }
 
 view Versions(amendment: Amendment) {

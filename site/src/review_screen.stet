@@ -1,9 +1,6 @@
 // The sheets that are waiting for a supervisor, and those that are still with their sorters.
 import calls { Seen }
-import fields
 import icons { Icon }
-import time { Date }
-import unicode
 import extra/data_table
 import widgets/dialog
 import widgets/toasts
@@ -16,6 +13,7 @@ import ./decision_buttons { ForAnotherSupervisor, SheetButtons, submission_of }
 import ./layout { Shell }
 import ./night_parts { short_date }
 import ./pay_parts { DisabledBadge, EndingBadge, PayBar, PayBarKey, StageBadge, times_text }
+import ./waiting_table { WaitingTable }
 
 view ReviewScreen() at "/sheets" in Shell {
   live queue = await Server.review.queue()
@@ -38,7 +36,7 @@ view ReviewScreen() at "/sheets" in Shell {
     }
   </header>
   if not @queue.waiting.is_empty() {
-    <WaitingTable waiting={@queue.waiting}/>
+    <SheetTable waiting={@queue.waiting}/>
     <div class="bar-key"><PayBarKey/></div>
   } else if @queue.corrections.is_empty() {
     <div class="empty"><Icon name={icons.clipboard_check}/><p>"No sheets are waiting."</p></div>
@@ -74,57 +72,32 @@ fn accept_all(take submissions: List<Submission>) {
   toasts.show("Accepted {count} sheets.", kind: :success)
 }
 
-// The fields that the table sorts by, and where the rest is in the list.
-data Row { id: Text, name: Text, date: Date, paid: Int, position: Size }
-
-Row is fields.Fields
-
-view WaitingTable(waiting: [Statement]) {
-  live rows = List.filled_by(waiting.size, position => {
-    statement = waiting[position]
-    Row {
-      id: "{statement.date} {statement.sorter_id}",
-      name: unicode.trim(statement.name),
-      date: statement.date,
-      paid: statement.sheet?.pay.paid() else 0,
-      position,
-    }
-  })
-
-  live columns = [
-    data_table.column("name", "Sorter", cell_class: "wrap"),
-    data_table.column("date", "Night"),
-    data_table.column("times", "Times", cell_class: "wrap", has_data: false),
-    data_table.column("ending", "Ending", has_data: false),
-    data_table.column("paid", "Pays", numeric: true),
-    data_table.column("decision", "Decision", has_data: false),
-  ]
-
-  live table = data_table.table(@rows, row => row.id, @columns, default_sort: "date")
-
-  <data_table.Table table={@table} label="Waiting sheets" class="waiting">
-    view cell(row, field) {
-      if waiting.get(row.position) is some(statement) {
-        <Cell statement={statement} field={field}/>
-      }
-    }
-  </data_table.Table>
-  if @table.page_count > 1 { <data_table.Footer table={@table}/> }
+view SheetTable(waiting: [Statement]) {
+  <WaitingTable
+    waiting={waiting}
+    label="Waiting sheets"
+    class="waiting"
+    more_columns={[
+      data_table.column("ending", "Ending", has_data: false),
+      data_table.column("amount", "Pays", numeric: true),
+    ]}
+    amount={statement => statement.sheet?.pay.paid() else 0}
+  >
+    view cell(statement, field) { <Cell statement={statement} field={field}/> }
+  </WaitingTable>
 }
 
 view Cell(statement: Statement, field: Str) {
   sheet = statement.sheet else return
 
   match field {
-    "name" => <a href="/sheets/{statement.date}/{statement.sorter_id}">{statement.name}</a>
-    "date" => "{short_date(statement.date)}"
     "times" => <div class="times">
       <span>{times_text(sheet.entry)}</span>
       for concern in sheet.concerns { <small class="warning">{concern}</small> }
       if not sheet.entry.note.is_blank() { <small class="muted">"“{sheet.entry.note}”"</small> }
     </div>
     "ending" => <EndingBadge ending={sheet.ending}/>
-    "paid" => <div class="pays">
+    "amount" => <div class="pays">
       <PayBar pay={sheet.pay} night={statement.night}/>
       <strong>{minutes.text(sheet.pay.paid())}</strong>
     </div>
