@@ -127,7 +127,7 @@ The access test prints three kinds of "Not tested" note. Its set-up has to accep
 
 ## Finding your way
 
-Start with src/state.stet, which has the saved data, src/rules.stet, src/overlaps.stet and src/access.stet. share/pay.stet and share/line.stet work out pay and turns, and src/runs.stet what's still to be sent. src/settled.stet, src/privacy.stet and src/records.stet are only for proofs. src/upgrade.stet fills in what earlier versions didn't save, and is tested on the data in test/earlier_release/. The other files in src/ export what the screens in site/src/ call, and each .tests file tests the file beside it.
+Start with src/state.stet, which has the saved data, src/rules.stet, src/overlaps.stet and src/access.stet. share/pay.stet and share/line.stet work out pay and turns, and src/runs.stet what's still to be sent. src/settled.stet, src/privacy.stet and src/name_proofs.stet are only for proofs. src/upgrade.stet fills in what earlier versions didn't save, and is tested on the data in test/earlier_release/. The other files in src/ export what the screens in site/src/ call, and each .tests file tests the file beside it.
 
 The page uses Stet's data table, dialogs, menus, toasts and combobox. A crew is picked with checkboxes rather than `MultiSelect`, since it's usually most of the hub. A night's line is a numbered list rather than a data table, since its order is the point and mustn't be sorted.
 

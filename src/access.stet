@@ -6,11 +6,11 @@ import time { Date }
 import server/backend { Staff, Tx, User }
 import server/private_rows { Private }
 import ../share/line { Waiting }
+import ./lineup
+import ./lineup { Turn }
 import ./roles { Role }
 import ./settled
 import ./state { Correction, Event, ExitKind, Payment, Sheet, Shift, ShiftKey, State, Times }
-import ./turns
-import ./turns { Turn }
 
 // ## A sorter, or their supervisor
 
@@ -96,12 +96,12 @@ pub fn has_shifts(db: State, user: User) -> Bool {
 // counting from 1, and how many of those there are.
 pub fn place_in_line(db: State, user: User, date: Date) -> (Int, Int)? {
   volunteers =
-    turns.line_of(db, date, whole_crew(db, date).filter(((_, row)) => row.is_volunteer()))
+    lineup.line_of(db, date, whole_crew(db, date).filter(((_, row)) => row.is_volunteer()))
   ((try volunteers.find_where(sorter => sorter.id == user.id)) + 1, volunteers.size)
 }
 
 fn whole_crew(db: State, date: Date) -> List<(Text, Shift)> {
-  claim turns.is_crew(db, date, result)
+  claim lineup.is_crew(db, date, result)
 
   rows = db.all_shifts().all().under(date).to_list()
   spec keys = rows.map(row => row.0)
@@ -132,11 +132,11 @@ pub fn crew(db: State, _supervisor: Staff, date: Date) -> List<(Text, Shift)> {
 
 // Those who are still at work, in turn.
 pub fn line_on(db: State, _supervisor: Staff, date: Date) -> List<Waiting> {
-  turns.line_of(db, date, whole_crew(db, date))
+  lineup.line_of(db, date, whole_crew(db, date))
 }
 
 pub fn last_turn(db: State, _supervisor: Staff, sorter_id: Str, kind: ExitKind) -> Turn? {
-  turns.latest(db, sorter_id, kind)
+  lineup.latest(db, sorter_id, kind)
 }
 
 // A sorter who is promoted still has their shifts, and another supervisor has to decide on those.

@@ -80,7 +80,7 @@ test "every list that goes by name is alphabetical" (seed: u64) with test_tabs {
     people = names_in(tab, "tbody tr > :first-child").filter(cell => not cell.ends_with("Admin"))
     for i, name in expected { expect people[i].ends_with(name) }  // It follows their initials.
     tab.visit("/hours")
-    expect names_in(tab, ".payroll tbody tr > :first-child") == expected
+    expect names_in(tab, ".report tbody tr > :first-child") == expected
     tab.visit("/runs?last_night=2027-03-01")
     expect names_in(tab, ".next-run tbody tr > :first-child") == expected
   })

@@ -1,4 +1,4 @@
-// How the early finishes have been shared out lately.
+// What the Turns screen shows: how the early finishes have been shared out lately.
 import time { Date }
 import server/backend { Now, Staff }
 import ./access
@@ -12,10 +12,10 @@ pub type Outcome = stayed | kept | released | sent_home | absent
 pub data Mark { key date: Date, outcome: Outcome }
 
 // `marks` are oldest first. `last_released` may be from before any of them.
-pub data Record { key id: Text, name: Text, marks: List<Mark>, last_released: Date? }
+pub data SorterTurns { key id: Text, name: Text, marks: List<Mark>, last_released: Date? }
 
 // Those who have waited longest for a release come first.
-export query records(staff: Staff, db: State, now: Now) -> List<Record> {
+export query records(staff: Staff, db: State, now: Now) -> List<SorterTurns> {
   (first, last) = nights.recent_dates(db, now)
   var by_sorter = Map<Text, List<Mark>>()
   for date in first.through(last) {
@@ -28,16 +28,16 @@ export query records(staff: Staff, db: State, now: Now) -> List<Record> {
   }
 
   by_sorter
-    .map((id, marks) => Record {
+    .map((id, marks) => SorterTurns {
       id,
       name: account.name_of(db, id),
       marks,
       last_released: access.last_turn(db, staff, id, :released)?.date,
     })
     .sorted_by(
-      record => (
-        access.last_turn(db, staff, record.id, :released)?.at else Moment.epoch(),
-        account.alphabetical(record.name),
+      sorter => (
+        access.last_turn(db, staff, sorter.id, :released)?.at else Moment.epoch(),
+        account.alphabetical(sorter.name),
       )
     )
 }

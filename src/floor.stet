@@ -12,12 +12,12 @@ import ./access
 import ./account
 import ./exits
 import ./exits { ShownExit }
+import ./lineup
 import ./nights
 import ./nights { ShownNight }
 import ./state { Night, State }
 import ./statements
 import ./statements { Statement }
-import ./turns
 import ./wall_clock
 
 pub data AtWork { sorter: Waiting, last_turn_on: Date? }
@@ -53,7 +53,7 @@ export query tonight(staff: Staff, db: State, now: Now) -> Board? {
 
 fn board_for(db: State, staff: Staff, now: Moment, date: Date) -> Board {
   claim if succeeds and db.nights.row(date) is some(planned) and now < planned.ends {
-    turns.is_the_line(db, date, result.at_work.map(row => row.sorter))
+    lineup.is_the_line(db, date, result.at_work.map(row => row.sorter))
   }
 
   // The page works out a suggestion's cost from these.
@@ -86,7 +86,7 @@ fn board_for(db: State, staff: Staff, now: Moment, date: Date) -> Board {
 }
 
 fn last_turn_on(db: State, staff: Staff, sorter: Waiting) -> Date? {
-  access.last_turn(db, staff, sorter.id, turns.kind_that_counts(sorter.is_volunteer()))?.date
+  access.last_turn(db, staff, sorter.id, lineup.kind_that_counts(sorter.is_volunteer()))?.date
 }
 
 fn gone_row(saved: Night, statement: Statement, now: Moment) -> Gone {

@@ -1,4 +1,5 @@
-// A week's pay, for a sorter and for a supervisor's report. Only accepted sheets count.
+// A week's pay, for a sorter and for a supervisor's report. Only accepted sheets count. Nobody pays
+// from the report: payroll gets the files in runs.stet.
 import csv
 import error
 import time { Date, TimeOfDay }
@@ -31,7 +32,7 @@ pub data SorterWeek {
 }
 
 // `not_yet_due` counts the shifts that are under way or still to come, and have no sheet.
-pub data Payroll { monday: Date, sorters: List<SorterWeek>, not_yet_due: Int, total: Pay }
+pub data Report { monday: Date, sorters: List<SorterWeek>, not_yet_due: Int, total: Pay }
 
 export query mine(user: User, db: State, now: Now, week: Date?) -> OwnWeek {
   claim if succeeds and week is some(date) { result.monday == date.monday() }
@@ -44,7 +45,7 @@ export query mine(user: User, db: State, now: Now, week: Date?) -> OwnWeek {
   OwnWeek { monday, shifts, total: accepted_total(shifts) }
 }
 
-export query everyone(staff: Staff, db: State, now: Now, week: Date?) -> Payroll {
+export query everyone(staff: Staff, db: State, now: Now, week: Date?) -> Report {
   claim if succeeds and week is some(date) { result.monday == date.monday() }
   claim if succeeds {
     settled.is_total(result.total, db, all_keys(db, staff, result.monday))
@@ -56,7 +57,7 @@ export query everyone(staff: Staff, db: State, now: Now, week: Date?) -> Payroll
 
   monday = (week else nights.working_date(db, now)).monday()
   shifts = statements_of(db, User.of_staff(staff), now, all_keys(db, staff, monday))
-  Payroll {
+  Report {
     monday,
     sorters: sorter_weeks(shifts),
     not_yet_due: shifts.count(shift => shift.stage is :not_yet_due),
@@ -157,6 +158,7 @@ fn accepted_pay(shift: Statement) -> Pay {
   if shift.stage.is_paid() and shift.sheet is some(sheet) { sheet.pay } else { Pay {} }
 }
 
+// This is the report. Its address is from before there were pay runs.
 pub fn add_download(edit router: backend.Router) {
   router.read("GET /payroll/:week", (staff: Staff, request: http.Request, now: Now, week: Date) => {
     emails = Map.of(database.members().list().items, member => (member.id, member.name))
@@ -171,7 +173,7 @@ fn download(
   week: Date,
   emails: Map<Text, Text>,
 ) -> http.Response {
-  rows = payroll_rows(db, staff, now, week, emails) catch e { fail error.other("payroll: {e}") }
+  rows = file_rows(db, staff, now, week, emails) catch e { fail error.other("report: {e}") }
   var file = csv.Writer.for_people(',', [:general, :words, :words])
   file.write_row([
     "Night", "Sorter", "Email", "Started", "Finished", "Ending", "Minutes worked", "Minutes added",
@@ -182,7 +184,7 @@ fn download(
   spreadsheets.download("hours-report-{week.monday()}.csv", file)
 }
 
-fn payroll_rows(
+fn file_rows(
   db: State,
   staff: Staff,
   now: Moment,
@@ -197,7 +199,7 @@ fn payroll_rows(
   }
 
   shifts = statements_of(db, User.of_staff(staff), now, all_keys(db, staff, week.monday()))
-  only_accepted(shifts).map(shift => payroll_row(db, staff, shift, emails))
+  only_accepted(shifts).map(shift => file_row(db, staff, shift, emails))
 }
 
 fn only_accepted(shifts: [Statement]) -> List<Statement> {
@@ -225,7 +227,7 @@ spec fn is_row_for(row: [Text], db: State, key: ShiftKey, emails: Map<Text, Text
 }
 
 // Two sorters may share a name, so each row has an email address too.
-fn payroll_row(db: State, staff: Staff, shift: Statement, emails: Map<Text, Text>) -> List<Text> {
+fn file_row(db: State, staff: Staff, shift: Statement, emails: Map<Text, Text>) -> List<Text> {
   claim if succeeds and shift.is_as_saved(db) and shift.stage is :accepted {
     is_row_for(result, db, (shift.date, shift.sorter_id), emails)
   }

@@ -45,12 +45,12 @@ test "a sorter's week has Sunday's night but not Monday's, and nobody else's" wi
   })
 }
 
-test "payroll counts only accepted sheets, and says how many it leaves out" with test_tabs {
+test "Hours counts only accepted sheets, and says how many it leaves out" with test_tabs {
   play(() => {
     tab = worked_week().0.open_tab("/hours?week=2027-03-07")
     expect tab.texts(css(".stats dd")) == ["17h 45m", "15h 15m", "2h 30m", "2h 30m"]
     expect tab.has_text(css(".alert"), "This leaves out 2 shifts")
-    expect tab.texts(css(".payroll tbody tr > *"))
+    expect tab.texts(css(".report tbody tr > *"))
       == ["ann", "3", "0", "9h 10m", "2h 30m", "11h 40m", "bo", "1", "2", "6h 05m", "0h", "6h 05m"]
     expect tab.attribute("Download report", "href") == "/payroll/2027-03-01"
     expect tab.has_text(css("main"), "don't pay from it")
@@ -77,7 +77,7 @@ test "Hours counts the shifts that aren't due a sheet yet apart from the rest" w
   })
 }
 
-test "the payroll file has a row for each accepted sheet, and is only for supervisors" {
+test "the week's report has a row for each accepted sheet, and is only for supervisors" {
   play(() => {
     (boss, ann) = worked_week()
     expect report_rows(boss).sorted() == [

@@ -13,9 +13,9 @@ import server/http
 import server/private_rows
 import server/saved_state
 import ./access
+import ./name_proofs  // so that it's proved
 import ./people
 import ./privacy  // so that it's proved
-import ./records  // so that it's proved
 import ./routes
 import ./state { database }
 import ./upgrade

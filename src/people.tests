@@ -150,7 +150,7 @@ test "Sheets and Hours mark someone as disabled on just the shifts that need a s
     }
 
     tab.visit("/hours")
-    expect tab.texts(css(".payroll tbody tr > :first-child")) == ["cy Disabled", "di"]
+    expect tab.texts(css(".report tbody tr > :first-child")) == ["cy Disabled", "di"]
     boss.send(Server.people.set_disabled(cy_id, false))
     wait(3s)
     expect not tab.is_visible("Disabled")
@@ -164,7 +164,7 @@ test "Hours doesn't mark someone who is disabled once their sheets are in"
     wait_until(1, "23:00")
     hand_in(di, "22:00", "23:00")
     for sorter in [cy, di] { boss.send(Server.people.set_disabled(sorter.id, true)) }
-    expect boss.open_tab("/hours").texts(css(".payroll tbody tr > :first-child"))
+    expect boss.open_tab("/hours").texts(css(".report tbody tr > :first-child"))
       == ["cy Disabled", "di"]
   })
 }

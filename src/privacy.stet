@@ -3,6 +3,7 @@ import time { Date }
 import server/backend { Now, User }
 import server/private_rows { Private }
 import ./entries { Entry }
+import ./replies { reply_to }
 import ./sheets
 import ./state { Correction, Sent, Sheet, Shift, ShiftKey, State }
 
@@ -37,13 +38,6 @@ fn swap_in(edit db: State, secret: Secret) {
   if secret.sent is some(row) { db.sent.put(secret.key, row) } else { db.sent.remove(secret.key) }
 }
 
-// A refusal can give a secret away too, so it's compared like any other reply.
-pub type Outcome<T, E> = replied(T) | refused(E)
-
-pub fn outcome<T, E>(ask: fn() -> T fails E) -> Outcome<T, E> {
-  :replied(ask() catch refusal { return :refused(refusal) })
-}
-
 pub fn a_preview_keeps_secrets(
   edit db: State,
   secret: Secret,
@@ -55,9 +49,9 @@ pub fn a_preview_keeps_secrets(
   claim result
 
   if secret.key.1 == user.id { return proof_only(true) }
-  before = outcome(() => sheets.preview(user, db, now, date, entry))
+  before = reply_to(() => sheets.preview(user, db, now, date, entry))
   swap_in(edit db, secret)
-  after = outcome(() => sheets.preview(user, db, now, date, entry))
+  after = reply_to(() => sheets.preview(user, db, now, date, entry))
   proof_only(identical(before, after))
 }
 
@@ -71,8 +65,8 @@ pub fn a_sheet_keeps_secrets(
   claim result
 
   if secret.key.1 == user.id { return proof_only(true) }
-  before = outcome(() => sheets.mine(user, db, now, date))
+  before = reply_to(() => sheets.mine(user, db, now, date))
   swap_in(edit db, secret)
-  after = outcome(() => sheets.mine(user, db, now, date))
+  after = reply_to(() => sheets.mine(user, db, now, date))
   proof_only(identical(before, after))
 }

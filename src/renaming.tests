@@ -220,7 +220,7 @@ test "a history and a closed run keep the names that people had at the time" wit
       tab = eli.open_tab("/runs")
       expect tab.texts(css(".closed tbody td:nth-child(4)")) == ["Dee"]
       tab.visit("/hours")
-      expect tab.texts(css(".payroll tbody tr > :first-child")) == ["Ana", "Benjamin", "Cy"]
+      expect tab.texts(css(".report tbody tr > :first-child")) == ["Ana", "Benjamin", "Cy"]
       tab.close()
       kill()
       start([])

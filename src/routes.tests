@@ -270,11 +270,11 @@ fn check_pay(model: [ModelShift], boss: TestClient, sorters: [TestSorter]) {
   for monday in [1, 8] {
     week = model.filter(shift => monday <= shift.day < monday + 7)
     owed = [0, 1, 2].map(who => week.filter(shift => shift.who == who).sum(shift => shift.paid()))
-    payroll = boss.send(Server.hours.everyone(march(monday)))
-    expect payroll.total.paid() == owed.sum()
+    report = boss.send(Server.hours.everyone(march(monday)))
+    expect report.total.paid() == owed.sum()
     for who, sorter in sorters {
       expect sorter.client.send(Server.hours.mine(march(monday))).total.paid() == owed[who]
-      expect payroll.sorters.first_where(row => row.id == sorter.id)?.total.paid() == owed[who]
+      expect report.sorters.first_where(row => row.id == sorter.id)?.total.paid() == owed[who]
     }
 
     rows = report_rows(boss, day: monday)

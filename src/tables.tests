@@ -32,7 +32,7 @@ test "a table has 25 rows to a page, and its totals and Accept cover every page"
     for sorter in sorters { correct(sorter, "22:00", "04:10") }
     check_pages(tab, "/turns", ".turns", names)
     check_pages(tab, "/sheets", ".corrections", names)
-    check_pages(tab, "/hours", ".payroll", names)
+    check_pages(tab, "/hours", ".report", names)
     expect tab.texts(css(".stats dd"))[0] == "156h"
     check_pages(tab, "/runs?last_night=2027-03-01", ".next-run", names)
     expect tab.texts(css(".stats dd"))[0] == "156h"

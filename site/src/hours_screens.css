@@ -1,4 +1,4 @@
-.nights, .payroll { margin-top: 2rem }
+.nights, .report { margin-top: 2rem }
 
 .nights li { display: grid; grid-template-columns: 11rem 13rem 1fr 4.5rem; gap: .5rem 1.5rem }
 .nights .marks { --gap: .35rem; flex-wrap: wrap }

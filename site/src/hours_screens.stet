@@ -71,18 +71,18 @@ view Totals(total: Pay) {
   </dl>
 }
 
-view PayrollScreen(week: Date? = none) at "/hours" in Shell {
-  live payroll = await Server.hours.everyone(week)
+view ReportScreen(week: Date? = none) at "/hours" in Shell {
+  live report = await Server.hours.everyone(week)
   live disabled_ids = await Server.people.disabled_ids()
-  live unsettled = @payroll.sorters.sum(sorter => sorter.unsettled)
+  live unsettled = @report.sorters.sum(sorter => sorter.unsettled)
 
   <title>"Hours"</title>
   <header>
     <hgroup>
-      <h1>"Hours"</h1><p>"{week_text(@payroll.monday)} · Totals count accepted sheets."</p>
+      <h1>"Hours"</h1><p>"{week_text(@report.monday)} · Totals count accepted sheets."</p>
     </hgroup>
-    <WeekLinks section="hours" monday={@payroll.monday}/>
-    <a class="button" href="/payroll/{@payroll.monday}" download="">
+    <WeekLinks section="hours" monday={@report.monday}/>
+    <a class="button" href="/payroll/{@report.monday}" download="">
       <Icon name={icons.download}/>"Download report"
     </a>
   </header>
@@ -98,15 +98,15 @@ view PayrollScreen(week: Date? = none) at "/hours" in Shell {
       </p>
     </div>
   }
-  if @payroll.not_yet_due > 0 {
+  if @report.not_yet_due > 0 {
     <div class="alert warning">
       <p>
-        "This leaves out {@payroll.not_yet_due.with_noun("shift that isn't", "shifts that aren't")} due a sheet yet."
+        "This leaves out {@report.not_yet_due.with_noun("shift that isn't", "shifts that aren't")} due a sheet yet."
       </p>
     </div>
   }
-  <Totals total={@payroll.total}/>
-  <PayrollTable sorters={@payroll.sorters} disabled_ids={@disabled_ids}/>
+  <Totals total={@report.total}/>
+  <ReportTable sorters={@report.sorters} disabled_ids={@disabled_ids}/>
 }
 
 data Row {
@@ -122,7 +122,7 @@ data Row {
 
 Row is fields.Fields
 
-view PayrollTable(sorters: [SorterWeek], disabled_ids: [Text]) {
+view ReportTable(sorters: [SorterWeek], disabled_ids: [Text]) {
   live rows = sorters.map(sorter => Row {
     id: sorter.id,
     name: unicode.trim(sorter.name),
@@ -149,7 +149,7 @@ view PayrollTable(sorters: [SorterWeek], disabled_ids: [Text]) {
     table={@table}
     label="Hours by sorter"
     empty="Nobody has a shift in this week."
-    class="payroll"
+    class="report"
   >
     view cell(row, field) {
       match field {

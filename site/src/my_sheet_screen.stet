@@ -1,8 +1,6 @@
 // One of a sorter's own shifts, with its sheet, its pay and its history.
-import calls
 import locale
 import time { Date }
-import ../../src/corrections
 import ../../src/history
 import ../../src/sheets
 import ../../src/statements { ShownCorrection, ShownSheet, Statement }

@@ -4,7 +4,7 @@ import locale
 import time { Date }
 import unicode
 import extra/data_table
-import ../../src/fairness { Mark, Outcome, Record }
+import ../../src/fairness { Mark, Outcome, SorterTurns }
 import ./layout { Shell }
 import ./night_parts { short_date }
 
@@ -27,20 +27,20 @@ data Row {
 
 Row is fields.Fields
 
-fn row_for(position: Size, record: Record) -> Row {
+fn row_for(position: Size, sorter: SorterTurns) -> Row {
   Row {
     position,
-    name: unicode.trim(record.name),
-    released: record.marks.count(mark => mark.outcome is :released),
-    kept: record.marks.count(mark => mark.outcome is :kept),
-    sent_home: record.marks.count(mark => mark.outcome is :sent_home),
-    last_released: record.last_released,
+    name: unicode.trim(sorter.name),
+    released: sorter.marks.count(mark => mark.outcome is :released),
+    kept: sorter.marks.count(mark => mark.outcome is :kept),
+    sent_home: sorter.marks.count(mark => mark.outcome is :sent_home),
+    last_released: sorter.last_released,
   }
 }
 
 view TurnsScreen() at "/turns" in Shell {
-  live records = await Server.fairness.records()
-  live rows = List.filled_by(@records.size, position => row_for(position, @records[position]))
+  live sorters = await Server.fairness.records()
+  live rows = List.filled_by(@sorters.size, position => row_for(position, @sorters[position]))
   live columns = [
     data_table.column("name", "Sorter"),
     data_table.column("last_released", "Last released"),
@@ -70,7 +70,7 @@ view TurnsScreen() at "/turns" in Shell {
     view cell(row, field) {
       match field {
         "last_released" => "{row.last_released.map(date => locale.date(date)) else "Never"}"
-        "marks" => if @records.get(row.position) is some(record) { <Marks marks={record.marks}/> }
+        "marks" => if @sorters.get(row.position) is some(sorter) { <Marks marks={sorter.marks}/> }
         else => "{@table.cell_text(row, field)}"
       }
     }

@@ -4,7 +4,7 @@ import time { Date }
 import server/backend { Staff, User }
 import server/store
 import ./history
-import ./privacy { outcome }
+import ./replies { reply_to }
 import ./runs
 import ./state { State, UserName }
 
@@ -17,9 +17,9 @@ pub fn a_history_outlasts_renaming(
 ) -> ProofOnly<Bool> fails nothing {
   claim result
 
-  before = outcome(() => history.of_shift(user, db, date, sorter_id))
+  before = reply_to(() => history.of_shift(user, db, date, sorter_id))
   db.names = new_names
-  after = outcome(() => history.of_shift(user, db, date, sorter_id))
+  after = reply_to(() => history.of_shift(user, db, date, sorter_id))
   proof_only(identical(before, after))
 }
 
@@ -30,8 +30,8 @@ pub fn closed_runs_outlast_renaming(
 ) -> ProofOnly<Bool> fails nothing {
   claim result
 
-  before = outcome(() => runs.closed(staff, db))
+  before = reply_to(() => runs.closed(staff, db))
   db.names = new_names
-  after = outcome(() => runs.closed(staff, db))
+  after = reply_to(() => runs.closed(staff, db))
   proof_only(identical(before, after))
 }

@@ -1,4 +1,5 @@
-// Finds how long each person has waited for an early finish. share/line.stet puts them in order.
+// Builds a night's line: who is still at work, and how long each has waited for an early finish.
+// share/line.stet puts them in order.
 import time { Date }
 import ../share/line
 import ../share/line { Waiting }
