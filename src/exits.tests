@@ -17,7 +17,7 @@ fn undo_for(sorter: TestClient, id: Str) -> calls.ExportCall<()> {
   Server.exits.undo(march(1), id, Seen.of(exit_of(sorter) else panic("they haven't left")))
 }
 
-test "a release fails if the volunteer has withdrawn, and the rest of the group stays too" {
+test "a release fails if the volunteer has unticked, and the rest of the group stays too" {
   play(() => {
     (boss, [ann, bo]) = hub(["ann", "bo"]) else never
     tick([ann, bo])
@@ -52,7 +52,7 @@ test "a volunteer is only sent home by a supervisor who knows that they've volun
   })
 }
 
-test "when a release and a withdrawal race, exactly one of them succeeds" {
+test "when a release races an unticking, exactly one of them succeeds" {
   play(() => {
     (boss, [ann]) = hub(["ann"]) else never
     tick([ann])
@@ -122,7 +122,7 @@ test "a sorter can't let anyone go, and once promoted can't send themselves home
   })
 }
 
-test "once a volunteer is released, it's too late to withdraw" {
+test "once a volunteer is released, it's too late to untick" {
   play(() => {
     (boss, [ann]) = hub(["ann"]) else never
     tick([ann])

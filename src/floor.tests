@@ -52,7 +52,7 @@ test "a release that's undone doesn't use up a turn" {
   })
 }
 
-test "a volunteer is told their place in line, which moves up as others go or withdraw" {
+test "a volunteer is told their place in line, which moves up as others go or untick" {
   play(() => {
     (boss, [ann, bo, cy, di]) = hub(["ann", "bo", "cy", "di"]) else never
     tick([cy, bo, ann])
@@ -177,7 +177,7 @@ test "a supervisor who chooses out of turn is told whom that passes over" with t
   })
 }
 
-test "if a volunteer withdraws while the supervisor confirms, nobody goes in their place"
+test "if a volunteer unticks while the supervisor confirms, nobody goes in their place"
     with test_tabs {
   play(() => {
     (tab, sorters) = light_night()

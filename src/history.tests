@@ -92,13 +92,13 @@ test "a sorter can't make a shift's history grow without end" {
       }
     }
 
-    // The hundredth entry is a tick, which can still be withdrawn.
+    // The hundredth entry is a tick, which they can still take back.
     expect boss.send(Server.history.of_shift(march(1), ann.id)).size
       == if is_ticking { 101 } else { 100 }
   })
 }
 
-test "a sorter whose shift has a full history can still withdraw, and be paid" {
+test "a sorter whose shift has a full history can still untick, and be paid" {
   play(() => {
     (boss, [ann]) = hub(["ann"], days: [1, 2]) else never
     for round in 0..100 {

@@ -1,4 +1,5 @@
-// A supervisor accepts or returns the sheets.
+// A supervisor accepts or returns the sheets. Corrections, which change an accepted sheet, are
+// listed here, and decided in correction_review.stet.
 import calls { Seen }
 import time { Date }
 import server/backend { Now, Staff, Tx, User }
@@ -14,7 +15,7 @@ import ./settled
 
 pub type Reason = state.Reason
 
-// All that a decision depends on. If the sorter corrects any of it, an old screen's is refused.
+// All that a decision depends on. If the sorter changes any of it, an old screen's is refused.
 pub data Submission { date: Date, sorter_id: Text, sheet: ShownSheet }
 
 spec fn Submission.key(self) -> ShiftKey { (@date, @sorter_id) }
@@ -26,8 +27,8 @@ spec fn Submission.has_due_pay(self, db: State) -> Bool {
     and (shift.exit?.kind == :absent or rules.is_due(@sheet.pay, night, shift, saved.times))
 }
 
-// `outstanding` are the sheets that sorters have yet to hand in or correct, and `requests` the
-// accepted ones that they've been asked to. All are oldest first.
+// `outstanding` are the sheets that are missing or have been returned, and `requests` the accepted
+// ones whose sorters have been asked for a correction. All are oldest first.
 pub data Queue {
   waiting: List<Statement>,
   corrections: List<Statement>,
@@ -152,6 +153,7 @@ fn return_one(edit db: State, staff: Staff, date: Date, sorter_id: Str, reason: 
   db.sheets.put((date, sorter_id), Private(sorter_id, Sheet { times, status: :returned(reason) }))
 }
 
+// In these words, "corrected" only means that a waiting sheet was changed.
 const changed = "A sheet has been corrected since you saw it. Check it, and then decide again."
 
 fn as_it_is(db: State, staff: Staff, tx: Tx, date: Date, sorter_id: Str) -> Submission {

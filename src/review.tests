@@ -16,7 +16,7 @@ fn accepting(submissions: List<Submission>) -> calls.ExportCall<()> {
   Server.review.accept(Seen.of(submissions))
 }
 
-test "a sheet that's corrected after the supervisor saw it isn't accepted, and nor are the rest" {
+test "a sheet that's changed after the supervisor saw it isn't accepted, and nor are the rest" {
   play(() => {
     (boss, [ann, bo]) = hub(["ann", "bo"]) else never
     wait_until(2, "09:00")
@@ -39,7 +39,7 @@ test "a supervisor can't choose what a sheet pays" {
   })
 }
 
-test "an accepted sheet can't be corrected, taken back, returned or accepted again" {
+test "an accepted sheet can't be handed in again, taken back, returned or accepted twice" {
   play(() => {
     (boss, [ann]) = hub(["ann"]) else never
     wait_until(2, "09:00")
@@ -118,8 +118,7 @@ test "the queue shows what each sheet pays, and only plain ones are accepted tog
   })
 }
 
-test "a returned sheet goes to its sorter with the reason, and comes back corrected"
-    with test_tabs {
+test "a returned sheet goes to its sorter with the reason, and comes back changed" with test_tabs {
   play(() => {
     (boss, [ann]) = hub(["ann"]) else never
     wait_until(2, "09:00")
@@ -150,7 +149,7 @@ test "a returned sheet goes to its sorter with the reason, and comes back correc
   })
 }
 
-test "Accept is stopped once if the sheet was corrected while it was on the screen" with test_tabs {
+test "Accept is stopped once if the sheet was changed while it was on the screen" with test_tabs {
   play(() => {
     (boss, [ann]) = hub(["ann"]) else never
     wait_until(2, "09:00")

@@ -30,7 +30,7 @@ table plainly(name: Str) -> Str {
 
 type Action =
   | tick
-  | withdraw
+  | untick
   | release
   | send_home
   | mark_absent
@@ -49,7 +49,7 @@ type Action =
 
 // Those that lead somewhere come more often.
 const actions: List<Action> = [
-  :tick, :tick, :tick, :withdraw, :release, :release, :send_home, :mark_absent, :undo, :hand_in,
+  :tick, :tick, :tick, :untick, :release, :release, :send_home, :mark_absent, :undo, :hand_in,
   :hand_in, :hand_in, :take_back, :accept, :accept, :send_back,
 ]
 
@@ -87,7 +87,7 @@ fn ModelShift.allows(self, step: Step, now: Moment) -> Bool {
   may_write = has_begun and @left?.0 != :absent and @paper is not :accepted
   match step.action {
     :tick => @ticked is not none or (@is_at_work() and not is_over)
-    :withdraw => @ticked is none or (@is_at_work() and not is_over)
+    :untick => @ticked is none or (@is_at_work() and not is_over)
     :release => @is_at_work() and has_begun and not is_over and @ticked is not none
     :send_home => @is_at_work() and has_begun and not is_over
     :mark_absent => @is_at_work() and has_begun
@@ -107,7 +107,7 @@ fn ModelShift.allows(self, step: Step, now: Moment) -> Bool {
 fn ModelShift.apply(edit self, step: Step, now: Moment) {
   match step.action {
     :tick => @ticked = @ticked else now
-    :withdraw => @ticked = none
+    :untick => @ticked = none
     :release => @left = (:released, now)
     :send_home => @left = (:sent_home, now)
     :mark_absent => @left = (:absent, now)
@@ -167,7 +167,7 @@ fn attempt(step: Step, boss: TestClient, sorter: TestSorter, shift: ModelShift) 
   (date, sorter_id, was_volunteer) = (march(shift.day), sorter.id, shift.ticked is not none)
   shown = boss.send(Server.review.statement(date, sorter_id))
   reply = match step.action {
-    :tick | :withdraw =>
+    :tick | :untick =>
       sorter.client.post_call(Server.shifts.set_volunteer(date, step.action is :tick))
     :release => boss.post_call(Server.exits.let_go(date, [
       Pick { sorter_id, way: :release, was_volunteer: true },

@@ -76,7 +76,7 @@ pub fn near_crews_keep_their_sorters(before: State, after: State, tx: Tx) -> Boo
 }
 
 // Otherwise a shift that's owed pay could drop out of every warning.
-pub fn the_withdrawn_have_no_accounts(before: State, after: State, tx: Tx) -> Bool {
+pub fn withdrawn_invitations_have_no_accounts(before: State, after: State, tx: Tx) -> Bool {
   after.withdrawn.all_changes(before.withdrawn, (id, _, new_row) => {
     new_row is not none and tx.members.get(id) is none
   })
@@ -408,7 +408,7 @@ pub fn history_only_grows(before: State, after: State) -> Bool {
 }
 
 // A history is kept for good, so one person mustn't be able to fill the server with it. Its sorter
-// can still withdraw, and hand in a sheet, but can't then undo either by themselves.
+// can still untick, and hand in a sheet, but can't then undo either by themselves.
 pub fn full_histories_stop_growing(before: State, after: State, tx: Tx) -> Bool {
   after.all_shifts().all_changes(before.all_shifts(), (key, _, new_shift) => {
     key.1 != tx.user_id

@@ -185,8 +185,8 @@ test "from 4 hours before a night, only someone who is no longer a sorter comes 
     }
 }
 
-test "only someone who has no account counts as withdrawn, and they stay so" {
-  rule = "only someone who has no account counts as withdrawn, and they stay so"
+test "an invitation is only recorded as withdrawn once its account is gone, and for good" {
+  rule = "an invitation is only recorded as withdrawn once its account is gone, and for good"
   expect broken(planned(), "sue", "23:00", db => db.withdrawn.put("ann", ())) == ""
 
   var tx = saved_state.fake_tx("sue", at("23:00"), Role.supervisor.rank())
@@ -204,8 +204,8 @@ test "every shift has its night" {
   expect broken(planned(), "sue", "11:00", db => db.nights.remove(march(1))) == rule
 }
 
-test "only a sorter marks themselves as a volunteer, or withdraws" {
-  rule = "only a sorter marks themselves as a volunteer, or withdraws"
+test "only a sorter marks themselves as a volunteer, or unticks" {
+  rule = "only a sorter marks themselves as a volunteer, or unticks"
   (other, ticked) = (each("sue", "bo"), Shift { volunteered_at: at("12:00") })
   expect broken(planned(), "ann", "12:00", db => db.put_shift(anns, ticked)) == ""
   expect broken(planned(), other, "12:00", db => db.put_shift(anns, ticked)) == rule
@@ -265,8 +265,8 @@ test "a tick or an exit has the time at which it was made" {
   expect broken_by_shift(volunteer(), Shift { volunteered_at: at("11:00") }, "ann", "13:00") == rule
 }
 
-test "nobody ticks, withdraws or is let go once they've left, or their night is over" {
-  rule = "nobody ticks, withdraws or is let go once they've left, or their night is over"
+test "nobody ticks, unticks or is let go once they've left, or their night is over" {
+  rule = "nobody ticks, unticks or is let go once they've left, or their night is over"
   kind: ExitKind = each(:released, :sent_home)
   expect broken_by_shift(volunteer(), after_exit(volunteer(), kind, "21:59"), "sue", "21:59") == ""
   expect broken_by_shift(volunteer(), after_exit(volunteer(), kind, "22:00"), "sue", "22:00")
@@ -282,7 +282,7 @@ test "nobody ticks, withdraws or is let go once they've left, or their night is 
 }
 
 test "someone else clears a tick only by undoing a sending home" {
-  rule = "only a sorter marks themselves as a volunteer, or withdraws"
+  rule = "only a sorter marks themselves as a volunteer, or unticks"
   sent_home = after_exit(volunteer(), :sent_home, "21:55")
   expect broken_by_shift(sent_home, Shift {}, "sue", each("21:59", "22:05")) == ""
   expect broken_by_shift(sent_home, Shift { ..sent_home, volunteered_at: none }, "sue", "21:59")

@@ -80,7 +80,7 @@ export mutation set_volunteer(
   date: Date,
   is_volunteer: Bool,
 ) {
-  // Someone who is told that they've withdrawn really has, and so can't be released.
+  // Someone who is told that they've unticked really has, and so can't be released.
   claim if succeeds { db.shift_at((date, user.id))?.is_volunteer() == is_volunteer }
 
   shift = access.own_shift(db, user, date)

@@ -58,7 +58,8 @@ test "a sorter sees just their own nights, and ticks the ones that they'd leave"
   })
 }
 
-test "a withdrawal that can't reach the server says so, and the tick comes back" with test_tabs {
+test "if unticking can't reach the server, the screen says so, and the tick comes back"
+    with test_tabs {
   play(() => {
     ann = hub(["ann"]).1[0].client
     tab = ann.open_tab("/")

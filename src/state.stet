@@ -114,7 +114,7 @@ pub type Happening =
   | put_on_crew
   | taken_off_crew
   | volunteered
-  | withdrew
+  | withdrew  // That is, they unticked. This name is in the saved data.
   | left(ExitKind)
   | exit_undone
   | tick_cleared  // by undoing a sending home
@@ -286,14 +286,14 @@ pub State is saved_state.Stored {
     )
     proved require near_crews
 
-    withdrawals = tx.keeps_rule(
-      "only someone who has no account counts as withdrawn, and they stay so",
-      rules.the_withdrawn_have_no_accounts(before, after, tx),
+    invitations = tx.keeps_rule(
+      "an invitation is only recorded as withdrawn once its account is gone, and for good",
+      rules.withdrawn_invitations_have_no_accounts(before, after, tx),
     )
-    proved require withdrawals
+    proved require invitations
 
     ticks = tx.keeps_rule(
-      "only a sorter marks themselves as a volunteer, or withdraws",
+      "only a sorter marks themselves as a volunteer, or unticks",
       rules.ticks_are_own(before, after, tx),
     )
     proved require ticks
@@ -323,7 +323,7 @@ pub State is saved_state.Stored {
     proved require moments
 
     closed_shifts = tx.keeps_rule(
-      "nobody ticks, withdraws or is let go once they've left, or their night is over",
+      "nobody ticks, unticks or is let go once they've left, or their night is over",
       rules.finished_shifts_are_closed(before, after, tx),
     )
     proved require closed_shifts

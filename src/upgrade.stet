@@ -8,7 +8,7 @@ pub fn run_once() {
     for (id, name) in db.names.all().to_list() {
       db.names_at_upgrade.put(id, name)
 
-      // Only a withdrawal removes an account, and it leaves the name of anyone who has shifts.
+      // Only withdrawing an invitation removes an account, and anyone with shifts keeps their name.
       if tx.members.get(id) is none { db.withdrawn.put(id, ()) }
     }
 

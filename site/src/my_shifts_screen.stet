@@ -220,7 +220,7 @@ view LaterShift(shift: OwnShift) {
   </li>
 }
 
-// The box follows the finger at once, but someone who has withdrawn needs to know when that counts.
+// The box follows the finger at once, but someone who has unticked needs to know when that counts.
 view Tick(shift: OwnShift, children: view()) {
   live being_saved = Server.shifts.set_volunteer.pending_for(shift.date)?.is_volunteer
 

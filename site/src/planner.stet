@@ -10,7 +10,7 @@ import ../../share/minutes
 import ../../src/exits { Pick }
 import ../../src/floor { Board }
 
-// A suggestion follows the line as people tick and withdraw.
+// A suggestion follows the line as people tick and untick.
 pub type Choice = suggested(count: Size) | by_hand(ids: List<Text>)
 
 pub data Plan { choice: Choice = :suggested(0), sends_volunteers_home: Bool = false }
