@@ -11,11 +11,8 @@ fn is_by_supervisor(tx: Tx) -> Bool { tx.role >= Role.supervisor.rank() }
 
 // ## Names
 
-// Someone who joins by themselves gives themselves a name, but had none to change.
 pub fn sorters_change_no_names(before: State, after: State, tx: Tx) -> Bool {
-  after.names.all_changes(before.names, (id, old_name, _) => {
-    is_by_supervisor(tx) or (id == tx.user_id and old_name is none)
-  })
+  after.names.all_changes(before.names, (_, _, _) => is_by_supervisor(tx))
 }
 
 // `tx.members` has the accounts as the change leaves them. A name may go with its account, when an

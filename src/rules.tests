@@ -41,8 +41,7 @@ fn broken(before: State, user_id: Str, time: Str, make_edit: fn(edit State), day
 
 test "a sorter never changes a name" {
   (rule, sorter) = ("a sorter never changes a name", each("ann", "bo"))
-  expect broken(planned(), "ann", "12:00", db => db.names.put("ann", "Ann")) == ""
-  expect broken(planned(), "bo", "12:00", db => db.names.put("ann", "Ann")) == rule
+  expect broken(planned(), sorter, "12:00", db => db.names.put("ann", "Ann")) == rule
 
   var named = planned()
   named.names.put("ann", "Ann")
