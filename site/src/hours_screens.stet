@@ -2,7 +2,6 @@
 import fields
 import icons { Icon }
 import time { Date }
-import unicode
 import extra/data_table
 import ../../share/minutes
 import ../../share/pay { Pay }
@@ -14,6 +13,7 @@ import ./night_parts { WeekLinks, hours_text, short_date, week_text }
 import ./pay_parts {
   CorrectionBadge, DisabledBadge, EndingBadge, PayBar, PayBarKey, SentList, StageBadge, times_text,
 }
+import ./tables { PagedTable, sortable_name }
 
 view MyHoursScreen(week: Date? = none) at "/my-hours" in Shell {
   live own = await Server.hours.mine(week)
@@ -125,7 +125,7 @@ Row is fields.Fields
 view ReportTable(sorters: [SorterWeek], disabled_ids: [Text]) {
   live rows = sorters.map(sorter => Row {
     id: sorter.id,
-    name: unicode.trim(sorter.name),
+    name: sortable_name(sorter.name),
     cannot_hand_in: sorter.awaits_sorter and disabled_ids.has(sorter.id),
     accepted: sorter.accepted,
     unsettled: sorter.unsettled,
@@ -145,7 +145,7 @@ view ReportTable(sorters: [SorterWeek], disabled_ids: [Text]) {
 
   live table = data_table.table(@rows, row => row.id, @columns, default_sort: "name")
 
-  <data_table.Table
+  <PagedTable
     table={@table}
     label="Hours by sorter"
     empty="Nobody has a shift in this week."
@@ -161,6 +161,5 @@ view ReportTable(sorters: [SorterWeek], disabled_ids: [Text]) {
         else => "{@table.cell_text(row, field)}"
       }
     }
-  </data_table.Table>
-  if @table.page_count > 1 { <data_table.Footer table={@table}/> }
+  </PagedTable>
 }

@@ -5,7 +5,6 @@ import fields
 import icons { Icon }
 import locale
 import time { Date }
-import unicode
 import extra/data_table
 import widgets/dialog
 import widgets/menus
@@ -15,6 +14,7 @@ import ../../src/people { Person }
 import ../../src/roles { Role }
 import ./layout { Field, Shell }
 import ./rename_dialog { RenameDialog }
+import ./tables { PagedTable, sortable_name }
 
 table title(role: Role) -> Str {
   :sorter     => "Sorter"
@@ -31,7 +31,7 @@ view PeopleScreen() at "/people" in Shell {
   live me = await Server.account.me()
   live rows = @everyone.map(it => Row {
     id: it.id,
-    name: unicode.trim(it.name),
+    name: sortable_name(it.name),
     email: it.email,
     role: it.role,
   })
@@ -57,7 +57,7 @@ view PeopleScreen() at "/people" in Shell {
     </button>
   </header>
   <div class="slim"><data_table.Search table={@table}/></div>
-  <data_table.Table table={@table} label="People">
+  <PagedTable table={@table} label="People">
     view cell(row, field) {
       if @everyone.first_where(it => it.id == row.id) is some(person) {
         <Cell
@@ -68,8 +68,7 @@ view PeopleScreen() at "/people" in Shell {
         />
       }
     }
-  </data_table.Table>
-  if @table.page_count > 1 { <data_table.Footer table={@table}/> }
+  </PagedTable>
   if @is_inviting {
     <InviteDialog is_admin={@me.is_admin} on.close={@is_inviting = false}/>
   }

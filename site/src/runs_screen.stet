@@ -5,7 +5,6 @@ import icons { Icon }
 import locale
 import router
 import time { Date }
-import unicode
 import extra/data_table
 import widgets/dialog
 import widgets/toasts
@@ -13,6 +12,7 @@ import ../../share/minutes
 import ../../src/runs { Proposal, ShownRun, SorterTotal }
 import ./layout { Shell }
 import ./night_parts { short_date }
+import ./tables { PagedTable, sortable_name }
 
 view RunsScreen(last_night: Date? = none) at "/runs" in Shell {
   live next = await Server.runs.next(last_night)
@@ -95,7 +95,7 @@ SorterRow is fields.Fields
 view SorterTable(sorters: [SorterTotal]) {
   live rows = sorters.map(sorter => SorterRow {
     id: sorter.id,
-    name: unicode.trim(sorter.name),
+    name: sortable_name(sorter.name),
     shifts: sorter.rows,
     worked: sorter.worked,
     top_up: sorter.top_up,
@@ -112,7 +112,7 @@ view SorterTable(sorters: [SorterTotal]) {
 
   live table = data_table.table(@rows, row => row.id, @columns, default_sort: "name")
 
-  <data_table.Table
+  <PagedTable
     table={@table}
     label="The next run, by sorter"
     empty="There's nothing to send up to that night."
@@ -126,8 +126,7 @@ view SorterTable(sorters: [SorterTotal]) {
         else => "{@table.cell_text(row, field)}"
       }
     }
-  </data_table.Table>
-  if @table.page_count > 1 { <data_table.Footer table={@table}/> }
+  </PagedTable>
 }
 
 data RunRow { number: Int, last_night: Date, paid: Int, closed_by: Text, closed_at: Moment }
@@ -154,12 +153,7 @@ view ClosedTable(runs: [ShownRun]) {
 
   live table = data_table.table(@rows, row => "{row.number}", @columns, default_sort: "-number")
 
-  <data_table.Table
-    table={@table}
-    label="Closed runs"
-    empty="No run has closed yet."
-    class="closed"
-  >
+  <PagedTable table={@table} label="Closed runs" empty="No run has closed yet." class="closed">
     view cell(row, field) {
       match field {
         "last_night" => "{locale.date(row.last_night)}"
@@ -176,6 +170,5 @@ view ClosedTable(runs: [ShownRun]) {
         else => "{@table.cell_text(row, field)}"
       }
     }
-  </data_table.Table>
-  if @table.page_count > 1 { <data_table.Footer table={@table}/> }
+  </PagedTable>
 }

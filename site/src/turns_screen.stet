@@ -2,11 +2,11 @@
 import fields
 import locale
 import time { Date }
-import unicode
 import extra/data_table
 import ../../src/fairness { Mark, Outcome, SorterTurns }
 import ./layout { Shell }
 import ./night_parts { short_date }
+import ./tables { PagedTable, sortable_name }
 
 table words(outcome: Outcome) -> Str {
   :stayed    => "Didn't volunteer"
@@ -30,7 +30,7 @@ Row is fields.Fields
 fn row_for(position: Size, sorter: SorterTurns) -> Row {
   Row {
     position,
-    name: unicode.trim(sorter.name),
+    name: sortable_name(sorter.name),
     released: sorter.marks.count(mark => mark.outcome is :released),
     kept: sorter.marks.count(mark => mark.outcome is :kept),
     sent_home: sorter.marks.count(mark => mark.outcome is :sent_home),
@@ -61,12 +61,7 @@ view TurnsScreen() at "/turns" in Shell {
       </p>
     </hgroup>
   </header>
-  <data_table.Table
-    table={@table}
-    label="Turns"
-    empty="No nights have been worked lately."
-    class="turns"
-  >
+  <PagedTable table={@table} label="Turns" empty="No nights have been worked lately." class="turns">
     view cell(row, field) {
       match field {
         "last_released" => "{row.last_released.map(date => locale.date(date)) else "Never"}"
@@ -74,8 +69,7 @@ view TurnsScreen() at "/turns" in Shell {
         else => "{@table.cell_text(row, field)}"
       }
     }
-  </data_table.Table>
-  if @table.page_count > 1 { <data_table.Footer table={@table}/> }
+  </PagedTable>
   <p class="row legend">
     for outcome in Outcome.all {
       <small><span class="mark" data-outcome={outcome.name}></span>{words(outcome)}</small>

@@ -1,11 +1,11 @@
 // A table of what's waiting for a supervisor, whether sheets or corrections.
 import fields
 import time { Date }
-import unicode
 import extra/data_table
 import extra/data_table { Column }
 import ../../src/statements { Statement }
 import ./night_parts { short_date }
+import ./tables { PagedTable, sortable_name }
 
 // The fields that the table sorts by, and where the rest is in the list.
 data Row { id: Text, name: Text, date: Date, amount: Int, position: Size }
@@ -26,7 +26,7 @@ pub view WaitingTable(
     statement = waiting[position]
     Row {
       id: "{statement.date} {statement.sorter_id}",
-      name: unicode.trim(statement.name),
+      name: sortable_name(statement.name),
       date: statement.date,
       amount: amount(statement),
       position,
@@ -43,7 +43,7 @@ pub view WaitingTable(
 
   live table = data_table.table(@rows, row => row.id, @columns, default_sort: "date")
 
-  <data_table.Table table={@table} label={label} ...>
+  <PagedTable table={@table} label={label} ...>
     view cell(row, field) {
       statement = waiting.get(row.position) else return
       match field {
@@ -52,6 +52,5 @@ pub view WaitingTable(
         else => cell(statement, field)
       }
     }
-  </data_table.Table>
-  if @table.page_count > 1 { <data_table.Footer table={@table}/> }
+  </PagedTable>
 }
