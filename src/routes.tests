@@ -1,6 +1,7 @@
 // Runs three nights of random calls on both the server and a plain model, which is written from
-// NOTES.md and shares no code with it. The proofs would pass a server that refused everything, so
-// this checks that just the right calls are refused, and what everyone is then shown.
+// the rules in NOTES.md and README.md, and shares no code with it. The proofs would pass a server
+// that refused everything, so this checks that just the right calls are refused, and what everyone
+// is then shown.
 import calls { Edit, Seen }
 import random
 import server/scenarios { TestClient, kill, start, wait }
