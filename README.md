@@ -12,10 +12,10 @@ This is a timesheet for an overnight parcel hub. Its sorters are guaranteed some
 
 This example goes from an empty hub to a pay run's file. You need Stet, and Node 22.15 or later. Start the app from this folder:
 
-    ADMIN_EMAIL=admin@example.com ADMIN_PASSWORD=try-the-night-shift stet run --watch
+    ADMIN_EMAIL=admin@example.com ADMIN_PASSWORD=try-the-night-shift stet run
 
-1. Open http://127.0.0.1:8081, and sign in with that address and password. You're called "Admin" until you change that on your account's page.
-2. Under **People**, press "Invite someone", and invite Ana at ana@example.com. Then invite Ben at ben@example.com. The terminal prints a link for each of them, in place of mailing it.
+1. Once it prints "ready", open http://127.0.0.1:8080, and sign in with that address and password. You're called "Admin" until you change that on your account's page.
+2. Under **People**, press "Invite someone", and invite Ana at ana@example.com. Then invite Ben at ben@example.com. No mail is sent, but the terminal prints a link for each of them, on a line that has "mail:".
 3. Under **Schedule**, press "Plan nights". Set "Starts" to an hour ago and "Ends" to five hours from now, and tick only the date on which that starts. Leave the guarantee at 4h and both sorters on the crew, and press "Add to the schedule".
 4. Open Ana's link in a private window, choose a password, and sign in as her. Tick "I'd like to leave early".
 5. In the admin's window, open **Tonight**, and type 2 in "How many can go". The app suggests releasing Ana and sending Ben home, which costs about 3 guaranteed hours. Press "Let 2 go now", and then "Let them go".
@@ -146,6 +146,8 @@ Start with src/state.stet, which has the saved data, and then read src/rules.ste
 - src/upgrade.stet fills in what earlier versions didn't save, and is tested on the data in test/earlier_release/.
 - Most other files in src/ export what the screens in site/src/ call.
 - A .tests file tests the file beside it, or else says at its top what it's about. src/example.tests follows the example above.
+
+While you edit, `stet run --watch` serves the page at http://127.0.0.1:8081. The links that it prints still say 8080, so change that to open one.
 
 The page uses Stet's data table, dialogs, menus, toasts and combobox. A crew is picked with checkboxes rather than `MultiSelect`, since it's usually most of the hub. A night's line is a numbered list rather than a data table, since its order is the point and mustn't be sorted.
 
