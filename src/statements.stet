@@ -112,8 +112,8 @@ pub fn stage(db: State, user: User, now: Moment, key: ShiftKey) -> Stage {
   }
 }
 
-// It has begun, and can't be paid until its sorter hands in a sheet. That takes in a shift that's
-// under way, which isn't chased yet, since its sorter may be disabled before it ends.
+// It has begun, and can't be paid until its sorter hands in a sheet. A shift that's under way isn't
+// chased yet, but it counts here, since disabling its sorter would leave it unpaid too.
 pub fn awaits_sorter(db: State, user: User, now: Moment, key: ShiftKey) -> Bool {
   current = stage(db, user, now, key)
   current.is_chased

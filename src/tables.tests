@@ -47,6 +47,8 @@ test "waiting sheets sort by what they pay, and corrections by the difference" w
     tab = boss.open_tab("/sheets")
     tab.click("Pays")
     expect tab.texts(css(".pays strong")) == ["5h", "6h", "10h"]
+    tab.click("Accept Ben's sheet for Mon, Mar 1")
+    expect tab.texts(css(".pays strong")) == ["6h", "10h"]
 
     accept_waiting(boss)
     for i, ends in ["08:30", "05:00", "03:00"] { correct(sorters[i], "22:00", ends) }
